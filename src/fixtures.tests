@@ -1,0 +1,31 @@
+// Short ways to write the values that tests need. Dates are in 2026, where November 2 is a Monday.
+import time { Date }
+import ./calendar { Calendar, Closure }
+import ./plans { Minutes, Plan, Requirement, Service }
+
+pub const group_reading = Service { setting: :group, subject: "reading" }
+pub const individual_reading = Service { setting: :individual, subject: "reading" }
+pub const individual_writing = Service { setting: :individual, subject: "writing" }
+
+pub fn november(day: Int) -> Date {
+  Date.of(2026, 11, day) else panic("that's a day in November")
+}
+
+// The four weeks from November 2 to 27.
+pub fn term(closed: [Int] = []) -> Calendar {
+  Calendar {
+    first_day: november(2),
+    last_day: november(27),
+    closed: closed.map(day => Closure { first: november(day), last: november(day) }),
+  }
+}
+
+pub fn plan(day: Int, requires: [(Service, Minutes)]) -> Plan {
+  Plan {
+    effective: november(day),
+    requires: requires.map(((service, minutes_per_week)) => Requirement {
+      service,
+      minutes_per_week,
+    }),
+  }
+}
