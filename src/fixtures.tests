@@ -1,7 +1,9 @@
 // Short ways to write the values that tests need. Dates are in 2026, where November 2 is a Monday.
 import time { Date }
 import ./calendar { Calendar, Closure }
+import ./district { Rate }
 import ./plans { Minutes, Plan, Requirement, Service }
+import ./sessions { Outcome, Session, Span }
 
 pub const group_reading = Service { setting: :group, subject: "reading" }
 pub const individual_reading = Service { setting: :individual, subject: "reading" }
@@ -28,4 +30,27 @@ pub fn plan(day: Int, requires: [(Service, Minutes)]) -> Plan {
       minutes_per_week,
     }),
   }
+}
+
+pub fn span(text: Str) -> Span { Span.read(text) else panic("that's a span") }
+
+// A session that begins at `hour` o'clock.
+pub fn session(
+  day: Int,
+  minutes: Int,
+  service: Service,
+  outcome: Outcome = :delivered,
+  hour: Int = 9,
+) -> Session {
+  Session {
+    date: november(day),
+    time: Span { start: hour * 60, end: hour * 60 + minutes },
+    service,
+    outcome,
+  }
+}
+
+// The rate at which group reading counts as individual reading.
+pub fn group_rate(minutes: Minutes, count_as: Minutes) -> Rate {
+  Rate { from: group_reading, to: individual_reading, minutes, count_as }
 }

@@ -1,0 +1,53 @@
+// The session log, and the times of day that it's written in.
+import json { Json }
+import time { Date, TimeOfDay }
+import ./plans { Service }
+
+// Minutes since midnight, by the school's clock.
+pub type ClockTime = Int where 0 <= it < 24 * 60
+
+// A part of a day, written as "09:00-09:30". The minute at `end` isn't part of it.
+pub data Span { start: ClockTime, end: ClockTime } where start < end
+
+pub fn Span.minutes(self) -> Int { @end - @start }
+
+pub fn Span.overlaps(self, other: Span) -> Bool { @start < other.end and other.start < @end }
+
+fn clock_text(at: ClockTime) -> Text { "{(at / 60).zero_pad(2)}:{(at % 60).zero_pad(2)}" }
+
+fn read_clock(text: Str) -> ClockTime? {
+  clock = try TimeOfDay.parse(text.trim())
+  if clock.second > 0 or clock.ms > 0 { return none }
+  clock.hour * 60 + clock.minute
+}
+
+pub Span is Shown {
+  fn text(self) -> Text { "{clock_text(@start)}-{clock_text(@end)}" }
+}
+
+pub Span is FromText {
+  misfit = `must be a start and a later end, as in "09:00-09:30"`
+
+  fn read(text: Str) -> Span? {
+    (before, after) = text.cut('-')
+    start = try read_clock(before)
+    end = try read_clock(try after)
+    if start < end { Span { start, end } } else { none }
+  }
+}
+
+pub type Outcome =
+  | delivered
+  | excused  // The student had an excused absence.
+  | missed   // It didn't happen for any other reason.
+
+// A session that was cut short is logged as two: the part that was delivered, and the rest.
+pub data Session {
+  date: Date,
+  time: Span,
+  service: Service,
+  outcome: Outcome,
+  is_make_up: Bool = false,
+}
+
+pub Session is Json { is_make_up as "make_up" }
