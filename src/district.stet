@@ -9,7 +9,7 @@ pub type Substitutions = List<Rate>
   where it.all(rate => rate.from != rate.to), "a service can't substitute for itself",
     Set.of(it.map(rate => (rate.from, rate.to))).size == it.size, "gives two rates for one pair"
 
-pub data District { substitutions: Substitutions = [] }
+pub data District { substitutions: Substitutions = [], excused_time_is_owed: Bool = false }
 
 pub Rate is Json
 pub District is Json
@@ -17,6 +17,15 @@ pub District is Json
 // A service counts for itself minute for minute, and otherwise only at a rate that's listed.
 pub fn District.allows(self, rate: Rate) -> Bool {
   (rate.from == rate.to and rate.minutes == rate.count_as) or @substitutions.has(rate)
+}
+
+// The rates in the order that they're applied: each service for itself, and then the substitutions
+// from the most generous down. Equal ones stay in the district's order.
+pub fn District.rates(self, services: [Service]) -> List<Rate> {
+  var substitutions: List<Rate> = copy @substitutions
+  substitutions.sort_with((a, b) => a.count_as * b.minutes > b.count_as * a.minutes)
+  services.map(service => Rate { from: service, to: service, minutes: 1, count_as: 1 })
+    + substitutions
 }
 
 // What some minutes of `from` are worth as `to`. Rounding down favors the student.

@@ -54,3 +54,5 @@ pub fn session(
 pub fn group_rate(minutes: Minutes, count_as: Minutes) -> Rate {
   Rate { from: group_reading, to: individual_reading, minutes, count_as }
 }
+
+pub fn make_up(take logged: Session) -> Session { Session { ..logged, is_make_up: true } }

@@ -1,0 +1,107 @@
+import ./balances { Balance, balance }
+import ./fixtures {
+  group_rate, group_reading, individual_reading, individual_writing, make_up, november, plan,
+  session, term,
+}
+
+import ./plans { Minutes, Service }
+
+const half_rate = District { substitutions: [group_rate(2, 1)] }
+
+// An hour a week of group reading, which becomes an hour of individual reading on November 9.
+fn credited(log: [Session], as_of: Int, district: District = half_rate) -> Ledger {
+  plans = Plans {
+    original: plan(2, [(group_reading, 60)]),
+    amended: plan(9, [(individual_reading, 60)]),
+  }
+
+  credit(plans, term(closed: [27]), log, district, november(as_of))
+}
+
+fn owed(ledger: Ledger) -> (Int, Int) {
+  (balance(ledger, group_reading).owed, balance(ledger, individual_reading).owed)
+}
+
+test "group time counts in full before the amendment, and at the district's rate after it" {
+  log = [session(2, 60, group_reading), session(9, 60, group_reading)]
+  expect owed(credited(log, 13)) == (0, 30)
+  expect owed(credited(log, 13, District {})) == (0, 60)
+}
+
+test "missed time, excused time and time that was never offered are kept apart" {
+  log = [
+    session(9, 10, individual_reading),
+    session(10, 10, group_reading),
+    session(11, 30, group_reading, :excused),
+    session(12, 20, group_reading, :missed),
+  ]
+  expected = Balance {
+    service: individual_reading,
+    required: 60,
+    delivered: 10,
+    substituted: 5,
+    excused: 15,
+    missed: 10,
+    not_offered: 20,
+    owed: 30,
+  }
+
+  expect balance(credited(log, 13), individual_reading) == expected
+
+  strict = District { ..half_rate, excused_time_is_owed: true }
+  expect balance(credited(log, 13, strict), individual_reading) == Balance { ..expected, owed: 45 }
+}
+
+test "extra time makes up an earlier week, and never pays for a later one" {
+  expect owed(credited([session(16, 120, individual_reading)], 20)) == (60, 0)
+  expect owed(credited([session(9, 120, individual_reading)], 20)) == (60, 60)
+}
+
+test "a make-up isn't spent on an excused absence" {
+  log = [
+    session(16, 60, individual_reading, :excused),
+    make_up(session(17, 60, individual_reading)),
+  ]
+  expect owed(credited(log, 20)) == (60, 0)
+}
+
+test "a make-up does pay for an absence that the district says is owed" {
+  log = [session(9, 60, individual_reading, :excused), make_up(session(10, 60, individual_reading))]
+  expect owed(credited(log, 13, District { excused_time_is_owed: true })) == (60, 0)
+}
+
+test "an absence cancels nothing from another week, a closed day or a make-up" {
+  absence = each(
+    session(16, 60, individual_reading, :excused),
+    session(27, 60, individual_reading, :excused),
+    make_up(session(24, 60, individual_reading, :excused)),
+  )
+  expect owed(credited([session(17, 60, individual_reading), absence], 27)) == (60, 60 + 48)
+}
+
+test "in a week that isn't over, only a make-up counts toward the past" {
+  expect owed(credited([session(16, 60, individual_reading)], 17)) == (60, 60)
+  expect owed(credited([make_up(session(16, 60, individual_reading))], 17)) == (60, 0)
+}
+
+test "a session that could count toward two services goes to its own, and then to the best rate" {
+  requires: List<(Service, Minutes)> = [
+    (individual_reading, 60),
+    (individual_writing, 60),
+    (group_reading, 20),
+  ]
+  plans = Plans { original: plan(2, []), amended: plan(2, requires) }
+  district = District {
+    substitutions: [group_rate(3, 1), Rate { ..group_rate(2, 1), to: individual_writing }],
+  }
+
+  ledger = credit(plans, term(), [session(2, 60, group_reading)], district, november(6))
+  expect plans.services().map(service => balance(ledger, service).owed) == [60, 40, 0]
+}
+
+test "substitutions don't chain" {
+  plans = Plans { original: plan(2, []), amended: plan(2, [(individual_writing, 60)]) }
+  onward = Rate { from: individual_reading, to: individual_writing, minutes: 1, count_as: 1 }
+  district = District { substitutions: [group_rate(1, 1), onward] }
+  expect credit(plans, term(), [session(2, 60, group_reading)], district, november(6)).open == [60]
+}
