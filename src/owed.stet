@@ -1,0 +1,66 @@
+// The library's entry point: `recalculate` turns a Case into a Statement.
+import json { Json }
+import time { Date }
+import ./balances { Balance, balance }
+import ./calendar { Calendar }
+import ./crediting
+import ./district { District }
+import ./ledger { Ledger }
+import ./plans { Plans }
+import ./sessions { Session }
+
+// All that the teacher supplies about one student.
+pub data Case {
+  student: Text,
+  as_of: Date,  // The log is complete through this day.
+  plans: Plans,
+  calendar: Calendar,
+  district: District = District {},
+  log: List<Session>,
+}
+
+pub Case is Json
+
+pub data Statement { balances: List<Balance>, ledger: Ledger }
+
+// Why a case was refused. Each would otherwise give a total that looks right and isn't.
+pub type Problem = not_retroactive | logged_ahead(Session) | logged_twice(Session, Session)
+
+pub Problem is Shown {
+  fn text(self) -> Text {
+    match self {
+      :not_retroactive => "the amended plan takes effect after as_of"
+      :logged_ahead(session) => "the log has a session on {session.date}, which is after as_of"
+      :logged_twice(a, b) =>
+        "the log overlaps on {a.date}: {a.service} at {a.time}, and {b.service} at {b.time}"
+    }
+  }
+}
+
+pub fn recalculate(case: Case) -> Statement {
+  if case.plans.amended.effective > case.as_of { fail Problem.not_retroactive }
+  check_log(case.log, case.as_of)
+
+  ledger = crediting.credit(case.plans, case.calendar, case.log, case.district, case.as_of)
+  balances = case.plans.services().map(service => balance(ledger, service))
+  Statement { balances, ledger }
+}
+
+// A minute that's in the log twice would be counted twice. A missed session may overlap another,
+// since it cancels nothing, and something else often took its place.
+fn check_log(log: [Session], as_of: Date) {
+  if log.first_where(session => session.date > as_of) is some(session) {
+    fail Problem.logged_ahead(session)
+  }
+
+  counted = log
+    .filter(session => session.outcome != :missed)
+    .sorted_by(session => (session.date, session.time.start))
+  for at in 1..counted.size {
+    earlier = counted[at - 1]
+    later = counted[at]
+    if earlier.date == later.date and earlier.time.overlaps(later.time) {
+      fail Problem.logged_twice(earlier, later)
+    }
+  }
+}
