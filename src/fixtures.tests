@@ -4,6 +4,7 @@ import ./calendar { Calendar, Closure }
 import ./district { Rate }
 import ./plans { Minutes, Plan, Requirement, Service }
 import ./sessions { Outcome, Session, Span }
+import ./timetable { Day, Period, RegularSession }
 
 pub const group_reading = Service { setting: :group, subject: "reading" }
 pub const individual_reading = Service { setting: :individual, subject: "reading" }
@@ -56,3 +57,11 @@ pub fn group_rate(minutes: Minutes, count_as: Minutes) -> Rate {
 }
 
 pub fn make_up(take logged: Session) -> Session { Session { ..logged, is_make_up: true } }
+
+pub fn period(day: Str, time: Str) -> Period {
+  Period { day: Day.read(day) else panic("that's a day"), time: span(time) }
+}
+
+pub fn regular(day: Str, time: Str, service: Service = individual_reading) -> RegularSession {
+  RegularSession { day: period(day, time).day, time: span(time), service }
+}

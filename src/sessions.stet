@@ -11,6 +11,8 @@ pub data Span { start: ClockTime, end: ClockTime } where start < end
 
 pub fn Span.minutes(self) -> Int { @end - @start }
 
+pub fn Span.has(self, minute: Int) -> Bool { @start <= minute < @end }
+
 pub fn Span.overlaps(self, other: Span) -> Bool { @start < other.end and other.start < @end }
 
 fn clock_text(at: ClockTime) -> Text { "{(at / 60).zero_pad(2)}:{(at % 60).zero_pad(2)}" }

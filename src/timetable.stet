@@ -1,0 +1,89 @@
+// When the teacher is free, and what's already booked.
+import json { Json }
+import time { Date }
+import ./plans { Service }
+import ./sessions { Span }
+
+pub table Weekday | number: Int {
+  monday          | 1
+  tuesday         | 2
+  wednesday       | 3
+  thursday        | 4
+  friday          | 5
+}
+
+// It's written as "monday" for every Monday, or as a date.
+pub type Day = weekly(Weekday) | once(Date)
+
+pub Day is Shown {
+  fn text(self) -> Text {
+    match self {
+      :weekly(weekday) => weekday.name
+      :once(date) => "{date}"
+    }
+  }
+}
+
+pub Day is FromText {
+  misfit = `must be a date, or a day from "monday" to "friday"`
+
+  fn read(text: Str) -> Day? {
+    if Weekday.from_name(text.lower_ascii()) is some(weekday) { return :weekly(weekday) }
+    :once(try Date.parse(text))
+  }
+}
+
+pub fn Day.includes(self, date: Date) -> Bool {
+  match self {
+    :weekly(weekday) => weekday.number == date.weekday()
+    :once(only) => only == date
+  }
+}
+
+// The note is only for whoever keeps the timetable.
+pub data Period { day: Day, time: Span, note: Text = "" }
+
+// One of the student's sessions under the amended plan.
+pub data RegularSession { day: Day, time: Span, service: Service }
+
+pub data Timetable {
+  free_periods: List<Period> = [],
+  regular_sessions: List<RegularSession> = [],
+  commitments: List<Period> = [],  // Anything else that the teacher or the student has to attend.
+}
+
+pub Timetable is Json
+
+// The stretches of a day that a free period covers and nothing else claims, in order.
+pub fn Timetable.openings(self, date: Date) -> List<Span> {
+  free = @free_periods.filter(each => each.day.includes(date)).map(each => each.time)
+  regular = @regular_sessions.filter(each => each.day.includes(date)).map(each => each.time)
+  other = @commitments.filter(each => each.day.includes(date)).map(each => each.time)
+  uncovered(free, regular + other)
+}
+
+// The minutes of a service's regular sessions on some days. A minute that's listed twice counts
+// once.
+pub fn Timetable.regular_minutes(self, service: Service, days: [Date]) -> Int {
+  days.sum(date => {
+    held = @regular_sessions.filter(each => each.service == service and each.day.includes(date))
+    uncovered(held.map(each => each.time), []).sum(span => span.minutes())
+  })
+}
+
+// The longest runs of minutes that are in one of `spans` and in none of `covers`.
+fn uncovered(spans: [Span], covers: [Span]) -> List<Span> {
+  var runs = List<Span>()
+  first = spans.map(span => span.start).min() else return runs
+  end = spans.map(span => span.end).max() else return runs
+  for minute in first..end {
+    if not spans.any(span => span.has(minute)) or covers.any(span => span.has(minute)) { continue }
+    if runs.last() is some(run) and run.end == minute {
+      runs[runs.size - 1] = Span { start: run.start, end: minute + 1 }
+    } else {
+      runs.push(Span { start: minute, end: minute + 1 })
+    }
+  }
+
+  runs
+}
