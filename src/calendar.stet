@@ -22,3 +22,9 @@ pub fn Calendar.is_school_day(self, date: Date) -> Bool {
 pub fn Calendar.school_days(self) -> List<Date> {
   @first_day.through(@last_day).filter(date => @is_school_day(date))
 }
+
+// The school days of each week that has any.
+pub fn Calendar.school_weeks(self) -> List<List<Date>> {
+  days = @school_days()
+  days.chunks_by(date => date.monday()).map(week => copy week)
+}

@@ -9,7 +9,12 @@ pub type Substitutions = List<Rate>
   where it.all(rate => rate.from != rate.to), "a service can't substitute for itself",
     Set.of(it.map(rate => (rate.from, rate.to))).size == it.size, "gives two rates for one pair"
 
-pub data District { substitutions: Substitutions = [], excused_time_is_owed: Bool = false }
+pub data District {
+  substitutions: Substitutions = [],
+  excused_time_is_owed: Bool = false,
+  shortest_make_up: Minutes = 1,
+  most_make_up_per_day: Minutes = 24 * 60,
+} where shortest_make_up <= most_make_up_per_day, "the shortest make-up is over the daily limit"
 
 pub Rate is Json
 pub District is Json

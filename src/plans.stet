@@ -53,17 +53,21 @@ fn Plans.minutes_per_week(self, service: Service, date: Date) -> Int {
   plan.requires.first_where(each => each.service == service)?.minutes_per_week else 0
 }
 
+// What a week with these school days requires. Each carries a fifth of its plan's weekly minutes,
+// and rounding up favors the student.
+pub fn Plans.required(self, service: Service, days: [Date]) -> Int {
+  days.sum(date => @minutes_per_week(service, date)).ceil_div(days_in_school_week)
+}
+
 // Lists the needs in order of their weeks. A week that has school days after `as_of` isn't due yet,
 // since its regular sessions may be still to come.
 pub fn Plans.needs(self, calendar: Calendar, as_of: Date) -> List<Need> {
   services = @services()
-  school_days = calendar.school_days()
   var needs = List<Need>()
-  for days in school_days.chunks_by(date => date.monday()) {
+  for days in calendar.school_weeks() {
     if days.any(date => date > as_of) { break }
     for service in services {
-      // Each school day carries a fifth of its plan's week. Rounding favors the student.
-      minutes = days.sum(date => @minutes_per_week(service, date)).ceil_div(days_in_school_week)
+      minutes = @required(service, days)
       if minutes > 0 {
         needs.push(Need { week: days[0].monday(), service, minutes })
       }

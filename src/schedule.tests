@@ -1,0 +1,77 @@
+import ./fixtures { group_reading, individual_reading, november, period, plan, regular, term }
+
+// Monday's free hour begins with the one regular session that the plan requires.
+fn mondays() -> Timetable {
+  Timetable {
+    free_periods: [period("monday", "09:00-10:00")],
+    regular_sessions: [regular("monday", "09:00-09:30")],
+  }
+}
+
+// Schedules what's owed of individual and group reading, from November 9 to 27.
+fn fitted(
+  individual: Int,
+  group: Int,
+  timetable: Timetable,
+  district: District = District {},
+  closed: [Int] = [],
+) -> Schedule {
+  plans = Plans { original: plan(2, []), amended: plan(2, [(individual_reading, 30)]) }
+  owed = Map.of_pairs([(individual_reading, individual), (group_reading, group)])
+  fit(owed, plans, term(closed), timetable, district, november(6))
+}
+
+fn Schedule.lines(self) -> List<Text> {
+  @make_ups.map(each => "{each.date.day} {each.time} {each.service.setting.name}")
+}
+
+test "make-ups go around the regular sessions, and stop when nothing is owed" {
+  schedule = fitted(45, 0, mondays())
+  expect schedule.lines() == ["9 09:30-10:00 individual", "16 09:30-09:45 individual"]
+  expect schedule.unscheduled.values() == [0, 0] and schedule.holds.is_empty()
+}
+
+test "what doesn't fit before the last day stays unscheduled" {
+  schedule = fitted(100, 0, mondays(), closed: [16])
+  expect schedule.lines() == ["9 09:30-10:00 individual", "23 09:30-10:00 individual"]
+  expect schedule.unscheduled.values() == [40, 0]
+  expect fitted(100, 7, Timetable {}).unscheduled.values() == [100, 7]
+}
+
+test "the service with the most left goes next, and two can share an opening" {
+  expect fitted(40, 20, mondays()).lines()
+    == ["9 09:30-10:00 individual", "16 09:30-09:50 group", "16 09:50-10:00 individual"]
+}
+
+test "free time is held for regular sessions that aren't in the timetable" {
+  schedule = fitted(30, 0, Timetable { ..mondays(), regular_sessions: [] })
+  expect schedule.holds.map(hold => "{hold.date.day} {hold.time}") == ["9 09:00-09:30"]
+  expect schedule.lines() == ["9 09:30-10:00 individual"]
+}
+
+test "free time is held when a holiday takes the regular session" {
+  timetable = Timetable { ..mondays(), free_periods: [period("tuesday", "09:00-09:30")] }
+  expect fitted(36, 0, timetable, closed: [9]).lines()
+    == ["10 09:24-09:30 individual", "17 09:00-09:30 individual"]
+}
+
+test "an earlier session gives up minutes so that the last is long enough" {
+  district = District { shortest_make_up: 15 }
+  expect fitted(65, 0, mondays(), district).lines()
+    == ["9 09:30-10:00 individual", "16 09:30-09:50 individual", "23 09:30-09:45 individual"]
+}
+
+test "minutes that can't fill the shortest session stay unscheduled" {
+  expect fitted(35, 19, mondays(), District { shortest_make_up: 20 }).unscheduled.values()
+    == [5, 19]
+}
+
+test "the daily limit covers all of a day's openings" {
+  timetable = Timetable {
+    ..mondays(),
+    free_periods: [period("monday", "09:00-10:00"), period("monday", "13:00-14:00")],
+  }
+
+  expect fitted(50, 0, timetable, District { most_make_up_per_day: 40 }).lines()
+    == ["9 09:30-10:00 individual", "9 13:00-13:10 individual", "16 09:30-09:40 individual"]
+}
