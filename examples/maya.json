@@ -24,7 +24,24 @@
     "substitutions": [
       {"from": "group reading", "to": "individual reading", "minutes": 2, "count_as": 1}
     ],
-    "excused_time_is_owed": false
+    "excused_time_is_owed": false,
+    "shortest_make_up": 15,
+    "most_make_up_per_day": 45
+  },
+  "timetable": {
+    "free_periods": [
+      {"day": "monday", "time": "13:00-13:40"},
+      {"day": "tuesday", "time": "09:00-09:50"},
+      {"day": "wednesday", "time": "13:00-14:00"},
+      {"day": "thursday", "time": "09:00-09:30"}
+    ],
+    "regular_sessions": [
+      {"day": "tuesday", "time": "09:00-09:30", "service": "individual reading"},
+      {"day": "thursday", "time": "09:00-09:30", "service": "individual reading"}
+    ],
+    "commitments": [
+      {"day": "2027-01-20", "time": "13:30-15:00", "note": "staff meeting"}
+    ]
   },
   "log": [
     {"date": "2026-10-27", "time": "09:00-09:30", "service": "group reading", "outcome": "delivered"},

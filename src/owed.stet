@@ -7,7 +7,9 @@ import ./crediting
 import ./district { District }
 import ./ledger { Ledger }
 import ./plans { Plans }
+import ./schedule { Schedule }
 import ./sessions { Session }
+import ./timetable { Timetable }
 
 // All that the teacher supplies about one student.
 pub data Case {
@@ -17,11 +19,12 @@ pub data Case {
   calendar: Calendar,
   district: District = District {},
   log: List<Session>,
+  timetable: Timetable = Timetable {},
 }
 
 pub Case is Json
 
-pub data Statement { balances: List<Balance>, ledger: Ledger }
+pub data Statement { balances: List<Balance>, schedule: Schedule, ledger: Ledger }
 
 // Why a case was refused. Each would otherwise give a total that looks right and isn't.
 pub type Problem = not_retroactive | logged_ahead(Session) | logged_twice(Session, Session)
@@ -43,7 +46,10 @@ pub fn recalculate(case: Case) -> Statement {
 
   ledger = crediting.credit(case.plans, case.calendar, case.log, case.district, case.as_of)
   balances = case.plans.services().map(service => balance(ledger, service))
-  Statement { balances, ledger }
+  owed = Map.of(balances, each => (each.service, each.owed))
+  make_ups =
+    schedule.fit(owed, case.plans, case.calendar, case.timetable, case.district, case.as_of)
+  Statement { balances, schedule: make_ups, ledger }
 }
 
 // A minute that's in the log twice would be counted twice. A missed session may overlap another,

@@ -1,10 +1,17 @@
 // Writes a statement for a person to read.
 import printf
+import time { Date }
 import unicode
 import ./owed { Case, Statement }
+import ./schedule { Schedule }
 
 pub fn text(case: Case, statement: Statement) -> Text {
-  [heading(case, statement), balance_table(case, statement)].join("\n")
+  [
+    heading(case, statement),
+    balance_table(case, statement),
+    schedule_table(statement.schedule),
+    remainder_table(statement.schedule),
+  ].join("\n")
 }
 
 fn heading(case: Case, statement: Statement) -> Text {
@@ -36,4 +43,39 @@ fn balance_table(case: Case, statement: Statement) -> Text {
   sum = if case.district.excused_time_is_owed { "excused + missed" } else { "missed" }
   table_of(headings, rows, [:left, :right, :right, :right, :right, :right, :right, :right])
     + "Owed = {sum} + not offered\n"
+}
+
+const weekday_names = ["Mon", "Tue", "Wed", "Thu", "Fri", "Sat", "Sun"]
+
+fn day_text(date: Date) -> Text { "{weekday_names[date.weekday() - 1]} {date}" }
+
+fn schedule_table(schedule: Schedule) -> Text {
+  bookings = schedule.make_ups.map(each => (each.date, each.time, "{each.service}"))
+    + schedule.holds.map(each => (each.date, each.time, Text("(none: kept for regular sessions)")))
+  if bookings.is_empty() { return "No make-up sessions are scheduled.\n" }
+
+  var rows = List<List<Text>>()
+  for (date, time, what) in bookings.sorted_by(((date, time, _)) => (date, time.start)) {
+    rows.push([day_text(date), "{time}", "{time.minutes()}", what])
+  }
+
+  table_of("Day,Time,Minutes,Make-up session", rows, [:left, :left, :right])
+}
+
+fn remainder_table(schedule: Schedule) -> Text {
+  var rows = List<List<Text>>()
+  for service, owed in schedule.owed {
+    left = schedule.unscheduled_of(service)
+    rows.push(["{service}", "{owed}", "{owed - left}", "{left}"])
+  }
+
+  left = schedule.unscheduled.values().sum()
+  verdict = if left == 0 {
+    "Nothing is left to schedule."
+  } else {
+    "STILL OWED, with no session scheduled: {left.with_noun("minute", "minutes")}."
+  }
+
+  table_of("Service,Owed,Scheduled,Unscheduled", rows, [:left, :right, :right, :right])
+    + "{verdict}\n"
 }
