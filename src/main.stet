@@ -9,6 +9,8 @@ import ./report
 // Works out the service minutes that a student is still owed, and schedules make-up sessions.
 data Options {
   file: cli.File?,  // the case, as JSON. Without it, standard input is read
+  ledger: Bool,     // also show which sessions counted toward each week
+  json: Bool,       // print everything as JSON
 }
 
 Options is cli.Cli { file as "FILE" }
@@ -28,7 +30,14 @@ fn main() -> u8 {
 
   statement = owed.recalculate(case) catch e { return stop(1, "{e}") }
 
-  output = report.text(case, statement)
+  output = if options.json {
+    report.json_text(case, statement)
+  } else if options.ledger {
+    report.text(case, statement) + "\n" + report.ledger_text(statement.ledger)
+  } else {
+    report.text(case, statement)
+  }
+
   io.with_stdout(add => add(output)) catch e { return stop(3, "the output is incomplete: {e}") }
 
   0

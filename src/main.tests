@@ -4,6 +4,7 @@ import server/scenarios { CommandResult, run_command }
 
 const example_bytes: [u8] = embed "../examples/maya.json"
 const expected_report: [u8] = embed "../examples/maya.txt"
+const expected_ledger: [u8] = embed "../examples/maya-ledger.txt"
 
 fn example() -> Text { example_bytes.utf8_lossy() }
 
@@ -23,6 +24,34 @@ test "the example is read from a file or from standard input" with scenarios {
     expected = CommandResult { stdout: expected_report.utf8_lossy() }
     expect run_command("maya.json") == expected
     expect run_command("", input: example()) == expected
+  })
+}
+
+test "the ledger follows the report" with scenarios {
+  with_tool(() => {
+    expect run_command("maya.json --ledger").stdout
+      == "{expected_report.utf8_lossy()}\n{expected_ledger.utf8_lossy()}"
+  })
+}
+
+test "JSON has the balances, the schedule and the ledger" with scenarios {
+  with_tool(() => {
+    document = json.parse(run_command("maya.json --json").stdout)
+    expect document.at("balances").item(0).at("owed").int() == 156
+    expect document.at("make_ups").item(1).at("time").text() == "09:30-09:50"
+    expect document.at("unscheduled").at("group reading").int() == 30
+    expect document.at("entries").item(0).at("draws").item(0).at("session").int() == 15
+  })
+}
+
+test "delivered time that counts for nothing is pointed out" with scenarios {
+  with_tool(() => {
+    misspelled = example().replace(
+      `reading", "outcome": "delivered", "make_up"`,
+      `raeding", "outcome": "delivered", "make_up"`,
+    )
+    expect run_command("", input: misspelled).stdout
+      .contains("Delivered but not credited: 30 minutes of individual raeding\n")
   })
 }
 

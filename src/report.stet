@@ -1,14 +1,18 @@
-// Writes a statement for a person to read.
+// Writes a statement for a person to read, or as JSON.
+import json { Json }
 import printf
 import time { Date }
 import unicode
+import ./balances { Balance }
+import ./ledger { Entry, Ledger }
 import ./owed { Case, Statement }
-import ./schedule { Schedule }
+import ./plans { Need, Service }
+import ./schedule { Hold, MakeUp, Schedule }
 
 pub fn text(case: Case, statement: Statement) -> Text {
   [
     heading(case, statement),
-    balance_table(case, statement),
+    balance_table(case, statement) + uncredited_notes(statement.ledger),
     schedule_table(statement.schedule),
     remainder_table(statement.schedule),
   ].join("\n")
@@ -45,6 +49,23 @@ fn balance_table(case: Case, statement: Statement) -> Text {
     + "Owed = {sum} + not offered\n"
 }
 
+// A misspelled service or a missing rate shows up here, and not just as a larger debt.
+fn uncredited_notes(ledger: Ledger) -> Text {
+  var uncredited = Map<Service, Int>()
+  for at, session in ledger.log {
+    if session.outcome == :delivered and ledger.unused[at] > 0 {
+      uncredited.get_or_insert(session.service, 0) += ledger.unused[at]
+    }
+  }
+
+  uncredited
+    .map((service, minutes) => {
+      name = printf.replace_control_chars("{service}")
+      "Delivered but not credited: {minutes.with_noun("minute", "minutes")} of {name}\n"
+    })
+    .join("")
+}
+
 const weekday_names = ["Mon", "Tue", "Wed", "Thu", "Fri", "Sat", "Sun"]
 
 fn day_text(date: Date) -> Text { "{weekday_names[date.weekday() - 1]} {date}" }
@@ -78,4 +99,60 @@ fn remainder_table(schedule: Schedule) -> Text {
 
   table_of("Service,Owed,Scheduled,Unscheduled", rows, [:left, :right, :right, :right])
     + "{verdict}\n"
+}
+
+// Shows how each week's minutes were accounted for, and from which sessions.
+pub fn ledger_text(ledger: Ledger) -> Text {
+  var entries = List.filled(ledger.needs.size, List<Entry>())
+  for entry in ledger.entries { entries[entry.need].push(entry) }
+
+  var rows = List<List<Text>>()
+  for at, need in ledger.needs {
+    rows.push(["{need.week}", "{need.service}", "{need.minutes}", "required"])
+    for entry in entries[at] {
+      rows.push(["", "", "{entry.minutes}", entry.outcome.name, sources(ledger, entry)])
+    }
+
+    if ledger.open[at] > 0 { rows.push(["", "", "{ledger.open[at]}", "not offered"]) }
+  }
+
+  table_of("Week of,Service,Minutes,As,From", rows, [:left, :left, :right])
+}
+
+fn sources(ledger: Ledger, entry: Entry) -> Text {
+  draws = entry.draws.map(draw => "{draw.minutes} on {ledger.log[draw.session].date}").join(", ")
+  rate = entry.rate
+  if rate.from == rate.to { return draws }
+  "{draws} ({rate.from}, {rate.minutes} for {rate.count_as})"
+}
+
+data Document {
+  student: Text,
+  as_of: Date,
+  balances: List<Balance>,
+  make_ups: List<MakeUp>,
+  holds: List<Hold>,
+  unscheduled: Map<Service, Int>,
+  needs: List<Need>,
+  entries: List<Entry>,
+  unused: List<Int>,
+}
+
+Document is Json
+
+pub fn json_text(case: Case, statement: Statement) -> Text {
+  Statement { balances, schedule, ledger } = statement
+  document = Document {
+    student: case.student,
+    as_of: case.as_of,
+    balances,
+    make_ups: schedule.make_ups,
+    holds: schedule.holds,
+    unscheduled: schedule.unscheduled,
+    needs: ledger.needs,
+    entries: ledger.entries,
+    unused: ledger.unused,
+  }
+
+  json.pretty(json.encode(document)) + "\n"
 }
