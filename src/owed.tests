@@ -241,3 +241,122 @@ test "the log's order doesn't change what's owed" (seed: Int) {
   expect recalculate(Case { ..case, log: case.log.reversed() }).balances
     == recalculate(case).balances
 }
+
+fn falls_on(day: Day, date: Date) -> Bool {
+  day == :once(date) or ((date.day + 5) % 7 < 5 and day == :weekly(Weekday.all[(date.day + 5) % 7]))
+}
+
+// For each minute of a day, whether the teacher is free and nothing is booked.
+fn free_minutes(timetable: Timetable, date: Date) -> List<Bool> {
+  var free = List.filled(24 * 60, false)
+  regular = timetable.regular_sessions.map(each => Period { day: each.day, time: each.time })
+  for (periods, is_free) in [
+    (timetable.free_periods, true),
+    (timetable.commitments + regular, false),
+  ] {
+    for period in periods {
+      if not falls_on(period.day, date) { continue }
+      for minute in period.time.start..period.time.end { free[minute] = is_free }
+    }
+  }
+
+  free
+}
+
+// Marks the minutes as taken, and expects that they were free.
+fn occupy(edit free: List<Bool>, time: Span) {
+  for minute in time.start..time.end {
+    expect free[minute]
+    free[minute] = false
+  }
+}
+
+test "make-ups take only free time, and none is left idle while a session is owed" (seed: Int) {
+  case = some_case(seed)
+  Statement { balances, schedule, .. } = recalculate(case)
+  shortest = case.district.shortest_make_up
+  for balance in balances {
+    booked = schedule.make_ups
+      .filter(each => each.service == balance.service)
+      .sum(each => each.time.end - each.time.start)
+    expect booked <= balance.owed
+      and schedule.unscheduled.get(balance.service) == balance.owed - booked
+  }
+
+  days = [1, 2, 3, 4, 5].flat_map(week => school_days(case, week)).filter(date => date > case.as_of)
+  expect schedule.make_ups.all(each => days.has(each.date))
+  for date in days {
+    var free = free_minutes(case.timetable, date), total = 0
+    for hold in schedule.holds {
+      if hold.date == date { occupy(edit free, hold.time) }
+    }
+
+    for make_up in schedule.make_ups {
+      if make_up.date != date { continue }
+      occupy(edit free, make_up.time)
+      expect make_up.time.end - make_up.time.start >= shortest
+      total += make_up.time.end - make_up.time.start
+    }
+
+    expect total <= case.district.most_make_up_per_day
+    has_room = total + shortest <= case.district.most_make_up_per_day
+      and free.split_where(is_free => not is_free).any(run => run.size >= shortest)
+    expect not has_room or schedule.unscheduled.all((_, left) => left < shortest)
+  }
+}
+
+test "a week has make-ups only if its regular minutes are booked or held" (seed: Int) {
+  case = some_case(seed)
+  schedule = recalculate(case).schedule
+  for week in 1..=5 {
+    if not schedule.make_ups.any(each => week_of(each.date) == week) { continue }
+    var lacking = 0
+    for service in services {
+      own = case.timetable.regular_sessions.filter(each => each.service == service)
+      alone = Timetable { free_periods: own.map(each => Period { day: each.day, time: each.time }) }
+      booked =
+        school_days(case, week).sum(date => free_minutes(alone, date).count(is_booked => is_booked))
+      lacking += max(required(case, service, week) - booked, 0)
+    }
+
+    expect schedule.holds
+        .filter(hold => week_of(hold.date) == week)
+        .sum(hold => hold.time.end - hold.time.start)
+      == lacking
+  }
+}
+
+test "once the make-ups and regular sessions are given, only the unscheduled minutes are owed" (
+  seed: Int,
+) {
+  var case = some_case(seed)
+  case.district.substitutions = []
+  schedule = recalculate(case).schedule
+  for each in schedule.make_ups {
+    case.log.push(Session {
+      date: each.date,
+      time: each.time,
+      service: each.service,
+      outcome: :delivered,
+      is_make_up: true,
+    })
+  }
+
+  // The week in progress may have had some of its sessions, so it's left out of this test.
+  if not is_due(case, week_of(case.as_of)) { return }
+  for week in week_of(case.as_of) + 1..=5 {
+    date = school_days(case, week).first() else continue
+    for at, service in services {
+      minutes = required(case, service, week)
+      time = Span { start: at * 120, end: at * 120 + max(minutes, 1) }
+      if minutes > 0 {
+        case.log.push(Session { date, time, service, outcome: :delivered })
+      }
+    }
+  }
+
+  case.as_of = november(30)
+  for balance in recalculate(case).balances {
+    expect schedule.unscheduled.get(balance.service) == balance.owed
+  }
+}

@@ -1,0 +1,57 @@
+#!/usr/bin/env python3
+# Runs the built program on far more than one student ever has: thirteen years with twenty
+# services and twelve sessions a day, and then a calendar that runs to the last date there is.
+import datetime
+import json
+import os
+import subprocess
+
+DAY = datetime.timedelta(days=1)
+WEEKDAYS = ["monday", "tuesday", "wednesday", "thursday", "friday"]
+SUBJECTS = [f"subject {number}" for number in range(10)]
+
+
+def run(case):
+    done = subprocess.run(
+        [os.environ["PROGRAM"], "--json"], input=json.dumps(case).encode(), stdout=subprocess.PIPE, check=True
+    )
+    return json.loads(done.stdout)
+
+
+def plan(effective, setting):
+    requires = [{"service": f"{setting} {subject}", "minutes_per_week": 150} for subject in SUBJECTS]
+    return {"effective": str(effective), "requires": requires}
+
+
+first = datetime.date(2014, 1, 6)
+weeks = 13 * 52
+dates = [first + DAY * (7 * week + day) for week in range(weeks) for day in range(5)]
+log = [
+    {
+        "date": str(date),
+        "time": f"{hour:02}:00-{hour:02}:30",
+        "service": f"group {SUBJECTS[hour % 10]}",
+        "outcome": "delivered" if hour < 10 else "missed",
+    }
+    for date in dates
+    for hour in range(12)
+]
+rates = [{"from": f"group {s}", "to": f"individual {s}", "minutes": 2, "count_as": 1} for s in SUBJECTS]
+case = {
+    "student": "Sam",
+    "as_of": str(dates[-1]),
+    "plans": {"original": plan(first, "group"), "amended": plan(first + DAY * 7, "individual")},
+    "calendar": {"first_day": str(first), "last_day": "2060-12-31"},
+    "district": {"substitutions": rates, "shortest_make_up": 15},
+    "timetable": {"free_periods": [{"day": day, "time": "08:00-15:00"} for day in WEEKDAYS]},
+    "log": log,
+}
+
+owed = (weeks - 1) * 75
+statement = run(case)
+assert [balance["owed"] for balance in statement["balances"]] == [owed] * 10 + [0] * 10
+assert sum(statement["unscheduled"].values()) == 0
+
+case["calendar"]["last_day"] = "9999-12-31"
+case["timetable"] = {}
+assert sum(run(case)["unscheduled"].values()) == owed * 10
