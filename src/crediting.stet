@@ -16,6 +16,8 @@ pub fn credit(
   district: District,
   as_of: Date,
 ) -> Ledger {
+  claim result.log == log and result.district == district
+
   var ledger = Ledger.new(district, copy log, plans.needs(calendar, as_of))
   rates = district.rates(plans.services())
   in_order =
@@ -58,6 +60,9 @@ fn count_pass(
   outcome: Outcome,
   reach: Reach,
 ) {
+  proved require every rate in rates { ledger.district.allows(rate) }
+  claim ledger.log == old ledger.log and ledger.district == old ledger.district
+
   for rate in rates {
     pool = sessions.filter(at => ledger.log[at].service == rate.from and ledger.unused[at] > 0)
     for need in reverse 0..ledger.needs.size {

@@ -27,6 +27,8 @@ pub fn District.allows(self, rate: Rate) -> Bool {
 // The rates in the order that they're applied: each service for itself, and then the substitutions
 // from the most generous down. Equal ones stay in the district's order.
 pub fn District.rates(self, services: [Service]) -> List<Rate> {
+  claim every rate in result { @allows(rate) }
+
   var substitutions: List<Rate> = copy @substitutions
   substitutions.sort_with((a, b) => a.count_as * b.minutes > b.count_as * a.minutes)
   services.map(service => Rate { from: service, to: service, minutes: 1, count_as: 1 })
@@ -34,7 +36,12 @@ pub fn District.rates(self, services: [Service]) -> List<Rate> {
 }
 
 // What some minutes of `from` are worth as `to`. Rounding down favors the student.
-pub fn Rate.worth(self, given: Int) -> Int { given * @count_as / @minutes }
+pub fn Rate.worth(self, given: Int) -> Int {
+  require given >= 0
+  claim result >= 0 and result * @minutes <= given * @count_as < (result + 1) * @minutes
+
+  given * @count_as / @minutes
+}
 
 // The fewest minutes of `from` that are worth `wanted` minutes of `to`.
 pub fn Rate.cost(self, wanted: Int) -> Int { (wanted * @minutes).ceil_div(@count_as) }

@@ -21,6 +21,55 @@ pub type Ledger {
   pub readonly unused: List<Int>,  // For each session, the minutes that no entry draws on.
   pub readonly open: List<Int>,    // For each need, the minutes that no entry accounts for.
 }
+  claim @unused.size == @log.size and @open.size == @needs.size
+
+  // No minute is used twice: what's drawn from a session and what's left add up to its length.
+  claim every at, session in @log {
+    @unused[at] >= 0 and drawn(@entries, at) + @unused[at] == session.time.end - session.time.start
+  }
+
+  // No need is given more than it requires, and the rest of it stays open.
+  claim every at, need in @needs {
+    @open[at] >= 0 and counted(@entries, at) + @open[at] == need.minutes
+  }
+
+  claim every entry in @entries { is_justified(entry, @district, @log, @needs) }
+
+spec fn drawn_by(draws: [Draw], session: Int) -> Int {
+  draws.sum(draw => if draw.session == session { draw.minutes } else { 0 })
+}
+
+pub spec fn drawn(entries: [Entry], session: Int) -> Int {
+  entries.sum(entry => drawn_by(entry.draws, session))
+}
+
+pub spec fn counted(entries: [Entry], need: Int) -> Int {
+  entries.sum(entry => if entry.need == need { entry.minutes } else { 0 })
+}
+
+// An entry is worth no more than its draws are at a rate that the district allows between their
+// service and the need's. It never draws on an earlier week, and an absence stays in its own.
+pub spec fn is_justified(entry: Entry, district: District, log: [Session], needs: [Need]) -> Bool {
+  rate = entry.rate
+  entry.need < needs.size
+    and rate.to == needs[entry.need].service
+    and (if rate.from == rate.to {
+      rate.minutes == rate.count_as
+    } else {
+      district.substitutions.has(rate)
+    })
+    and 0 <= entry.minutes
+    and entry.minutes * rate.minutes <= entry.draws.sum(draw => draw.minutes) * rate.count_as
+    and every draw in entry.draws {
+      draw.minutes > 0
+        and draw.session < log.size
+        and log[draw.session].service == rate.from
+        and log[draw.session].outcome == entry.outcome
+        and log[draw.session].date.monday() >= needs[entry.need].week
+        and (entry.outcome == :delivered
+          or log[draw.session].date.monday() == needs[entry.need].week)
+    }
+}
 
 pub fn Ledger.new(
   take district: District,
@@ -42,7 +91,9 @@ fn is_in_time(session: Session, need: Need) -> Bool {
 // rate's service. It takes them in order, and pools them so that an odd minute isn't lost from
 // each.
 pub fn Ledger.count(edit self, need: Size, outcome: Outcome, rate: Rate, candidates: [Size]) {
-  require need < @needs.size and rate.to == @needs[need].service and @district.allows(rate)
+  require need < @needs.size and rate.to == @needs[need].service
+  proved require @district.allows(rate)
+  claim @district == old @district and @log == old @log and @needs == old @needs
 
   usable = candidates.filter(at => {
     session = @log[at]
@@ -56,12 +107,23 @@ pub fn Ledger.count(edit self, need: Size, outcome: Outcome, rate: Rate, candida
 
   draws = draw(edit @unused, usable, rate.cost(affordable))
   minutes = min(affordable, rate.worth(draws.sum(each => each.minutes)))
+  prove minutes * rate.minutes <= draws.sum(draw => draw.minutes) * rate.count_as
+  prove every each in draws { usable.has(each.session) }
+  entry = Entry { need, outcome, rate, draws, minutes }
+  prove is_justified(entry, @district, @log, @needs)
   @open[need] -= minutes
-  @entries.push(Entry { need, outcome, rate, draws, minutes })
+  @entries.push(entry)
 }
 
 // Takes up to `wanted` unused minutes from the sessions, in order.
 fn draw(edit unused: List<Int>, sessions: [Size], wanted: Int) -> List<Draw> {
+  claim unused.size == (old unused).size
+  claim every at in 0..unused.size {
+    drawn_by(result, at) + unused[at] == (old unused)[at] and unused[at] >= min((old unused)[at], 0)
+  }
+
+  claim every each in result { each.minutes > 0 and sessions.has(each.session) }
+
   var draws = List<Draw>(), left = wanted
   for session in sessions {
     minutes = min(left, unused[session])

@@ -1,7 +1,7 @@
 // The library's entry point: `recalculate` turns a Case into a Statement.
 import json { Json }
 import time { Date }
-import ./balances { Balance, balance }
+import ./balances { Balance, balance, still_owed }
 import ./calendar { Calendar }
 import ./crediting
 import ./district { District }
@@ -41,6 +41,15 @@ pub Problem is Shown {
 }
 
 pub fn recalculate(case: Case) -> Statement {
+  // The ledger's own claims are therefore about this case's log and rules.
+  claim if succeeds {
+    result.ledger.log == case.log and result.ledger.district == case.district
+  }
+
+  claim if succeeds {
+    every each in result.balances { each.owed == still_owed(result.ledger, each.service) }
+  }
+
   if case.plans.amended.effective > case.as_of { fail Problem.not_retroactive }
   check_log(case.log, case.as_of)
 
