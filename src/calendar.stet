@@ -25,6 +25,10 @@ pub fn Calendar.school_days(self) -> List<Date> {
 
 // The school days of each week that has any.
 pub fn Calendar.school_weeks(self) -> List<List<Date>> {
+  claim every week in result {
+    every date in week { @is_school_day(date) }
+  }
+
   days = @school_days()
   days.chunks_by(date => date.monday()).map(week => copy week)
 }

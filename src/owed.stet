@@ -7,7 +7,7 @@ import ./crediting
 import ./district { District }
 import ./ledger { Ledger }
 import ./plans { Plans }
-import ./schedule { Schedule }
+import ./schedule { Schedule, are_allowed }
 import ./sessions { Session }
 import ./timetable { Timetable }
 
@@ -48,6 +48,14 @@ pub fn recalculate(case: Case) -> Statement {
 
   claim if succeeds {
     every each in result.balances { each.owed == still_owed(result.ledger, each.service) }
+  }
+
+  claim if succeeds {
+    every each in result.balances { result.schedule.owed.get(each.service) == each.owed }
+  }
+
+  claim if succeeds {
+    are_allowed(result.schedule.make_ups, case.calendar, case.timetable, case.as_of)
   }
 
   if case.plans.amended.effective > case.as_of { fail Problem.not_retroactive }

@@ -5,7 +5,7 @@ import ./calendar { Calendar }
 import ./district { District }
 import ./plans { Plans, Service }
 import ./sessions { Span }
-import ./timetable { Timetable }
+import ./timetable { Timetable, is_all_free }
 
 pub data MakeUp { date: Date, time: Span, service: Service }
 
@@ -21,6 +21,42 @@ pub type Schedule {
   pub readonly make_ups: List<MakeUp> = [],
   pub readonly holds: List<Hold> = [],
 }
+  // Every owed minute is either in a make-up or listed as unscheduled.
+  claim every service: Service {
+    booked(@make_ups, service) + (@unscheduled.get(service) else 0) == (@owed.get(service) else 0)
+  }
+
+  // No service is given more make-up time than it's owed.
+  claim every _, left in @unscheduled { left >= 0 }
+
+  // Each make-up ends before any later one begins.
+  claim every j in 0..@make_ups.size {
+    every i in 0..j {
+      ends_by(@make_ups[i], @make_ups[j].date, @make_ups[j].time.start)
+    }
+  }
+
+pub spec fn booked(make_ups: [MakeUp], service: Service) -> Int {
+  make_ups.sum(each => if each.service == service { each.time.end - each.time.start } else { 0 })
+}
+
+fn ends_by(make_up: MakeUp, date: Date, minute: Int) -> Bool {
+  make_up.date < date or (make_up.date == date and make_up.time.end <= minute)
+}
+
+// The make-ups are on school days after `as_of`, in time that's free.
+pub spec fn are_allowed(
+  make_ups: [MakeUp],
+  calendar: Calendar,
+  timetable: Timetable,
+  as_of: Date,
+) -> Bool {
+  every each in make_ups {
+    each.date > as_of
+      and calendar.is_school_day(each.date)
+      and is_all_free(timetable, each.date, each.time)
+  }
+}
 
 pub fn fit(
   owed: Map<Service, Int>,
@@ -30,14 +66,25 @@ pub fn fit(
   district: District,
   as_of: Date,
 ) -> Schedule {
+  require owed.all((_, minutes) => minutes >= 0)
+  claim result.owed == owed
+  claim are_allowed(result.make_ups, calendar, timetable, as_of)
+
   var schedule = Schedule { owed, unscheduled: owed }
   shortest = district.shortest_make_up
   for days in calendar.school_weeks() {
-    var to_hold = unbooked_regular_minutes(plans, timetable, days)
+    invariant schedule.owed == owed and are_allowed(schedule.make_ups, calendar, timetable, as_of)
+
+    var to_hold: Size = unbooked_regular_minutes(plans, timetable, days)
     for date in days {
+      invariant schedule.owed == owed and are_allowed(schedule.make_ups, calendar, timetable, as_of)
+
       if date <= as_of { continue }
       var allowance: Int = district.most_make_up_per_day
       for opening in timetable.openings(date) {
+        invariant schedule.owed == owed
+          and are_allowed(schedule.make_ups, calendar, timetable, as_of)
+
         if schedule.next_service(shortest) is none { return schedule }
         if opening.minutes() < shortest { continue }
 
@@ -50,9 +97,11 @@ pub fn fit(
         to_hold -= held
 
         end = min(opening.end, start + allowance)
-        if start < end {
-          allowance -= schedule.fill(date, Span { start, end }, shortest)
-        }
+        if start >= end { continue }
+        room = Span { start, end }
+        spec before = schedule.make_ups
+        allowance -= schedule.fill(date, room, shortest)
+        proof stays_allowed(before, schedule.make_ups, date, room, calendar, timetable, as_of)
       }
     }
   }
@@ -70,8 +119,18 @@ fn unbooked_regular_minutes(plans: Plans, timetable: Timetable, days: [Date]) ->
 
 // Books sessions from the start of `room`, and returns how many of its minutes they take.
 fn Schedule.fill(edit self, date: Date, room: Span, shortest: Int) -> Int {
+  claim @owed == old @owed and only_shortened(old @make_ups, @make_ups)
+  claim every at in (old @make_ups).size..@make_ups.size { is_within(@make_ups[at], date, room) }
+
   var start = room.start
   while room.end - start >= shortest {
+    invariant start >= room.start
+      and @owed == old @owed
+      and only_shortened(old @make_ups, @make_ups)
+    invariant every at in (old @make_ups).size..@make_ups.size {
+      is_within(@make_ups[at], date, room)
+    }
+
     service = @next_service(shortest) else break
     @top_up(service, shortest)
     end = min(room.end, start + @unscheduled_of(service))
@@ -102,19 +161,51 @@ fn Schedule.can_add_session(self, service: Service, shortest: Int) -> Bool {
 // If what's left of a service is too little for a session, takes the difference off the ends of its
 // latest ones. So 65 minutes can be 30, 20 and 15, where 30 and 30 would strand five.
 fn Schedule.top_up(edit self, service: Service, shortest: Int) {
+  claim @owed == old @owed and @make_ups.size == (old @make_ups).size
+  claim only_shortened(old @make_ups, @make_ups)
+
   for at in reverse 0..@make_ups.size {
-    lacking = shortest - @unscheduled_of(service)
-    if lacking <= 0 { return }
+    left = @unscheduled_of(service)
+    if left >= shortest { return }
     time = @make_ups[at].time
     if @make_ups[at].service != service or time.minutes() <= shortest { continue }
 
-    minutes = min(lacking, time.minutes() - shortest)
+    minutes = min(shortest - left, time.minutes() - shortest)
     @make_ups[at].time = Span { ..time, end: time.end - minutes }
-    @unscheduled[service] = @unscheduled_of(service) + minutes
+    @unscheduled[service] = left + minutes
   }
 }
 
 fn Schedule.book(edit self, take make_up: MakeUp) {
+  proved require make_up.time.minutes() <= @unscheduled_of(make_up.service)
+  require @make_ups.is_empty()
+    or ends_by(@make_ups[@make_ups.size - 1], make_up.date, make_up.time.start)
+
   @unscheduled[make_up.service] = @unscheduled_of(make_up.service) - make_up.time.minutes()
   @make_ups.push(make_up)
+}
+
+spec fn is_within(make_up: MakeUp, date: Date, time: Span) -> Bool {
+  make_up.date == date and time.start <= make_up.time.start and make_up.time.end <= time.end
+}
+
+// The make-ups that were there `before` are still there, though they may be shorter.
+spec fn only_shortened(before: [MakeUp], after: [MakeUp]) -> Bool {
+  before.size <= after.size
+    and every at, each in before { is_within(after[at], each.date, each.time) }
+}
+
+proof fn stays_allowed(
+  before: [MakeUp],
+  after: [MakeUp],
+  date: Date,
+  room: Span,
+  calendar: Calendar,
+  timetable: Timetable,
+  as_of: Date,
+) {
+  require are_allowed(before, calendar, timetable, as_of) and only_shortened(before, after)
+  require every at in before.size..after.size { is_within(after[at], date, room) }
+  require date > as_of and calendar.is_school_day(date) and is_all_free(timetable, date, room)
+  claim are_allowed(after, calendar, timetable, as_of)
 }

@@ -54,8 +54,28 @@ pub data Timetable {
 
 pub Timetable is Json
 
+// The minute is in a free period, and in no regular session or other commitment.
+pub spec fn is_free(timetable: Timetable, date: Date, minute: Int) -> Bool {
+  opaque
+  (any each in timetable.free_periods {
+    each.day.includes(date) and each.time.start <= minute < each.time.end
+  })
+    and (every each in timetable.regular_sessions {
+      not (each.day.includes(date) and each.time.start <= minute < each.time.end)
+    })
+    and (every each in timetable.commitments {
+      not (each.day.includes(date) and each.time.start <= minute < each.time.end)
+    })
+}
+
+pub spec fn is_all_free(timetable: Timetable, date: Date, time: Span) -> Bool {
+  every minute in time.start..time.end { is_free(timetable, date, minute) }
+}
+
 // The stretches of a day that a free period covers and nothing else claims, in order.
 pub fn Timetable.openings(self, date: Date) -> List<Span> {
+  claim every span in result { is_all_free(self, date, span) }
+
   free = @free_periods.filter(each => each.day.includes(date)).map(each => each.time)
   regular = @regular_sessions.filter(each => each.day.includes(date)).map(each => each.time)
   other = @commitments.filter(each => each.day.includes(date)).map(each => each.time)
@@ -71,12 +91,22 @@ pub fn Timetable.regular_minutes(self, service: Service, days: [Date]) -> Int {
   })
 }
 
+spec fn is_uncovered(run: Span, spans: [Span], covers: [Span]) -> Bool {
+  every minute in run.start..run.end {
+    spans.any(span => span.has(minute)) and not covers.any(span => span.has(minute))
+  }
+}
+
 // The longest runs of minutes that are in one of `spans` and in none of `covers`.
 fn uncovered(spans: [Span], covers: [Span]) -> List<Span> {
+  claim every run in result { is_uncovered(run, spans, covers) }
+
   var runs = List<Span>()
   first = spans.map(span => span.start).min() else return runs
   end = spans.map(span => span.end).max() else return runs
   for minute in first..end {
+    invariant every run in runs { is_uncovered(run, spans, covers) }
+
     if not spans.any(span => span.has(minute)) or covers.any(span => span.has(minute)) { continue }
     if runs.last() is some(run) and run.end == minute {
       runs[runs.size - 1] = Span { start: run.start, end: minute + 1 }
