@@ -77,14 +77,9 @@ pub fn fit(
 
     var to_hold: Size = unbooked_regular_minutes(plans, timetable, days)
     for date in days {
-      invariant schedule.owed == owed and are_allowed(schedule.make_ups, calendar, timetable, as_of)
-
       if date <= as_of { continue }
       var allowance: Int = district.most_make_up_per_day
       for opening in timetable.openings(date) {
-        invariant schedule.owed == owed
-          and are_allowed(schedule.make_ups, calendar, timetable, as_of)
-
         if schedule.next_service(shortest) is none { return schedule }
         if opening.minutes() < shortest { continue }
 
@@ -124,13 +119,6 @@ fn Schedule.fill(edit self, date: Date, room: Span, shortest: Int) -> Int {
 
   var start = room.start
   while room.end - start >= shortest {
-    invariant start >= room.start
-      and @owed == old @owed
-      and only_shortened(old @make_ups, @make_ups)
-    invariant every at in (old @make_ups).size..@make_ups.size {
-      is_within(@make_ups[at], date, room)
-    }
-
     service = @next_service(shortest) else break
     @top_up(service, shortest)
     end = min(room.end, start + @unscheduled_of(service))

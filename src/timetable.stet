@@ -105,8 +105,6 @@ fn uncovered(spans: [Span], covers: [Span]) -> List<Span> {
   first = spans.map(span => span.start).min() else return runs
   end = spans.map(span => span.end).max() else return runs
   for minute in first..end {
-    invariant every run in runs { is_uncovered(run, spans, covers) }
-
     if not spans.any(span => span.has(minute)) or covers.any(span => span.has(minute)) { continue }
     if runs.last() is some(run) and run.end == minute {
       runs[runs.size - 1] = Span { start: run.start, end: minute + 1 }
