@@ -313,7 +313,11 @@ test "a week has make-ups only if its regular minutes are booked or held" (seed:
     var lacking = 0
     for service in services {
       own = case.timetable.regular_sessions.filter(each => each.service == service)
-      alone = Timetable { free_periods: own.map(each => Period { day: each.day, time: each.time }) }
+      alone = Timetable {
+        free_periods: own.map(each => Period { day: each.day, time: each.time }),
+        commitments: case.timetable.commitments,
+      }
+
       booked =
         school_days(case, week).sum(date => free_minutes(alone, date).count(is_booked => is_booked))
       lacking += max(required(case, service, week) - booked, 0)

@@ -55,6 +55,11 @@ test "free time is held when a holiday takes the regular session" {
     == ["10 09:24-09:30 individual", "17 09:00-09:30 individual"]
 }
 
+test "free time is held when a commitment displaces the regular session" {
+  timetable = Timetable { ..mondays(), commitments: [period("2026-11-09", "08:00-09:30")] }
+  expect fitted(30, 0, timetable).lines() == ["16 09:30-10:00 individual"]
+}
+
 test "an earlier session gives up minutes so that the last is long enough" {
   district = District { shortest_make_up: 15 }
   expect fitted(65, 0, mondays(), district).lines()

@@ -78,16 +78,19 @@ pub fn Timetable.openings(self, date: Date) -> List<Span> {
 
   free = @free_periods.filter(each => each.day.includes(date)).map(each => each.time)
   regular = @regular_sessions.filter(each => each.day.includes(date)).map(each => each.time)
-  other = @commitments.filter(each => each.day.includes(date)).map(each => each.time)
-  uncovered(free, regular + other)
+  uncovered(free, regular + @commitments_on(date))
+}
+
+fn Timetable.commitments_on(self, date: Date) -> List<Span> {
+  @commitments.filter(each => each.day.includes(date)).map(each => each.time)
 }
 
 // The minutes of a service's regular sessions on some days. A minute that's listed twice counts
-// once.
+// once, and one that a commitment displaces doesn't count.
 pub fn Timetable.regular_minutes(self, service: Service, days: [Date]) -> Int {
   days.sum(date => {
     held = @regular_sessions.filter(each => each.service == service and each.day.includes(date))
-    uncovered(held.map(each => each.time), []).sum(span => span.minutes())
+    uncovered(held.map(each => each.time), @commitments_on(date)).sum(span => span.minutes())
   })
 }
 
