@@ -18,3 +18,34 @@
 4. An absence never cancels more than that session would have earned, in its own week.
 5. Make-up sessions never replace regular ones, and nobody is booked twice at once.
 6. Minutes that can't be scheduled stay visibly owed.
+
+## Other rules
+**Requirements**
+- Weeks run from Monday to Sunday. Days outside the calendar require nothing.
+- The amended plan replaces the whole original. In the week of the change, each covers its own days.
+- A week isn't due until its last school day. Till then, its regular sessions aren't credited.
+- Fractions of a minute go to the student: a week's requirement rounds up, and credit rounds down.
+
+**Crediting**
+- A week is credited from its own regular sessions, then with its excused absences, and then from
+  make-ups and time to spare in that week or later ones. The latest shortfall is made up first.
+- In each of those steps, a session goes to its own service, and then to substitutes from the best
+  rate down, with ties in the district's order. There's no search for the smallest possible debt.
+- Substitutions go one way and don't chain. A rate may be above one for one.
+- An absence from a make-up, on a closed day or before the original plan excuses nothing.
+- Time that was delivered on a weekend or a closed day counts.
+- Subjects are compared exactly. Delivered time that counts for nothing is listed in the report.
+
+**Scheduling**
+- Make-ups are as early and as long as they can be, and are of the very service that's owed. The
+  service with the most left goes next. The one teacher is taken to give them all.
+- Earlier make-ups are shortened if the last would be under the district's minimum. If they can't
+  be, those minutes stay unscheduled.
+- If a week's regular sessions don't cover the amended plan, because they aren't in the timetable or
+  a holiday or a commitment displaces them, that week's first free minutes are held for them.
+- Free periods that touch or overlap are joined.
+
+**Refusals**
+- A case is refused if its amendment takes effect before the original plan or after `as_of`, if a
+  session is logged after `as_of`, or if a plan repeats a service or the district repeats a pair.
+- So is one with an unknown field, or with overlapping sessions, unless one of the two was missed.
