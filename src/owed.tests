@@ -1,117 +1,31 @@
 // Generated cases, checked against the rules in NOTES.md. The checks work from the case itself, a
 // minute at a time, and share no arithmetic with the library.
-import random
-import ./calendar { Closure }
+import ./cases { services, some_case }
 import ./district { Rate }
-import ./fixtures { group_reading, individual_reading, individual_writing, november }
-import ./plans { Plan, Requirement, Service }
-import ./sessions { Outcome, Span }
-import ./timetable { Day, Period, RegularSession, Weekday }
+import ./plans { Service }
+import ./sessions { Span }
+import ./timetable { Day, Period, Weekday }
 
-const services = [group_reading, individual_reading, individual_writing]
+// Weeks and weekdays are numbered from 0 for Monday, December 29, 1969.
+fn week_of(date: Date) -> Int { (date.day_number() + 3).floor_div(7) }
 
-fn pick<T: Copy>(edit rng: random.Rng, items: [T]) -> T { items[rng.below(items.size)] }
+fn weekday_of(date: Date) -> Int { (date.day_number() + 3).floor_mod(7) }
 
-fn some_span(edit rng: random.Rng, hour: Int) -> Span {
-  start = hour * 60 + rng.below(30)
-  Span { start, end: start + 1 + rng.below(89) }
+// Every week that the calendar or the log touches.
+fn weeks(case: Case) -> List<Int> {
+  dates = case.log.map(session => session.date) + [case.calendar.first_day, case.calendar.last_day]
+  first = week_of(dates.min() else panic("there are dates"))
+  last = week_of(dates.max() else panic("there are dates"))
+  List.filled_by(last - first + 1, at => first + at)
 }
-
-fn some_period(edit rng: random.Rng) -> Period {
-  day: Day = if rng.chance(0.7) {
-    :weekly(pick(edit rng, Weekday.all))
-  } else {
-    :once(november(1 + rng.below(30)))
-  }
-
-  hour = 9 + rng.below(3)
-  Period { day, time: some_span(edit rng, hour) }
-}
-
-fn some_plan(edit rng: random.Rng, day: Int) -> Plan {
-  var requires = List<Requirement>()
-  for service in services {
-    if rng.chance(0.6) {
-      requires.push(Requirement { service, minutes_per_week: 1 + rng.below(120) })
-    }
-  }
-
-  Plan { effective: november(day), requires }
-}
-
-fn some_district(edit rng: random.Rng) -> District {
-  var substitutions = List<Rate>()
-  for from in services {
-    for to in services {
-      if from == to or rng.chance(0.6) { continue }
-      substitutions.push(Rate { from, to, minutes: 1 + rng.below(4), count_as: 1 + rng.below(3) })
-    }
-  }
-
-  District {
-    substitutions,
-    excused_time_is_owed: rng.chance(0.3),
-    shortest_make_up: 1 + rng.below(25),
-    most_make_up_per_day: 25 + rng.below(100),
-  }
-}
-
-// An unsorted log, with sessions on weekends and closed days too.
-fn some_log(edit rng: random.Rng, as_of: Int) -> List<Session> {
-  var log = List<Session>()
-  density = rng.float()
-  for day in 1..=as_of {
-    for hour in [9, 13] {
-      if not rng.chance(density) { continue }
-      log.push(Session {
-        date: november(day),
-        time: some_span(edit rng, hour),
-        service: pick(edit rng, services),
-        outcome: pick(edit rng, [Outcome.delivered, :delivered, :excused, :missed]),
-        is_make_up: rng.chance(0.2),
-      })
-    }
-  }
-
-  rng.shuffle(edit log)
-  log
-}
-
-fn some_case(seed: Int) -> Case {
-  var rng = random.new(seed)
-  began = 1 + rng.below(5)
-  amended = began + rng.below(8)
-  as_of = amended + rng.below(12)
-  closes = 1 + rng.below(26)
-  closure = Closure { first: november(closes), last: november(closes + rng.below(4)) }
-
-  var timetable = Timetable {}
-  for _ in 0..rng.below(9) { timetable.free_periods.push(some_period(edit rng)) }
-  for _ in 0..rng.below(4) { timetable.commitments.push(some_period(edit rng)) }
-  for _ in 0..rng.below(6) {
-    Period { day, time, .. } = some_period(edit rng)
-    timetable.regular_sessions.push(RegularSession { day, time, service: pick(edit rng, services) })
-  }
-
-  Case {
-    student: "Sam",
-    as_of: november(as_of),
-    plans: Plans { original: some_plan(edit rng, began), amended: some_plan(edit rng, amended) },
-    calendar: Calendar { first_day: november(2), last_day: november(30), closed: [closure] },
-    district: some_district(edit rng),
-    log: some_log(edit rng, as_of),
-    timetable,
-  }
-}
-
-// Weeks are numbered from 0 for the one that ends on Sunday, November 1.
-fn week_of(date: Date) -> Int { (date.day + 5) / 7 }
 
 fn school_days(case: Case, week: Int) -> List<Date> {
+  Calendar { first_day, last_day, closed } = case.calendar
   var days = List<Date>()
-  for day in 2..=30 {
-    is_closed = case.calendar.closed.any(closure => closure.first.day <= day <= closure.last.day)
-    if (day + 5) / 7 == week and (day + 5) % 7 < 5 and not is_closed { days.push(november(day)) }
+  for weekday in 0..5 {
+    date = Date.from_day_number(week * 7 - 3 + weekday)
+    is_closed = closed.any(closure => closure.first <= date <= closure.last)
+    if first_day <= date <= last_day and not is_closed { days.push(date) }
   }
 
   days
@@ -173,7 +87,7 @@ test "without substitutions, what's owed matches a week-by-week model" (seed: In
   case.district.substitutions = []
   for balance in recalculate(case).balances {
     var debt = 0
-    for week in 0..=5 {
+    for week in weeks(case) {
       var regular = 0, made_up = 0, excused = 0
       for session in case.log {
         if session.service != balance.service or week_of(session.date) != week { continue }
@@ -206,7 +120,7 @@ test "every required minute is accounted for, and no usable minute is left out" 
   statement = recalculate(case)
   for service in services {
     total =
-      [1, 2, 3, 4, 5].filter(week => is_due(case, week)).sum(week => required(case, service, week))
+      weeks(case).filter(week => is_due(case, week)).sum(week => required(case, service, week))
     b = statement.balances.first_where(balance => balance.service == service) else {
       expect total == 0
       continue
@@ -243,7 +157,7 @@ test "the log's order doesn't change what's owed" (seed: Int) {
 }
 
 fn falls_on(day: Day, date: Date) -> Bool {
-  day == :once(date) or ((date.day + 5) % 7 < 5 and day == :weekly(Weekday.all[(date.day + 5) % 7]))
+  day == :once(date) or (weekday_of(date) < 5 and day == :weekly(Weekday.all[weekday_of(date)]))
 }
 
 // For each minute of a day, whether the teacher is free and nothing is booked.
@@ -283,7 +197,7 @@ test "make-ups take only free time, and none is left idle while a session is owe
       and schedule.unscheduled.get(balance.service) == balance.owed - booked
   }
 
-  days = [1, 2, 3, 4, 5].flat_map(week => school_days(case, week)).filter(date => date > case.as_of)
+  days = weeks(case).flat_map(week => school_days(case, week)).filter(date => date > case.as_of)
   expect schedule.make_ups.all(each => days.has(each.date))
   for date in days {
     var free = free_minutes(case.timetable, date), total = 0
@@ -308,7 +222,7 @@ test "make-ups take only free time, and none is left idle while a session is owe
 test "a week has make-ups only if its regular minutes are booked or held" (seed: Int) {
   case = some_case(seed)
   schedule = recalculate(case).schedule
-  for week in 1..=5 {
+  for week in weeks(case) {
     if not schedule.make_ups.any(each => week_of(each.date) == week) { continue }
     var lacking = 0
     for service in services {
@@ -348,7 +262,7 @@ test "once the make-ups and regular sessions are given, only the unscheduled min
 
   // The week in progress may have had some of its sessions, so it's left out of this test.
   if not is_due(case, week_of(case.as_of)) { return }
-  for week in week_of(case.as_of) + 1..=5 {
+  for week in week_of(case.as_of) + 1..=week_of(case.calendar.last_day) {
     date = school_days(case, week).first() else continue
     for at, service in services {
       minutes = required(case, service, week)
@@ -359,7 +273,7 @@ test "once the make-ups and regular sessions are given, only the unscheduled min
     }
   }
 
-  case.as_of = november(30)
+  case.as_of = max(case.as_of, case.calendar.last_day)
   for balance in recalculate(case).balances {
     expect schedule.unscheduled.get(balance.service) == balance.owed
   }

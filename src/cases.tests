@@ -1,0 +1,152 @@
+// Generates cases for the tests. They run for up to three months, across the ends of months and
+// years, with closures that can take whole weeks.
+import random
+import time { Date }
+import ./calendar { Calendar, Closure }
+import ./district { District, Rate }
+import ./fixtures { group_reading, individual_reading, individual_writing }
+import ./owed { Case }
+import ./plans { Plan, Plans, Requirement, Service }
+import ./sessions { Outcome, Session, Span }
+import ./timetable { Day, Period, RegularSession, Timetable, Weekday }
+
+pub const services = [group_reading, individual_reading, individual_writing]
+
+// A case begins soon after one of these. They lead up to new years with and without a 53rd week, a
+// leap day, a February that lacks one, day number 0, and the ends of the range of dates.
+const seasons = [
+  "2026-10-26", "2026-12-07", "2024-12-09", "2028-02-07", "2100-02-08", "1969-12-08", "0000-01-10",
+  "9999-08-02",
+]
+
+pub fn pick<T: Copy>(edit rng: random.Rng, items: [T]) -> T { items[rng.below(items.size)] }
+
+pub fn after(date: Date, days: Int) -> Date { date.plus_days(days) else panic("that's a date") }
+
+fn some_date(edit rng: random.Rng, first: Date, last: Date) -> Date {
+  pick(edit rng, first.through(last))
+}
+
+fn some_span(edit rng: random.Rng, hour: Int) -> Span {
+  start = hour * 60 + rng.below(30)
+  Span { start, end: start + 1 + rng.below(89) }
+}
+
+fn some_period(edit rng: random.Rng, first: Date, last: Date) -> Period {
+  day: Day = if rng.chance(0.7) {
+    :weekly(pick(edit rng, Weekday.all))
+  } else {
+    :once(some_date(edit rng, first, last))
+  }
+
+  hour = 9 + rng.below(3)
+  Period { day, time: some_span(edit rng, hour) }
+}
+
+fn some_timetable(edit rng: random.Rng, first: Date, last: Date) -> Timetable {
+  var timetable = Timetable {}
+  for _ in 0..rng.below(9) {
+    timetable.free_periods.push(some_period(edit rng, first, last))
+  }
+
+  for _ in 0..rng.below(4) {
+    timetable.commitments.push(some_period(edit rng, first, last))
+  }
+
+  for _ in 0..rng.below(6) {
+    Period { day, time, .. } = some_period(edit rng, first, last)
+    timetable.regular_sessions.push(RegularSession { day, time, service: pick(edit rng, services) })
+  }
+
+  timetable
+}
+
+fn some_plan(edit rng: random.Rng, effective: Date) -> Plan {
+  var requires = List<Requirement>()
+  for service in services {
+    if rng.chance(0.6) {
+      requires.push(Requirement { service, minutes_per_week: 1 + rng.below(120) })
+    }
+  }
+
+  Plan { effective, requires }
+}
+
+fn some_district(edit rng: random.Rng) -> District {
+  var substitutions = List<Rate>()
+  for from in services {
+    for to in services {
+      if from == to or rng.chance(0.6) { continue }
+      substitutions.push(Rate { from, to, minutes: 1 + rng.below(4), count_as: 1 + rng.below(3) })
+    }
+  }
+
+  rng.shuffle(edit substitutions)
+  District {
+    substitutions,
+    excused_time_is_owed: rng.chance(0.3),
+    shortest_make_up: 1 + rng.below(25),
+    most_make_up_per_day: 25 + rng.below(100),
+  }
+}
+
+// The closures are in no order, and may overlap each other or the calendar's ends.
+fn some_calendar(edit rng: random.Rng, first_day: Date, last_day: Date) -> Calendar {
+  var closed = List<Closure>()
+  for _ in 0..rng.below(4) {
+    first = some_date(edit rng, after(first_day, -3), last_day)
+    longest = pick(edit rng, [1, 4, 17])
+    closed.push(Closure { first, last: after(first, rng.below(longest)) })
+  }
+
+  Calendar { first_day, last_day, closed }
+}
+
+// An unsorted log, with sessions on weekends and closed days too. Only missed sessions overlap.
+fn some_log(edit rng: random.Rng, first: Date, as_of: Date) -> List<Session> {
+  var log = List<Session>()
+  density = rng.float()
+  for date in first.through(as_of) {
+    for hour in [9, 13] {
+      if not rng.chance(density) { continue }
+      session = Session {
+        date,
+        time: some_span(edit rng, hour),
+        service: pick(edit rng, services),
+        outcome: pick(edit rng, [Outcome.delivered, :delivered, :excused, :missed]),
+        is_make_up: rng.chance(0.2),
+      }
+
+      log.push(session)
+      if rng.chance(0.1) {
+        log.push(Session { ..session, time: some_span(edit rng, hour), outcome: :missed })
+      }
+    }
+  }
+
+  rng.shuffle(edit log)
+  log
+}
+
+// A case that has to be accepted. The plans and the log may begin before the calendar does, and
+// `as_of` may be after its last day.
+pub fn some_case(seed: Int) -> Case {
+  var rng = random.new(seed)
+  season = Date.parse(pick(edit rng, seasons)) else panic("that's a date")
+  start = after(season, rng.below(21))
+  stretch = pick(edit rng, [12, 30])
+  began = after(start, rng.below(7))
+  amended = after(began, rng.below(stretch))
+  as_of = after(amended, rng.below(stretch))
+  first_day = after(start, rng.below(7))
+  last_day = max(first_day, after(as_of, rng.below(30) - 3))
+  Case {
+    student: "Sam",
+    as_of,
+    plans: Plans { original: some_plan(edit rng, began), amended: some_plan(edit rng, amended) },
+    calendar: some_calendar(edit rng, first_day, last_day),
+    district: some_district(edit rng),
+    log: some_log(edit rng, start, as_of),
+    timetable: some_timetable(edit rng, after(as_of, -3), after(as_of, 26)),
+  }
+}
