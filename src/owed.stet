@@ -8,7 +8,7 @@ import ./district { District }
 import ./ledger { Ledger }
 import ./plans { Plans }
 import ./schedule { Schedule, are_allowed }
-import ./sessions { Session }
+import ./sessions { Session, has_no_clash, no_minute_is_shared, sessions_at }
 import ./timetable { Timetable }
 
 // All that the teacher supplies about one student.
@@ -41,6 +41,19 @@ pub Problem is Shown {
 }
 
 pub fn recalculate(case: Case) -> Statement {
+  // A case is refused for these three reasons, and for no other.
+  claim succeeds
+    == (case.plans.amended.effective <= case.as_of
+      and (every session in case.log { session.date <= case.as_of })
+      and has_no_clash(case.log))
+
+  // The ledger never draws twice on a minute of a session, so with this, never on one of the day.
+  claim if succeeds {
+    every date: Date {
+      every minute in 0..24 * 60 { sessions_at(case.log, date, minute) <= 1 }
+    }
+  }
+
   // The ledger's own claims are therefore about this case's log and rules.
   claim if succeeds {
     result.ledger.log == case.log and result.ledger.district == case.district
@@ -60,6 +73,11 @@ pub fn recalculate(case: Case) -> Statement {
 
   if case.plans.amended.effective > case.as_of { fail Problem.not_retroactive }
   check_log(case.log, case.as_of)
+  prove every date: Date {
+    every minute in 0..24 * 60 { sessions_at(case.log, date, minute) <= 1 }
+  } by {
+    no_minute_is_shared(case.log, date, minute)
+  }
 
   ledger = crediting.credit(case.plans, case.calendar, case.log, case.district, case.as_of)
   balances = case.plans.services().map(service => balance(ledger, service))
@@ -72,6 +90,8 @@ pub fn recalculate(case: Case) -> Statement {
 // A minute that's in the log twice would be counted twice. A missed session may overlap another,
 // since it cancels nothing, and something else often took its place.
 fn check_log(log: [Session], as_of: Date) {
+  claim succeeds == ((every session in log { session.date <= as_of }) and has_no_clash(log))
+
   if log.first_where(session => session.date > as_of) is some(session) {
     fail Problem.logged_ahead(session)
   }
@@ -79,7 +99,15 @@ fn check_log(log: [Session], as_of: Date) {
   counted = log
     .filter(session => session.outcome != :missed)
     .sorted_by(session => (session.date, session.time.start))
+  prove has_no_clash(counted) == has_no_clash(log)
   for at in 1..counted.size {
+    invariant every j in 0..min(at, counted.size) {
+      every i in 0..j {
+        counted[i].date < counted[j].date
+          or (counted[i].date == counted[j].date and counted[i].time.end <= counted[j].time.start)
+      }
+    }
+
     earlier = counted[at - 1]
     later = counted[at]
     if earlier.date == later.date and earlier.time.overlaps(later.time) {

@@ -1,9 +1,11 @@
 // Generated cases, checked against the rules in NOTES.md. The checks work from the case itself, a
 // minute at a time, and share no arithmetic with the library.
-import ./cases { services, some_case }
+import random
+import ./cases { after, pick, services, some_case }
+import ./fixtures { group_reading, individual_reading, november, plan, session, span, term }
 import ./district { Rate }
 import ./plans { Service }
-import ./sessions { Span }
+import ./sessions { Outcome, Span }
 import ./timetable { Day, Period, Weekday }
 
 // Weeks and weekdays are numbered from 0 for Monday, December 29, 1969.
@@ -45,6 +47,64 @@ fn required(case: Case, service: Service, week: Int) -> Int {
 }
 
 fn is_due(case: Case, week: Int) -> Bool { school_days(case, week).all(date => date <= case.as_of) }
+
+fn case_with(take log: List<Session>) -> Case {
+  plans = Plans { original: plan(2, []), amended: plan(2, [(individual_reading, 60)]) }
+  Case { student: "Sam", as_of: november(6), plans, calendar: term(), log }
+}
+
+test "an overlap is refused whatever the two services are, and if either was excused" {
+  first = session(2, 30, individual_reading, each(Outcome.delivered, :excused))
+  second = Session {
+    ..first,
+    time: span(each("09:00-09:30", "09:10-09:20", "09:29-10:00")),
+    service: each(individual_reading, group_reading),
+    outcome: each(Outcome.delivered, :excused),
+    is_make_up: each(false, true),
+  }
+
+  expect recalculate(case_with([first, second])) fails :logged_twice(_, _)
+}
+
+test "an overlap is found with another session logged between the two" {
+  between = each(
+    session(2, 30, individual_reading, hour: 13),
+    session(3, 30, individual_reading),
+    Session { ..session(2, 30, individual_reading, :missed), time: span("09:05-09:10") },
+  )
+  first = session(2, 30, individual_reading)
+  log = [first, between, Session { ..first, time: span("09:15-09:45") }]
+  expect recalculate(case_with(log)) fails :logged_twice(_, _)
+}
+
+test "sessions that only touch are both credited, and one on the last day isn't ahead" {
+  log = [session(6, 60, group_reading), session(6, 20, individual_reading, hour: 10)]
+  expect recalculate(case_with(log)).balances[0].owed == 40
+}
+
+test "a crowded log is refused exactly when a minute is in it twice" (seed: Int) {
+  var rng = random.new(seed), case = some_case(seed)
+  var taken = Set<(Date, Int)>(), is_twice = false
+  case.log = []
+  for _ in 0..rng.below(9) {
+    date = after(case.as_of, -rng.below(2))
+    start = 9 * 60 + rng.below(20)
+    time = Span { start, end: start + 1 + rng.below(5) }
+    outcome = pick(edit rng, Outcome.all)
+    case.log.push(Session { date, time, service: pick(edit rng, services), outcome })
+    if outcome == :missed { continue }
+    for minute in time.start..time.end {
+      if taken.has((date, minute)) { is_twice = true }
+      taken.add((date, minute))
+    }
+  }
+
+  if is_twice {
+    expect recalculate(case) fails :logged_twice(_, _)
+  } else {
+    expect recalculate(case) succeeds
+  }
+}
 
 test "no minute is used twice, too early or above the district's rate" (seed: Int) {
   case = some_case(seed)

@@ -53,3 +53,29 @@ pub data Session {
 }
 
 pub Session is Json { is_make_up as "make_up" }
+
+// The two sessions share a minute, and neither was missed.
+pub spec fn clash(a: Session, b: Session) -> Bool {
+  a.outcome != :missed
+    and b.outcome != :missed
+    and a.date == b.date
+    and max(a.time.start, b.time.start) < min(a.time.end, b.time.end)
+}
+
+pub spec fn has_no_clash(log: [Session]) -> Bool {
+  every j in 0..log.size {
+    every i in 0..j { not clash(log[i], log[j]) }
+  }
+}
+
+// How many sessions of the log could be credited, or excused, for one minute of one day.
+pub spec fn sessions_at(log: [Session], date: Date, minute: Int) -> Int {
+  log.count(each => {
+    each.outcome != :missed and each.date == date and each.time.start <= minute < each.time.end
+  })
+}
+
+pub proof fn no_minute_is_shared(log: [Session], date: Date, minute: Int) {
+  require has_no_clash(log)
+  claim sessions_at(log, date, minute) <= 1
+}
