@@ -24,10 +24,21 @@ pub fn District.allows(self, rate: Rate) -> Bool {
   (rate.from == rate.to and rate.minutes == rate.count_as) or @substitutions.has(rate)
 }
 
+// A minute is worth more at rate `a` than at rate `b`.
+spec fn is_better(a: Rate, b: Rate) -> Bool { a.count_as * b.minutes > b.count_as * a.minutes }
+
 // The rates in the order that they're applied: each service for itself, and then the substitutions
 // from the most generous down. Equal ones stay in the district's order.
 pub fn District.rates(self, services: [Service]) -> List<Rate> {
   claim every rate in result { @allows(rate) }
+  claim result.size == services.size + @substitutions.size
+  claim every at, service in services { result[at].from == service and result[at].to == service }
+  claim is_permutation(result[services.size..], @substitutions)
+  claim every later in services.size..result.size {
+    every earlier in services.size..later { not is_better(result[later], result[earlier]) }
+  }
+
+  claim keeps_ties(result[services.size..], @substitutions, (a, b) => is_better(a, b))
 
   var substitutions: List<Rate> = copy @substitutions
   substitutions.sort_with((a, b) => a.count_as * b.minutes > b.count_as * a.minutes)
