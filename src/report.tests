@@ -1,0 +1,159 @@
+// Reads each generated case's report back, and compares what it shows with the statement.
+import ./cases { some_case }
+import ./fixtures { individual_reading, november, period, plan, session, term }
+import ./owed { recalculate }
+import ./plans { Plans }
+import ./timetable { Timetable }
+
+// The lines of one of the report's paragraphs, with single spaces between their words.
+fn paragraph(report: Str, at: Int) -> List<Text> {
+  report.split_text("\n\n").list()[at].lines().map(line => line.words().list().join(" "))
+}
+
+fn minutes_text(minutes: Int) -> Text {
+  if minutes == 1 { "1 minute" } else { "{minutes.with_commas()} minutes" }
+}
+
+test "the report ends with all that's owed and has no make-up" (seed: Int) {
+  case = some_case(seed)
+  statement = recalculate(case)
+  var expected: List<Text> = ["Service Owed Scheduled Unscheduled"], total = 0
+  for b in statement.balances {
+    booked = statement.schedule.make_ups
+      .filter(each => each.service == b.service)
+      .sum(each => each.time.end - each.time.start)
+    expected.push("{b.service} {b.owed} {booked} {b.owed - booked}")
+    total += b.owed - booked
+  }
+
+  expected.push(
+    if total == 0 {
+      "Nothing is left to schedule."
+    } else {
+      "STILL OWED, with no session scheduled: {minutes_text(total)}."
+    }
+  )
+
+  expect paragraph(text(case, statement), 3) == expected
+}
+
+test "the report lists every make-up and all held time, in order" (seed: Int) {
+  case = some_case(seed)
+  statement = recalculate(case)
+  schedule = statement.schedule
+  rows = schedule.holds.map(
+    each => (each.date, each.time, Text("(none: kept for regular sessions)"))
+  ) + schedule.make_ups.map(each => (each.date, each.time, "{each.service}"))
+  lines = rows.map(((date, time, what)) => "{date} {time} {time.end - time.start} {what}").sorted()
+
+  shown = paragraph(text(case, statement), 2)
+  if lines.is_empty() {
+    expect shown == ["No make-up sessions are scheduled."]
+    return
+  }
+
+  expect shown[0] == "Day Time Minutes Make-up session"
+  expect shown[1..].map(line => Text(line[4..])) == lines
+  for line in shown[1..] {
+    date = Date.parse(line[4..14]) else panic("that's a date")
+    expect line[..3]
+      == ["Thu", "Fri", "Sat", "Sun", "Mon", "Tue", "Wed"][date.day_number().floor_mod(7)]
+  }
+}
+
+test "each balance is shown, and adds up as the line below it says" (seed: Int) {
+  case = some_case(seed)
+  statement = recalculate(case)
+  shown = paragraph(text(case, statement), 1)
+  expect shown[0] == "Service Required Delivered Substituted Excused Missed Not offered Owed"
+
+  formula = shown[statement.balances.size + 1]
+  expect formula
+    == if case.district.excused_time_is_owed {
+      "Owed = excused + missed + not offered"
+    } else {
+      "Owed = missed + not offered"
+    }
+
+  for at, b in statement.balances {
+    owed = b.missed + b.not_offered + if formula.contains("excused") { b.excused } else { 0 }
+    expect shown[at + 1]
+      == "{b.service} {b.required} {b.delivered} {b.substituted} {b.excused} {b.missed} {b.not_offered} {owed}"
+  }
+}
+
+test "the report points out all delivered time that no entry draws on" (seed: Int) {
+  case = some_case(seed)
+  statement = recalculate(case)
+  var expected = List<Text>()
+  for service in cases.services {
+    delivered = case.log
+      .filter(each => each.service == service and each.outcome == :delivered)
+      .sum(each => each.time.end - each.time.start)
+    drawn = statement.ledger.entries
+      .filter(entry => entry.rate.from == service and entry.outcome == :delivered)
+      .sum(entry => entry.draws.sum(draw => draw.minutes))
+    if delivered == drawn { continue }
+    expected.push("Delivered but not credited: {minutes_text(delivered - drawn)} of {service}")
+  }
+
+  notes = paragraph(text(case, statement), 1)[statement.balances.size + 2..]
+  expect notes.sorted() == expected.sorted()
+}
+
+test "in the printed ledger, the lines under a need add up to it" (seed: Int) {
+  ledger = recalculate(some_case(seed)).ledger
+  var needs = List<Text>(), left = 0
+  for line in paragraph(ledger_text(ledger), 0)[1..] {
+    words = line.words().list()
+    if line.ends_with("required") {
+      expect left == 0
+      needs.push(line)
+      left = words[3].to_int() else panic("that's the need's minutes")
+    } else {
+      left -= words[0].to_int() else panic("that's the line's minutes")
+    }
+  }
+
+  expect left == 0
+  expect needs == ledger.needs.map(need => "{need.week} {need.service} {need.minutes} required")
+}
+
+test "the JSON reads back as the statement" (seed: Int) {
+  case = some_case(seed)
+  Statement { balances, schedule, ledger } = recalculate(case)
+  read = json.decode_strict<Document>(json_text(case, recalculate(case)))
+  expect read.student == case.student and read.as_of == case.as_of and read.balances == balances
+  expect read.make_ups == schedule.make_ups and read.holds == schedule.holds
+  expect read.unscheduled == schedule.unscheduled
+  expect read.needs == ledger.needs and read.entries == ledger.entries
+  expect read.unused == ledger.unused
+}
+
+// One week's half hour is owed, and the only free time is on the calendar's last day.
+fn last_line(free_time: Str) -> Text {
+  plans = Plans { original: plan(16, [(individual_reading, 30)]), amended: plan(23, []) }
+  timetable = Timetable { free_periods: [period("2026-11-27", free_time)] }
+  case = Case { student: "Sam", as_of: november(23), plans, calendar: term(), log: [], timetable }
+  text(case, recalculate(case)).lines().last() else ""
+}
+
+test last_line {
+  "09:00-09:01" => "STILL OWED, with no session scheduled: 29 minutes."
+  "09:00-09:29" => "STILL OWED, with no session scheduled: 1 minute."
+  "09:00-09:30" => "Nothing is left to schedule."
+}
+
+test "a name can't add a line of its own to the report" {
+  forged = "x\nNothing is left to schedule."
+  service = Service { setting: :group, subject: forged }
+  case = Case {
+    student: forged,
+    as_of: november(6),
+    plans: Plans { original: plan(2, []), amended: plan(2, [(service, 30)]) },
+    calendar: term(),
+    log: [session(2, 10, Service { ..service, setting: :individual })],
+  }
+
+  expect not text(case, recalculate(case)).lines().any(line => line.starts_with("Nothing"))
+}
