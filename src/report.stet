@@ -9,7 +9,18 @@ import ./owed { Case, Statement }
 import ./plans { Need, Service }
 import ./schedule { Hold, MakeUp, Schedule }
 
+// The report's last line. It says that nothing is left only if that's true of every service.
+spec fn last_line_for(schedule: Schedule) -> [u8] {
+  if every _, left in schedule.unscheduled { left == 0 } { return "Nothing is left to schedule.\n" }
+  total = schedule.unscheduled.values().sum()
+  "STILL OWED, with no session scheduled: "
+    + decimal_with_commas(total)
+    + if total == 1 { " minute.\n" } else { " minutes.\n" }
+}
+
 pub fn text(case: Case, statement: Statement) -> Text {
+  claim result.ends_with(last_line_for(statement.schedule))
+
   [
     heading(case, statement),
     balance_table(case, statement) + uncredited_notes(statement.ledger),
@@ -84,6 +95,8 @@ fn schedule_table(schedule: Schedule) -> Text {
 }
 
 fn remainder_table(schedule: Schedule) -> Text {
+  claim result.ends_with(last_line_for(schedule))
+
   var rows = List<List<Text>>()
   for service, owed in schedule.owed {
     left = schedule.unscheduled_of(service)
