@@ -1,4 +1,6 @@
 // The school calendar. School meets from Monday to Friday, except during a closure.
+part lemmas/calendar
+
 import json { Json }
 import time { Date }
 
@@ -19,8 +21,32 @@ pub fn Calendar.is_school_day(self, date: Date) -> Bool {
     and not @closed.any(closure => closure.first <= date <= closure.last)
 }
 
+spec fn days_that_meet(calendar: Calendar) -> [Date] {
+  opaque
+  every_date(calendar.first_day, calendar.last_day).filter(date => calendar.is_school_day(date))
+}
+
+spec fn every_date(first: Date, last: Date) -> [Date] {
+  opaque
+  range_list(first.day_number(), last.day_number() + 1)
+    .map(number => time.date_of_epoch_day(number))
+}
+
+// The school days of the week that begins on `monday`, in order. Any other date has none.
+pub spec fn days_of_week(calendar: Calendar, monday: Date) -> [Date] {
+  days_that_meet(calendar).filter(date => date.monday() == monday)
+}
+
 pub fn Calendar.school_days(self) -> List<Date> {
-  @first_day.through(@last_day).filter(date => @is_school_day(date))
+  claim result == days_that_meet(self)
+  claim every date: Date { result.has(date) == @is_school_day(date) }
+  claim every j in 0..result.size {
+    every i in 0..j { result[i] < result[j] }
+  }
+
+  dates = @first_day.through(@last_day)
+  proof are_every_date(dates, @first_day, @last_day)
+  dates.filter(date => @is_school_day(date))
 }
 
 // The school days of each week that has any.
@@ -29,6 +55,27 @@ pub fn Calendar.school_weeks(self) -> List<List<Date>> {
     every date in week { @is_school_day(date) }
   }
 
+  claim every week in result {
+    week.size > 0 and week == days_of_week(self, week[0].monday())
+  }
+
+  claim every j in 0..result.size {
+    every i in 0..j { result[i][0].monday() < result[j][0].monday() }
+  }
+
+  claim every date: Date {
+    if @is_school_day(date) {
+      any week in result { week[0].monday() == date.monday() }
+    }
+  }
+
   days = @school_days()
+  prove every j in 0..days.size {
+    every i in 0..j { days[i].monday() <= days[j].monday() }
+  } by {
+    mondays_keep_order(days[i], days[j])
+  }
+
+  proof runs_are_groups(days, date => date.monday())
   days.chunks_by(date => date.monday()).map(week => copy week)
 }

@@ -3,7 +3,7 @@ import time { Date }
 import ./calendar { Calendar }
 import ./district { District, Rate }
 import ./ledger { Ledger }
-import ./plans { Plans }
+import ./plans { Plans, are_the_needs }
 import ./sessions { Outcome, Session }
 
 // The weeks that a session may count toward in one pass.
@@ -17,6 +17,7 @@ pub fn credit(
   as_of: Date,
 ) -> Ledger {
   claim result.log == log and result.district == district
+  claim are_the_needs(result.needs, plans, calendar, as_of)
 
   var ledger = Ledger.new(district, copy log, plans.needs(calendar, as_of))
   rates = district.rates(plans.services())
@@ -62,6 +63,7 @@ fn count_pass(
 ) {
   proved require every rate in rates { ledger.district.allows(rate) }
   claim ledger.log == old ledger.log and ledger.district == old ledger.district
+  claim ledger.needs == old ledger.needs
 
   for rate in rates {
     pool = sessions.filter(at => ledger.log[at].service == rate.from and ledger.unused[at] > 0)

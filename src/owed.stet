@@ -6,7 +6,7 @@ import ./calendar { Calendar }
 import ./crediting
 import ./district { District }
 import ./ledger { Ledger }
-import ./plans { Plans }
+import ./plans { Plans, Service, are_the_needs, is_in_a_plan }
 import ./schedule { Schedule, are_allowed }
 import ./sessions { Session, has_no_clash, no_minute_is_shared, sessions_at }
 import ./timetable { Timetable }
@@ -57,6 +57,19 @@ pub fn recalculate(case: Case) -> Statement {
   // The ledger's own claims are therefore about this case's log and rules.
   claim if succeeds {
     result.ledger.log == case.log and result.ledger.district == case.district
+  }
+
+  claim if succeeds {
+    are_the_needs(result.ledger.needs, case.plans, case.calendar, case.as_of)
+  }
+
+  // Each service of either plan has one balance, so no need is left out of them or is in two.
+  claim if succeeds {
+    result.balances.all_distinct(each => each.service)
+      and (every service: Service {
+        is_in_a_plan(case.plans, service) == any each in result.balances { each.service == service }
+      })
+      and every need in result.ledger.needs { is_in_a_plan(case.plans, need.service) }
   }
 
   claim if succeeds {
