@@ -1,7 +1,7 @@
 // The library's entry point: `recalculate` turns a Case into a Statement.
 import json { Json }
 import time { Date }
-import ./balances { Balance, balance, still_owed }
+import ./balances { Balance, adds_up, balance, still_owed }
 import ./calendar { Calendar }
 import ./crediting
 import ./district { District }
@@ -74,6 +74,10 @@ pub fn recalculate(case: Case) -> Statement {
 
   claim if succeeds {
     every each in result.balances { each.owed == still_owed(result.ledger, each.service) }
+  }
+
+  claim if succeeds {
+    every each in result.balances { adds_up(each, result.ledger) and each.owed >= 0 }
   }
 
   claim if succeeds {

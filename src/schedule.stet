@@ -66,7 +66,7 @@ pub fn fit(
   district: District,
   as_of: Date,
 ) -> Schedule {
-  require owed.all((_, minutes) => minutes >= 0)
+  proved require every _, minutes in owed { minutes >= 0 }
   claim result.owed == owed
   claim are_allowed(result.make_ups, calendar, timetable, as_of)
 
