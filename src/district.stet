@@ -55,4 +55,8 @@ pub fn Rate.worth(self, given: Int) -> Int {
 }
 
 // The fewest minutes of `from` that are worth `wanted` minutes of `to`.
-pub fn Rate.cost(self, wanted: Int) -> Int { (wanted * @minutes).ceil_div(@count_as) }
+pub fn Rate.cost(self, wanted: Int) -> Int {
+  claim (result - 1) * @count_as < wanted * @minutes <= result * @count_as
+
+  (wanted * @minutes).ceil_div(@count_as)
+}

@@ -34,6 +34,7 @@ pub type Ledger {
   }
 
   claim every entry in @entries { is_justified(entry, @district, @log, @needs) }
+  claim every entry in @entries { wastes_nothing(entry) }
 
 spec fn drawn_by(draws: [Draw], session: Int) -> Int {
   draws.sum(draw => if draw.session == session { draw.minutes } else { 0 })
@@ -69,6 +70,15 @@ pub spec fn is_justified(entry: Entry, district: District, log: [Session], needs
         and (entry.outcome == :delivered
           or log[draw.session].date.monday() == needs[entry.need].week)
     }
+}
+
+// An entry gives all that its draws are worth, or else it couldn't have drawn a minute less.
+pub spec fn wastes_nothing(entry: Entry) -> Bool {
+  opaque
+  Rate { minutes, count_as, .. } = entry.rate
+  given = entry.draws.sum(draw => draw.minutes)
+  (entry.minutes + 1) * minutes > given * count_as
+    or entry.minutes * minutes > (given - 1) * count_as
 }
 
 pub fn Ledger.new(
@@ -111,6 +121,7 @@ pub fn Ledger.count(edit self, need: Size, outcome: Outcome, rate: Rate, candida
   prove every each in draws { usable.has(each.session) }
   entry = Entry { need, outcome, rate, draws, minutes }
   prove is_justified(entry, @district, @log, @needs)
+  prove wastes_nothing(entry)
   @open[need] -= minutes
   @entries.push(entry)
 }
@@ -123,6 +134,7 @@ fn draw(edit unused: List<Int>, sessions: [Size], wanted: Int) -> List<Draw> {
   }
 
   claim every each in result { each.minutes > 0 and sessions.has(each.session) }
+  claim result.sum(each => each.minutes) <= max(wanted, 0)
 
   var draws = List<Draw>(), left = wanted
   for session in sessions {
