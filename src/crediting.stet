@@ -1,13 +1,92 @@
 // Decides the order in which the log is counted against the plans.
+part lemmas/crediting
+
 import time { Date }
-import ./calendar { Calendar }
+import ./calendar { Calendar, days_of_week, mondays_keep_order }
 import ./district { District, Rate }
-import ./ledger { Ledger }
-import ./plans { Plans, are_the_needs }
+import ./ledger {
+  Ledger, at_hand, could_count, follows, is_exhausted, leaves_owed, stays_exhausted, unmet,
+}
+import ./plans { Need, Plans, Service, are_the_needs }
 import ./sessions { Outcome, Session }
 
 // The weeks that a session may count toward in one pass.
 type Reach = own_week | earlier_weeks_too
+
+// Delivered time may count unless it's a regular session of a week that isn't over. An absence may
+// if it's from a regular session, on a day that requires something.
+spec fn may_count(session: Session, plans: Plans, calendar: Calendar, as_of: Date) -> Bool {
+  opaque
+  if session.outcome == :delivered {
+    session.is_make_up
+      or every date in days_of_week(calendar, session.date.monday()) { date <= as_of }
+  } else {
+    not session.is_make_up
+      and calendar.is_school_day(session.date)
+      and session.date >= plans.original.effective
+  }
+}
+
+// The minutes of a service that could have counted toward a need, and count toward nothing.
+spec fn left_over(
+  ledger: Ledger,
+  need: Need,
+  outcome: Outcome,
+  service: Service,
+  plans: Plans,
+  calendar: Calendar,
+  as_of: Date,
+) -> Int {
+  opaque
+  range_list(0, ledger.log.size).sum(at => {
+    if could_count(ledger.log[at], need, outcome, service)
+        and may_count(ledger.log[at], plans, calendar, as_of) {
+      ledger.unused[at]
+    } else {
+      0
+    }
+  })
+}
+
+// None of the need's own service is left over, and too little of any substitute to give a minute.
+spec fn has_all_it_can(
+  ledger: Ledger,
+  need: Need,
+  outcome: Outcome,
+  plans: Plans,
+  calendar: Calendar,
+  as_of: Date,
+) -> Bool {
+  opaque
+  left_over(ledger, need, outcome, need.service, plans, calendar, as_of) <= 0
+    and every rate in ledger.district.substitutions {
+      rate.to != need.service
+        or left_over(ledger, need, outcome, rate.from, plans, calendar, as_of) * rate.count_as
+          < rate.minutes
+    }
+}
+
+// No minute is owed while time that would settle it is left over, and none is "not offered" while
+// an absence that would explain it is.
+pub spec fn is_fully_credited(
+  ledger: Ledger,
+  plans: Plans,
+  calendar: Calendar,
+  as_of: Date,
+) -> Bool {
+  opaque
+  every at, need in ledger.needs {
+    every outcome: Outcome {
+      short = if leaves_owed(outcome, ledger.district) {
+        ledger.open[at]
+      } else {
+        unmet(ledger, at)
+      }
+
+      short == 0 or has_all_it_can(ledger, need, outcome, plans, calendar, as_of)
+    }
+  }
+}
 
 pub fn credit(
   plans: Plans,
@@ -18,6 +97,7 @@ pub fn credit(
 ) -> Ledger {
   claim result.log == log and result.district == district
   claim are_the_needs(result.needs, plans, calendar, as_of)
+  claim is_fully_credited(result, plans, calendar, as_of)
 
   var ledger = Ledger.new(district, copy log, plans.needs(calendar, as_of))
   rates = district.rates(plans.services())
@@ -34,6 +114,22 @@ pub fn credit(
   week_in_progress = calendar.school_days().first_where(date => date > as_of)?.monday()
   spare = in_order.filter(at => log[at].is_make_up or log[at].date.monday() != week_in_progress)
 
+  prove every at in 0..log.size { in_order.has(at) }
+  prove every at, session in log {
+    if session.outcome != :delivered and may_count(session, plans, calendar, as_of) {
+      on_required_days.has(at)
+    }
+  }
+
+  prove every at, session in log {
+    if session.outcome == :delivered and may_count(session, plans, calendar, as_of) {
+      spare.has(at)
+    }
+  }
+
+  prove has_every_rate(rates, ledger.district, ledger.needs)
+  prove every at in 0..ledger.needs.size { unmet(ledger, at) == ledger.open[at] }
+
   count_pass(edit ledger, rates, regular, :delivered, :own_week)
 
   // Absences that aren't owed go before spare time, so that it isn't wasted on them.
@@ -41,14 +137,23 @@ pub fn credit(
     count_pass(edit ledger, rates, on_required_days, :excused, :own_week)
   }
 
+  spec after_excused = ledger
   count_pass(edit ledger, rates, spare, :delivered, :earlier_weeks_too)
+  spec after_spare = ledger
+  prove every at in 0..ledger.needs.size { unmet(ledger, at) == ledger.open[at] }
 
   // All that's open now is owed, and the remaining passes only say why.
   if district.excused_time_is_owed {
     count_pass(edit ledger, rates, on_required_days, :excused, :own_week)
   }
 
+  spec before_missed = ledger
   count_pass(edit ledger, rates, on_required_days, :missed, :own_week)
+  prove every at in 0..ledger.needs.size { unmet(ledger, at) == after_spare.open[at] }
+  spec excused = if district.excused_time_is_owed { before_missed } else { after_excused }
+  proof nothing_is_left(after_spare, ledger, :delivered, rates, spare, plans, calendar, as_of)
+  proof nothing_is_left(excused, ledger, :excused, rates, on_required_days, plans, calendar, as_of)
+  proof nothing_is_left(ledger, ledger, :missed, rates, on_required_days, plans, calendar, as_of)
   ledger
 }
 
@@ -64,10 +169,29 @@ fn count_pass(
   proved require every rate in rates { ledger.district.allows(rate) }
   claim ledger.log == old ledger.log and ledger.district == old ledger.district
   claim ledger.needs == old ledger.needs
+  proved require every at in sessions { at < ledger.log.size }
+  proved require every j in 0..sessions.size {
+    every i in 0..j { ledger.log[sessions[i]].date <= ledger.log[sessions[j]].date }
+  }
 
-  for rate in rates {
+  spec is_thorough = outcome != :delivered or reach == :earlier_weeks_too
+  claim follows(ledger, old ledger, outcome)
+  claim if is_thorough { are_exhausted(ledger, outcome, rates, sessions) }
+
+  for done, rate in rates {
+    invariant follows(ledger, old ledger, outcome)
+    invariant if is_thorough { are_exhausted(ledger, outcome, rates[..done], sessions) }
+
+    spec start = ledger
     pool = sessions.filter(at => ledger.log[at].service == rate.from and ledger.unused[at] > 0)
     for need in reverse 0..ledger.needs.size {
+      invariant follows(ledger, start, outcome)
+      invariant if is_thorough {
+        every at in need..ledger.needs.size {
+          ledger.needs[at].service != rate.to or is_exhausted(ledger, at, outcome, rate, sessions)
+        }
+      }
+
       if ledger.needs[need].service != rate.to or ledger.open[need] == 0 { continue }
       week = ledger.needs[need].week
       first = pool.partition_point(at => ledger.log[at].date < week)
@@ -76,7 +200,43 @@ fn count_pass(
         :earlier_weeks_too => pool.size
       }
 
+      spec before = ledger
+      prove if is_thorough {
+        every at in pool {
+          if could_count(ledger.log[at], ledger.needs[need], outcome, rate.from) {
+            pool[first..end].has(at)
+          }
+        }
+      } by {
+        prove pool.is_partitioned(at => ledger.log[at].date < week)
+        prove every j in 0..pool.size {
+          every i in 0..j {
+            ledger.log[pool[i]].date.monday() <= ledger.log[pool[j]].date.monday()
+          }
+        } by {
+          mondays_keep_order(ledger.log[pool[i]].date, ledger.log[pool[j]].date)
+        }
+
+        prove pool.is_partitioned(at => ledger.log[at].date.monday() <= week)
+        prove every at in pool { ledger.log[at].date.monday() <= ledger.log[at].date }
+      }
+
       ledger.count(need, outcome, rate, pool[first..end])
+      prove if is_thorough { is_exhausted(ledger, need, outcome, rate, sessions) } by {
+        stays_exhausted(ledger, ledger, need, outcome, rate, pool[first..end], sessions)
+      }
+
+      prove every at in need + 1..ledger.needs.size {
+        if is_thorough and ledger.needs[at].service == rate.to {
+          is_exhausted(ledger, at, outcome, rate, sessions)
+        }
+      } by {
+        stays_exhausted(before, ledger, at, outcome, rate, sessions, sessions)
+      }
+    }
+
+    prove if is_thorough { are_exhausted(ledger, outcome, rates[..done], sessions) } by {
+      all_stay_exhausted(start, ledger, outcome, outcome, rates[..done], sessions)
     }
   }
 }

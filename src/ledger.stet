@@ -1,8 +1,10 @@
 // The record of which logged minutes were counted toward which need. Only `Ledger.count` adds to
 // it, so its claims hold in whatever order the counting is done.
+part lemmas/ledger
+
 import json { Json }
 import ./district { District, Rate }
-import ./plans { Need }
+import ./plans { Need, Service }
 import ./sessions { Outcome, Session }
 
 // Some minutes of one session, which is named by its position in the log.
@@ -81,6 +83,83 @@ pub spec fn wastes_nothing(entry: Entry) -> Bool {
     or entry.minutes * minutes > (given - 1) * count_as
 }
 
+// Time that's logged with this outcome leaves the requirement owed.
+pub spec fn leaves_owed(outcome: Outcome, district: District) -> Bool {
+  outcome == :missed or (outcome == :excused and district.excused_time_is_owed)
+}
+
+// The minutes of a need that are still owed.
+pub spec fn unmet(ledger: Ledger, need: Int) -> Int {
+  (ledger.open.get(need) else 0) + ledger.entries.sum(entry => {
+    if entry.need == need and leaves_owed(entry.outcome, ledger.district) {
+      entry.minutes
+    } else {
+      0
+    }
+  })
+}
+
+// The session has this outcome and service, and is in the need's week or can make it up.
+pub spec fn could_count(session: Session, need: Need, outcome: Outcome, service: Service) -> Bool {
+  opaque
+  session.service == service
+    and session.outcome == outcome
+    and (session.date.monday() == need.week
+      or (outcome == :delivered and session.date.monday() > need.week))
+}
+
+// The unused minutes of those candidates that could count toward a need.
+pub spec fn at_hand(
+  log: [Session],
+  unused: [Int],
+  need: Need,
+  outcome: Outcome,
+  service: Service,
+  candidates: [Size],
+) -> Int {
+  opaque
+  range_list(0, log.size).sum(at => {
+    if (any each in candidates { each == at }) and could_count(log[at], need, outcome, service) {
+      unused.get(at) else 0
+    } else {
+      0
+    }
+  })
+}
+
+// Either the need is full, or what's left of the candidates isn't worth a minute at this rate.
+pub spec fn is_exhausted(
+  ledger: Ledger,
+  need: Int,
+  outcome: Outcome,
+  rate: Rate,
+  candidates: [Size],
+) -> Bool {
+  opaque
+  0 <= need < ledger.needs.size
+    and (ledger.open[need] == 0
+      or at_hand(ledger.log, ledger.unused, ledger.needs[need], outcome, rate.from, candidates)
+          * rate.count_as
+        < rate.minutes)
+}
+
+// `later` is `earlier` with more time of this outcome counted. That settles a debt, or explains it.
+pub spec fn follows(later: Ledger, earlier: Ledger, outcome: Outcome) -> Bool {
+  later.district == earlier.district
+    and later.log == earlier.log
+    and later.needs == earlier.needs
+    and (every at in 0..later.log.size { later.unused[at] <= earlier.unused[at] })
+    and every at in 0..later.needs.size {
+      settled = if leaves_owed(outcome, later.district) {
+        0
+      } else {
+        earlier.open[at] - later.open[at]
+      }
+
+      later.open[at] <= earlier.open[at] and unmet(later, at) == unmet(earlier, at) - settled
+    }
+}
+
 pub fn Ledger.new(
   take district: District,
   take log: List<Session>,
@@ -104,6 +183,8 @@ pub fn Ledger.count(edit self, need: Size, outcome: Outcome, rate: Rate, candida
   require need < @needs.size and rate.to == @needs[need].service
   proved require @district.allows(rate)
   claim @district == old @district and @log == old @log and @needs == old @needs
+  claim follows(self, old self, outcome)
+  claim is_exhausted(self, need, outcome, rate, candidates)
 
   usable = candidates.filter(at => {
     session = @log[at]
@@ -113,8 +194,14 @@ pub fn Ledger.count(edit self, need: Size, outcome: Outcome, rate: Rate, candida
   })
 
   affordable = min(@open[need], rate.worth(usable.sum(at => @unused[at])))
+  prove every at in candidates {
+    at < @log.size and could_count(@log[at], @needs[need], outcome, rate.from) == usable.has(at)
+  }
+
+  proof at_hand_is_listed(@log, @unused, @needs[need], outcome, rate.from, candidates, usable)
   if affordable == 0 { return }
 
+  spec total = usable.sum(at => @unused[at])
   draws = draw(edit @unused, usable, rate.cost(affordable))
   minutes = min(affordable, rate.worth(draws.sum(each => each.minutes)))
   prove minutes * rate.minutes <= draws.sum(draw => draw.minutes) * rate.count_as
@@ -122,12 +209,28 @@ pub fn Ledger.count(edit self, need: Size, outcome: Outcome, rate: Rate, candida
   entry = Entry { need, outcome, rate, draws, minutes }
   prove is_justified(entry, @district, @log, @needs)
   prove wastes_nothing(entry)
+  proof at_hand_is_listed(@log, @unused, @needs[need], outcome, rate.from, candidates, usable)
+  spec paid = entry.draws.sum(each => each.minutes)
+  spec left = usable.sum(at => @unused[at])
+  prove if paid < rate.cost(affordable) { left <= 0 }
+  prove if paid >= rate.cost(affordable) {
+    affordable * rate.minutes <= paid * rate.count_as and minutes == affordable
+  }
+
+  prove if paid >= rate.cost(affordable) and affordable < @open[need] {
+    left * rate.count_as < rate.minutes
+  } by {
+    remainder_is_worthless(rate, total, affordable, paid, left)
+  }
+
+  prove minutes == @open[need] or usable.sum(at => @unused[at]) * rate.count_as < rate.minutes
   @open[need] -= minutes
   @entries.push(entry)
 }
 
 // Takes up to `wanted` unused minutes from the sessions, in order.
 fn draw(edit unused: List<Int>, sessions: [Size], wanted: Int) -> List<Draw> {
+  proved require every at in sessions { at < unused.size }
   claim unused.size == (old unused).size
   claim every at in 0..unused.size {
     drawn_by(result, at) + unused[at] == (old unused)[at] and unused[at] >= min((old unused)[at], 0)
@@ -135,12 +238,21 @@ fn draw(edit unused: List<Int>, sessions: [Size], wanted: Int) -> List<Draw> {
 
   claim every each in result { each.minutes > 0 and sessions.has(each.session) }
   claim result.sum(each => each.minutes) <= max(wanted, 0)
+  claim every at in 0..unused.size { unused[at] <= (old unused)[at] }
+  claim result.sum(each => each.minutes) >= wanted or every at in sessions { unused[at] <= 0 }
+  claim sessions.sum(at => unused[at]) + result.sum(each => each.minutes)
+    <= sessions.sum(at => (old unused)[at])
 
   var draws = List<Draw>(), left = wanted
-  for session in sessions {
+  for position, session in sessions {
+    invariant left <= 0 or every at in sessions[..position] { unused[at] <= 0 }
+    invariant sessions.sum(at => unused[at]) + wanted - left <= sessions.sum(at => (old unused)[at])
+
     minutes = min(left, unused[session])
     if minutes <= 0 { continue }
+    spec before = unused
     unused[session] -= minutes
+    proof one_term_falls(sessions, position, unused, before)
     left -= minutes
     draws.push(Draw { session, minutes })
   }

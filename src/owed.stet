@@ -3,7 +3,7 @@ import json { Json }
 import time { Date }
 import ./balances { Balance, adds_up, balance, still_owed }
 import ./calendar { Calendar }
-import ./crediting
+import ./crediting { is_fully_credited }
 import ./district { District }
 import ./ledger { Ledger }
 import ./plans { Plans, Service, are_the_needs, is_in_a_plan }
@@ -61,6 +61,10 @@ pub fn recalculate(case: Case) -> Statement {
 
   claim if succeeds {
     are_the_needs(result.ledger.needs, case.plans, case.calendar, case.as_of)
+  }
+
+  claim if succeeds {
+    is_fully_credited(result.ledger, case.plans, case.calendar, case.as_of)
   }
 
   // Each service of either plan has one balance, so no need is left out of them or is in two.

@@ -1,0 +1,109 @@
+part of ledger
+
+proof fn one_term_falls(sessions: [Size], position: Int, after: [Int], before: [Int]) {
+  require 0 <= position < sessions.size and after.size == before.size
+  require every at in sessions { at < after.size and after[at] <= before[at] }
+  claim sessions.sum(at => before[at]) - sessions.sum(at => after[at])
+    >= before[sessions[position]] - after[sessions[position]]
+}
+
+// What's left of `total` after paying for all that it's worth is worth less than a minute.
+proof fn remainder_is_worthless(rate: Rate, total: Int, worth: Int, paid: Int, left: Int) {
+  require total * rate.count_as < (worth + 1) * rate.minutes
+    and worth * rate.minutes <= paid * rate.count_as
+  require left + paid <= total
+  claim left * rate.count_as < rate.minutes
+}
+
+// A list may name a session twice, and its sum is then only larger.
+proof fn listed_sum_is_no_less(unused: [Int], listed: [Size]) {
+  require (every minutes in unused { minutes >= 0 }) and every at in listed { at < unused.size }
+  claim range_list(0, unused.size)
+      .sum(at => if any each in listed { each == at } { unused[at] } else { 0 })
+    <= listed.sum(at => unused[at])
+
+  last = listed.last() else return
+  earlier = listed[..listed.size - 1]
+  listed_sum_is_no_less(unused, earlier)
+  sum_differs_at(
+    range_list(0, unused.size),
+    last,
+    at => if any each in listed { each == at } { unused[at] } else { 0 },
+    at => if any each in earlier { each == at } { unused[at] } else { 0 },
+  )
+}
+
+proof fn at_hand_is_listed(
+  log: [Session],
+  unused: [Int],
+  need: Need,
+  outcome: Outcome,
+  service: Service,
+  candidates: [Size],
+  usable: [Size],
+) {
+  require unused.size == log.size
+    and (every minutes in unused { minutes >= 0 })
+    and every at in usable { at < log.size }
+  require every at in candidates {
+    at < log.size and could_count(log[at], need, outcome, service) == usable.has(at)
+  }
+
+  claim at_hand(log, unused, need, outcome, service, candidates) <= usable.sum(at => unused[at])
+
+  listed_sum_is_no_less(unused, usable)
+  sum_le(
+    range_list(0, log.size),
+    at => if (any each in candidates { each == at })
+        and could_count(log[at], need, outcome, service) {
+      unused.get(at) else 0
+    } else {
+      0
+    },
+    at => if any each in usable { each == at } { unused[at] } else { 0 },
+  )
+}
+
+// Counting more never frees a minute, and the candidates with nothing to give make no difference.
+pub proof fn stays_exhausted(
+  earlier: Ledger,
+  later: Ledger,
+  need: Int,
+  outcome: Outcome,
+  rate: Rate,
+  tried: [Size],
+  candidates: [Size],
+) {
+  require is_exhausted(earlier, need, outcome, rate, tried)
+  require later.log == earlier.log and later.needs == earlier.needs and 0 <= need < later.needs.size
+  require later.open[need] <= earlier.open[need]
+    and every at in 0..later.log.size { later.unused[at] <= earlier.unused[at] }
+  require every at in candidates {
+    tried.has(at)
+      or at >= later.log.size
+      or later.unused[at] == 0
+      or not could_count(later.log[at], later.needs[need], outcome, rate.from)
+  }
+
+  claim is_exhausted(later, need, outcome, rate, candidates)
+
+  log = later.log
+  wanted = later.needs[need]
+  sum_le(
+    range_list(0, log.size),
+    at => if (any each in candidates { each == at })
+        and could_count(log[at], wanted, outcome, rate.from) {
+      later.unused.get(at) else 0
+    } else {
+      0
+    },
+    at => if (any each in tried { each == at })
+        and could_count(log[at], wanted, outcome, rate.from) {
+      earlier.unused.get(at) else 0
+    } else {
+      0
+    },
+  )
+  prove at_hand(log, later.unused, wanted, outcome, rate.from, candidates)
+    <= at_hand(log, earlier.unused, wanted, outcome, rate.from, tried)
+}
