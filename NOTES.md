@@ -9,6 +9,8 @@
 - **Can extra time be banked?** No. It makes up earlier weeks, and never pays for later ones.
 - **Is time that was missed before the amendment still owed?** Yes, as the service that the
   original plan required.
+- **What if the timetable has regular sessions of two services at once?** Only one can be given,
+  and nothing says which. So neither is counted on, and free time is held for both.
 
 ## Rules that must always hold
 1. No delivered minute is credited to two requirements.
@@ -42,7 +44,8 @@
 - Earlier make-ups are shortened if the last would be under the district's minimum. If they can't
   be, those minutes stay unscheduled.
 - If a week's regular sessions don't cover the amended plan, because they aren't in the timetable or
-  a holiday or a commitment displaces them, that week's first free minutes are held for them.
+  a holiday, a commitment or another service displaces them, that week's first free minutes are held
+  for them. An opening that's too short for a make-up isn't held.
 - Free periods that touch or overlap are joined.
 
 **Refusals**

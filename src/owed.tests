@@ -375,10 +375,13 @@ test "a week has make-ups only if its regular minutes are booked or held" (seed:
     if not schedule.make_ups.any(each => week_of(each.date) == week) { continue }
     var lacking = 0
     for service in services {
-      own = case.timetable.regular_sessions.filter(each => each.service == service)
-      alone = Timetable {
-        free_periods: own.map(each => Period { day: each.day, time: each.time }),
-        commitments: case.timetable.commitments,
+      var alone = Timetable { commitments: case.timetable.commitments }
+      for each in case.timetable.regular_sessions {
+        if each.service == service {
+          alone.free_periods.push(Period { day: each.day, time: each.time })
+        } else {
+          alone.regular_sessions.push(each)
+        }
       }
 
       booked =
@@ -390,6 +393,31 @@ test "a week has make-ups only if its regular minutes are booked or held" (seed:
         .filter(hold => week_of(hold.date) == week)
         .sum(hold => hold.time.end - hold.time.start)
       == lacking
+  }
+}
+
+test "the make-ups leave a week enough time on the clock for all that it requires" (seed: Int) {
+  case = some_case(seed)
+  schedule = recalculate(case).schedule
+  regular = Timetable {
+    free_periods: case.timetable.regular_sessions.map(each => Period {
+      day: each.day,
+      time: each.time,
+    }),
+    commitments: case.timetable.commitments,
+  }
+
+  for week in weeks(case) {
+    if not schedule.make_ups.any(each => week_of(each.date) == week) { continue }
+    var left = 0
+    for date in school_days(case, week) {
+      left += free_minutes(regular, date).count(is_booked => is_booked)
+      left += schedule.holds
+        .filter(hold => hold.date == date)
+        .sum(hold => hold.time.end - hold.time.start)
+    }
+
+    expect left >= services.sum(service => required(case, service, week))
   }
 }
 

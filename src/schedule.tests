@@ -60,6 +60,14 @@ test "free time is held when a commitment displaces the regular session" {
   expect fitted(30, 0, timetable).lines() == ["16 09:30-10:00 individual"]
 }
 
+test "free time is held when another service's regular session displaces it" {
+  var timetable = mondays()
+  timetable.regular_sessions.push(regular("2026-11-09", "09:00-09:30", group_reading))
+  schedule = fitted(30, 0, timetable)
+  expect schedule.holds.map(hold => "{hold.date.day} {hold.time}") == ["9 09:30-10:00"]
+  expect schedule.lines() == ["16 09:30-10:00 individual"]
+}
+
 test "an earlier session gives up minutes so that the last is long enough" {
   district = District { shortest_make_up: 15 }
   expect fitted(65, 0, mondays(), district).lines()

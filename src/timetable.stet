@@ -86,12 +86,20 @@ fn Timetable.commitments_on(self, date: Date) -> List<Span> {
 }
 
 // The minutes of a service's regular sessions on some days. A minute that's listed twice counts
-// once, and one that a commitment displaces doesn't count.
+// once. One that a commitment or another service also claims doesn't count, since it may be lost.
 pub fn Timetable.regular_minutes(self, service: Service, days: [Date]) -> Int {
-  days.sum(date => {
-    held = @regular_sessions.filter(each => each.service == service and each.day.includes(date))
-    uncovered(held.map(each => each.time), @commitments_on(date)).sum(span => span.minutes())
-  })
+  days.sum(date => @regular_minutes_on(service, date))
+}
+
+fn Timetable.regular_minutes_on(self, service: Service, date: Date) -> Int {
+  own = @regular_sessions
+    .filter(each => each.service == service and each.day.includes(date))
+    .map(each => each.time)
+  if own.is_empty() { return 0 }
+  others = @regular_sessions
+    .filter(each => each.service != service and each.day.includes(date))
+    .map(each => each.time)
+  uncovered(own, others + @commitments_on(date)).sum(span => span.minutes())
 }
 
 spec fn is_uncovered(run: Span, spans: [Span], covers: [Span]) -> Bool {
