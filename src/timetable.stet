@@ -72,9 +72,43 @@ pub spec fn is_all_free(timetable: Timetable, date: Date, time: Span) -> Bool {
   every minute in time.start..time.end { is_free(timetable, date, minute) }
 }
 
+// Each span ends before the next begins.
+pub spec fn are_apart(spans: [Span]) -> Bool {
+  every j in 0..spans.size {
+    every i in 0..j { spans[i].end < spans[j].start }
+  }
+}
+
+// A regular session of this service has the minute to itself.
+spec fn is_regular(timetable: Timetable, service: Service, date: Date, minute: Int) -> Bool {
+  opaque
+  (any each in timetable.regular_sessions {
+    each.day.includes(date) and each.time.start <= minute < each.time.end
+  })
+    and (every each in timetable.regular_sessions {
+      each.service == service
+        or not (each.day.includes(date) and each.time.start <= minute < each.time.end)
+    })
+    and (every each in timetable.commitments {
+      not (each.day.includes(date) and each.time.start <= minute < each.time.end)
+    })
+}
+
+pub spec fn regular_time(timetable: Timetable, service: Service, date: Date) -> Int {
+  opaque
+  range_list(0, 24 * 60).count(minute => is_regular(timetable, service, date, minute))
+}
+
 // The stretches of a day that a free period covers and nothing else claims, in order.
 pub fn Timetable.openings(self, date: Date) -> List<Span> {
   claim every span in result { is_all_free(self, date, span) }
+  claim every minute in 0..24 * 60 {
+    if is_free(self, date, minute) {
+      any span in result { span.start <= minute < span.end }
+    }
+  }
+
+  claim are_apart(result)
 
   free = @free_periods.filter(each => each.day.includes(date)).map(each => each.time)
   regular = @regular_sessions.filter(each => each.day.includes(date)).map(each => each.time)
@@ -88,18 +122,36 @@ fn Timetable.commitments_on(self, date: Date) -> List<Span> {
 // The minutes of a service's regular sessions on some days. A minute that's listed twice counts
 // once. One that a commitment or another service also claims doesn't count, since it may be lost.
 pub fn Timetable.regular_minutes(self, service: Service, days: [Date]) -> Int {
+  claim result == days.sum(date => regular_time(self, service, date))
+
   days.sum(date => @regular_minutes_on(service, date))
 }
 
 fn Timetable.regular_minutes_on(self, service: Service, date: Date) -> Int {
+  claim result == regular_time(self, service, date)
+
   own = @regular_sessions
     .filter(each => each.service == service and each.day.includes(date))
     .map(each => each.time)
+  prove if own.is_empty() {
+    every minute in 0..24 * 60 { not is_regular(self, service, date, minute) }
+  }
+
   if own.is_empty() { return 0 }
   others = @regular_sessions
     .filter(each => each.service != service and each.day.includes(date))
     .map(each => each.time)
-  uncovered(own, others + @commitments_on(date)).sum(span => span.minutes())
+  covers = others + @commitments_on(date)
+  prove every minute in 0..24 * 60 {
+    is_regular(self, service, date, minute) == is_exposed(minute, own, covers)
+  }
+
+  uncovered(own, covers).sum(span => span.minutes())
+}
+
+spec fn is_exposed(minute: Int, spans: [Span], covers: [Span]) -> Bool {
+  (any span in spans { span.start <= minute < span.end })
+    and not any span in covers { span.start <= minute < span.end }
 }
 
 spec fn is_uncovered(run: Span, spans: [Span], covers: [Span]) -> Bool {
@@ -111,11 +163,36 @@ spec fn is_uncovered(run: Span, spans: [Span], covers: [Span]) -> Bool {
 // The longest runs of minutes that are in one of `spans` and in none of `covers`.
 fn uncovered(spans: [Span], covers: [Span]) -> List<Span> {
   claim every run in result { is_uncovered(run, spans, covers) }
+  claim every minute in 0..24 * 60 {
+    if is_exposed(minute, spans, covers) {
+      any run in result { run.start <= minute < run.end }
+    }
+  }
+
+  claim are_apart(result)
+  claim result.sum(run => run.end - run.start)
+    == range_list(0, 24 * 60).count(minute => is_exposed(minute, spans, covers))
 
   var runs = List<Span>()
   first = spans.map(span => span.start).min() else return runs
   end = spans.map(span => span.end).max() else return runs
+  prove every minute in 0..24 * 60 {
+    if is_exposed(minute, spans, covers) { first <= minute < end }
+  }
+
+  prove first <= end
   for minute in first..end {
+    invariant are_apart(runs)
+      and every run in runs { run.end <= minute and is_uncovered(run, spans, covers) }
+    invariant every done in 0..minute {
+      if is_exposed(done, spans, covers) {
+        any run in runs { run.start <= done < run.end }
+      }
+    }
+
+    invariant runs.sum(run => run.end - run.start)
+      == range_list(0, minute).count(done => is_exposed(done, spans, covers))
+
     if not spans.any(span => span.has(minute)) or covers.any(span => span.has(minute)) { continue }
     if runs.last() is some(run) and run.end == minute {
       runs[runs.size - 1] = Span { start: run.start, end: minute + 1 }
