@@ -37,12 +37,16 @@ pub spec fn days_of_week(calendar: Calendar, monday: Date) -> [Date] {
   days_that_meet(calendar).filter(date => date.monday() == monday)
 }
 
+pub spec fn are_in_order(dates: [Date]) -> Bool {
+  every j in 0..dates.size {
+    every i in 0..j { dates[i] < dates[j] }
+  }
+}
+
 pub fn Calendar.school_days(self) -> List<Date> {
   claim result == days_that_meet(self)
   claim every date: Date { result.has(date) == @is_school_day(date) }
-  claim every j in 0..result.size {
-    every i in 0..j { result[i] < result[j] }
-  }
+  claim are_in_order(result)
 
   dates = @first_day.through(@last_day)
   proof are_every_date(dates, @first_day, @last_day)
@@ -55,6 +59,7 @@ pub fn Calendar.school_weeks(self) -> List<List<Date>> {
     every date in week { @is_school_day(date) }
   }
 
+  claim every week in result { are_in_order(week) }
   claim every week in result {
     week.size > 0 and week == days_of_week(self, week[0].monday())
   }
@@ -77,5 +82,14 @@ pub fn Calendar.school_weeks(self) -> List<List<Date>> {
   }
 
   proof runs_are_groups(days, date => date.monday())
-  days.chunks_by(date => date.monday()).map(week => copy week)
+  weeks = days.chunks_by(date => date.monday()).map(week => copy week)
+  prove every week in weeks {
+    week.size > 0 and week == days.filter(date => date.monday() == week[0].monday())
+  }
+
+  prove every week in weeks { are_in_order(week) } by {
+    week_is_in_order(days, week[0].monday(), week)
+  }
+
+  weeks
 }

@@ -1,11 +1,13 @@
 // Fits make-up sessions into the timetable's openings, as early as it can.
+part lemmas/schedule
+
 import json { Json }
 import time { Date }
-import ./calendar { Calendar }
+import ./calendar { Calendar, are_in_order, days_of_week, mondays_keep_order }
 import ./district { District }
-import ./plans { Plans, Service }
+import ./plans { Plans, Service, minutes_for }
 import ./sessions { Span }
-import ./timetable { Timetable, is_all_free }
+import ./timetable { Timetable, are_apart, is_all_free, regular_time }
 
 pub data MakeUp { date: Date, time: Span, service: Service }
 
@@ -32,7 +34,20 @@ pub type Schedule {
   // Each make-up ends before any later one begins.
   claim every j in 0..@make_ups.size {
     every i in 0..j {
-      ends_by(@make_ups[i], @make_ups[j].date, @make_ups[j].time.start)
+      precedes(@make_ups[i].date, @make_ups[i].time.end, @make_ups[j].date, @make_ups[j].time.start)
+    }
+  }
+
+  // So does each hold, and no make-up takes a minute of one.
+  claim every j in 0..@holds.size {
+    every i in 0..j {
+      precedes(@holds[i].date, @holds[i].time.end, @holds[j].date, @holds[j].time.start)
+    }
+  }
+
+  claim every hold in @holds {
+    every each in @make_ups {
+      each.date != hold.date or each.time.end <= hold.time.start or hold.time.end <= each.time.start
     }
   }
 
@@ -40,8 +55,14 @@ pub spec fn booked(make_ups: [MakeUp], service: Service) -> Int {
   make_ups.sum(each => if each.service == service { each.time.end - each.time.start } else { 0 })
 }
 
-fn ends_by(make_up: MakeUp, date: Date, minute: Int) -> Bool {
-  make_up.date < date or (make_up.date == date and make_up.time.end <= minute)
+spec fn precedes(date: Date, minute: Int, later_date: Date, later_minute: Int) -> Bool {
+  date < later_date or (date == later_date and minute <= later_minute)
+}
+
+// Every make-up and hold has ended by this minute of this date.
+spec fn ends_by(schedule: Schedule, date: Date, minute: Int) -> Bool {
+  (every each in schedule.make_ups { precedes(each.date, each.time.end, date, minute) })
+    and every each in schedule.holds { precedes(each.date, each.time.end, date, minute) }
 }
 
 // The make-ups are on school days after `as_of`, in time that's free.
@@ -58,6 +79,54 @@ pub spec fn are_allowed(
   }
 }
 
+// So are the holds.
+pub spec fn holds_are_allowed(
+  holds: [Hold],
+  calendar: Calendar,
+  timetable: Timetable,
+  as_of: Date,
+) -> Bool {
+  every each in holds {
+    each.date > as_of
+      and calendar.is_school_day(each.date)
+      and is_all_free(timetable, each.date, each.time)
+  }
+}
+
+// The minutes that some days require and that their regular sessions don't cover.
+spec fn lacking(plans: Plans, services: [Service], timetable: Timetable, days: [Date]) -> Int {
+  opaque
+  services.sum(service => {
+    max(
+      minutes_for(plans, service, days) - days.sum(date => regular_time(timetable, service, date)),
+      0,
+    )
+  })
+}
+
+spec fn held_in(holds: [Hold], monday: Date) -> Int {
+  holds.sum(each => if each.date.monday() == monday { each.time.end - each.time.start } else { 0 })
+}
+
+// No week has more held than its regular sessions lack, and one that has a make-up has all of it.
+pub spec fn leaves_room(
+  schedule: Schedule,
+  plans: Plans,
+  services: [Service],
+  calendar: Calendar,
+  timetable: Timetable,
+) -> Bool {
+  opaque
+  (every hold in schedule.holds {
+    held_in(schedule.holds, hold.date.monday())
+      <= lacking(plans, services, timetable, days_of_week(calendar, hold.date.monday()))
+  })
+    and every each in schedule.make_ups {
+      held_in(schedule.holds, each.date.monday())
+        == lacking(plans, services, timetable, days_of_week(calendar, each.date.monday()))
+    }
+}
+
 pub fn fit(
   owed: Map<Service, Int>,
   plans: Plans,
@@ -69,44 +138,111 @@ pub fn fit(
   proved require every _, minutes in owed { minutes >= 0 }
   claim result.owed == owed
   claim are_allowed(result.make_ups, calendar, timetable, as_of)
+  claim holds_are_allowed(result.holds, calendar, timetable, as_of)
+  claim leaves_room(result, plans, plans.services(), calendar, timetable)
 
   var schedule = Schedule { owed, unscheduled: owed }
-  shortest = district.shortest_make_up
-  for days in calendar.school_weeks() {
+  weeks = calendar.school_weeks()
+  spec services = plans.services()
+  for at, days in weeks {
     invariant schedule.owed == owed and are_allowed(schedule.make_ups, calendar, timetable, as_of)
+    invariant holds_are_allowed(schedule.holds, calendar, timetable, as_of)
+    invariant leaves_room(schedule, plans, services, calendar, timetable)
+    invariant at == weeks.size or is_before_week(schedule, weeks[at][0].monday())
 
-    var to_hold: Size = unbooked_regular_minutes(plans, timetable, days)
-    for date in days {
-      if date <= as_of { continue }
-      var allowance: Int = district.most_make_up_per_day
-      for opening in timetable.openings(date) {
-        if schedule.next_service(shortest) is none { return schedule }
-        if opening.minutes() < shortest { continue }
-
-        held = min(to_hold, opening.minutes())
-        start = opening.start + held
-        if held > 0 {
-          schedule.holds.push(Hold { date, time: Span { ..opening, end: start } })
-        }
-
-        to_hold -= held
-
-        end = min(opening.end, start + allowance)
-        if start >= end { continue }
-        room = Span { start, end }
-        spec before = schedule.make_ups
-        allowance -= schedule.fill(date, room, shortest)
-        proof stays_allowed(before, schedule.make_ups, date, room, calendar, timetable, as_of)
-      }
-    }
+    to_hold = unbooked_regular_minutes(plans, timetable, days)
+    spec before = schedule
+    proof ends_before_week(schedule, days[0])
+    goes_on = schedule.fill_week(days, to_hold, timetable, district, as_of)
+    proof week_leaves_room(before, schedule, days, plans, services, calendar, timetable, as_of)
+    if not goes_on { break }
   }
 
   schedule
 }
 
+// Holds a week's first `lacked` free minutes, and books make-ups in the rest. Like `fill_day`, it
+// returns false if it finds that there's nothing more to book.
+fn Schedule.fill_week(
+  edit self,
+  days: [Date],
+  lacked: Size,
+  timetable: Timetable,
+  district: District,
+  as_of: Date,
+) -> Bool {
+  proved require days.size > 0 and ends_by(self, days[0], 0)
+  proved require are_in_order(days)
+
+  claim adds_to(old self, self, days, timetable, as_of)
+  claim held(@holds) - held(old @holds) <= lacked
+  claim @make_ups.size == (old @make_ups).size or held(@holds) - held(old @holds) == lacked
+
+  var to_hold = lacked
+  for at, date in days {
+    invariant adds_to(old self, self, days, timetable, as_of)
+    invariant at == days.size or ends_by(self, days[at], 0)
+    invariant held(@holds) - held(old @holds) == lacked - to_hold
+    invariant @make_ups.size == (old @make_ups).size or to_hold == 0
+
+    if date <= as_of { continue }
+    spec before = self
+    goes_on = @fill_day(date, edit to_hold, timetable, district)
+    proof day_adds_to_week(old self, before, self, date, days, timetable, as_of)
+    if not goes_on { return false }
+  }
+
+  true
+}
+
+fn Schedule.fill_day(
+  edit self,
+  date: Date,
+  edit to_hold: Size,
+  timetable: Timetable,
+  district: District,
+) -> Bool {
+  proved require ends_by(self, date, 0)
+  claim adds_on(old self, self, date, timetable) and ends_by(self, date, 24 * 60)
+  claim held(@holds) - held(old @holds) == old to_hold - to_hold and to_hold <= old to_hold
+  claim @make_ups.size == (old @make_ups).size or to_hold == 0
+
+  shortest = district.shortest_make_up
+  var allowance: Int = district.most_make_up_per_day
+  openings = timetable.openings(date)
+  for at, opening in openings {
+    invariant adds_on(old self, self, date, timetable)
+    invariant ends_by(self, date, if at == 0 { 0 } else { openings[at - 1].end })
+    invariant held(@holds) - held(old @holds) == old to_hold - to_hold and to_hold <= old to_hold
+    invariant @make_ups.size == (old @make_ups).size or to_hold == 0
+
+    if @next_service(shortest) is none { return false }
+    if opening.minutes() < shortest { continue }
+
+    start = min(opening.end, opening.start + to_hold)
+    if start > opening.start {
+      @holds.push(Hold { date, time: Span { ..opening, end: start } })
+    }
+
+    to_hold -= start - opening.start
+    prove adds_on(old self, self, date, timetable) and ends_by(self, date, start)
+
+    end = min(opening.end, start + allowance)
+    if start >= end { continue }
+    room = Span { start, end }
+    spec before = self
+    allowance -= @fill(date, room, shortest)
+    proof room_adds_to_day(old self, before, self, date, room, timetable)
+  }
+
+  true
+}
+
 // The minutes that a week requires and the timetable has no regular session for. If make-ups took
 // that time, the student would fall behind as fast as they caught up.
-fn unbooked_regular_minutes(plans: Plans, timetable: Timetable, days: [Date]) -> Int {
+fn unbooked_regular_minutes(plans: Plans, timetable: Timetable, days: [Date]) -> Size {
+  claim result == lacking(plans, plans.services(), timetable, days)
+
   plans.services().sum(service => {
     max(plans.required(service, days) - timetable.regular_minutes(service, days), 0)
   })
@@ -114,11 +250,15 @@ fn unbooked_regular_minutes(plans: Plans, timetable: Timetable, days: [Date]) ->
 
 // Books sessions from the start of `room`, and returns how many of its minutes they take.
 fn Schedule.fill(edit self, date: Date, room: Span, shortest: Int) -> Int {
-  claim @owed == old @owed and only_shortened(old @make_ups, @make_ups)
+  proved require shortest >= 1 and ends_by(self, date, room.start)
+  claim @owed == old @owed and @holds == old @holds and only_shortened(old @make_ups, @make_ups)
+  claim ends_by(self, date, room.end)
   claim every at in (old @make_ups).size..@make_ups.size { is_within(@make_ups[at], date, room) }
 
   var start = room.start
   while room.end - start >= shortest {
+    invariant ends_by(self, date, start) and @holds == old @holds
+
     service = @next_service(shortest) else break
     @top_up(service, shortest)
     end = min(room.end, start + @unscheduled_of(service))
@@ -150,7 +290,7 @@ fn Schedule.can_add_session(self, service: Service, shortest: Int) -> Bool {
 // latest ones. So 65 minutes can be 30, 20 and 15, where 30 and 30 would strand five.
 fn Schedule.top_up(edit self, service: Service, shortest: Int) {
   claim @owed == old @owed and @make_ups.size == (old @make_ups).size
-  claim only_shortened(old @make_ups, @make_ups)
+  claim only_shortened(old @make_ups, @make_ups) and @holds == old @holds
 
   for at in reverse 0..@make_ups.size {
     left = @unscheduled_of(service)
@@ -166,34 +306,8 @@ fn Schedule.top_up(edit self, service: Service, shortest: Int) {
 
 fn Schedule.book(edit self, take make_up: MakeUp) {
   proved require make_up.time.minutes() <= @unscheduled_of(make_up.service)
-  require @make_ups.is_empty()
-    or ends_by(@make_ups[@make_ups.size - 1], make_up.date, make_up.time.start)
+  proved require ends_by(self, make_up.date, make_up.time.start)
 
   @unscheduled[make_up.service] = @unscheduled_of(make_up.service) - make_up.time.minutes()
   @make_ups.push(make_up)
-}
-
-spec fn is_within(make_up: MakeUp, date: Date, time: Span) -> Bool {
-  make_up.date == date and time.start <= make_up.time.start and make_up.time.end <= time.end
-}
-
-// The make-ups that were there `before` are still there, though they may be shorter.
-spec fn only_shortened(before: [MakeUp], after: [MakeUp]) -> Bool {
-  before.size <= after.size
-    and every at, each in before { is_within(after[at], each.date, each.time) }
-}
-
-proof fn stays_allowed(
-  before: [MakeUp],
-  after: [MakeUp],
-  date: Date,
-  room: Span,
-  calendar: Calendar,
-  timetable: Timetable,
-  as_of: Date,
-) {
-  require are_allowed(before, calendar, timetable, as_of) and only_shortened(before, after)
-  require every at in before.size..after.size { is_within(after[at], date, room) }
-  require date > as_of and calendar.is_school_day(date) and is_all_free(timetable, date, room)
-  claim are_allowed(after, calendar, timetable, as_of)
 }

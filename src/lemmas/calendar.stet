@@ -53,3 +53,8 @@ proof fn runs_are_groups(days: [Date], key: fn(Date) -> Date) {
     }
   }
 }
+
+proof fn week_is_in_order(days: [Date], monday: Date, week: [Date]) {
+  require are_in_order(days) and week == days.filter(date => date.monday() == monday)
+  claim are_in_order(week)
+}

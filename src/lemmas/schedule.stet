@@ -1,0 +1,139 @@
+part of schedule
+
+spec fn is_within(make_up: MakeUp, date: Date, time: Span) -> Bool {
+  make_up.date == date and time.start <= make_up.time.start and make_up.time.end <= time.end
+}
+
+// The make-ups that were there `before` are still there, though they may be shorter.
+spec fn only_shortened(before: [MakeUp], after: [MakeUp]) -> Bool {
+  before.size <= after.size
+    and every at, each in before { is_within(after[at], each.date, each.time) }
+}
+
+spec fn held(holds: [Hold]) -> Int { holds.sum(each => each.time.end - each.time.start) }
+
+spec fn is_before_week(schedule: Schedule, monday: Date) -> Bool {
+  (every each in schedule.make_ups { each.date.monday() < monday })
+    and every each in schedule.holds { each.date.monday() < monday }
+}
+
+// `after` has all that `before` had, and more in the free time of one date.
+spec fn adds_on(before: Schedule, after: Schedule, date: Date, timetable: Timetable) -> Bool {
+  after.owed == before.owed
+    and only_shortened(before.make_ups, after.make_ups)
+    and before.holds.is_prefix_of(after.holds)
+    and (every at in before.make_ups.size..after.make_ups.size {
+      after.make_ups[at].date == date and is_all_free(timetable, date, after.make_ups[at].time)
+    })
+    and every at in before.holds.size..after.holds.size {
+      after.holds[at].date == date and is_all_free(timetable, date, after.holds[at].time)
+    }
+}
+
+// The same, on any of some days that are after `as_of`.
+spec fn adds_to(
+  before: Schedule,
+  after: Schedule,
+  days: [Date],
+  timetable: Timetable,
+  as_of: Date,
+) -> Bool {
+  after.owed == before.owed
+    and only_shortened(before.make_ups, after.make_ups)
+    and before.holds.is_prefix_of(after.holds)
+    and (every at in before.make_ups.size..after.make_ups.size {
+      each = after.make_ups[at]
+      days.has(each.date) and each.date > as_of and is_all_free(timetable, each.date, each.time)
+    })
+    and every at in before.holds.size..after.holds.size {
+      each = after.holds[at]
+      days.has(each.date) and each.date > as_of and is_all_free(timetable, each.date, each.time)
+    }
+}
+
+proof fn room_adds_to_day(
+  first: Schedule,
+  before: Schedule,
+  after: Schedule,
+  date: Date,
+  room: Span,
+  timetable: Timetable,
+) {
+  require adds_on(first, before, date, timetable) and is_all_free(timetable, date, room)
+  require after.owed == before.owed
+    and after.holds == before.holds
+    and only_shortened(before.make_ups, after.make_ups)
+  require every at in before.make_ups.size..after.make_ups.size {
+    is_within(after.make_ups[at], date, room)
+  }
+
+  claim adds_on(first, after, date, timetable)
+}
+
+proof fn day_adds_to_week(
+  first: Schedule,
+  before: Schedule,
+  after: Schedule,
+  date: Date,
+  days: [Date],
+  timetable: Timetable,
+  as_of: Date,
+) {
+  require adds_to(first, before, days, timetable, as_of) and adds_on(before, after, date, timetable)
+  require days.has(date) and date > as_of
+  claim adds_to(first, after, days, timetable, as_of)
+}
+
+proof fn week_leaves_room(
+  before: Schedule,
+  after: Schedule,
+  days: [Date],
+  plans: Plans,
+  services: [Service],
+  calendar: Calendar,
+  timetable: Timetable,
+  as_of: Date,
+) {
+  require days.size > 0 and days == days_of_week(calendar, days[0].monday())
+
+  spec monday = days[0].monday()
+  spec lacked = lacking(plans, services, timetable, days)
+
+  require every date in days { date.monday() == monday and calendar.is_school_day(date) }
+  require is_before_week(before, monday) and adds_to(before, after, days, timetable, as_of)
+  require leaves_room(before, plans, services, calendar, timetable)
+  require are_allowed(before.make_ups, calendar, timetable, as_of)
+    and holds_are_allowed(before.holds, calendar, timetable, as_of)
+  require held(after.holds) - held(before.holds) <= lacked
+  require after.make_ups.size == before.make_ups.size
+    or held(after.holds) - held(before.holds) == lacked
+
+  claim leaves_room(after, plans, services, calendar, timetable)
+  claim are_allowed(after.make_ups, calendar, timetable, as_of)
+    and holds_are_allowed(after.holds, calendar, timetable, as_of)
+  claim (every each in after.make_ups { each.date.monday() <= monday })
+    and every each in after.holds { each.date.monday() <= monday }
+
+  added = after.holds[before.holds.size..]
+  prove after.holds == before.holds + added
+  prove every each in added { each.date.monday() == monday }
+  prove held_in(before.holds, monday) == 0
+  prove held_in(added, monday) == held(added)
+  prove held_in(after.holds, monday) == held(after.holds) - held(before.holds)
+  prove every other: Date {
+    if other != monday { held_in(after.holds, other) == held_in(before.holds, other) }
+  } by {
+    prove held_in(added, other) == 0
+  }
+}
+
+proof fn ends_before_week(schedule: Schedule, date: Date) {
+  require is_before_week(schedule, date.monday())
+  claim ends_by(schedule, date, 0)
+
+  prove every each in schedule.make_ups { each.date < date } by {
+    mondays_keep_order(date, each.date)
+  }
+
+  prove every each in schedule.holds { each.date < date } by { mondays_keep_order(date, each.date) }
+}
