@@ -127,6 +127,20 @@ pub spec fn leaves_room(
     }
 }
 
+spec fn booked_on(make_ups: [MakeUp], date: Date) -> Int {
+  make_ups.sum(each => if each.date == date { each.time.end - each.time.start } else { 0 })
+}
+
+spec fn are_long_enough(make_ups: [MakeUp], shortest: Int) -> Bool {
+  every each in make_ups { each.time.end - each.time.start >= shortest }
+}
+
+// No make-up is under the district's minimum, and no day is over its limit.
+pub spec fn keeps_limits(make_ups: [MakeUp], district: District) -> Bool {
+  are_long_enough(make_ups, district.shortest_make_up)
+    and every date: Date { booked_on(make_ups, date) <= district.most_make_up_per_day }
+}
+
 pub fn fit(
   owed: Map<Service, Int>,
   plans: Plans,
@@ -139,6 +153,7 @@ pub fn fit(
   claim result.owed == owed
   claim are_allowed(result.make_ups, calendar, timetable, as_of)
   claim holds_are_allowed(result.holds, calendar, timetable, as_of)
+  claim keeps_limits(result.make_ups, district)
   claim leaves_room(result, plans, plans.services(), calendar, timetable)
 
   var schedule = Schedule { owed, unscheduled: owed }
@@ -147,6 +162,7 @@ pub fn fit(
   for at, days in weeks {
     invariant schedule.owed == owed and are_allowed(schedule.make_ups, calendar, timetable, as_of)
     invariant holds_are_allowed(schedule.holds, calendar, timetable, as_of)
+    invariant keeps_limits(schedule.make_ups, district)
     invariant leaves_room(schedule, plans, services, calendar, timetable)
     invariant at == weeks.size or is_before_week(schedule, weeks[at][0].monday())
 
@@ -174,12 +190,15 @@ fn Schedule.fill_week(
   proved require days.size > 0 and ends_by(self, days[0], 0)
   proved require are_in_order(days)
 
+  proved require keeps_limits(@make_ups, district)
+  claim keeps_limits(@make_ups, district)
   claim adds_to(old self, self, days, timetable, as_of)
   claim held(@holds) - held(old @holds) <= lacked
   claim @make_ups.size == (old @make_ups).size or held(@holds) - held(old @holds) == lacked
 
   var to_hold = lacked
   for at, date in days {
+    invariant keeps_limits(@make_ups, district)
     invariant adds_to(old self, self, days, timetable, as_of)
     invariant at == days.size or ends_by(self, days[at], 0)
     invariant held(@holds) - held(old @holds) == lacked - to_hold
@@ -203,6 +222,8 @@ fn Schedule.fill_day(
   district: District,
 ) -> Bool {
   proved require ends_by(self, date, 0)
+  proved require keeps_limits(@make_ups, district)
+  claim keeps_limits(@make_ups, district)
   claim adds_on(old self, self, date, timetable) and ends_by(self, date, 24 * 60)
   claim held(@holds) - held(old @holds) == old to_hold - to_hold and to_hold <= old to_hold
   claim @make_ups.size == (old @make_ups).size or to_hold == 0
@@ -211,6 +232,8 @@ fn Schedule.fill_day(
   var allowance: Int = district.most_make_up_per_day
   openings = timetable.openings(date)
   for at, opening in openings {
+    invariant keeps_limits(@make_ups, district)
+    invariant booked_on(@make_ups, date) + allowance <= district.most_make_up_per_day
     invariant adds_on(old self, self, date, timetable)
     invariant ends_by(self, date, if at == 0 { 0 } else { openings[at - 1].end })
     invariant held(@holds) - held(old @holds) == old to_hold - to_hold and to_hold <= old to_hold
@@ -252,12 +275,24 @@ fn unbooked_regular_minutes(plans: Plans, timetable: Timetable, days: [Date]) ->
 fn Schedule.fill(edit self, date: Date, room: Span, shortest: Int) -> Int {
   proved require shortest >= 1 and ends_by(self, date, room.start)
   claim @owed == old @owed and @holds == old @holds and only_shortened(old @make_ups, @make_ups)
-  claim ends_by(self, date, room.end)
+  proved require are_long_enough(@make_ups, shortest)
+  claim ends_by(self, date, room.end) and are_long_enough(@make_ups, shortest)
+  claim 0 <= result <= room.end - room.start
+  claim every day: Date {
+    booked_on(@make_ups, day)
+      <= booked_on(old @make_ups, day) + if day == date { result } else { 0 }
+  }
+
   claim every at in (old @make_ups).size..@make_ups.size { is_within(@make_ups[at], date, room) }
 
   var start = room.start
   while room.end - start >= shortest {
     invariant ends_by(self, date, start) and @holds == old @holds
+    invariant are_long_enough(@make_ups, shortest) and room.start <= start <= room.end
+    invariant every day: Date {
+      booked_on(@make_ups, day)
+        <= booked_on(old @make_ups, day) + if day == date { start - room.start } else { 0 }
+    }
 
     service = @next_service(shortest) else break
     @top_up(service, shortest)
@@ -291,8 +326,21 @@ fn Schedule.can_add_session(self, service: Service, shortest: Int) -> Bool {
 fn Schedule.top_up(edit self, service: Service, shortest: Int) {
   claim @owed == old @owed and @make_ups.size == (old @make_ups).size
   claim only_shortened(old @make_ups, @make_ups) and @holds == old @holds
+  proved require shortest >= 1
+    and are_long_enough(@make_ups, shortest)
+    and @can_add_session(service, shortest)
+  claim are_long_enough(@make_ups, shortest) and @unscheduled_of(service) >= shortest
+  claim every day: Date { booked_on(@make_ups, day) <= booked_on(old @make_ups, day) }
 
+  spec sessions = @make_ups.count(each => each.service == service)
   for at in reverse 0..@make_ups.size {
+    invariant are_long_enough(@make_ups, shortest)
+    invariant @make_ups.count(each => each.service == service) == sessions
+    invariant every day: Date { booked_on(@make_ups, day) <= booked_on(old @make_ups, day) }
+    invariant @unscheduled_of(service) >= shortest or every each in @make_ups[at..] {
+      each.service != service or each.time.end - each.time.start <= shortest
+    }
+
     left = @unscheduled_of(service)
     if left >= shortest { return }
     time = @make_ups[at].time
@@ -302,6 +350,8 @@ fn Schedule.top_up(edit self, service: Service, shortest: Int) {
     @make_ups[at].time = Span { ..time, end: time.end - minutes }
     @unscheduled[service] = left + minutes
   }
+
+  proof short_sessions_add_up(@make_ups, service, shortest)
 }
 
 fn Schedule.book(edit self, take make_up: MakeUp) {

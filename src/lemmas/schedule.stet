@@ -137,3 +137,11 @@ proof fn ends_before_week(schedule: Schedule, date: Date) {
 
   prove every each in schedule.holds { each.date < date } by { mondays_keep_order(date, each.date) }
 }
+
+proof fn short_sessions_add_up(make_ups: [MakeUp], service: Service, shortest: Int) {
+  claim if every each in make_ups {
+    each.service != service or each.time.end - each.time.start <= shortest
+  } {
+    booked(make_ups, service) <= make_ups.count(each => each.service == service) * shortest
+  }
+}
