@@ -7,7 +7,9 @@ import ./crediting { is_fully_credited }
 import ./district { District }
 import ./ledger { Ledger }
 import ./plans { Plans, Service, are_the_needs, is_in_a_plan }
-import ./schedule { Schedule, are_allowed, holds_are_allowed, keeps_limits, leaves_room }
+import ./schedule {
+  Schedule, are_allowed, holds_are_allowed, keeps_limits, leaves_room, uses_all_room,
+}
 import ./sessions { Session, has_no_clash, no_minute_is_shared, sessions_at }
 import ./timetable { Timetable }
 
@@ -93,6 +95,10 @@ pub fn recalculate(case: Case) -> Statement {
   }
 
   claim if succeeds { keeps_limits(result.schedule.make_ups, case.district) }
+
+  claim if succeeds {
+    uses_all_room(result.schedule, case.calendar, case.timetable, case.district, case.as_of)
+  }
 
   claim if succeeds {
     holds_are_allowed(result.schedule.holds, case.calendar, case.timetable, case.as_of)

@@ -7,7 +7,7 @@ import ./calendar { Calendar, are_in_order, days_of_week, mondays_keep_order }
 import ./district { District }
 import ./plans { Plans, Service, minutes_for }
 import ./sessions { Span }
-import ./timetable { Timetable, are_apart, is_all_free, regular_time }
+import ./timetable { Timetable, are_apart, is_all_free, is_free, regular_time }
 
 pub data MakeUp { date: Date, time: Span, service: Service }
 
@@ -141,6 +141,47 @@ pub spec fn keeps_limits(make_ups: [MakeUp], district: District) -> Bool {
     and every date: Date { booked_on(make_ups, date) <= district.most_make_up_per_day }
 }
 
+// Some service has enough unscheduled minutes for a session.
+spec fn is_behind(schedule: Schedule, shortest: Int) -> Bool {
+  any service: Service { (schedule.unscheduled.get(service) else 0) >= shortest }
+}
+
+spec fn is_taken(schedule: Schedule, date: Date, minute: Int) -> Bool {
+  (any each in schedule.make_ups {
+    each.date == date and each.time.start <= minute < each.time.end
+  })
+    or any each in schedule.holds {
+      each.date == date and each.time.start <= minute < each.time.end
+    }
+}
+
+// Another session would go over the day's limit, or else wherever one could begin is taken.
+spec fn is_full(schedule: Schedule, date: Date, timetable: Timetable, district: District) -> Bool {
+  opaque
+  booked_on(schedule.make_ups, date) + district.shortest_make_up > district.most_make_up_per_day
+    or every time: Span {
+      if time.end - time.start >= district.shortest_make_up and is_all_free(timetable, date, time) {
+        is_taken(schedule, date, time.start)
+      }
+    }
+}
+
+// A session's worth of a service stays unscheduled only if every school day that's left is full.
+pub spec fn uses_all_room(
+  schedule: Schedule,
+  calendar: Calendar,
+  timetable: Timetable,
+  district: District,
+  as_of: Date,
+) -> Bool {
+  opaque
+  not is_behind(schedule, district.shortest_make_up) or every date: Date {
+    if date > as_of and calendar.is_school_day(date) {
+      is_full(schedule, date, timetable, district)
+    }
+  }
+}
+
 pub fn fit(
   owed: Map<Service, Int>,
   plans: Plans,
@@ -154,6 +195,7 @@ pub fn fit(
   claim are_allowed(result.make_ups, calendar, timetable, as_of)
   claim holds_are_allowed(result.holds, calendar, timetable, as_of)
   claim keeps_limits(result.make_ups, district)
+  claim uses_all_room(result, calendar, timetable, district, as_of)
   claim leaves_room(result, plans, plans.services(), calendar, timetable)
 
   var schedule = Schedule { owed, unscheduled: owed }
@@ -163,6 +205,10 @@ pub fn fit(
     invariant schedule.owed == owed and are_allowed(schedule.make_ups, calendar, timetable, as_of)
     invariant holds_are_allowed(schedule.holds, calendar, timetable, as_of)
     invariant keeps_limits(schedule.make_ups, district)
+    invariant if is_behind(schedule, district.shortest_make_up) {
+      every week in weeks[..at] { are_full(schedule, week, timetable, district, as_of) }
+    }
+
     invariant leaves_room(schedule, plans, services, calendar, timetable)
     invariant at == weeks.size or is_before_week(schedule, weeks[at][0].monday())
 
@@ -171,7 +217,21 @@ pub fn fit(
     proof ends_before_week(schedule, days[0])
     goes_on = schedule.fill_week(days, to_hold, timetable, district, as_of)
     proof week_leaves_room(before, schedule, days, plans, services, calendar, timetable, as_of)
+    prove every week in weeks[..at] {
+      if is_behind(schedule, district.shortest_make_up) {
+        are_full(schedule, week, timetable, district, as_of)
+      }
+    } by {
+      stay_full(before, schedule, week, timetable, district, as_of)
+    }
+
     if not goes_on { break }
+  }
+
+  prove every date: Date {
+    if calendar.is_school_day(date) {
+      any week in weeks { week.has(date) }
+    }
   }
 
   schedule
@@ -192,6 +252,12 @@ fn Schedule.fill_week(
 
   proved require keeps_limits(@make_ups, district)
   claim keeps_limits(@make_ups, district)
+  claim if is_behind(self, district.shortest_make_up) {
+    result
+      and only_adds(old self, self, district.shortest_make_up)
+      and are_full(self, days, timetable, district, as_of)
+  }
+
   claim adds_to(old self, self, days, timetable, as_of)
   claim held(@holds) - held(old @holds) <= lacked
   claim @make_ups.size == (old @make_ups).size or held(@holds) - held(old @holds) == lacked
@@ -199,6 +265,11 @@ fn Schedule.fill_week(
   var to_hold = lacked
   for at, date in days {
     invariant keeps_limits(@make_ups, district)
+    invariant if is_behind(self, district.shortest_make_up) {
+      only_adds(old self, self, district.shortest_make_up)
+        and are_full(self, days[..at], timetable, district, as_of)
+    }
+
     invariant adds_to(old self, self, days, timetable, as_of)
     invariant at == days.size or ends_by(self, days[at], 0)
     invariant held(@holds) - held(old @holds) == lacked - to_hold
@@ -208,6 +279,12 @@ fn Schedule.fill_week(
     spec before = self
     goes_on = @fill_day(date, edit to_hold, timetable, district)
     proof day_adds_to_week(old self, before, self, date, days, timetable, as_of)
+    prove if is_behind(self, district.shortest_make_up) {
+      are_full(self, days[..at], timetable, district, as_of)
+    } by {
+      stay_full(before, self, days[..at], timetable, district, as_of)
+    }
+
     if not goes_on { return false }
   }
 
@@ -224,16 +301,29 @@ fn Schedule.fill_day(
   proved require ends_by(self, date, 0)
   proved require keeps_limits(@make_ups, district)
   claim keeps_limits(@make_ups, district)
+  claim if is_behind(self, district.shortest_make_up) {
+    result
+      and only_adds(old self, self, district.shortest_make_up)
+      and is_full(self, date, timetable, district)
+  }
+
   claim adds_on(old self, self, date, timetable) and ends_by(self, date, 24 * 60)
   claim held(@holds) - held(old @holds) == old to_hold - to_hold and to_hold <= old to_hold
   claim @make_ups.size == (old @make_ups).size or to_hold == 0
 
+  prove booked_on(@make_ups, date) == 0
   shortest = district.shortest_make_up
   var allowance: Int = district.most_make_up_per_day
   openings = timetable.openings(date)
   for at, opening in openings {
     invariant keeps_limits(@make_ups, district)
     invariant booked_on(@make_ups, date) + allowance <= district.most_make_up_per_day
+    invariant if is_behind(self, shortest) {
+      only_adds(old self, self, shortest)
+        and booked_on(@make_ups, date) + allowance == district.most_make_up_per_day
+        and (allowance < shortest or are_used_up(self, date, openings[..at], shortest))
+    }
+
     invariant adds_on(old self, self, date, timetable)
     invariant ends_by(self, date, if at == 0 { 0 } else { openings[at - 1].end })
     invariant held(@holds) - held(old @holds) == old to_hold - to_hold and to_hold <= old to_hold
@@ -242,6 +332,7 @@ fn Schedule.fill_day(
     if @next_service(shortest) is none { return false }
     if opening.minutes() < shortest { continue }
 
+    spec at_start = self
     start = min(opening.end, opening.start + to_hold)
     if start > opening.start {
       @holds.push(Hold { date, time: Span { ..opening, end: start } })
@@ -250,12 +341,27 @@ fn Schedule.fill_day(
     to_hold -= start - opening.start
     prove adds_on(old self, self, date, timetable) and ends_by(self, date, start)
 
+    proof stay_taken(at_start, self, date)
+    prove every minute in opening.start..start { is_taken(self, date, minute) }
     end = min(opening.end, start + allowance)
     if start >= end { continue }
     room = Span { start, end }
     spec before = self
     allowance -= @fill(date, room, shortest)
     proof room_adds_to_day(old self, before, self, date, room, timetable)
+    prove if is_behind(self, shortest) {
+      every minute in 0..24 * 60 {
+        if is_taken(before, date, minute) { is_taken(self, date, minute) }
+      }
+    } by {
+      stay_taken(before, self, date)
+    }
+  }
+
+  prove if is_behind(self, shortest) and allowance >= shortest {
+    is_full(self, date, timetable, district)
+  } by {
+    used_up_day_is_full(self, date, openings, timetable, district)
   }
 
   true
@@ -278,6 +384,13 @@ fn Schedule.fill(edit self, date: Date, room: Span, shortest: Int) -> Int {
   proved require are_long_enough(@make_ups, shortest)
   claim ends_by(self, date, room.end) and are_long_enough(@make_ups, shortest)
   claim 0 <= result <= room.end - room.start
+  claim if is_behind(self, shortest) {
+    room.end - room.start - result < shortest
+      and only_adds(old self, self, shortest)
+      and booked_on(@make_ups, date) == booked_on(old @make_ups, date) + result
+      and every minute in room.start..room.start + result { is_taken(self, date, minute) }
+  }
+
   claim every day: Date {
     booked_on(@make_ups, day)
       <= booked_on(old @make_ups, day) + if day == date { result } else { 0 }
@@ -288,6 +401,12 @@ fn Schedule.fill(edit self, date: Date, room: Span, shortest: Int) -> Int {
   var start = room.start
   while room.end - start >= shortest {
     invariant ends_by(self, date, start) and @holds == old @holds
+    invariant if is_behind(self, shortest) {
+      only_adds(old self, self, shortest)
+        and booked_on(@make_ups, date) == booked_on(old @make_ups, date) + start - room.start
+        and every minute in room.start..start { is_taken(self, date, minute) }
+    }
+
     invariant are_long_enough(@make_ups, shortest) and room.start <= start <= room.end
     invariant every day: Date {
       booked_on(@make_ups, day)
@@ -295,9 +414,17 @@ fn Schedule.fill(edit self, date: Date, room: Span, shortest: Int) -> Int {
     }
 
     service = @next_service(shortest) else break
+    spec before = self
     @top_up(service, shortest)
     end = min(room.end, start + @unscheduled_of(service))
     @book(MakeUp { date, time: Span { start, end }, service })
+    prove if is_behind(self, shortest) { only_adds(before, self, shortest) }
+    prove if is_behind(self, shortest) {
+      every minute in room.start..end { is_taken(self, date, minute) }
+    } by {
+      stay_taken(before, self, date)
+    }
+
     start = end
   }
 
@@ -308,6 +435,12 @@ pub fn Schedule.unscheduled_of(self, service: Service) -> Int { @unscheduled.get
 
 // Of the services that can have another session, the one with the most minutes left to schedule.
 fn Schedule.next_service(self, shortest: Int) -> Service? {
+  proved require shortest >= 1
+  claim if result is some(service) { @can_add_session(service, shortest) }
+  claim if is_behind(self, shortest) {
+    result is some(service) and @unscheduled_of(service) >= shortest
+  }
+
   @unscheduled.keys()
     .filter(service => @can_add_session(service, shortest))
     .max_by(service => @unscheduled_of(service))
@@ -329,12 +462,28 @@ fn Schedule.top_up(edit self, service: Service, shortest: Int) {
   proved require shortest >= 1
     and are_long_enough(@make_ups, shortest)
     and @can_add_session(service, shortest)
-  claim are_long_enough(@make_ups, shortest) and @unscheduled_of(service) >= shortest
+  claim are_long_enough(@make_ups, shortest)
+    and @unscheduled_of(service) == max((old self).unscheduled_of(service), shortest)
+  claim every other: Service {
+    other == service or @unscheduled.get(other) == (old @unscheduled).get(other)
+  }
+
+  claim if (old self).unscheduled_of(service) >= shortest { @make_ups == old @make_ups }
   claim every day: Date { booked_on(@make_ups, day) <= booked_on(old @make_ups, day) }
 
   spec sessions = @make_ups.count(each => each.service == service)
   for at in reverse 0..@make_ups.size {
     invariant are_long_enough(@make_ups, shortest)
+    invariant if (old self).unscheduled_of(service) >= shortest {
+      identical(self, old self)
+    } else {
+      @unscheduled_of(service) <= shortest
+    }
+
+    invariant every other: Service {
+      other == service or @unscheduled.get(other) == (old @unscheduled).get(other)
+    }
+
     invariant @make_ups.count(each => each.service == service) == sessions
     invariant every day: Date { booked_on(@make_ups, day) <= booked_on(old @make_ups, day) }
     invariant @unscheduled_of(service) >= shortest or every each in @make_ups[at..] {

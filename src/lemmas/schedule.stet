@@ -145,3 +145,89 @@ proof fn short_sessions_add_up(make_ups: [MakeUp], service: Service, shortest: I
     booked(make_ups, service) <= make_ups.count(each => each.service == service) * shortest
   }
 }
+
+// A schedule that's still behind has always been, and so none of its make-ups was shortened.
+spec fn only_adds(before: Schedule, after: Schedule, shortest: Int) -> Bool {
+  is_behind(before, shortest)
+    and before.make_ups.is_prefix_of(after.make_ups)
+    and before.holds.is_prefix_of(after.holds)
+}
+
+spec fn are_full(
+  schedule: Schedule,
+  days: [Date],
+  timetable: Timetable,
+  district: District,
+  as_of: Date,
+) -> Bool {
+  every date in days {
+    date <= as_of or is_full(schedule, date, timetable, district)
+  }
+}
+
+// Each opening is taken, but for an end that's too short for a session.
+spec fn are_used_up(schedule: Schedule, date: Date, openings: [Span], shortest: Int) -> Bool {
+  every opening in openings {
+    every minute in opening.start..opening.end - shortest + 1 { is_taken(schedule, date, minute) }
+  }
+}
+
+proof fn stay_taken(before: Schedule, after: Schedule, date: Date) {
+  require before.make_ups.is_prefix_of(after.make_ups) and before.holds.is_prefix_of(after.holds)
+  claim every minute in 0..24 * 60 {
+    if is_taken(before, date, minute) { is_taken(after, date, minute) }
+  }
+
+  claim booked_on(before.make_ups, date) <= booked_on(after.make_ups, date)
+
+  prove after.make_ups == before.make_ups + after.make_ups[before.make_ups.size..]
+}
+
+proof fn stay_full(
+  before: Schedule,
+  after: Schedule,
+  days: [Date],
+  timetable: Timetable,
+  district: District,
+  as_of: Date,
+) {
+  require only_adds(before, after, district.shortest_make_up)
+    and are_full(before, days, timetable, district, as_of)
+  claim are_full(after, days, timetable, district, as_of)
+
+  prove every date in days {
+    if date > as_of { is_full(after, date, timetable, district) }
+  } by {
+    stay_taken(before, after, date)
+  }
+}
+
+// Openings don't touch, so any free stretch lies within one of them.
+proof fn used_up_day_is_full(
+  schedule: Schedule,
+  date: Date,
+  openings: [Span],
+  timetable: Timetable,
+  district: District,
+) {
+  require are_apart(openings) and are_used_up(schedule, date, openings, district.shortest_make_up)
+  require every minute in 0..24 * 60 {
+    if is_free(timetable, date, minute) {
+      any span in openings { span.start <= minute < span.end }
+    }
+  }
+
+  claim is_full(schedule, date, timetable, district)
+
+  prove every time: Span {
+    if time.end - time.start >= district.shortest_make_up and is_all_free(timetable, date, time) {
+      is_taken(schedule, date, time.start)
+    }
+  } by {
+    prove is_free(timetable, date, time.start)
+    if openings.first_where(span => span.start <= time.start < span.end) is some(opening) {
+      prove not is_free(timetable, date, opening.end)
+      prove time.end <= opening.end
+    }
+  }
+}
