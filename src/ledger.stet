@@ -245,6 +245,7 @@ fn draw(edit unused: List<Int>, sessions: [Size], wanted: Int) -> List<Draw> {
 
   var draws = List<Draw>(), left = wanted
   for position, session in sessions {
+    invariant draws.sum(each => each.minutes) == wanted - left
     invariant left <= 0 or every at in sessions[..position] { unused[at] <= 0 }
     invariant sessions.sum(at => unused[at]) + wanted - left <= sessions.sum(at => (old unused)[at])
 
