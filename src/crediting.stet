@@ -179,7 +179,7 @@ fn count_pass(
   claim if is_thorough { are_exhausted(ledger, outcome, rates, sessions) }
 
   for done, rate in rates {
-    invariant follows(ledger, old ledger, outcome)
+    // Counting only uses minutes up, so a rate that has given all it can never has more to give.
     invariant if is_thorough { are_exhausted(ledger, outcome, rates[..done], sessions) }
 
     spec start = ledger

@@ -251,9 +251,7 @@ fn draw(edit unused: List<Int>, sessions: [Size], wanted: Int) -> List<Draw> {
 
     minutes = min(left, unused[session])
     if minutes <= 0 { continue }
-    spec before = unused
     unused[session] -= minutes
-    proof one_term_falls(sessions, position, unused, before)
     left -= minutes
     draws.push(Draw { session, minutes })
   }

@@ -141,6 +141,7 @@ fn check_log(log: [Session], as_of: Date) {
     .sorted_by(session => (session.date, session.time.start))
   prove has_no_clash(counted) == has_no_clash(log)
   for at in 1..counted.size {
+    // It's enough to compare neighbors, since each session so far ends before all the later ones.
     invariant every j in 0..min(at, counted.size) {
       every i in 0..j {
         counted[i].date < counted[j].date

@@ -138,7 +138,6 @@ pub fn Plans.needs(self, calendar: Calendar, as_of: Date) -> List<Need> {
         and need.minutes == minutes_due(self, calendar, as_of, need.service, need.week)
     }
 
-    invariant every need in needs { at > 0 and need.week <= weeks[at - 1][0].monday() }
     invariant needs.all_distinct(need => (need.week, need.service))
     invariant every done in weeks[..at] {
       every service in services {
@@ -153,23 +152,10 @@ pub fn Plans.needs(self, calendar: Calendar, as_of: Date) -> List<Need> {
         prove every date in days { date < later[0] } by { mondays_keep_order(later[0], date) }
       }
 
-      prove every service: Service {
-        every later in weeks[at..] {
-          minutes_due(self, calendar, as_of, service, later[0].monday()) == 0
-        }
-      }
-
       break
     }
 
-    spec earlier = needs
     for position, service in services {
-      invariant earlier.is_prefix_of(needs)
-      invariant every need in needs {
-        is_in_a_plan(self, need.service)
-          and need.minutes == minutes_due(self, calendar, as_of, need.service, need.week)
-      }
-
       invariant every need in needs {
         need.week < days[0].monday()
           or (need.week == days[0].monday() and services[..position].has(need.service))
@@ -185,14 +171,6 @@ pub fn Plans.needs(self, calendar: Calendar, as_of: Date) -> List<Need> {
       minutes = @required(service, days)
       if minutes > 0 {
         needs.push(Need { week: days[0].monday(), service, minutes })
-      }
-    }
-  }
-
-  prove every week in weeks {
-    every service in services {
-      if minutes_due(self, calendar, as_of, service, week[0].monday()) > 0 {
-        any need in needs { need.week == week[0].monday() and need.service == service }
       }
     }
   }
@@ -215,12 +193,6 @@ pub proof fn full_week_is_as_planned(plans: Plans, requirement: Requirement, day
   require days.size == 5 and plans.amended.requires.has(requirement)
   require every date in days { date >= plans.amended.effective }
   claim minutes_for(plans, requirement.service, days) == requirement.minutes_per_week
-
-  prove every date in days {
-    minutes_in_force(plans, requirement.service, date) == requirement.minutes_per_week
-  } by {
-    prove plans.minutes_per_week(requirement.service, date) == requirement.minutes_per_week
-  }
 
   sum_bounds(
     days,

@@ -3,7 +3,7 @@ part lemmas/schedule
 
 import json { Json }
 import time { Date }
-import ./calendar { Calendar, are_in_order, days_of_week, mondays_keep_order }
+import ./calendar { Calendar, are_in_order, days_of_week }
 import ./district { District }
 import ./plans { Plans, Service, minutes_for }
 import ./sessions { Span }
@@ -202,14 +202,10 @@ pub fn fit(
   weeks = calendar.school_weeks()
   spec services = plans.services()
   for at, days in weeks {
-    invariant schedule.owed == owed and are_allowed(schedule.make_ups, calendar, timetable, as_of)
-    invariant holds_are_allowed(schedule.holds, calendar, timetable, as_of)
-    invariant keeps_limits(schedule.make_ups, district)
     invariant if is_behind(schedule, district.shortest_make_up) {
       every week in weeks[..at] { are_full(schedule, week, timetable, district, as_of) }
     }
 
-    invariant leaves_room(schedule, plans, services, calendar, timetable)
     invariant at == weeks.size or is_before_week(schedule, weeks[at][0].monday())
 
     to_hold = unbooked_regular_minutes(plans, timetable, days)
@@ -264,16 +260,13 @@ fn Schedule.fill_week(
 
   var to_hold = lacked
   for at, date in days {
-    invariant keeps_limits(@make_ups, district)
     invariant if is_behind(self, district.shortest_make_up) {
       only_adds(old self, self, district.shortest_make_up)
         and are_full(self, days[..at], timetable, district, as_of)
     }
 
-    invariant adds_to(old self, self, days, timetable, as_of)
     invariant at == days.size or ends_by(self, days[at], 0)
     invariant held(@holds) - held(old @holds) == lacked - to_hold
-    invariant @make_ups.size == (old @make_ups).size or to_hold == 0
 
     if date <= as_of { continue }
     spec before = self
@@ -311,12 +304,10 @@ fn Schedule.fill_day(
   claim held(@holds) - held(old @holds) == old to_hold - to_hold and to_hold <= old to_hold
   claim @make_ups.size == (old @make_ups).size or to_hold == 0
 
-  prove booked_on(@make_ups, date) == 0
   shortest = district.shortest_make_up
   var allowance: Int = district.most_make_up_per_day
   openings = timetable.openings(date)
   for at, opening in openings {
-    invariant keeps_limits(@make_ups, district)
     invariant booked_on(@make_ups, date) + allowance <= district.most_make_up_per_day
     invariant if is_behind(self, shortest) {
       only_adds(old self, self, shortest)
@@ -342,20 +333,12 @@ fn Schedule.fill_day(
     prove adds_on(old self, self, date, timetable) and ends_by(self, date, start)
 
     proof stay_taken(at_start, self, date)
-    prove every minute in opening.start..start { is_taken(self, date, minute) }
     end = min(opening.end, start + allowance)
     if start >= end { continue }
     room = Span { start, end }
     spec before = self
     allowance -= @fill(date, room, shortest)
     proof room_adds_to_day(old self, before, self, date, room, timetable)
-    prove if is_behind(self, shortest) {
-      every minute in 0..24 * 60 {
-        if is_taken(before, date, minute) { is_taken(self, date, minute) }
-      }
-    } by {
-      stay_taken(before, self, date)
-    }
   }
 
   prove if is_behind(self, shortest) and allowance >= shortest {

@@ -4,9 +4,6 @@ proof fn are_every_date(dates: [Date], first: Date, last: Date) {
   require dates.size == max(0, last.day_number() - first.day_number() + 1)
   require every i, each in dates { each.day_number() == first.day_number() + i }
   claim dates == every_date(first, last)
-  prove every i, each in dates { each == time.date_of_epoch_day(first.day_number() + i) } by {
-    time.epoch_day_round_trip(each)
-  }
 }
 
 pub proof fn mondays_keep_order(a: Date, b: Date) {

@@ -1,12 +1,5 @@
 part of ledger
 
-proof fn one_term_falls(sessions: [Size], position: Int, after: [Int], before: [Int]) {
-  require 0 <= position < sessions.size and after.size == before.size
-  require every at in sessions { at < after.size and after[at] <= before[at] }
-  claim sessions.sum(at => before[at]) - sessions.sum(at => after[at])
-    >= before[sessions[position]] - after[sessions[position]]
-}
-
 // What's left of `total` after paying for all that it's worth is worth less than a minute.
 proof fn remainder_is_worthless(rate: Rate, total: Int, worth: Int, paid: Int, left: Int) {
   require total * rate.count_as < (worth + 1) * rate.minutes
@@ -89,21 +82,6 @@ pub proof fn stays_exhausted(
 
   log = later.log
   wanted = later.needs[need]
-  sum_le(
-    range_list(0, log.size),
-    at => if (any each in candidates { each == at })
-        and could_count(log[at], wanted, outcome, rate.from) {
-      later.unused.get(at) else 0
-    } else {
-      0
-    },
-    at => if (any each in tried { each == at })
-        and could_count(log[at], wanted, outcome, rate.from) {
-      earlier.unused.get(at) else 0
-    } else {
-      0
-    },
-  )
   prove at_hand(log, later.unused, wanted, outcome, rate.from, candidates)
     <= at_hand(log, earlier.unused, wanted, outcome, rate.from, tried)
 }

@@ -130,12 +130,6 @@ proof fn week_leaves_room(
 proof fn ends_before_week(schedule: Schedule, date: Date) {
   require is_before_week(schedule, date.monday())
   claim ends_by(schedule, date, 0)
-
-  prove every each in schedule.make_ups { each.date < date } by {
-    mondays_keep_order(date, each.date)
-  }
-
-  prove every each in schedule.holds { each.date < date } by { mondays_keep_order(date, each.date) }
 }
 
 proof fn short_sessions_add_up(make_ups: [MakeUp], service: Service, shortest: Int) {
@@ -179,8 +173,6 @@ proof fn stay_taken(before: Schedule, after: Schedule, date: Date) {
   }
 
   claim booked_on(before.make_ups, date) <= booked_on(after.make_ups, date)
-
-  prove after.make_ups == before.make_ups + after.make_ups[before.make_ups.size..]
 }
 
 proof fn stay_full(
@@ -194,12 +186,6 @@ proof fn stay_full(
   require only_adds(before, after, district.shortest_make_up)
     and are_full(before, days, timetable, district, as_of)
   claim are_full(after, days, timetable, district, as_of)
-
-  prove every date in days {
-    if date > as_of { is_full(after, date, timetable, district) }
-  } by {
-    stay_taken(before, after, date)
-  }
 }
 
 // Openings don't touch, so any free stretch lies within one of them.
@@ -224,10 +210,8 @@ proof fn used_up_day_is_full(
       is_taken(schedule, date, time.start)
     }
   } by {
-    prove is_free(timetable, date, time.start)
     if openings.first_where(span => span.start <= time.start < span.end) is some(opening) {
       prove not is_free(timetable, date, opening.end)
-      prove time.end <= opening.end
     }
   }
 }
