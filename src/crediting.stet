@@ -157,8 +157,7 @@ pub fn credit(
   ledger
 }
 
-// The sessions have to be in order of date. The latest needs go first, since fewer sessions can
-// count toward them.
+// The latest needs go first, since fewer sessions can count toward them.
 fn count_pass(
   edit ledger: Ledger,
   rates: [Rate],
@@ -167,13 +166,10 @@ fn count_pass(
   reach: Reach,
 ) {
   proved require every rate in rates { ledger.district.allows(rate) }
+  proved require are_by_date(ledger.log, sessions)
   claim ledger.log == old ledger.log and ledger.district == old ledger.district
-  claim ledger.needs == old ledger.needs
-  proved require every at in sessions { at < ledger.log.size }
-  proved require every j in 0..sessions.size {
-    every i in 0..j { ledger.log[sessions[i]].date <= ledger.log[sessions[j]].date }
-  }
 
+  // The first pass leaves later weeks' sessions for the pass that spends spare time.
   spec is_thorough = outcome != :delivered or reach == :earlier_weeks_too
   claim follows(ledger, old ledger, outcome)
   claim if is_thorough { are_exhausted(ledger, outcome, rates, sessions) }
@@ -208,17 +204,7 @@ fn count_pass(
           }
         }
       } by {
-        prove pool.is_partitioned(at => ledger.log[at].date < week)
-        prove every j in 0..pool.size {
-          every i in 0..j {
-            ledger.log[pool[i]].date.monday() <= ledger.log[pool[j]].date.monday()
-          }
-        } by {
-          mondays_keep_order(ledger.log[pool[i]].date, ledger.log[pool[j]].date)
-        }
-
-        prove pool.is_partitioned(at => ledger.log[at].date.monday() <= week)
-        prove every at in pool { ledger.log[at].date.monday() <= ledger.log[at].date }
+        pool_is_partitioned(ledger.log, pool, week)
       }
 
       ledger.count(need, outcome, rate, pool[first..end])

@@ -210,20 +210,14 @@ pub fn Ledger.count(edit self, need: Size, outcome: Outcome, rate: Rate, candida
   prove is_justified(entry, @district, @log, @needs)
   prove wastes_nothing(entry)
   proof at_hand_is_listed(@log, @unused, @needs[need], outcome, rate.from, candidates, usable)
-  spec paid = entry.draws.sum(each => each.minutes)
-  spec left = usable.sum(at => @unused[at])
-  prove if paid < rate.cost(affordable) { left <= 0 }
-  prove if paid >= rate.cost(affordable) {
-    affordable * rate.minutes <= paid * rate.count_as and minutes == affordable
-  }
-
-  prove if paid >= rate.cost(affordable) and affordable < @open[need] {
-    left * rate.count_as < rate.minutes
-  } by {
-    remainder_is_worthless(rate, total, affordable, paid, left)
-  }
-
-  prove minutes == @open[need] or usable.sum(at => @unused[at]) * rate.count_as < rate.minutes
+  proof remainder_is_worthless(
+    rate,
+    total,
+    affordable,
+    entry.draws.sum(each => each.minutes),
+    usable.sum(at => @unused[at]),
+    minutes,
+  )
   @open[need] -= minutes
   @entries.push(entry)
 }

@@ -79,7 +79,7 @@ pub spec fn are_allowed(
   }
 }
 
-// So are the holds.
+// The same is true of the holds.
 pub spec fn holds_are_allowed(
   holds: [Hold],
   calendar: Calendar,
@@ -233,8 +233,8 @@ pub fn fit(
   schedule
 }
 
-// Holds a week's first `lacked` free minutes, and books make-ups in the rest. Like `fill_day`, it
-// returns false if it finds that there's nothing more to book.
+// Holds a week's first `lacked` free minutes, and books make-ups in the rest. Returns false if it
+// finds that there's nothing more to book.
 fn Schedule.fill_week(
   edit self,
   days: [Date],
@@ -243,9 +243,7 @@ fn Schedule.fill_week(
   district: District,
   as_of: Date,
 ) -> Bool {
-  proved require days.size > 0 and ends_by(self, days[0], 0)
-  proved require are_in_order(days)
-
+  proved require days.size > 0 and are_in_order(days) and ends_by(self, days[0], 0)
   proved require keeps_limits(@make_ups, district)
   claim keeps_limits(@make_ups, district)
   claim if is_behind(self, district.shortest_make_up) {
@@ -284,6 +282,7 @@ fn Schedule.fill_week(
   true
 }
 
+// Does the same for one day, and takes the minutes that it holds off `to_hold`.
 fn Schedule.fill_day(
   edit self,
   date: Date,
@@ -363,8 +362,8 @@ fn unbooked_regular_minutes(plans: Plans, timetable: Timetable, days: [Date]) ->
 // Books sessions from the start of `room`, and returns how many of its minutes they take.
 fn Schedule.fill(edit self, date: Date, room: Span, shortest: Int) -> Int {
   proved require shortest >= 1 and ends_by(self, date, room.start)
-  claim @owed == old @owed and @holds == old @holds and only_shortened(old @make_ups, @make_ups)
   proved require are_long_enough(@make_ups, shortest)
+  claim @owed == old @owed and @holds == old @holds and only_shortened(old @make_ups, @make_ups)
   claim ends_by(self, date, room.end) and are_long_enough(@make_ups, shortest)
   claim 0 <= result <= room.end - room.start
   claim if is_behind(self, shortest) {
@@ -440,11 +439,11 @@ fn Schedule.can_add_session(self, service: Service, shortest: Int) -> Bool {
 // If what's left of a service is too little for a session, takes the difference off the ends of its
 // latest ones. So 65 minutes can be 30, 20 and 15, where 30 and 30 would strand five.
 fn Schedule.top_up(edit self, service: Service, shortest: Int) {
-  claim @owed == old @owed and @make_ups.size == (old @make_ups).size
-  claim only_shortened(old @make_ups, @make_ups) and @holds == old @holds
   proved require shortest >= 1
     and are_long_enough(@make_ups, shortest)
     and @can_add_session(service, shortest)
+  claim @owed == old @owed and @make_ups.size == (old @make_ups).size
+  claim only_shortened(old @make_ups, @make_ups) and @holds == old @holds
   claim are_long_enough(@make_ups, shortest)
     and @unscheduled_of(service) == max((old self).unscheduled_of(service), shortest)
   claim every other: Service {

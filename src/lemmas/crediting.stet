@@ -89,3 +89,23 @@ proof fn nothing_is_left(
       <= at_hand(log, after_pass.unused, need, outcome, rate.from, sessions)
   }
 }
+
+spec fn are_by_date(log: [Session], sessions: [Size]) -> Bool {
+  (every at in sessions { at < log.size }) and every j in 0..sessions.size {
+    every i in 0..j { log[sessions[i]].date <= log[sessions[j]].date }
+  }
+}
+
+// Both binary searches of a pool find the edge of the week.
+proof fn pool_is_partitioned(log: [Session], pool: [Size], week: Date) {
+  require are_by_date(log, pool)
+  claim pool.is_partitioned(at => log[at].date < week)
+  claim pool.is_partitioned(at => log[at].date.monday() <= week)
+  claim every at in pool { log[at].date.monday() <= log[at].date }
+
+  prove every j in 0..pool.size {
+    every i in 0..j { log[pool[i]].date.monday() <= log[pool[j]].date.monday() }
+  } by {
+    mondays_keep_order(log[pool[i]].date, log[pool[j]].date)
+  }
+}

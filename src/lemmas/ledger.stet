@@ -1,11 +1,19 @@
 part of ledger
 
-// What's left of `total` after paying for all that it's worth is worth less than a minute.
-proof fn remainder_is_worthless(rate: Rate, total: Int, worth: Int, paid: Int, left: Int) {
-  require total * rate.count_as < (worth + 1) * rate.minutes
-    and worth * rate.minutes <= paid * rate.count_as
-  require left + paid <= total
+// Once `affordable` has been paid for out of `total`, it's all counted. If it was all that `total`
+// is worth, or the minutes ran out first, then what's left isn't worth a minute.
+proof fn remainder_is_worthless(
+  rate: Rate,
+  total: Int,
+  affordable: Int,
+  paid: Int,
+  left: Int,
+  counted: Int,
+) {
+  require left + paid <= total and (affordable * rate.minutes <= paid * rate.count_as or left <= 0)
+  require counted == affordable or paid * rate.count_as < affordable * rate.minutes
   claim left * rate.count_as < rate.minutes
+    or (counted == affordable and (affordable + 1) * rate.minutes <= total * rate.count_as)
 }
 
 // A list may name a session twice, and its sum is then only larger.
