@@ -73,6 +73,10 @@ test "a case that contradicts itself is refused" with scenarios {
     expect refusal("2026-11-05", "2026-11-03").contains("the log overlaps on 2026-11-03")
     expect refusal("2026-11-27", "2026-11-25").contains("ends before it begins")
     expect refusal(`"from": "group`, `"from": "individual`).contains("can't substitute for itself")
+    second_rate =
+      `{"from": "group reading", "to": "individual reading", "minutes": 1, "count_as": 1}`
+    expect refusal(`"substitutions": [`, `"substitutions": [` + second_rate + ",")
+      .contains("gives two rates for one pair")
     expect refusal(`"count_as": 1`, `"count_as": 0`).contains("count_as")
     expect refusal(`per_day": 45`, `per_day": 10`).contains("over the daily limit")
     expect refusal("excused_time_is_owed", "excused_is_owed").contains("excused_is_owed")

@@ -91,6 +91,10 @@ pub fn recalculate(case: Case) -> Statement {
   }
 
   claim if succeeds {
+    every service, _ in result.schedule.owed { is_in_a_plan(case.plans, service) }
+  }
+
+  claim if succeeds {
     are_allowed(result.schedule.make_ups, case.calendar, case.timetable, case.as_of)
   }
 
