@@ -14,6 +14,21 @@ fn minutes_text(minutes: Int) -> Text {
   if minutes == 1 { "1 minute" } else { "{minutes.with_commas()} minutes" }
 }
 
+test "the heading names the first and last weeks that are due, or says that none is" (seed: Int) {
+  case = some_case(seed)
+  statement = recalculate(case)
+  weeks = statement.ledger.needs.map(need => need.week)
+  covered = match (weeks.min(), weeks.max()) {
+    (some(first), some(last)) => "It covers the weeks of {first} to {last}."
+    else => "No week is due yet."
+  }
+
+  expect paragraph(text(case, statement), 0) == [
+    "Minutes owed to Sam as of {case.as_of}",
+    "The amended plan took effect on {case.plans.amended.effective}. {covered}",
+  ]
+}
+
 test "the report ends with all that's owed and has no make-up" (seed: Int) {
   case = some_case(seed)
   statement = recalculate(case)

@@ -35,6 +35,16 @@ test "regular minutes are those of one service, on the given days, counted once"
   expect timetable.regular_minutes(individual_reading, [november(2), november(4)]) == 40
 }
 
+test "over two years, a line falls on its one date, or on every seventh day" {
+  dates = november(2).through(november(2).plus_days(2 * 365) else panic("that's a date"))
+  expect dates.filter(date => Day.once(november(9)).includes(date)) == [november(9)]
+  for offset, weekday in Weekday.all {
+    for at, date in dates {
+      expect Day.weekly(weekday).includes(date) == (at % 7 == offset)
+    }
+  }
+}
+
 test "a day reads back from its text" (day: Day) { expect Day.read("{day}") == day }
 
 expect Day.read(each("saturday", "mon", "2026-02-30")) is none
