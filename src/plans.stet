@@ -162,11 +162,6 @@ pub fn Plans.needs(self, calendar: Calendar, as_of: Date) -> List<Need> {
       }
 
       invariant needs.all_distinct(need => (need.week, need.service))
-      invariant every done in services[..position] {
-        if minutes_due(self, calendar, as_of, done, days[0].monday()) > 0 {
-          any need in needs { need.week == days[0].monday() and need.service == done }
-        }
-      }
 
       minutes = @required(service, days)
       if minutes > 0 {

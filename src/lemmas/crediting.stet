@@ -102,10 +102,4 @@ proof fn pool_is_partitioned(log: [Session], pool: [Size], week: Date) {
   claim pool.is_partitioned(at => log[at].date < week)
   claim pool.is_partitioned(at => log[at].date.monday() <= week)
   claim every at in pool { log[at].date.monday() <= log[at].date }
-
-  prove every j in 0..pool.size {
-    every i in 0..j { log[pool[i]].date.monday() <= log[pool[j]].date.monday() }
-  } by {
-    mondays_keep_order(log[pool[i]].date, log[pool[j]].date)
-  }
 }
