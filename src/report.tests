@@ -92,8 +92,8 @@ test "each balance is shown, and adds up as the line below it says" (seed: Int) 
 
   for at, b in statement.balances {
     owed = b.missed + b.not_offered + if formula.contains("excused") { b.excused } else { 0 }
-    expect shown[at + 1]
-      == "{b.service} {b.required} {b.delivered} {b.substituted} {b.excused} {b.missed} {b.not_offered} {owed}"
+    credited = "{b.required} {b.delivered} {b.substituted}"
+    expect shown[at + 1] == "{b.service} {credited} {b.excused} {b.missed} {b.not_offered} {owed}"
   }
 }
 
