@@ -5,7 +5,7 @@ import time { Date }
 import ./calendar { Calendar, Closure }
 import ./district { District, Rate }
 import ./fixtures { group_reading, individual_reading, individual_writing }
-import ./owed { Case }
+import ../owed { Case }
 import ./plans { Plan, Plans, Requirement, Service }
 import ./sessions { Outcome, Session, Span }
 import ./timetable { Day, Period, RegularSession, Timetable, Weekday }

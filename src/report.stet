@@ -5,7 +5,7 @@ import time { Date }
 import unicode
 import ./balances { Balance }
 import ./ledger { Entry, Ledger }
-import ./owed { Case, Statement }
+import ../owed { Case, Statement }
 import ./plans { Need, Service }
 import ./schedule { Hold, MakeUp, Schedule }
 

@@ -1,7 +1,7 @@
 // Reads each generated case's report back, and compares what it shows with the statement.
 import ./cases { some_case }
 import ./fixtures { individual_reading, november, period, plan, session, term }
-import ./owed { recalculate }
+import ../owed { recalculate }
 import ./plans { Plans }
 import ./timetable { Timetable }
 

@@ -2,7 +2,10 @@
 # Runs the built program, $PROGRAM, on the example and on input that it has to refuse.
 set -eu
 
-examples=$(dirname "$0")/../examples
+examples=$(cd "$(dirname "$0")/../examples" && pwd)
+scratch=$(mktemp -d)
+trap 'rm -rf "$scratch"' EXIT
+cd "$scratch"
 
 # Runs a command, saves what it prints in the files out and err, and checks its exit code.
 expect_exit() {

@@ -1,12 +1,12 @@
 // Generated cases, checked against the rules in NOTES.md. The checks work from the case itself, a
 // minute at a time, and share no arithmetic with the library.
 import random
-import ./cases { after, pick, services, some_case }
-import ./fixtures { group_reading, individual_reading, november, plan, session, span, term }
-import ./district { Rate }
-import ./plans { Service }
-import ./sessions { Outcome, Span }
-import ./timetable { Day, Period, Weekday }
+import ./src/cases { after, pick, services, some_case }
+import ./src/fixtures { group_reading, individual_reading, november, plan, session, span, term }
+import ./src/district { Rate }
+import ./src/plans { Service }
+import ./src/sessions { Outcome, Span }
+import ./src/timetable { Day, Period, Weekday }
 
 // Weeks and weekdays are numbered from 0 for Monday, December 29, 1969.
 fn week_of(date: Date) -> Int { (date.day_number() + 3).floor_div(7) }

@@ -2,9 +2,9 @@
 import tasks
 import server/scenarios { CommandResult, run_command }
 
-const example_bytes: [u8] = embed "../examples/maya.json"
-const expected_report: [u8] = embed "../examples/maya.txt"
-const expected_ledger: [u8] = embed "../examples/maya-ledger.txt"
+const example_bytes: [u8] = embed "../../examples/maya.json"
+const expected_report: [u8] = embed "../../examples/maya.txt"
+const expected_ledger: [u8] = embed "../../examples/maya-ledger.txt"
 
 fn example() -> Text { example_bytes.utf8_lossy() }
 

@@ -3,8 +3,8 @@ import cli
 import io
 import json
 import system
-import ./owed
-import ./report
+import ../../owed
+import ../report
 
 // Works out the service minutes that a student is still owed, and schedules make-up sessions.
 data Options {

@@ -1,17 +1,49 @@
 // The library's entry point: `recalculate` turns a Case into a Statement.
+pub module
+
 import json { Json }
 import time { Date }
-import ./balances { Balance, adds_up, balance, still_owed }
-import ./calendar { Calendar }
-import ./crediting { is_fully_credited }
-import ./district { District }
-import ./ledger { Ledger }
-import ./plans { Plans, Service, are_the_needs, is_in_a_plan }
-import ./schedule {
-  Schedule, are_allowed, holds_are_allowed, keeps_limits, leaves_room, uses_all_room,
-}
-import ./sessions { Session, has_no_clash, no_minute_is_shared, sessions_at }
-import ./timetable { Timetable }
+import ./src/balances { adds_up, balance, still_owed }
+import ./src/calendar
+import ./src/crediting { is_fully_credited }
+import ./src/district
+import ./src/ledger
+import ./src/plans { are_the_needs, is_in_a_plan }
+import ./src/schedule { are_allowed, holds_are_allowed, keeps_limits, leaves_room, uses_all_room }
+import ./src/sessions { has_no_clash, no_minute_is_shared, sessions_at }
+import ./src/timetable
+
+// The parts of a Case.
+pub type Calendar = calendar.Calendar
+pub type Closure = calendar.Closure
+pub type District = district.District
+pub type Rate = district.Rate
+pub type Substitutions = district.Substitutions
+pub type Minutes = plans.Minutes
+pub type Plan = plans.Plan
+pub type Plans = plans.Plans
+pub type Requirement = plans.Requirement
+pub type Service = plans.Service
+pub type Setting = plans.Setting
+pub type ClockTime = sessions.ClockTime
+pub type Outcome = sessions.Outcome
+pub type Session = sessions.Session
+pub type Span = sessions.Span
+pub type Day = timetable.Day
+pub type Period = timetable.Period
+pub type RegularSession = timetable.RegularSession
+pub type Timetable = timetable.Timetable
+pub type Weekday = timetable.Weekday
+
+// The parts of a Statement.
+pub type Balance = balances.Balance
+pub type Draw = ledger.Draw
+pub type Entry = ledger.Entry
+pub type Ledger = ledger.Ledger
+pub type Need = plans.Need
+pub type Hold = schedule.Hold
+pub type MakeUp = schedule.MakeUp
+pub type Schedule = schedule.Schedule
 
 // All that the teacher supplies about one student.
 pub data Case {
@@ -42,7 +74,7 @@ pub Problem is Shown {
   }
 }
 
-pub fn recalculate(case: Case) -> Statement {
+pub fn recalculate(case: Case) -> Statement fails Problem {
   // A case is refused for these three reasons, and for no other.
   claim succeeds
     == (case.plans.amended.effective <= case.as_of
