@@ -77,6 +77,12 @@ test "an overlap is found with another session logged between the two" {
   expect recalculate(case_with(log)) fails :logged_twice(_, _)
 }
 
+test "one absence can't be logged twice, or as both missed and excused" {
+  missed = session(2, 30, individual_reading, :missed)
+  again = Session { ..missed, outcome: each(Outcome.missed, :excused) }
+  expect recalculate(case_with([missed, again])) fails :logged_twice(_, _)
+}
+
 test "sessions that only touch are both credited, and one on the last day isn't ahead" {
   log = [session(6, 60, group_reading), session(6, 20, individual_reading, hour: 10)]
   expect recalculate(case_with(log)).balances[0].owed == 40
