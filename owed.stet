@@ -10,7 +10,7 @@ import ./src/district
 import ./src/ledger
 import ./src/plans { are_the_needs, is_in_a_plan }
 import ./src/schedule { are_allowed, holds_are_allowed, keeps_limits, leaves_room, uses_all_room }
-import ./src/sessions { has_no_clash, no_minute_is_shared, sessions_at }
+import ./src/sessions { has_each_absence_once, has_no_clash, no_minute_is_shared, sessions_at }
 import ./src/timetable
 
 // The parts of a Case.
@@ -87,6 +87,9 @@ pub fn recalculate(case: Case) -> Statement fails Problem {
       every minute in 0..24 * 60 { sessions_at(case.log, date, minute) <= 1 }
     }
   }
+
+  // Nor is a minute of a service missed twice, or both missed and excused.
+  claim if succeeds { has_each_absence_once(case.log) }
 
   // The ledger's own claims are therefore about this case's log and rules.
   claim if succeeds {

@@ -79,3 +79,22 @@ pub proof fn no_minute_is_shared(log: [Session], date: Date, minute: Int) {
   require has_no_clash(log)
   claim sessions_at(log, date, minute) <= 1
 }
+
+// How many sessions of the log say that a service wasn't given in one minute of one day.
+spec fn absences_at(log: [Session], service: Service, date: Date, minute: Int) -> Int {
+  log.count(each => {
+    each.outcome != :delivered
+      and each.service == service
+      and each.date == date
+      and each.time.start <= minute < each.time.end
+  })
+}
+
+pub spec fn has_each_absence_once(log: [Session]) -> Bool {
+  opaque
+  every service: Service {
+    every date: Date {
+      every minute in 0..24 * 60 { absences_at(log, service, date, minute) <= 1 }
+    }
+  }
+}
