@@ -52,3 +52,4 @@
 - A case is refused if its amendment takes effect before the original plan or after `as_of`, if a
   session is logged after `as_of`, or if a plan repeats a service or the district repeats a pair.
 - So is one with an unknown field, or with overlapping sessions, unless one of the two was missed.
+  Two absences from one service may never overlap, whether they were missed or excused.

@@ -10,7 +10,10 @@ import ./src/district
 import ./src/ledger
 import ./src/plans { are_the_needs, is_in_a_plan }
 import ./src/schedule { are_allowed, holds_are_allowed, keeps_limits, leaves_room, uses_all_room }
-import ./src/sessions { has_each_absence_once, has_no_clash, no_minute_is_shared, sessions_at }
+import ./src/sessions {
+  clash_is_found, has_each_absence_once, has_no_clash, no_absence_is_repeated, no_minute_is_shared,
+  none_overlap, sessions_at,
+}
 import ./src/timetable
 
 // The parts of a Case.
@@ -152,6 +155,7 @@ pub fn recalculate(case: Case) -> Statement fails Problem {
 
   if case.plans.amended.effective > case.as_of { fail Problem.not_retroactive }
   check_log(case.log, case.as_of)
+  proof no_absence_is_repeated(case.log)
   prove every date: Date {
     every minute in 0..24 * 60 { sessions_at(case.log, date, minute) <= 1 }
   } by {
@@ -166,8 +170,8 @@ pub fn recalculate(case: Case) -> Statement fails Problem {
   Statement { balances, schedule: make_ups, ledger }
 }
 
-// A minute that's in the log twice would be counted twice. A missed session may overlap another,
-// since it cancels nothing, and something else often took its place.
+// A minute that's in the log twice would be counted twice. A missed session may overlap whatever
+// took its place, since it cancels nothing, but not another absence from the same service.
 fn check_log(log: [Session], as_of: Date) {
   claim succeeds == ((every session in log { session.date <= as_of }) and has_no_clash(log))
 
@@ -175,21 +179,30 @@ fn check_log(log: [Session], as_of: Date) {
     fail Problem.logged_ahead(session)
   }
 
-  counted = log
-    .filter(session => session.outcome != :missed)
-    .sorted_by(session => (session.date, session.time.start))
-  prove has_no_clash(counted) == has_no_clash(log)
-  for at in 1..counted.size {
+  check_apart(log.filter(session => session.outcome != :missed))
+  for service in Set.of(log.map(session => session.service)).keys() {
+    check_apart(log.filter(session => session.outcome != :delivered and session.service == service))
+  }
+
+  proof clash_is_found(log)
+}
+
+fn check_apart(log: [Session]) {
+  claim succeeds == none_overlap(log)
+
+  sorted = log.sorted_by(session => (session.date, session.time.start))
+  prove none_overlap(sorted) == none_overlap(log)
+  for at in 1..sorted.size {
     // It's enough to compare neighbors, since each session so far ends before all the later ones.
-    invariant every j in 0..min(at, counted.size) {
+    invariant every j in 0..min(at, sorted.size) {
       every i in 0..j {
-        counted[i].date < counted[j].date
-          or (counted[i].date == counted[j].date and counted[i].time.end <= counted[j].time.start)
+        sorted[i].date < sorted[j].date
+          or (sorted[i].date == sorted[j].date and sorted[i].time.end <= sorted[j].time.start)
       }
     }
 
-    earlier = counted[at - 1]
-    later = counted[at]
+    earlier = sorted[at - 1]
+    later = sorted[at]
     if earlier.date == later.date and earlier.time.overlaps(later.time) {
       fail Problem.logged_twice(earlier, later)
     }

@@ -90,22 +90,22 @@ test "sessions that only touch are both credited, and one on the last day isn't 
 
 test "a crowded log is refused exactly when a minute is in it twice" (seed: Int) {
   var rng = random.new(seed), case = some_case(seed)
-  var taken = Set<(Date, Int)>(), is_twice = false
+  var taken = Map<(Date, Int), Int>(), absent = Map<(Date, Int, Service), Int>()
   case.log = []
   for _ in 0..rng.below(9) {
     date = after(case.as_of, -rng.below(2))
     start = 9 * 60 + rng.below(20)
     time = Span { start, end: start + 1 + rng.below(5) }
     outcome = pick(edit rng, Outcome.all)
-    case.log.push(Session { date, time, service: pick(edit rng, services), outcome })
-    if outcome == :missed { continue }
+    service = pick(edit rng, services)
+    case.log.push(Session { date, time, service, outcome })
     for minute in time.start..time.end {
-      if taken.has((date, minute)) { is_twice = true }
-      taken.add((date, minute))
+      if outcome != :missed { taken.increment((date, minute)) }
+      if outcome != :delivered { absent.increment((date, minute, service)) }
     }
   }
 
-  if is_twice {
+  if (taken.values() + absent.values()).any(times => times > 1) {
     expect recalculate(case) fails :logged_twice(_, _)
   } else {
     expect recalculate(case) succeeds

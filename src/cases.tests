@@ -119,7 +119,9 @@ fn some_log(edit rng: random.Rng, first: Date, as_of: Date) -> List<Session> {
 
       log.push(session)
       if rng.chance(0.1) {
-        log.push(Session { ..session, time: some_span(edit rng, hour), outcome: :missed })
+        others = services.filter(each => session.outcome == :delivered or each != session.service)
+        service = pick(edit rng, others)
+        log.push(Session { ..session, time: some_span(edit rng, hour), service, outcome: :missed })
       }
     }
   }

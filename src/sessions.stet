@@ -1,4 +1,6 @@
 // The session log, and the times of day that it's written in.
+part lemmas/sessions
+
 import json { Json }
 import time { Date, TimeOfDay }
 import ./plans { Service }
@@ -54,12 +56,21 @@ pub data Session {
 
 pub Session is Json { is_make_up as "make_up" }
 
-// The two sessions share a minute, and neither was missed.
+spec fn share_a_minute(a: Session, b: Session) -> Bool {
+  a.date == b.date and max(a.time.start, b.time.start) < min(a.time.end, b.time.end)
+}
+
+pub spec fn none_overlap(log: [Session]) -> Bool {
+  every j in 0..log.size {
+    every i in 0..j { not share_a_minute(log[i], log[j]) }
+  }
+}
+
+// The two sessions share a minute, and neither was missed or both are absences from one service.
 pub spec fn clash(a: Session, b: Session) -> Bool {
-  a.outcome != :missed
-    and b.outcome != :missed
-    and a.date == b.date
-    and max(a.time.start, b.time.start) < min(a.time.end, b.time.end)
+  share_a_minute(a, b)
+    and ((a.outcome != :missed and b.outcome != :missed)
+      or (a.outcome != :delivered and b.outcome != :delivered and a.service == b.service))
 }
 
 pub spec fn has_no_clash(log: [Session]) -> Bool {
