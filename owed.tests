@@ -2,7 +2,9 @@
 // minute at a time, and share no arithmetic with the library.
 import random
 import ./src/cases { after, pick, services, some_case }
-import ./src/fixtures { group_reading, individual_reading, november, plan, session, span, term }
+import ./src/fixtures {
+  group_reading, individual_reading, november, period, plan, session, span, term,
+}
 import ./src/district { Rate }
 import ./src/plans { Service }
 import ./src/sessions { Outcome, Span }
@@ -460,4 +462,28 @@ test "once the make-ups and regular sessions are given, only the unscheduled min
   for balance in recalculate(case).balances {
     expect schedule.unscheduled.get(balance.service) == balance.owed
   }
+}
+
+// Last week's hour is owed. It's Tuesday of the last week, whose only free hour is on Thursday.
+fn on_tuesday(take log: List<Session>) -> Case {
+  Case {
+    ..case_with(log),
+    as_of: november(10),
+    calendar: Calendar { first_day: november(2), last_day: november(13) },
+    timetable: Timetable { free_periods: [period("thursday", "09:00-10:00")] },
+  }
+}
+
+test "a regular session that's past and wasn't given leaves its week's time held" {
+  var case =
+    on_tuesday([each(session(9, 60, group_reading), session(9, 60, individual_reading, :missed))])
+  case.timetable.regular_sessions = [fixtures.regular("monday", "09:00-10:00")]
+  schedule = recalculate(case).schedule
+  expect schedule.make_ups.is_empty() and schedule.unscheduled_of(individual_reading) == 60
+}
+
+test "no time is held for what the week in progress has already had, or been excused" {
+  case = on_tuesday([session(9, 60, individual_reading, each(Outcome.delivered, :excused))])
+  schedule = recalculate(case).schedule
+  expect schedule.holds.is_empty() and schedule.unscheduled_of(individual_reading) == 0
 }
