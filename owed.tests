@@ -376,6 +376,57 @@ test "make-ups take only free time, and none is left idle while a session is owe
   }
 }
 
+// The minutes of some days that a service's regular sessions have to themselves.
+fn regular_minutes(timetable: Timetable, service: Service, days: [Date]) -> Int {
+  var alone = Timetable { commitments: timetable.commitments }
+  for each in timetable.regular_sessions {
+    if each.service == service {
+      alone.free_periods.push(Period { day: each.day, time: each.time })
+    } else {
+      alone.regular_sessions.push(each)
+    }
+  }
+
+  days.sum(date => free_minutes(alone, date).count(is_booked => is_booked))
+}
+
+fn days_left(case: Case, week: Int) -> List<Date> {
+  school_days(case, week).filter(date => date > case.as_of)
+}
+
+// What a week would owe of a service once it's due, if it had nothing but the service's own regular
+// sessions that are logged so far. This asks the library's crediting, so that the two have to
+// agree.
+fn still_required(case: Case, service: Service, week: Int) -> Int {
+  days = school_days(case, week)
+  last_day = days.last() else return 0
+  alone = Case {
+    ..case,
+    as_of: max(case.as_of, last_day),
+    calendar: Calendar { ..case.calendar, first_day: days[0], last_day },
+    district: District { ..case.district, substitutions: [] },
+    log: case.log.filter(each => week_of(each.date) == week and not each.is_make_up),
+  }
+
+  recalculate(alone).balances.first_where(each => each.service == service)?.owed else 0
+}
+
+test "before a make-up, the week in progress holds just what it would end up owing" (seed: Int) {
+  case = some_case(seed)
+  schedule = recalculate(case).schedule
+  week = week_of(case.as_of)
+  short = services.sum(service => {
+    to_come = regular_minutes(case.timetable, service, days_left(case, week))
+    max(still_required(case, service, week) - to_come, 0)
+  })
+
+  held = schedule.holds
+    .filter(hold => week_of(hold.date) == week)
+    .sum(hold => hold.time.end - hold.time.start)
+  expect held <= short
+  expect held == short or not schedule.make_ups.any(each => week_of(each.date) == week)
+}
+
 test "a week has make-ups only if its regular minutes are booked or held" (seed: Int) {
   case = some_case(seed)
   schedule = recalculate(case).schedule
@@ -383,17 +434,7 @@ test "a week has make-ups only if its regular minutes are booked or held" (seed:
     if not schedule.make_ups.any(each => week_of(each.date) == week) { continue }
     var lacking = 0
     for service in services {
-      var alone = Timetable { commitments: case.timetable.commitments }
-      for each in case.timetable.regular_sessions {
-        if each.service == service {
-          alone.free_periods.push(Period { day: each.day, time: each.time })
-        } else {
-          alone.regular_sessions.push(each)
-        }
-      }
-
-      booked =
-        school_days(case, week).sum(date => free_minutes(alone, date).count(is_booked => is_booked))
+      booked = regular_minutes(case.timetable, service, school_days(case, week))
       lacking += max(required(case, service, week) - booked, 0)
     }
 
