@@ -46,6 +46,8 @@
 - If a week's regular sessions don't cover the amended plan, because they aren't in the timetable or
   a holiday, a commitment or another service displaces them, that week's first free minutes are held
   for them. An opening that's too short for a make-up isn't held.
+- In the week in progress, days that are past go by the log and not the timetable. Only a service's
+  own regular sessions are counted on, if they were delivered or the district lets them off.
 - Free periods that touch or overlap are joined.
 
 **Refusals**

@@ -150,6 +150,8 @@ pub fn recalculate(case: Case) -> Statement fails Problem {
         case.plans.services(),
         case.calendar,
         case.timetable,
+        crediting.settled_this_week(case.plans, case.calendar, case.log, case.district, case.as_of),
+        case.as_of,
       )
   }
 
@@ -165,8 +167,11 @@ pub fn recalculate(case: Case) -> Statement fails Problem {
   ledger = crediting.credit(case.plans, case.calendar, case.log, case.district, case.as_of)
   balances = case.plans.services().map(service => balance(ledger, service))
   owed = Map.of(balances, each => (each.service, each.owed))
-  make_ups =
-    schedule.fit(owed, case.plans, case.calendar, case.timetable, case.district, case.as_of)
+  settled =
+    crediting.settled_this_week(case.plans, case.calendar, case.log, case.district, case.as_of)
+  make_ups = schedule.fit(
+    owed, settled, case.plans, case.calendar, case.timetable, case.district, case.as_of,
+  )
   Statement { balances, schedule: make_ups, ledger }
 }
 

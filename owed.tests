@@ -411,6 +411,14 @@ fn still_required(case: Case, service: Service, week: Int) -> Int {
   recalculate(alone).balances.first_where(each => each.service == service)?.owed else 0
 }
 
+fn required_from_now(case: Case, service: Service, week: Int) -> Int {
+  if week == week_of(case.as_of) {
+    still_required(case, service, week)
+  } else {
+    required(case, service, week)
+  }
+}
+
 test "before a make-up, the week in progress holds just what it would end up owing" (seed: Int) {
   case = some_case(seed)
   schedule = recalculate(case).schedule
@@ -434,8 +442,8 @@ test "a week has make-ups only if its regular minutes are booked or held" (seed:
     if not schedule.make_ups.any(each => week_of(each.date) == week) { continue }
     var lacking = 0
     for service in services {
-      booked = regular_minutes(case.timetable, service, school_days(case, week))
-      lacking += max(required(case, service, week) - booked, 0)
+      booked = regular_minutes(case.timetable, service, days_left(case, week))
+      lacking += max(required_from_now(case, service, week) - booked, 0)
     }
 
     expect schedule.holds
@@ -459,14 +467,14 @@ test "the make-ups leave a week enough time on the clock for all that it require
   for week in weeks(case) {
     if not schedule.make_ups.any(each => week_of(each.date) == week) { continue }
     var left = 0
-    for date in school_days(case, week) {
+    for date in days_left(case, week) {
       left += free_minutes(regular, date).count(is_booked => is_booked)
       left += schedule.holds
         .filter(hold => hold.date == date)
         .sum(hold => hold.time.end - hold.time.start)
     }
 
-    expect left >= services.sum(service => required(case, service, week))
+    expect left >= services.sum(service => required_from_now(case, service, week))
   }
 }
 

@@ -104,15 +104,11 @@ pub fn credit(
   in_order =
     List.filled_by(log.size, at => Size(at)).sorted_by(at => (log[at].date, log[at].time.start))
   regular = in_order.filter(at => not log[at].is_make_up)
-
-  // A day that requires nothing has no time to excuse or to miss.
-  on_required_days = regular.filter(at => {
-    calendar.is_school_day(log[at].date) and log[at].date >= plans.original.effective
-  })
+  on_required_days = regular.filter(at => is_required_day(log[at].date, plans, calendar))
 
   // The regular sessions of a week that isn't due yet are kept for that week.
-  week_in_progress = calendar.school_days().first_where(date => date > as_of)?.monday()
-  spare = in_order.filter(at => log[at].is_make_up or log[at].date.monday() != week_in_progress)
+  not_due = week_in_progress(calendar, as_of)
+  spare = in_order.filter(at => log[at].is_make_up or log[at].date.monday() != not_due)
 
   prove every at in 0..log.size { in_order.has(at) }
   prove every at, session in log {
@@ -155,6 +151,35 @@ pub fn credit(
   proof nothing_is_left(excused, ledger, :excused, rates, on_required_days, plans, calendar, as_of)
   proof nothing_is_left(ledger, ledger, :missed, rates, on_required_days, plans, calendar, as_of)
   ledger
+}
+
+// A day that requires nothing has no time to excuse or to miss.
+fn is_required_day(date: Date, plans: Plans, calendar: Calendar) -> Bool {
+  calendar.is_school_day(date) and date >= plans.original.effective
+}
+
+// The Monday of the first week that isn't due.
+fn week_in_progress(calendar: Calendar, as_of: Date) -> Date? {
+  calendar.school_days().first_where(date => date > as_of)?.monday()
+}
+
+// The regular sessions that the week in progress has had, or that the district lets it off.
+pub fn settled_this_week(
+  plans: Plans,
+  calendar: Calendar,
+  log: [Session],
+  district: District,
+  as_of: Date,
+) -> List<Session> {
+  week = week_in_progress(calendar, as_of)
+  log
+    .filter(session => session.date.monday() == week and not session.is_make_up)
+    .filter(session => match session.outcome {
+      :delivered => true
+      :excused =>
+        not district.excused_time_is_owed and is_required_day(session.date, plans, calendar)
+      :missed => false
+    })
 }
 
 // The latest needs go first, since fewer sessions can count toward them.

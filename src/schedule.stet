@@ -6,7 +6,7 @@ import time { Date }
 import ./calendar { Calendar, are_in_order, days_of_week }
 import ./district { District }
 import ./plans { Plans, Service, minutes_for }
-import ./sessions { Span }
+import ./sessions { Session, Span }
 import ./timetable { Timetable, are_apart, is_all_free, is_free, regular_time }
 
 pub data MakeUp { date: Date, time: Span, service: Service }
@@ -93,15 +93,26 @@ pub spec fn holds_are_allowed(
   }
 }
 
-// The minutes that some days require and that their regular sessions don't cover.
-spec fn lacking(plans: Plans, services: [Service], timetable: Timetable, days: [Date]) -> Int {
+// The minutes that some days require, less their `settled` sessions and the regular ones to come.
+spec fn lacking(
+  days: [Date],
+  plans: Plans,
+  services: [Service],
+  timetable: Timetable,
+  settled: [Session],
+  as_of: Date,
+) -> Int {
   opaque
   services.sum(service => {
-    max(
-      minutes_for(plans, service, days) - days.sum(date => regular_time(timetable, service, date)),
-      0,
-    )
+    past =
+      settled.sum(each => if each.service == service { each.time.end - each.time.start } else { 0 })
+    to_come = days.filter(date => date > as_of).sum(date => regular_time(timetable, service, date))
+    max(minutes_for(plans, service, days) - past - to_come, 0)
   })
+}
+
+spec fn in_week(sessions: [Session], monday: Date) -> [Session] {
+  sessions.filter(each => each.date.monday() == monday)
 }
 
 spec fn held_in(holds: [Hold], monday: Date) -> Int {
@@ -115,15 +126,21 @@ pub spec fn leaves_room(
   services: [Service],
   calendar: Calendar,
   timetable: Timetable,
+  settled: [Session],
+  as_of: Date,
 ) -> Bool {
   opaque
   (every hold in schedule.holds {
-    held_in(schedule.holds, hold.date.monday())
-      <= lacking(plans, services, timetable, days_of_week(calendar, hold.date.monday()))
+    week = hold.date.monday()
+    days = days_of_week(calendar, week)
+    held_in(schedule.holds, week)
+      <= lacking(days, plans, services, timetable, in_week(settled, week), as_of)
   })
     and every each in schedule.make_ups {
-      held_in(schedule.holds, each.date.monday())
-        == lacking(plans, services, timetable, days_of_week(calendar, each.date.monday()))
+      week = each.date.monday()
+      days = days_of_week(calendar, week)
+      held_in(schedule.holds, week)
+        == lacking(days, plans, services, timetable, in_week(settled, week), as_of)
     }
 }
 
@@ -182,8 +199,10 @@ pub spec fn uses_all_room(
   }
 }
 
+// `settled` is the sessions that already count toward the week in progress.
 pub fn fit(
   owed: Map<Service, Int>,
+  settled: [Session],
   plans: Plans,
   calendar: Calendar,
   timetable: Timetable,
@@ -196,7 +215,7 @@ pub fn fit(
   claim holds_are_allowed(result.holds, calendar, timetable, as_of)
   claim keeps_limits(result.make_ups, district)
   claim uses_all_room(result, calendar, timetable, district, as_of)
-  claim leaves_room(result, plans, plans.services(), calendar, timetable)
+  claim leaves_room(result, plans, plans.services(), calendar, timetable, settled, as_of)
 
   var schedule = Schedule { owed, unscheduled: owed }
   weeks = calendar.school_weeks()
@@ -208,11 +227,15 @@ pub fn fit(
 
     invariant at == weeks.size or is_before_week(schedule, weeks[at][0].monday())
 
-    to_hold = unbooked_regular_minutes(plans, timetable, days)
+    monday = days[0].monday()
+    so_far = settled.filter(each => each.date.monday() == monday)
+    to_hold = unbooked_regular_minutes(days, plans, timetable, so_far, as_of)
     spec before = schedule
     proof ends_before_week(schedule, days[0])
     goes_on = schedule.fill_week(days, to_hold, timetable, district, as_of)
-    proof week_leaves_room(before, schedule, days, plans, services, calendar, timetable, as_of)
+    proof week_leaves_room(
+      before, schedule, days, plans, services, calendar, timetable, settled, as_of,
+    )
     prove every week in weeks[..at] {
       if is_behind(schedule, district.shortest_make_up) {
         are_full(schedule, week, timetable, district, as_of)
@@ -349,13 +372,22 @@ fn Schedule.fill_day(
   true
 }
 
-// The minutes that a week requires and the timetable has no regular session for. If make-ups took
-// that time, the student would fall behind as fast as they caught up.
-fn unbooked_regular_minutes(plans: Plans, timetable: Timetable, days: [Date]) -> Size {
-  claim result == lacking(plans, plans.services(), timetable, days)
+// The minutes that a week still requires and has no regular session left for. If make-ups took that
+// time, the student would fall behind as fast as they caught up. Only the log can speak for the
+// days that are past.
+fn unbooked_regular_minutes(
+  days: [Date],
+  plans: Plans,
+  timetable: Timetable,
+  settled: [Session],
+  as_of: Date,
+) -> Size {
+  claim result == lacking(days, plans, plans.services(), timetable, settled, as_of)
 
+  days_left = days.filter(date => date > as_of)
   plans.services().sum(service => {
-    max(plans.required(service, days) - timetable.regular_minutes(service, days), 0)
+    past = settled.sum(each => if each.service == service { each.time.minutes() } else { 0 })
+    max(plans.required(service, days) - past - timetable.regular_minutes(service, days_left), 0)
   })
 }
 

@@ -18,7 +18,7 @@ fn fitted(
 ) -> Schedule {
   plans = Plans { original: plan(2, []), amended: plan(2, [(individual_reading, 30)]) }
   owed = Map.of_pairs([(individual_reading, individual), (group_reading, group)])
-  fit(owed, plans, term(closed), timetable, district, november(6))
+  fit(owed, [], plans, term(closed), timetable, district, november(6))
 }
 
 fn Schedule.lines(self) -> List<Text> {

@@ -92,23 +92,24 @@ proof fn week_leaves_room(
   services: [Service],
   calendar: Calendar,
   timetable: Timetable,
+  settled: [Session],
   as_of: Date,
 ) {
   require days.size > 0 and days == days_of_week(calendar, days[0].monday())
 
   spec monday = days[0].monday()
-  spec lacked = lacking(plans, services, timetable, days)
+  spec lacked = lacking(days, plans, services, timetable, in_week(settled, monday), as_of)
 
   require every date in days { date.monday() == monday and calendar.is_school_day(date) }
   require is_before_week(before, monday) and adds_to(before, after, days, timetable, as_of)
-  require leaves_room(before, plans, services, calendar, timetable)
+  require leaves_room(before, plans, services, calendar, timetable, settled, as_of)
   require are_allowed(before.make_ups, calendar, timetable, as_of)
     and holds_are_allowed(before.holds, calendar, timetable, as_of)
   require held(after.holds) - held(before.holds) <= lacked
   require after.make_ups.size == before.make_ups.size
     or held(after.holds) - held(before.holds) == lacked
 
-  claim leaves_room(after, plans, services, calendar, timetable)
+  claim leaves_room(after, plans, services, calendar, timetable, settled, as_of)
   claim are_allowed(after.make_ups, calendar, timetable, as_of)
     and holds_are_allowed(after.holds, calendar, timetable, as_of)
   claim (every each in after.make_ups { each.date.monday() <= monday })
