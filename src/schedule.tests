@@ -79,6 +79,13 @@ test "minutes that can't fill the shortest session stay unscheduled" {
     == [5, 19]
 }
 
+test "a remainder that's too short for a session goes with a make-up to a longer opening" {
+  var timetable = mondays()
+  timetable.free_periods.push(period("tuesday", "09:00-10:00"))
+  expect fitted(45, 0, timetable, District { shortest_make_up: 30 }).lines()
+    == ["10 09:00-09:45 individual"]
+}
+
 test "the daily limit covers all of a day's openings" {
   timetable = Timetable {
     ..mondays(),
