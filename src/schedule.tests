@@ -1,3 +1,6 @@
+import random
+import ./cases { after }
+import ./timetable { Period, Weekday }
 import ./fixtures { group_reading, individual_reading, november, period, plan, regular, term }
 
 // Monday's free hour begins with the one regular session that the plan requires.
@@ -94,4 +97,63 @@ test "the daily limit covers all of a day's openings" {
 
   expect fitted(50, 0, timetable, District { most_make_up_per_day: 40 }).lines()
     == ["9 09:30-10:00 individual", "9 13:00-13:10 individual", "16 09:30-09:40 individual"]
+}
+
+// Schedules up to 150 minutes of each service, with no regular sessions to work around.
+fn fitted_freely(
+  edit rng: random.Rng,
+  services: [Service],
+  take free_periods: List<Period>,
+  district: District,
+) -> Schedule {
+  var owed = Map<Service, Int>()
+  for service in services { owed[service] = rng.below(151) }
+  plans = Plans { original: plan(2, []), amended: plan(2, []) }
+  calendar = Calendar { first_day: november(2), last_day: after(november(2), 365) }
+  fit(owed, [], plans, calendar, Timetable { free_periods }, district, november(1))
+}
+
+fn some_limits(edit rng: random.Rng) -> District {
+  District { shortest_make_up: 15 + rng.below(26), most_make_up_per_day: 40 + rng.below(40) }
+}
+
+fn some_time(edit rng: random.Rng) -> Span { Span { start: 540, end: 560 + rng.below(41) } }
+
+// The most that any schedule could book in openings of these lengths, each on a day of its own.
+fn most_that_fits(owed: Int, lengths: [Int], district: District) -> Int {
+  longest = lengths.filter(length => length >= district.shortest_make_up).sorted()
+  sessions = longest.last_items(owed / district.shortest_make_up)
+  min(owed, sessions.sum(length => min(length, district.most_make_up_per_day)))
+}
+
+test "with one opening a day, a service gets as much as any schedule could give it" (seed: Int) {
+  var rng = random.new(seed), free = List<Period>()
+  for date in term().school_days() {
+    if rng.chance(0.3) {
+      free.push(Period { day: :once(date), time: some_time(edit rng) })
+    }
+  }
+
+  district = some_limits(edit rng)
+  schedule = fitted_freely(edit rng, [individual_reading], free, district)
+  lengths = free.map(each => each.time.minutes())
+  for service, owed in schedule.owed {
+    expect schedule.unscheduled_of(service) == owed - most_that_fits(owed, lengths, district)
+  }
+}
+
+test "given weeks enough, so does each of several services" (seed: Int) {
+  var rng = random.new(seed), free = List<Period>()
+  for day in Weekday.all {
+    if rng.chance(0.7) {
+      free.push(Period { day: :weekly(day), time: some_time(edit rng) })
+    }
+  }
+
+  district = some_limits(edit rng)
+  schedule = fitted_freely(edit rng, cases.services, free, district)
+  lengths = free.flat_map(each => List.filled(10, each.time.minutes()))
+  for service, owed in schedule.owed {
+    expect schedule.unscheduled_of(service) == owed - most_that_fits(owed, lengths, district)
+  }
 }
