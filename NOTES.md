@@ -42,7 +42,8 @@
 - Make-ups are as early and as long as they can be, and are of the very service that's owed. The
   service with the most left goes next. The one teacher is taken to give them all.
 - Earlier make-ups are shortened if the last would be under the district's minimum. If they can't
-  be, those minutes stay unscheduled.
+  be, the shortest make-up moves to the next opening that's longer, to take those minutes in. What's
+  left when no longer opening follows stays unscheduled.
 - If a week's regular sessions don't cover the amended plan, because they aren't in the timetable or
   a holiday, a commitment or another service displaces them, that week's first free minutes are held
   for them. An opening that's too short for a make-up isn't held.

@@ -6,7 +6,7 @@ import time { Date }
 import ./calendar { Calendar, are_in_order, days_of_week }
 import ./district { District }
 import ./plans { Plans, Service, minutes_for }
-import ./sessions { Session, Span }
+import ./sessions { ClockTime, Session, Span }
 import ./timetable { Timetable, are_apart, is_all_free, is_free, regular_time }
 
 pub data MakeUp { date: Date, time: Span, service: Service }
@@ -253,7 +253,25 @@ pub fn fit(
     }
   }
 
+  if schedule.next_service(district.shortest_make_up) is none { schedule.drop_late_holds() }
   schedule
+}
+
+// Looking for a longer opening holds time in each week on the way. After the last make-up's week,
+// there's nothing to keep that time from.
+fn Schedule.drop_late_holds(edit self) {
+  claim @owed == old @owed and @unscheduled == old @unscheduled and @make_ups == old @make_ups
+  claim every each in @holds {
+    (old @holds).has(each)
+      and held_in(@holds, each.date.monday()) == held_in(old @holds, each.date.monday())
+  }
+
+  claim every each in @make_ups {
+    held_in(@holds, each.date.monday()) == held_in(old @holds, each.date.monday())
+  }
+
+  last_week = @make_ups.last()?.date.monday() else return
+  @holds.retain(hold => hold.date.monday() <= last_week)
 }
 
 // Holds a week's first `lacked` free minutes, and books make-ups in the rest. Returns false if it
@@ -277,7 +295,7 @@ fn Schedule.fill_week(
 
   claim adds_to(old self, self, days, timetable, as_of)
   claim held(@holds) - held(old @holds) <= lacked
-  claim @make_ups.size == (old @make_ups).size or held(@holds) - held(old @holds) == lacked
+  claim @make_ups == old @make_ups or held(@holds) - held(old @holds) == lacked
 
   var to_hold = lacked
   for at, date in days {
@@ -324,7 +342,7 @@ fn Schedule.fill_day(
 
   claim adds_on(old self, self, date, timetable) and ends_by(self, date, 24 * 60)
   claim held(@holds) - held(old @holds) == old to_hold - to_hold and to_hold <= old to_hold
-  claim @make_ups.size == (old @make_ups).size or to_hold == 0
+  claim @make_ups == old @make_ups or to_hold == 0
 
   shortest = district.shortest_make_up
   var allowance: Int = district.most_make_up_per_day
@@ -340,9 +358,12 @@ fn Schedule.fill_day(
     invariant adds_on(old self, self, date, timetable)
     invariant ends_by(self, date, if at == 0 { 0 } else { openings[at - 1].end })
     invariant held(@holds) - held(old @holds) == old to_hold - to_hold and to_hold <= old to_hold
-    invariant @make_ups.size == (old @make_ups).size or to_hold == 0
+    invariant @make_ups == old @make_ups or to_hold == 0
 
-    if @next_service(shortest) is none { return false }
+    if @next_service(shortest) is none and @worth_moving(district.most_make_up_per_day) is none {
+      return false
+    }
+
     if opening.minutes() < shortest { continue }
 
     spec at_start = self
@@ -373,8 +394,8 @@ fn Schedule.fill_day(
 }
 
 // The minutes that a week still requires and has no regular session left for. If make-ups took that
-// time, the student would fall behind as fast as they caught up. Only the log can speak for the
-// days that are past.
+// time, the student would fall behind as fast as they caught up. Only the log can say what the days
+// that are past have had.
 fn unbooked_regular_minutes(
   days: [Date],
   plans: Plans,
@@ -395,7 +416,7 @@ fn unbooked_regular_minutes(
 fn Schedule.fill(edit self, date: Date, room: Span, shortest: Int) -> Int {
   proved require shortest >= 1 and ends_by(self, date, room.start)
   proved require are_long_enough(@make_ups, shortest)
-  claim @owed == old @owed and @holds == old @holds and only_shortened(old @make_ups, @make_ups)
+  claim @owed == old @owed and @holds == old @holds
   claim ends_by(self, date, room.end) and are_long_enough(@make_ups, shortest)
   claim 0 <= result <= room.end - room.start
   claim if is_behind(self, shortest) {
@@ -410,10 +431,11 @@ fn Schedule.fill(edit self, date: Date, room: Span, shortest: Int) -> Int {
       <= booked_on(old @make_ups, day) + if day == date { result } else { 0 }
   }
 
-  claim every at in (old @make_ups).size..@make_ups.size { is_within(@make_ups[at], date, room) }
+  claim adds_within(old @make_ups, @make_ups, date, room)
 
   var start = room.start
   while room.end - start >= shortest {
+    invariant adds_within(old @make_ups, @make_ups, date, room)
     invariant ends_by(self, date, start) and @holds == old @holds
     invariant if is_behind(self, shortest) {
       only_adds(old self, self, shortest)
@@ -427,7 +449,12 @@ fn Schedule.fill(edit self, date: Date, room: Span, shortest: Int) -> Int {
         <= booked_on(old @make_ups, day) + if day == date { start - room.start } else { 0 }
     }
 
-    service = @next_service(shortest) else break
+    service = @next_service(shortest) else {
+      at = @worth_moving(room.end - start) else break
+      start = @move_make_up(at, date, Span { ..room, start })
+      continue
+    }
+
     spec before = self
     @top_up(service, shortest)
     end = min(room.end, start + @unscheduled_of(service))
@@ -515,6 +542,45 @@ fn Schedule.top_up(edit self, service: Service, shortest: Int) {
   }
 
   proof short_sessions_add_up(@make_ups, service, shortest)
+}
+
+// The shortest make-up of any service with minutes left, if it's shorter than `room`.
+fn Schedule.worth_moving(self, room: Int) -> Size? {
+  claim if result is some(at) { at < @make_ups.size and @make_ups[at].time.minutes() < room }
+
+  List
+    .filled_by(@make_ups.size, at => Size(at))
+    .filter(
+      at => @make_ups[at].time.minutes() < room and @unscheduled_of(@make_ups[at].service) > 0
+    )
+    .min_by(at => (@make_ups[at].time.minutes(), -at))
+}
+
+// Moves a make-up to a longer room, where it takes in minutes that are too few for a session of
+// their own. Returns when it ends.
+fn Schedule.move_make_up(edit self, at: Size, date: Date, room: Span) -> ClockTime {
+  proved require at < @make_ups.size and @make_ups[at].time.minutes() < room.minutes()
+  proved require ends_by(self, date, room.start)
+  claim @owed == old @owed and @holds == old @holds and ends_by(self, date, result)
+  claim room.start + (old @make_ups)[at].time.minutes() <= result <= room.end
+  claim every each in @make_ups {
+    (old @make_ups).has(each)
+      or (each.date == date and each.time.start == room.start and each.time.end == result)
+  }
+
+  claim every each: Service { @unscheduled_of(each) <= (old self).unscheduled_of(each) }
+  claim every day: Date {
+    booked_on(@make_ups, day)
+      <= booked_on(old @make_ups, day) + if day == date { result - room.start } else { 0 }
+  }
+
+  service = @make_ups[at].service
+  wanted = @unscheduled_of(service) + @make_ups[at].time.minutes()
+  _ = @make_ups.remove(at)
+  @unscheduled[service] = wanted
+  end = min(room.end, room.start + wanted)
+  @book(MakeUp { date, time: Span { ..room, end }, service })
+  end
 }
 
 fn Schedule.book(edit self, take make_up: MakeUp) {

@@ -89,6 +89,17 @@ test "a remainder that's too short for a session goes with a make-up to a longer
     == ["10 09:00-09:45 individual"]
 }
 
+test "if no opening is longer, the make-up stays, and no later week has time held" {
+  schedule = fitted(
+    45,
+    0,
+    Timetable { ..mondays(), regular_sessions: [] },
+    District { shortest_make_up: 30 },
+  )
+  expect schedule.lines() == ["9 09:30-10:00 individual"]
+  expect schedule.holds.map(hold => "{hold.date.day} {hold.time}") == ["9 09:00-09:30"]
+}
+
 test "the daily limit covers all of a day's openings" {
   timetable = Timetable {
     ..mondays(),

@@ -10,6 +10,16 @@ spec fn only_shortened(before: [MakeUp], after: [MakeUp]) -> Bool {
     and every at, each in before { is_within(after[at], each.date, each.time) }
 }
 
+// The make-up is one of those that were there `before`, though it may be shorter.
+spec fn was_booked(before: [MakeUp], make_up: MakeUp) -> Bool {
+  any each in before { is_within(make_up, each.date, each.time) }
+}
+
+// Any make-up that's new in `after` is in this room.
+spec fn adds_within(before: [MakeUp], after: [MakeUp], date: Date, room: Span) -> Bool {
+  every each in after { was_booked(before, each) or is_within(each, date, room) }
+}
+
 spec fn held(holds: [Hold]) -> Int { holds.sum(each => each.time.end - each.time.start) }
 
 spec fn is_before_week(schedule: Schedule, monday: Date) -> Bool {
@@ -17,13 +27,13 @@ spec fn is_before_week(schedule: Schedule, monday: Date) -> Bool {
     and every each in schedule.holds { each.date.monday() < monday }
 }
 
-// `after` has all that `before` had, and more in the free time of one date.
+// All that's new in `after` is in the free time of one date.
 spec fn adds_on(before: Schedule, after: Schedule, date: Date, timetable: Timetable) -> Bool {
   after.owed == before.owed
-    and only_shortened(before.make_ups, after.make_ups)
     and before.holds.is_prefix_of(after.holds)
-    and (every at in before.make_ups.size..after.make_ups.size {
-      after.make_ups[at].date == date and is_all_free(timetable, date, after.make_ups[at].time)
+    and (every each in after.make_ups {
+      was_booked(before.make_ups, each)
+        or (each.date == date and is_all_free(timetable, date, each.time))
     })
     and every at in before.holds.size..after.holds.size {
       after.holds[at].date == date and is_all_free(timetable, date, after.holds[at].time)
@@ -39,11 +49,12 @@ spec fn adds_to(
   as_of: Date,
 ) -> Bool {
   after.owed == before.owed
-    and only_shortened(before.make_ups, after.make_ups)
     and before.holds.is_prefix_of(after.holds)
-    and (every at in before.make_ups.size..after.make_ups.size {
-      each = after.make_ups[at]
-      days.has(each.date) and each.date > as_of and is_all_free(timetable, each.date, each.time)
+    and (every each in after.make_ups {
+      was_booked(before.make_ups, each)
+        or (days.has(each.date)
+          and each.date > as_of
+          and is_all_free(timetable, each.date, each.time))
     })
     and every at in before.holds.size..after.holds.size {
       each = after.holds[at]
@@ -60,13 +71,8 @@ proof fn room_adds_to_day(
   timetable: Timetable,
 ) {
   require adds_on(first, before, date, timetable) and is_all_free(timetable, date, room)
-  require after.owed == before.owed
-    and after.holds == before.holds
-    and only_shortened(before.make_ups, after.make_ups)
-  require every at in before.make_ups.size..after.make_ups.size {
-    is_within(after.make_ups[at], date, room)
-  }
-
+  require after.owed == before.owed and after.holds == before.holds
+  require adds_within(before.make_ups, after.make_ups, date, room)
   claim adds_on(first, after, date, timetable)
 }
 
@@ -106,8 +112,7 @@ proof fn week_leaves_room(
   require are_allowed(before.make_ups, calendar, timetable, as_of)
     and holds_are_allowed(before.holds, calendar, timetable, as_of)
   require held(after.holds) - held(before.holds) <= lacked
-  require after.make_ups.size == before.make_ups.size
-    or held(after.holds) - held(before.holds) == lacked
+  require after.make_ups == before.make_ups or held(after.holds) - held(before.holds) == lacked
 
   claim leaves_room(after, plans, services, calendar, timetable, settled, as_of)
   claim are_allowed(after.make_ups, calendar, timetable, as_of)
