@@ -89,6 +89,13 @@ test "a remainder that's too short for a session goes with a make-up to a longer
     == ["10 09:00-09:45 individual"]
 }
 
+test "of two make-ups that are as short, the later one moves" {
+  var timetable = mondays()
+  timetable.free_periods.push(period("2026-11-24", "09:00-10:00"))
+  expect fitted(75, 0, timetable, District { shortest_make_up: 30 }).lines()
+    == ["9 09:30-10:00 individual", "24 09:00-09:45 individual"]
+}
+
 test "if no opening is longer, the make-up stays, and no later week has time held" {
   schedule = fitted(
     45,
