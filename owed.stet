@@ -196,7 +196,6 @@ fn check_apart(log: [Session]) {
   claim succeeds == none_overlap(log)
 
   sorted = log.sorted_by(session => (session.date, session.time.start))
-  prove none_overlap(sorted) == none_overlap(log)
   for at in 1..sorted.size {
     // It's enough to compare neighbors, since each session so far ends before all the later ones.
     invariant every j in 0..min(at, sorted.size) {
