@@ -482,7 +482,13 @@ test "once the make-ups and regular sessions are given, only the unscheduled min
   seed: Int,
 ) {
   var case = some_case(seed)
-  case.district.substitutions = []
+
+  // Make-ups move a substitute's time to other weeks, and at other rates that can change its
+  // credit.
+  case.district.substitutions = case.district.substitutions.filter(rate => {
+    rate.from == group_reading and rate.to == individual_reading and rate.count_as == 1
+  })
+
   schedule = recalculate(case).schedule
   for each in schedule.make_ups {
     case.log.push(Session {
