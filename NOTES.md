@@ -11,6 +11,29 @@
   original plan required.
 - **What if the timetable has regular sessions of two services at once?** Only one can be given,
   and nothing says which. So neither is counted on, and free time is held for both.
+- **Should a calendar that doesn't cover the plans be refused?** It isn't, since a plan may begin in
+  the summer. So last year's calendar shows nothing owed, and this term's leaves out last term's
+  debt. Only the report's heading says which weeks were covered.
+- **When substitutions compete, is the smallest debt wanted?** They go by rate, and then in the
+  district's order. If group reading may count as individual reading or writing, and group phonics
+  only as reading, an hour of each can leave 30 minutes owed or none, depending on that order.
+- **May a regular session be shorter than the shortest make-up?** An opening that's too short for a
+  make-up isn't held for one. With a minimum of 40, an hour that has to be held takes Monday's free
+  hour each week, and not two free half hours, so no make-up is ever booked.
+- **Should make-ups be early, or packed as tightly as they can be?** They're early. With a minimum of
+  20 and a daily limit of 45, a morning's 30 minutes shut out an afternoon's 45. So a calendar that
+  runs out can leave minutes unscheduled that another arrangement would fit.
+- **Which shortfall does a make-up pay?** The latest week's, even if the session was missed later in
+  that week, and time that wasn't offered before time that was missed. Paying the oldest first would
+  move minutes between "Missed" and "Not offered".
+- **Does an absence from a group excuse individual time?** Only at the district's rate. With no rate
+  it excuses nothing, and neither it nor a missed group session shows in the report.
+- **Does a session count toward a plan that begins later in its week?** Yes, since weeks are credited
+  whole. Only an absence before the original plan doesn't. The alternative is to split that week.
+- **May one service be both missed and delivered in the same minute?** It's accepted, as a session
+  that took another's place. If the missed line is a mistake, "Missed" is too high, but "Owed" isn't.
+- **Should fractions of a minute be carried between weeks?** They aren't. So at a rate such as 4 for
+  3, a minute can turn up as owed after all the make-ups have been given.
 
 ## Rules that must always hold
 1. No delivered minute is credited to two requirements.
@@ -46,7 +69,7 @@
   left when no longer opening follows stays unscheduled.
 - If a week's regular sessions don't cover the amended plan, because they aren't in the timetable or
   a holiday, a commitment or another service displaces them, that week's first free minutes are held
-  for them. An opening that's too short for a make-up isn't held.
+  for them.
 - In the week in progress, days that are past go by the log and not the timetable. Only a service's
   own regular sessions are counted on, if they were delivered or the district lets them off.
 - Free periods that touch or overlap are joined.
