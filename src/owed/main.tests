@@ -83,6 +83,66 @@ test "a case that contradicts itself is refused" with scenarios {
   })
 }
 
+// The example, with other dates for its original plan, its calendar and `as_of`.
+fn redated(
+  began: Str = "2026-10-26",
+  first_day: Str = "2026-08-31",
+  last_day: Str = "2027-01-22",
+  as_of: Str = "2027-01-08",
+) -> Text {
+  example()
+    .replace(`"effective": "2026-10-26`, `"effective": "` + began)
+    .replace(`"first_day": "2026-08-31`, `"first_day": "` + first_day)
+    .replace(`"last_day": "2027-01-22`, `"last_day": "` + last_day)
+    .replace(`"as_of": "2027-01-08`, `"as_of": "` + as_of)
+}
+
+fn refused_for(date: Str) -> CommandResult {
+  advice = "extend the calendar and list days without school as closed"
+  CommandResult { exit_code: 1, stderr: "owed: the calendar doesn't cover {date}: {advice}\n" }
+}
+
+test "a calendar that's too short is refused, with the first weekday that it lacks" with scenarios {
+  with_tool(() => {
+    expect run_command("", input: redated(first_day: "2027-01-04")) == refused_for("2026-10-26")
+    expect run_command("", input: redated(first_day: "2025-08-25", last_day: "2026-06-12"))
+      == refused_for("2026-10-26")
+    expect run_command("", input: redated(last_day: "2027-01-07")) == refused_for("2027-01-08")
+  })
+}
+
+test "a calendar needn't cover the weekend at either end" with scenarios {
+  with_tool(() => {
+    input = redated(
+      began: "2026-10-24",
+      first_day: "2026-10-26",
+      last_day: "2027-01-08",
+      as_of: "2027-01-10",
+    )
+    document = json.parse(run_command("--json", input: input).stdout)
+    expect document.at("balances").item(0).at("owed").int() == 156
+    expect document.at("balances").item(1).at("owed").int() == 30
+    expect document.at("unscheduled").at("individual reading").int() == 156
+    expect document.at("unscheduled").at("group reading").int() == 30
+  })
+}
+
+fn with_summer_closed(input: Str) -> Text {
+  input.replace(`"closed": [`, `"closed": [{"first": "2026-07-01", "last": "2026-10-25"},`)
+}
+
+test "a plan that began in the summer needs the summer in the calendar" with scenarios {
+  with_tool(() => {
+    short = redated(began: "2026-07-01")
+    expect run_command("", input: short) == refused_for("2026-07-01")
+    expect run_command("", input: with_summer_closed(short)) == refused_for("2026-07-01")
+
+    extended = redated(began: "2026-07-01", first_day: "2026-07-01")
+    expect run_command("", input: with_summer_closed(extended))
+      == CommandResult { stdout: expected_report.utf8_lossy() }
+  })
+}
+
 test "a missed session may overlap what took its place" with scenarios {
   with_tool(() => {
     expect run_command("", input: example().replace("2026-10-29", "2026-10-27")).exit_code == 0
