@@ -4,7 +4,7 @@ pub module
 import json { Json }
 import time { Date }
 import ./src/balances { adds_up, balance, still_owed }
-import ./src/calendar
+import ./src/calendar { days_of_week }
 import ./src/crediting { is_fully_credited }
 import ./src/district
 import ./src/ledger
@@ -77,6 +77,11 @@ pub Problem is Shown {
   }
 }
 
+// It's a Monday to Friday, from the original plan's first day through `as_of`.
+spec fn is_under_a_plan(case: Case, date: Date) -> Bool {
+  case.plans.original.effective <= date <= case.as_of and date.weekday() <= 5
+}
+
 pub fn recalculate(case: Case) -> Statement fails Problem {
   // A case is refused for these three reasons, and for no other.
   claim succeeds
@@ -101,6 +106,16 @@ pub fn recalculate(case: Case) -> Statement fails Problem {
 
   claim if succeeds {
     are_the_needs(result.ledger.needs, case.plans, case.calendar, case.as_of)
+  }
+
+  // The days that those needs count are all the weekdays under a plan, but for any that are closed.
+  claim if succeeds {
+    every date: Date {
+      if is_under_a_plan(case, date) {
+        days_of_week(case.calendar, date.monday()).has(date)
+          or any closure in case.calendar.closed { closure.first <= date <= closure.last }
+      }
+    }
   }
 
   claim if succeeds {
