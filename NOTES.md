@@ -11,9 +11,6 @@
   original plan required.
 - **What if the timetable has regular sessions of two services at once?** Only one can be given,
   and nothing says which. So neither is counted on, and free time is held for both.
-- **Should a calendar that doesn't cover the plans be refused?** It isn't, since a plan may begin in
-  the summer. So last year's calendar shows nothing owed, and this term's leaves out last term's
-  debt. Only the report's heading says which weeks were covered.
 - **When substitutions compete, is the smallest debt wanted?** They go by rate, and then in the
   district's order. If group reading may count as individual reading or writing, and group phonics
   only as reading, an hour of each can leave 30 minutes owed or none, depending on that order.
@@ -43,10 +40,11 @@
 4. An absence never cancels more than that session would have earned, in its own week.
 5. Make-up sessions never replace regular ones, and nobody is booked twice at once.
 6. Minutes that can't be scheduled stay visibly owed.
+7. No weekday under a plan, up to `as_of`, goes uncounted unless the calendar lists it as closed.
 
 ## Other rules
 **Requirements**
-- Weeks run from Monday to Sunday. Days outside the calendar require nothing.
+- Weeks run from Monday to Sunday. Days after `as_of` that are outside the calendar require nothing.
 - The amended plan replaces the whole original. In the week of the change, each covers its own days.
 - A week isn't due until its last school day. Till then, its regular sessions aren't credited.
 - Fractions of a minute go to the student: a week's requirement rounds up, and credit rounds down.
@@ -79,3 +77,5 @@
   session is logged after `as_of`, or if a plan repeats a service or the district repeats a pair.
 - So is one with an unknown field, or with overlapping sessions, unless one of the two was missed.
   Two absences from one service may never overlap, whether they were missed or excused.
+- A calendar that's too short is reported only if nothing else is wrong with the case. A closure
+  outside the calendar covers nothing.

@@ -4,7 +4,7 @@ pub module
 import json { Json }
 import time { Date }
 import ./src/balances { adds_up, balance, still_owed }
-import ./src/calendar { days_of_week }
+import ./src/calendar { days_of_week, lacks }
 import ./src/crediting { is_fully_credited }
 import ./src/district
 import ./src/ledger
@@ -64,7 +64,11 @@ pub Case is Json
 pub data Statement { balances: List<Balance>, schedule: Schedule, ledger: Ledger }
 
 // Why a case was refused. Each would otherwise give a total that looks right and isn't.
-pub type Problem = not_retroactive | logged_ahead(Session) | logged_twice(Session, Session)
+pub type Problem =
+  | not_retroactive
+  | logged_ahead(Session)
+  | logged_twice(Session, Session)
+  | calendar_too_short(Date)  // The first weekday under a plan that the calendar doesn't cover.
 
 pub Problem is Shown {
   fn text(self) -> Text {
@@ -73,6 +77,8 @@ pub Problem is Shown {
       :logged_ahead(session) => "the log has a session on {session.date}, which is after as_of"
       :logged_twice(a, b) =>
         "the log overlaps on {a.date}: {a.service} at {a.time}, and {b.service} at {b.time}"
+      :calendar_too_short(date) => "the calendar doesn't cover {date}: "
+        + "extend the calendar and list days without school as closed"
     }
   }
 }
@@ -82,12 +88,27 @@ spec fn is_under_a_plan(case: Case, date: Date) -> Bool {
   case.plans.original.effective <= date <= case.as_of and date.weekday() <= 5
 }
 
+// Neither the amendment nor a session is after `as_of`, and no minute is in the log twice.
+spec fn is_consistent(case: Case) -> Bool {
+  case.plans.amended.effective <= case.as_of
+    and (every session in case.log { session.date <= case.as_of })
+    and has_no_clash(case.log)
+}
+
+spec fn is_left_out(case: Case, date: Date) -> Bool {
+  is_under_a_plan(case, date) and lacks(case.calendar, date)
+}
+
 pub fn recalculate(case: Case) -> Statement fails Problem {
-  // A case is refused for these three reasons, and for no other.
-  claim succeeds
-    == (case.plans.amended.effective <= case.as_of
-      and (every session in case.log { session.date <= case.as_of })
-      and has_no_clash(case.log))
+  // A case is refused for these reasons, and for no other.
+  claim succeeds == (is_consistent(case) and every date: Date { not is_left_out(case, date) })
+
+  // The calendar is blamed only if nothing else is wrong, and for the first date that it lacks.
+  claim if fails :calendar_too_short(first) {
+    is_consistent(case)
+      and is_left_out(case, first)
+      and every date: Date { date >= first or not is_left_out(case, date) }
+  }
 
   // The ledger never draws twice on a minute of a session, so with this, never on one of the day.
   claim if succeeds {
@@ -172,6 +193,12 @@ pub fn recalculate(case: Case) -> Statement fails Problem {
 
   if case.plans.amended.effective > case.as_of { fail Problem.not_retroactive }
   check_log(case.log, case.as_of)
+
+  // A day outside the calendar requires nothing, so its minutes would silently be lost.
+  if case.calendar.first_uncovered(case.plans.original.effective, case.as_of) is some(date) {
+    fail Problem.calendar_too_short(date)
+  }
+
   proof no_absence_is_repeated(case.log)
   prove every date: Date {
     every minute in 0..24 * 60 { sessions_at(case.log, date, minute) <= 1 }
@@ -194,6 +221,7 @@ pub fn recalculate(case: Case) -> Statement fails Problem {
 // took its place, since it cancels nothing, but not another absence from the same service.
 fn check_log(log: [Session], as_of: Date) {
   claim succeeds == ((every session in log { session.date <= as_of }) and has_no_clash(log))
+  claim succeeds or fails :logged_ahead(_) or fails :logged_twice(_, _)
 
   if log.first_where(session => session.date > as_of) is some(session) {
     fail Problem.logged_ahead(session)
@@ -209,6 +237,7 @@ fn check_log(log: [Session], as_of: Date) {
 
 fn check_apart(log: [Session]) {
   claim succeeds == none_overlap(log)
+  claim succeeds or fails :logged_twice(_, _)
 
   sorted = log.sorted_by(session => (session.date, session.time.start))
   for at in 1..sorted.size {

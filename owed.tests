@@ -1,7 +1,9 @@
 // Generated cases, checked against the rules in NOTES.md. The checks work from the case itself, a
 // minute at a time, and share no arithmetic with the library.
 import random
-import ./src/cases { after, pick, services, some_case }
+import ./src/cases {
+  after, days_left_out, pick, services, some_case, some_draft, with_calendar_extended,
+}
 import ./src/fixtures {
   group_reading, individual_reading, november, period, plan, session, span, term,
 }
@@ -112,6 +114,27 @@ test "a crowded log is refused exactly when a minute is in it twice" (seed: Int)
   } else {
     expect recalculate(case) succeeds
   }
+}
+
+test "a calendar is refused exactly when it leaves out a weekday, and for the first" (seed: Int) {
+  case = some_draft(seed)
+  if days_left_out(case).first() is some(first) {
+    expect recalculate(case) fails :calendar_too_short(named) and named == first
+  } else {
+    expect recalculate(case) succeeds
+  }
+}
+
+test "a case with another fault is refused for that, and not for its calendar" {
+  logged = session(3, 30, individual_reading)
+  case = Case { ..case_with([]), calendar: Calendar { ..term(), first_day: november(4) } }
+  expect recalculate(case) fails :calendar_too_short(_)
+  expect recalculate(Case { ..case, log: [logged, logged] }) fails :logged_twice(_, _)
+  expect recalculate(Case { ..case, log: [logged], as_of: november(2) }) fails :logged_ahead(_)
+  expect recalculate(Case {
+    ..case,
+    plans: Plans { ..case.plans, amended: plan(9, []) },
+  }) fails :not_retroactive
 }
 
 test "no minute is used twice, too early or above the district's rate" (seed: Int) {
@@ -408,7 +431,9 @@ fn still_required(case: Case, service: Service, week: Int) -> Int {
     log: case.log.filter(each => week_of(each.date) == week and not each.is_make_up),
   }
 
-  recalculate(alone).balances.first_where(each => each.service == service)?.owed else 0
+  recalculate(with_calendar_extended(alone)).balances
+      .first_where(each => each.service == service)?.owed
+    else 0
 }
 
 fn required_from_now(case: Case, service: Service, week: Int) -> Int {
@@ -514,7 +539,7 @@ test "once the make-ups and regular sessions are given, only the unscheduled min
   }
 
   case.as_of = max(case.as_of, case.calendar.last_day)
-  for balance in recalculate(case).balances {
+  for balance in recalculate(with_calendar_extended(case)).balances {
     expect schedule.unscheduled.get(balance.service) == balance.owed
   }
 }

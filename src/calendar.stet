@@ -21,6 +21,23 @@ pub fn Calendar.is_school_day(self, date: Date) -> Bool {
     and not @closed.any(closure => closure.first <= date <= closure.last)
 }
 
+// It's a Monday to Friday that's outside the calendar, whatever the closures say.
+pub spec fn lacks(calendar: Calendar, date: Date) -> Bool {
+  date.weekday() <= 5 and (date < calendar.first_day or date > calendar.last_day)
+}
+
+// The earliest weekday from `first` through `last` that the calendar doesn't cover.
+pub fn Calendar.first_uncovered(self, first: Date, last: Date) -> Date? {
+  claim if result is some(found) { first <= found <= last and lacks(self, found) }
+  claim every date: Date {
+    if first <= date <= last and lacks(self, date) { result is some(found) and found <= date }
+  }
+
+  first.through(last).first_where(date => {
+    date.weekday() <= days_in_school_week and not (@first_day <= date <= @last_day)
+  })
+}
+
 spec fn days_that_meet(calendar: Calendar) -> [Date] {
   opaque
   every_date(calendar.first_day, calendar.last_day).filter(date => calendar.is_school_day(date))

@@ -130,9 +130,31 @@ fn some_log(edit rng: random.Rng, first: Date, as_of: Date) -> List<Session> {
   log
 }
 
-// A case that has to be accepted. The plans and the log may begin before the calendar does, and
+// The Mondays to Fridays under a plan that are outside the calendar. Day number 0 is a Thursday.
+pub fn days_left_out(case: Case) -> List<Date> {
+  case.plans.original.effective.through(case.as_of)
+    .filter(date => (date.day_number() + 3).floor_mod(7) < 5)
+    .filter(date => date < case.calendar.first_day or date > case.calendar.last_day)
+}
+
+// Extends the calendar by closed days, just as far as it has to go. Its school days stay the same.
+pub fn with_calendar_extended(take case: Case) -> Case {
+  Calendar { first_day, last_day, .. } = case.calendar
+  dates = days_left_out(case) + [first_day, last_day]
+  first = dates.min() else panic("there are dates")
+  last = dates.max() else panic("there are dates")
+  var closed = case.calendar.closed
+  if first < first_day { closed.push(Closure { first, last: after(first_day, -1) }) }
+  if last > last_day { closed.push(Closure { first: after(last_day, 1), last }) }
+  Case { ..case, calendar: Calendar { first_day: first, last_day: last, closed } }
+}
+
+// A case that has to be accepted.
+pub fn some_case(seed: Int) -> Case { with_calendar_extended(some_draft(seed)) }
+
+// A case whose calendar may be too short. The plans and the log may begin before it does, and
 // `as_of` may be after its last day.
-pub fn some_case(seed: Int) -> Case {
+pub fn some_draft(seed: Int) -> Case {
   var rng = random.new(seed)
   season = Date.parse(pick(edit rng, seasons)) else panic("that's a date")
   start = after(season, rng.below(21))
