@@ -5,7 +5,7 @@ import ./src/cases {
   after, days_left_out, pick, services, some_case, some_draft, with_calendar_extended,
 }
 import ./src/fixtures {
-  group_reading, individual_reading, november, period, plan, session, span, term,
+  group_reading, individual_reading, january_case, november, period, plan, session, span, term,
 }
 import ./src/district { Rate }
 import ./src/plans { Service }
@@ -566,4 +566,34 @@ test "no time is held for what the week in progress has already had, or been exc
   case = on_tuesday([session(9, 60, individual_reading, each(Outcome.delivered, :excused))])
   schedule = recalculate(case).schedule
   expect schedule.holds.is_empty() and schedule.unscheduled_of(individual_reading) == 0
+}
+
+// The first week's hour is owed, and no make-up may be under 40 minutes.
+fn scheduled_in(take free_periods: List<Period>) -> Schedule {
+  district = District { shortest_make_up: 40 }
+  recalculate(Case { ..january_case(8), district, timetable: Timetable { free_periods } }).schedule
+}
+
+test "time is held in openings that are too short for a make-up, even after the last make-up" {
+  schedule = scheduled_in([
+    period("monday", "09:00-10:00"),
+    period("tuesday", "09:00-09:30"),
+    period("thursday", "09:00-09:30"),
+  ])
+  expect schedule.make_ups.map(each => "{each.date} {each.time}") == ["2027-01-11 09:00-10:00"]
+  expect schedule.holds.map(each => "{each.date} {each.time}")
+    == ["2027-01-12 09:00-09:30", "2027-01-14 09:00-09:30"]
+  expect schedule.unscheduled.values() == [0]
+}
+
+test "an opening of 15 minutes is held, one of 14 isn't, and the first long one takes the rest" {
+  schedule = scheduled_in([
+    period("monday", "09:00-10:00"),
+    period("tuesday", "09:00-09:14"),
+    period("wednesday", "09:00-10:00"),
+    period("thursday", "09:00-09:15"),
+  ])
+  expect schedule.make_ups.map(each => "{each.date} {each.time}") == ["2027-01-13 09:00-10:00"]
+  expect schedule.holds.map(each => "{each.date} {each.time}")
+    == ["2027-01-11 09:00-09:45", "2027-01-14 09:00-09:15"]
 }

@@ -1,8 +1,9 @@
-// Short ways to write the values that tests need. Dates are in 2026, where November 2 is a Monday.
+// Short ways to write the values that tests need. November 2, 2026 and January 4, 2027 are Mondays.
 import time { Date }
 import ./calendar { Calendar, Closure }
 import ./district { Rate }
-import ./plans { Minutes, Plan, Requirement, Service }
+import ../owed { Case }
+import ./plans { Minutes, Plan, Plans, Requirement, Service }
 import ./sessions { Outcome, Session, Span }
 import ./timetable { Day, Period, RegularSession }
 
@@ -13,6 +14,8 @@ pub const individual_writing = Service { setting: :individual, subject: "writing
 pub fn november(day: Int) -> Date {
   Date.of(2026, 11, day) else panic("that's a day in November")
 }
+
+pub fn january(day: Int) -> Date { Date.of(2027, 1, day) else panic("that's a day in January") }
 
 // The four weeks from November 2 to 27.
 pub fn term(closed: [Int] = []) -> Calendar {
@@ -64,4 +67,16 @@ pub fn period(day: Str, time: Str) -> Period {
 
 pub fn regular(day: Str, time: Str, service: Service = individual_reading) -> RegularSession {
   RegularSession { day: period(day, time).day, time: span(time), service }
+}
+
+// An hour a week of individual reading, in the four weeks from January 4 to 29.
+pub fn january_case(as_of: Int) -> Case {
+  hourly = Plan { ..plan(2, [(individual_reading, 60)]), effective: january(4) }
+  Case {
+    student: "Sam",
+    as_of: january(as_of),
+    plans: Plans { original: hourly, amended: hourly },
+    calendar: Calendar { first_day: january(4), last_day: january(29) },
+    log: [],
+  }
 }
