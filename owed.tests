@@ -478,6 +478,54 @@ test "a week has make-ups only if its regular minutes are booked or held" (seed:
   }
 }
 
+// Where a week's time is held, found by taking the best of its free minutes one at a time.
+fn holds_for(case: Case, week: Int) -> List<Hold> {
+  days = days_left(case, week)
+  var short = List<(Date, Int)>(), long = List<(Date, Int)>()
+  for date in days {
+    free = free_minutes(case.timetable, date)
+    for run in List.filled_by(24 * 60, minute => (date, minute)).split_where(at => not free[at.1]) {
+      if run.size >= case.district.shortest_make_up {
+        long.extend(run)
+      } else if run.size >= 15 {
+        short.extend(run)
+      }
+    }
+  }
+
+  lacking = services.sum(service => {
+    max(required_from_now(case, service, week) - regular_minutes(case.timetable, service, days), 0)
+  })
+
+  var holds = List<Hold>()
+  for (date, minute) in (short + long).first_items(lacking).sorted() {
+    if holds.last() is some(last) and last.date == date and last.time.end == minute {
+      holds[holds.size - 1].time = Span { start: last.time.start, end: minute + 1 }
+    } else {
+      holds.push(Hold { date, time: Span { start: minute, end: minute + 1 } })
+    }
+  }
+
+  holds
+}
+
+test "held time matches a minute-by-minute model, in each week that's needed" (seed: Int) {
+  var rng = random.new(seed), case = some_case(seed)
+  shortest = 10 + rng.below(60)
+  case.district = District { ..case.district, shortest_make_up: shortest, most_make_up_per_day: 90 }
+  schedule = recalculate(case).schedule
+  wants_another = schedule.owed.any((service, owed) => {
+    sessions = schedule.make_ups.count(each => each.service == service)
+    schedule.unscheduled_of(service) > 0 and owed >= (sessions + 1) * shortest
+  })
+
+  needed = weeks(case).filter(week => {
+    wants_another or schedule.make_ups.any(each => week_of(each.date) >= week)
+  })
+
+  expect schedule.holds == needed.flat_map(week => holds_for(case, week))
+}
+
 test "the make-ups leave a week enough time on the clock for all that it requires" (seed: Int) {
   case = some_case(seed)
   schedule = recalculate(case).schedule

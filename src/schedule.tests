@@ -175,3 +175,21 @@ test "given weeks enough, so does each of several services" (seed: Int) {
     expect schedule.unscheduled_of(service) == owed - most_that_fits(owed, lengths, district)
   }
 }
+
+test "time that fits in the short openings costs no make-up a minute or a day" (seed: Int) {
+  var rng = random.new(seed), timetable = Timetable {}, spare = 0
+  district = District { ..some_limits(edit rng), shortest_make_up: 16 + rng.below(25) }
+  for day in Weekday.all {
+    start = cases.pick(edit rng, [8, 13]) * 60
+    short = Span { start, end: start + 15 + rng.below(district.shortest_make_up - 15) }
+    timetable.free_periods.push(Period { day: :weekly(day), time: short })
+    timetable.free_periods.push(Period { day: :weekly(day), time: some_time(edit rng) })
+    spare += short.minutes()
+  }
+
+  owed = Map.of_pairs([(individual_reading, rng.below(400)), (group_reading, rng.below(400))])
+  idle = Plans { original: plan(2, []), amended: plan(2, []) }
+  busy = Plans { ..idle, amended: plan(2, [(individual_reading, 1 + rng.below(spare))]) }
+  expect fit(owed, [], busy, term(), timetable, district, november(6)).make_ups
+    == fit(owed, [], idle, term(), timetable, district, november(6)).make_ups
+}
