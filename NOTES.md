@@ -14,9 +14,6 @@
 - **When substitutions compete, is the smallest debt wanted?** They go by rate, and then in the
   district's order. If group reading may count as individual reading or writing, and group phonics
   only as reading, an hour of each can leave 30 minutes owed or none, depending on that order.
-- **May a regular session be shorter than the shortest make-up?** An opening that's too short for a
-  make-up isn't held for one. With a minimum of 40, an hour that has to be held takes Monday's free
-  hour each week, and not two free half hours, so no make-up is ever booked.
 - **Should make-ups be early, or packed as tightly as they can be?** They're early. With a minimum of
   20 and a daily limit of 45, a morning's 30 minutes shut out an afternoon's 45. So a calendar that
   runs out can leave minutes unscheduled that another arrangement would fit.
@@ -38,7 +35,8 @@
    any other substitute.
 3. Every required minute is accounted for: it's credited, excused or owed.
 4. An absence never cancels more than that session would have earned, in its own week.
-5. Make-up sessions never replace regular ones, and nobody is booked twice at once.
+5. Make-ups never replace regular time: a week with a make-up has all the time that it still requires
+   either in the timetable or held. Nobody is booked twice at once.
 6. Minutes that can't be scheduled stay visibly owed.
 7. No weekday under a plan, up to `as_of`, goes uncounted unless the calendar lists it as closed.
 
@@ -66,8 +64,12 @@
   be, the shortest make-up moves to the next opening that's longer, to take those minutes in. What's
   left when no longer opening follows stays unscheduled.
 - If a week's regular sessions don't cover the amended plan, because they aren't in the timetable or
-  a holiday, a commitment or another service displaces them, that week's first free minutes are held
-  for them.
+  a holiday, a commitment or another service displaces them, free time after `as_of` is held for them.
+- A regular session may be shorter than the shortest make-up. So time is held first in the week's
+  openings that are too short for a make-up but last at least 15 minutes, and then in those that are
+  long enough for one: earliest first, each from its start. Any other opening stays unused.
+- A make-up may come before its week's held time, all of which is still listed. Time is held in every
+  week up to the last make-up's, and to the calendar's end if another make-up is still wanted.
 - In the week in progress, days that are past go by the log and not the timetable. Only a service's
   own regular sessions are counted on, if they were delivered or the district lets them off.
 - Free periods that touch or overlap are joined.

@@ -5,9 +5,12 @@ import json { Json }
 import time { Date }
 import ./calendar { Calendar, are_in_order, days_of_week }
 import ./district { District }
-import ./plans { Plans, Service, minutes_for }
+import ./plans { Minutes, Plans, Service, minutes_for }
 import ./sessions { ClockTime, Session, Span }
-import ./timetable { Timetable, are_apart, is_all_free, is_free, regular_time }
+import ./timetable { Timetable, are_apart, are_the_openings, is_all_free, is_free, regular_time }
+
+// An opening that's too short for a make-up can still have a regular session, if it's this long.
+const shortest_regular_opening = 15
 
 pub data MakeUp { date: Date, time: Span, service: Service }
 
@@ -274,8 +277,25 @@ fn Schedule.drop_late_holds(edit self) {
   @holds.retain(hold => hold.date.monday() <= last_week)
 }
 
-// Holds a week's first `lacked` free minutes, and books make-ups in the rest. Returns false if it
-// finds that there's nothing more to book.
+// What a week has yet to hold in openings that are too short for a make-up, and in the others.
+data ToHold { in_short: Size, in_long: Size }
+
+// The minutes of an opening that a regular session can use and a make-up can't.
+fn regular_only_minutes(opening: Span, shortest: Int) -> Size {
+  if shortest_regular_opening <= opening.minutes() < shortest { opening.minutes() } else { 0 }
+}
+
+// Takes off as many minutes as are to be held in this opening, and returns them.
+fn ToHold.take_for(edit self, opening: Span, shortest: Int) -> Size {
+  in_short = min(@in_short, regular_only_minutes(opening, shortest))
+  in_long = if opening.minutes() >= shortest { min(@in_long, opening.minutes()) } else { 0 }
+  @in_short -= in_short
+  @in_long -= in_long
+  in_short + in_long
+}
+
+// Holds `lacked` minutes of a week, as far as it can in openings that no make-up could use, and
+// books make-ups in the rest. Returns false if it finds that there's nothing more to book.
 fn Schedule.fill_week(
   edit self,
   days: [Date],
@@ -297,7 +317,18 @@ fn Schedule.fill_week(
   claim held(@holds) - held(old @holds) <= lacked
   claim @make_ups == old @make_ups or held(@holds) - held(old @holds) == lacked
 
-  var to_hold = lacked
+  openings = days.map(date => if date > as_of { timetable.openings(date) } else { List<Span>() })
+  if openings.all(day => day.is_empty()) { return true }
+
+  // A week that's begun is finished, since some of its held time may follow its last make-up.
+  shortest = district.shortest_make_up
+  if @next_service(shortest) is none and @worth_moving(district.most_make_up_per_day) is none {
+    return false
+  }
+
+  regular_only = openings.map(day => day.sum(opening => regular_only_minutes(opening, shortest)))
+  in_short = min(lacked, regular_only.sum())
+  var to_hold = ToHold { in_short, in_long: lacked - in_short }
   for at, date in days {
     invariant if is_behind(self, district.shortest_make_up) {
       only_adds(old self, self, district.shortest_make_up)
@@ -305,48 +336,50 @@ fn Schedule.fill_week(
     }
 
     invariant at == days.size or ends_by(self, days[at], 0)
-    invariant held(@holds) - held(old @holds) == lacked - to_hold
+    invariant held(@holds) - held(old @holds) == lacked - to_hold.total()
+    invariant @make_ups == old @make_ups or to_hold.in_long == 0
+    invariant to_hold.in_short == max(in_short - regular_only[..at].sum(), 0)
 
     if date <= as_of { continue }
     spec before = self
-    goes_on = @fill_day(date, edit to_hold, timetable, district)
+    @fill_day(date, openings[at], edit to_hold, timetable, district)
     proof day_adds_to_week(old self, before, self, date, days, timetable, as_of)
     prove if is_behind(self, district.shortest_make_up) {
       are_full(self, days[..at], timetable, district, as_of)
     } by {
       stay_full(before, self, days[..at], timetable, district, as_of)
     }
-
-    if not goes_on { return false }
   }
 
   true
 }
 
-// Does the same for one day, and takes the minutes that it holds off `to_hold`.
+// Does the same for one day's openings, and takes the minutes that it holds off `to_hold`.
 fn Schedule.fill_day(
   edit self,
   date: Date,
-  edit to_hold: Size,
+  openings: [Span],
+  edit to_hold: ToHold,
   timetable: Timetable,
   district: District,
-) -> Bool {
+) {
+  proved require are_the_openings(openings, timetable, date)
   proved require ends_by(self, date, 0)
   proved require keeps_limits(@make_ups, district)
   claim keeps_limits(@make_ups, district)
   claim if is_behind(self, district.shortest_make_up) {
-    result
-      and only_adds(old self, self, district.shortest_make_up)
+    only_adds(old self, self, district.shortest_make_up)
       and is_full(self, date, timetable, district)
   }
 
   claim adds_on(old self, self, date, timetable) and ends_by(self, date, 24 * 60)
-  claim held(@holds) - held(old @holds) == old to_hold - to_hold and to_hold <= old to_hold
-  claim @make_ups == old @make_ups or to_hold == 0
+  claim held(@holds) - held(old @holds) == (old to_hold).total() - to_hold.total()
+  claim to_hold.in_long <= (old to_hold).in_long
+  claim @make_ups == old @make_ups or to_hold.in_long == 0
+  claim to_hold.in_short == left_after(openings, (old to_hold).in_short, district.shortest_make_up)
 
   shortest = district.shortest_make_up
   var allowance: Int = district.most_make_up_per_day
-  openings = timetable.openings(date)
   for at, opening in openings {
     invariant booked_on(@make_ups, date) + allowance <= district.most_make_up_per_day
     invariant if is_behind(self, shortest) {
@@ -357,27 +390,22 @@ fn Schedule.fill_day(
 
     invariant adds_on(old self, self, date, timetable)
     invariant ends_by(self, date, if at == 0 { 0 } else { openings[at - 1].end })
-    invariant held(@holds) - held(old @holds) == old to_hold - to_hold and to_hold <= old to_hold
-    invariant @make_ups == old @make_ups or to_hold == 0
-
-    if @next_service(shortest) is none and @worth_moving(district.most_make_up_per_day) is none {
-      return false
-    }
-
-    if opening.minutes() < shortest { continue }
+    invariant held(@holds) - held(old @holds) == (old to_hold).total() - to_hold.total()
+    invariant to_hold.in_long <= (old to_hold).in_long
+    invariant @make_ups == old @make_ups or to_hold.in_long == 0
+    invariant to_hold.in_short == left_after(openings[..at], (old to_hold).in_short, shortest)
 
     spec at_start = self
-    start = min(opening.end, opening.start + to_hold)
+    start = opening.start + to_hold.take_for(opening, shortest)
     if start > opening.start {
       @holds.push(Hold { date, time: Span { ..opening, end: start } })
     }
 
-    to_hold -= start - opening.start
     prove adds_on(old self, self, date, timetable) and ends_by(self, date, start)
 
     proof stay_taken(at_start, self, date)
     end = min(opening.end, start + allowance)
-    if start >= end { continue }
+    if end - start < shortest { continue }
     room = Span { start, end }
     spec before = self
     allowance -= @fill(date, room, shortest)
@@ -389,8 +417,6 @@ fn Schedule.fill_day(
   } by {
     used_up_day_is_full(self, date, openings, timetable, district)
   }
-
-  true
 }
 
 // The minutes that a week still requires and has no regular session left for. If make-ups took that

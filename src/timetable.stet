@@ -99,16 +99,20 @@ pub spec fn regular_time(timetable: Timetable, service: Service, date: Date) -> 
   range_list(0, 24 * 60).count(minute => is_regular(timetable, service, date, minute))
 }
 
+// The spans have every free minute of the day and no other, and don't touch.
+pub spec fn are_the_openings(spans: [Span], timetable: Timetable, date: Date) -> Bool {
+  (every span in spans { is_all_free(timetable, date, span) })
+    and (every minute in 0..24 * 60 {
+      if is_free(timetable, date, minute) {
+        any span in spans { span.start <= minute < span.end }
+      }
+    })
+    and are_apart(spans)
+}
+
 // The stretches of a day that a free period covers and nothing else claims, in order.
 pub fn Timetable.openings(self, date: Date) -> List<Span> {
-  claim every span in result { is_all_free(self, date, span) }
-  claim every minute in 0..24 * 60 {
-    if is_free(self, date, minute) {
-      any span in result { span.start <= minute < span.end }
-    }
-  }
-
-  claim are_apart(result)
+  claim are_the_openings(result, self, date)
 
   free = @free_periods.filter(each => each.day.includes(date)).map(each => each.time)
   regular = @regular_sessions.filter(each => each.day.includes(date)).map(each => each.time)

@@ -22,6 +22,13 @@ spec fn adds_within(before: [MakeUp], after: [MakeUp], date: Date, room: Span) -
 
 spec fn held(holds: [Hold]) -> Int { holds.sum(each => each.time.end - each.time.start) }
 
+spec fn ToHold.total(self) -> Int { @in_short + @in_long }
+
+// What's left of some minutes once these openings have held all that only regular sessions can use.
+spec fn left_after(openings: [Span], minutes: Int, shortest: Minutes) -> Int {
+  max(minutes - openings.sum(opening => regular_only_minutes(opening, shortest)), 0)
+}
+
 spec fn is_before_week(schedule: Schedule, monday: Date) -> Bool {
   (every each in schedule.make_ups { each.date.monday() < monday })
     and every each in schedule.holds { each.date.monday() < monday }
