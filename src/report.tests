@@ -1,8 +1,11 @@
 // Reads each generated case's report back, and compares what it shows with the statement.
 import ./cases { some_case }
-import ./fixtures { individual_reading, november, period, plan, session, term }
+import ./fixtures {
+  individual_reading, january, january_case, november, period, plan, session, term,
+}
 import ../owed { recalculate }
 import ./plans { Plans }
+import ./sessions { Session }
 import ./timetable { Timetable }
 
 // The lines of one of the report's paragraphs, with single spaces between their words.
@@ -114,6 +117,41 @@ test "the report points out all delivered time that no entry draws on" (seed: In
 
   notes = paragraph(text(case, statement), 1)[statement.balances.size + 2..]
   expect notes.sorted() == expected.sorted()
+}
+
+// The lines under "Owed = missed + not offered".
+fn notes_of(case: Case) -> List<Text> {
+  statement = recalculate(case)
+  copy paragraph(text(case, statement), 1)[statement.balances.size + 2..]
+}
+
+fn delivered(day: Int, minutes: Int, service: Service = individual_reading) -> Session {
+  Session { ..session(2, minutes, service), date: january(day) }
+}
+
+// The first week has 10 minutes to spare. The second has half an hour, and a misspelled session.
+fn second_week(as_of: Int) -> Case {
+  misspelled = Service { ..individual_reading, subject: "raeding" }
+  log: List<Session> = [delivered(4, 70), delivered(12, 30), delivered(13, 20, misspelled)]
+  Case { ..january_case(as_of), log }
+}
+
+test "on a Wednesday, Tuesday's session is waiting, and a misspelled one is still pointed out" {
+  expect recalculate(second_week(13)).balances[0].owed == 0
+  expect notes_of(second_week(13)) == [
+    "Delivered but not credited: 10 minutes of individual reading",
+    "Delivered but not credited: 20 minutes of individual raeding",
+    "Waiting for this week to end: 30 minutes of individual reading",
+  ]
+}
+
+test "on Friday, nothing is waiting" {
+  balance = recalculate(second_week(15)).balances[0]
+  expect balance.required == 120 and balance.owed == 30
+  expect notes_of(second_week(15)) == [
+    "Delivered but not credited: 10 minutes of individual reading",
+    "Delivered but not credited: 20 minutes of individual raeding",
+  ]
 }
 
 test "in the printed ledger, the lines under a need add up to it" (seed: Int) {
