@@ -100,29 +100,47 @@ test "each balance is shown, and adds up as the line below it says" (seed: Int) 
   }
 }
 
-test "the report points out all delivered time that no entry draws on" (seed: Int) {
-  case = some_case(seed)
-  statement = recalculate(case)
-  var expected = List<Text>()
-  for service in cases.services {
-    delivered = case.log
-      .filter(each => each.service == service and each.outcome == :delivered)
-      .sum(each => each.time.end - each.time.start)
-    drawn = statement.ledger.entries
-      .filter(entry => entry.rate.from == service and entry.outcome == :delivered)
-      .sum(entry => entry.draws.sum(draw => draw.minutes))
-    if delivered == drawn { continue }
-    expected.push("Delivered but not credited: {minutes_text(delivered - drawn)} of {service}")
-  }
-
-  notes = paragraph(text(case, statement), 1)[statement.balances.size + 2..]
-  expect notes.sorted() == expected.sorted()
-}
-
 // The lines under "Owed = missed + not offered".
 fn notes_of(case: Case) -> List<Text> {
   statement = recalculate(case)
   copy paragraph(text(case, statement), 1)[statement.balances.size + 2..]
+}
+
+// It's a regular session that a plan could use, and school meets again by that week's Friday.
+fn may_yet_count(case: Case, session: Session) -> Bool {
+  friday = cases.after(session.date, 5 - session.date.weekday())
+  counts_as = case.district.substitutions
+      .filter(rate => rate.from == session.service)
+      .map(rate => rate.to)
+    + [session.service]
+  not session.is_make_up
+    and cases.after(case.as_of, 1).through(friday).any(date => case.calendar.is_school_day(date))
+    and (case.plans.original.requires + case.plans.amended.requires).any(
+      each => counts_as.has(each.service)
+    )
+}
+
+test "each delivered minute that no entry draws on is in one line, of the right kind" (seed: Int) {
+  case = some_case(seed)
+  draws = recalculate(case).ledger.entries.flat_map(entry => entry.draws)
+  var expected = List<Text>()
+  for (label, is_waiting) in [
+    ("Delivered but not credited", false),
+    ("Waiting for this week to end", true),
+  ] {
+    var minutes = List<Service>()  // The service of each minute, in the log's order.
+    for at, each in case.log {
+      if each.outcome != :delivered or may_yet_count(case, each) != is_waiting { continue }
+      drawn = draws.filter(draw => draw.session == at).sum(draw => draw.minutes)
+      minutes.grow_by(each.time.end - each.time.start - drawn, each.service)
+    }
+
+    for service in Set.of(minutes) {
+      expected.push("{label}: {minutes_text(minutes.count(each => each == service))} of {service}")
+    }
+  }
+
+  expect notes_of(case) == expected
 }
 
 fn delivered(day: Int, minutes: Int, service: Service = individual_reading) -> Session {
