@@ -39,6 +39,7 @@
    either in the timetable or held. Nobody is booked twice at once.
 6. Minutes that can't be scheduled stay visibly owed.
 7. No weekday under a plan, up to `as_of`, goes uncounted unless the calendar lists it as closed.
+8. Each delivered minute that isn't credited is in exactly one of the report's two kinds of line.
 
 ## Other rules
 **Requirements**
@@ -56,6 +57,8 @@
 - An absence from a make-up, on a closed day or before the original plan excuses nothing.
 - Time that was delivered on a weekend or a closed day counts.
 - Subjects are compared exactly. Delivered time that counts for nothing is listed in the report.
+- The "Waiting" lines follow the "Delivered but not credited" ones. Each kind has a line for each
+  service, in the order in which its sessions first come in the log. A make-up never waits.
 
 **Scheduling**
 - Make-ups are as early and as long as they can be, and are of the very service that's owed. The

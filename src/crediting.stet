@@ -159,7 +159,7 @@ fn is_required_day(date: Date, plans: Plans, calendar: Calendar) -> Bool {
 }
 
 // The Monday of the first week that isn't due.
-fn week_in_progress(calendar: Calendar, as_of: Date) -> Date? {
+pub fn week_in_progress(calendar: Calendar, as_of: Date) -> Date? {
   calendar.school_days().first_where(date => date > as_of)?.monday()
 }
 

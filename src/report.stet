@@ -4,6 +4,7 @@ import printf
 import time { Date }
 import unicode
 import ./balances { Balance }
+import ./crediting { week_in_progress }
 import ./ledger { Entry, Ledger }
 import ../owed { Case, Statement }
 import ./plans { Need, Service }
@@ -23,7 +24,7 @@ pub fn text(case: Case, statement: Statement) -> Text {
 
   [
     heading(case, statement),
-    balance_table(case, statement) + uncredited_notes(statement.ledger),
+    balance_table(case, statement) + uncredited_notes(case, statement.ledger),
     schedule_table(statement.schedule),
     remainder_table(statement.schedule),
   ].join("\n")
@@ -60,19 +61,66 @@ fn balance_table(case: Case, statement: Statement) -> Text {
     + "Owed = {sum} + not offered\n"
 }
 
-// A misspelled service or a missing rate shows up here, and not just as a larger debt.
-fn uncredited_notes(ledger: Ledger) -> Text {
-  var uncredited = Map<Service, Int>()
+// The delivered minutes of each service that aren't credited.
+data Uncredited {
+  // A misspelled service or a missing rate shows up here, and not just as a larger debt.
+  unneeded: Map<Service, Int>,
+  waiting: Map<Service, Int>,  // These may yet count, once their week is over.
+}
+
+// The delivered minutes of a service that no entry draws on, in the log's first sessions.
+spec fn unused_in(ledger: Ledger, sessions: Int, service: Service) -> Int {
+  range_list(0, min(sessions, ledger.log.size)).sum(at => {
+    session = ledger.log[at]
+    if session.outcome == :delivered and session.service == service { ledger.unused[at] } else { 0 }
+  })
+}
+
+fn uncredited(case: Case, ledger: Ledger) -> Uncredited {
+  // Each minute is in exactly one of the two, and neither lists a service that has none.
+  claim every service: Service {
+    (result.unneeded.get(service) else 0) + (result.waiting.get(service) else 0)
+      == unused_in(ledger, ledger.log.size, service)
+  }
+
+  claim (every _, minutes in result.unneeded { minutes > 0 })
+    and every _, minutes in result.waiting { minutes > 0 }
+
+  this_week = week_in_progress(case.calendar, case.as_of)
+  planned = case.plans.services()
+  substitutes =
+    case.district.substitutions.filter(rate => planned.has(rate.to)).map(rate => rate.from)
+  var unneeded = Map<Service, Int>(), waiting = Map<Service, Int>()
   for at, session in ledger.log {
-    if session.outcome == :delivered and ledger.unused[at] > 0 {
-      uncredited.get_or_insert(session.service, 0) += ledger.unused[at]
+    invariant every service: Service {
+      (unneeded.get(service) else 0) + (waiting.get(service) else 0)
+        == unused_in(ledger, at, service)
+    }
+
+    if session.outcome != :delivered or ledger.unused[at] == 0 { continue }
+    is_waiting = session.date.monday() == this_week
+      and not session.is_make_up
+      and (planned.has(session.service) or substitutes.has(session.service))
+    if is_waiting {
+      waiting.get_or_insert(session.service, 0) += ledger.unused[at]
+    } else {
+      unneeded.get_or_insert(session.service, 0) += ledger.unused[at]
     }
   }
 
-  uncredited
+  Uncredited { unneeded, waiting }
+}
+
+fn uncredited_notes(case: Case, ledger: Ledger) -> Text {
+  Uncredited { unneeded, waiting } = uncredited(case, ledger)
+  notes("Delivered but not credited", unneeded) + notes("Waiting for this week to end", waiting)
+}
+
+fn notes(label: Str, totals: Map<Service, Int>) -> Text {
+  totals
     .map((service, minutes) => {
       name = printf.replace_control_chars("{service}")
-      "Delivered but not credited: {minutes.with_noun("minute", "minutes")} of {name}\n"
+      "{label}: {minutes.with_noun("minute", "minutes")} of {name}\n"
     })
     .join("")
 }

@@ -1,7 +1,10 @@
 // Reads each generated case's report back, and compares what it shows with the statement.
+import ./calendar { Closure }
 import ./cases { some_case }
+import ./district { Rate }
 import ./fixtures {
-  individual_reading, january, january_case, november, period, plan, session, term,
+  group_rate, group_reading, individual_reading, individual_writing, january, january_case, make_up,
+  november, period, plan, session, term,
 }
 import ../owed { recalculate }
 import ./plans { Plans }
@@ -169,6 +172,35 @@ test "on Friday, nothing is waiting" {
   expect notes_of(second_week(15)) == [
     "Delivered but not credited: 10 minutes of individual reading",
     "Delivered but not credited: 20 minutes of individual raeding",
+  ]
+}
+
+test "nor is anything on a Wednesday that's the week's last school day" {
+  var case = second_week(13)
+  if each(false, true) {
+    case.calendar.closed = [Closure { first: january(14), last: january(15) }]
+  } else {
+    case.calendar.last_day = january(13)
+  }
+
+  expect notes_of(case) == notes_of(second_week(15))
+}
+
+test "a substitute waits too, in the log's order, but not a make-up or a substitute's substitute" {
+  var case = january_case(6)
+  onward = Rate { from: individual_writing, to: group_reading, minutes: 1, count_as: 1 }
+  case.district.substitutions = [onward, group_rate(2, 1)]
+  case.log = [
+    make_up(delivered(6, 5)),
+    delivered(5, 1, group_reading),
+    delivered(4, 30),
+    Session { ..delivered(4, 20, individual_writing), time: fixtures.span("13:00-13:20") },
+  ]
+  expect notes_of(case) == [
+    "Delivered but not credited: 5 minutes of individual reading",
+    "Delivered but not credited: 20 minutes of individual writing",
+    "Waiting for this week to end: 1 minute of group reading",
+    "Waiting for this week to end: 30 minutes of individual reading",
   ]
 }
 
