@@ -105,3 +105,26 @@ test "substitutions don't chain" {
   district = District { substitutions: [group_rate(1, 1), onward] }
   expect credit(plans, term(), [session(2, 60, group_reading)], district, november(6)).open == [60]
 }
+
+test "equal rates go in the district's order, even if another order would leave less owed" {
+  phonics = Service { setting: :group, subject: "phonics" }
+  amended = plan(2, [(individual_reading, 30), (individual_writing, 30)])
+  plans = Plans { original: plan(2, []), amended }
+  log = [session(2, 60, group_reading), session(3, 60, phonics)]
+  reading = group_rate(2, 1)
+  writing = Rate { ..reading, to: individual_writing }
+  for (first, second, left) in [(reading, writing, 30), (writing, reading, 0)] {
+    district = District { substitutions: [first, second, Rate { ..reading, from: phonics }] }
+    expect credit(plans, term(), log, district, november(6)).open == [0, left]
+  }
+}
+
+test "two weeks' half minutes don't add up to a minute" {
+  log = [
+    session(2, 60, group_reading),
+    session(9, 30, group_reading),
+    session(16, 30, group_reading),
+  ]
+  ledger = credited(log, 20, District { substitutions: [group_rate(4, 3)] })
+  expect balance(ledger, individual_reading).substituted == 44
+}

@@ -117,6 +117,16 @@ test "the daily limit covers all of a day's openings" {
     == ["9 09:30-10:00 individual", "9 13:00-13:10 individual", "16 09:30-09:40 individual"]
 }
 
+test "an early make-up is booked even if it shuts out a longer one" {
+  timetable = Timetable {
+    ..mondays(),
+    free_periods: [period("2026-11-27", "09:00-09:30"), period("2026-11-27", "13:00-13:45")],
+  }
+
+  district = District { shortest_make_up: 20, most_make_up_per_day: 45 }
+  expect fitted(45, 0, timetable, district).lines() == ["27 09:00-09:30 individual"]
+}
+
 // Schedules up to 150 minutes of each service, with no regular sessions to work around.
 fn fitted_freely(
   edit rng: random.Rng,
