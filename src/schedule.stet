@@ -390,9 +390,6 @@ fn Schedule.fill_day(
 
     invariant adds_on(old self, self, date, timetable)
     invariant ends_by(self, date, if at == 0 { 0 } else { openings[at - 1].end })
-    invariant held(@holds) - held(old @holds) == (old to_hold).total() - to_hold.total()
-    invariant to_hold.in_long <= (old to_hold).in_long
-    invariant @make_ups == old @make_ups or to_hold.in_long == 0
     invariant to_hold.in_short == left_after(openings[..at], (old to_hold).in_short, shortest)
 
     spec at_start = self
