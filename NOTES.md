@@ -9,8 +9,8 @@ None.
    any other substitute.
 3. Every required minute is accounted for: it's credited, excused or owed.
 4. An absence never cancels more than that session would have earned, in its own week.
-5. Make-ups never replace regular time: a week with a make-up has all the time that it still requires
-   either in the timetable or held. Nobody is booked twice at once.
+5. Make-ups never replace regular time: a week with a make-up has all the time that it still
+   requires either in the timetable or held. Nobody is booked twice at once.
 6. Minutes that can't be scheduled stay visibly owed.
 7. No weekday under a plan, up to `as_of`, goes uncounted unless the calendar lists it as closed.
 8. Each delivered minute that isn't credited is in exactly one of the report's two kinds of line.
@@ -31,8 +31,8 @@ None.
 - The latest week's shortfall is made up first, even if the session was missed later in that week,
   and time that wasn't offered before time that was missed.
 - Weeks are credited whole, so delivered time counts toward a plan that begins later in its week.
-- At each step, a session goes to its own service, and then to substitutes from the best
-  rate down, with ties in the district's order. There's no search for the smallest possible debt.
+- At each step, a session goes to its own service, and then to substitutes from the best rate down,
+  with ties in the district's order. There's no search for the smallest possible debt.
 - Substitutions go one way and don't chain. A rate may be above one for one.
 - An excused absence isn't owed, unless the district's rule says so.
 - Time that was missed before the amendment is still owed, as the original plan's service.
@@ -52,12 +52,14 @@ None.
   be, the shortest make-up moves to the next opening that's longer, to take those minutes in. What's
   left when no longer opening follows stays unscheduled.
 - If a week's regular sessions don't cover the amended plan, because they aren't in the timetable or
-  a holiday, a commitment or another service displaces them, free time after `as_of` is held for them.
+  a holiday, a commitment or another service displaces them, its free time after `as_of` is held for
+  them.
 - If the timetable has regular sessions of two services at once, neither is counted on, and free
   time is held for both.
 - A regular session may be shorter than the shortest make-up. So time is held first in the week's
   openings that are too short for a make-up but last at least 15 minutes, and then in those that are
-  long enough for one: earliest first, each from its start. Any other opening stays unused.
+  long enough for one: earliest first, each from its start. An opening that's under both 15 minutes
+  and the shortest make-up stays unused.
 - A make-up may come before its week's held time, all of which is still listed. Time is held in each
   week up to the last make-up's, and to the calendar's end if another make-up is still wanted.
 - In the week in progress, days that are past go by the log and not the timetable. Only a service's
