@@ -1,7 +1,9 @@
 # Notes
 
 ## Open questions about the spec
-None.
+- Should two students' group sessions of different subjects both be counted on when they overlap in
+  the timetable? They are, since the rule only asks that both be group sessions. If the teacher
+  can't give both at once, too little time is held.
 
 ## Rules that must always hold
 1. No delivered minute is credited to two requirements.
@@ -14,6 +16,13 @@ None.
 6. Minutes that can't be scheduled stay visibly owed.
 7. No weekday under a plan, up to `as_of`, goes uncounted unless the calendar lists it as closed.
 8. Each delivered minute that isn't credited is in exactly one of the report's two kinds of line.
+9. In a caseload, the teacher is never booked twice. No make-up or held time shares a minute with
+   anyone's regular session, held time or make-up, except that students may share a make-up of one
+   group service.
+10. In a week with anyone's make-up, every student has all the time that they still require either
+    in the timetable or held.
+11. Each student's balances are what they'd be alone, and a caseload of one gets the schedule of
+    its single case.
 
 ## Other rules
 **Requirements**
@@ -75,3 +84,24 @@ None.
   place. If the missed line is a mistake, "Missed" is too high, but "Owed" isn't.
 - A calendar that's too short is reported only if nothing else is wrong with the case. A closure
   outside the calendar covers nothing.
+
+**A caseload**
+- Each week, time is held for each student as for a single case, in the list's order. Time that's
+  held for earlier students counts as a commitment. No other order is tried, and held time is never
+  shared, even for a group service.
+- A regular session takes up the teacher's time even if its student has a commitment then.
+- Held time is listed through the week of the caseload's last make-up, or to the calendar's end if
+  anyone still wants one. The "no room" lines cover those of the same weeks that have a school day
+  after `as_of`. So if nobody has or wants a make-up, neither is listed.
+- "Owed most" goes by the total of a student's balances, and not by what's still unscheduled.
+  "Booked" is this schedule's make-ups as they stand, with those that the student joined.
+- A student who could begin a make-up only by shortening or moving an earlier one ranks after all
+  who needn't. Time that this frees isn't offered again. It changes a shared make-up for that
+  student alone.
+- A group make-up's length is set by the student whose turn it is. Others join it, when it's booked
+  or moved, only for the whole of it.
+- Names are compared exactly.
+- A fault in the JSON outside `students`, or a student with no name, is reported before any other.
+  Any other fault in a student's JSON is that student's refusal.
+- If several pairs of delivered sessions clash on the earliest date, the one with the earliest
+  start is reported. Its two names are in the list's order.
