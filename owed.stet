@@ -1,10 +1,12 @@
-// The library's entry point: `recalculate` turns a Case into a Statement.
+// The library's entry points: `recalculate` turns a Case into a Statement, and
+// `recalculate_caseload` does that for all of one teacher's students at once.
 pub module
 
 import json { Json }
 import time { Date }
 import ./src/balances { adds_up, balance, still_owed }
 import ./src/calendar { days_of_week, lacks }
+import ./src/caseload as caseloads { check_logs, check_names }
 import ./src/crediting { is_fully_credited }
 import ./src/district
 import ./src/ledger
@@ -38,6 +40,11 @@ pub type RegularSession = timetable.RegularSession
 pub type Timetable = timetable.Timetable
 pub type Weekday = timetable.Weekday
 
+// A Caseload, its part that a Case doesn't have, and why one is refused.
+pub type Caseload = caseloads.Caseload
+pub type Student = caseloads.Student
+pub type CaseloadProblem = caseloads.CaseloadProblem
+
 // The parts of a Statement.
 pub type Balance = balances.Balance
 pub type Draw = ledger.Draw
@@ -62,6 +69,9 @@ pub data Case {
 pub Case is Json
 
 pub data Statement { balances: List<Balance>, schedule: Schedule, ledger: Ledger }
+
+// There's a statement for each student, in the list's order.
+pub data CaseloadStatement { students: List<Statement> }
 
 // Why a case was refused. Each would otherwise give a total that looks right and isn't.
 pub type Problem =
@@ -215,6 +225,24 @@ pub fn recalculate(case: Case) -> Statement fails Problem {
     owed, settled, case.plans, case.calendar, case.timetable, case.district, case.as_of,
   )
   Statement { balances, schedule: make_ups, ledger }
+}
+
+pub fn recalculate_caseload(caseload: Caseload) -> CaseloadStatement fails CaseloadProblem {
+  check_names(caseload.students.map(student => student.name))
+  var students = List<Statement>()
+  for student in caseload.students {
+    alone = recalculate(caseload.case_of(student)) catch problem {
+      fail CaseloadProblem.student_refused(student.name, problem)
+    }
+
+    students.push(alone)
+  }
+
+  check_logs(caseload.students)
+
+  // The schedules that the students would have alone may clash.
+  for edit each in students { each.schedule = Schedule.new(each.schedule.owed) }
+  CaseloadStatement { students }
 }
 
 // A minute that's in the log twice would be counted twice. A missed session may overlap whatever

@@ -1,7 +1,8 @@
 // Short ways to write the values that tests need. November 2, 2026 and January 4, 2027 are Mondays.
 import time { Date }
 import ./calendar { Calendar, Closure }
-import ./district { Rate }
+import ./caseload { Caseload, Student }
+import ./district { District, Rate }
 import ../owed { Case }
 import ./plans { Minutes, Plan, Plans, Requirement, Service }
 import ./sessions { Outcome, Session, Span }
@@ -78,5 +79,31 @@ pub fn january_case(as_of: Int) -> Case {
     plans: Plans { original: hourly, amended: hourly },
     calendar: Calendar { first_day: january(4), last_day: january(29) },
     log: [],
+  }
+}
+
+// A student with an empty log, who has required some minutes a week since January 4.
+pub fn student_with(name: Str, minutes: Minutes, service: Service = individual_reading) -> Student {
+  weekly = Plan { ..plan(2, [(service, minutes)]), effective: january(4) }
+  Student { name, plans: Plans { original: weekly, amended: weekly }, log: [] }
+}
+
+// Ana is owed 90 minutes and Ben 30. One week is left, with three free half hours.
+pub fn ana_and_ben(service: Service = individual_reading) -> Caseload {
+  Caseload {
+    as_of: january(8),
+    calendar: Calendar { first_day: january(4), last_day: january(15) },
+    district: District { shortest_make_up: 15 },
+    free_periods: ["monday", "tuesday", "wednesday"].map(day => period(day, "09:00-09:30")),
+    students: [
+      Student {
+        ..student_with("Ana", 90, service),
+        regular_sessions: [regular("friday", "08:00-09:30", service)],
+      },
+      Student {
+        ..student_with("Ben", 30, service),
+        regular_sessions: [regular("friday", "10:00-10:30", service)],
+      },
+    ],
   }
 }

@@ -202,6 +202,13 @@ pub spec fn uses_all_room(
   }
 }
 
+// A schedule with nothing booked or held.
+pub fn Schedule.new(owed: Map<Service, Int>) -> Schedule {
+  proved require every _, minutes in owed { minutes >= 0 }
+
+  Schedule { owed, unscheduled: owed }
+}
+
 // `settled` is the sessions that already count toward the week in progress.
 pub fn fit(
   owed: Map<Service, Int>,
@@ -220,7 +227,7 @@ pub fn fit(
   claim uses_all_room(result, calendar, timetable, district, as_of)
   claim leaves_room(result, plans, plans.services(), calendar, timetable, settled, as_of)
 
-  var schedule = Schedule { owed, unscheduled: owed }
+  var schedule = Schedule.new(owed)
   weeks = calendar.school_weeks()
   spec services = plans.services()
   for at, days in weeks {

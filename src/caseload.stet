@@ -1,0 +1,98 @@
+// One teacher's students, and the reasons to refuse them as a whole.
+import json { Json }
+import time { Date }
+import ./calendar { Calendar }
+import ./district { District }
+import ../owed { Case, Problem }
+import ./plans { Plans }
+import ./sessions { Session }
+import ./timetable { Period, RegularSession, Timetable }
+
+pub data Student {
+  name: Text,
+  plans: Plans,
+  log: List<Session>,
+  regular_sessions: List<RegularSession> = [],
+  commitments: List<Period> = [],  // These bind only this student.
+}
+
+pub data Caseload {
+  as_of: Date,  // Every log is complete through this day.
+  calendar: Calendar,
+  district: District = District {},
+  free_periods: List<Period> = [],
+  commitments: List<Period> = [],  // The teacher's own.
+  students: List<Student>,
+}
+
+pub Student is Json { name as "student" }
+pub Caseload is Json
+
+// Why a caseload was refused, in the order in which the reasons are looked for.
+pub type CaseloadProblem =
+  | no_students
+  | repeated_name(Text)
+  | student_refused(Text, Problem)
+  | taught_at_once(Date, Text, Text)
+
+pub CaseloadProblem is Shown {
+  fn text(self) -> Text {
+    match self {
+      :no_students => "the caseload has no students"
+      :repeated_name(name) => "the caseload lists {name} twice"
+      :student_refused(name, problem) => "{name}: {problem}"
+      :taught_at_once(date, first, second) => "the logs of {first} and {second} overlap on {date}: "
+        + "only group sessions can be delivered at once"
+    }
+  }
+}
+
+// The case of a student who has the teacher to themselves.
+pub fn Caseload.case_of(self, student: Student) -> Case {
+  Case {
+    student: student.name,
+    as_of: @as_of,
+    plans: student.plans,
+    calendar: @calendar,
+    district: @district,
+    log: student.log,
+    timetable: Timetable {
+      free_periods: @free_periods,
+      regular_sessions: student.regular_sessions,
+      commitments: @commitments + student.commitments,
+    },
+  }
+}
+
+pub fn check_names(names: [Text]) {
+  if names.is_empty() { fail CaseloadProblem.no_students }
+  for at, name in names {
+    if names[..at].has(name) { fail CaseloadProblem.repeated_name(name) }
+  }
+}
+
+// A delivered session, and its student's place in the list.
+data Taught { student: Size, session: Session }
+
+// One teacher can't have given two sessions at once, unless both were to a group.
+pub fn check_logs(students: [Student]) {
+  var taught = List<Taught>()
+  for student, each in students {
+    delivered = each.log.filter(session => session.outcome == :delivered)
+    taught += delivered.map(session => Taught { student, session })
+  }
+
+  taught.sort_by(each => (each.session.date, each.session.time.start))
+  for at, a in taught {
+    for b in taught[at + 1..] {
+      if a.session.date != b.session.date or not a.session.time.overlaps(b.session.time) { break }
+      are_groups = a.session.service.setting == :group and b.session.service.setting == :group
+      if a.student == b.student or are_groups { continue }
+      fail CaseloadProblem.taught_at_once(
+        a.session.date,
+        students[min(a.student, b.student)].name,
+        students[max(a.student, b.student)].name,
+      )
+    }
+  }
+}
