@@ -9,6 +9,7 @@ import ./src/calendar { days_of_week, lacks }
 import ./src/caseload as caseloads { check_logs, check_names }
 import ./src/crediting { is_fully_credited }
 import ./src/district
+import ./src/holding
 import ./src/ledger
 import ./src/plans { are_the_needs, is_in_a_plan }
 import ./src/schedule { are_allowed, holds_are_allowed, keeps_limits, leaves_room, uses_all_room }
@@ -16,6 +17,7 @@ import ./src/sessions {
   clash_is_found, has_each_absence_once, has_no_clash, no_absence_is_repeated, no_minute_is_shared,
   none_overlap, sessions_at,
 }
+import ./src/teacher { fit_caseload }
 import ./src/timetable
 
 // The parts of a Case.
@@ -45,7 +47,7 @@ pub type Caseload = caseloads.Caseload
 pub type Student = caseloads.Student
 pub type CaseloadProblem = caseloads.CaseloadProblem
 
-// The parts of a Statement.
+// The parts of a Statement or a CaseloadStatement.
 pub type Balance = balances.Balance
 pub type Draw = ledger.Draw
 pub type Entry = ledger.Entry
@@ -54,6 +56,7 @@ pub type Need = plans.Need
 pub type Hold = schedule.Hold
 pub type MakeUp = schedule.MakeUp
 pub type Schedule = schedule.Schedule
+pub type NoRoom = holding.NoRoom
 
 // All that the teacher supplies about one student.
 pub data Case {
@@ -71,7 +74,7 @@ pub Case is Json
 pub data Statement { balances: List<Balance>, schedule: Schedule, ledger: Ledger }
 
 // There's a statement for each student, in the list's order.
-pub data CaseloadStatement { students: List<Statement> }
+pub data CaseloadStatement { students: List<Statement>, no_room: List<NoRoom> }
 
 // Why a case was refused. Each would otherwise give a total that looks right and isn't.
 pub type Problem =
@@ -241,8 +244,9 @@ pub fn recalculate_caseload(caseload: Caseload) -> CaseloadStatement fails Casel
   check_logs(caseload.students)
 
   // The schedules that the students would have alone may clash.
-  for edit each in students { each.schedule = Schedule.new(each.schedule.owed) }
-  CaseloadStatement { students }
+  together = fit_caseload(caseload, students.map(each => each.schedule.owed))
+  for at, each in together.schedules { students[at].schedule = each }
+  CaseloadStatement { students, no_room: together.no_room }
 }
 
 // A minute that's in the log twice would be counted twice. A missed session may overlap whatever

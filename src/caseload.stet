@@ -4,7 +4,7 @@ import time { Date }
 import ./calendar { Calendar }
 import ./district { District }
 import ../owed { Case, Problem }
-import ./plans { Plans }
+import ./plans { Plans, Setting }
 import ./sessions { Session }
 import ./timetable { Period, RegularSession, Timetable }
 
@@ -64,6 +64,27 @@ pub fn Caseload.case_of(self, student: Student) -> Case {
   }
 }
 
+// One student's timetable, where the other students' regular sessions are commitments. For a group
+// session, their group sessions aren't.
+internal fn Caseload.timetable_of(self, at: Size, setting: Setting) -> Timetable {
+  var commitments = @commitments + @students[at].commitments
+  for other, student in @students {
+    if other == at { continue }
+    commitments += student.regular_sessions
+      .filter(each => not can_overlap(setting, each.service.setting))
+      .map(each => Period { day: each.day, time: each.time })
+  }
+
+  Timetable {
+    free_periods: @free_periods,
+    regular_sessions: @students[at].regular_sessions,
+    commitments,
+  }
+}
+
+// One teacher can give two students' sessions at once only if both are to a group.
+fn can_overlap(a: Setting, b: Setting) -> Bool { a == :group and b == :group }
+
 pub fn check_names(names: [Text]) {
   if names.is_empty() { fail CaseloadProblem.no_students }
   for at, name in names {
@@ -74,7 +95,6 @@ pub fn check_names(names: [Text]) {
 // A delivered session, and its student's place in the list.
 data Taught { student: Size, session: Session }
 
-// One teacher can't have given two sessions at once, unless both were to a group.
 pub fn check_logs(students: [Student]) {
   var taught = List<Taught>()
   for student, each in students {
@@ -86,8 +106,8 @@ pub fn check_logs(students: [Student]) {
   for at, a in taught {
     for b in taught[at + 1..] {
       if a.session.date != b.session.date or not a.session.time.overlaps(b.session.time) { break }
-      are_groups = a.session.service.setting == :group and b.session.service.setting == :group
-      if a.student == b.student or are_groups { continue }
+      if a.student == b.student { continue }
+      if can_overlap(a.session.service.setting, b.session.service.setting) { continue }
       fail CaseloadProblem.taught_at_once(
         a.session.date,
         students[min(a.student, b.student)].name,

@@ -203,7 +203,7 @@ pub spec fn uses_all_room(
 }
 
 // A schedule with nothing booked or held.
-pub fn Schedule.new(owed: Map<Service, Int>) -> Schedule {
+internal fn Schedule.new(owed: Map<Service, Int>) -> Schedule {
   proved require every _, minutes in owed { minutes >= 0 }
 
   Schedule { owed, unscheduled: owed }
@@ -229,7 +229,7 @@ pub fn fit(
 
   var schedule = Schedule.new(owed)
   weeks = calendar.school_weeks()
-  spec services = plans.services()
+  services = plans.services()
   for at, days in weeks {
     invariant if is_behind(schedule, district.shortest_make_up) {
       every week in weeks[..at] { are_full(schedule, week, timetable, district, as_of) }
@@ -239,7 +239,7 @@ pub fn fit(
 
     monday = days[0].monday()
     so_far = settled.filter(each => each.date.monday() == monday)
-    to_hold = unbooked_regular_minutes(days, plans, timetable, so_far, as_of)
+    to_hold = unbooked_regular_minutes(days, plans, services, timetable, so_far, as_of)
     spec before = schedule
     proof ends_before_week(schedule, days[0])
     goes_on = schedule.fill_week(days, to_hold, timetable, district, as_of)
@@ -285,15 +285,21 @@ fn Schedule.drop_late_holds(edit self) {
 }
 
 // What a week has yet to hold in openings that are too short for a make-up, and in the others.
-data ToHold { in_short: Size, in_long: Size }
+pub data ToHold { in_short: Size, in_long: Size }
+
+// The short openings have `regular_only` minutes, which are used first.
+pub fn ToHold.new(lacked: Size, regular_only: Int) -> ToHold {
+  in_short = min(lacked, regular_only)
+  ToHold { in_short, in_long: lacked - in_short }
+}
 
 // The minutes of an opening that a regular session can use and a make-up can't.
-fn regular_only_minutes(opening: Span, shortest: Int) -> Size {
+pub fn regular_only_minutes(opening: Span, shortest: Int) -> Size {
   if shortest_regular_opening <= opening.minutes() < shortest { opening.minutes() } else { 0 }
 }
 
 // Takes off as many minutes as are to be held in this opening, and returns them.
-fn ToHold.take_for(edit self, opening: Span, shortest: Int) -> Size {
+pub fn ToHold.take_for(edit self, opening: Span, shortest: Int) -> Size {
   in_short = min(@in_short, regular_only_minutes(opening, shortest))
   in_long = if opening.minutes() >= shortest { min(@in_long, opening.minutes()) } else { 0 }
   @in_short -= in_short
@@ -328,14 +334,12 @@ fn Schedule.fill_week(
   if openings.all(day => day.is_empty()) { return true }
 
   // A week that's begun is finished, since some of its held time may follow its last make-up.
-  shortest = district.shortest_make_up
-  if @next_service(shortest) is none and @worth_moving(district.most_make_up_per_day) is none {
-    return false
-  }
+  if @is_finished(district) { return false }
 
+  shortest = district.shortest_make_up
   regular_only = openings.map(day => day.sum(opening => regular_only_minutes(opening, shortest)))
-  in_short = min(lacked, regular_only.sum())
-  var to_hold = ToHold { in_short, in_long: lacked - in_short }
+  var to_hold = ToHold.new(lacked, regular_only.sum())
+  spec in_short = to_hold.in_short
   for at, date in days {
     invariant if is_behind(self, district.shortest_make_up) {
       only_adds(old self, self, district.shortest_make_up)
@@ -426,17 +430,18 @@ fn Schedule.fill_day(
 // The minutes that a week still requires and has no regular session left for. If make-ups took that
 // time, the student would fall behind as fast as they caught up. Only the log can say what the days
 // that are past have had.
-fn unbooked_regular_minutes(
+pub fn unbooked_regular_minutes(
   days: [Date],
   plans: Plans,
+  services: [Service],
   timetable: Timetable,
   settled: [Session],
   as_of: Date,
 ) -> Size {
-  claim result == lacking(days, plans, plans.services(), timetable, settled, as_of)
+  claim result == lacking(days, plans, services, timetable, settled, as_of)
 
   days_left = days.filter(date => date > as_of)
-  plans.services().sum(service => {
+  services.sum(service => {
     past = settled.sum(each => if each.service == service { each.time.minutes() } else { 0 })
     max(plans.required(service, days) - past - timetable.regular_minutes(service, days_left), 0)
   })
@@ -503,6 +508,12 @@ fn Schedule.fill(edit self, date: Date, room: Span, shortest: Int) -> Int {
 }
 
 pub fn Schedule.unscheduled_of(self, service: Service) -> Int { @unscheduled.get(service) else 0 }
+
+// No opening, however long, would let another minute be scheduled.
+internal fn Schedule.is_finished(self, district: District) -> Bool {
+  @next_service(district.shortest_make_up) is none
+    and @worth_moving(district.most_make_up_per_day) is none
+}
 
 // Of the services that can have another session, the one with the most minutes left to schedule.
 fn Schedule.next_service(self, shortest: Int) -> Service? {
@@ -620,3 +631,5 @@ fn Schedule.book(edit self, take make_up: MakeUp) {
   @unscheduled[make_up.service] = @unscheduled_of(make_up.service) - make_up.time.minutes()
   @make_ups.push(make_up)
 }
+
+internal fn Schedule.add_holds(edit self, holds: [Hold]) { @holds.extend(holds) }

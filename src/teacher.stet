@@ -1,0 +1,25 @@
+// Schedules all of a caseload's students in one teacher's time, a week at a time.
+import ./caseload { Caseload }
+import ./holding { Member, NoRoom, hold_week }
+import ./plans { Service }
+import ./schedule { Schedule }
+
+pub data TeacherSchedule { schedules: List<Schedule>, no_room: List<NoRoom> }
+
+// `owed` has each student's minutes, in the list's order.
+pub fn fit_caseload(caseload: Caseload, owed: [Map<Service, Int>]) -> TeacherSchedule {
+  Caseload { as_of, calendar, district, .. } = caseload
+  members = List.filled_by(caseload.students.size, at => Member.new(caseload, at))
+  var schedules = owed.map(each => Schedule.new(each)), no_room = List<NoRoom>()
+  for days in calendar.school_weeks() {
+    days_left = days.filter(date => date > as_of)
+    if days_left.is_empty() { continue }
+    if schedules.all(schedule => schedule.is_finished(district)) { break }
+
+    week = hold_week(members, days, as_of, district.shortest_make_up)
+    for at, holds in week.holds { schedules[at].add_holds(holds) }
+    no_room += week.no_room
+  }
+
+  TeacherSchedule { schedules, no_room }
+}
