@@ -263,13 +263,20 @@ pub fn fit(
     }
   }
 
-  if schedule.next_service(district.shortest_make_up) is none { schedule.drop_late_holds() }
+  if not schedule.wants_another(district.shortest_make_up) and schedule.last_week() is some(week) {
+    schedule.drop_late_holds(week)
+  }
+
   schedule
 }
 
+// The Monday of the last make-up's week.
+internal fn Schedule.last_week(self) -> Date? { @make_ups.last()?.date.monday() }
+
 // Looking for a longer opening holds time in each week on the way. After the last make-up's week,
 // there's nothing to keep that time from.
-fn Schedule.drop_late_holds(edit self) {
+internal fn Schedule.drop_late_holds(edit self, last_week: Date) {
+  proved require every each in @make_ups { each.date.monday() <= last_week }
   claim @owed == old @owed and @unscheduled == old @unscheduled and @make_ups == old @make_ups
   claim every each in @holds {
     (old @holds).has(each)
@@ -280,7 +287,6 @@ fn Schedule.drop_late_holds(edit self) {
     held_in(@holds, each.date.monday()) == held_in(old @holds, each.date.monday())
   }
 
-  last_week = @make_ups.last()?.date.monday() else return
   @holds.retain(hold => hold.date.monday() <= last_week)
 }
 
@@ -484,16 +490,8 @@ fn Schedule.fill(edit self, date: Date, room: Span, shortest: Int) -> Int {
         <= booked_on(old @make_ups, day) + if day == date { start - room.start } else { 0 }
     }
 
-    service = @next_service(shortest) else {
-      at = @worth_moving(room.end - start) else break
-      start = @move_make_up(at, date, Span { ..room, start })
-      continue
-    }
-
     spec before = self
-    @top_up(service, shortest)
-    end = min(room.end, start + @unscheduled_of(service))
-    @book(MakeUp { date, time: Span { start, end }, service })
+    end = @book_next(date, Span { ..room, start }, shortest)?.time.end else break
     prove if is_behind(self, shortest) { only_adds(before, self, shortest) }
     prove if is_behind(self, shortest) {
       every minute in room.start..end { is_taken(self, date, minute) }
@@ -507,11 +505,32 @@ fn Schedule.fill(edit self, date: Date, room: Span, shortest: Int) -> Int {
   start - room.start
 }
 
+// Books one session at the start of `room`, or else moves one there. Returns it, if there is one.
+internal fn Schedule.book_next(edit self, date: Date, room: Span, shortest: Int) -> MakeUp? {
+  service =
+    @next_service(shortest) else return @move_make_up(try @worth_moving(room.minutes()), date, room)
+
+  @top_up(service, shortest)
+  end = min(room.end, room.start + @unscheduled_of(service))
+  make_up = MakeUp { date, time: Span { ..room, end }, service }
+  @book(make_up)
+  make_up
+}
+
 pub fn Schedule.unscheduled_of(self, service: Service) -> Int { @unscheduled.get(service) else 0 }
+
+pub fn Schedule.total_owed(self) -> Int { @owed.values().sum() }
+
+pub fn Schedule.total_unscheduled(self) -> Int { @unscheduled.values().sum() }
+
+// Some service could have another session, if there were room.
+internal fn Schedule.wants_another(self, shortest: Minutes) -> Bool {
+  @next_service(shortest) is not none
+}
 
 // No opening, however long, would let another minute be scheduled.
 internal fn Schedule.is_finished(self, district: District) -> Bool {
-  @next_service(district.shortest_make_up) is none
+  not @wants_another(district.shortest_make_up)
     and @worth_moving(district.most_make_up_per_day) is none
 }
 
@@ -598,21 +617,21 @@ fn Schedule.worth_moving(self, room: Int) -> Size? {
 }
 
 // Moves a make-up to a longer room, where it takes in minutes that are too few for a session of
-// their own. Returns when it ends.
-fn Schedule.move_make_up(edit self, at: Size, date: Date, room: Span) -> ClockTime {
+// their own. Returns it as it is there.
+fn Schedule.move_make_up(edit self, at: Size, date: Date, room: Span) -> MakeUp {
   proved require at < @make_ups.size and @make_ups[at].time.minutes() < room.minutes()
   proved require ends_by(self, date, room.start)
-  claim @owed == old @owed and @holds == old @holds and ends_by(self, date, result)
-  claim room.start + (old @make_ups)[at].time.minutes() <= result <= room.end
+  claim @owed == old @owed and @holds == old @holds and ends_by(self, date, result.time.end)
+  claim room.start + (old @make_ups)[at].time.minutes() <= result.time.end <= room.end
   claim every each in @make_ups {
     (old @make_ups).has(each)
-      or (each.date == date and each.time.start == room.start and each.time.end == result)
+      or (each.date == date and each.time.start == room.start and each.time.end == result.time.end)
   }
 
   claim every each: Service { @unscheduled_of(each) <= (old self).unscheduled_of(each) }
   claim every day: Date {
     booked_on(@make_ups, day)
-      <= booked_on(old @make_ups, day) + if day == date { result - room.start } else { 0 }
+      <= booked_on(old @make_ups, day) + if day == date { result.time.end - room.start } else { 0 }
   }
 
   service = @make_ups[at].service
@@ -620,8 +639,9 @@ fn Schedule.move_make_up(edit self, at: Size, date: Date, room: Span) -> ClockTi
   _ = @make_ups.remove(at)
   @unscheduled[service] = wanted
   end = min(room.end, room.start + wanted)
-  @book(MakeUp { date, time: Span { ..room, end }, service })
-  end
+  make_up = MakeUp { date, time: Span { ..room, end }, service }
+  @book(make_up)
+  make_up
 }
 
 fn Schedule.book(edit self, take make_up: MakeUp) {

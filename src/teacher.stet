@@ -3,6 +3,7 @@ import ./caseload { Caseload }
 import ./holding { Member, NoRoom, hold_week }
 import ./plans { Service }
 import ./schedule { Schedule }
+import ./turns { take_turns }
 
 pub data TeacherSchedule { schedules: List<Schedule>, no_room: List<NoRoom> }
 
@@ -19,6 +20,18 @@ pub fn fit_caseload(caseload: Caseload, owed: [Map<Service, Int>]) -> TeacherSch
     week = hold_week(members, days, as_of, district.shortest_make_up)
     for at, holds in week.holds { schedules[at].add_holds(holds) }
     no_room += week.no_room
+    if not week.no_room.is_empty() { continue }
+
+    openings = members.map(member => member.openings(days_left, week.taken))
+    for at, date in days_left {
+      take_turns(edit schedules, date, openings.map(each => each[at]), district)
+    }
+  }
+
+  if not schedules.any(schedule => schedule.wants_another(district.shortest_make_up))
+      and schedules.filter_map(schedule => schedule.last_week()).max() is some(last_week) {
+    for edit schedule in schedules { schedule.drop_late_holds(last_week) }
+    no_room.retain(each => each.week <= last_week)
   }
 
   TeacherSchedule { schedules, no_room }

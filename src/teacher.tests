@@ -12,16 +12,28 @@ fn holds(caseload: Caseload) -> List<Text> {
   })
 }
 
-test "nothing is held for a regular session that's in the timetable" {
+fn make_ups(caseload: Caseload) -> List<Text> {
+  recalculate_caseload(caseload).students.map(statement => {
+    statement.schedule.make_ups.map(each => "{each.date.day} {each.time}").join(", ")
+  })
+}
+
+fn unscheduled(caseload: Caseload) -> List<Int> {
+  recalculate_caseload(caseload).students.map(statement => statement.schedule.total_unscheduled())
+}
+
+test "one student's regular session takes up the teacher's time, and nothing is held for it" {
   var caseload = ana_and_ben()
   caseload.students[1].regular_sessions = [regular("monday", "09:00-09:30")]
   expect holds(caseload) == ["", ""]
+  expect make_ups(caseload) == ["12 09:00-09:30", "13 09:00-09:30"]
 }
 
 test "time is held for a student who has no regular session" {
   var caseload = ana_and_ben()
   caseload.students[1].regular_sessions = []
   expect holds(caseload) == ["", "11 09:00-09:30"]
+  expect make_ups(caseload) == ["12 09:00-09:30", "13 09:00-09:30"]
 }
 
 test "neither of two students' regular sessions is counted on while they overlap" {
@@ -30,6 +42,7 @@ test "neither of two students' regular sessions is counted on while they overlap
   caseload.students[1] = student_with("Ben", 30, service)
   caseload.students[1].regular_sessions = [regular("friday", "09:00-09:30", service)]
   expect holds(caseload) == ["11 09:00-09:30", "12 09:00-09:30"]
+  expect make_ups(caseload) == ["13 09:00-09:30", ""]
 }
 
 test "students can be in a group together" {
@@ -38,10 +51,11 @@ test "students can be in a group together" {
   expect holds(caseload) == ["", ""]
 }
 
-test "a week has no room for a student whose time can't be held" {
+test "nobody has a make-up in a week that has no room for one student's regular time" {
   var caseload = ana_and_ben()
   caseload.students[1] = Student { ..student_with("Ben", 30), commitments: caseload.free_periods }
   expect holds(caseload) == ["", ""]
+  expect make_ups(caseload) == ["", ""] and unscheduled(caseload) == [90, 30]
   expect recalculate_caseload(caseload).no_room
     == [NoRoom { week: january(11), student: "Ben", minutes: 30 }]
 }
@@ -63,4 +77,65 @@ test "the week in progress goes by each student's own log, and later weeks don't
     Session { date: january(11), time, service: individual_reading, outcome: :delivered },
   ]
   expect holds(caseload) == ["12 09:00-09:30, 18 09:00-09:30", "13 09:00-09:10, 19 09:00-09:30"]
+}
+
+test "the turn goes to whoever has the fewest minutes booked, and then to whoever is owed most" {
+  var caseload = ana_and_ben()
+  expect make_ups(caseload) == ["11 09:00-09:30, 13 09:00-09:30", "12 09:00-09:30"]
+  caseload.students.reverse()
+  expect make_ups(caseload) == ["12 09:00-09:30", "11 09:00-09:30, 13 09:00-09:30"]
+}
+
+test "of two students who are owed the same, the one who's listed first goes first" {
+  var caseload = ana_and_ben()
+  caseload.students[0].plans = caseload.students[1].plans
+  if each(false, true) { caseload.students.reverse() }
+  expect make_ups(caseload) == ["11 09:00-09:30", "12 09:00-09:30"]
+}
+
+test "a student's commitment binds only that student" {
+  var caseload = ana_and_ben()
+  caseload.students[1].commitments = [period("tuesday", "09:00-09:30")]
+  expect make_ups(caseload) == ["11 09:00-09:30, 12 09:00-09:30", "13 09:00-09:30"]
+}
+
+test "the teacher's commitment binds everyone" {
+  caseload = Caseload { ..ana_and_ben(), commitments: [period("tuesday", "09:00-09:30")] }
+  expect make_ups(caseload) == ["11 09:00-09:30", "13 09:00-09:30"]
+}
+
+test "a student who would have to shorten a make-up goes after those who needn't" {
+  days = ["monday", "tuesday", "wednesday", "thursday"]
+  var caseload = ana_and_ben()
+  caseload.free_periods = days.map(day => period(day, "09:00-09:30"))
+  caseload.students[1] = student_with("Ben", 35)
+  caseload.students[1].regular_sessions = [regular("friday", "10:00-10:35")]
+  expect make_ups(caseload) == ["11 09:00-09:30, 13 09:00-09:30, 14 09:00-09:30", "12 09:00-09:30"]
+  expect unscheduled(caseload) == [0, 5]
+
+  caseload.free_periods = days.map(day => period(day, "09:00-10:00"))
+  caseload.district.most_make_up_per_day = 30
+  expect make_ups(caseload)
+    == ["11 09:00-09:30, 12 09:00-09:30, 13 09:00-09:30", "11 09:30-09:50, 12 09:30-09:45"]
+}
+
+test "time is held through the week of anyone's last make-up, and no later" {
+  var caseload = ana_and_ben()
+  caseload.calendar.last_day = january(29)
+  caseload.district.shortest_make_up = 30
+
+  // The search for a longer opening for Ben's last 5 minutes finds no room in the last week.
+  caseload.students[1] = student_with("Ben", 35)
+  caseload.students[1].regular_sessions = [regular("friday", "10:00-10:05")]
+  caseload.students[1].commitments = [period("2027-01-29", "10:00-10:05")]
+  caseload.commitments = ["2027-01-25", "2027-01-26"].map(day => period(day, "09:00-09:30"))
+  expect make_ups(caseload) == ["12 09:00-09:30, 19 09:00-09:30, 20 09:00-09:30", "13 09:00-09:30"]
+  expect holds(caseload) == ["", "11 09:00-09:30, 18 09:00-09:30"]
+  expect recalculate_caseload(caseload).no_room.is_empty()
+
+  // Now Ana still wants a make-up at the calendar's end.
+  caseload.students[0].commitments = [period("2027-01-20", "09:00-09:30")]
+  expect holds(caseload) == ["", "11 09:00-09:30, 18 09:00-09:30, 27 09:00-09:30"]
+  expect recalculate_caseload(caseload).no_room
+    == [NoRoom { week: january(25), student: "Ben", minutes: 5 }]
 }
