@@ -644,7 +644,7 @@ fn Schedule.move_make_up(edit self, at: Size, date: Date, room: Span) -> MakeUp 
   make_up
 }
 
-fn Schedule.book(edit self, take make_up: MakeUp) {
+internal fn Schedule.book(edit self, take make_up: MakeUp) {
   proved require make_up.time.minutes() <= @unscheduled_of(make_up.service)
   proved require ends_by(self, make_up.date, make_up.time.start)
 

@@ -3,6 +3,7 @@ import ./fixtures {
   ana_and_ben, group_reading, individual_reading, january, period, regular, span, student_with,
 }
 import ../owed { recalculate_caseload }
+import ./plans { Minutes }
 import ./sessions { Session }
 
 // Each student's held time, by its day in January. The 11th is a Monday.
@@ -49,6 +50,8 @@ test "students can be in a group together" {
   var caseload = ana_and_ben(group_reading)
   caseload.students[1].regular_sessions = [regular("friday", "09:00-09:30", group_reading)]
   expect holds(caseload) == ["", ""]
+  expect make_ups(caseload) == ["11 09:00-09:30, 12 09:00-09:30, 13 09:00-09:30", "11 09:00-09:30"]
+  expect unscheduled(caseload) == [0, 0]
 }
 
 test "nobody has a make-up in a week that has no room for one student's regular time" {
@@ -138,4 +141,46 @@ test "time is held through the week of anyone's last make-up, and no later" {
   expect holds(caseload) == ["", "11 09:00-09:30, 18 09:00-09:30, 27 09:00-09:30"]
   expect recalculate_caseload(caseload).no_room
     == [NoRoom { week: january(25), student: "Ben", minutes: 5 }]
+}
+
+// Ana and Ben are owed these minutes of group reading, and their regular time is in the timetable.
+fn group_of(ana: Minutes, ben: Minutes) -> Caseload {
+  var caseload = ana_and_ben()
+  caseload.students = [("Ana", ana), ("Ben", ben)].map(((name, minutes)) => Student {
+    ..student_with(name, minutes, group_reading),
+    regular_sessions: [regular("friday", "08:00-12:00", group_reading)],
+  })
+
+  caseload
+}
+
+test "a student doesn't join a make-up that's longer than what they have left" {
+  expect make_ups(group_of(30, 29)) == ["11 09:00-09:30", "12 09:00-09:29"]
+}
+
+test "a student doesn't join a make-up unless they're free throughout" {
+  var caseload = group_of(30, 30)
+  caseload.students[1].commitments = [period("monday", each("09:00-09:01", "09:29-09:30"))]
+  expect make_ups(caseload) == ["11 09:00-09:30", "12 09:00-09:30"]
+}
+
+test "a student doesn't join a make-up that would take them over the daily limit" {
+  var caseload = Caseload { ..group_of(90, 30), free_periods: [period("monday", "09:00-09:50")] }
+  caseload.students[0].commitments = [period("monday", "09:19-09:20")]
+  caseload.students[1].commitments = [period("monday", "09:00-09:20")]
+  caseload.district.most_make_up_per_day = 48
+  expect make_ups(caseload) == ["11 09:00-09:19", "11 09:20-09:50"]
+  caseload.district.most_make_up_per_day = 49
+  expect make_ups(caseload) == ["11 09:00-09:19, 11 09:20-09:50", "11 09:20-09:50"]
+}
+
+test "a shared make-up is shortened for one student alone" {
+  expect make_ups(group_of(35, 30)) == ["11 09:00-09:20, 12 09:00-09:15", "11 09:00-09:30"]
+}
+
+test "a shared make-up is moved for one student alone" {
+  var caseload = group_of(45, 30)
+  caseload.district.shortest_make_up = 30
+  caseload.free_periods.push(period("thursday", "09:00-10:00"))
+  expect make_ups(caseload) == ["14 09:00-09:45", "11 09:00-09:30"]
 }

@@ -7,7 +7,7 @@ import ./sessions { ClockTime, Span }
 // When a student is free on the day, and how many more minutes the daily limit allows them.
 data Availability { openings: List<Span>, allowance: Int }
 
-// All the time that a make-up could take, if it began at `start`.
+// All the time that a make-up could take, if it began at `start`. That's at least `shortest`.
 fn Availability.room_at(self, start: ClockTime, shortest: Int) -> Span? {
   opening = try @openings.first_where(opening => opening.has(start))
   end = min(opening.end, start + @allowance)
@@ -52,10 +52,27 @@ fn give_turn(
     room = available[at].room_at(start, shortest) else continue
     make_up = schedules[at].book_next(date, room, shortest) else continue
     available[at].allowance -= make_up.time.minutes()
+    if make_up.service.setting == :group { let_join(edit schedules, edit available, at, make_up) }
     return make_up
   }
 
   none
+}
+
+// Books the leader's group make-up for every other student who can use the whole of it.
+fn let_join(
+  edit schedules: List<Schedule>,
+  edit available: List<Availability>,
+  leader: Size,
+  make_up: MakeUp,
+) {
+  minutes = make_up.time.minutes()
+  for at in 0..schedules.size {
+    if at == leader or schedules[at].unscheduled_of(make_up.service) < minutes { continue }
+    if available[at].room_at(make_up.time.start, minutes) is none { continue }
+    schedules[at].book(make_up)
+    available[at].allowance -= minutes
+  }
 }
 
 // The students' places in the list, in the order of their claims to a turn.
