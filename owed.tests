@@ -2,7 +2,8 @@
 // minute at a time, and share no arithmetic with the library.
 import random
 import ./src/cases {
-  after, days_left_out, pick, services, some_case, some_draft, with_calendar_extended,
+  after, days_left_out, pick, services, some_case, some_caseload, some_draft,
+  with_calendar_extended,
 }
 import ./src/fixtures {
   group_reading, individual_reading, january_case, november, period, plan, session, span, term,
@@ -478,9 +479,17 @@ test "a week has make-ups only if its regular minutes are booked or held" (seed:
   }
 }
 
-// Where a week's time is held, found by taking the best of its free minutes one at a time.
 fn holds_for(case: Case, week: Int) -> List<Hold> {
   days = days_left(case, week)
+  lacking = services.sum(service => {
+    max(required_from_now(case, service, week) - regular_minutes(case.timetable, service, days), 0)
+  })
+
+  best_minutes(case, days, lacking)
+}
+
+// Where a week's time is held, found by taking the best of its free minutes one at a time.
+fn best_minutes(case: Case, days: [Date], lacking: Int) -> List<Hold> {
   var short = List<(Date, Int)>(), long = List<(Date, Int)>()
   for date in days {
     free = free_minutes(case.timetable, date)
@@ -492,10 +501,6 @@ fn holds_for(case: Case, week: Int) -> List<Hold> {
       }
     }
   }
-
-  lacking = services.sum(service => {
-    max(required_from_now(case, service, week) - regular_minutes(case.timetable, service, days), 0)
-  })
 
   var holds = List<Hold>()
   for (date, minute) in (short + long).first_items(lacking).sorted() {
@@ -644,4 +649,214 @@ test "an opening of 15 minutes is held, one of 14 isn't, and the first long one 
   expect schedule.make_ups.map(each => "{each.date} {each.time}") == ["2027-01-13 09:00-10:00"]
   expect schedule.holds.map(each => "{each.date} {each.time}")
     == ["2027-01-11 09:00-09:45", "2027-01-14 09:00-09:15"]
+}
+
+test "a caseload of one has the statement of its single case" (seed: Int) {
+  var rng = random.new(seed), case = some_case(seed)
+  shortest_make_up = 1 + rng.below(60)
+  most_make_up_per_day = shortest_make_up + rng.below(70)
+  case.district = District { ..case.district, shortest_make_up, most_make_up_per_day }
+  Case { student, as_of, plans, calendar, district, log, timetable } = case
+  Timetable { free_periods, regular_sessions, commitments } = timetable
+  own = rng.below(commitments.size + 1)
+  only = Student {
+    name: student,
+    plans,
+    log,
+    regular_sessions,
+    commitments: copy commitments[..own],
+  }
+
+  caseload = Caseload {
+    as_of,
+    calendar,
+    district,
+    free_periods,
+    commitments: copy commitments[own..],
+    students: [only],
+  }
+
+  expect recalculate_caseload(caseload).students == [recalculate(case)]
+}
+
+// A student's case, in which the teacher is also taken up by everyone's regular sessions and these.
+fn case_around(caseload: Caseload, student: Student, holds: [Hold]) -> Case {
+  Caseload { as_of, calendar, district, free_periods, .. } = caseload
+  held = holds.map(hold => Period { day: :once(hold.date), time: hold.time })
+  timetable = Timetable {
+    free_periods,
+    regular_sessions: caseload.students.flat_map(each => each.regular_sessions),
+    commitments: caseload.commitments + student.commitments + held,
+  }
+
+  Case {
+    student: student.name,
+    as_of,
+    plans: student.plans,
+    calendar,
+    district,
+    log: student.log,
+    timetable,
+  }
+}
+
+// What a week still requires of a student, beyond the regular sessions that can be counted on.
+fn lacking_among(caseload: Caseload, student: Student, week: Int) -> Int {
+  case = case_around(caseload, student, [])
+  services.sum(service => {
+    var timetable = Timetable { ..case.timetable, regular_sessions: student.regular_sessions }
+    for other in caseload.students.filter(other => other.name != student.name) {
+      for each in other.regular_sessions {
+        if service.setting == :individual or each.service.setting == :individual {
+          timetable.commitments.push(Period { day: each.day, time: each.time })
+        }
+      }
+    }
+
+    counted_on = regular_minutes(timetable, service, days_left(case, week))
+    max(required_from_now(case, service, week) - counted_on, 0)
+  })
+}
+
+test "a caseload's teacher is never booked twice, and its balances are as they are alone" (
+  seed: Int,
+) {
+  caseload = some_caseload(seed)
+  var taken = List<Hold>(), groups = List<MakeUp>()
+  for at, statement in recalculate_caseload(caseload).students {
+    case = case_around(caseload, caseload.students[at], [])
+    expect statement.balances == recalculate(case).balances
+    make_ups = statement.schedule.make_ups
+    groups += make_ups.filter(each => each.service.setting == :group)
+    taken += statement.schedule.holds
+      + make_ups
+        .filter(each => each.service.setting == :individual)
+        .map(each => Hold { date: each.date, time: each.time })
+  }
+
+  teacher = case_around(caseload, Student { ..caseload.students[0], commitments: [] }, [])
+  for date in caseload.as_of.through(caseload.calendar.last_day) {
+    var free = free_minutes(teacher.timetable, date), shared = Set<(Service, Int)>()
+    for each in taken.filter(each => each.date == date) { occupy(edit free, each.time) }
+    for each in groups.filter(each => each.date == date) {
+      for minute in each.time.start..each.time.end { shared.add((each.service, minute)) }
+    }
+
+    for (_, minute) in shared.keys() { occupy(edit free, Span { start: minute, end: minute + 1 }) }
+  }
+}
+
+// One student in the model of a caseload. Every total is worked out afresh from the make-ups.
+data Pupil { owed: Map<Service, Int>, make_ups: List<MakeUp> = [], holds: List<Hold> = [] }
+
+fn Pupil.booked(self, counts: fn(MakeUp) -> Bool) -> Int {
+  @make_ups.filter(each => counts(each)).sum(each => each.time.end - each.time.start)
+}
+
+fn Pupil.left(self, service: Service) -> Int {
+  (@owed.get(service) else 0) - @booked(each => each.service == service)
+}
+
+fn Pupil.wanted(self, shortest: Int) -> Service? {
+  @owed.keys()
+    .filter(service => {
+      sessions = @make_ups.count(each => each.service == service)
+      @left(service) > 0 and (@owed.get(service) else 0) >= (sessions + 1) * shortest
+    })
+    .min_by(service => -@left(service))
+}
+
+// The student after beginning a make-up at the start of `room`, if they could.
+fn Pupil.after_turn(take self, date: Date, room: Span, shortest: Int) -> Pupil? {
+  var pupil = self
+  service = pupil.wanted(shortest) else {
+    moved = try pupil.make_ups.reversed()
+      .filter(each => pupil.left(each.service) > 0 and each.time.minutes() < room.minutes())
+      .min_by(each => each.time.minutes())
+    pupil.make_ups.retain(each => each != moved)
+    moved.service
+  }
+
+  while pupil.left(service) < shortest {
+    at = pupil.make_ups.find_last_where(
+      each => each.service == service and each.time.minutes() > shortest
+    ) else panic("one has a minute to spare")
+    pupil.make_ups[at].time.end -= 1
+  }
+
+  time = Span { ..room, end: min(room.end, room.start + pupil.left(service)) }
+  pupil.make_ups.push(MakeUp { date, time, service })
+  pupil
+}
+
+// Offers each minute of a day to every student. `free` has each one's free minutes.
+fn offer_minutes(edit pupils: List<Pupil>, date: Date, free: [List<Bool>], district: District) {
+  shortest = district.shortest_make_up
+  var busy_until = 0
+  for start in 0..24 * 60 {
+    if start < busy_until or not free.any(minutes => minutes[start]) { continue }
+    var rooms = List<Int>(), offers = List<((Bool, Int, Int, Int), Pupil)>()
+    for at, pupil in pupils {
+      run = free[at][start..].find(false) else panic("the day's last minute is never free")
+      rooms.push(min(run, district.most_make_up_per_day - pupil.booked(each => each.date == date)))
+      if rooms[at] < shortest { continue }
+      next = pupil.after_turn(date, Span { start, end: start + rooms[at] }, shortest) else continue
+      disturbs = next.make_ups[..next.make_ups.size - 1] != pupil.make_ups
+      offers.push(((disturbs, pupil.booked(_ => true), -pupil.owed.values().sum(), at), next))
+    }
+
+    ((_, _, _, chosen), next) = offers.min_by(offer => offer.0) else continue
+    pupils[chosen] = next
+    make_up = next.make_ups[next.make_ups.size - 1]
+    busy_until = make_up.time.end
+    for at in 0..pupils.size {
+      can_use = min(rooms[at], pupils[at].left(make_up.service))
+      if at != chosen and make_up.service.setting == :group and can_use >= make_up.time.minutes() {
+        pupils[at].make_ups.push(make_up)
+      }
+    }
+  }
+}
+
+test "a caseload's schedule matches a minute-by-minute model" (seed: Int) {
+  caseload = some_caseload(seed)
+  cases = caseload.students.map(student => case_around(caseload, student, []))
+  var pupils = cases.map(case => Pupil { owed: recalculate(case).schedule.owed })
+  var no_room = List<NoRoom>()
+  for week in weeks(cases[0]) {
+    days = days_left(cases[0], week)
+    if days.is_empty() { continue }
+    monday = Date.from_day_number(week * 7 - 3)
+    var held = List<Hold>()
+    for at, student in caseload.students {
+      lacking = lacking_among(caseload, student, week)
+      holds = best_minutes(case_around(caseload, student, held), days, lacking)
+      held += holds
+      pupils[at].holds += holds
+      minutes = lacking - holds.sum(hold => hold.time.end - hold.time.start)
+      if minutes > 0 {
+        no_room.push(NoRoom { week: monday, student: student.name, minutes })
+      }
+    }
+
+    if no_room.any(each => each.week == monday) { continue }
+    timetables = caseload.students.map(student => case_around(caseload, student, held).timetable)
+    for date in days {
+      free = timetables.map(timetable => free_minutes(timetable, date))
+      offer_minutes(edit pupils, date, free, caseload.district)
+    }
+  }
+
+  is_wanted = pupils.any(pupil => pupil.wanted(caseload.district.shortest_make_up) is not none)
+  listed = weeks(cases[0]).filter(week => {
+    is_wanted or pupils.any(pupil => pupil.make_ups.any(each => week_of(each.date) >= week))
+  })
+
+  statement = recalculate_caseload(caseload)
+  expect statement.no_room == no_room.filter(each => listed.has(week_of(each.week)))
+  for at, pupil in pupils {
+    schedule = statement.students[at].schedule
+    expect schedule.make_ups == pupil.make_ups
+    expect schedule.holds == pupil.holds.filter(hold => listed.has(week_of(hold.date)))
+  }
 }

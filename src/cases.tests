@@ -3,6 +3,7 @@
 import random
 import time { Date }
 import ./calendar { Calendar, Closure }
+import ./caseload { Caseload, Student }
 import ./district { District, Rate }
 import ./fixtures { group_reading, individual_reading, individual_writing }
 import ../owed { Case }
@@ -172,5 +173,63 @@ pub fn some_draft(seed: Int) -> Case {
     district: some_district(edit rng),
     log: some_log(edit rng, start, as_of),
     timetable: some_timetable(edit rng, after(as_of, -3), after(as_of, 26)),
+  }
+}
+
+// The student's sessions are in an hour of their own, so that no two logs clash.
+fn some_student(edit rng: random.Rng, at: Int, case: Case) -> Student {
+  Plans { original, amended } = case.plans
+  plans = if rng.chance(0.5) {
+    case.plans
+  } else {
+    Plans {
+      original: some_plan(edit rng, original.effective),
+      amended: some_plan(edit rng, amended.effective),
+    }
+  }
+
+  var log = if rng.chance(0.3) {
+    List<Session>()
+  } else {
+    some_log(edit rng, original.effective, case.as_of)
+  }
+
+  log.sort_by(session => session.date)
+  log.dedup_by(session => session.date)
+  for edit session in log {
+    session.time = Span { start: at * 60, end: at * 60 + 1 + rng.below(60) }
+  }
+
+  timetable = some_timetable(edit rng, after(case.as_of, -3), after(case.as_of, 26))
+  var regular_sessions = copy timetable.regular_sessions.first_items(rng.below(3))
+
+  // Most regular time is in the timetable, or few weeks would have room for a make-up.
+  for position, service in services {
+    if rng.chance(0.2) { continue }
+    start = 13 * 60 + position * 150 + rng.below(30)
+    day = Weekday.all[if service.setting == :group { 0 } else { at }]
+    time = Span { start, end: start + 130 }
+    regular_sessions.push(RegularSession { day: :weekly(day), time, service })
+  }
+
+  Student { name: "Student {at}", plans, log, regular_sessions, commitments: timetable.commitments }
+}
+
+// A caseload of up to five students that has to be accepted.
+pub fn some_caseload(seed: Int) -> Caseload {
+  var rng = random.new(seed)
+  case = some_case(rng.below(1 << 40))
+  shortest_make_up = 1 + rng.below(45)
+  most_make_up_per_day = shortest_make_up + rng.below(70)
+  more_periods = some_timetable(edit rng, case.as_of, after(case.as_of, 26)).free_periods
+  var students = List<Student>()
+  for at in 0..1 + rng.below(5) { students.push(some_student(edit rng, at, case)) }
+  Caseload {
+    as_of: case.as_of,
+    calendar: case.calendar,
+    district: District { ..case.district, shortest_make_up, most_make_up_per_day },
+    free_periods: case.timetable.free_periods + more_periods,
+    commitments: case.timetable.commitments,
+    students,
   }
 }
