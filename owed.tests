@@ -792,13 +792,15 @@ fn Pupil.after_turn(take self, date: Date, room: Span, shortest: Int) -> Pupil? 
 // Offers each minute of a day to every student. `free` has each one's free minutes.
 fn offer_minutes(edit pupils: List<Pupil>, date: Date, free: [List<Bool>], district: District) {
   shortest = district.shortest_make_up
-  var busy_until = 0
+
+  // As in a single case, minutes that are freed later in the day still count toward its limit.
+  var busy_until = 0, given = List.filled(pupils.size, 0)
   for start in 0..24 * 60 {
     if start < busy_until or not free.any(minutes => minutes[start]) { continue }
     var rooms = List<Int>(), offers = List<((Bool, Int, Int, Int), Pupil)>()
     for at, pupil in pupils {
       run = free[at][start..].find(false) else panic("the day's last minute is never free")
-      rooms.push(min(run, district.most_make_up_per_day - pupil.booked(each => each.date == date)))
+      rooms.push(min(run, district.most_make_up_per_day - given[at]))
       if rooms[at] < shortest { continue }
       next = pupil.after_turn(date, Span { start, end: start + rooms[at] }, shortest) else continue
       disturbs = next.make_ups[..next.make_ups.size - 1] != pupil.make_ups
@@ -809,10 +811,12 @@ fn offer_minutes(edit pupils: List<Pupil>, date: Date, free: [List<Bool>], distr
     pupils[chosen] = next
     make_up = next.make_ups[next.make_ups.size - 1]
     busy_until = make_up.time.end
+    given[chosen] += make_up.time.minutes()
     for at in 0..pupils.size {
       can_use = min(rooms[at], pupils[at].left(make_up.service))
       if at != chosen and make_up.service.setting == :group and can_use >= make_up.time.minutes() {
         pupils[at].make_ups.push(make_up)
+        given[at] += make_up.time.minutes()
       }
     }
   }

@@ -4,11 +4,14 @@ import printf
 import time { Date }
 import unicode
 import ./balances { Balance }
+import ./caseload { Caseload }
 import ./crediting { week_in_progress }
+import ./holding { NoRoom }
 import ./ledger { Entry, Ledger }
-import ../owed { Case, Statement }
+import ../owed { Case, CaseloadStatement, Statement }
 import ./plans { Need, Service }
 import ./schedule { Hold, MakeUp, Schedule }
+import ./sessions { Span }
 
 // The report's last line. It says that nothing is left only if that's true of every service.
 spec fn last_line_for(schedule: Schedule) -> [u8] {
@@ -28,6 +31,10 @@ pub fn text(case: Case, statement: Statement) -> Text {
     schedule_table(statement.schedule),
     remainder_table(statement.schedule),
   ].join("\n")
+}
+
+pub fn text_with_ledger(case: Case, statement: Statement) -> Text {
+  text(case, statement) + "\n" + ledger_text(statement.ledger)
 }
 
 fn heading(case: Case, statement: Statement) -> Text {
@@ -129,10 +136,17 @@ const weekday_names = ["Mon", "Tue", "Wed", "Thu", "Fri", "Sat", "Sun"]
 
 fn day_text(date: Date) -> Text { "{weekday_names[date.weekday() - 1]} {date}" }
 
-fn schedule_table(schedule: Schedule) -> Text {
-  bookings = schedule.make_ups.map(each => (each.date, each.time, "{each.service}"))
+const empty_schedule = "No make-up sessions are scheduled.\n"
+
+// The date, time and description of each make-up and hold.
+fn bookings_of(schedule: Schedule) -> List<(Date, Span, Text)> {
+  schedule.make_ups.map(each => (each.date, each.time, "{each.service}"))
     + schedule.holds.map(each => (each.date, each.time, Text("(none: kept for regular sessions)")))
-  if bookings.is_empty() { return "No make-up sessions are scheduled.\n" }
+}
+
+fn schedule_table(schedule: Schedule) -> Text {
+  bookings = bookings_of(schedule)
+  if bookings.is_empty() { return empty_schedule }
 
   var rows = List<List<Text>>()
   for (date, time, what) in bookings.sorted_by(((date, time, _)) => (date, time.start)) {
@@ -151,15 +165,68 @@ fn remainder_table(schedule: Schedule) -> Text {
     rows.push(["{service}", "{owed}", "{owed - left}", "{left}"])
   }
 
-  left = schedule.unscheduled.values().sum()
-  verdict = if left == 0 {
-    "Nothing is left to schedule."
-  } else {
-    "STILL OWED, with no session scheduled: {left.with_noun("minute", "minutes")}."
+  table_of("Service,Owed,Scheduled,Unscheduled", rows, [:left, :right, :right, :right])
+    + verdict(schedule.total_unscheduled())
+}
+
+fn verdict(left: Int) -> Text {
+  if left == 0 { return "Nothing is left to schedule.\n" }
+  "STILL OWED, with no session scheduled: {left.with_noun("minute", "minutes")}.\n"
+}
+
+// Each student's report, and then the teacher's part.
+pub fn caseload_text(caseload: Caseload, statement: CaseloadStatement, has_ledgers: Bool) -> Text {
+  var parts = List<Text>()
+  for at, each in statement.students {
+    case = caseload.case_of(caseload.students[at])
+    parts.push(if has_ledgers { text_with_ledger(case, each) } else { text(case, each) })
   }
 
-  table_of("Service,Owed,Scheduled,Unscheduled", rows, [:left, :right, :right, :right])
-    + "{verdict}\n"
+  names = caseload.students.map(student => student.name)
+  parts.push(
+    "The teacher's schedule\n"
+      + teacher_table(names, statement.students)
+      + statement.no_room.map(each => no_room_line(each)).join("")
+  )
+  parts.push(student_totals(names, statement.students))
+  parts.join("\n")
+}
+
+fn teacher_table(names: [Text], statements: [Statement]) -> Text {
+  var bookings = List<(Date, Span, Text, Text)>()
+  for at, each in statements {
+    bookings += bookings_of(each.schedule)
+      .map(((date, time, what)) => (date, time, names[at], what))
+  }
+
+  if bookings.is_empty() { return empty_schedule }
+
+  // The sort is stable, so students who share a make-up stay in the list's order.
+  bookings.sort_by(((date, time, _, _)) => (date, time.start))
+  var rows = List<List<Text>>()
+  for (date, time, name, what) in bookings {
+    rows.push([day_text(date), "{time}", "{time.minutes()}", name, what])
+  }
+
+  table_of("Day,Time,Minutes,Student,Make-up session", rows, [:left, :left, :right])
+}
+
+fn no_room_line(no_room: NoRoom) -> Text {
+  minutes = no_room.minutes.with_noun("minute", "minutes")
+  name = printf.replace_control_chars(no_room.student)
+  "No make-ups in the week of {no_room.week}: no room for {minutes} of regular time for {name}\n"
+}
+
+fn student_totals(names: [Text], statements: [Statement]) -> Text {
+  var rows = List<List<Text>>()
+  for at, each in statements {
+    owed = each.schedule.total_owed()
+    left = each.schedule.total_unscheduled()
+    rows.push([names[at], "{owed}", "{owed - left}", "{left}"])
+  }
+
+  table_of("Student,Owed,Scheduled,Unscheduled", rows, [:left, :right, :right, :right])
+    + verdict(statements.sum(each => each.schedule.total_unscheduled()))
 }
 
 // Shows how each week's minutes were accounted for, and from which sessions.
@@ -199,11 +266,26 @@ data Document {
   unused: List<Int>,
 }
 
+data CaseloadDocument { students: List<Document>, no_room: List<NoRoom> }
+
 Document is Json
+CaseloadDocument is Json
 
 pub fn json_text(case: Case, statement: Statement) -> Text {
+  json.pretty(json.encode(document_of(case, statement))) + "\n"
+}
+
+pub fn caseload_json_text(caseload: Caseload, statement: CaseloadStatement) -> Text {
+  students = List.filled_by(statement.students.size, at => {
+    document_of(caseload.case_of(caseload.students[at]), statement.students[at])
+  })
+
+  json.pretty(json.encode(CaseloadDocument { students, no_room: statement.no_room })) + "\n"
+}
+
+fn document_of(case: Case, statement: Statement) -> Document {
   Statement { balances, schedule, ledger } = statement
-  document = Document {
+  Document {
     student: case.student,
     as_of: case.as_of,
     balances,
@@ -214,6 +296,4 @@ pub fn json_text(case: Case, statement: Statement) -> Text {
     entries: ledger.entries,
     unused: ledger.unused,
   }
-
-  json.pretty(json.encode(document)) + "\n"
 }

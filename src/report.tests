@@ -1,12 +1,12 @@
 // Reads each generated case's report back, and compares what it shows with the statement.
 import ./calendar { Closure }
-import ./cases { some_case }
+import ./cases { some_case, some_caseload }
 import ./district { Rate }
 import ./fixtures {
-  group_rate, group_reading, individual_reading, individual_writing, january, january_case, make_up,
-  november, period, plan, session, term,
+  ana_and_ben, group_rate, group_reading, individual_reading, individual_writing, january,
+  january_case, make_up, november, period, plan, session, term,
 }
-import ../owed { recalculate }
+import ../owed { recalculate, recalculate_caseload }
 import ./plans { Plans }
 import ./sessions { Session }
 import ./timetable { Timetable }
@@ -259,4 +259,87 @@ test "a name can't add a line of its own to the report" {
   }
 
   expect not text(case, recalculate(case)).lines().any(line => line.starts_with("Nothing"))
+}
+
+fn caseload_report(caseload: Caseload) -> Text {
+  caseload_text(caseload, recalculate_caseload(caseload), has_ledgers: false)
+}
+
+test "a caseload's report ends with the teacher's part" {
+  expect caseload_report(ana_and_ben()).ends_with("""
+    Nothing is left to schedule.
+
+    The teacher's schedule
+    Day             Time         Minutes  Student  Make-up session
+    Mon 2027-01-11  09:00-09:30       30  Ana      individual reading
+    Tue 2027-01-12  09:00-09:30       30  Ben      individual reading
+    Wed 2027-01-13  09:00-09:30       30  Ana      individual reading
+
+    Student  Owed  Scheduled  Unscheduled
+    Ana        90         60           30
+    Ben        30         30            0
+    STILL OWED, with no session scheduled: 30 minutes.
+
+    """)
+}
+
+test "the report and the JSON say whose time there was no room for" {
+  var caseload = ana_and_ben()
+  caseload.students[1].regular_sessions = []
+  caseload.students[1].commitments = caseload.free_periods
+  expect caseload_report(caseload).ends_with("""
+    The teacher's schedule
+    No make-up sessions are scheduled.
+    No make-ups in the week of 2027-01-11: no room for 30 minutes of regular time for Ben
+
+    Student  Owed  Scheduled  Unscheduled
+    Ana        90          0           90
+    Ben        30          0           30
+    STILL OWED, with no session scheduled: 120 minutes.
+
+    """)
+  document = json.parse(caseload_json_text(caseload, recalculate_caseload(caseload)))
+  expect json.equals(
+    document.at("no_room").json(),
+    `[{"week": "2027-01-11", "student": "Ben", "minutes": 30}]`,
+  )
+}
+
+expect no_room_line(NoRoom { week: january(11), student: "B\nen", minutes: 1 })
+  == "No make-ups in the week of 2027-01-11: no room for 1 minute of regular time for B\u{fffd}en\n"
+
+test "the teacher's part lists everyone's time by date, start and the list's order" (seed: Int) {
+  caseload = some_caseload(seed)
+  statement = recalculate_caseload(caseload)
+  var rows = List<(Date, Int, Int, Span, Text)>()
+  for at, student in statement.students {
+    for each in student.schedule.make_ups {
+      rows.push((each.date, each.time.start, at, each.time, "{each.service}"))
+    }
+
+    for each in student.schedule.holds {
+      rows.push((each.date, each.time.start, at, each.time, "(none: kept for regular sessions)"))
+    }
+  }
+
+  var expected: List<Text> = [
+    "The teacher's schedule",
+    if rows.is_empty() {
+      "No make-up sessions are scheduled."
+    } else {
+      "Day Time Minutes Student Make-up session"
+    },
+  ]
+  for (date, start, at, time, what) in rows.sorted_by(row => (row.0, row.1, row.2)) {
+    expected.push("{day_text(date)} {time} {time.end - start} {caseload.students[at].name} {what}")
+  }
+
+  for each in statement.no_room {
+    expected.push(
+      "No make-ups in the week of {each.week}: no room for {minutes_text(each.minutes)} "
+        + "of regular time for {each.student}"
+    )
+  }
+
+  expect paragraph(caseload_report(caseload), 4 * caseload.students.size) == expected
 }

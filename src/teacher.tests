@@ -2,8 +2,8 @@ import ./caseload { Student }
 import ./fixtures {
   ana_and_ben, group_reading, individual_reading, january, period, regular, span, student_with,
 }
-import ../owed { recalculate_caseload }
-import ./plans { Minutes }
+import ../owed { recalculate, recalculate_caseload }
+import ./plans { Minutes, Requirement }
 import ./sessions { Session }
 
 // Each student's held time, by its day in January. The 11th is a Monday.
@@ -183,4 +183,19 @@ test "a shared make-up is moved for one student alone" {
   caseload.district.shortest_make_up = 30
   caseload.free_periods.push(period("thursday", "09:00-10:00"))
   expect make_ups(caseload) == ["14 09:00-09:45", "11 09:00-09:30"]
+}
+
+test "minutes that shortening frees still count toward that day's limit, as they do alone" {
+  var caseload = ana_and_ben(), ana = student_with("Ana", 35)
+  ana.plans.amended.requires.push(Requirement { service: group_reading, minutes_per_week: 31 })
+  ana.regular_sessions = [
+    regular("friday", "08:00-09:00"),
+    regular("friday", "09:00-10:00", group_reading),
+  ]
+  caseload.students = [ana]
+  caseload.free_periods =
+    ["09:00-09:30", "10:00-10:30", "11:00-12:00"].map(time => period("monday", time))
+  caseload.district.most_make_up_per_day = 80
+  expect make_ups(caseload) == ["11 09:00-09:20, 11 10:00-10:30, 11 11:00-11:15"]
+  expect recalculate_caseload(caseload).students == [recalculate(caseload.case_of(ana))]
 }

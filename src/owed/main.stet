@@ -33,7 +33,7 @@ fn main() -> u8 {
   output = if options.json {
     report.json_text(case, statement)
   } else if options.ledger {
-    report.text(case, statement) + "\n" + report.ledger_text(statement.ledger)
+    report.text_with_ledger(case, statement)
   } else {
     report.text(case, statement)
   }
