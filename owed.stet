@@ -6,7 +6,7 @@ import json { Json }
 import time { Date }
 import ./src/balances { adds_up, balance, still_owed }
 import ./src/calendar { days_of_week, lacks }
-import ./src/caseload as caseloads { check_logs, check_names }
+import ./src/caseload as caseloads { check_logs, check_names, statement_alone }
 import ./src/crediting { is_fully_credited }
 import ./src/district
 import ./src/holding
@@ -232,15 +232,7 @@ pub fn recalculate(case: Case) -> Statement fails Problem {
 
 pub fn recalculate_caseload(caseload: Caseload) -> CaseloadStatement fails CaseloadProblem {
   check_names(caseload.students.map(student => student.name))
-  var students = List<Statement>()
-  for student in caseload.students {
-    alone = recalculate(caseload.case_of(student)) catch problem {
-      fail CaseloadProblem.student_refused(student.name, problem)
-    }
-
-    students.push(alone)
-  }
-
+  var students = caseload.students.map(student => statement_alone(caseload, student))
   check_logs(caseload.students)
 
   // The schedules that the students would have alone may clash.

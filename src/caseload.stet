@@ -3,7 +3,7 @@ import json { Json }
 import time { Date }
 import ./calendar { Calendar }
 import ./district { District }
-import ../owed { Case, Problem }
+import ../owed { Case, Problem, Statement, recalculate }
 import ./plans { Plans, Setting }
 import ./sessions { Session }
 import ./timetable { Period, RegularSession, Timetable }
@@ -89,6 +89,12 @@ pub fn check_names(names: [Text]) {
   if names.is_empty() { fail CaseloadProblem.no_students }
   for at, name in names {
     if names[..at].has(name) { fail CaseloadProblem.repeated_name(name) }
+  }
+}
+
+pub fn statement_alone(caseload: Caseload, student: Student) -> Statement {
+  recalculate(caseload.case_of(student)) catch problem {
+    fail CaseloadProblem.student_refused(student.name, problem)
   }
 }
 

@@ -22,6 +22,10 @@ expect_exit() {
 expect_exit 0 "$PROGRAM" "$examples/maya.json"
 diff "$examples/maya.txt" out
 
+expect_exit 0 "$PROGRAM" --caseload "$examples/caseload.json"
+diff "$examples/caseload.txt" out
+
 echo '{}' > empty.json
 expect_exit 1 "$PROGRAM" empty.json
+expect_exit 1 "$PROGRAM" --caseload empty.json
 expect_exit 2 "$PROGRAM" missing.json

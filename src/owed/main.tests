@@ -1,10 +1,13 @@
 // These tests run the real main on a simulated machine.
+import json
 import tasks
 import server/scenarios { CommandResult, run_command }
 
 const example_bytes: [u8] = embed "../../examples/maya.json"
 const expected_report: [u8] = embed "../../examples/maya.txt"
 const expected_ledger: [u8] = embed "../../examples/maya-ledger.txt"
+const caseload_bytes: [u8] = embed "../../examples/caseload.json"
+const expected_caseload: [u8] = embed "../../examples/caseload.txt"
 
 fn example() -> Text { example_bytes.utf8_lossy() }
 
@@ -157,5 +160,82 @@ test "damaged input doesn't crash or hang the library" (position: u16, new_byte:
   case = json.decode_strict<owed.Case>(input) catch _ { return }
   _ = tasks.isolated(limits: tasks.Limits { cpu: :total(10s), memory: 1 << 30 }, () => {
     report.text(case, owed.recalculate(case) catch _ { return 0 }).size
+  })
+}
+
+test "a caseload's report has each student's, and then the teacher's part" with scenarios {
+  with_tool(() => {
+    expect run_command("--caseload", input: caseload_bytes.utf8_lossy())
+      == CommandResult { stdout: expected_caseload.utf8_lossy() }
+  })
+}
+
+test "in a caseload, each student's ledger follows their report" with scenarios {
+  with_tool(() => {
+    var expected = expected_caseload.utf8_lossy()
+    for (minutes, next) in [(90, "Minutes owed to Ben"), (30, "The teacher's schedule")] {
+      ledger = """
+        Week of     Service             Minutes  As           From
+        2027-01-04  individual reading       {minutes}  required
+                                             {minutes}  not offered
+        """
+      expected = expected.replace(next, "{ledger}\n\n{next}")
+    }
+
+    expect run_command("--caseload --ledger", input: caseload_bytes.utf8_lossy()).stdout == expected
+  })
+}
+
+test "a caseload's JSON has each student's, and what there was no room for" with scenarios {
+  with_tool(() => {
+    ran = run_command("--caseload --json", input: caseload_bytes.utf8_lossy())
+    document = json.parse(ran.stdout)
+    expect document.root().entries().map(each => Text(each.name)) == ["students", "no_room"]
+    ben = document.at("students").item(1)
+    expect ben.at("student").text() == "Ben"
+    expect ben.at("make_ups").item(0).at("date").text() == "2027-01-12"
+    expect document.at("no_room").json() == "[]"
+  })
+}
+
+// What the command says about the example caseload after these replacements.
+fn caseload_refusal(changes: [(Str, Str)]) -> Text {
+  var input = caseload_bytes.utf8_lossy()
+  for (from, to) in changes { input = input.replace(from, to) }
+  ran = run_command("--caseload", input: input)
+  expect ran.exit_code == 1 and ran.stdout == ""
+  ran.stderr
+}
+
+test "a caseload is refused with the names of the students" with scenarios {
+  with_tool(() => {
+    expect caseload_refusal([("Ben", "Ana")]) == "owed: the caseload lists Ana twice\n"
+    expect caseload_refusal([("2027-01-08", "2027-01-01")])
+      == "owed: Ana: the amended plan takes effect after as_of\n"
+
+    log = `"log": [{"date": "2027-01-05", "outcome": "delivered", `
+    ana = log + `"time": "09:00-09:30", "service": "individual reading"}],`
+    ben = log + `"time": "09:29-10:00", "service": "group reading"}]`
+    expect caseload_refusal([(`"log": [],`, ana), (`"log": []`, ben)])
+      == "owed: the logs of Ana and Ben overlap on 2027-01-05: "
+        + "only group sessions can be delivered at once\n"
+  })
+}
+
+test "a fault in a student's JSON has their name, and waits for earlier refusals" with scenarios {
+  with_tool(() => {
+    twice: (Str, Str) = ("30}]", `30}, {"service": "individual reading", "minutes_per_week": 5}]`)
+    expect caseload_refusal([twice]) == "owed: Ben: plans.original: lists a service twice\n"
+    expect caseload_refusal([twice, ("2027-01-08", "2027-01-01")]).starts_with("owed: Ana: ")
+    expect caseload_refusal([twice, ("Ben", "Ana")]) == "owed: the caseload lists Ana twice\n"
+  })
+}
+
+test "a caseload's unknown fields are refused, and it isn't taken for a case" with scenarios {
+  with_tool(() => {
+    expect caseload_refusal([("free_periods", "free")]).starts_with("owed: free: ")
+    expect caseload_refusal([("regular_sessions", "regular")]).starts_with("owed: Ana: regular: ")
+    expect run_command("--caseload maya.json").exit_code == 1
+    expect run_command("", input: caseload_bytes.utf8_lossy()).exit_code == 1
   })
 }
