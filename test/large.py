@@ -1,6 +1,7 @@
 #!/usr/bin/env python3
 # Runs the built program on far more than one student ever has: thirteen years with twenty
 # services and twelve sessions a day, and then a calendar that runs to the last date there is.
+# Last comes a caseload of a hundred students, who are each owed a year's minutes.
 import datetime
 import json
 import os
@@ -11,9 +12,12 @@ WEEKDAYS = ["monday", "tuesday", "wednesday", "thursday", "friday"]
 SUBJECTS = [f"subject {number}" for number in range(10)]
 
 
-def run(case):
+def run(case, *options):
     done = subprocess.run(
-        [os.environ["PROGRAM"], "--json"], input=json.dumps(case).encode(), stdout=subprocess.PIPE, check=True
+        [os.environ["PROGRAM"], "--json", *options],
+        input=json.dumps(case).encode(),
+        stdout=subprocess.PIPE,
+        check=True,
     )
     return json.loads(done.stdout)
 
@@ -55,3 +59,39 @@ assert sum(statement["unscheduled"].values()) == 0
 case["calendar"]["last_day"] = "9999-12-31"
 case["timetable"] = {}
 assert sum(run(case)["unscheduled"].values()) == owed * 10
+
+
+# Half the students have their three individual minutes in the timetable, and half need them held.
+def student(number):
+    requires = [
+        {"service": "individual reading", "minutes_per_week": 3},
+        {"service": f"group {SUBJECTS[number % 10]}", "minutes_per_week": 30},
+    ]
+    weekly = {"effective": str(first), "requires": requires}
+    regular = [{"day": "friday", "time": "15:00-15:30", "service": requires[1]["service"]}]
+    if number % 2:
+        start = number // 10 * 3
+        time = f"08:{start:02}-08:{start + 3:02}"
+        regular.append({"day": WEEKDAYS[number % 5], "time": time, "service": "individual reading"})
+    return {
+        "student": f"Student {number}",
+        "plans": {"original": weekly, "amended": weekly},
+        "log": [],
+        "regular_sessions": regular,
+        "commitments": [{"day": WEEKDAYS[number % 3], "time": "10:00-11:00"}],
+    }
+
+
+caseload = {
+    "as_of": str(dates[52 * 5 - 1]),
+    "calendar": {"first_day": str(first), "last_day": "2060-12-31"},
+    "district": {"shortest_make_up": 15, "most_make_up_per_day": 45},
+    "free_periods": [{"day": day, "time": "08:00-15:00"} for day in WEEKDAYS],
+    "students": [student(number) for number in range(100)],
+}
+
+statement = run(caseload, "--caseload")
+assert len(statement["students"]) == 100 and statement["no_room"] == []
+for each in statement["students"]:
+    assert [balance["owed"] for balance in each["balances"]] == [52 * 3, 52 * 30]
+    assert sum(each["unscheduled"].values()) == 0
