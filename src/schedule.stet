@@ -58,7 +58,7 @@ pub spec fn booked(make_ups: [MakeUp], service: Service) -> Int {
   make_ups.sum(each => if each.service == service { each.time.end - each.time.start } else { 0 })
 }
 
-spec fn precedes(date: Date, minute: Int, later_date: Date, later_minute: Int) -> Bool {
+pub spec fn precedes(date: Date, minute: Int, later_date: Date, later_minute: Int) -> Bool {
   date < later_date or (date == later_date and minute <= later_minute)
 }
 
@@ -66,6 +66,25 @@ spec fn precedes(date: Date, minute: Int, later_date: Date, later_minute: Int) -
 spec fn ends_by(schedule: Schedule, date: Date, minute: Int) -> Bool {
   (every each in schedule.make_ups { precedes(each.date, each.time.end, date, minute) })
     and every each in schedule.holds { precedes(each.date, each.time.end, date, minute) }
+}
+
+pub spec fn make_ups_end_by(schedule: Schedule, date: Date, minute: Int) -> Bool {
+  every each in schedule.make_ups { precedes(each.date, each.time.end, date, minute) }
+}
+
+// No minute of this time is in any of the holds.
+pub spec fn avoids(holds: [Hold], date: Date, time: Span) -> Bool {
+  every hold in holds {
+    date != hold.date or time.end <= hold.time.start or hold.time.end <= time.start
+  }
+}
+
+pub spec fn holds_are_in_order(holds: [Hold]) -> Bool {
+  every j in 0..holds.size {
+    every i in 0..j {
+      precedes(holds[i].date, holds[i].time.end, holds[j].date, holds[j].time.start)
+    }
+  }
 }
 
 // The make-ups are on school days after `as_of`, in time that's free.
@@ -97,7 +116,7 @@ pub spec fn holds_are_allowed(
 }
 
 // The minutes that some days require, less their `settled` sessions and the regular ones to come.
-spec fn lacking(
+pub spec fn lacking(
   days: [Date],
   plans: Plans,
   services: [Service],
@@ -114,11 +133,11 @@ spec fn lacking(
   })
 }
 
-spec fn in_week(sessions: [Session], monday: Date) -> [Session] {
+pub spec fn in_week(sessions: [Session], monday: Date) -> [Session] {
   sessions.filter(each => each.date.monday() == monday)
 }
 
-spec fn held_in(holds: [Hold], monday: Date) -> Int {
+pub spec fn held_in(holds: [Hold], monday: Date) -> Int {
   holds.sum(each => if each.date.monday() == monday { each.time.end - each.time.start } else { 0 })
 }
 
@@ -147,11 +166,11 @@ pub spec fn leaves_room(
     }
 }
 
-spec fn booked_on(make_ups: [MakeUp], date: Date) -> Int {
+pub spec fn booked_on(make_ups: [MakeUp], date: Date) -> Int {
   make_ups.sum(each => if each.date == date { each.time.end - each.time.start } else { 0 })
 }
 
-spec fn are_long_enough(make_ups: [MakeUp], shortest: Int) -> Bool {
+pub spec fn are_long_enough(make_ups: [MakeUp], shortest: Int) -> Bool {
   every each in make_ups { each.time.end - each.time.start >= shortest }
 }
 
@@ -507,8 +526,28 @@ fn Schedule.fill(edit self, date: Date, room: Span, shortest: Int) -> Int {
 
 // Books one session at the start of `room`, or else moves one there. Returns it, if there is one.
 internal fn Schedule.book_next(edit self, date: Date, room: Span, shortest: Int) -> MakeUp? {
-  service =
-    @next_service(shortest) else return @move_make_up(try @worth_moving(room.minutes()), date, room)
+  proved require 1 <= shortest <= room.minutes() and are_long_enough(@make_ups, shortest)
+  proved require make_ups_end_by(self, date, room.start) and avoids(@holds, date, room)
+  claim are_long_enough(@make_ups, shortest)
+  claim if result is some(make_up) {
+    gains(old self, self, make_up)
+      and make_up.date == date
+      and make_up.time.start == room.start
+      and room.start + shortest <= make_up.time.end <= room.end
+  } else {
+    identical(self, old self)
+  }
+
+  claim if is_behind(self, shortest) {
+    is_behind(old self, shortest)
+      and result is some(make_up)
+      and @make_ups == old @make_ups + [make_up]
+  }
+
+  service = @next_service(shortest) else {
+    at = try @worth_moving(room.minutes())
+    return @move_make_up(at, date, room)
+  }
 
   @top_up(service, shortest)
   end = min(room.end, room.start + @unscheduled_of(service))
@@ -620,19 +659,11 @@ fn Schedule.worth_moving(self, room: Int) -> Size? {
 // their own. Returns it as it is there.
 fn Schedule.move_make_up(edit self, at: Size, date: Date, room: Span) -> MakeUp {
   proved require at < @make_ups.size and @make_ups[at].time.minutes() < room.minutes()
-  proved require ends_by(self, date, room.start)
-  claim @owed == old @owed and @holds == old @holds and ends_by(self, date, result.time.end)
+  proved require make_ups_end_by(self, date, room.start) and avoids(@holds, date, room)
+  claim gains(old self, self, result) and result.date == date and result.time.start == room.start
   claim room.start + (old @make_ups)[at].time.minutes() <= result.time.end <= room.end
-  claim every each in @make_ups {
-    (old @make_ups).has(each)
-      or (each.date == date and each.time.start == room.start and each.time.end == result.time.end)
-  }
-
+  claim every each in @make_ups { (old @make_ups).has(each) or each == result }
   claim every each: Service { @unscheduled_of(each) <= (old self).unscheduled_of(each) }
-  claim every day: Date {
-    booked_on(@make_ups, day)
-      <= booked_on(old @make_ups, day) + if day == date { result.time.end - room.start } else { 0 }
-  }
 
   service = @make_ups[at].service
   wanted = @unscheduled_of(service) + @make_ups[at].time.minutes()
@@ -646,10 +677,16 @@ fn Schedule.move_make_up(edit self, at: Size, date: Date, room: Span) -> MakeUp 
 
 internal fn Schedule.book(edit self, take make_up: MakeUp) {
   proved require make_up.time.minutes() <= @unscheduled_of(make_up.service)
-  proved require ends_by(self, make_up.date, make_up.time.start)
+  proved require make_ups_end_by(self, make_up.date, make_up.time.start)
+  proved require avoids(@holds, make_up.date, make_up.time)
 
   @unscheduled[make_up.service] = @unscheduled_of(make_up.service) - make_up.time.minutes()
   @make_ups.push(make_up)
 }
 
-internal fn Schedule.add_holds(edit self, holds: [Hold]) { @holds.extend(holds) }
+internal fn Schedule.add_holds(edit self, holds: [Hold]) {
+  proved require holds_are_in_order(holds)
+  proved require every each in holds { is_before_week(self, each.date.monday()) }
+
+  @holds.extend(holds)
+}
