@@ -1,8 +1,39 @@
 // Shares one day's free time among the make-ups of a caseload's students.
+part lemmas/turns
+
 import time { Date }
 import ./district { District }
-import ./schedule { MakeUp, Schedule }
+import ./schedule {
+  MakeUp, Schedule, are_long_enough, avoids, booked_on, gains, is_within, keeps_limits,
+  make_ups_end_by, was_booked,
+}
 import ./sessions { ClockTime, Span }
+
+// Two students' make-ups share no minute, unless they begin together and are of one group service.
+pub spec fn can_both_be_given(a: MakeUp, b: MakeUp) -> Bool {
+  a.date != b.date
+    or a.time.end <= b.time.start
+    or b.time.end <= a.time.start
+    or (a.service == b.service and a.service.setting == :group and a.time.start == b.time.start)
+}
+
+pub spec fn make_ups_never_clash(schedules: [Schedule]) -> Bool {
+  opaque
+  every i, first in schedules {
+    every j, second in schedules {
+      i == j or every a in first.make_ups {
+        every b in second.make_ups { can_both_be_given(a, b) }
+      }
+    }
+  }
+}
+
+// All that's new in `after` is make-ups in these openings.
+pub spec fn books_in(before: Schedule, after: Schedule, date: Date, openings: [Span]) -> Bool {
+  after.owed == before.owed and after.holds == before.holds and every each in after.make_ups {
+    was_booked(before.make_ups, each) or any opening in openings { is_within(each, date, opening) }
+  }
+}
 
 // When a student is free on the day, and how many more minutes the daily limit allows them.
 data Availability { openings: List<Span>, allowance: Int }
@@ -21,15 +52,47 @@ pub fn take_turns(
   openings: [List<Span>],
   district: District,
 ) {
+  proved require openings.size == schedules.size and make_ups_never_clash(schedules)
+  proved require every at, each in schedules {
+    keeps_limits(each.make_ups, district) and is_ready(each, date, 0, openings[at])
+  }
+
+  claim schedules.size == openings.size and make_ups_never_clash(schedules)
+  claim every at, each in schedules {
+    keeps_limits(each.make_ups, district)
+      and books_in((old schedules)[at], each, date, openings[at])
+  }
+
   shortest = district.shortest_make_up
   allowance = district.most_make_up_per_day
   var available = openings.map(each => Availability { openings: each, allowance })
   var start: ClockTime = 0
+  prove every at, each in schedules {
+    is_under_way(each, each, available[at], date, 0, district)
+  } by {
+    day_begins(each, available[at], date, district)
+  }
+
   loop {
+    invariant schedules.size == openings.size and available.size == openings.size
+    invariant make_ups_never_clash(schedules)
+    invariant every at, each in available { each.openings == openings[at] }
+    invariant every at, each in schedules {
+      is_under_way((old schedules)[at], each, available[at], date, start, district)
+    }
+
+    spec before = schedules
+    spec had = available
     make_up = give_turn(edit schedules, edit available, date, start, shortest) else {
       // Rooms only shrink as an opening passes, so nobody can begin until another one does.
       start = next_opening(openings, start) else return
       continue
+    }
+
+    prove every at, each in schedules {
+      is_under_way((old schedules)[at], each, available[at], date, make_up.time.end, district)
+    } by {
+      day_goes_on((old schedules)[at], before[at], each, had[at], available[at], make_up, district)
     }
 
     start = make_up.time.end
@@ -37,6 +100,8 @@ pub fn take_turns(
 }
 
 fn next_opening(openings: [List<Span>], after: ClockTime) -> ClockTime? {
+  claim if result is some(start) { start > after }
+
   openings.filter_map(each => each.first_where(opening => opening.start > after)?.start).min()
 }
 
@@ -48,11 +113,31 @@ fn give_turn(
   start: ClockTime,
   shortest: Int,
 ) -> MakeUp? {
+  proved require shortest >= 1 and available.size == schedules.size
+  proved require make_ups_never_clash(schedules)
+  proved require every at, each in schedules {
+    are_long_enough(each.make_ups, shortest) and is_ready(each, date, start, available[at].openings)
+  }
+
+  claim schedules.size == (old schedules).size and available.size == schedules.size
+  claim make_ups_never_clash(schedules)
+  claim every each in schedules { are_long_enough(each.make_ups, shortest) }
+  claim if result is some(make_up) {
+    make_up.date == date and make_up.time.start == start and every at, each in schedules {
+      may_attend((old schedules)[at], each, (old available)[at], available[at], make_up)
+    }
+  } else {
+    identical(schedules, old schedules) and available == old available
+  }
+
   for at in by_rank(schedules, shortest) {
+    invariant identical(schedules, old schedules) and available == old available
+
     room = available[at].room_at(start, shortest) else continue
     make_up = schedules[at].book_next(date, room, shortest) else continue
     available[at].allowance -= make_up.time.minutes()
     if make_up.service.setting == :group { let_join(edit schedules, edit available, at, make_up) }
+    proof turn_makes_no_clash(old schedules, schedules, at, make_up)
     return make_up
   }
 
@@ -66,8 +151,28 @@ fn let_join(
   leader: Size,
   make_up: MakeUp,
 ) {
+  proved require available.size == schedules.size
+  proved require every at, each in schedules {
+    at == leader or is_ready(each, make_up.date, make_up.time.start, available[at].openings)
+  }
+
+  claim schedules.size == (old schedules).size and available.size == schedules.size
+  claim every at, each in schedules {
+    (identical(each, (old schedules)[at]) and available[at] == (old available)[at])
+      or (at != leader
+        and joins((old schedules)[at], each, (old available)[at], available[at], make_up))
+  }
+
   minutes = make_up.time.minutes()
   for at in 0..schedules.size {
+    invariant schedules.size == (old schedules).size and available.size == schedules.size
+    invariant every i, each in schedules {
+      (identical(each, (old schedules)[i]) and available[i] == (old available)[i])
+        or (i < at
+          and i != leader
+          and joins((old schedules)[i], each, (old available)[i], available[i], make_up))
+    }
+
     if at == leader or schedules[at].unscheduled_of(make_up.service) < minutes { continue }
     if available[at].room_at(make_up.time.start, minutes) is none { continue }
     schedules[at].book(make_up)
