@@ -1,12 +1,16 @@
 // Holds a week's free time for the regular sessions that a caseload's timetable lacks.
 import json { Json }
 import time { Date }
+import ./calendar { are_in_order }
 import ./caseload { Caseload }
 import ./crediting { settled_this_week }
-import ./plans { Plans }
-import ./schedule { Hold, ToHold, regular_only_minutes, unbooked_regular_minutes }
+import ./plans { Plans, Service }
+import ./schedule {
+  Hold, ToHold, avoids, held, holds_are_in_order, in_week, lacking, precedes, regular_only_minutes,
+  unbooked_regular_minutes,
+}
 import ./sessions { Session, Span }
-import ./timetable { Period, Timetable }
+import ./timetable { Period, Timetable, are_apart, is_all_free, is_free }
 
 // The minutes of a student's regular time that couldn't be held, in the week of the Monday `week`.
 pub data NoRoom { week: Date, student: Text, minutes: Int }
@@ -17,6 +21,7 @@ pub NoRoom is Json
 pub data Member {
   name: Text,
   plans: Plans,
+  services: List<Service>,
   settled: List<Session>,
   timetable: Timetable,
   group_timetable: Timetable,  // This leaves out the group sessions of other students.
@@ -27,6 +32,7 @@ pub fn Member.new(caseload: Caseload, at: Size) -> Member {
   Member {
     name: student.name,
     plans: student.plans,
+    services: student.plans.services(),
     settled: settled_this_week(
       student.plans, caseload.calendar, student.log, caseload.district, caseload.as_of,
     ),
@@ -35,19 +41,53 @@ pub fn Member.new(caseload: Caseload, at: Size) -> Member {
   }
 }
 
+pub spec fn lacked_by(member: Member, days: [Date], monday: Date, as_of: Date) -> Int {
+  opaque
+  so_far = in_week(member.settled, monday)
+  individual = member.services.filter(service => service.setting == :individual)
+  group = member.services.filter(service => service.setting == :group)
+  lacking(days, member.plans, individual, member.timetable, so_far, as_of)
+    + lacking(days, member.plans, group, member.group_timetable, so_far, as_of)
+}
+
 // The minutes that a week still requires, and has no regular session to count on for.
-fn Member.minutes_to_hold(self, days: [Date], as_of: Date) -> Size {
-  so_far = @settled.filter(each => each.date.monday() == days[0].monday())
-  individual = @plans.services().filter(service => service.setting == :individual)
-  group = @plans.services().filter(service => service.setting == :group)
+fn Member.minutes_to_hold(self, days: [Date], monday: Date, as_of: Date) -> Size {
+  claim result == lacked_by(self, days, monday, as_of)
+
+  so_far = @settled.filter(each => each.date.monday() == monday)
+  individual = @services.filter(service => service.setting == :individual)
+  group = @services.filter(service => service.setting == :group)
   unbooked_regular_minutes(days, @plans, individual, @timetable, so_far, as_of)
     + unbooked_regular_minutes(days, @plans, group, @group_timetable, so_far, as_of)
 }
 
 // The student's openings on each of some days, with held time treated as commitments.
 pub fn Member.openings(self, days: [Date], holds: [Hold]) -> List<List<Span>> {
+  claim result.size == days.size
+  claim every at, day in result {
+    are_apart(day) and every span in day {
+      is_all_free(@timetable, days[at], span) and avoids(holds, days[at], span)
+    }
+  }
+
   periods = holds.map(hold => Period { day: :once(hold.date), time: hold.time })
   timetable = Timetable { ..@timetable, commitments: @timetable.commitments + periods }
+  prove every date: Date {
+    every span: Span {
+      if is_all_free(timetable, date, span) {
+        is_all_free(@timetable, date, span) and avoids(holds, date, span)
+      }
+    }
+  } by {
+    prove every at, hold in holds { date != hold.date or not span.overlaps(hold.time) } by {
+      period = timetable.commitments[@timetable.commitments.size + at]
+      prove period.day == :once(hold.date) and period.time == hold.time
+      prove if span.overlaps(hold.time) {
+        is_free(timetable, date, max(span.start, hold.time.start))
+      }
+    }
+  }
+
   days.map(date => timetable.openings(date))
 }
 
@@ -57,16 +97,58 @@ pub data HeldWeek {
   no_room: List<NoRoom> = [],
 }
 
+// The holds are in the student's free time on days that are to come, and no more than they lack.
+pub spec fn are_holds_for(
+  holds: [Hold],
+  member: Member,
+  days: [Date],
+  monday: Date,
+  as_of: Date,
+) -> Bool {
+  holds_are_in_order(holds)
+    and held(holds) <= lacked_by(member, days, monday, as_of)
+    and every each in holds {
+      days.has(each.date)
+        and each.date > as_of
+        and is_all_free(member.timetable, each.date, each.time)
+    }
+}
+
+// Everyone's holds are among those that are taken, and no two students hold the same minute.
+pub spec fn holds_each_minute_once(week: HeldWeek) -> Bool {
+  every j, holds in week.holds {
+    every each in holds {
+      week.taken.has(each) and every i in 0..j { avoids(week.holds[i], each.date, each.time) }
+    }
+  }
+}
+
 // Holds time for each student in turn, in the week that has these school days.
 pub fn hold_week(members: [Member], days: [Date], as_of: Date, shortest: Int) -> HeldWeek {
+  proved require days.size > 0 and are_in_order(days)
+  claim result.holds.size == members.size and holds_each_minute_once(result)
+  claim every at, holds in result.holds {
+    are_holds_for(holds, members[at], days, days[0].monday(), as_of)
+  }
+
+  claim result.no_room.is_empty() == every at, holds in result.holds {
+    held(holds) == lacked_by(members[at], days, days[0].monday(), as_of)
+  }
+
+  monday = days[0].monday()
   days_left = days.filter(date => date > as_of)
   var week = HeldWeek {}
-  for member in members {
-    lacked = member.minutes_to_hold(days, as_of)
+  for done, member in members {
+    invariant week.holds.size == done and holds_each_minute_once(week)
+    invariant every at, each in week.holds { are_holds_for(each, members[at], days, monday, as_of) }
+    invariant week.no_room.is_empty()
+      == every at, each in week.holds { held(each) == lacked_by(members[at], days, monday, as_of) }
+
+    lacked = member.minutes_to_hold(days, monday, as_of)
     holds = hold_in(days_left, member.openings(days_left, week.taken), lacked, shortest)
     minutes = lacked - holds.sum(hold => hold.time.minutes())
     if minutes > 0 {
-      week.no_room.push(NoRoom { week: days[0].monday(), student: member.name, minutes })
+      week.no_room.push(NoRoom { week: monday, student: member.name, minutes })
     }
 
     week.taken += holds
@@ -76,12 +158,41 @@ pub fn hold_week(members: [Member], days: [Date], as_of: Date, shortest: Int) ->
   week
 }
 
+spec fn is_in_an_opening(hold: Hold, days: [Date], openings: [List<Span>]) -> Bool {
+  any at in 0..min(days.size, openings.size) {
+    hold.date == days[at]
+      and any span in openings[at] { span.start <= hold.time.start and hold.time.end <= span.end }
+  }
+}
+
 // Holds up to `lacked` minutes of each day's openings, as a single case does.
 fn hold_in(days: [Date], openings: [List<Span>], lacked: Size, shortest: Int) -> List<Hold> {
+  proved require openings.size == days.size and are_in_order(days)
+  proved require every day in openings { are_apart(day) }
+  claim holds_are_in_order(result) and held(result) <= lacked
+  claim every each in result { is_in_an_opening(each, days, openings) }
+
   regular_only = openings.sum(day => day.sum(opening => regular_only_minutes(opening, shortest)))
   var to_hold = ToHold.new(lacked, regular_only), holds = List<Hold>()
   for at, date in days {
-    for opening in openings[at] {
+    invariant holds_are_in_order(holds)
+      and held(holds) + to_hold.in_short + to_hold.in_long == lacked
+    invariant every each in holds { is_in_an_opening(each, days, openings) }
+    invariant at == days.size or every each in holds { each.date < days[at] }
+
+    for position, opening in openings[at] {
+      invariant holds_are_in_order(holds)
+        and held(holds) + to_hold.in_short + to_hold.in_long == lacked
+      invariant every each in holds { is_in_an_opening(each, days, openings) }
+      invariant every each in holds {
+        precedes(
+          each.date,
+          each.time.end,
+          date,
+          if position == 0 { 0 } else { openings[at][position - 1].end },
+        )
+      }
+
       end = opening.start + to_hold.take_for(opening, shortest)
       if end > opening.start { holds.push(Hold { date, time: Span { ..opening, end } }) }
     }
