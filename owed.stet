@@ -9,7 +9,7 @@ import ./src/calendar { days_of_week, lacks }
 import ./src/caseload as caseloads { check_logs, check_names, statement_alone }
 import ./src/crediting { is_fully_credited }
 import ./src/district
-import ./src/holding
+import ./src/holding { members_of }
 import ./src/ledger
 import ./src/plans { are_the_needs, is_in_a_plan }
 import ./src/schedule { are_allowed, holds_are_allowed, keeps_limits, leaves_room, uses_all_room }
@@ -236,7 +236,9 @@ pub fn recalculate_caseload(caseload: Caseload) -> CaseloadStatement fails Casel
   check_logs(caseload.students)
 
   // The schedules that the students would have alone may clash.
-  together = fit_caseload(caseload, students.map(each => each.schedule.owed))
+  owed = students.map(each => each.schedule.owed)
+  together =
+    fit_caseload(owed, members_of(caseload), caseload.calendar, caseload.district, caseload.as_of)
   for at, each in together.schedules { students[at].schedule = each }
   CaseloadStatement { students, no_room: together.no_room }
 }

@@ -27,7 +27,11 @@ pub data Member {
   group_timetable: Timetable,  // This leaves out the group sessions of other students.
 }
 
-pub fn Member.new(caseload: Caseload, at: Size) -> Member {
+pub fn members_of(caseload: Caseload) -> List<Member> {
+  List.filled_by(caseload.students.size, at => Member.new(caseload, at))
+}
+
+fn Member.new(caseload: Caseload, at: Size) -> Member {
   student = caseload.students[at]
   Member {
     name: student.name,

@@ -290,20 +290,23 @@ pub fn fit(
 }
 
 // The Monday of the last make-up's week.
-internal fn Schedule.last_week(self) -> Date? { @make_ups.last()?.date.monday() }
+internal fn Schedule.last_week(self) -> Date? {
+  claim every each in @make_ups { result is some(week) and each.date.monday() <= week }
+
+  @make_ups.last()?.date.monday()
+}
 
 // Looking for a longer opening holds time in each week on the way. After the last make-up's week,
 // there's nothing to keep that time from.
 internal fn Schedule.drop_late_holds(edit self, last_week: Date) {
-  proved require every each in @make_ups { each.date.monday() <= last_week }
   claim @owed == old @owed and @unscheduled == old @unscheduled and @make_ups == old @make_ups
   claim every each in @holds {
     (old @holds).has(each)
       and held_in(@holds, each.date.monday()) == held_in(old @holds, each.date.monday())
   }
 
-  claim every each in @make_ups {
-    held_in(@holds, each.date.monday()) == held_in(old @holds, each.date.monday())
+  claim every week: Date {
+    week > last_week or held_in(@holds, week) == held_in(old @holds, week)
   }
 
   @holds.retain(hold => hold.date.monday() <= last_week)

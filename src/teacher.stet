@@ -1,38 +1,238 @@
 // Schedules all of a caseload's students in one teacher's time, a week at a time.
-import ./caseload { Caseload }
-import ./holding { Member, NoRoom, hold_week }
+part lemmas/teacher
+
+import time { Date }
+import ./calendar { Calendar, are_in_order, days_of_week, mondays_keep_order }
+import ./district { District }
+import ./holding {
+  HeldWeek, Member, NoRoom, are_holds_for, hold_week, holds_each_minute_once, lacked_by,
+}
 import ./plans { Service }
-import ./schedule { Schedule }
-import ./turns { take_turns }
+import ./schedule {
+  Hold, Schedule, are_allowed, avoids, held, held_in, holds_are_allowed, is_before_week,
+  keeps_limits, make_ups_end_by, was_booked,
+}
+import ./sessions { Span }
+import ./timetable { Timetable, is_all_free }
+import ./turns { books_in, make_ups_never_clash, take_turns }
 
 pub data TeacherSchedule { schedules: List<Schedule>, no_room: List<NoRoom> }
 
-// `owed` has each student's minutes, in the list's order.
-pub fn fit_caseload(caseload: Caseload, owed: [Map<Service, Int>]) -> TeacherSchedule {
-  Caseload { as_of, calendar, district, .. } = caseload
-  members = List.filled_by(caseload.students.size, at => Member.new(caseload, at))
+// None of a student's held time or make-ups is in these holds.
+spec fn keeps_out_of(schedule: Schedule, holds: [Hold]) -> Bool {
+  opaque
+  (every each in schedule.holds { avoids(holds, each.date, each.time) })
+    and every each in schedule.make_ups { avoids(holds, each.date, each.time) }
+}
+
+pub spec fn holds_never_clash(schedules: [Schedule]) -> Bool {
+  opaque
+  every i, first in schedules {
+    every j, second in schedules { i == j or keeps_out_of(first, second.holds) }
+  }
+}
+
+// Each student's make-ups and holds are in their free time, on school days after `as_of`.
+pub spec fn all_are_allowed(
+  schedules: [Schedule],
+  members: [Member],
+  calendar: Calendar,
+  as_of: Date,
+) -> Bool {
+  opaque
+  schedules.size == members.size and every at, each in schedules {
+    are_allowed(each.make_ups, calendar, members[at].timetable, as_of)
+      and holds_are_allowed(each.holds, calendar, members[at].timetable, as_of)
+  }
+}
+
+// In a week with anyone's make-up, every student has held just what their regular sessions lack.
+pub spec fn leaves_room_for_all(
+  schedules: [Schedule],
+  members: [Member],
+  calendar: Calendar,
+  as_of: Date,
+) -> Bool {
+  opaque
+  schedules.size == members.size and every anyone in schedules {
+    every make_up in anyone.make_ups {
+      week = make_up.date.monday()
+      every at, each in schedules {
+        held_in(each.holds, week)
+          == lacked_by(members[at], days_of_week(calendar, week), week, as_of)
+      }
+    }
+  }
+}
+
+// `owed` has each student's minutes, in the order of `members`.
+pub fn fit_caseload(
+  owed: [Map<Service, Int>],
+  members: [Member],
+  calendar: Calendar,
+  district: District,
+  as_of: Date,
+) -> TeacherSchedule {
+  proved require owed.size == members.size
+  proved require every each in owed {
+    every _, minutes in each { minutes >= 0 }
+  }
+
+  claim result.schedules.size == members.size
+  claim every at, each in result.schedules {
+    each.owed == owed[at] and keeps_limits(each.make_ups, district)
+  }
+
+  claim all_are_allowed(result.schedules, members, calendar, as_of)
+  claim make_ups_never_clash(result.schedules) and holds_never_clash(result.schedules)
+  claim leaves_room_for_all(result.schedules, members, calendar, as_of)
+
   var schedules = owed.map(each => Schedule.new(each)), no_room = List<NoRoom>()
-  for days in calendar.school_weeks() {
-    days_left = days.filter(date => date > as_of)
-    if days_left.is_empty() { continue }
+  weeks = calendar.school_weeks()
+  for done, days in weeks {
+    invariant schedules.size == members.size
+    invariant every at, each in schedules {
+      each.owed == owed[at] and keeps_limits(each.make_ups, district)
+    }
+
+    invariant all_are_allowed(schedules, members, calendar, as_of)
+    invariant make_ups_never_clash(schedules) and holds_never_clash(schedules)
+    invariant leaves_room_for_all(schedules, members, calendar, as_of)
+    invariant done == weeks.size or are_before_week(schedules, weeks[done][0].monday())
+
+    if days.all(date => date <= as_of) { continue }
     if schedules.all(schedule => schedule.is_finished(district)) { break }
 
-    week = hold_week(members, days, as_of, district.shortest_make_up)
-    for at, holds in week.holds { schedules[at].add_holds(holds) }
+    spec before = schedules
+    week = fit_week(edit schedules, members, days, district, as_of)
     no_room += week.no_room
-    if not week.no_room.is_empty() { continue }
-
-    openings = members.map(member => member.openings(days_left, week.taken))
-    for at, date in days_left {
-      take_turns(edit schedules, date, openings.map(each => each[at]), district)
-    }
+    proof week_is_allowed(before, schedules, week, members, days, calendar, as_of)
+    proof week_makes_no_clash(before, schedules, week, members, days, as_of)
+    proof week_leaves_room_for_all(before, schedules, week, members, days, calendar, as_of)
   }
 
   if not schedules.any(schedule => schedule.wants_another(district.shortest_make_up))
-      and schedules.filter_map(schedule => schedule.last_week()).max() is some(last_week) {
-    for edit schedule in schedules { schedule.drop_late_holds(last_week) }
+      and last_week_of(schedules) is some(last_week) {
+    spec before = schedules
+    drop_all_late_holds(edit schedules, last_week)
+    proof dropping_keeps_the_rules(before, schedules, last_week, members, calendar, as_of)
     no_room.retain(each => each.week <= last_week)
   }
 
   TeacherSchedule { schedules, no_room }
+}
+
+// Holds everyone's regular time in a week, and books make-ups if there was room for all of it.
+fn fit_week(
+  edit schedules: List<Schedule>,
+  members: [Member],
+  days: [Date],
+  district: District,
+  as_of: Date,
+) -> HeldWeek {
+  proved require schedules.size == members.size and make_ups_never_clash(schedules)
+  proved require is_one_week(days)
+    and are_in_order(days)
+    and are_before_week(schedules, days[0].monday())
+  proved require every each in schedules { keeps_limits(each.make_ups, district) }
+  claim make_ups_never_clash(schedules) and schedules.size == members.size
+  claim every at, each in schedules {
+    each.owed == (old schedules)[at].owed and keeps_limits(each.make_ups, district)
+  }
+
+  claim adds_week(old schedules, schedules, result, members, days, as_of)
+
+  week = hold_week(members, days, as_of, district.shortest_make_up)
+  for at, holds in week.holds {
+    invariant schedules.size == members.size and every i, each in schedules {
+      each.owed == (old schedules)[i].owed
+        and each.make_ups == (old schedules)[i].make_ups
+        and each.holds
+          == if i < at {
+            (old schedules)[i].holds + week.holds[i]
+          } else {
+            (old schedules)[i].holds
+          }
+    }
+
+    schedules[at].add_holds(holds)
+  }
+
+  if week.no_room.is_empty() {
+    book_days(edit schedules, members, days.filter(date => date > as_of), week.taken, district)
+  }
+
+  week
+}
+
+// Books make-ups on some days, around the time that's `taken` for regular sessions.
+fn book_days(
+  edit schedules: List<Schedule>,
+  members: [Member],
+  days: [Date],
+  taken: [Hold],
+  district: District,
+) {
+  proved require schedules.size == members.size and make_ups_never_clash(schedules)
+  proved require are_in_order(days) and every each in schedules {
+    keeps_limits(each.make_ups, district) and has_only_holds_on(each, days, taken)
+  }
+
+  claim schedules.size == members.size and make_ups_never_clash(schedules)
+  claim every at, each in schedules {
+    keeps_limits(each.make_ups, district)
+      and books_around((old schedules)[at], each, days, members[at].timetable, taken)
+  }
+
+  openings = members.map(member => member.openings(days, taken))
+  for day, date in days {
+    invariant schedules.size == members.size and make_ups_never_clash(schedules)
+    invariant every at, each in schedules {
+      keeps_limits(each.make_ups, district)
+        and books_around((old schedules)[at], each, days, members[at].timetable, taken)
+    }
+
+    invariant day == days.size or every each in schedules { make_ups_end_by(each, days[day], 0) }
+
+    spec before = schedules
+    take_turns(edit schedules, date, openings.map(each => each[day]), district)
+    prove every at, each in schedules {
+      books_around((old schedules)[at], each, days, members[at].timetable, taken)
+        and make_ups_end_by(each, date, 24 * 60)
+    } by {
+      day_books_around(
+        (old schedules)[at],
+        before[at],
+        each,
+        date,
+        openings[at][day],
+        days,
+        members[at].timetable,
+        taken,
+      )
+    }
+  }
+}
+
+// The Monday of the week of anyone's last make-up.
+fn last_week_of(schedules: [Schedule]) -> Date? {
+  claim if result is some(week) {
+    every schedule in schedules {
+      every each in schedule.make_ups { each.date.monday() <= week }
+    }
+  }
+
+  schedules.filter_map(schedule => schedule.last_week()).max()
+}
+
+fn drop_all_late_holds(edit schedules: List<Schedule>, last_week: Date) {
+  claim schedules.size == (old schedules).size
+  claim every at, each in schedules { only_drops_holds((old schedules)[at], each, last_week) }
+
+  for at in 0..schedules.size {
+    invariant schedules.size == (old schedules).size
+    invariant every i, each in schedules { only_drops_holds((old schedules)[i], each, last_week) }
+
+    schedules[at].drop_late_holds(last_week)
+  }
 }

@@ -1,4 +1,4 @@
-import ./caseload { Student }
+import ./caseload { Caseload, Student }
 import ./fixtures {
   ana_and_ben, group_reading, individual_reading, january, period, regular, span, student_with,
 }

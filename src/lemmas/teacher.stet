@@ -1,0 +1,231 @@
+part of teacher
+
+spec fn is_one_week(days: [Date]) -> Bool {
+  days.size > 0 and every date in days { date.monday() == days[0].monday() }
+}
+
+spec fn are_before_week(schedules: [Schedule], monday: Date) -> Bool {
+  every each in schedules { is_before_week(each, monday) }
+}
+
+// The make-ups come before these days, and any holds on them are among those that are `taken`.
+spec fn has_only_holds_on(schedule: Schedule, days: [Date], taken: [Hold]) -> Bool {
+  every date in days {
+    make_ups_end_by(schedule, date, 0)
+      and every each in schedule.holds { each.date != date or taken.has(each) }
+  }
+}
+
+// All that's new in `after` is make-ups on these days, in free time that isn't `taken`.
+spec fn books_around(
+  before: Schedule,
+  after: Schedule,
+  days: [Date],
+  timetable: Timetable,
+  taken: [Hold],
+) -> Bool {
+  after.owed == before.owed and after.holds == before.holds and every each in after.make_ups {
+    was_booked(before.make_ups, each)
+      or (days.has(each.date)
+        and is_all_free(timetable, each.date, each.time)
+        and avoids(taken, each.date, each.time))
+  }
+}
+
+proof fn day_books_around(
+  first: Schedule,
+  before: Schedule,
+  after: Schedule,
+  date: Date,
+  openings: [Span],
+  days: [Date],
+  timetable: Timetable,
+  taken: [Hold],
+) {
+  require books_around(first, before, days, timetable, taken)
+    and books_in(before, after, date, openings)
+  require days.has(date) and make_ups_end_by(before, date, 0)
+  require every span in openings {
+    is_all_free(timetable, date, span) and avoids(taken, date, span)
+  }
+
+  claim books_around(first, after, days, timetable, taken) and make_ups_end_by(after, date, 24 * 60)
+}
+
+// All that's new in `after` is one later week's holds, and make-ups around them if they all fit.
+spec fn adds_week(
+  before: [Schedule],
+  after: [Schedule],
+  week: HeldWeek,
+  members: [Member],
+  days: [Date],
+  as_of: Date,
+) -> Bool {
+  opaque
+  before.size == members.size
+    and after.size == members.size
+    and week.holds.size == members.size
+    and is_one_week(days)
+    and are_before_week(before, days[0].monday())
+    and holds_each_minute_once(week)
+    and every at, schedule in after {
+      are_holds_for(week.holds[at], members[at], days, days[0].monday(), as_of)
+        and (not week.no_room.is_empty()
+          or held(week.holds[at]) == lacked_by(members[at], days, days[0].monday(), as_of))
+        and schedule.holds == before[at].holds + week.holds[at]
+        and every each in schedule.make_ups {
+          was_booked(before[at].make_ups, each)
+            or (week.no_room.is_empty()
+              and days.has(each.date)
+              and each.date > as_of
+              and is_all_free(members[at].timetable, each.date, each.time)
+              and avoids(week.taken, each.date, each.time))
+        }
+    }
+}
+
+proof fn week_is_allowed(
+  before: [Schedule],
+  after: [Schedule],
+  week: HeldWeek,
+  members: [Member],
+  days: [Date],
+  calendar: Calendar,
+  as_of: Date,
+) {
+  require days.size > 0 and adds_week(before, after, week, members, days, as_of)
+  require all_are_allowed(before, members, calendar, as_of)
+  require every date in days { calendar.is_school_day(date) }
+  claim all_are_allowed(after, members, calendar, as_of)
+  claim every later: Date {
+    if later > days[0].monday() { are_before_week(after, later) }
+  }
+}
+
+proof fn week_makes_no_clash(
+  before: [Schedule],
+  after: [Schedule],
+  week: HeldWeek,
+  members: [Member],
+  days: [Date],
+  as_of: Date,
+) {
+  require adds_week(before, after, week, members, days, as_of) and holds_never_clash(before)
+  claim holds_never_clash(after)
+
+  prove holds_each_minute_once(week)
+  prove every i, first in after {
+    every j, second in after {
+      if i != j { keeps_out_of(first, second.holds) }
+    }
+  } by {
+    prove every each in week.holds[i] { avoids(week.holds[j], each.date, each.time) }
+    prove every each in week.holds[j] { week.taken.has(each) }
+    still_keeps_out(before[i], first, week.holds[i], before[j], week.holds[j], days[0].monday())
+  }
+}
+
+// One student adds `own` holds in a new week, and the `other` adds `theirs`.
+proof fn still_keeps_out(
+  before: Schedule,
+  after: Schedule,
+  own: [Hold],
+  other: Schedule,
+  theirs: [Hold],
+  monday: Date,
+) {
+  require is_before_week(before, monday) and is_before_week(other, monday)
+  require keeps_out_of(before, other.holds) and after.holds == before.holds + own
+  require every each in theirs { each.date.monday() == monday }
+  require every each in own {
+    each.date.monday() == monday and avoids(theirs, each.date, each.time)
+  }
+
+  require every each in after.make_ups {
+    was_booked(before.make_ups, each)
+      or (each.date.monday() == monday and avoids(theirs, each.date, each.time))
+  }
+
+  claim keeps_out_of(after, other.holds + theirs)
+}
+
+proof fn adds_to_one_week(before: [Hold], added: [Hold], monday: Date) {
+  require every each in before { each.date.monday() < monday }
+  require every each in added { each.date.monday() == monday }
+  claim held_in(before + added, monday) == held(added)
+  claim every other: Date {
+    other == monday or held_in(before + added, other) == held_in(before, other)
+  }
+
+  prove held_in(before, monday) == 0
+  prove held_in(added, monday) == held(added)
+  prove every other: Date { other == monday or held_in(added, other) == 0 }
+}
+
+proof fn week_leaves_room_for_all(
+  before: [Schedule],
+  after: [Schedule],
+  week: HeldWeek,
+  members: [Member],
+  days: [Date],
+  calendar: Calendar,
+  as_of: Date,
+) {
+  require days.size > 0 and days == days_of_week(calendar, days[0].monday())
+  require adds_week(before, after, week, members, days, as_of)
+  require leaves_room_for_all(before, members, calendar, as_of)
+  claim leaves_room_for_all(after, members, calendar, as_of)
+
+  monday = days[0].monday()
+  prove every at, each in after {
+    held_in(each.holds, monday) == held(week.holds[at]) and every other: Date {
+      other == monday or held_in(each.holds, other) == held_in(before[at].holds, other)
+    }
+  } by {
+    adds_to_one_week(before[at].holds, week.holds[at], monday)
+  }
+}
+
+// All that's changed is that some holds after the last week are gone.
+spec fn only_drops_holds(before: Schedule, after: Schedule, last_week: Date) -> Bool {
+  after.owed == before.owed
+    and after.make_ups == before.make_ups
+    and (every each in after.holds { before.holds.has(each) })
+    and every week: Date {
+      week > last_week or held_in(after.holds, week) == held_in(before.holds, week)
+    }
+}
+
+proof fn dropping_keeps_the_rules(
+  before: [Schedule],
+  after: [Schedule],
+  last_week: Date,
+  members: [Member],
+  calendar: Calendar,
+  as_of: Date,
+) {
+  require before.size == after.size
+    and every at, each in after { only_drops_holds(before[at], each, last_week) }
+  require every schedule in before {
+    every each in schedule.make_ups { each.date.monday() <= last_week }
+  }
+
+  claim if all_are_allowed(before, members, calendar, as_of) {
+    all_are_allowed(after, members, calendar, as_of)
+  }
+
+  claim if make_ups_never_clash(before) { make_ups_never_clash(after) }
+  claim if holds_never_clash(before) { holds_never_clash(after) } by {
+    prove every i, first in after {
+      every j, second in after {
+        if i != j { keeps_out_of(first, second.holds) }
+      }
+    } by {
+      prove keeps_out_of(before[i], before[j].holds)
+    }
+  }
+
+  claim if leaves_room_for_all(before, members, calendar, as_of) {
+    leaves_room_for_all(after, members, calendar, as_of)
+  }
+}
