@@ -9,7 +9,7 @@ import ./src/calendar { days_of_week, lacks }
 import ./src/caseload as caseloads { check_logs, check_names, statement_alone }
 import ./src/crediting { is_fully_credited }
 import ./src/district
-import ./src/holding { members_of }
+import ./src/holding { has_the_timetables, members_of }
 import ./src/ledger
 import ./src/plans { are_the_needs, is_in_a_plan }
 import ./src/schedule { are_allowed, holds_are_allowed, keeps_limits, leaves_room, uses_all_room }
@@ -17,8 +17,9 @@ import ./src/sessions {
   clash_is_found, has_each_absence_once, has_no_clash, no_absence_is_repeated, no_minute_is_shared,
   none_overlap, sessions_at,
 }
-import ./src/teacher { fit_caseload }
+import ./src/teacher { all_are_allowed, fit_caseload, holds_never_clash, leaves_room_for_all }
 import ./src/timetable
+import ./src/turns { make_ups_never_clash }
 
 // The parts of a Case.
 pub type Calendar = calendar.Calendar
@@ -231,15 +232,47 @@ pub fn recalculate(case: Case) -> Statement fails Problem {
 }
 
 pub fn recalculate_caseload(caseload: Caseload) -> CaseloadStatement fails CaseloadProblem {
+  // Each student is credited and owed what they would be alone.
+  claim if succeeds {
+    result.students.size == caseload.students.size and every at, each in result.students {
+      alone = recalculate(caseload.case_of(caseload.students[at]))
+      each.balances == alone.balances
+        and each.ledger == alone.ledger
+        and each.schedule.owed == alone.schedule.owed
+    }
+  }
+
+  // The teacher is never booked twice. `members_of` claims which minutes are free for each student.
+  claim if succeeds {
+    schedules = result.students.map(each => each.schedule)
+    make_ups_never_clash(schedules)
+      and holds_never_clash(schedules)
+      and all_are_allowed(schedules, members_of(caseload), caseload.calendar, caseload.as_of)
+  }
+
+  claim if succeeds {
+    schedules = result.students.map(each => each.schedule)
+    leaves_room_for_all(schedules, members_of(caseload), caseload.calendar, caseload.as_of)
+  }
+
+  claim if succeeds {
+    every each in result.students { keeps_limits(each.schedule.make_ups, caseload.district) }
+  }
+
   check_names(caseload.students.map(student => student.name))
-  var students = caseload.students.map(student => statement_alone(caseload, student))
+  statements = caseload.students.map(student => statement_alone(caseload, student))
   check_logs(caseload.students)
 
   // The schedules that the students would have alone may clash.
-  owed = students.map(each => each.schedule.owed)
+  owed = statements.map(each => each.schedule.owed)
   together =
     fit_caseload(owed, members_of(caseload), caseload.calendar, caseload.district, caseload.as_of)
-  for at, each in together.schedules { students[at].schedule = each }
+  students = List.filled_by(statements.size, at => Statement {
+    ..statements[at],
+    schedule: together.schedules[at],
+  })
+
+  prove identical(students.map(each => each.schedule), together.schedules)
   CaseloadStatement { students, no_room: together.no_room }
 }
 

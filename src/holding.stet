@@ -2,7 +2,7 @@
 import json { Json }
 import time { Date }
 import ./calendar { are_in_order }
-import ./caseload { Caseload }
+import ./caseload { Caseload, is_available, is_counted_on }
 import ./crediting { settled_this_week }
 import ./plans { Plans, Service }
 import ./schedule {
@@ -10,7 +10,7 @@ import ./schedule {
   unbooked_regular_minutes,
 }
 import ./sessions { Session, Span }
-import ./timetable { Period, Timetable, are_apart, is_all_free, is_free }
+import ./timetable { Period, Timetable, are_apart, is_all_free, is_free, is_regular }
 
 // The minutes of a student's regular time that couldn't be held, in the week of the Monday `week`.
 pub data NoRoom { week: Date, student: Text, minutes: Int }
@@ -27,7 +27,40 @@ pub data Member {
   group_timetable: Timetable,  // This leaves out the group sessions of other students.
 }
 
+// The member's timetables give just the free and regular minutes that the caseload leaves them.
+pub spec fn has_the_timetables(member: Member, caseload: Caseload, at: Int) -> Bool {
+  opaque
+  student = caseload.students.get(at) else return false
+  every date: Date {
+    every minute: Int {
+      is_free(member.timetable, date, minute) == is_available(caseload, student, date, minute)
+        and every service: Service {
+          timetable = if service.setting == :group {
+            member.group_timetable
+          } else {
+            member.timetable
+          }
+
+          is_regular(timetable, service, date, minute)
+            == is_counted_on(caseload, at, service, date, minute)
+        }
+    }
+  }
+}
+
 pub fn members_of(caseload: Caseload) -> List<Member> {
+  claim result.size == caseload.students.size
+  claim every at, member in result {
+    student = caseload.students[at]
+    member.plans == student.plans
+      and member.services == student.plans.services()
+      and member.settled == settled_this_week(
+        student.plans, caseload.calendar, student.log, caseload.district, caseload.as_of,
+      )
+  }
+
+  claim every at, member in result { has_the_timetables(member, caseload, at) }
+
   List.filled_by(caseload.students.size, at => Member.new(caseload, at))
 }
 

@@ -16,7 +16,21 @@ import ./sessions { Span }
 // The report's last line. It says that nothing is left only if that's true of every service.
 spec fn last_line_for(schedule: Schedule) -> [u8] {
   if every _, left in schedule.unscheduled { left == 0 } { return "Nothing is left to schedule.\n" }
-  total = schedule.unscheduled.values().sum()
+  still_owed_line(schedule.unscheduled.values().sum())
+}
+
+// The same, of every student in a caseload.
+spec fn last_line_for_all(statements: [Statement]) -> [u8] {
+  if every each in statements {
+    every _, left in each.schedule.unscheduled { left == 0 }
+  } {
+    return "Nothing is left to schedule.\n"
+  }
+
+  still_owed_line(statements.sum(each => each.schedule.unscheduled.values().sum()))
+}
+
+spec fn still_owed_line(total: Int) -> [u8] {
   "STILL OWED, with no session scheduled: "
     + decimal_with_commas(total)
     + if total == 1 { " minute.\n" } else { " minutes.\n" }
@@ -176,6 +190,8 @@ fn verdict(left: Int) -> Text {
 
 // Each student's report, and then the teacher's part.
 pub fn caseload_text(caseload: Caseload, statement: CaseloadStatement, has_ledgers: Bool) -> Text {
+  claim result.ends_with(last_line_for_all(statement.students))
+
   var parts = List<Text>()
   for at, each in statement.students {
     case = caseload.case_of(caseload.students[at])
@@ -218,6 +234,8 @@ fn no_room_line(no_room: NoRoom) -> Text {
 }
 
 fn student_totals(names: [Text], statements: [Statement]) -> Text {
+  claim result.ends_with(last_line_for_all(statements))
+
   var rows = List<List<Text>>()
   for at, each in statements {
     owed = each.schedule.total_owed()

@@ -80,7 +80,7 @@ pub spec fn are_apart(spans: [Span]) -> Bool {
 }
 
 // A regular session of this service has the minute to itself.
-spec fn is_regular(timetable: Timetable, service: Service, date: Date, minute: Int) -> Bool {
+pub spec fn is_regular(timetable: Timetable, service: Service, date: Date, minute: Int) -> Bool {
   opaque
   (any each in timetable.regular_sessions {
     each.day.includes(date) and each.time.start <= minute < each.time.end
