@@ -6,7 +6,7 @@ import json { Json }
 import time { Date }
 import ./src/balances { adds_up, balance, still_owed }
 import ./src/calendar { days_of_week, lacks }
-import ./src/caseload as caseloads { check_logs, check_names, statement_alone }
+import ./src/caseload as caseloads { check_logs, check_names, logs_clash_on, statement_alone }
 import ./src/crediting { is_fully_credited }
 import ./src/district
 import ./src/holding { has_the_timetables, members_of }
@@ -111,6 +111,11 @@ spec fn is_consistent(case: Case) -> Bool {
 
 spec fn is_left_out(case: Case, date: Date) -> Bool {
   is_under_a_plan(case, date) and lacks(case.calendar, date)
+}
+
+internal spec fn is_acceptable(case: Case) -> Bool {
+  opaque
+  is_consistent(case) and every date: Date { not is_left_out(case, date) }
 }
 
 pub fn recalculate(case: Case) -> Statement fails Problem {
@@ -232,6 +237,20 @@ pub fn recalculate(case: Case) -> Statement fails Problem {
 }
 
 pub fn recalculate_caseload(caseload: Caseload) -> CaseloadStatement fails CaseloadProblem {
+  spec has_good_names =
+    caseload.students.size > 0 and caseload.students.all_distinct(student => student.name)
+
+  // A caseload is refused for these reasons, and for no other.
+  claim succeeds
+    == (has_good_names
+      and (every student in caseload.students { is_acceptable(caseload.case_of(student)) })
+      and every date: Date { not logs_clash_on(caseload.students, date) })
+
+  claim if fails :taught_at_once(first, _, _) {
+    logs_clash_on(caseload.students, first)
+      and every date: Date { date >= first or not logs_clash_on(caseload.students, date) }
+  }
+
   // Each student is credited and owed what they would be alone.
   claim if succeeds {
     result.students.size == caseload.students.size and every at, each in result.students {

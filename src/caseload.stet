@@ -3,7 +3,7 @@ import json { Json }
 import time { Date }
 import ./calendar { Calendar }
 import ./district { District }
-import ../owed { Case, Problem, Statement, recalculate }
+import ../owed { Case, Problem, Statement, is_acceptable, recalculate }
 import ./plans { Plans, Service, Setting }
 import ./sessions { Session }
 import ./timetable { Period, RegularSession, Timetable, is_free, is_regular }
@@ -175,6 +175,9 @@ fn displacing(student: Student, setting: Setting) -> List<Period> {
 fn can_overlap(a: Setting, b: Setting) -> Bool { a == :group and b == :group }
 
 pub fn check_names(names: [Text]) {
+  claim succeeds == (names.size > 0 and names.all_distinct(name => name))
+  claim succeeds or fails :no_students or fails :repeated_name(_)
+
   if names.is_empty() { fail CaseloadProblem.no_students }
   for at, name in names {
     if names[..at].has(name) { fail CaseloadProblem.repeated_name(name) }
@@ -182,6 +185,8 @@ pub fn check_names(names: [Text]) {
 }
 
 pub fn statement_alone(caseload: Caseload, student: Student) -> Statement {
+  claim succeeds == is_acceptable(caseload.case_of(student))
+  claim succeeds or fails :student_refused(_, _)
   claim if succeeds { identical(result, recalculate(caseload.case_of(student))) }
 
   recalculate(caseload.case_of(student)) catch problem {
@@ -189,19 +194,85 @@ pub fn statement_alone(caseload: Caseload, student: Student) -> Statement {
   }
 }
 
+// Both sessions were delivered in some minute of this date, and one wasn't to a group.
+spec fn are_at_once(a: Session, b: Session, date: Date) -> Bool {
+  a.outcome == :delivered
+    and b.outcome == :delivered
+    and a.date == date
+    and b.date == date
+    and max(a.time.start, b.time.start) < min(a.time.end, b.time.end)
+    and (a.service.setting == :individual or b.service.setting == :individual)
+}
+
+// Two students' logs have such sessions.
+pub spec fn logs_clash_on(students: [Student], date: Date) -> Bool {
+  opaque
+  any i, first in students {
+    any j, second in students {
+      i != j and any a in first.log {
+        any b in second.log { are_at_once(a, b, date) }
+      }
+    }
+  }
+}
+
 // A delivered session, and its student's place in the list.
 data Taught { student: Size, session: Session }
 
-pub fn check_logs(students: [Student]) {
+fn taught_in_order(students: [Student]) -> List<Taught> {
+  claim every each in result {
+    each.student < students.size
+      and students[each.student].log.has(each.session)
+      and each.session.outcome == :delivered
+  }
+
+  claim every at, student in students {
+    every session in student.log {
+      session.outcome != :delivered or result.has(Taught { student: at, session })
+    }
+  }
+
+  claim every j in 0..result.size {
+    every i in 0..j {
+      (a, b) = (result[i].session, result[j].session)
+      a.date < b.date or (a.date == b.date and a.time.start <= b.time.start)
+    }
+  }
+
   var taught = List<Taught>()
   for student, each in students {
     delivered = each.log.filter(session => session.outcome == :delivered)
     taught += delivered.map(session => Taught { student, session })
   }
 
-  taught.sort_by(each => (each.session.date, each.session.time.start))
+  taught.sorted_by(each => (each.session.date, each.session.time.start))
+}
+
+// The session at this position clashes with none that follow it before `end`.
+spec fn is_clear(taught: [Taught], at: Int, end: Int) -> Bool {
+  a = taught.get(at) else return true
+  every later in at + 1..min(end, taught.size) {
+    a.student == taught[later].student
+      or not are_at_once(a.session, taught[later].session, a.session.date)
+  }
+}
+
+pub fn check_logs(students: [Student]) {
+  claim succeeds or fails :taught_at_once(_, _, _)
+  claim succeeds == every date: Date { not logs_clash_on(students, date) }
+  claim if fails :taught_at_once(first, _, _) {
+    logs_clash_on(students, first)
+      and every date: Date { date >= first or not logs_clash_on(students, date) }
+  }
+
+  taught = taught_in_order(students)
   for at, a in taught {
-    for b in taught[at + 1..] {
+    invariant every done in 0..at { is_clear(taught, done, taught.size) }
+
+    for later in at + 1..taught.size {
+      invariant is_clear(taught, at, later)
+
+      b = taught[later]
       if a.session.date != b.session.date or not a.session.time.overlaps(b.session.time) { break }
       if a.student == b.student { continue }
       if can_overlap(a.session.service.setting, b.session.service.setting) { continue }
