@@ -31,8 +31,13 @@ fn main() {
   statement = owed.recalculate(case)
   left = statement.schedule.unscheduled_of(service)
   Console.print("{service}: {statement.balances[0].owed} owed, {left} unscheduled")
+
+  students = ["Ana", "Ben"].map(name => owed.Student { name, plans: case.plans, log: [] })
+  caseload = owed.Caseload { as_of: case.as_of, calendar: case.calendar, students }
+  together = owed.recalculate_caseload(caseload)
+  Console.print("caseload: {together.students.sum(each => each.schedule.total_owed())} owed")
 }
 END
 
 stet run src/main.stet > printed
-echo "individual reading: 40 owed, 40 unscheduled" | diff - printed
+printf '%s\n' "individual reading: 40 owed, 40 unscheduled" "caseload: 120 owed" | diff - printed
