@@ -270,8 +270,6 @@ pub fn check_logs(students: [Student]) {
     invariant every done in 0..at { is_clear(taught, done, taught.size) }
 
     for later in at + 1..taught.size {
-      invariant is_clear(taught, at, later)
-
       b = taught[later]
       if a.session.date != b.session.date or not a.session.time.overlaps(b.session.time) { break }
       if a.student == b.student { continue }

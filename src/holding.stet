@@ -116,13 +116,7 @@ pub fn Member.openings(self, days: [Date], holds: [Hold]) -> List<List<Span>> {
       }
     }
   } by {
-    prove every at, hold in holds { date != hold.date or not span.overlaps(hold.time) } by {
-      period = timetable.commitments[@timetable.commitments.size + at]
-      prove period.day == :once(hold.date) and period.time == hold.time
-      prove if span.overlaps(hold.time) {
-        is_free(timetable, date, max(span.start, hold.time.start))
-      }
-    }
+    prove every at, hold in holds { date != hold.date or not span.overlaps(hold.time) }
   }
 
   days.map(date => timetable.openings(date))
@@ -220,7 +214,6 @@ fn hold_in(days: [Date], openings: [List<Span>], lacked: Size, shortest: Int) ->
     for position, opening in openings[at] {
       invariant holds_are_in_order(holds)
         and held(holds) + to_hold.in_short + to_hold.in_long == lacked
-      invariant every each in holds { is_in_an_opening(each, days, openings) }
       invariant every each in holds {
         precedes(
           each.date,

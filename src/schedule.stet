@@ -498,7 +498,6 @@ fn Schedule.fill(edit self, date: Date, room: Span, shortest: Int) -> Int {
 
   var start = room.start
   while room.end - start >= shortest {
-    invariant adds_within(old @make_ups, @make_ups, date, room)
     invariant ends_by(self, date, start) and @holds == old @holds
     invariant if is_behind(self, shortest) {
       only_adds(old self, self, shortest)
@@ -507,19 +506,8 @@ fn Schedule.fill(edit self, date: Date, room: Span, shortest: Int) -> Int {
     }
 
     invariant are_long_enough(@make_ups, shortest) and room.start <= start <= room.end
-    invariant every day: Date {
-      booked_on(@make_ups, day)
-        <= booked_on(old @make_ups, day) + if day == date { start - room.start } else { 0 }
-    }
 
-    spec before = self
     end = @book_next(date, Span { ..room, start }, shortest)?.time.end else break
-    prove if is_behind(self, shortest) { only_adds(before, self, shortest) }
-    prove if is_behind(self, shortest) {
-      every minute in room.start..end { is_taken(self, date, minute) }
-    } by {
-      stay_taken(before, self, date)
-    }
 
     start = end
   }

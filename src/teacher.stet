@@ -90,14 +90,6 @@ pub fn fit_caseload(
   var schedules = owed.map(each => Schedule.new(each)), no_room = List<NoRoom>()
   weeks = calendar.school_weeks()
   for done, days in weeks {
-    invariant schedules.size == members.size
-    invariant every at, each in schedules {
-      each.owed == owed[at] and keeps_limits(each.make_ups, district)
-    }
-
-    invariant all_are_allowed(schedules, members, calendar, as_of)
-    invariant make_ups_never_clash(schedules) and holds_never_clash(schedules)
-    invariant leaves_room_for_all(schedules, members, calendar, as_of)
     invariant done == weeks.size or are_before_week(schedules, weeks[done][0].monday())
 
     if days.all(date => date <= as_of) { continue }
@@ -186,7 +178,6 @@ fn book_days(
 
   openings = members.map(member => member.openings(days, taken))
   for day, date in days {
-    invariant schedules.size == members.size and make_ups_never_clash(schedules)
     invariant every at, each in schedules {
       keeps_limits(each.make_ups, district)
         and books_around((old schedules)[at], each, days, members[at].timetable, taken)
@@ -229,10 +220,5 @@ fn drop_all_late_holds(edit schedules: List<Schedule>, last_week: Date) {
   claim schedules.size == (old schedules).size
   claim every at, each in schedules { only_drops_holds((old schedules)[at], each, last_week) }
 
-  for at in 0..schedules.size {
-    invariant schedules.size == (old schedules).size
-    invariant every i, each in schedules { only_drops_holds((old schedules)[i], each, last_week) }
-
-    schedules[at].drop_late_holds(last_week)
-  }
+  for at in 0..schedules.size { schedules[at].drop_late_holds(last_week) }
 }

@@ -67,16 +67,8 @@ pub fn take_turns(
   allowance = district.most_make_up_per_day
   var available = openings.map(each => Availability { openings: each, allowance })
   var start: ClockTime = 0
-  prove every at, each in schedules {
-    is_under_way(each, each, available[at], date, 0, district)
-  } by {
-    day_begins(each, available[at], date, district)
-  }
 
   loop {
-    invariant schedules.size == openings.size and available.size == openings.size
-    invariant make_ups_never_clash(schedules)
-    invariant every at, each in available { each.openings == openings[at] }
     invariant every at, each in schedules {
       is_under_way((old schedules)[at], each, available[at], date, start, district)
     }
@@ -165,7 +157,6 @@ fn let_join(
 
   minutes = make_up.time.minutes()
   for at in 0..schedules.size {
-    invariant schedules.size == (old schedules).size and available.size == schedules.size
     invariant every i, each in schedules {
       (identical(each, (old schedules)[i]) and available[i] == (old available)[i])
         or (i < at

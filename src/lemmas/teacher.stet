@@ -157,8 +157,6 @@ proof fn adds_to_one_week(before: [Hold], added: [Hold], monday: Date) {
     other == monday or held_in(before + added, other) == held_in(before, other)
   }
 
-  prove held_in(before, monday) == 0
-  prove held_in(added, monday) == held(added)
   prove every other: Date { other == monday or held_in(added, other) == 0 }
 }
 

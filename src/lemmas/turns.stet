@@ -54,13 +54,6 @@ spec fn is_under_way(
     and booked_on(schedule.make_ups, date) + available.allowance <= district.most_make_up_per_day
 }
 
-proof fn day_begins(schedule: Schedule, available: Availability, date: Date, district: District) {
-  require keeps_limits(schedule.make_ups, district)
-    and is_ready(schedule, date, 0, available.openings)
-  require available.allowance == district.most_make_up_per_day
-  claim is_under_way(schedule, schedule, available, date, 0, district)
-}
-
 proof fn day_goes_on(
   first: Schedule,
   before: Schedule,
