@@ -279,7 +279,16 @@ pub fn recalculate_caseload(caseload: Caseload) -> CaseloadStatement fails Casel
   }
 
   check_names(caseload.students.map(student => student.name))
-  statements = caseload.students.map(student => statement_alone(caseload, student))
+  var statements = List<Statement>()
+  for done, student in caseload.students {
+    invariant statements.size == done and every at, each in statements {
+      is_acceptable(caseload.case_of(caseload.students[at]))
+        and identical(each, recalculate(caseload.case_of(caseload.students[at])))
+    }
+
+    statements.push(statement_alone(caseload, student))
+  }
+
   check_logs(caseload.students)
 
   // The schedules that the students would have alone may clash.
