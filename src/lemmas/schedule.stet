@@ -67,7 +67,7 @@ spec fn adds_on(before: Schedule, after: Schedule, date: Date, timetable: Timeta
 }
 
 // The same, on any of some days that are after `as_of`.
-pub spec fn adds_to(
+spec fn adds_to(
   before: Schedule,
   after: Schedule,
   days: [Date],

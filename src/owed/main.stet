@@ -8,7 +8,7 @@ import ../report
 
 // Works out the service minutes that a student is still owed, and schedules make-up sessions.
 data Options {
-  file: cli.File?,  // the case, as JSON. Without it, standard input is read
+  file: cli.File?,  // the case or caseload, as JSON. Without it, standard input is read
   caseload: Bool,   // read all of a teacher's students, and schedule them together
   ledger: Bool,     // also show which sessions counted toward each week
   json: Bool,       // print everything as JSON
