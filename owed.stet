@@ -68,6 +68,7 @@ pub data Case {
   district: District = District {},
   log: List<Session>,
   timetable: Timetable = Timetable {},
+  make_ups_by: Date? = none,  // No make-up is booked after this day.
 }
 
 pub Case is Json
@@ -194,7 +195,14 @@ pub fn recalculate(case: Case) -> Statement fails Problem {
   claim if succeeds { keeps_limits(result.schedule.make_ups, case.district) }
 
   claim if succeeds {
-    uses_all_room(result.schedule, case.calendar, case.timetable, case.district, case.as_of)
+    uses_all_room(
+      result.schedule,
+      case.calendar,
+      case.timetable,
+      case.district,
+      case.as_of,
+      case.make_ups_by else case.calendar.last_day,
+    )
   }
 
   claim if succeeds {
@@ -230,8 +238,9 @@ pub fn recalculate(case: Case) -> Statement fails Problem {
   owed = Map.of(balances, each => (each.service, each.owed))
   settled =
     crediting.settled_this_week(case.plans, case.calendar, case.log, case.district, case.as_of)
+  due = case.make_ups_by else case.calendar.last_day
   make_ups = schedule.fit(
-    owed, settled, case.plans, case.calendar, case.timetable, case.district, case.as_of,
+    owed, settled, case.plans, case.calendar, case.timetable, case.district, case.as_of, due,
   )
   Statement { balances, schedule: make_ups, ledger }
 }

@@ -6,10 +6,11 @@ import ./src/cases {
   with_calendar_extended,
 }
 import ./src/fixtures {
-  group_reading, individual_reading, january_case, november, period, plan, session, span, term,
+  ana_and_ben, date_of, group_reading, individual_reading, january, january_case, november, period,
+  plan, session, span, student_with, term,
 }
 import ./src/district { Rate }
-import ./src/plans { Service }
+import ./src/plans { Minutes, Service }
 import ./src/sessions { Outcome, Span }
 import ./src/timetable { Day, Period, Weekday }
 
@@ -651,12 +652,71 @@ test "an opening of 15 minutes is held, one of 14 isn't, and the first long one 
     == ["2027-01-11 09:00-09:45", "2027-01-14 09:00-09:15"]
 }
 
+// Ana is owed a week's minutes, and has half an hour free from Monday to Wednesday, to January 29.
+fn ana_by(date: Date, minutes: Minutes = 90) -> Case {
+  time = Span { start: 8 * 60, end: 8 * 60 + minutes }
+  var case = ana_and_ben().case_of(student_with("Ana", minutes))
+  case.calendar.last_day = january(29)
+  case.timetable.regular_sessions = [
+    RegularSession { day: :weekly(:friday), time, service: individual_reading },
+  ]
+  Case { ..case, make_ups_by: date }
+}
+
+// The make-ups and the held time, by their days in January, and the unscheduled minutes.
+fn outline(case: Case) -> (Text, Text, Int) {
+  schedule = recalculate(case).schedule
+  (
+    schedule.make_ups.map(each => "{each.date.day} {each.time}").join(", "),
+    schedule.holds.map(each => "{each.date.day} {each.time}").join(", "),
+    schedule.total_unscheduled(),
+  )
+}
+
+test "make-ups end with the student's date, and the rest stays unscheduled" {
+  expect outline(ana_by(january(12))) == ("11 09:00-09:30, 12 09:00-09:30", "", 30)
+}
+
+test "with a date that's past, nothing is booked and everything is still owed" {
+  case = ana_by(date_of(each("2027-01-08", "2026-12-01", "0000-01-01")))
+  expect outline(case) == ("", "", 90) and recalculate(case).balances[0].owed == 90
+}
+
+test "a date may be after the calendar's end" {
+  expect outline(ana_by(date_of(each("2027-06-01", "9999-12-31"))))
+    == ("11 09:00-09:30, 12 09:00-09:30, 13 09:00-09:30", "", 0)
+}
+
+test "no make-up is shortened for the sake of one after the date" {
+  expect outline(ana_by(january(12), 65)) == ("11 09:00-09:30, 12 09:00-09:30", "", 5)
+  expect outline(ana_by(january(13), 65))
+    == ("11 09:00-09:30, 12 09:00-09:20, 13 09:00-09:15", "", 0)
+}
+
+test "no make-up is moved past the date" {
+  var case = ana_by(january(11), 25)
+  case.timetable.free_periods[0].time = span("09:00-09:20")
+  expect outline(case) == ("11 09:00-09:20", "", 5)
+  expect outline(Case { ..case, make_ups_by: january(12) }) == ("12 09:00-09:25", "", 0)
+}
+
+// She has no regular session, and her free periods run to 09:40.
+fn ana_held_by(date: Date) -> Case {
+  free_periods = ["monday", "tuesday", "wednesday"].map(day => period(day, "09:00-09:40"))
+  Case { ..ana_by(date), timetable: Timetable { free_periods } }
+}
+
+test "no time is held in the weeks after the date, though a make-up is still wanted" {
+  expect outline(ana_held_by(january(each(13, 15, 17))))
+    == ("13 09:10-09:40", "11 09:00-09:40, 12 09:00-09:40, 13 09:00-09:10", 60)
+}
+
 test "a caseload of one has the statement of its single case" (seed: Int) {
   var rng = random.new(seed), case = some_case(seed)
   shortest_make_up = 1 + rng.below(60)
   most_make_up_per_day = shortest_make_up + rng.below(70)
   case.district = District { ..case.district, shortest_make_up, most_make_up_per_day }
-  Case { student, as_of, plans, calendar, district, log, timetable } = case
+  Case { student, as_of, plans, calendar, district, log, timetable, make_ups_by: _ } = case
   Timetable { free_periods, regular_sessions, commitments } = timetable
   own = rng.below(commitments.size + 1)
   only = Student {

@@ -16,6 +16,8 @@ pub fn november(day: Int) -> Date {
   Date.of(2026, 11, day) else panic("that's a day in November")
 }
 
+pub fn date_of(text: Str) -> Date { Date.parse(text) else panic("that's a date") }
+
 pub fn january(day: Int) -> Date { Date.of(2027, 1, day) else panic("that's a day in January") }
 
 // The four weeks from November 2 to 27.

@@ -205,17 +205,18 @@ spec fn is_full(schedule: Schedule, date: Date, timetable: Timetable, district: 
     }
 }
 
-// A session's worth of a service stays unscheduled only if every school day that's left is full.
+// A session's worth of a service stays unscheduled only if each school day through `due` is full.
 pub spec fn uses_all_room(
   schedule: Schedule,
   calendar: Calendar,
   timetable: Timetable,
   district: District,
   as_of: Date,
+  due: Date,
 ) -> Bool {
   opaque
   not is_behind(schedule, district.shortest_make_up) or every date: Date {
-    if date > as_of and calendar.is_school_day(date) {
+    if as_of < date <= due and calendar.is_school_day(date) {
       is_full(schedule, date, timetable, district)
     }
   }
@@ -228,7 +229,8 @@ internal fn Schedule.new(owed: Map<Service, Int>) -> Schedule {
   Schedule { owed, unscheduled: owed }
 }
 
-// `settled` is the sessions that already count toward the week in progress.
+// `settled` is the sessions that already count toward the week in progress, and `due` is the last
+// day that may have a make-up.
 pub fn fit(
   owed: Map<Service, Int>,
   settled: [Session],
@@ -237,13 +239,14 @@ pub fn fit(
   timetable: Timetable,
   district: District,
   as_of: Date,
+  due: Date,
 ) -> Schedule {
   proved require every _, minutes in owed { minutes >= 0 }
   claim result.owed == owed
   claim are_allowed(result.make_ups, calendar, timetable, as_of)
   claim holds_are_allowed(result.holds, calendar, timetable, as_of)
   claim keeps_limits(result.make_ups, district)
-  claim uses_all_room(result, calendar, timetable, district, as_of)
+  claim uses_all_room(result, calendar, timetable, district, as_of, due)
   claim leaves_room(result, plans, plans.services(), calendar, timetable, settled, as_of)
 
   var schedule = Schedule.new(owed)
@@ -251,26 +254,27 @@ pub fn fit(
   services = plans.services()
   for at, days in weeks {
     invariant if is_behind(schedule, district.shortest_make_up) {
-      every week in weeks[..at] { are_full(schedule, week, timetable, district, as_of) }
+      every week in weeks[..at] { are_full(schedule, week, timetable, district, as_of, due) }
     }
 
     invariant at == weeks.size or is_before_week(schedule, weeks[at][0].monday())
 
     monday = days[0].monday()
+    if monday > due { break }
     so_far = settled.filter(each => each.date.monday() == monday)
     to_hold = unbooked_regular_minutes(days, plans, services, timetable, so_far, as_of)
     spec before = schedule
     proof ends_before_week(schedule, days[0])
-    goes_on = schedule.fill_week(days, to_hold, timetable, district, as_of)
+    goes_on = schedule.fill_week(days, to_hold, timetable, district, as_of, due)
     proof week_leaves_room(
       before, schedule, days, plans, services, calendar, timetable, settled, as_of,
     )
     prove every week in weeks[..at] {
       if is_behind(schedule, district.shortest_make_up) {
-        are_full(schedule, week, timetable, district, as_of)
+        are_full(schedule, week, timetable, district, as_of, due)
       }
     } by {
-      stay_full(before, schedule, week, timetable, district, as_of)
+      stay_full(before, schedule, week, timetable, district, as_of, due)
     }
 
     if not goes_on { break }
@@ -336,7 +340,8 @@ pub fn ToHold.take_for(edit self, opening: Span, shortest: Int) -> Size {
 }
 
 // Holds `lacked` minutes of a week, as far as it can in openings that no make-up could use, and
-// books make-ups in the rest. Returns false if it finds that there's nothing more to book.
+// books make-ups in the rest, through `due`. Returns false if it finds that there's nothing more to
+// book.
 fn Schedule.fill_week(
   edit self,
   days: [Date],
@@ -344,6 +349,7 @@ fn Schedule.fill_week(
   timetable: Timetable,
   district: District,
   as_of: Date,
+  due: Date,
 ) -> Bool {
   proved require days.size > 0 and are_in_order(days) and ends_by(self, days[0], 0)
   proved require keeps_limits(@make_ups, district)
@@ -351,7 +357,7 @@ fn Schedule.fill_week(
   claim if is_behind(self, district.shortest_make_up) {
     result
       and only_adds(old self, self, district.shortest_make_up)
-      and are_full(self, days, timetable, district, as_of)
+      and are_full(self, days, timetable, district, as_of, due)
   }
 
   claim adds_to(old self, self, days, timetable, as_of)
@@ -371,7 +377,7 @@ fn Schedule.fill_week(
   for at, date in days {
     invariant if is_behind(self, district.shortest_make_up) {
       only_adds(old self, self, district.shortest_make_up)
-        and are_full(self, days[..at], timetable, district, as_of)
+        and are_full(self, days[..at], timetable, district, as_of, due)
     }
 
     invariant at == days.size or ends_by(self, days[at], 0)
@@ -381,12 +387,12 @@ fn Schedule.fill_week(
 
     if date <= as_of { continue }
     spec before = self
-    @fill_day(date, openings[at], edit to_hold, timetable, district)
+    @fill_day(date, openings[at], edit to_hold, timetable, district, due)
     proof day_adds_to_week(old self, before, self, date, days, timetable, as_of)
     prove if is_behind(self, district.shortest_make_up) {
-      are_full(self, days[..at], timetable, district, as_of)
+      are_full(self, days[..at], timetable, district, as_of, due)
     } by {
-      stay_full(before, self, days[..at], timetable, district, as_of)
+      stay_full(before, self, days[..at], timetable, district, as_of, due)
     }
   }
 
@@ -401,6 +407,7 @@ fn Schedule.fill_day(
   edit to_hold: ToHold,
   timetable: Timetable,
   district: District,
+  due: Date,
 ) {
   proved require are_the_openings(openings, timetable, date)
   proved require ends_by(self, date, 0)
@@ -408,7 +415,7 @@ fn Schedule.fill_day(
   claim keeps_limits(@make_ups, district)
   claim if is_behind(self, district.shortest_make_up) {
     only_adds(old self, self, district.shortest_make_up)
-      and is_full(self, date, timetable, district)
+      and (date > due or is_full(self, date, timetable, district))
   }
 
   claim adds_on(old self, self, date, timetable) and ends_by(self, date, 24 * 60)
@@ -418,12 +425,12 @@ fn Schedule.fill_day(
   claim to_hold.in_short == left_after(openings, (old to_hold).in_short, district.shortest_make_up)
 
   shortest = district.shortest_make_up
-  var allowance: Int = district.most_make_up_per_day
+  var allowance: Int = if date <= due { district.most_make_up_per_day } else { 0 }
   for at, opening in openings {
     invariant booked_on(@make_ups, date) + allowance <= district.most_make_up_per_day
     invariant if is_behind(self, shortest) {
       only_adds(old self, self, shortest)
-        and booked_on(@make_ups, date) + allowance == district.most_make_up_per_day
+        and (date > due or booked_on(@make_ups, date) + allowance == district.most_make_up_per_day)
         and (allowance < shortest or are_used_up(self, date, openings[..at], shortest))
     }
 

@@ -21,7 +21,7 @@ fn fitted(
 ) -> Schedule {
   plans = Plans { original: plan(2, []), amended: plan(2, [(individual_reading, 30)]) }
   owed = Map.of_pairs([(individual_reading, individual), (group_reading, group)])
-  fit(owed, [], plans, term(closed), timetable, district, november(6))
+  fit(owed, [], plans, term(closed), timetable, district, november(6), november(27))
 }
 
 fn Schedule.lines(self) -> List<Text> {
@@ -138,7 +138,16 @@ fn fitted_freely(
   for service in services { owed[service] = rng.below(151) }
   plans = Plans { original: plan(2, []), amended: plan(2, []) }
   calendar = Calendar { first_day: november(2), last_day: after(november(2), 365) }
-  fit(owed, [], plans, calendar, Timetable { free_periods }, district, november(1))
+  fit(
+    owed,
+    [],
+    plans,
+    calendar,
+    Timetable { free_periods },
+    district,
+    november(1),
+    calendar.last_day,
+  )
 }
 
 fn some_limits(edit rng: random.Rng) -> District {
@@ -200,6 +209,6 @@ test "time that fits in the short openings costs no make-up a minute or a day" (
   owed = Map.of_pairs([(individual_reading, rng.below(400)), (group_reading, rng.below(400))])
   idle = Plans { original: plan(2, []), amended: plan(2, []) }
   busy = Plans { ..idle, amended: plan(2, [(individual_reading, 1 + rng.below(spare))]) }
-  expect fit(owed, [], busy, term(), timetable, district, november(6)).make_ups
-    == fit(owed, [], idle, term(), timetable, district, november(6)).make_ups
+  expect fit(owed, [], busy, term(), timetable, district, november(6), november(27)).make_ups
+    == fit(owed, [], idle, term(), timetable, district, november(6), november(27)).make_ups
 }

@@ -185,9 +185,10 @@ spec fn are_full(
   timetable: Timetable,
   district: District,
   as_of: Date,
+  due: Date,
 ) -> Bool {
   every date in days {
-    date <= as_of or is_full(schedule, date, timetable, district)
+    date <= as_of or date > due or is_full(schedule, date, timetable, district)
   }
 }
 
@@ -214,10 +215,11 @@ proof fn stay_full(
   timetable: Timetable,
   district: District,
   as_of: Date,
+  due: Date,
 ) {
   require only_adds(before, after, district.shortest_make_up)
-    and are_full(before, days, timetable, district, as_of)
-  claim are_full(after, days, timetable, district, as_of)
+    and are_full(before, days, timetable, district, as_of, due)
+  claim are_full(after, days, timetable, district, as_of, due)
 }
 
 // Openings don't touch, so any free stretch lies within one of them.
