@@ -711,6 +711,22 @@ test "no time is held in the weeks after the date, though a make-up is still wan
     == ("13 09:10-09:40", "11 09:00-09:40, 12 09:00-09:40, 13 09:00-09:10", 60)
 }
 
+test "held time ends with the date in a week that has no make-up" {
+  expect outline(ana_held_by(january(12))) == ("", "11 09:00-09:40, 12 09:00-09:40", 90)
+  expect outline(ana_held_by(january(18)))
+    == ("13 09:10-09:40", "11 09:00-09:40, 12 09:00-09:40, 13 09:00-09:10, 18 09:00-09:40", 60)
+}
+
+test "a week that has a make-up keeps all of its held time, even after the date" {
+  var case = ana_by(january(11), 30)
+  case.district.shortest_make_up = 30
+  case.timetable = Timetable {
+    free_periods: [period("monday", "09:00-09:40"), period("thursday", "09:00-09:20")],
+  }
+
+  expect outline(case) == ("11 09:10-09:40", "11 09:00-09:10, 14 09:00-09:20", 0)
+}
+
 test "a caseload of one has the statement of its single case" (seed: Int) {
   var rng = random.new(seed), case = some_case(seed)
   shortest_make_up = 1 + rng.below(60)

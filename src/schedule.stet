@@ -290,6 +290,7 @@ pub fn fit(
     schedule.drop_late_holds(week)
   }
 
+  schedule.end_holds(due, Set.of(schedule.make_ups.map(each => each.date.monday())))
   schedule
 }
 
@@ -314,6 +315,12 @@ internal fn Schedule.drop_late_holds(edit self, last_week: Date) {
   }
 
   @holds.retain(hold => hold.date.monday() <= last_week)
+}
+
+// Ends the held time with `due`, except in the weeks of these Mondays, which have a make-up.
+// Without all of its held time, such a week would have make-ups in place of regular sessions.
+internal fn Schedule.end_holds(edit self, due: Date, make_up_weeks: Set<Date>) {
+  @holds.retain(hold => hold.date <= due or make_up_weeks.has(hold.date.monday()))
 }
 
 // What a week has yet to hold in openings that are too short for a make-up, and in the others.
