@@ -35,6 +35,16 @@ test "the heading names the first and last weeks that are due, or says that none
   ]
 }
 
+test "the heading's third line is the date that the make-ups are due by" {
+  caseload = ana_and_ben()
+  case = Case { ..caseload.case_of(caseload.students[0]), make_ups_by: january(12) }
+  expect paragraph(text(case, recalculate(case)), 0) == [
+    "Minutes owed to Ana as of 2027-01-08",
+    "The amended plan took effect on 2027-01-04. It covers the weeks of 2027-01-04 to 2027-01-04.",
+    "Make-ups are due by 2027-01-12.",
+  ]
+}
+
 test "the report ends with all that's owed and has no make-up" (seed: Int) {
   case = some_case(seed)
   statement = recalculate(case)

@@ -152,6 +152,27 @@ test "a missed session may overlap what took its place" with scenarios {
   })
 }
 
+fn due_by(date: Str) -> Text {
+  example().replace(`"as_of"`, `"make_ups_by": "` + date + `", "as_of"`)
+}
+
+test "a date for the make-ups adds a third line to the report, and nothing to the JSON"
+    with scenarios {
+  with_tool(() => {
+    expect run_command("", input: due_by("2027-06-01")).stdout
+      == expected_report.utf8_lossy()
+        .replace("2027-01-04.\n", "2027-01-04.\nMake-ups are due by 2027-06-01.\n")
+    expect run_command("--json", input: due_by("2027-06-01")) == run_command("maya.json --json")
+  })
+}
+
+test "a date for the make-ups has to be a real one" with scenarios {
+  with_tool(() => {
+    ran = run_command("", input: due_by("2027-02-30"))
+    expect ran.exit_code == 1 and ran.stdout == "" and ran.stderr.starts_with("owed: make_ups_by: ")
+  })
+}
+
 // Changes one byte of the example, or truncates it there.
 test "damaged input doesn't crash or hang the library" (position: u16, new_byte: u8?) {
   var input = copy example_bytes
