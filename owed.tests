@@ -732,7 +732,7 @@ test "a caseload of one has the statement of its single case" (seed: Int) {
   shortest_make_up = 1 + rng.below(60)
   most_make_up_per_day = shortest_make_up + rng.below(70)
   case.district = District { ..case.district, shortest_make_up, most_make_up_per_day }
-  Case { student, as_of, plans, calendar, district, log, timetable, make_ups_by: _ } = case
+  Case { student, as_of, plans, calendar, district, log, timetable, make_ups_by } = case
   Timetable { free_periods, regular_sessions, commitments } = timetable
   own = rng.below(commitments.size + 1)
   only = Student {
@@ -741,6 +741,7 @@ test "a caseload of one has the statement of its single case" (seed: Int) {
     log,
     regular_sessions,
     commitments: copy commitments[..own],
+    make_ups_by,
   }
 
   caseload = Caseload {

@@ -14,6 +14,7 @@ pub data Student {
   log: List<Session>,
   regular_sessions: List<RegularSession> = [],
   commitments: List<Period> = [],  // These bind only this student.
+  make_ups_by: Date? = none,       // This student has no make-up after this day.
 }
 
 pub data Caseload {
@@ -61,6 +62,7 @@ pub fn Caseload.case_of(self, student: Student) -> Case {
       regular_sessions: student.regular_sessions,
       commitments: @commitments + student.commitments,
     },
+    make_ups_by: student.make_ups_by,
   }
 }
 

@@ -25,6 +25,7 @@ pub data Member {
   settled: List<Session>,
   timetable: Timetable,
   group_timetable: Timetable,  // This leaves out the group sessions of other students.
+  due: Date,                   // The last day that may have a make-up.
 }
 
 // The member's timetables give just the free and regular minutes that the caseload leaves them.
@@ -75,6 +76,7 @@ fn Member.new(caseload: Caseload, at: Size) -> Member {
     ),
     timetable: caseload.timetable_of(at, :individual),
     group_timetable: caseload.timetable_of(at, :group),
+    due: student.make_ups_by else caseload.calendar.last_day,
   }
 }
 

@@ -185,8 +185,15 @@ fn book_days(
 
     invariant day == days.size or every each in schedules { make_ups_end_by(each, days[day], 0) }
 
+    // A student with no opening neither takes a turn nor joins a group.
+    today = List.filled_by(members.size, at => if date <= members[at].due {
+      openings[at][day]
+    } else {
+      List<Span>()
+    })
+
     spec before = schedules
-    take_turns(edit schedules, date, openings.map(each => each[day]), district)
+    take_turns(edit schedules, date, today, district)
     prove every at, each in schedules {
       books_around((old schedules)[at], each, days, members[at].timetable, taken)
         and make_ups_end_by(each, date, 24 * 60)
@@ -196,7 +203,7 @@ fn book_days(
         before[at],
         each,
         date,
-        openings[at][day],
+        today[at],
         days,
         members[at].timetable,
         taken,

@@ -1,3 +1,4 @@
+import time { Date }
 import ./caseload { Caseload, Student }
 import ./fixtures {
   ana_and_ben, group_reading, individual_reading, january, period, regular, span, student_with,
@@ -198,4 +199,33 @@ test "minutes that shortening frees still count toward that day's limit, as they
   caseload.district.most_make_up_per_day = 80
   expect make_ups(caseload) == ["11 09:00-09:20, 11 10:00-10:30, 11 11:00-11:15"]
   expect recalculate_caseload(caseload).students == [recalculate(caseload.case_of(ana))]
+}
+
+// Ana and Ben with these dates for their make-ups, and a calendar that runs to January 29.
+fn due_by(ana: Date?, ben: Date?, service: Service = individual_reading) -> Caseload {
+  var caseload = ana_and_ben(service)
+  caseload.calendar.last_day = january(29)
+  caseload.students[0].make_ups_by = ana
+  caseload.students[1].make_ups_by = ben
+  caseload
+}
+
+test "an early date gives no priority" {
+  caseload = due_by(none, january(11))
+  expect make_ups(caseload) == ["11 09:00-09:30, 12 09:00-09:30, 13 09:00-09:30", ""]
+  expect holds(caseload) == ["", ""] and unscheduled(caseload) == [0, 30]
+}
+
+test "a student takes no turn after their date" {
+  caseload = due_by(january(12), none)
+  expect make_ups(caseload) == ["11 09:00-09:30", "12 09:00-09:30"]
+  expect holds(caseload) == ["", ""] and unscheduled(caseload) == [60, 0]
+}
+
+test "a student joins a group on their date, and not after it" {
+  (date, joined) = each((january(11), ""), (january(12), "12 09:00-09:30"))
+  var caseload = due_by(none, date, group_reading)
+  caseload.students[1].commitments = [period("monday", "09:00-09:30")]
+  expect make_ups(caseload) == ["11 09:00-09:30, 12 09:00-09:30, 13 09:00-09:30", joined]
+  expect holds(caseload) == ["", ""]
 }

@@ -219,6 +219,16 @@ test "a caseload's JSON has each student's, and what there was no room for" with
   })
 }
 
+test "in a caseload, only a student who has a date has the line about it" with scenarios {
+  with_tool(() => {
+    input = caseload_bytes.utf8_lossy().replace(`"Ben",`, `"Ben", "make_ups_by": "2027-01-12",`)
+    var expected = expected_caseload.utf8_lossy().lines().map(line => Text(line))
+    heading = expected.find("Minutes owed to Ben as of 2027-01-08") else panic("Ben has a report")
+    expected.insert(heading + 2, "Make-ups are due by 2027-01-12.")
+    expect run_command("--caseload", input: input).stdout == expected.join("\n") + "\n"
+  })
+}
+
 // What the command says about the example caseload after these replacements.
 fn caseload_refusal(changes: [(Str, Str)]) -> Text {
   var input = caseload_bytes.utf8_lossy()
@@ -249,6 +259,8 @@ test "a fault in a student's JSON has their name, and waits for earlier refusals
     expect caseload_refusal([twice]) == "owed: Ben: plans.original: lists a service twice\n"
     expect caseload_refusal([twice, ("2027-01-08", "2027-01-01")]).starts_with("owed: Ana: ")
     expect caseload_refusal([twice, ("Ben", "Ana")]) == "owed: the caseload lists Ana twice\n"
+    expect caseload_refusal([(`"Ben",`, `"Ben", "make_ups_by": "2027-02-30",`)])
+      .starts_with("owed: Ben: make_ups_by: ")
   })
 }
 
