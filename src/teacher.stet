@@ -93,7 +93,7 @@ pub fn fit_caseload(
     invariant done == weeks.size or are_before_week(schedules, weeks[done][0].monday())
 
     if days.all(date => date <= as_of) { continue }
-    if schedules.all(schedule => schedule.is_finished(district)) { break }
+    if are_finished(schedules, members, days[0].monday(), district) { break }
 
     spec before = schedules
     week = fit_week(edit schedules, members, days, district, as_of)
@@ -103,8 +103,7 @@ pub fn fit_caseload(
     proof week_leaves_room_for_all(before, schedules, week, members, days, calendar, as_of)
   }
 
-  if not schedules.any(schedule => schedule.wants_another(district.shortest_make_up))
-      and last_week_of(schedules) is some(last_week) {
+  if last_listed_week(schedules, members, district) is some(last_week) {
     spec before = schedules
     drop_all_late_holds(edit schedules, last_week)
     proof dropping_keeps_the_rules(before, schedules, last_week, members, calendar, as_of)
@@ -112,6 +111,20 @@ pub fn fit_caseload(
   }
 
   TeacherSchedule { schedules, no_room }
+}
+
+// Each student has nothing more to book, or else a date that's before the week of this Monday.
+fn are_finished(
+  schedules: [Schedule],
+  members: [Member],
+  monday: Date,
+  district: District,
+) -> Bool {
+  for at, schedule in schedules {
+    if monday <= members[at].due and not schedule.is_finished(district) { return false }
+  }
+
+  true
 }
 
 // Holds everyone's regular time in a week, and books make-ups if there was room for all of it.
@@ -212,15 +225,20 @@ fn book_days(
   }
 }
 
-// The Monday of the week of anyone's last make-up.
-fn last_week_of(schedules: [Schedule]) -> Date? {
+// The Monday of the last week in which anyone has a make-up, or still wants one and may have it.
+fn last_listed_week(schedules: [Schedule], members: [Member], district: District) -> Date? {
   claim if result is some(week) {
     every schedule in schedules {
       every each in schedule.make_ups { each.date.monday() <= week }
     }
   }
 
-  schedules.filter_map(schedule => schedule.last_week()).max()
+  var weeks = schedules.filter_map(schedule => schedule.last_week())
+  for at, schedule in schedules {
+    if schedule.wants_another(district.shortest_make_up) { weeks.push(members[at].due.monday()) }
+  }
+
+  weeks.max()
 }
 
 fn drop_all_late_holds(edit schedules: List<Schedule>, last_week: Date) {

@@ -229,3 +229,26 @@ test "a student joins a group on their date, and not after it" {
   expect make_ups(caseload) == ["11 09:00-09:30, 12 09:00-09:30, 13 09:00-09:30", joined]
   expect holds(caseload) == ["", ""]
 }
+
+test "a student who still wants a make-up has time listed through their date's week" {
+  var caseload = due_by(january(each(12, 15, 17)), none)
+  caseload.students[1].regular_sessions = []
+  expect make_ups(caseload) == ["12 09:00-09:30", "13 09:00-09:30"]
+  expect holds(caseload) == ["", "11 09:00-09:30"] and unscheduled(caseload) == [60, 0]
+  expect recalculate_caseload(caseload).no_room.is_empty()
+
+  caseload.students[0].make_ups_by = january(18)
+  expect holds(caseload) == ["", "11 09:00-09:30, 18 09:00-09:30"]
+}
+
+test "the lines about no room end with that week too, even if the date is past" {
+  var caseload = Caseload { ..due_by(january(11), january(8)), as_of: january(each(8, 12)) }
+  caseload.students[1] = Student {
+    ..caseload.students[1],
+    regular_sessions: [],
+    commitments: caseload.free_periods,
+  }
+
+  expect recalculate_caseload(caseload).no_room
+    == [NoRoom { week: january(11), student: "Ben", minutes: 30 }]
+}
