@@ -110,6 +110,7 @@ pub fn fit_caseload(
     no_room.retain(each => each.week <= last_week)
   }
 
+  end_all_holds(edit schedules, members)
   TeacherSchedule { schedules, no_room }
 }
 
@@ -246,4 +247,10 @@ fn drop_all_late_holds(edit schedules: List<Schedule>, last_week: Date) {
   claim every at, each in schedules { only_drops_holds((old schedules)[at], each, last_week) }
 
   for at in 0..schedules.size { schedules[at].drop_late_holds(last_week) }
+}
+
+// Ends each student's held time with their date, except in the weeks that have anyone's make-up.
+fn end_all_holds(edit schedules: List<Schedule>, members: [Member]) {
+  weeks = Set.of(schedules.flat_map(schedule => schedule.make_ups.map(each => each.date.monday())))
+  for at in 0..schedules.size { schedules[at].end_holds(members[at].due, weeks) }
 }
