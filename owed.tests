@@ -54,6 +54,13 @@ fn required(case: Case, service: Service, week: Int) -> Int {
 
 fn is_due(case: Case, week: Int) -> Bool { school_days(case, week).all(date => date <= case.as_of) }
 
+fn is_in_time(case: Case, date: Date) -> Bool { date <= (case.make_ups_by else date) }
+
+// A student who still wants a make-up keeps this week's held time listed.
+fn is_week_in_time(case: Case, week: Int) -> Bool {
+  week <= (case.make_ups_by.map(date => week_of(date)) else week)
+}
+
 fn case_with(take log: List<Session>) -> Case {
   plans = Plans { original: plan(2, []), amended: plan(2, [(individual_reading, 60)]) }
   Case { student: "Sam", as_of: november(6), plans, calendar: term(), log }
@@ -380,7 +387,7 @@ test "make-ups take only free time, and none is left idle while a session is owe
   }
 
   days = weeks(case).flat_map(week => school_days(case, week)).filter(date => date > case.as_of)
-  expect schedule.make_ups.all(each => days.has(each.date))
+  expect schedule.make_ups.all(each => days.has(each.date) and is_in_time(case, each.date))
   for date in days {
     var free = free_minutes(case.timetable, date), total = 0
     for hold in schedule.holds {
@@ -395,7 +402,8 @@ test "make-ups take only free time, and none is left idle while a session is owe
     }
 
     expect total <= case.district.most_make_up_per_day
-    has_room = total + shortest <= case.district.most_make_up_per_day
+    has_room = is_in_time(case, date)
+      and total + shortest <= case.district.most_make_up_per_day
       and free.split_where(is_free => not is_free).any(run => run.size >= shortest)
     expect not has_room or schedule.unscheduled.all((_, left) => left < shortest)
   }
@@ -526,10 +534,26 @@ test "held time matches a minute-by-minute model, in each week that's needed" (s
   })
 
   needed = weeks(case).filter(week => {
-    wants_another or schedule.make_ups.any(each => week_of(each.date) >= week)
+    (wants_another and is_week_in_time(case, week))
+      or schedule.make_ups.any(each => week_of(each.date) >= week)
   })
 
-  expect schedule.holds == needed.flat_map(week => holds_for(case, week))
+  expect schedule.holds == needed
+    .flat_map(week => holds_for(case, week))
+    .filter(hold => is_kept(case, hold, schedule.make_ups))
+}
+
+// Held time ends with the student's date, unless one of the make-ups is in its week.
+fn is_kept(case: Case, hold: Hold, make_ups: [MakeUp]) -> Bool {
+  is_in_time(case, hold.date) or make_ups.any(each => week_of(each.date) == week_of(hold.date))
+}
+
+test "a date changes no balance, and one at the calendar's end changes nothing" (seed: Int) {
+  case = some_case(seed)
+  undated = recalculate(Case { ..case, make_ups_by: none })
+  dated = recalculate(case)
+  expect dated.balances == undated.balances and dated.ledger == undated.ledger
+  expect recalculate(Case { ..case, make_ups_by: case.calendar.last_day }) == undated
 }
 
 test "the make-ups leave a week enough time on the clock for all that it requires" (seed: Int) {
@@ -774,6 +798,7 @@ fn case_around(caseload: Caseload, student: Student, holds: [Hold]) -> Case {
     district,
     log: student.log,
     timetable,
+    make_ups_by: student.make_ups_by,
   }
 }
 
@@ -923,14 +948,24 @@ test "a caseload's schedule matches a minute-by-minute model" (seed: Int) {
     if no_room.any(each => each.week == monday) { continue }
     timetables = caseload.students.map(student => case_around(caseload, student, held).timetable)
     for date in days {
-      free = timetables.map(timetable => free_minutes(timetable, date))
+      var free = timetables.map(timetable => free_minutes(timetable, date))
+      for at, case in cases {
+        if not is_in_time(case, date) { free[at] = List.filled(24 * 60, false) }
+      }
+
       offer_minutes(edit pupils, date, free, caseload.district)
     }
   }
 
-  is_wanted = pupils.any(pupil => pupil.wanted(caseload.district.shortest_make_up) is not none)
+  var wanting = List<Case>()
+  for at, pupil in pupils {
+    if pupil.wanted(caseload.district.shortest_make_up) is not none { wanting.push(cases[at]) }
+  }
+
+  make_ups = pupils.flat_map(pupil => pupil.make_ups)
   listed = weeks(cases[0]).filter(week => {
-    is_wanted or pupils.any(pupil => pupil.make_ups.any(each => week_of(each.date) >= week))
+    wanting.any(case => is_week_in_time(case, week))
+      or make_ups.any(each => week_of(each.date) >= week)
   })
 
   statement = recalculate_caseload(caseload)
@@ -938,6 +973,8 @@ test "a caseload's schedule matches a minute-by-minute model" (seed: Int) {
   for at, pupil in pupils {
     schedule = statement.students[at].schedule
     expect schedule.make_ups == pupil.make_ups
-    expect schedule.holds == pupil.holds.filter(hold => listed.has(week_of(hold.date)))
+    expect schedule.holds == pupil.holds.filter(
+      hold => listed.has(week_of(hold.date)) and is_kept(cases[at], hold, make_ups)
+    )
   }
 }

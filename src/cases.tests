@@ -131,6 +131,12 @@ fn some_log(edit rng: random.Rng, first: Date, as_of: Date) -> List<Session> {
   log
 }
 
+// It may be past, on a day without school, or after the calendar's end.
+fn some_due_date(edit rng: random.Rng, as_of: Date) -> Date? {
+  days = rng.below(pick(edit rng, [16, 36])) - 5
+  if rng.chance(0.4) { after(as_of, days) } else { none }
+}
+
 // The Mondays to Fridays under a plan that are outside the calendar. Day number 0 is a Thursday.
 pub fn days_left_out(case: Case) -> List<Date> {
   case.plans.original.effective.through(case.as_of)
@@ -173,6 +179,7 @@ pub fn some_draft(seed: Int) -> Case {
     district: some_district(edit rng),
     log: some_log(edit rng, start, as_of),
     timetable: some_timetable(edit rng, after(as_of, -3), after(as_of, 26)),
+    make_ups_by: some_due_date(edit rng, as_of),
   }
 }
 
@@ -224,6 +231,10 @@ pub fn some_caseload(seed: Int) -> Caseload {
   more_periods = some_timetable(edit rng, case.as_of, after(case.as_of, 26)).free_periods
   var students = List<Student>()
   for at in 0..1 + rng.below(5) { students.push(some_student(edit rng, at, case)) }
+  if rng.chance(0.6) {
+    for edit student in students { student.make_ups_by = some_due_date(edit rng, case.as_of) }
+  }
+
   Caseload {
     as_of: case.as_of,
     calendar: case.calendar,

@@ -29,10 +29,12 @@ test "the heading names the first and last weeks that are due, or says that none
     else => "No week is due yet."
   }
 
-  expect paragraph(text(case, statement), 0) == [
+  var expected: List<Text> = [
     "Minutes owed to Sam as of {case.as_of}",
     "The amended plan took effect on {case.plans.amended.effective}. {covered}",
   ]
+  if case.make_ups_by is some(date) { expected.push("Make-ups are due by {date}.") }
+  expect paragraph(text(case, statement), 0) == expected
 }
 
 test "the heading's third line is the date that the make-ups are due by" {
