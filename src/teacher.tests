@@ -55,6 +55,15 @@ test "students can be in a group together" {
   expect unscheduled(caseload) == [0, 0]
 }
 
+test "two groups can meet at once, whatever their subjects" {
+  math = Service { setting: :group, subject: "math" }
+  var caseload = ana_and_ben(group_reading)
+  caseload.students[1] = student_with("Ben", 30, math)
+  caseload.students[1].regular_sessions = [regular("friday", "09:00-09:30", math)]
+  expect holds(caseload) == ["", ""]
+  expect make_ups(caseload) == ["11 09:00-09:30, 13 09:00-09:30", "12 09:00-09:30"]
+}
+
 test "nobody has a make-up in a week that has no room for one student's regular time" {
   var caseload = ana_and_ben()
   caseload.students[1] = Student { ..student_with("Ben", 30), commitments: caseload.free_periods }
