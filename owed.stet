@@ -12,12 +12,17 @@ import ./src/district
 import ./src/holding { has_the_timetables, members_of }
 import ./src/ledger
 import ./src/plans { are_the_needs, is_in_a_plan }
-import ./src/schedule { are_allowed, holds_are_allowed, keeps_limits, leaves_room, uses_all_room }
+import ./src/schedule {
+  are_allowed, are_in_time, has_make_up_in, holds_are_allowed, keeps_limits, leaves_room,
+  uses_all_room,
+}
 import ./src/sessions {
   clash_is_found, has_each_absence_once, has_no_clash, no_absence_is_repeated, no_minute_is_shared,
   none_overlap, sessions_at,
 }
-import ./src/teacher { all_are_allowed, fit_caseload, holds_never_clash, leaves_room_for_all }
+import ./src/teacher {
+  all_are_allowed, fit_caseload, holds_end_with, holds_never_clash, leaves_room_for_all,
+}
 import ./src/timetable
 import ./src/turns { make_ups_never_clash }
 
@@ -194,6 +199,13 @@ pub fn recalculate(case: Case) -> Statement fails Problem {
 
   claim if succeeds { keeps_limits(result.schedule.make_ups, case.district) }
 
+  // No make-up is after the student's date, and nor is held time, unless its week has a make-up.
+  claim if succeeds and case.make_ups_by is some(due) {
+    are_in_time(result.schedule.make_ups, due) and every hold in result.schedule.holds {
+      hold.date <= due or has_make_up_in(result.schedule, hold.date.monday())
+    }
+  }
+
   claim if succeeds {
     uses_all_room(
       result.schedule,
@@ -245,6 +257,15 @@ pub fn recalculate(case: Case) -> Statement fails Problem {
   Statement { balances, schedule: make_ups, ledger }
 }
 
+// Whatever a case's date is, it's owed what it would be with none.
+pub proof fn date_changes_no_balance(case: Case) {
+  spec undated = Case { ..case, make_ups_by: none }
+
+  claim if recalculate(case) succeeds and recalculate(undated) succeeds {
+    recalculate(case).balances == recalculate(undated).balances
+  }
+}
+
 pub fn recalculate_caseload(caseload: Caseload) -> CaseloadStatement fails CaseloadProblem {
   spec has_good_names =
     caseload.students.size > 0 and caseload.students.all_distinct(student => student.name)
@@ -285,6 +306,16 @@ pub fn recalculate_caseload(caseload: Caseload) -> CaseloadStatement fails Casel
 
   claim if succeeds {
     every each in result.students { keeps_limits(each.schedule.make_ups, caseload.district) }
+  }
+
+  // No make-up is after its student's date, and nor is held time, unless its week has anyone's.
+  claim if succeeds {
+    schedules = result.students.map(each => each.schedule)
+    every at, each in schedules {
+      if caseload.students[at].make_ups_by is some(due) {
+        are_in_time(each.make_ups, due) and holds_end_with(each.holds, due, schedules)
+      }
+    }
   }
 
   check_names(caseload.students.map(student => student.name))

@@ -54,6 +54,7 @@ pub fn members_of(caseload: Caseload) -> List<Member> {
   claim every at, member in result {
     student = caseload.students[at]
     member.plans == student.plans
+      and member.due == (student.make_ups_by else caseload.calendar.last_day)
       and member.services == student.plans.services()
       and member.settled == settled_this_week(
         student.plans, caseload.calendar, student.log, caseload.district, caseload.as_of,

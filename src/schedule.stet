@@ -115,6 +115,14 @@ pub spec fn holds_are_allowed(
   }
 }
 
+pub spec fn are_in_time(make_ups: [MakeUp], due: Date) -> Bool {
+  every each in make_ups { each.date <= due }
+}
+
+pub spec fn has_make_up_in(schedule: Schedule, monday: Date) -> Bool {
+  any each in schedule.make_ups { each.date.monday() == monday }
+}
+
 // The minutes that some days require, less their `settled` sessions and the regular ones to come.
 pub spec fn lacking(
   days: [Date],
@@ -246,6 +254,11 @@ pub fn fit(
   claim are_allowed(result.make_ups, calendar, timetable, as_of)
   claim holds_are_allowed(result.holds, calendar, timetable, as_of)
   claim keeps_limits(result.make_ups, district)
+  claim are_in_time(result.make_ups, due)
+  claim every hold in result.holds {
+    hold.date <= due or has_make_up_in(result, hold.date.monday())
+  }
+
   claim uses_all_room(result, calendar, timetable, district, as_of, due)
   claim leaves_room(result, plans, plans.services(), calendar, timetable, settled, as_of)
 
@@ -290,7 +303,10 @@ pub fn fit(
     schedule.drop_late_holds(week)
   }
 
+  spec listed = schedule
   schedule.end_holds(due, Set.of(schedule.make_ups.map(each => each.date.monday())))
+  proof room_stays_used(listed, schedule, calendar, timetable, district, as_of, due)
+  proof room_stays_left(listed, schedule, plans, services, calendar, timetable, settled, as_of)
   schedule
 }
 
@@ -320,6 +336,19 @@ internal fn Schedule.drop_late_holds(edit self, last_week: Date) {
 // Ends the held time with `due`, except in the weeks of these Mondays, which have a make-up.
 // Without all of its held time, such a week would have make-ups in place of regular sessions.
 internal fn Schedule.end_holds(edit self, due: Date, make_up_weeks: Set<Date>) {
+  claim identical(@owed, old @owed)
+    and identical(@unscheduled, old @unscheduled)
+    and @make_ups == old @make_ups
+  claim every each in @holds {
+    (old @holds).has(each) and (each.date <= due or make_up_weeks.has(each.date.monday()))
+  }
+
+  claim every each in old @holds { each.date > due or @holds.has(each) }
+  claim every week: Date {
+    held_in(@holds, week) <= held_in(old @holds, week)
+      and (not make_up_weeks.has(week) or held_in(@holds, week) == held_in(old @holds, week))
+  }
+
   @holds.retain(hold => hold.date <= due or make_up_weeks.has(hold.date.monday()))
 }
 
@@ -368,6 +397,7 @@ fn Schedule.fill_week(
   }
 
   claim adds_to(old self, self, days, timetable, as_of)
+  claim if are_in_time(old @make_ups, due) { are_in_time(@make_ups, due) }
   claim held(@holds) - held(old @holds) <= lacked
   claim @make_ups == old @make_ups or held(@holds) - held(old @holds) == lacked
 
@@ -427,6 +457,7 @@ fn Schedule.fill_day(
 
   claim adds_on(old self, self, date, timetable) and ends_by(self, date, 24 * 60)
   claim held(@holds) - held(old @holds) == (old to_hold).total() - to_hold.total()
+  claim date <= due or @make_ups == old @make_ups
   claim to_hold.in_long <= (old to_hold).in_long
   claim @make_ups == old @make_ups or to_hold.in_long == 0
   claim to_hold.in_short == left_after(openings, (old to_hold).in_short, district.shortest_make_up)

@@ -9,8 +9,8 @@ import ./holding {
 }
 import ./plans { Service }
 import ./schedule {
-  Hold, Schedule, are_allowed, avoids, held, held_in, holds_are_allowed, is_before_week,
-  keeps_limits, make_ups_end_by, was_booked,
+  Hold, Schedule, are_allowed, are_in_time, avoids, has_make_up_in, held, held_in,
+  holds_are_allowed, is_before_week, keeps_limits, make_ups_end_by, was_booked,
 }
 import ./sessions { Span }
 import ./timetable { Timetable, is_all_free }
@@ -65,6 +65,20 @@ pub spec fn leaves_room_for_all(
   }
 }
 
+// No student has a make-up after their date.
+pub spec fn all_are_in_time(schedules: [Schedule], members: [Member]) -> Bool {
+  opaque
+  schedules.size == members.size
+    and every at, each in schedules { are_in_time(each.make_ups, members[at].due) }
+}
+
+// Time is held after `due` only in a week in which one of the schedules has a make-up.
+pub spec fn holds_end_with(holds: [Hold], due: Date, schedules: [Schedule]) -> Bool {
+  every hold in holds {
+    hold.date <= due or any anyone in schedules { has_make_up_in(anyone, hold.date.monday()) }
+  }
+}
+
 // `owed` has each student's minutes, in the order of `members`.
 pub fn fit_caseload(
   owed: [Map<Service, Int>],
@@ -86,11 +100,23 @@ pub fn fit_caseload(
   claim all_are_allowed(result.schedules, members, calendar, as_of)
   claim make_ups_never_clash(result.schedules) and holds_never_clash(result.schedules)
   claim leaves_room_for_all(result.schedules, members, calendar, as_of)
+  claim all_are_in_time(result.schedules, members)
+  claim every at, each in result.schedules {
+    holds_end_with(each.holds, members[at].due, result.schedules)
+  }
 
   var schedules = owed.map(each => Schedule.new(each)), no_room = List<NoRoom>()
   weeks = calendar.school_weeks()
   for done, days in weeks {
     invariant done == weeks.size or are_before_week(schedules, weeks[done][0].monday())
+    invariant schedules.size == members.size and every at, each in schedules {
+      each.owed == owed[at] and keeps_limits(each.make_ups, district)
+    }
+
+    invariant all_are_allowed(schedules, members, calendar, as_of)
+      and all_are_in_time(schedules, members)
+    invariant make_ups_never_clash(schedules) and holds_never_clash(schedules)
+    invariant leaves_room_for_all(schedules, members, calendar, as_of)
 
     if days.all(date => date <= as_of) { continue }
     if are_finished(schedules, members, days[0].monday(), district) { break }
@@ -99,6 +125,7 @@ pub fn fit_caseload(
     week = fit_week(edit schedules, members, days, district, as_of)
     no_room += week.no_room
     proof week_is_allowed(before, schedules, week, members, days, calendar, as_of)
+    proof week_is_in_time(before, schedules, week, members, days, as_of)
     proof week_makes_no_clash(before, schedules, week, members, days, as_of)
     proof week_leaves_room_for_all(before, schedules, week, members, days, calendar, as_of)
   }
@@ -106,11 +133,13 @@ pub fn fit_caseload(
   if last_listed_week(schedules, members, district) is some(last_week) {
     spec before = schedules
     drop_all_late_holds(edit schedules, last_week)
-    proof dropping_keeps_the_rules(before, schedules, last_week, members, calendar, as_of)
+    proof dropping_keeps_the_rules(before, schedules, members, calendar, as_of)
     no_room.retain(each => each.week <= last_week)
   }
 
+  spec listed = schedules
   end_all_holds(edit schedules, members)
+  proof dropping_keeps_the_rules(listed, schedules, members, calendar, as_of)
   TeacherSchedule { schedules, no_room }
 }
 
@@ -187,14 +216,14 @@ fn book_days(
   claim schedules.size == members.size and make_ups_never_clash(schedules)
   claim every at, each in schedules {
     keeps_limits(each.make_ups, district)
-      and books_around((old schedules)[at], each, days, members[at].timetable, taken)
+      and books_around((old schedules)[at], each, days, members[at], taken)
   }
 
   openings = members.map(member => member.openings(days, taken))
   for day, date in days {
     invariant every at, each in schedules {
       keeps_limits(each.make_ups, district)
-        and books_around((old schedules)[at], each, days, members[at].timetable, taken)
+        and books_around((old schedules)[at], each, days, members[at], taken)
     }
 
     invariant day == days.size or every each in schedules { make_ups_end_by(each, days[day], 0) }
@@ -209,7 +238,7 @@ fn book_days(
     spec before = schedules
     take_turns(edit schedules, date, today, district)
     prove every at, each in schedules {
-      books_around((old schedules)[at], each, days, members[at].timetable, taken)
+      books_around((old schedules)[at], each, days, members[at], taken)
         and make_ups_end_by(each, date, 24 * 60)
     } by {
       day_books_around(
@@ -219,7 +248,7 @@ fn book_days(
         date,
         today[at],
         days,
-        members[at].timetable,
+        members[at],
         taken,
       )
     }
@@ -243,14 +272,38 @@ fn last_listed_week(schedules: [Schedule], members: [Member], district: District
 }
 
 fn drop_all_late_holds(edit schedules: List<Schedule>, last_week: Date) {
+  proved require every schedule in schedules {
+    every each in schedule.make_ups { each.date.monday() <= last_week }
+  }
+
   claim schedules.size == (old schedules).size
-  claim every at, each in schedules { only_drops_holds((old schedules)[at], each, last_week) }
+  claim every at, each in schedules { only_drops_holds((old schedules)[at], each, old schedules) }
 
   for at in 0..schedules.size { schedules[at].drop_late_holds(last_week) }
 }
 
 // Ends each student's held time with their date, except in the weeks that have anyone's make-up.
 fn end_all_holds(edit schedules: List<Schedule>, members: [Member]) {
+  proved require schedules.size == members.size
+  claim schedules.size == members.size
+  claim every at, each in schedules {
+    only_drops_holds((old schedules)[at], each, old schedules)
+      and holds_end_with(each.holds, members[at].due, schedules)
+  }
+
   weeks = Set.of(schedules.flat_map(schedule => schedule.make_ups.map(each => each.date.monday())))
-  for at in 0..schedules.size { schedules[at].end_holds(members[at].due, weeks) }
+  prove every week: Date {
+    weeks.has(week) == any anyone in schedules { has_make_up_in(anyone, week) }
+  }
+
+  for at in 0..schedules.size {
+    invariant schedules.size == members.size and every i, each in schedules {
+      only_drops_holds((old schedules)[i], each, old schedules)
+        and (i >= at or every hold in each.holds {
+          hold.date <= members[i].due or weeks.has(hold.date.monday())
+        })
+    }
+
+    schedules[at].end_holds(members[at].due, weeks)
+  }
 }

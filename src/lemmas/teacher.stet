@@ -16,18 +16,20 @@ spec fn has_only_holds_on(schedule: Schedule, days: [Date], taken: [Hold]) -> Bo
   }
 }
 
-// All that's new in `after` is make-ups on these days, in free time that isn't `taken`.
+// All that's new in `after` is make-ups on these days, in time, and in free time that isn't
+// `taken`.
 spec fn books_around(
   before: Schedule,
   after: Schedule,
   days: [Date],
-  timetable: Timetable,
+  member: Member,
   taken: [Hold],
 ) -> Bool {
   after.owed == before.owed and after.holds == before.holds and every each in after.make_ups {
     was_booked(before.make_ups, each)
       or (days.has(each.date)
-        and is_all_free(timetable, each.date, each.time)
+        and each.date <= member.due
+        and is_all_free(member.timetable, each.date, each.time)
         and avoids(taken, each.date, each.time))
   }
 }
@@ -39,17 +41,17 @@ proof fn day_books_around(
   date: Date,
   openings: [Span],
   days: [Date],
-  timetable: Timetable,
+  member: Member,
   taken: [Hold],
 ) {
-  require books_around(first, before, days, timetable, taken)
+  require books_around(first, before, days, member, taken)
     and books_in(before, after, date, openings)
   require days.has(date) and make_ups_end_by(before, date, 0)
   require every span in openings {
-    is_all_free(timetable, date, span) and avoids(taken, date, span)
+    date <= member.due and is_all_free(member.timetable, date, span) and avoids(taken, date, span)
   }
 
-  claim books_around(first, after, days, timetable, taken) and make_ups_end_by(after, date, 24 * 60)
+  claim books_around(first, after, days, member, taken) and make_ups_end_by(after, date, 24 * 60)
 }
 
 // All that's new in `after` is one later week's holds, and make-ups around them if they all fit.
@@ -77,7 +79,7 @@ spec fn adds_week(
           was_booked(before[at].make_ups, each)
             or (week.no_room.is_empty()
               and days.has(each.date)
-              and each.date > as_of
+              and as_of < each.date <= members[at].due
               and is_all_free(members[at].timetable, each.date, each.time)
               and avoids(week.taken, each.date, each.time))
         }
@@ -100,6 +102,18 @@ proof fn week_is_allowed(
   claim every later: Date {
     if later > days[0].monday() { are_before_week(after, later) }
   }
+}
+
+proof fn week_is_in_time(
+  before: [Schedule],
+  after: [Schedule],
+  week: HeldWeek,
+  members: [Member],
+  days: [Date],
+  as_of: Date,
+) {
+  require adds_week(before, after, week, members, days, as_of) and all_are_in_time(before, members)
+  claim all_are_in_time(after, members)
 }
 
 proof fn week_makes_no_clash(
@@ -184,30 +198,28 @@ proof fn week_leaves_room_for_all(
   }
 }
 
-// All that's changed is that some holds after the last week are gone.
-spec fn only_drops_holds(before: Schedule, after: Schedule, last_week: Date) -> Bool {
+// All that's changed is that some holds are gone, from weeks in which nobody has a make-up.
+spec fn only_drops_holds(before: Schedule, after: Schedule, everyone: [Schedule]) -> Bool {
   after.owed == before.owed
     and after.make_ups == before.make_ups
     and (every each in after.holds { before.holds.has(each) })
-    and every week: Date {
-      week > last_week or held_in(after.holds, week) == held_in(before.holds, week)
+    and every anyone in everyone {
+      every each in anyone.make_ups {
+        held_in(after.holds, each.date.monday()) == held_in(before.holds, each.date.monday())
+      }
     }
 }
 
 proof fn dropping_keeps_the_rules(
   before: [Schedule],
   after: [Schedule],
-  last_week: Date,
   members: [Member],
   calendar: Calendar,
   as_of: Date,
 ) {
   require before.size == after.size
-    and every at, each in after { only_drops_holds(before[at], each, last_week) }
-  require every schedule in before {
-    every each in schedule.make_ups { each.date.monday() <= last_week }
-  }
-
+    and every at, each in after { only_drops_holds(before[at], each, before) }
+  claim if all_are_in_time(before, members) { all_are_in_time(after, members) }
   claim if all_are_allowed(before, members, calendar, as_of) {
     all_are_allowed(after, members, calendar, as_of)
   }
