@@ -161,6 +161,7 @@ pub fn Plans.needs(self, calendar: Calendar, as_of: Date) -> List<Need> {
           or (need.week == days[0].monday() and services[..position].has(need.service))
       }
 
+      // So a new need repeats none of them. Without this step, the proof takes a long search.
       invariant needs.all_distinct(need => (need.week, need.service))
 
       minutes = @required(service, days)

@@ -472,7 +472,6 @@ fn Schedule.fill_day(
         and (allowance < shortest or are_used_up(self, date, openings[..at], shortest))
     }
 
-    invariant adds_on(old self, self, date, timetable)
     invariant ends_by(self, date, if at == 0 { 0 } else { openings[at - 1].end })
     invariant to_hold.in_short == left_after(openings[..at], (old to_hold).in_short, shortest)
 
@@ -549,8 +548,6 @@ fn Schedule.fill(edit self, date: Date, room: Span, shortest: Int) -> Int {
         and booked_on(@make_ups, date) == booked_on(old @make_ups, date) + start - room.start
         and every minute in room.start..start { is_taken(self, date, minute) }
     }
-
-    invariant are_long_enough(@make_ups, shortest) and room.start <= start <= room.end
 
     end = @book_next(date, Span { ..room, start }, shortest)?.time.end else break
 

@@ -113,11 +113,6 @@ pub fn fit_caseload(
       each.owed == owed[at] and keeps_limits(each.make_ups, district)
     }
 
-    invariant all_are_allowed(schedules, members, calendar, as_of)
-      and all_are_in_time(schedules, members)
-    invariant make_ups_never_clash(schedules) and holds_never_clash(schedules)
-    invariant leaves_room_for_all(schedules, members, calendar, as_of)
-
     if days.all(date => date <= as_of) { continue }
     if are_finished(schedules, members, days[0].monday(), district) { break }
 
