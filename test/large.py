@@ -1,7 +1,8 @@
 #!/usr/bin/env python3
 # Runs the built program on far more than one student ever has: thirteen years with twenty
 # services and twelve sessions a day, and then a calendar that runs to the last date there is.
-# Last comes a caseload of a hundred students, who are each owed a year's minutes.
+# Last comes a caseload of a hundred students, who are each owed a year's minutes. Both are also
+# run with dates for the make-ups.
 import datetime
 import json
 import os
@@ -20,6 +21,11 @@ def run(case, *options):
         check=True,
     )
     return json.loads(done.stdout)
+
+
+def minutes(time):
+    start, end = (int(clock[:2]) * 60 + int(clock[3:]) for clock in time.split("-"))
+    return end - start
 
 
 def plan(effective, setting):
@@ -56,7 +62,13 @@ statement = run(case)
 assert [balance["owed"] for balance in statement["balances"]] == [owed] * 10 + [0] * 10
 assert sum(statement["unscheduled"].values()) == 0
 
+# A year has 52 weeks of 35 free hours, of which 25 are held.
 case["calendar"]["last_day"] = "9999-12-31"
+due = str(dates[-1] + DAY * 7 * 52)
+statement = run({**case, "make_ups_by": due})
+assert sum(statement["unscheduled"].values()) == owed * 10 - 52 * 10 * 60
+assert max(each["date"] for each in statement["make_ups"] + statement["holds"]) == due
+
 case["timetable"] = {}
 assert sum(run(case)["unscheduled"].values()) == owed * 10
 
@@ -95,3 +107,15 @@ assert len(statement["students"]) == 100 and statement["no_room"] == []
 for each in statement["students"]:
     assert [balance["owed"] for balance in each["balances"]] == [52 * 3, 52 * 30]
     assert sum(each["unscheduled"].values()) == 0
+
+# Each student's date is a day later than the last one's, which is too soon for most of them.
+for number, each in enumerate(caseload["students"]):
+    each["make_ups_by"] = str(dates[52 * 5 - 1] + DAY * number)
+
+statement = run(caseload, "--caseload")
+for given, each in zip(caseload["students"], statement["students"], strict=True):
+    assert [balance["owed"] for balance in each["balances"]] == [52 * 3, 52 * 30]
+    assert all(make_up["date"] <= given["make_ups_by"] for make_up in each["make_ups"])
+    booked = sum(minutes(make_up["time"]) for make_up in each["make_ups"])
+    assert booked + sum(each["unscheduled"].values()) == 52 * 33
+    assert (booked > 0) == (given["make_ups_by"] >= str(dates[52 * 5]))
