@@ -69,3 +69,74 @@ examples/caseload.json (09:00-09:30, Monday to Wednesday), with the calendar run
    minutes or none, and the report doesn't point to the order.
 8. **A calendar that ends in 9999 is slow for a caseload.** 25 students who are each owed 35
    minutes of group reading, with a shortest make-up of 30, took 61 s. Ending it in 2099 took 0.7 s.
+
+## 2027-01-07, a second look, of 4f0597c
+The code is the same as in the review above, so its bug and its eight points still stand.
+
+### What was tried
+- 6,000 random caseloads with no dates, against a build of d65ab5b, from before `make_ups_by`. The
+  reports, ledgers and JSON were the same, as the ticket asks.
+- The same caseloads with each session split in two, the logs shuffled, and the free periods and
+  regular sessions listed twice. No balance, make-up or held time changed. Nor did dropping a missed
+  session or reordering a plan change what's owed.
+- Adding a delivered session, or changing a missed one to excused or delivered. A student's total
+  debt rose only once, by one minute of rounding.
+- Living out 3,737 of those schedules: logging their regular sessions, held time and make-ups, and
+  running again. None was refused, and nobody was then owed more than had been unscheduled.
+- README.md's library example, from a new project. It compiles, and agrees with the command.
+- Other ways to write times, dates and numbers, a byte order mark, UTF-16, nulls, deep nesting,
+  control characters in subjects, a caseload inside a caseload, a folder, a pipe and a full disk.
+  Each was answered or refused, with no panic.
+- 200 students with two years of debt and no regular sessions, which took about 1 s. A single case
+  with a calendar to 9999 took under 3 s.
+
+### Bug
+**Parts of a minute are carried between weeks, though README.md and NOTES.md say that they aren't.**
+It's small, but it takes only an ordinary case: 45-minute groups at 2 for 1.
+
+```json
+{"student": "Ana", "as_of": "2027-01-15",
+ "calendar": {"first_day": "2027-01-04", "last_day": "2027-01-29"},
+ "plans": {
+   "original": {"effective": "2027-01-04", "requires": []},
+   "amended": {"effective": "2027-01-04", "requires": [
+     {"service": "individual reading", "minutes_per_week": 60}]}},
+ "district": {"substitutions": [
+   {"from": "group reading", "to": "individual reading", "minutes": 2, "count_as": 1}]},
+ "log": [
+   {"date": "2027-01-05", "time": "09:00-09:45", "service": "group reading", "outcome": "delivered"},
+   {"date": "2027-01-12", "time": "09:00-09:45", "service": "group reading", "outcome": "delivered"}]}
+```
+
+- **The right answer:** 44 substituted, and 76 owed. Each week is worth 22.5 minutes, just as in the
+  last of README.md's "Three limits", where two such weeks count "as 22 and 22, and not as 45".
+  NOTES.md agrees that fractions go to the student, and "aren't carried between weeks".
+- **What it did:** 45 substituted, and 75 owed. The ledger credits the first week with one more
+  minute, from "1 on 2027-01-05, 1 on 2027-01-12". Over 36 such weeks it credits 810, and not 792.
+- 45 is within the district's rate, and README.md also promises that no minute is owed while unused
+  time could settle it. The two promises conflict here, so the owner may prefer to change the words.
+
+### For the owner to decide
+These follow the written rules, but could hurt a user. They use the week and free periods of
+examples/caseload.json, unless they give others.
+
+9. **One student's week away stops everyone's make-ups.** Ben is owed nothing, and has a commitment
+   all day from 2027-01-11 to 2027-01-15. The report says "no room" for his regular time, and Ana
+   gets none of her 90 minutes. The three free periods, which Ben couldn't use, stay empty.
+10. **A make-up can be put off for months to gain one minute.** Ana is owed 31, and the shortest
+    make-up is 20. The teacher is free each Monday at 09:00-09:30, and for an hour on 2027-06-10.
+    With a calendar to June, her only make-up is on that day, though 30 would fit on 2027-01-11.
+11. **A moved make-up leaves an empty period that another student needs.** The shortest make-up is
+    20, and the free periods are Monday 09:00-09:30 and Tuesday 09:00-09:40. Ana is owed 35. Ben is
+    owed 30, and can't come on Tuesday. Ana has Tuesday, Monday is empty, and Ben has nothing.
+12. **Held time can be too short to teach in.** Ana requires 31, has no regular session, and the
+    shortest make-up is 15. Monday is held, and then Tuesday 09:00-09:01, with a make-up at 09:01.
+13. **An absence that counts for nothing isn't listed,** as delivered time is. An excused half hour
+    that's logged as "individual Reading" is owed as "Not offered". Neither the report nor the
+    ledger mentions that session.
+14. **A mistyped closure can wipe out the debt.** With a holiday from 2026-01-18 to 2027-01-18, in
+    a calendar that begins on 2027-01-04, a case that's owed 60 says "No week is due yet" and
+    "Nothing is left to schedule." The report never says how many school days it counted.
+15. **A holiday forgives part of an earlier missed session.** Ana requires 60, in half hours on
+    Tuesday and Thursday, and misses one. The next Monday is closed, and she has her usual two
+    sessions. She's then owed 18 and not 30, though she has had no make-up.
