@@ -1,7 +1,7 @@
 import ./balances { Balance, balance }
 import ./fixtures {
-  group_rate, group_reading, individual_reading, individual_writing, make_up, november, plan,
-  session, term,
+  group_phonics, group_rate, group_reading, individual_reading, individual_writing, make_up,
+  november, plan, session, term,
 }
 
 import ./plans { Minutes, Service }
@@ -107,14 +107,13 @@ test "substitutions don't chain" {
 }
 
 test "equal rates go in the district's order, even if another order would leave less owed" {
-  phonics = Service { setting: :group, subject: "phonics" }
   amended = plan(2, [(individual_reading, 30), (individual_writing, 30)])
   plans = Plans { original: plan(2, []), amended }
-  log = [session(2, 60, group_reading), session(3, 60, phonics)]
+  log = [session(2, 60, group_reading), session(3, 60, group_phonics)]
   reading = group_rate(2, 1)
   writing = Rate { ..reading, to: individual_writing }
   for (first, second, left) in [(reading, writing, 30), (writing, reading, 0)] {
-    district = District { substitutions: [first, second, Rate { ..reading, from: phonics }] }
+    district = District { substitutions: [first, second, Rate { ..reading, from: group_phonics }] }
     expect credit(plans, term(), log, district, november(6)).open == [0, left]
   }
 }
@@ -127,4 +126,55 @@ test "two weeks' half minutes don't add up to a minute" {
   ]
   ledger = credited(log, 20, District { substitutions: [group_rate(4, 3)] })
   expect balance(ledger, individual_reading).substituted == 44
+}
+
+// Phonics counts as individual reading, and a minute of that as so many of group reading.
+fn two_rates(count_as: Minutes = 2) -> District {
+  District {
+    substitutions: [
+      Rate { from: group_phonics, to: individual_reading, minutes: 2, count_as: 1 },
+      Rate { from: individual_reading, to: group_reading, minutes: 1, count_as },
+    ],
+  }
+}
+
+fn phonics_and_absence() -> List<Session> {
+  [session(2, 60, group_phonics), session(3, 30, individual_reading, :excused)]
+}
+
+// The balances of a week that requires 30 minutes of individual reading and 60 of group reading.
+fn one_week(log: [Session], district: District) -> (Balance, Balance) {
+  both = plan(2, [(individual_reading, 30), (group_reading, 60)])
+  ledger = credit(Plans { original: both, amended: both }, term(), log, district, november(6))
+  (balance(ledger, individual_reading), balance(ledger, group_reading))
+}
+
+test "an absence cancels none of a service that attending would have added nothing to" {
+  (individual, group) = one_week(phonics_and_absence(), two_rates(each(2, 1)))
+  expect (individual.substituted, individual.owed) == (30, 0)
+  expect (group.excused, group.not_offered, group.owed) == (0, 60, 60)
+}
+
+test "an absence cancels as much as attending would have freed a substitute to give" {
+  var district = two_rates()
+  district.substitutions.push(Rate {
+    from: group_phonics,
+    to: group_reading,
+    minutes: 3,
+    count_as: 1,
+  })
+
+  (individual, group) = one_week(phonics_and_absence(), district)
+  expect (individual.substituted, group.excused, group.owed) == (30, 20, 40)
+}
+
+test "an absence goes to its own service if no substitute has covered that" {
+  (individual, group) = one_week([session(3, 30, individual_reading, :excused)], two_rates())
+  expect (individual.excused, group.owed) == (30, 60)
+}
+
+test "an absence that's owed anyway isn't limited by what attending would have earned" {
+  (_, group) =
+    one_week(phonics_and_absence(), District { ..two_rates(), excused_time_is_owed: true })
+  expect (group.excused, group.owed) == (60, 60)
 }

@@ -9,6 +9,7 @@ import ./sessions { Outcome, Session, Span }
 import ./timetable { Day, Period, RegularSession }
 
 pub const group_reading = Service { setting: :group, subject: "reading" }
+pub const group_phonics = Service { setting: :group, subject: "phonics" }
 pub const individual_reading = Service { setting: :individual, subject: "reading" }
 pub const individual_writing = Service { setting: :individual, subject: "writing" }
 
