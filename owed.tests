@@ -2,7 +2,7 @@
 // minute at a time, and share no arithmetic with the library.
 import random
 import ./src/cases {
-  after, days_left_out, pick, services, some_case, some_caseload, some_draft,
+  after, days_left_out, pick, services, some_case, some_caseload, some_draft, some_week,
   with_calendar_extended,
 }
 import ./src/fixtures {
@@ -335,6 +335,28 @@ test "every required minute is accounted for, and no usable minute is left out" 
       }
 
       expect rate.to != need.service or spare * rate.count_as < rate.minutes
+    }
+  }
+}
+
+fn with_absences_as(outcome: Outcome, take case: Case) -> Case {
+  log = case.log.map(each => if each.outcome == :excused {
+    Session { ..each, outcome }
+  } else {
+    each
+  })
+
+  Case { ..case, log }
+}
+
+test "being excused leaves no less owed than attending, and no more than missing" (seed: Int) {
+  var rng = random.new(seed)
+  for _ in 0..20 {
+    case = some_week(edit rng)
+    attended = recalculate(with_absences_as(:delivered, case)).balances
+    missed = recalculate(with_absences_as(:missed, case)).balances
+    for at, excused in recalculate(case).balances {
+      expect attended[at].owed <= excused.owed <= missed[at].owed
     }
   }
 }

@@ -5,7 +5,7 @@ import time { Date }
 import ./calendar { Calendar, Closure }
 import ./caseload { Caseload, Student }
 import ./district { District, Rate }
-import ./fixtures { group_reading, individual_reading, individual_writing }
+import ./fixtures { group_reading, individual_reading, individual_writing, january, january_case }
 import ../owed { Case }
 import ./plans { Plan, Plans, Requirement, Service }
 import ./sessions { Outcome, Session, Span }
@@ -181,6 +181,24 @@ pub fn some_draft(seed: Int) -> Case {
     timetable: some_timetable(edit rng, after(as_of, -3), after(as_of, 26)),
     make_ups_by: some_due_date(edit rng, as_of),
   }
+}
+
+// One full week of regular sessions, each delivered or excused, in a district that lets absences
+// off. Its services compete for substitutes far more often than those of `some_case` do.
+pub fn some_week(edit rng: random.Rng) -> Case {
+  var log = List<Session>()
+  for day in 4..=8 {
+    log.push(Session {
+      date: january(day),
+      time: some_span(edit rng, 9),
+      service: pick(edit rng, services),
+      outcome: pick(edit rng, [Outcome.delivered, :excused]),
+    })
+  }
+
+  plan = some_plan(edit rng, january(4))
+  district = District { ..some_district(edit rng), excused_time_is_owed: false }
+  Case { ..january_case(8), plans: Plans { original: plan, amended: plan }, district, log }
 }
 
 // The student's sessions are in an hour of their own, so that no two logs clash.
