@@ -12,7 +12,9 @@
 2. Group time counts toward individual time only at the rate that the district allows, and so does
    any other substitute.
 3. Every required minute is accounted for: it's credited, excused or owed.
-4. An absence never cancels more than that session would have earned, in its own week.
+4. An absence never cancels more than that session would have earned, in its own week. Excused
+   absences never leave a service lacking less in their week than attending those sessions would
+   have.
 5. Make-ups never replace regular time: a week with a make-up has all the time that it still
    requires either in the timetable or held. Nobody is booked twice at once.
 6. Minutes that can't be scheduled stay visibly owed.
@@ -48,6 +50,9 @@
   with ties in the district's order. There's no search for the smallest possible debt.
 - Substitutions go one way and don't chain. A rate may be above one for one.
 - An excused absence isn't owed, unless the district's rule says so.
+- Absences that aren't owed cancel a service's minutes only down to what it would lack had the
+  student come to them all, counting just that week's regular sessions. An absence that excuses
+  nothing, such as one on a closed day, isn't among those that they're supposed to have come to.
 - Time that was missed before the amendment is still owed, as the original plan's service.
 - An absence from a group excuses individual time only at the district's rate. With no rate it
   excuses none, and neither it nor a missed group session shows in the individual balance.

@@ -165,7 +165,10 @@ pub fn recalculate(case: Case) -> Statement fails Problem {
   }
 
   claim if succeeds {
-    is_fully_credited(result.ledger, case.plans, case.calendar, case.as_of)
+    floors = crediting.excused_floors(
+      result.ledger.needs, case.plans, case.calendar, case.log, case.district,
+    )
+    is_fully_credited(result.ledger, floors, case.plans, case.calendar, case.as_of)
   }
 
   // Each service of either plan has one balance, so no need is left out of them or is in two.

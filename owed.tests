@@ -236,9 +236,14 @@ fn Model.new(take case: Case) -> Model {
   Model { case, open, unused }
 }
 
-// Counts the sessions that `may_count` toward a week, at each rate in turn. Every generated rate is
-// a whole number of twelfths.
-fn Model.step(edit self, outcome: Outcome, may_count: fn(Session, Int) -> Bool) {
+// Counts the sessions that `may_count` toward a week, at each rate in turn, while more is open than
+// its floor. Every generated rate is a whole number of twelfths.
+fn Model.step(
+  edit self,
+  outcome: Outcome,
+  may_count: fn(Session, Int) -> Bool,
+  floors: Map<(Service, Int), Int> = Map(),
+) {
   own = services.map(service => Rate { from: service, to: service, minutes: 1, count_as: 1 })
   substitutes = @case.district.substitutions.sorted_by(rate => -12 * rate.count_as / rate.minutes)
   for rate in own + substitutes {
@@ -254,7 +259,8 @@ fn Model.step(edit self, outcome: Outcome, may_count: fn(Session, Int) -> Bool) 
 
       edit open = @open.get_or_insert((rate.to, week), 0)
       var gained = 0, taken = 0
-      while gained < open and (gained + 1) * rate.minutes <= pool.size * rate.count_as {
+      floor = floors.get((rate.to, week)) else 0
+      while open - gained > floor and (gained + 1) * rate.minutes <= pool.size * rate.count_as {
         gained += 1
         while taken * rate.count_as < gained * rate.minutes { taken += 1 }
       }
@@ -276,13 +282,24 @@ fn is_absence_from(case: Case, session: Session, week: Int) -> Bool {
     and session.date >= case.plans.original.effective
 }
 
+// What each service would lack in each week, had the student come to that week's excused sessions.
+fn open_if_attended(take case: Case) -> Map<(Service, Int), Int> {
+  log = case.log.filter(
+    each => each.outcome != :excused or is_absence_from(case, each, week_of(each.date))
+  )
+  var model = Model(with_absences_as(:delivered, Case { ..case, log }))
+  model.step(:delivered, (each, week) => not each.is_make_up and week_of(each.date) == week)
+  model.open
+}
+
 test "with substitutions, each balance matches a minute-by-minute model" (seed: Int) {
-  case = some_case(seed)
+  var rng = random.new(seed)
+  case = each(some_case(seed), some_week(edit rng))
   is_owed = case.district.excused_time_is_owed
   var model = Model(case)
   model.step(:delivered, (each, week) => not each.is_make_up and week_of(each.date) == week)
   if not is_owed {
-    model.step(:excused, (each, week) => is_absence_from(case, each, week))
+    model.step(:excused, (each, week) => is_absence_from(case, each, week), open_if_attended(case))
   }
 
   model.step(:delivered, (each, week) => {

@@ -67,15 +67,16 @@ spec fn has_all_it_can(
 }
 
 // No minute is owed while time that would settle it is left over, and none is "not offered" while
-// an absence that would explain it is.
+// an absence that would explain it is. But an absence that isn't owed may stop at the need's floor.
 pub spec fn is_fully_credited(
   ledger: Ledger,
+  floors: [Int],
   plans: Plans,
   calendar: Calendar,
   as_of: Date,
 ) -> Bool {
   opaque
-  every at, need in ledger.needs {
+  floors.size == ledger.needs.size and every at, need in ledger.needs {
     every outcome: Outcome {
       short = if leaves_owed(outcome, ledger.district) {
         ledger.open[at]
@@ -83,7 +84,10 @@ pub spec fn is_fully_credited(
         unmet(ledger, at)
       }
 
-      short == 0 or has_all_it_can(ledger, need, outcome, plans, calendar, as_of)
+      is_let_off = outcome == :excused and not ledger.district.excused_time_is_owed
+      short == 0
+        or (is_let_off and short <= floors[at])
+        or has_all_it_can(ledger, need, outcome, plans, calendar, as_of)
     }
   }
 }
@@ -97,12 +101,18 @@ pub fn credit(
 ) -> Ledger {
   claim result.log == log and result.district == district
   claim are_the_needs(result.needs, plans, calendar, as_of)
-  claim is_fully_credited(result, plans, calendar, as_of)
+  claim is_fully_credited(
+    result,
+    excused_floors(result.needs, plans, calendar, log, district),
+    plans,
+    calendar,
+    as_of,
+  )
 
   var ledger = Ledger.new(district, copy log, plans.needs(calendar, as_of))
   rates = district.rates(plans.services())
-  in_order =
-    List.filled_by(log.size, at => Size(at)).sorted_by(at => (log[at].date, log[at].time.start))
+  no_floors = List.filled(ledger.needs.size, 0)
+  in_order = by_time(log)
   regular = in_order.filter(at => not log[at].is_make_up)
   on_required_days = regular.filter(at => is_required_day(log[at].date, plans, calendar))
 
@@ -126,31 +136,68 @@ pub fn credit(
   prove has_every_rate(rates, ledger.district, ledger.needs)
   prove every at in 0..ledger.needs.size { unmet(ledger, at) == ledger.open[at] }
 
-  count_pass(edit ledger, rates, regular, :delivered, :own_week)
+  count_pass(edit ledger, rates, regular, :delivered, :own_week, no_floors)
 
   // Absences that aren't owed go before spare time, so that it isn't wasted on them.
+  floors = excused_floors(ledger.needs, plans, calendar, log, district)
   if not district.excused_time_is_owed {
-    count_pass(edit ledger, rates, on_required_days, :excused, :own_week)
+    count_pass(edit ledger, rates, on_required_days, :excused, :own_week, floors)
   }
 
   spec after_excused = ledger
-  count_pass(edit ledger, rates, spare, :delivered, :earlier_weeks_too)
+  count_pass(edit ledger, rates, spare, :delivered, :earlier_weeks_too, no_floors)
   spec after_spare = ledger
   prove every at in 0..ledger.needs.size { unmet(ledger, at) == ledger.open[at] }
 
   // All that's open now is owed, and the remaining passes only say why.
   if district.excused_time_is_owed {
-    count_pass(edit ledger, rates, on_required_days, :excused, :own_week)
+    count_pass(edit ledger, rates, on_required_days, :excused, :own_week, floors)
   }
 
   spec before_missed = ledger
-  count_pass(edit ledger, rates, on_required_days, :missed, :own_week)
+  count_pass(edit ledger, rates, on_required_days, :missed, :own_week, no_floors)
   prove every at in 0..ledger.needs.size { unmet(ledger, at) == after_spare.open[at] }
   spec excused = if district.excused_time_is_owed { before_missed } else { after_excused }
-  proof nothing_is_left(after_spare, ledger, :delivered, rates, spare, plans, calendar, as_of)
-  proof nothing_is_left(excused, ledger, :excused, rates, on_required_days, plans, calendar, as_of)
-  proof nothing_is_left(ledger, ledger, :missed, rates, on_required_days, plans, calendar, as_of)
+  proof nothing_is_left(
+    after_spare, ledger, :delivered, rates, spare, no_floors, plans, calendar, as_of,
+  )
+  proof nothing_is_left(
+    excused, ledger, :excused, rates, on_required_days, floors, plans, calendar, as_of,
+  )
+  proof nothing_is_left(
+    ledger, ledger, :missed, rates, on_required_days, no_floors, plans, calendar, as_of,
+  )
   ledger
+}
+
+// The minutes of each need that excused absences may not cancel. That's what it would lack had the
+// student come to them all, counting just its own week's regular sessions.
+pub fn excused_floors(
+  needs: [Need],
+  plans: Plans,
+  calendar: Calendar,
+  log: [Session],
+  district: District,
+) -> List<Int> {
+  claim result.size == needs.size and every floor in result { floor >= 0 }
+
+  // Absences that are owed anyway cancel nothing, so they need no limit.
+  no_floors = List.filled(needs.size, 0)
+  if district.excused_time_is_owed { return no_floors }
+
+  attended = log
+    .filter(session => is_settled(session, plans, calendar, district))
+    .map(session => Session { ..session, outcome: :delivered })
+  in_order = by_time(attended)
+  rates = district.rates(plans.services())
+  var ledger = Ledger.new(district, attended, copy needs)
+  count_pass(edit ledger, rates, in_order, :delivered, :own_week, no_floors)
+  ledger.open
+}
+
+// The positions of the sessions, from the earliest to the latest.
+fn by_time(log: [Session]) -> List<Size> {
+  List.filled_by(log.size, at => Size(at)).sorted_by(at => (log[at].date, log[at].time.start))
 }
 
 // A day that requires nothing has no time to excuse or to miss.
@@ -172,24 +219,31 @@ pub fn settled_this_week(
   as_of: Date,
 ) -> List<Session> {
   week = week_in_progress(calendar, as_of)
-  log
-    .filter(session => session.date.monday() == week and not session.is_make_up)
-    .filter(session => match session.outcome {
-      :delivered => true
-      :excused =>
-        not district.excused_time_is_owed and is_required_day(session.date, plans, calendar)
-      :missed => false
-    })
+  log.filter(
+    session => session.date.monday() == week and is_settled(session, plans, calendar, district)
+  )
 }
 
-// The latest needs go first, since fewer sessions can count toward them.
+// It's a regular session that the student has had, or that the district lets off.
+fn is_settled(session: Session, plans: Plans, calendar: Calendar, district: District) -> Bool {
+  not session.is_make_up and match session.outcome {
+    :delivered => true
+    :excused => not district.excused_time_is_owed and is_required_day(session.date, plans, calendar)
+    :missed => false
+  }
+}
+
+// Counts toward each need until it's down to its floor. The latest go first, since fewer sessions
+// can count toward them.
 fn count_pass(
   edit ledger: Ledger,
   rates: [Rate],
   sessions: [Size],
   outcome: Outcome,
   reach: Reach,
+  floors: [Int],
 ) {
+  proved require floors.size == ledger.needs.size and every floor in floors { floor >= 0 }
   proved require every rate in rates { ledger.district.allows(rate) }
   proved require are_by_date(ledger.log, sessions)
   claim ledger.log == old ledger.log and ledger.district == old ledger.district
@@ -197,11 +251,13 @@ fn count_pass(
   // The first pass leaves later weeks' sessions for the pass that spends spare time.
   spec is_thorough = outcome != :delivered or reach == :earlier_weeks_too
   claim follows(ledger, old ledger, outcome)
-  claim if is_thorough { are_exhausted(ledger, outcome, rates, sessions) }
+  claim if is_thorough { are_exhausted(ledger, outcome, rates, sessions, floors) }
 
   for done, rate in rates {
     // Counting only uses minutes up, so a rate that has given all it can never has more to give.
-    invariant if is_thorough { are_exhausted(ledger, outcome, rates[..done], sessions) }
+    invariant if is_thorough {
+      are_exhausted(ledger, outcome, rates[..done], sessions, floors)
+    }
 
     spec start = ledger
     pool = sessions.filter(at => ledger.log[at].service == rate.from and ledger.unused[at] > 0)
@@ -209,11 +265,12 @@ fn count_pass(
       invariant follows(ledger, start, outcome)
       invariant if is_thorough {
         every at in need..ledger.needs.size {
-          ledger.needs[at].service != rate.to or is_exhausted(ledger, at, outcome, rate, sessions)
+          ledger.needs[at].service != rate.to
+            or is_exhausted(ledger, at, outcome, rate, sessions, floors[at])
         }
       }
 
-      if ledger.needs[need].service != rate.to or ledger.open[need] == 0 { continue }
+      if ledger.needs[need].service != rate.to or ledger.open[need] <= floors[need] { continue }
       week = ledger.needs[need].week
       first = pool.partition_point(at => ledger.log[at].date < week)
       end = match reach {
@@ -232,22 +289,35 @@ fn count_pass(
         pool_is_partitioned(ledger.log, pool, week)
       }
 
-      ledger.count(need, outcome, rate, pool[first..end])
-      prove if is_thorough { is_exhausted(ledger, need, outcome, rate, sessions) } by {
-        stays_exhausted(ledger, ledger, need, outcome, rate, pool[first..end], sessions)
+      ledger.count(need, outcome, rate, pool[first..end], floors[need])
+      prove if is_thorough {
+        is_exhausted(ledger, need, outcome, rate, sessions, floors[need])
+      } by {
+        stays_exhausted(
+          ledger,
+          ledger,
+          need,
+          outcome,
+          rate,
+          pool[first..end],
+          sessions,
+          floors[need],
+        )
       }
 
       prove every at in need + 1..ledger.needs.size {
         if is_thorough and ledger.needs[at].service == rate.to {
-          is_exhausted(ledger, at, outcome, rate, sessions)
+          is_exhausted(ledger, at, outcome, rate, sessions, floors[at])
         }
       } by {
-        stays_exhausted(before, ledger, at, outcome, rate, sessions, sessions)
+        stays_exhausted(before, ledger, at, outcome, rate, sessions, sessions, floors[at])
       }
     }
 
-    prove if is_thorough { are_exhausted(ledger, outcome, rates[..done], sessions) } by {
-      all_stay_exhausted(start, ledger, outcome, outcome, rates[..done], sessions)
+    prove if is_thorough {
+      are_exhausted(ledger, outcome, rates[..done], sessions, floors)
+    } by {
+      all_stay_exhausted(start, ledger, outcome, outcome, rates[..done], sessions, floors)
     }
   }
 }

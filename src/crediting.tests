@@ -178,3 +178,19 @@ test "an absence that's owed anyway isn't limited by what attending would have e
     one_week(phonics_and_absence(), District { ..two_rates(), excused_time_is_owed: true })
   expect (group.excused, group.owed) == (60, 60)
 }
+
+test "a session that can't be excused doesn't let another absence cancel more" {
+  other = each(
+    session(7, 30, individual_reading, :excused),
+    make_up(session(4, 30, individual_reading, :excused)),
+    session(4, 30, individual_reading, :missed),
+  )
+  (_, group) = one_week(phonics_and_absence() + [other], two_rates())
+  expect (group.excused, group.owed) == (0, 60)
+}
+
+test "what an absence doesn't cancel can be made up like any other shortfall" {
+  log = phonics_and_absence() + [make_up(session(4, 25, group_reading))]
+  (_, group) = one_week(log, two_rates())
+  expect (group.delivered, group.excused, group.owed) == (25, 0, 35)
+}

@@ -127,17 +127,19 @@ pub spec fn at_hand(
   })
 }
 
-// Either the need is full, or what's left of the candidates isn't worth a minute at this rate.
+// Either the need is down to its floor, or what's left of the candidates isn't worth a minute at
+// this rate.
 pub spec fn is_exhausted(
   ledger: Ledger,
   need: Int,
   outcome: Outcome,
   rate: Rate,
   candidates: [Size],
+  floor: Int,
 ) -> Bool {
   opaque
   0 <= need < ledger.needs.size
-    and (ledger.open[need] == 0
+    and (ledger.open[need] <= floor
       or at_hand(ledger.log, ledger.unused, ledger.needs[need], outcome, rate.from, candidates)
           * rate.count_as
         < rate.minutes)
@@ -178,13 +180,20 @@ fn is_in_time(session: Session, need: Need) -> Bool {
 
 // Counts as much as it can toward a need, from those candidates that have this outcome and the
 // rate's service. It takes them in order, and pools them so that an odd minute isn't lost from
-// each.
-pub fn Ledger.count(edit self, need: Size, outcome: Outcome, rate: Rate, candidates: [Size]) {
+// each. It stops once no more than `floor` of the need's minutes are open.
+pub fn Ledger.count(
+  edit self,
+  need: Size,
+  outcome: Outcome,
+  rate: Rate,
+  candidates: [Size],
+  floor: Int = 0,
+) {
   require need < @needs.size and rate.to == @needs[need].service
-  proved require @district.allows(rate)
+  proved require @district.allows(rate) and floor >= 0
   claim @district == old @district and @log == old @log and @needs == old @needs
   claim follows(self, old self, outcome)
-  claim is_exhausted(self, need, outcome, rate, candidates)
+  claim is_exhausted(self, need, outcome, rate, candidates, floor)
 
   usable = candidates.filter(at => {
     session = @log[at]
@@ -193,7 +202,7 @@ pub fn Ledger.count(edit self, need: Size, outcome: Outcome, rate: Rate, candida
       and is_in_time(session, @needs[need])
   })
 
-  affordable = min(@open[need], rate.worth(usable.sum(at => @unused[at])))
+  affordable = min(max(@open[need] - floor, 0), rate.worth(usable.sum(at => @unused[at])))
   prove every at in candidates {
     at < @log.size and could_count(@log[at], @needs[need], outcome, rate.from) == usable.has(at)
   }

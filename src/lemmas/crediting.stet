@@ -1,9 +1,15 @@
 part of crediting
 
-spec fn are_exhausted(ledger: Ledger, outcome: Outcome, rates: [Rate], sessions: [Size]) -> Bool {
-  every rate in rates {
+spec fn are_exhausted(
+  ledger: Ledger,
+  outcome: Outcome,
+  rates: [Rate],
+  sessions: [Size],
+  floors: [Int],
+) -> Bool {
+  floors.size == ledger.needs.size and every rate in rates {
     every at, need in ledger.needs {
-      need.service != rate.to or is_exhausted(ledger, at, outcome, rate, sessions)
+      need.service != rate.to or is_exhausted(ledger, at, outcome, rate, sessions, floors[at])
     }
   }
 }
@@ -15,16 +21,18 @@ proof fn all_stay_exhausted(
   outcome: Outcome,
   rates: [Rate],
   sessions: [Size],
+  floors: [Int],
 ) {
-  require are_exhausted(earlier, outcome, rates, sessions) and follows(later, earlier, counted)
-  claim are_exhausted(later, outcome, rates, sessions)
+  require are_exhausted(earlier, outcome, rates, sessions, floors)
+    and follows(later, earlier, counted)
+  claim are_exhausted(later, outcome, rates, sessions, floors)
 
   prove every rate in rates {
     every at, need in later.needs {
-      if need.service == rate.to { is_exhausted(later, at, outcome, rate, sessions) }
+      if need.service == rate.to { is_exhausted(later, at, outcome, rate, sessions, floors[at]) }
     }
   } by {
-    stays_exhausted(earlier, later, at, outcome, rate, sessions, sessions)
+    stays_exhausted(earlier, later, at, outcome, rate, sessions, sessions, floors[at])
   }
 }
 
@@ -36,18 +44,19 @@ spec fn has_every_rate(rates: [Rate], district: District, needs: [Need]) -> Bool
   }
 }
 
-// A need that was still open after a pass has had all that the pass's sessions can give.
+// A need that was still above its floor after a pass has had all that the pass's sessions can give.
 proof fn nothing_is_left(
   after_pass: Ledger,
   final: Ledger,
   outcome: Outcome,
   rates: [Rate],
   sessions: [Size],
+  floors: [Int],
   plans: Plans,
   calendar: Calendar,
   as_of: Date,
 ) {
-  require are_exhausted(after_pass, outcome, rates, sessions)
+  require are_exhausted(after_pass, outcome, rates, sessions, floors)
     and has_every_rate(rates, final.district, final.needs)
   require final.log == after_pass.log and final.needs == after_pass.needs
   require every at in 0..final.log.size { final.unused[at] <= after_pass.unused[at] }
@@ -58,13 +67,14 @@ proof fn nothing_is_left(
   }
 
   claim every at, need in final.needs {
-    after_pass.open[at] == 0 or has_all_it_can(final, need, outcome, plans, calendar, as_of)
+    after_pass.open[at] <= floors[at]
+      or has_all_it_can(final, need, outcome, plans, calendar, as_of)
   }
 
   log = final.log
   prove every at, need in final.needs {
     every rate in rates {
-      if after_pass.open[at] > 0 and rate.to == need.service {
+      if after_pass.open[at] > floors[at] and rate.to == need.service {
         left_over(final, need, outcome, rate.from, plans, calendar, as_of) * rate.count_as
           < rate.minutes
       }

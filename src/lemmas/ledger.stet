@@ -74,8 +74,9 @@ pub proof fn stays_exhausted(
   rate: Rate,
   tried: [Size],
   candidates: [Size],
+  floor: Int,
 ) {
-  require is_exhausted(earlier, need, outcome, rate, tried)
+  require is_exhausted(earlier, need, outcome, rate, tried, floor)
   require later.log == earlier.log and later.needs == earlier.needs and 0 <= need < later.needs.size
   require later.open[need] <= earlier.open[need]
     and every at in 0..later.log.size { later.unused[at] <= earlier.unused[at] }
@@ -86,7 +87,7 @@ pub proof fn stays_exhausted(
       or not could_count(later.log[at], later.needs[need], outcome, rate.from)
   }
 
-  claim is_exhausted(later, need, outcome, rate, candidates)
+  claim is_exhausted(later, need, outcome, rate, candidates, floor)
 
   log = later.log
   wanted = later.needs[need]
