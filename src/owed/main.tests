@@ -272,3 +272,52 @@ test "a caseload's unknown fields are refused, and it isn't taken for a case" wi
     expect run_command("", input: caseload_bytes.utf8_lossy()).exit_code == 1
   })
 }
+
+// Ana requires some minutes a week, and has half an hour free from Monday to Wednesday. `regular`
+// and `closed` are the items of those lists. With --caseload, she's a caseload of one.
+fn run_ana(options: Str, minutes: Int, regular: Str = "", closed: Str = "") -> CommandResult {
+  plan = `{"effective": "2027-01-04", "requires": [{"service": "individual reading", `
+    + `"minutes_per_week": `
+    + "{minutes}"
+    + `}]}`
+  student =
+    `"student": "Ana", "log": [], "plans": {"original": ` + plan + `, "amended": ` + plan + `}`
+  school = `"as_of": "2027-01-08", "district": {"shortest_make_up": 15}, `
+    + `"calendar": {"first_day": "2027-01-04", "last_day": "2027-01-29", "closed": [`
+    + closed
+    + `]}`
+  periods =
+    ["monday", "tuesday", "wednesday"].map(day => `{"day": "` + day + `", "time": "09:00-09:30"}`)
+  free = `"free_periods": [` + periods.join(", ") + "]"
+  sessions = `"regular_sessions": [` + regular + "]"
+  input = if options.contains("--caseload") {
+    "\{{school}, {free}, \"students\": [\{{student}, {sessions}}]}"
+  } else {
+    "\{{school}, {student}, \"timetable\": \{{free}, {sessions}}}"
+  }
+
+  run_command(options, input: input)
+}
+
+const fridays = `{"day": "friday", "time": "08:00-09:30", "service": "individual reading"}`
+
+test "a holiday with a mistyped year is refused" with scenarios {
+  with_tool(() => {
+    closed = `{"first": "2026-01-18", "last": "2027-01-18"}`
+    reason = "lasts more than 365 days: check its years, or list it in parts"
+    for options in ["", "--caseload"] {
+      expect run_ana(options, 90, fridays, closed)
+        == CommandResult { exit_code: 1, stderr: "owed: calendar.closed[0]: {reason}\n" }
+    }
+  })
+}
+
+test "a closure of 365 days is accepted, even beside another that it touches" with scenarios {
+  with_tool(() => {
+    year = `{"first": "2026-01-19", "last": "2027-01-18"}`
+    for another in ["", `, {"first": "2026-01-18", "last": "2026-01-18"}`] {
+      document = json.parse(run_ana("--json", 90, fridays, year + another).stdout)
+      expect document.at("balances").item(0).at("owed").int() == 0
+    }
+  })
+}
