@@ -6,8 +6,12 @@ import time { Date }
 
 pub const days_in_school_week = 5
 
-// A holiday, a break or a snow day. It includes both of its dates.
-pub data Closure { first: Date, last: Date } where first <= last, "ends before it begins"
+// A holiday, a break or a snow day. It includes both of its dates. One of over a year is most
+// likely a typing mistake, which would wipe out the debt.
+pub data Closure { first: Date, last: Date }
+  where first <= last, "ends before it begins",
+    last.day_number() - first.day_number() + 1 <= 365,
+    "lasts more than 365 days: check its years, or list it in parts"
 
 pub data Calendar { first_day: Date, last_day: Date, closed: List<Closure> = [] }
   where first_day <= last_day, "ends before it begins"
