@@ -780,6 +780,18 @@ test "held time ends with the date in a week that has no make-up" {
     == ("13 09:10-09:40", "11 09:00-09:40, 12 09:00-09:40, 13 09:00-09:10, 18 09:00-09:40", 60)
 }
 
+test "a single case's held time is listed through the whole week of its date" {
+  ben = Case {
+    ..ana_by(january(8)),
+    student: "Ben",
+    timetable: Timetable { free_periods: ana_and_ben().free_periods },
+  }
+
+  expect outline(ben) == ("", "", 90)
+  expect outline(Case { ..ben, make_ups_by: january(11) })
+    == ("", "11 09:00-09:30, 12 09:00-09:30, 13 09:00-09:30", 90)
+}
+
 test "a week that has a make-up keeps all of its held time, even after the date" {
   var case = ana_by(january(11), 30)
   case.district.shortest_make_up = 30

@@ -4,7 +4,7 @@ import ./cases { some_case, some_caseload }
 import ./district { Rate }
 import ./fixtures {
   ana_and_ben, group_rate, group_reading, individual_reading, individual_writing, january,
-  january_case, make_up, november, period, plan, session, term,
+  january_case, make_up, november, period, plan, session, student_with, term,
 }
 import ../owed { recalculate, recalculate_caseload }
 import ./plans { Plans }
@@ -315,6 +315,18 @@ test "the report and the JSON say whose time there was no room for" {
     document.at("no_room").json(),
     `[{"week": "2027-01-11", "student": "Ben", "minutes": 30}]`,
   )
+}
+
+test "time that's held after a student's date is in their report, and in the teacher's" {
+  var caseload = ana_and_ben()
+  caseload.calendar.last_day = january(29)
+  caseload.students[1] = student_with("Ben", 90)
+  caseload.students[1].make_ups_by = january(8)
+  report = caseload_report(caseload)
+  days = [11, 12, 13, 18, 19, 20, 25, 26, 27].map(day => day_text(january(day)))
+  kept = "(none: kept for regular sessions)"
+  expect paragraph(report, 6)[1..] == days.map(day => "{day} 09:00-09:30 30 {kept}")
+  expect paragraph(report, 8)[2..] == days.map(day => "{day} 09:00-09:30 30 Ben {kept}")
 }
 
 expect no_room_line(NoRoom { week: january(11), student: "B\nen", minutes: 1 })

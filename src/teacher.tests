@@ -280,3 +280,12 @@ test "nobody's make-up takes the regular time of a student whose date is past" {
   caseload.students[1].regular_sessions = []
   expect make_ups(caseload) == ["", ""] and holds(caseload) == ["", ""]
 }
+
+test "the periods that Ben needs after his date are listed while Ana still wants a make-up" {
+  (date, listed) = each<(Date?, Int)>((none, 9), (january(18), 6))
+  var caseload = due_by(date, none)
+  caseload.students[1] = Student { ..student_with("Ben", 90), make_ups_by: january(8) }
+  periods = [11, 12, 13, 18, 19, 20, 25, 26, 27].map(day => "{day} 09:00-09:30")
+  expect holds(caseload) == ["", periods[..listed].join(", ")]
+  expect make_ups(caseload) == ["", ""] and recalculate_caseload(caseload).no_room.is_empty()
+}
