@@ -562,24 +562,28 @@ fn best_minutes(case: Case, days: [Date], lacking: Int) -> List<Hold> {
   holds
 }
 
+// The weeks to come through a student's last make-up, or through their date if they want another.
+fn weeks_listed_for(case: Case, schedule: Schedule) -> List<Int> {
+  wants_another = schedule.owed.any((service, owed) => {
+    sessions = schedule.make_ups.count(each => each.service == service)
+    schedule.unscheduled_of(service) > 0 and owed >= (sessions + 1) * case.district.shortest_make_up
+  })
+
+  weeks(case).filter(week => not days_left(case, week).is_empty()).filter(week => {
+    (wants_another and is_week_in_time(case, week))
+      or schedule.make_ups.any(each => week_of(each.date) >= week)
+  })
+}
+
 test "held time matches a minute-by-minute model, in each week that's needed" (seed: Int) {
   var rng = random.new(seed), case = some_case(seed)
   shortest = 10 + rng.below(60)
   case.district = District { ..case.district, shortest_make_up: shortest, most_make_up_per_day: 90 }
   schedule = recalculate(case).schedule
-  wants_another = schedule.owed.any((service, owed) => {
-    sessions = schedule.make_ups.count(each => each.service == service)
-    schedule.unscheduled_of(service) > 0 and owed >= (sessions + 1) * shortest
-  })
-
-  needed = weeks(case).filter(week => {
-    (wants_another and is_week_in_time(case, week))
-      or schedule.make_ups.any(each => week_of(each.date) >= week)
-  })
-
-  expect schedule.holds == needed
-    .flat_map(week => holds_for(case, week))
-    .filter(hold => is_kept(case, hold, schedule.make_ups))
+  expect schedule.holds
+    == weeks_listed_for(case, schedule)
+      .flat_map(week => holds_for(case, week))
+      .filter(hold => is_kept(case, hold, schedule.make_ups))
 }
 
 // Held time ends with the student's date, unless one of the make-ups is in its week.
@@ -896,6 +900,27 @@ test "a caseload's teacher is never booked twice, and its balances are as they a
     }
 
     for (_, minute) in shared.keys() { occupy(edit free, Span { start: minute, end: minute + 1 }) }
+  }
+}
+
+test "every listed week shows all the regular time that each student still needs" (seed: Int) {
+  caseload = some_caseload(seed)
+  CaseloadStatement { students, no_room } = recalculate_caseload(caseload)
+  var listed = Set<Int>()
+  for at, student in caseload.students {
+    listed.extend(weeks_listed_for(case_around(caseload, student, []), students[at].schedule))
+  }
+
+  for week in listed {
+    for at, student in caseload.students {
+      held = students[at].schedule.holds
+        .filter(hold => week_of(hold.date) == week)
+        .sum(hold => hold.time.end - hold.time.start)
+      unheld = no_room
+        .filter(each => week_of(each.week) == week and each.student == student.name)
+        .sum(each => each.minutes)
+      expect held + unheld == lacking_among(caseload, student, week)
+    }
   }
 }
 
