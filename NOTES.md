@@ -1,11 +1,7 @@
 # Notes
 
 ## Open questions about the spec
-- Should held time end with a student's `make_ups_by` even in a week that has a make-up? The ticket
-  says that it ends with that day, but then a make-up could take the place of regular time, against
-  rules 5 and 10. So in a week with anyone's make-up, all of the student's time is still held and
-  listed, even after the date. In every other week it ends with the date. A student's report in a
-  caseload can therefore run on for as long as the others have make-ups.
+None.
 
 ## Rules that must always hold
 1. No delivered minute is credited to two requirements.
@@ -29,6 +25,8 @@
     its single case.
 12. No make-up falls after its student's `make_ups_by`.
 13. That date changes no balance, and what doesn't fit by then stays visibly owed.
+14. Every listed week shows all the regular time that each student still needs beyond the timetable,
+    as held time or in a "no room" line.
 
 ## Other rules
 **Requirements**
@@ -79,9 +77,10 @@
   openings that are too short for a make-up but last at least 15 minutes, and then in those that are
   long enough for one: earliest first, each from its start. An opening that's under both 15 minutes
   and the shortest make-up stays unused.
-- A make-up may come before its week's held time, all of which is still listed. Time is held in each
-  week up to the last make-up's. If another make-up is still wanted, it's held to the calendar's
-  end, or to `make_ups_by` if that's earlier.
+- A make-up may come before its week's held time, all of which is still listed.
+- A student still wants a make-up if some service has enough unscheduled for a session, or would
+  once its earlier make-ups were shortened. The week of their `make_ups_by` is then listed even if
+  the day itself is past. If nobody has or wants a make-up, no week is listed.
 - `make_ups_by` doesn't change where a week's time is held, so it may be held after the date.
 - In the week in progress, days that are past go by the log and not the timetable. Only a service's
   own regular sessions are counted on, if they were delivered or the district lets them off.
@@ -102,14 +101,7 @@
   held for earlier students counts as a commitment. No other order is tried, and held time is never
   shared, even for a group service.
 - A regular session takes up the teacher's time even if its student has a commitment then.
-- Held time is listed through the week of the caseload's last make-up. A student who still wants one
-  extends that for everyone, through the week of their `make_ups_by`, even if the day itself is
-  past, or to the calendar's end if they have none. The "no room" lines cover those of the same
-  weeks that have a school day after `as_of`. So if nobody has or wants a make-up, neither is
-  listed.
-- After a student's `make_ups_by`, their regular time still takes its turn at the teacher's free
-  time, and can still cause a "no room" line. It's listed as held only in a week with anyone's
-  make-up. So another week may look free, though that time is needed.
+- The "no room" lines cover the listed weeks that have a school day after `as_of`.
 - "Owed most" goes by the total of a student's balances, and not by what's still unscheduled.
   "Booked" is this schedule's make-ups as they stand, with those that the student joined.
 - A student who could begin a make-up only by shortening or moving an earlier one ranks after all

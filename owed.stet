@@ -13,15 +13,14 @@ import ./src/holding { has_the_timetables, members_of }
 import ./src/ledger
 import ./src/plans { are_the_needs, is_in_a_plan }
 import ./src/schedule {
-  are_allowed, are_in_time, has_make_up_in, holds_are_allowed, keeps_limits, leaves_room,
-  uses_all_room,
+  are_allowed, are_in_time, holds_are_allowed, keeps_limits, leaves_room, uses_all_room,
 }
 import ./src/sessions {
   clash_is_found, has_each_absence_once, has_no_clash, no_absence_is_repeated, no_minute_is_shared,
   none_overlap, sessions_at,
 }
 import ./src/teacher {
-  all_are_allowed, fit_caseload, holds_end_with, holds_never_clash, leaves_room_for_all,
+  all_are_allowed, fit_caseload, holds_end_in_time, holds_never_clash, leaves_room_for_all,
 }
 import ./src/timetable
 import ./src/turns { make_ups_never_clash }
@@ -202,11 +201,10 @@ pub fn recalculate(case: Case) -> Statement fails Problem {
 
   claim if succeeds { keeps_limits(result.schedule.make_ups, case.district) }
 
-  // No make-up is after the student's date, and nor is held time, unless its week has a make-up.
+  // No make-up is after the student's date, and no time is held after that date's week.
   claim if succeeds and case.make_ups_by is some(due) {
-    are_in_time(result.schedule.make_ups, due) and every hold in result.schedule.holds {
-      hold.date <= due or has_make_up_in(result.schedule, hold.date.monday())
-    }
+    are_in_time(result.schedule.make_ups, due)
+      and every hold in result.schedule.holds { hold.date.monday() <= due }
   }
 
   claim if succeeds {
@@ -311,13 +309,11 @@ pub fn recalculate_caseload(caseload: Caseload) -> CaseloadStatement fails Casel
     every each in result.students { keeps_limits(each.schedule.make_ups, caseload.district) }
   }
 
-  // No make-up is after its student's date, and nor is held time, unless its week has anyone's.
+  // No make-up is after its student's date, and no time is held after the latest date's week.
   claim if succeeds {
     schedules = result.students.map(each => each.schedule)
-    every at, each in schedules {
-      if caseload.students[at].make_ups_by is some(due) {
-        are_in_time(each.make_ups, due) and holds_end_with(each.holds, due, schedules)
-      }
+    holds_end_in_time(schedules, members_of(caseload)) and every at, each in schedules {
+      if caseload.students[at].make_ups_by is some(due) { are_in_time(each.make_ups, due) }
     }
   }
 

@@ -580,15 +580,7 @@ test "held time matches a minute-by-minute model, in each week that's needed" (s
   shortest = 10 + rng.below(60)
   case.district = District { ..case.district, shortest_make_up: shortest, most_make_up_per_day: 90 }
   schedule = recalculate(case).schedule
-  expect schedule.holds
-    == weeks_listed_for(case, schedule)
-      .flat_map(week => holds_for(case, week))
-      .filter(hold => is_kept(case, hold, schedule.make_ups))
-}
-
-// Held time ends with the student's date, unless one of the make-ups is in its week.
-fn is_kept(case: Case, hold: Hold, make_ups: [MakeUp]) -> Bool {
-  is_in_time(case, hold.date) or make_ups.any(each => week_of(each.date) == week_of(hold.date))
+  expect schedule.holds == weeks_listed_for(case, schedule).flat_map(week => holds_for(case, week))
 }
 
 test "a date changes no balance, and one at the calendar's end changes nothing" (seed: Int) {
@@ -778,10 +770,11 @@ test "no time is held in the weeks after the date, though a make-up is still wan
     == ("13 09:10-09:40", "11 09:00-09:40, 12 09:00-09:40, 13 09:00-09:10", 60)
 }
 
-test "held time ends with the date in a week that has no make-up" {
-  expect outline(ana_held_by(january(12))) == ("", "11 09:00-09:40, 12 09:00-09:40", 90)
-  expect outline(ana_held_by(january(18)))
-    == ("13 09:10-09:40", "11 09:00-09:40, 12 09:00-09:40, 13 09:00-09:10, 18 09:00-09:40", 60)
+test "held time runs on past the date in a week that has no make-up" {
+  first = "11 09:00-09:40, 12 09:00-09:40, 13 09:00-09:10"
+  second = "18 09:00-09:40, 19 09:00-09:40, 20 09:00-09:10"
+  expect outline(ana_held_by(january(12))) == ("", first, 90)
+  expect outline(ana_held_by(january(18))) == ("13 09:10-09:40", "{first}, {second}", 60)
 }
 
 test "a single case's held time is listed through the whole week of its date" {
@@ -1049,8 +1042,6 @@ test "a caseload's schedule matches a minute-by-minute model" (seed: Int) {
   for at, pupil in pupils {
     schedule = statement.students[at].schedule
     expect schedule.make_ups == pupil.make_ups
-    expect schedule.holds == pupil.holds.filter(
-      hold => listed.has(week_of(hold.date)) and is_kept(cases[at], hold, make_ups)
-    )
+    expect schedule.holds == pupil.holds.filter(hold => listed.has(week_of(hold.date)))
   }
 }

@@ -119,10 +119,6 @@ pub spec fn are_in_time(make_ups: [MakeUp], due: Date) -> Bool {
   every each in make_ups { each.date <= due }
 }
 
-pub spec fn has_make_up_in(schedule: Schedule, monday: Date) -> Bool {
-  any each in schedule.make_ups { each.date.monday() == monday }
-}
-
 // The minutes that some days require, less their `settled` sessions and the regular ones to come.
 pub spec fn lacking(
   days: [Date],
@@ -255,10 +251,7 @@ pub fn fit(
   claim holds_are_allowed(result.holds, calendar, timetable, as_of)
   claim keeps_limits(result.make_ups, district)
   claim are_in_time(result.make_ups, due)
-  claim every hold in result.holds {
-    hold.date <= due or has_make_up_in(result, hold.date.monday())
-  }
-
+  claim every hold in result.holds { hold.date.monday() <= due }
   claim uses_all_room(result, calendar, timetable, district, as_of, due)
   claim leaves_room(result, plans, plans.services(), calendar, timetable, settled, as_of)
 
@@ -303,10 +296,6 @@ pub fn fit(
     schedule.drop_late_holds(week)
   }
 
-  spec listed = schedule
-  schedule.end_holds(due, Set.of(schedule.make_ups.map(each => each.date.monday())))
-  proof room_stays_used(listed, schedule, calendar, timetable, district, as_of, due)
-  proof room_stays_left(listed, schedule, plans, services, calendar, timetable, settled, as_of)
   schedule
 }
 
@@ -331,25 +320,6 @@ internal fn Schedule.drop_late_holds(edit self, last_week: Date) {
   }
 
   @holds.retain(hold => hold.date.monday() <= last_week)
-}
-
-// Ends the held time with `due`, except in the weeks of these Mondays, which have a make-up.
-// Without all of its held time, such a week would have make-ups in place of regular sessions.
-internal fn Schedule.end_holds(edit self, due: Date, make_up_weeks: Set<Date>) {
-  claim identical(@owed, old @owed)
-    and identical(@unscheduled, old @unscheduled)
-    and @make_ups == old @make_ups
-  claim every each in @holds {
-    (old @holds).has(each) and (each.date <= due or make_up_weeks.has(each.date.monday()))
-  }
-
-  claim every each in old @holds { each.date > due or @holds.has(each) }
-  claim every week: Date {
-    held_in(@holds, week) <= held_in(old @holds, week)
-      and (not make_up_weeks.has(week) or held_in(@holds, week) == held_in(old @holds, week))
-  }
-
-  @holds.retain(hold => hold.date <= due or make_up_weeks.has(hold.date.monday()))
 }
 
 // What a week has yet to hold in openings that are too short for a make-up, and in the others.

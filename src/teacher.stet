@@ -9,8 +9,8 @@ import ./holding {
 }
 import ./plans { Service }
 import ./schedule {
-  Hold, Schedule, are_allowed, are_in_time, avoids, has_make_up_in, held, held_in,
-  holds_are_allowed, is_before_week, keeps_limits, make_ups_end_by, was_booked,
+  Hold, Schedule, are_allowed, are_in_time, avoids, held, held_in, holds_are_allowed,
+  is_before_week, keeps_limits, make_ups_end_by, was_booked,
 }
 import ./sessions { Span }
 import ./timetable { Timetable, is_all_free }
@@ -72,10 +72,13 @@ pub spec fn all_are_in_time(schedules: [Schedule], members: [Member]) -> Bool {
     and every at, each in schedules { are_in_time(each.make_ups, members[at].due) }
 }
 
-// Time is held after `due` only in a week in which one of the schedules has a make-up.
-pub spec fn holds_end_with(holds: [Hold], due: Date, schedules: [Schedule]) -> Bool {
-  every hold in holds {
-    hold.date <= due or any anyone in schedules { has_make_up_in(anyone, hold.date.monday()) }
+// No time is held after the week of the latest of the students' dates.
+pub spec fn holds_end_in_time(schedules: [Schedule], members: [Member]) -> Bool {
+  opaque
+  every each in schedules {
+    every hold in each.holds {
+      any member in members { hold.date.monday() <= member.due }
+    }
   }
 }
 
@@ -101,9 +104,7 @@ pub fn fit_caseload(
   claim make_ups_never_clash(result.schedules) and holds_never_clash(result.schedules)
   claim leaves_room_for_all(result.schedules, members, calendar, as_of)
   claim all_are_in_time(result.schedules, members)
-  claim every at, each in result.schedules {
-    holds_end_with(each.holds, members[at].due, result.schedules)
-  }
+  claim holds_end_in_time(result.schedules, members)
 
   var schedules = owed.map(each => Schedule.new(each)), no_room = List<NoRoom>()
   weeks = calendar.school_weeks()
@@ -132,9 +133,6 @@ pub fn fit_caseload(
     no_room.retain(each => each.week <= last_week)
   }
 
-  spec listed = schedules
-  end_all_holds(edit schedules, members)
-  proof dropping_keeps_the_rules(listed, schedules, members, calendar, as_of)
   TeacherSchedule { schedules, no_room }
 }
 
@@ -275,30 +273,4 @@ fn drop_all_late_holds(edit schedules: List<Schedule>, last_week: Date) {
   claim every at, each in schedules { only_drops_holds((old schedules)[at], each, old schedules) }
 
   for at in 0..schedules.size { schedules[at].drop_late_holds(last_week) }
-}
-
-// Ends each student's held time with their date, except in the weeks that have anyone's make-up.
-fn end_all_holds(edit schedules: List<Schedule>, members: [Member]) {
-  proved require schedules.size == members.size
-  claim schedules.size == members.size
-  claim every at, each in schedules {
-    only_drops_holds((old schedules)[at], each, old schedules)
-      and holds_end_with(each.holds, members[at].due, schedules)
-  }
-
-  weeks = Set.of(schedules.flat_map(schedule => schedule.make_ups.map(each => each.date.monday())))
-  prove every week: Date {
-    weeks.has(week) == any anyone in schedules { has_make_up_in(anyone, week) }
-  }
-
-  for at in 0..schedules.size {
-    invariant schedules.size == members.size and every i, each in schedules {
-      only_drops_holds((old schedules)[i], each, old schedules)
-        and (i >= at or every hold in each.holds {
-          hold.date <= members[i].due or weeks.has(hold.date.monday())
-        })
-    }
-
-    schedules[at].end_holds(members[at].due, weeks)
-  }
 }

@@ -262,13 +262,13 @@ test "the lines about no room end with that week too, even if the date is past" 
     == [NoRoom { week: january(11), student: "Ben", minutes: 30 }]
 }
 
-test "after a student's date, their time is held only in the weeks with anyone's make-up" {
+test "after a student's date, their time is held in every week up to anyone's last make-up" {
   var caseload = due_by(none, january(8))
   caseload.students[1].regular_sessions = []
   caseload.students[0].commitments =
     ["2027-01-19", "2027-01-20"].map(day => period(day, "09:00-09:30"))
   expect make_ups(caseload) == ["12 09:00-09:30, 13 09:00-09:30, 26 09:00-09:30", ""]
-  expect holds(caseload) == ["", "11 09:00-09:30, 25 09:00-09:30"]
+  expect holds(caseload) == ["", "11 09:00-09:30, 18 09:00-09:30, 25 09:00-09:30"]
 }
 
 test "nobody's make-up takes the regular time of a student whose date is past" {
@@ -278,7 +278,8 @@ test "nobody's make-up takes the regular time of a student whose date is past" {
   }
 
   caseload.students[1].regular_sessions = []
-  expect make_ups(caseload) == ["", ""] and holds(caseload) == ["", ""]
+  expect make_ups(caseload) == ["", ""]
+  expect holds(caseload) == ["", "11 09:00-09:30, 18 09:00-09:30, 25 09:00-09:30"]
 }
 
 test "the periods that Ben needs after his date are listed while Ana still wants a make-up" {

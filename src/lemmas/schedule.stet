@@ -249,46 +249,3 @@ proof fn used_up_day_is_full(
     }
   }
 }
-
-// Days through `due` stay full when later holds are dropped.
-proof fn room_stays_used(
-  before: Schedule,
-  after: Schedule,
-  calendar: Calendar,
-  timetable: Timetable,
-  district: District,
-  as_of: Date,
-  due: Date,
-) {
-  require identical(after.unscheduled, before.unscheduled) and after.make_ups == before.make_ups
-  require every each in before.holds { each.date > due or after.holds.has(each) }
-  require uses_all_room(before, calendar, timetable, district, as_of, due)
-  claim uses_all_room(after, calendar, timetable, district, as_of, due)
-
-  prove every date: Date {
-    if date <= due and is_full(before, date, timetable, district) {
-      is_full(after, date, timetable, district)
-    }
-  }
-}
-
-// Only weeks with no make-up have lost any holds.
-proof fn room_stays_left(
-  before: Schedule,
-  after: Schedule,
-  plans: Plans,
-  services: [Service],
-  calendar: Calendar,
-  timetable: Timetable,
-  settled: [Session],
-  as_of: Date,
-) {
-  require after.make_ups == before.make_ups and every each in after.holds { before.holds.has(each) }
-  require every week: Date { held_in(after.holds, week) <= held_in(before.holds, week) }
-  require every each in before.make_ups {
-    held_in(after.holds, each.date.monday()) == held_in(before.holds, each.date.monday())
-  }
-
-  require leaves_room(before, plans, services, calendar, timetable, settled, as_of)
-  claim leaves_room(after, plans, services, calendar, timetable, settled, as_of)
-}

@@ -113,7 +113,9 @@ proof fn week_is_in_time(
   as_of: Date,
 ) {
   require adds_week(before, after, week, members, days, as_of) and all_are_in_time(before, members)
-  claim all_are_in_time(after, members)
+  require days.size > 0 and any member in members { days[0].monday() <= member.due }
+  require holds_end_in_time(before, members)
+  claim all_are_in_time(after, members) and holds_end_in_time(after, members)
 }
 
 proof fn week_makes_no_clash(
@@ -220,6 +222,7 @@ proof fn dropping_keeps_the_rules(
   require before.size == after.size
     and every at, each in after { only_drops_holds(before[at], each, before) }
   claim if all_are_in_time(before, members) { all_are_in_time(after, members) }
+  claim if holds_end_in_time(before, members) { holds_end_in_time(after, members) }
   claim if all_are_allowed(before, members, calendar, as_of) {
     all_are_allowed(after, members, calendar, as_of)
   }
