@@ -6,8 +6,8 @@ import ./src/cases {
   with_calendar_extended,
 }
 import ./src/fixtures {
-  ana_and_ben, date_of, group_reading, individual_reading, january, january_case, november, period,
-  plan, session, span, student_with, term,
+  ana_and_ben, caseload_of, date_of, group_reading, individual_reading, january, january_case,
+  november, period, plan, session, span, student_with, term,
 }
 import ./src/district { Rate }
 import ./src/plans { Minutes, Service }
@@ -759,6 +759,28 @@ test "no make-up is moved past the date" {
   expect outline(Case { ..case, make_ups_by: january(12) }) == ("12 09:00-09:25", "", 0)
 }
 
+// She's owed 31 minutes, and a make-up takes at least 20. Each Monday to June has half an hour.
+fn ana_with_an_hour_on(day: Str) -> Case {
+  var case = Case { ..ana_by(january(29), 31), make_ups_by: none }
+  case.calendar.last_day = date_of("2027-06-11")
+  case.district.shortest_make_up = 20
+  case.timetable.free_periods = [period("monday", "09:00-09:30"), period(day, "13:00-14:00")]
+  case
+}
+
+test "a make-up is put off for 14 days to gain a minute, and no longer" {
+  (day, booked, left) = each(
+    ("2027-06-10", "2027-01-11 09:00-09:30", 1),
+    ("2027-01-26", "2027-01-11 09:00-09:30", 1),
+    ("2027-01-25", "2027-01-25 13:00-13:31", 0),
+  )
+  case = ana_with_an_hour_on(day)
+  for statement in [recalculate(case)] + recalculate_caseload(caseload_of(case)).students {
+    expect statement.schedule.make_ups.map(each => "{each.date} {each.time}") == [booked]
+    expect statement.schedule.total_unscheduled() == left
+  }
+}
+
 // She has no regular session, and her free periods run to 09:40.
 fn ana_held_by(date: Date) -> Case {
   free_periods = ["monday", "tuesday", "wednesday"].map(day => period(day, "09:00-09:40"))
@@ -804,27 +826,7 @@ test "a caseload of one has the statement of its single case" (seed: Int) {
   shortest_make_up = 1 + rng.below(60)
   most_make_up_per_day = shortest_make_up + rng.below(70)
   case.district = District { ..case.district, shortest_make_up, most_make_up_per_day }
-  Case { student, as_of, plans, calendar, district, log, timetable, make_ups_by } = case
-  Timetable { free_periods, regular_sessions, commitments } = timetable
-  own = rng.below(commitments.size + 1)
-  only = Student {
-    name: student,
-    plans,
-    log,
-    regular_sessions,
-    commitments: copy commitments[..own],
-    make_ups_by,
-  }
-
-  caseload = Caseload {
-    as_of,
-    calendar,
-    district,
-    free_periods,
-    commitments: copy commitments[own..],
-    students: [only],
-  }
-
+  caseload = caseload_of(case, own: rng.below(case.timetable.commitments.size + 1))
   expect recalculate_caseload(caseload).students == [recalculate(case)]
 }
 

@@ -6,7 +6,7 @@ import ./district { District, Rate }
 import ../owed { Case }
 import ./plans { Minutes, Plan, Plans, Requirement, Service }
 import ./sessions { Outcome, Session, Span }
-import ./timetable { Day, Period, RegularSession }
+import ./timetable { Day, Period, RegularSession, Timetable }
 
 pub const group_reading = Service { setting: :group, subject: "reading" }
 pub const group_phonics = Service { setting: :group, subject: "phonics" }
@@ -108,5 +108,28 @@ pub fn ana_and_ben(service: Service = individual_reading) -> Caseload {
         regular_sessions: [regular("friday", "10:00-10:30", service)],
       },
     ],
+  }
+}
+
+// A case's caseload of one. Its first `own` commitments are the student's, and not the teacher's.
+pub fn caseload_of(case: Case, own: Int = 0) -> Caseload {
+  Case { student, as_of, plans, calendar, district, log, timetable, make_ups_by } = case
+  Timetable { free_periods, regular_sessions, commitments } = timetable
+  only = Student {
+    name: student,
+    plans,
+    log,
+    regular_sessions,
+    commitments: copy commitments[..own],
+    make_ups_by,
+  }
+
+  Caseload {
+    as_of,
+    calendar,
+    district,
+    free_periods,
+    commitments: copy commitments[own..],
+    students: [only],
   }
 }
