@@ -2,8 +2,8 @@
 // minute at a time, and share no arithmetic with the library.
 import random
 import ./src/cases {
-  after, days_left_out, pick, services, some_case, some_caseload, some_draft, some_week,
-  with_calendar_extended,
+  after, days_left_out, pick, services, some_case, some_caseload, some_draft, some_sparse_caseload,
+  some_week, with_calendar_extended,
 }
 import ./src/fixtures {
   ana_and_ben, caseload_of, date_of, group_reading, individual_reading, january, january_case,
@@ -828,6 +828,29 @@ test "a caseload of one has the statement of its single case" (seed: Int) {
   case.district = District { ..case.district, shortest_make_up, most_make_up_per_day }
   caseload = caseload_of(case, own: rng.below(case.timetable.commitments.size + 1))
   expect recalculate_caseload(caseload).students == [recalculate(case)]
+}
+
+// Each student's make-ups, and then those that the first would have as a single case.
+fn all_make_ups(caseload: Caseload) -> List<List<MakeUp>> {
+  alone = recalculate(caseload.case_of(caseload.students[0]))
+  (recalculate_caseload(caseload).students + [alone]).map(each => each.schedule.make_ups)
+}
+
+test "a later free period takes away no make-up that's more than 14 days before it" (seed: Int) {
+  whole = some_sparse_caseload(seed)
+  var caseload = Caseload { ..whole, free_periods: [] }, before = all_make_ups(caseload)
+  for added in whole.free_periods {
+    :once(date) = added.day else panic("each period has a date")
+    caseload.free_periods.push(added)
+    now = all_make_ups(caseload)
+    for at, make_ups in before {
+      for early in make_ups.filter(each => after(each.date, 14) < date) {
+        expect now[at].any(each => each.date == early.date and each.time.start == early.time.start)
+      }
+    }
+
+    before = now
+  }
 }
 
 // A student's case, in which the teacher is also taken up by everyone's regular sessions and these.

@@ -5,7 +5,10 @@ import time { Date }
 import ./calendar { Calendar, Closure }
 import ./caseload { Caseload, Student }
 import ./district { District, Rate }
-import ./fixtures { group_reading, individual_reading, individual_writing, january, january_case }
+import ./fixtures {
+  ana_and_ben, group_reading, individual_reading, individual_writing, january, january_case,
+  regular, student_with,
+}
 import ../owed { Case }
 import ./plans { Plan, Plans, Requirement, Service }
 import ./sessions { Outcome, Session, Span }
@@ -261,4 +264,29 @@ pub fn some_caseload(seed: Int) -> Caseload {
     commitments: case.timetable.commitments,
     students,
   }
+}
+
+// Up to three students who are owed a week's minutes, often with a remainder that's too short for a
+// session. The free periods are scattered over ten weeks, and are in order of their dates.
+pub fn some_sparse_caseload(seed: Int) -> Caseload {
+  var rng = random.new(seed)
+  var caseload = Caseload { ..ana_and_ben(), free_periods: [], students: [] }
+  caseload.calendar.last_day = after(caseload.as_of, 70)
+  caseload.district.shortest_make_up = 25 + rng.below(15)
+  for date in january(11).through(caseload.calendar.last_day) {
+    time = Span { start: 9 * 60, end: 9 * 60 + 25 + rng.below(35) }
+    if rng.chance(0.2) {
+      caseload.free_periods.push(Period { day: :once(date), time })
+    }
+  }
+
+  for at in 0..1 + rng.below(3) {
+    service = pick(edit rng, services)
+    caseload.students.push(Student {
+      ..student_with("Student {at}", 30 + rng.below(80), service),
+      regular_sessions: [regular(Weekday.all[at].name, "13:00-15:00", service)],
+    })
+  }
+
+  caseload
 }
