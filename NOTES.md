@@ -65,9 +65,10 @@ None.
   service with the most left goes next. The one teacher is taken to give them all. An early
   make-up is booked even if a later one would let more minutes fit.
 - Earlier make-ups are shortened if the last would be under the district's minimum. If they can't
-  be, the shortest make-up moves to the next opening that's longer, to take those minutes in. What's
-  left when no longer opening follows stays unscheduled. Minutes that shortening or moving frees
-  still count toward their day's limit.
+  be, a make-up moves to the next opening that's longer, to take those minutes in. It's the shortest
+  of those that are at most 14 calendar days before that opening. One that has moved may move again,
+  by up to 14 days from its new date. What's left when none may move stays unscheduled. Minutes that
+  shortening or moving frees still count toward their day's limit.
 - If a week's regular sessions don't cover the amended plan, because they aren't in the timetable or
   a holiday, a commitment or another service displaces them, its free time after `as_of` is held for
   them.

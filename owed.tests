@@ -967,6 +967,7 @@ fn Pupil.after_turn(take self, date: Date, room: Span, shortest: Int) -> Pupil? 
   var pupil = self
   service = pupil.wanted(shortest) else {
     moved = try pupil.make_ups.reversed()
+      .filter(each => date <= after(each.date, 14))
       .filter(each => pupil.left(each.service) > 0 and each.time.minutes() < room.minutes())
       .min_by(each => each.time.minutes())
     pupil.make_ups.retain(each => each != moved)
@@ -1019,7 +1020,14 @@ fn offer_minutes(edit pupils: List<Pupil>, date: Date, free: [List<Bool>], distr
 }
 
 test "a caseload's schedule matches a minute-by-minute model" (seed: Int) {
-  caseload = some_caseload(seed)
+  expect_model_schedule(some_caseload(seed))
+}
+
+test "so does one whose free periods are weeks apart" (seed: Int) {
+  expect_model_schedule(some_sparse_caseload(seed))
+}
+
+fn expect_model_schedule(caseload: Caseload) {
   cases = caseload.students.map(student => case_around(caseload, student, []))
   var pupils = cases.map(case => Pupil { owed: recalculate(case).schedule.owed })
   var no_room = List<NoRoom>()

@@ -12,6 +12,9 @@ import ./timetable { Timetable, are_apart, are_the_openings, is_all_free, is_fre
 // An opening that's too short for a make-up can still have a regular session, if it's this long.
 const shortest_regular_opening = 15
 
+// One move puts a make-up off by no more than this many calendar days.
+const longest_move = 14
+
 pub data MakeUp { date: Date, time: Span, service: Service }
 
 // Free time that's left alone for regular sessions that the timetable doesn't have yet.
@@ -375,7 +378,7 @@ fn Schedule.fill_week(
   if openings.all(day => day.is_empty()) { return true }
 
   // A week that's begun is finished, since some of its held time may follow its last make-up.
-  if @is_finished(district) { return false }
+  if @is_finished(days[0], district) { return false }
 
   shortest = district.shortest_make_up
   regular_only = openings.map(day => day.sum(opening => regular_only_minutes(opening, shortest)))
@@ -548,7 +551,7 @@ internal fn Schedule.book_next(edit self, date: Date, room: Span, shortest: Int)
   }
 
   service = @next_service(shortest) else {
-    at = try @worth_moving(room.minutes())
+    at = try @worth_moving(date, room.minutes())
     return @move_make_up(at, date, room)
   }
 
@@ -570,10 +573,10 @@ internal fn Schedule.wants_another(self, shortest: Minutes) -> Bool {
   @next_service(shortest) is not none
 }
 
-// No opening, however long, would let another minute be scheduled.
-internal fn Schedule.is_finished(self, district: District) -> Bool {
+// No opening from this date on, however long, would let another minute be scheduled.
+internal fn Schedule.is_finished(self, date: Date, district: District) -> Bool {
   not @wants_another(district.shortest_make_up)
-    and @worth_moving(district.most_make_up_per_day) is none
+    and @worth_moving(date, district.most_make_up_per_day) is none
 }
 
 // Of the services that can have another session, the one with the most minutes left to schedule.
@@ -646,12 +649,14 @@ fn Schedule.top_up(edit self, service: Service, shortest: Int) {
   proof short_sessions_add_up(@make_ups, service, shortest)
 }
 
-// The shortest make-up of any service with minutes left, if it's shorter than `room`.
-fn Schedule.worth_moving(self, room: Int) -> Size? {
+// Of the make-ups that may move to `date`, the shortest of any service with minutes left, if it's
+// shorter than `room`.
+fn Schedule.worth_moving(self, date: Date, room: Int) -> Size? {
   claim if result is some(at) { at < @make_ups.size and @make_ups[at].time.minutes() < room }
 
   List
     .filled_by(@make_ups.size, at => Size(at))
+    .filter(at => date.day_number() - @make_ups[at].date.day_number() <= longest_move)
     .filter(
       at => @make_ups[at].time.minutes() < room and @unscheduled_of(@make_ups[at].service) > 0
     )

@@ -91,9 +91,29 @@ test "a remainder that's too short for a session goes with a make-up to a longer
 
 test "of two make-ups that are as short, the later one moves" {
   var timetable = mondays()
-  timetable.free_periods.push(period("2026-11-24", "09:00-10:00"))
+  timetable.free_periods.push(period("2026-11-17", "09:00-10:00"))
+  expect fitted(75, 0, timetable, District { shortest_make_up: 30 }).lines()
+    == ["9 09:30-10:00 individual", "17 09:00-09:45 individual"]
+}
+
+test "if the shortest make-up is too early to move, the next shortest does" {
+  var timetable = mondays()
+  timetable.free_periods += [
+    period("2026-11-16", "10:00-10:05"),
+    period("2026-11-24", "09:00-10:00"),
+  ]
   expect fitted(75, 0, timetable, District { shortest_make_up: 30 }).lines()
     == ["9 09:30-10:00 individual", "24 09:00-09:45 individual"]
+}
+
+test "a make-up that has moved has 14 days from its new date to move again" {
+  var timetable = mondays()
+  timetable.free_periods += [
+    period("2026-11-13", "09:00-09:40"),
+    period("2026-11-27", "09:00-10:00"),
+  ]
+  expect fitted(45, 0, timetable, District { shortest_make_up: 30 }).lines()
+    == ["27 09:00-09:45 individual"]
 }
 
 test "if no opening is longer, the make-up stays, and no later week has time held" {
@@ -163,9 +183,17 @@ fn most_that_fits(owed: Int, lengths: [Int], district: District) -> Int {
   min(owed, sessions.sum(length => min(length, district.most_make_up_per_day)))
 }
 
-test "with one opening a day, a service gets as much as any schedule could give it" (seed: Int) {
+// How many days after a make-up each longer opening is, through the next four weeks.
+fn days_to_longer(make_up: MakeUp, free: [Period], district: District) -> List<Int> {
+  List.filled_by(28, at => at + 1).filter(days => free.any(each => {
+    each.day.includes(after(make_up.date, days))
+      and min(each.time.minutes(), district.most_make_up_per_day) > make_up.time.minutes()
+  }))
+}
+
+test "with one opening a day, a service gets all that fits, unless a move is too far" (seed: Int) {
   var rng = random.new(seed), free = List<Period>()
-  for date in term().school_days() {
+  for date in Calendar { ..term(), last_day: november(each(16, 27)) }.school_days() {
     if rng.chance(0.3) {
       free.push(Period { day: :once(date), time: some_time(edit rng) })
     }
@@ -174,12 +202,15 @@ test "with one opening a day, a service gets as much as any schedule could give 
   district = some_limits(edit rng)
   schedule = fitted_freely(edit rng, [individual_reading], free, district)
   lengths = free.map(each => each.time.minutes())
+  is_too_far =
+    schedule.make_ups.any(each => days_to_longer(each, free, district).any(days => days > 14))
   for service, owed in schedule.owed {
-    expect schedule.unscheduled_of(service) == owed - most_that_fits(owed, lengths, district)
+    lost = schedule.unscheduled_of(service) - (owed - most_that_fits(owed, lengths, district))
+    expect lost == 0 or (0 < lost < district.shortest_make_up and is_too_far)
   }
 }
 
-test "given weeks enough, so does each of several services" (seed: Int) {
+test "so does each of several, unless the longest openings are taken for 14 days" (seed: Int) {
   var rng = random.new(seed), free = List<Period>()
   for day in Weekday.all {
     if rng.chance(0.7) {
@@ -190,8 +221,16 @@ test "given weeks enough, so does each of several services" (seed: Int) {
   district = some_limits(edit rng)
   schedule = fitted_freely(edit rng, cases.services, free, district)
   lengths = free.flat_map(each => List.filled(10, each.time.minutes()))
+  longest = free.filter(each => each.time.minutes() == lengths.max())
+  taken = schedule.make_ups.map(each => each.date)
   for service, owed in schedule.owed {
-    expect schedule.unscheduled_of(service) == owed - most_that_fits(owed, lengths, district)
+    is_shut_out = schedule.make_ups.filter(each => each.service == service).all(each => {
+      days_to_longer(each, longest, district)
+        .all(days => days > 14 or taken.has(after(each.date, days)))
+    })
+
+    lost = schedule.unscheduled_of(service) - (owed - most_that_fits(owed, lengths, district))
+    expect lost == 0 or (0 < lost < district.shortest_make_up and is_shut_out)
   }
 }
 

@@ -144,7 +144,7 @@ fn are_finished(
   district: District,
 ) -> Bool {
   for at, schedule in schedules {
-    if monday <= members[at].due and not schedule.is_finished(district) { return false }
+    if monday <= members[at].due and not schedule.is_finished(monday, district) { return false }
   }
 
   true
