@@ -274,14 +274,21 @@ test "a caseload's unknown fields are refused, and it isn't taken for a case" wi
 }
 
 // Ana requires some minutes a week, and has half an hour free from Monday to Wednesday. `regular`
-// and `closed` are the items of those lists. With --caseload, she's a caseload of one.
-fn run_ana(options: Str, minutes: Int, regular: Str = "", closed: Str = "") -> CommandResult {
+// and `closed` are the items of those lists, and `due` is her date, all in JSON. With --caseload,
+// she's a caseload of one.
+fn run_ana(
+  options: Str,
+  minutes: Int,
+  regular: Str = "",
+  closed: Str = "",
+  due: Str = "null",
+) -> CommandResult {
   plan = `{"effective": "2027-01-04", "requires": [{"service": "individual reading", `
     + `"minutes_per_week": `
     + "{minutes}"
     + `}]}`
-  student =
-    `"student": "Ana", "log": [], "plans": {"original": ` + plan + `, "amended": ` + plan + `}`
+  plans = `{"original": ` + plan + `, "amended": ` + plan + `}`
+  student = `"student": "Ana", "log": [], "make_ups_by": ` + due + `, "plans": ` + plans
   school = `"as_of": "2027-01-08", "district": {"shortest_make_up": 15}, `
     + `"calendar": {"first_day": "2027-01-04", "last_day": "2027-01-29", "closed": [`
     + closed
@@ -319,5 +326,52 @@ test "a closure of 365 days is accepted, even beside another that it touches" wi
       document = json.parse(run_ana("--json", 90, fridays, year + another).stdout)
       expect document.at("balances").item(0).at("owed").int() == 0
     }
+  })
+}
+
+fn no_room_on(day: Int) -> Text {
+  "No make-ups in the week of 2027-01-{day}: no room for 30 minutes of regular time for Ana\n"
+}
+
+const kept = "09:00-09:30       30  (none: kept for regular sessions)\n"
+
+test "a single case says when its regular time won't fit" with scenarios {
+  with_tool(() => {
+    printed = run_ana("", 120).stdout
+    lines = [11, 18, 25].map(day => no_room_on(day)).join("")
+    expect printed.count(kept) == 9 and printed.contains("2027-01-27  {kept}{lines}\nService")
+
+    document = json.parse(run_ana("--json", 120).stdout)
+    expect document.at("no_room").items().count() == 3
+    expect json.equals(
+      document.at("no_room").item(0).json(),
+      `{"week": "2027-01-11", "student": "Ana", "minutes": 30}`,
+    )
+  })
+}
+
+test "its lines about no room end with the week of its date" with scenarios {
+  with_tool(() => {
+    printed = run_ana("", 120, due: `"2027-01-12"`).stdout
+    expect printed.count(kept) == 3
+      and printed.contains("2027-01-13  {kept}{no_room_on(11)}\nService")
+  })
+}
+
+test "if its regular time just fits, it has no such line, and an empty list" with scenarios {
+  with_tool(() => {
+    printed = run_ana("", 90).stdout
+    expect printed.count(kept) == 9 and not printed.contains("no room")
+    expect json.parse(run_ana("--json", 90).stdout).at("no_room").json() == "[]"
+  })
+}
+
+test "a caseload doesn't repeat what there was no room for with each student" with scenarios {
+  with_tool(() => {
+    for options in ["--caseload", "--caseload --ledger"] {
+      expect run_ana(options, 120).stdout.count("no room") == 3
+    }
+
+    expect run_ana("--caseload --json", 120).stdout.count("no_room") == 1
   })
 }
