@@ -3,8 +3,8 @@ import ./calendar { Closure }
 import ./cases { some_case, some_caseload }
 import ./district { Rate }
 import ./fixtures {
-  ana_and_ben, group_rate, group_reading, individual_reading, individual_writing, january,
-  january_case, make_up, november, period, plan, session, student_with, term,
+  ana_and_ben, caseload_of, group_rate, group_reading, individual_reading, individual_writing,
+  january, january_case, make_up, november, period, plan, session, student_with, term,
 }
 import ../owed { recalculate, recalculate_caseload }
 import ./plans { Plans }
@@ -366,4 +366,21 @@ test "the teacher's part lists everyone's time by date, start and the list's ord
   }
 
   expect paragraph(caseload_report(caseload), 4 * caseload.students.size) == expected
+}
+
+test "a single case shows all that its caseload of one does" (seed: Int) {
+  case = some_case(seed)
+  caseload = caseload_of(case)
+  alone = text(case, recalculate(case))
+  together = caseload_report(caseload)
+  for at in [0, 1, 3] { expect paragraph(alone, at) == paragraph(together, at) }
+
+  // The teacher's part has a title, and a line for each of the student's. Any more are its own.
+  rows = paragraph(together, 2)
+  expect paragraph(alone, 2) == rows + paragraph(together, 4)[1 + rows.size..]
+
+  document = json.parse(caseload_json_text(caseload, recalculate_caseload(caseload)))
+  var expected = document.at("students").item(0).tree()
+  _ = expected.put("no_room", document.at("no_room").tree())
+  expect json.equals(json_text(case, recalculate(case)), expected.root().json())
 }
