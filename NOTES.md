@@ -21,8 +21,8 @@ None.
    group service.
 10. In a week with anyone's make-up, every student has all the time that they still require either
     in the timetable or held.
-11. Each student's balances are what they'd be alone, and a caseload of one gets the schedule of
-    its single case.
+11. Each student's balances are what they'd be alone, and a caseload of one has the make-ups, held
+    time and "no room" lines of its single case.
 12. No make-up falls after its student's `make_ups_by`.
 13. That date changes no balance, and what doesn't fit by then stays visibly owed.
 14. Every listed week shows all the regular time that each student still needs beyond the timetable,
@@ -82,6 +82,8 @@ None.
 - A student still wants a make-up if some service has enough unscheduled for a session, or would
   once its earlier make-ups were shortened. The week of their `make_ups_by` is then listed even if
   the day itself is past. If nobody has or wants a make-up, no week is listed.
+- The "no room" lines cover the listed weeks that have a school day after `as_of`. So a student who
+  is owed nothing has none as a single case, even if their regular time won't fit.
 - `make_ups_by` doesn't change where a week's time is held, so it may be held after the date.
 - In the week in progress, days that are past go by the log and not the timetable. Only a service's
   own regular sessions are counted on, if they were delivered or the district lets them off.
@@ -102,7 +104,6 @@ None.
   held for earlier students counts as a commitment. No other order is tried, and held time is never
   shared, even for a group service.
 - A regular session takes up the teacher's time even if its student has a commitment then.
-- The "no room" lines cover the listed weeks that have a school day after `as_of`.
 - "Owed most" goes by the total of a student's balances, and not by what's still unscheduled.
   "Booked" is this schedule's make-ups as they stand, with those that the student joined.
 - A student who could begin a make-up only by shortening or moving an earlier one ranks after all

@@ -61,7 +61,7 @@ pub type Need = plans.Need
 pub type Hold = schedule.Hold
 pub type MakeUp = schedule.MakeUp
 pub type Schedule = schedule.Schedule
-pub type NoRoom = holding.NoRoom
+pub type NoRoom = schedule.NoRoom
 
 // All that the teacher supplies about one student.
 pub data Case {
@@ -77,9 +77,14 @@ pub data Case {
 
 pub Case is Json
 
-pub data Statement { balances: List<Balance>, schedule: Schedule, ledger: Ledger }
+pub data Statement {
+  balances: List<Balance>,
+  schedule: Schedule,
+  ledger: Ledger,
+  no_room: List<NoRoom> = [],  // This student's regular time that couldn't be held, by week.
+}
 
-// There's a statement for each student, in the list's order.
+// There's a statement for each student, in the list's order, and `no_room` has everyone's.
 pub data CaseloadStatement { students: List<Statement>, no_room: List<NoRoom> }
 
 // Why a case was refused. Each would otherwise give a total that looks right and isn't.
@@ -252,10 +257,11 @@ pub fn recalculate(case: Case) -> Statement fails Problem {
   settled =
     crediting.settled_this_week(case.plans, case.calendar, case.log, case.district, case.as_of)
   due = case.make_ups_by else case.calendar.last_day
-  make_ups = schedule.fit(
-    owed, settled, case.plans, case.calendar, case.timetable, case.district, case.as_of, due,
+  fitted = schedule.fit(
+    case.student, owed, settled, case.plans, case.calendar, case.timetable, case.district,
+    case.as_of, due,
   )
-  Statement { balances, schedule: make_ups, ledger }
+  Statement { balances, schedule: fitted.schedule, ledger, no_room: fitted.no_room }
 }
 
 // Whatever a case's date is, it's owed what it would be with none.
@@ -337,6 +343,7 @@ pub fn recalculate_caseload(caseload: Caseload) -> CaseloadStatement fails Casel
   students = List.filled_by(statements.size, at => Statement {
     ..statements[at],
     schedule: together.schedules[at],
+    no_room: together.no_room.filter(each => each.student == caseload.students[at].name),
   })
 
   prove identical(students.map(each => each.schedule), together.schedules)

@@ -827,7 +827,9 @@ test "a caseload of one has the statement of its single case" (seed: Int) {
   most_make_up_per_day = shortest_make_up + rng.below(70)
   case.district = District { ..case.district, shortest_make_up, most_make_up_per_day }
   caseload = caseload_of(case, own: rng.below(case.timetable.commitments.size + 1))
-  expect recalculate_caseload(caseload).students == [recalculate(case)]
+  alone = recalculate(case)
+  expect recalculate_caseload(caseload)
+    == CaseloadStatement { students: [alone], no_room: alone.no_room }
 }
 
 // Each student's make-ups, and then those that the first would have as a single case.

@@ -1,21 +1,15 @@
 // Holds a week's free time for the regular sessions that a caseload's timetable lacks.
-import json { Json }
 import time { Date }
 import ./calendar { are_in_order }
 import ./caseload { Caseload, is_available, is_counted_on }
 import ./crediting { settled_this_week }
 import ./plans { Plans, Service }
 import ./schedule {
-  Hold, ToHold, avoids, held, holds_are_in_order, in_week, lacking, precedes, regular_only_minutes,
-  unbooked_regular_minutes,
+  Hold, NoRoom, ToHold, avoids, held, holds_are_in_order, in_week, lacking, precedes,
+  regular_only_minutes, unbooked_regular_minutes,
 }
 import ./sessions { Session, Span }
 import ./timetable { Period, Timetable, are_apart, is_all_free, is_free, is_regular }
-
-// The minutes of a student's regular time that couldn't be held, in the week of the Monday `week`.
-pub data NoRoom { week: Date, student: Text, minutes: Int }
-
-pub NoRoom is Json
 
 // What decides a student's regular time in any week, given the rest of the caseload.
 pub data Member {

@@ -6,11 +6,10 @@ import unicode
 import ./balances { Balance }
 import ./caseload { Caseload }
 import ./crediting { week_in_progress }
-import ./holding { NoRoom }
 import ./ledger { Entry, Ledger }
 import ../owed { Case, CaseloadStatement, Statement }
 import ./plans { Need, Service }
-import ./schedule { Hold, MakeUp, Schedule }
+import ./schedule { Hold, MakeUp, NoRoom, Schedule }
 import ./sessions { Span }
 
 // The report's last line. It says that nothing is left only if that's true of every service.
@@ -39,10 +38,16 @@ spec fn still_owed_line(total: Int) -> [u8] {
 pub fn text(case: Case, statement: Statement) -> Text {
   claim result.ends_with(last_line_for(statement.schedule))
 
+  student_text(case, statement, statement.no_room)
+}
+
+fn student_text(case: Case, statement: Statement, no_room: [NoRoom]) -> Text {
+  claim result.ends_with(last_line_for(statement.schedule))
+
   [
     heading(case, statement),
     balance_table(case, statement) + uncredited_notes(case, statement.ledger),
-    schedule_table(statement.schedule),
+    schedule_table(statement.schedule) + no_room_lines(no_room),
     remainder_table(statement.schedule),
   ].join("\n")
 }
@@ -190,21 +195,22 @@ fn verdict(left: Int) -> Text {
   "STILL OWED, with no session scheduled: {left.with_noun("minute", "minutes")}.\n"
 }
 
-// Each student's report, and then the teacher's part.
+// Each student's report, and then the teacher's part, which alone has the "no room" lines.
 pub fn caseload_text(caseload: Caseload, statement: CaseloadStatement, has_ledgers: Bool) -> Text {
   claim result.ends_with(last_line_for_all(statement.students))
 
   var parts = List<Text>()
   for at, each in statement.students {
     case = caseload.case_of(caseload.students[at])
-    parts.push(if has_ledgers { text_with_ledger(case, each) } else { text(case, each) })
+    parts.push(student_text(case, each, no_room: []))
+    if has_ledgers { parts.push(ledger_text(each.ledger)) }
   }
 
   names = caseload.students.map(student => student.name)
   parts.push(
     "The teacher's schedule\n"
       + teacher_table(names, statement.students)
-      + statement.no_room.map(each => no_room_line(each)).join("")
+      + no_room_lines(statement.no_room)
   )
   parts.push(student_totals(names, statement.students))
   parts.join("\n")
@@ -228,6 +234,8 @@ fn teacher_table(names: [Text], statements: [Statement]) -> Text {
 
   table_of("Day,Time,Minutes,Student,Make-up session", rows, [:left, :left, :right])
 }
+
+fn no_room_lines(no_room: [NoRoom]) -> Text { no_room.map(each => no_room_line(each)).join("") }
 
 fn no_room_line(no_room: NoRoom) -> Text {
   minutes = no_room.minutes.with_noun("minute", "minutes")
@@ -284,6 +292,7 @@ data Document {
   needs: List<Need>,
   entries: List<Entry>,
   unused: List<Int>,
+  no_room: List<NoRoom>?,  // A caseload leaves this out, and lists everyone's together.
 }
 
 data CaseloadDocument { students: List<Document>, no_room: List<NoRoom> }
@@ -292,19 +301,19 @@ Document is Json
 CaseloadDocument is Json
 
 pub fn json_text(case: Case, statement: Statement) -> Text {
-  json.pretty(json.encode(document_of(case, statement))) + "\n"
+  json.pretty(json.encode(document_of(case, statement, statement.no_room))) + "\n"
 }
 
 pub fn caseload_json_text(caseload: Caseload, statement: CaseloadStatement) -> Text {
   students = List.filled_by(statement.students.size, at => {
-    document_of(caseload.case_of(caseload.students[at]), statement.students[at])
+    document_of(caseload.case_of(caseload.students[at]), statement.students[at], no_room: none)
   })
 
   json.pretty(json.encode(CaseloadDocument { students, no_room: statement.no_room })) + "\n"
 }
 
-fn document_of(case: Case, statement: Statement) -> Document {
-  Statement { balances, schedule, ledger } = statement
+fn document_of(case: Case, statement: Statement, take no_room: List<NoRoom>?) -> Document {
+  Statement { balances, schedule, ledger, .. } = statement
   Document {
     student: case.student,
     as_of: case.as_of,
@@ -315,5 +324,6 @@ fn document_of(case: Case, statement: Statement) -> Document {
     needs: ledger.needs,
     entries: ledger.entries,
     unused: ledger.unused,
+    no_room,
   }
 }

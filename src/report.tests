@@ -20,6 +20,11 @@ fn minutes_text(minutes: Int) -> Text {
   if minutes == 1 { "1 minute" } else { "{minutes.with_commas()} minutes" }
 }
 
+fn warning_for(no_room: NoRoom) -> Text {
+  "No make-ups in the week of {no_room.week}: no room for {minutes_text(no_room.minutes)} "
+    + "of regular time for {no_room.student}"
+}
+
 test "the heading names the first and last weeks that are due, or says that none is" (seed: Int) {
   case = some_case(seed)
   statement = recalculate(case)
@@ -70,7 +75,7 @@ test "the report ends with all that's owed and has no make-up" (seed: Int) {
   expect paragraph(text(case, statement), 3) == expected
 }
 
-test "the report lists every make-up and all held time, in order" (seed: Int) {
+test "the report lists make-ups and held time in order, and then any lack of room" (seed: Int) {
   case = some_case(seed)
   statement = recalculate(case)
   schedule = statement.schedule
@@ -79,7 +84,9 @@ test "the report lists every make-up and all held time, in order" (seed: Int) {
   ) + schedule.make_ups.map(each => (each.date, each.time, "{each.service}"))
   lines = rows.map(((date, time, what)) => "{date} {time} {time.end - time.start} {what}").sorted()
 
-  shown = paragraph(text(case, statement), 2)
+  var shown = paragraph(text(case, statement), 2)
+  warnings = shown.split_off(shown.size - statement.no_room.size)
+  expect warnings == statement.no_room.map(each => warning_for(each))
   if lines.is_empty() {
     expect shown == ["No make-up sessions are scheduled."]
     return
@@ -236,13 +243,13 @@ test "in the printed ledger, the lines under a need add up to it" (seed: Int) {
 
 test "the JSON reads back as the statement" (seed: Int) {
   case = some_case(seed)
-  Statement { balances, schedule, ledger } = recalculate(case)
+  Statement { balances, schedule, ledger, no_room } = recalculate(case)
   read = json.decode_strict<Document>(json_text(case, recalculate(case)))
   expect read.student == case.student and read.as_of == case.as_of and read.balances == balances
   expect read.make_ups == schedule.make_ups and read.holds == schedule.holds
   expect read.unscheduled == schedule.unscheduled
   expect read.needs == ledger.needs and read.entries == ledger.entries
-  expect read.unused == ledger.unused
+  expect read.unused == ledger.unused and read.no_room == no_room
 }
 
 // One week's half hour is owed, and the only free time is on the calendar's last day.
@@ -358,13 +365,7 @@ test "the teacher's part lists everyone's time by date, start and the list's ord
     expected.push("{day_text(date)} {time} {time.end - start} {caseload.students[at].name} {what}")
   }
 
-  for each in statement.no_room {
-    expected.push(
-      "No make-ups in the week of {each.week}: no room for {minutes_text(each.minutes)} "
-        + "of regular time for {each.student}"
-    )
-  }
-
+  expected += statement.no_room.map(each => warning_for(each))
   expect paragraph(caseload_report(caseload), 4 * caseload.students.size) == expected
 }
 

@@ -20,8 +20,12 @@ pub data MakeUp { date: Date, time: Span, service: Service }
 // Free time that's left alone for regular sessions that the timetable doesn't have yet.
 pub data Hold { date: Date, time: Span }
 
+// The minutes of a student's regular time that couldn't be held, in the week of the Monday `week`.
+pub data NoRoom { week: Date, student: Text, minutes: Int }
+
 pub MakeUp is Json
 pub Hold is Json
+pub NoRoom is Json
 
 pub type Schedule {
   pub readonly owed: Map<Service, Int>,
@@ -236,9 +240,12 @@ internal fn Schedule.new(owed: Map<Service, Int>) -> Schedule {
   Schedule { owed, unscheduled: owed }
 }
 
+pub data CaseSchedule { schedule: Schedule, no_room: List<NoRoom> }
+
 // `settled` is the sessions that already count toward the week in progress, and `due` is the last
 // day that may have a make-up.
 pub fn fit(
+  student: Str,
   owed: Map<Service, Int>,
   settled: [Session],
   plans: Plans,
@@ -247,18 +254,18 @@ pub fn fit(
   district: District,
   as_of: Date,
   due: Date,
-) -> Schedule {
+) -> CaseSchedule {
   proved require every _, minutes in owed { minutes >= 0 }
-  claim result.owed == owed
-  claim are_allowed(result.make_ups, calendar, timetable, as_of)
-  claim holds_are_allowed(result.holds, calendar, timetable, as_of)
-  claim keeps_limits(result.make_ups, district)
-  claim are_in_time(result.make_ups, due)
-  claim every hold in result.holds { hold.date.monday() <= due }
-  claim uses_all_room(result, calendar, timetable, district, as_of, due)
-  claim leaves_room(result, plans, plans.services(), calendar, timetable, settled, as_of)
+  claim result.schedule.owed == owed
+  claim are_allowed(result.schedule.make_ups, calendar, timetable, as_of)
+  claim holds_are_allowed(result.schedule.holds, calendar, timetable, as_of)
+  claim keeps_limits(result.schedule.make_ups, district)
+  claim are_in_time(result.schedule.make_ups, due)
+  claim every hold in result.schedule.holds { hold.date.monday() <= due }
+  claim uses_all_room(result.schedule, calendar, timetable, district, as_of, due)
+  claim leaves_room(result.schedule, plans, plans.services(), calendar, timetable, settled, as_of)
 
-  var schedule = Schedule.new(owed)
+  var schedule = Schedule.new(owed), no_room = List<NoRoom>()
   weeks = calendar.school_weeks()
   services = plans.services()
   for at, days in weeks {
@@ -268,13 +275,16 @@ pub fn fit(
 
     invariant at == weeks.size or is_before_week(schedule, weeks[at][0].monday())
 
+    if days.all(date => date <= as_of) { continue }
     monday = days[0].monday()
-    if monday > due { break }
+    if monday > due or schedule.is_finished(monday, district) { break }
+
     so_far = settled.filter(each => each.date.monday() == monday)
     to_hold = unbooked_regular_minutes(days, plans, services, timetable, so_far, as_of)
+    first_hold = schedule.holds.size
     spec before = schedule
     proof ends_before_week(schedule, days[0])
-    goes_on = schedule.fill_week(days, to_hold, timetable, district, as_of, due)
+    schedule.fill_week(days, to_hold, timetable, district, as_of, due)
     proof week_leaves_room(
       before, schedule, days, plans, services, calendar, timetable, settled, as_of,
     )
@@ -286,7 +296,8 @@ pub fn fit(
       stay_full(before, schedule, week, timetable, district, as_of, due)
     }
 
-    if not goes_on { break }
+    minutes = to_hold - schedule.holds[first_hold..].sum(hold => hold.time.minutes())
+    if minutes > 0 { no_room.push(NoRoom { week: monday, student, minutes }) }
   }
 
   prove every date: Date {
@@ -297,9 +308,10 @@ pub fn fit(
 
   if not schedule.wants_another(district.shortest_make_up) and schedule.last_week() is some(week) {
     schedule.drop_late_holds(week)
+    no_room.retain(each => each.week <= week)
   }
 
-  schedule
+  CaseSchedule { schedule, no_room }
 }
 
 // The Monday of the last make-up's week.
@@ -349,8 +361,7 @@ pub fn ToHold.take_for(edit self, opening: Span, shortest: Int) -> Size {
 }
 
 // Holds `lacked` minutes of a week, as far as it can in openings that no make-up could use, and
-// books make-ups in the rest, through `due`. Returns false if it finds that there's nothing more to
-// book.
+// books make-ups in the rest, through `due`.
 fn Schedule.fill_week(
   edit self,
   days: [Date],
@@ -359,13 +370,12 @@ fn Schedule.fill_week(
   district: District,
   as_of: Date,
   due: Date,
-) -> Bool {
+) {
   proved require days.size > 0 and are_in_order(days) and ends_by(self, days[0], 0)
   proved require keeps_limits(@make_ups, district)
   claim keeps_limits(@make_ups, district)
   claim if is_behind(self, district.shortest_make_up) {
-    result
-      and only_adds(old self, self, district.shortest_make_up)
+    only_adds(old self, self, district.shortest_make_up)
       and are_full(self, days, timetable, district, as_of, due)
   }
 
@@ -375,10 +385,7 @@ fn Schedule.fill_week(
   claim @make_ups == old @make_ups or held(@holds) - held(old @holds) == lacked
 
   openings = days.map(date => if date > as_of { timetable.openings(date) } else { List<Span>() })
-  if openings.all(day => day.is_empty()) { return true }
-
-  // A week that's begun is finished, since some of its held time may follow its last make-up.
-  if @is_finished(days[0], district) { return false }
+  if openings.all(day => day.is_empty()) { return }
 
   shortest = district.shortest_make_up
   regular_only = openings.map(day => day.sum(opening => regular_only_minutes(opening, shortest)))
@@ -405,8 +412,6 @@ fn Schedule.fill_week(
       stay_full(before, self, days[..at], timetable, district, as_of, due)
     }
   }
-
-  true
 }
 
 // Does the same for one day's openings, and takes the minutes that it holds off `to_hold`.

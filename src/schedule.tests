@@ -21,7 +21,7 @@ fn fitted(
 ) -> Schedule {
   plans = Plans { original: plan(2, []), amended: plan(2, [(individual_reading, 30)]) }
   owed = Map.of_pairs([(individual_reading, individual), (group_reading, group)])
-  fit(owed, [], plans, term(closed), timetable, district, november(6), november(27))
+  fit("Sam", owed, [], plans, term(closed), timetable, district, november(6), november(27)).schedule
 }
 
 fn Schedule.lines(self) -> List<Text> {
@@ -159,6 +159,7 @@ fn fitted_freely(
   plans = Plans { original: plan(2, []), amended: plan(2, []) }
   calendar = Calendar { first_day: november(2), last_day: after(november(2), 365) }
   fit(
+    "Sam",
     owed,
     [],
     plans,
@@ -167,7 +168,7 @@ fn fitted_freely(
     district,
     november(1),
     calendar.last_day,
-  )
+  ).schedule
 }
 
 fn some_limits(edit rng: random.Rng) -> District {
@@ -248,6 +249,26 @@ test "time that fits in the short openings costs no make-up a minute or a day" (
   owed = Map.of_pairs([(individual_reading, rng.below(400)), (group_reading, rng.below(400))])
   idle = Plans { original: plan(2, []), amended: plan(2, []) }
   busy = Plans { ..idle, amended: plan(2, [(individual_reading, 1 + rng.below(spare))]) }
-  expect fit(owed, [], busy, term(), timetable, district, november(6), november(27)).make_ups
-    == fit(owed, [], idle, term(), timetable, district, november(6), november(27)).make_ups
+  expect fit(
+    "Sam",
+    owed,
+    [],
+    busy,
+    term(),
+    timetable,
+    district,
+    november(6),
+    november(27),
+  ).schedule.make_ups
+    == fit(
+      "Sam",
+      owed,
+      [],
+      idle,
+      term(),
+      timetable,
+      district,
+      november(6),
+      november(27),
+    ).schedule.make_ups
 }

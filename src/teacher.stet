@@ -4,12 +4,10 @@ part lemmas/teacher
 import time { Date }
 import ./calendar { Calendar, are_in_order, days_of_week, mondays_keep_order }
 import ./district { District }
-import ./holding {
-  HeldWeek, Member, NoRoom, are_holds_for, hold_week, holds_each_minute_once, lacked_by,
-}
+import ./holding { HeldWeek, Member, are_holds_for, hold_week, holds_each_minute_once, lacked_by }
 import ./plans { Service }
 import ./schedule {
-  Hold, Schedule, are_allowed, are_in_time, avoids, held, held_in, holds_are_allowed,
+  Hold, NoRoom, Schedule, are_allowed, are_in_time, avoids, held, held_in, holds_are_allowed,
   is_before_week, keeps_limits, make_ups_end_by, was_booked,
 }
 import ./sessions { Span }

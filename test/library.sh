@@ -31,6 +31,7 @@ fn main() {
   statement = owed.recalculate(case)
   left = statement.schedule.unscheduled_of(service)
   Console.print("{service}: {statement.balances[0].owed} owed, {left} unscheduled")
+  Console.print("no room: {statement.no_room.map(each => each.minutes)}")
 
   students = ["Ana", "Ben"].map(name => owed.Student { name, plans: case.plans, log: [] })
   caseload = owed.Caseload { as_of: case.as_of, calendar: case.calendar, students }
@@ -40,4 +41,5 @@ fn main() {
 END
 
 stet run src/main.stet > printed
-printf '%s\n' "individual reading: 40 owed, 40 unscheduled" "caseload: 120 owed" | diff - printed
+printf '%s\n' "individual reading: 40 owed, 40 unscheduled" "no room: [60, 60, 60]" \
+  "caseload: 120 owed" | diff - printed
