@@ -13,7 +13,8 @@ import ./src/holding { has_the_timetables, members_of }
 import ./src/ledger
 import ./src/plans { are_the_needs, is_in_a_plan }
 import ./src/schedule {
-  are_allowed, are_in_time, holds_are_allowed, keeps_limits, leaves_room, uses_all_room,
+  are_allowed, are_in_time, holds_are_allowed, keeps_limits, leaves_room, shows_regular_time,
+  uses_all_room,
 }
 import ./src/sessions {
   clash_is_found, has_each_absence_once, has_no_clash, no_absence_is_repeated, no_minute_is_shared,
@@ -234,6 +235,22 @@ pub fn recalculate(case: Case) -> Statement fails Problem {
         crediting.settled_this_week(case.plans, case.calendar, case.log, case.district, case.as_of),
         case.as_of,
       )
+  }
+
+  claim if succeeds {
+    shows_regular_time(
+      result.schedule,
+      result.no_room,
+      case.student,
+      case.plans,
+      case.plans.services(),
+      case.calendar,
+      case.timetable,
+      crediting.settled_this_week(case.plans, case.calendar, case.log, case.district, case.as_of),
+      case.district.shortest_make_up,
+      case.as_of,
+      case.make_ups_by else case.calendar.last_day,
+    )
   }
 
   if case.plans.amended.effective > case.as_of { fail Problem.not_retroactive }

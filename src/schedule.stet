@@ -177,6 +177,52 @@ pub spec fn leaves_room(
     }
 }
 
+pub spec fn unheld_in(no_room: [NoRoom], student: Str, monday: Date) -> Int {
+  no_room.sum(each => if each.week == monday and each.student == student {
+    each.minutes
+  } else {
+    0
+  })
+}
+
+// The minutes of a student's regular time that a week shows, as held or as having no room.
+pub spec fn shown_in(holds: [Hold], no_room: [NoRoom], student: Str, monday: Date) -> Int {
+  opaque
+  held_in(holds, monday) + unheld_in(no_room, student, monday)
+}
+
+// The student has a make-up in this week or a later one, or else has a session's worth unscheduled
+// and a date that isn't before this week.
+pub spec fn lists_week(schedule: Schedule, monday: Date, shortest: Int, due: Date) -> Bool {
+  (any each in schedule.make_ups { monday <= each.date.monday() })
+    or (monday <= due and is_behind(schedule, shortest))
+}
+
+// Each listed week with a school day to come has just what it lacks either held or in `no_room`.
+pub spec fn shows_regular_time(
+  schedule: Schedule,
+  no_room: [NoRoom],
+  student: Str,
+  plans: Plans,
+  services: [Service],
+  calendar: Calendar,
+  timetable: Timetable,
+  settled: [Session],
+  shortest: Int,
+  as_of: Date,
+  due: Date,
+) -> Bool {
+  opaque
+  every date: Date {
+    week = date.monday()
+    if date > as_of and calendar.is_school_day(date) and lists_week(schedule, week, shortest, due) {
+      days = days_of_week(calendar, week)
+      shown_in(schedule.holds, no_room, student, week)
+        == lacking(days, plans, services, timetable, in_week(settled, week), as_of)
+    }
+  }
+}
+
 pub spec fn booked_on(make_ups: [MakeUp], date: Date) -> Int {
   make_ups.sum(each => if each.date == date { each.time.end - each.time.start } else { 0 })
 }
@@ -264,6 +310,19 @@ pub fn fit(
   claim every hold in result.schedule.holds { hold.date.monday() <= due }
   claim uses_all_room(result.schedule, calendar, timetable, district, as_of, due)
   claim leaves_room(result.schedule, plans, plans.services(), calendar, timetable, settled, as_of)
+  claim shows_regular_time(
+    result.schedule,
+    result.no_room,
+    student,
+    plans,
+    plans.services(),
+    calendar,
+    timetable,
+    settled,
+    district.shortest_make_up,
+    as_of,
+    due,
+  )
 
   var schedule = Schedule.new(owed), no_room = List<NoRoom>()
   weeks = calendar.school_weeks()
@@ -274,6 +333,13 @@ pub fn fit(
     }
 
     invariant at == weeks.size or is_before_week(schedule, weeks[at][0].monday())
+    invariant at == weeks.size or every each in no_room { each.week < weeks[at][0].monday() }
+    invariant every done in weeks[..at] {
+      week = done[0].monday()
+      (every date in done { date <= as_of })
+        or shown_in(schedule.holds, no_room, student, week)
+          == lacking(done, plans, services, timetable, in_week(settled, week), as_of)
+    }
 
     if days.all(date => date <= as_of) { continue }
     monday = days[0].monday()
@@ -296,8 +362,11 @@ pub fn fit(
       stay_full(before, schedule, week, timetable, district, as_of, due)
     }
 
+    spec earlier = no_room
     minutes = to_hold - schedule.holds[first_hold..].sum(hold => hold.time.minutes())
     if minutes > 0 { no_room.push(NoRoom { week: monday, student, minutes }) }
+    proof week_is_shown(before.holds, schedule.holds, earlier, no_room, student, monday)
+    prove shown_in(schedule.holds, no_room, student, monday) == to_hold
   }
 
   prove every date: Date {
@@ -306,9 +375,17 @@ pub fn fit(
     }
   }
 
+  prove shows_regular_time(
+    schedule, no_room, student, plans, services, calendar, timetable, settled,
+    district.shortest_make_up, as_of, due,
+  )
+
   if not schedule.wants_another(district.shortest_make_up) and schedule.last_week() is some(week) {
+    spec before = schedule
+    spec earlier = no_room
     schedule.drop_late_holds(week)
     no_room.retain(each => each.week <= week)
+    proof early_weeks_stay_shown(before.holds, schedule.holds, earlier, no_room, student, week)
   }
 
   CaseSchedule { schedule, no_room }
