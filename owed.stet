@@ -22,6 +22,7 @@ import ./src/sessions {
 }
 import ./src/teacher {
   all_are_allowed, fit_caseload, holds_end_in_time, holds_never_clash, leaves_room_for_all,
+  shows_all_regular_time,
 }
 import ./src/timetable
 import ./src/turns { make_ups_never_clash }
@@ -326,6 +327,18 @@ pub fn recalculate_caseload(caseload: Caseload) -> CaseloadStatement fails Casel
   claim if succeeds {
     schedules = result.students.map(each => each.schedule)
     leaves_room_for_all(schedules, members_of(caseload), caseload.calendar, caseload.as_of)
+  }
+
+  claim if succeeds {
+    schedules = result.students.map(each => each.schedule)
+    shows_all_regular_time(
+      schedules,
+      result.no_room,
+      members_of(caseload),
+      caseload.calendar,
+      caseload.district.shortest_make_up,
+      caseload.as_of,
+    )
   }
 
   claim if succeeds {

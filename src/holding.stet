@@ -6,7 +6,7 @@ import ./crediting { settled_this_week }
 import ./plans { Plans, Service }
 import ./schedule {
   Hold, NoRoom, ToHold, avoids, held, holds_are_in_order, in_week, lacking, precedes,
-  regular_only_minutes, unbooked_regular_minutes,
+  regular_only_minutes, unbooked_regular_minutes, unheld_in,
 }
 import ./sessions { Session, Span }
 import ./timetable { Period, Timetable, are_apart, is_all_free, is_free, is_regular }
@@ -47,7 +47,8 @@ pub fn members_of(caseload: Caseload) -> List<Member> {
   claim result.size == caseload.students.size
   claim every at, member in result {
     student = caseload.students[at]
-    member.plans == student.plans
+    member.name == student.name
+      and member.plans == student.plans
       and member.due == (student.make_ups_by else caseload.calendar.last_day)
       and member.services == student.plans.services()
       and member.settled == settled_this_week(
@@ -151,9 +152,28 @@ pub spec fn holds_each_minute_once(week: HeldWeek) -> Bool {
   }
 }
 
+// Just what each student lacks is either held or in a line about no room, which goes by their name.
+pub spec fn is_held_or_reported(
+  week: HeldWeek,
+  members: [Member],
+  days: [Date],
+  monday: Date,
+  as_of: Date,
+) -> Bool {
+  opaque
+  week.holds.size == members.size
+    and (every each in week.no_room { each.week == monday })
+    and every at, member in members {
+      held(week.holds[at]) + unheld_in(week.no_room, member.name, monday)
+        == lacked_by(member, days, monday, as_of)
+    }
+}
+
 // Holds time for each student in turn, in the week that has these school days.
 pub fn hold_week(members: [Member], days: [Date], as_of: Date, shortest: Int) -> HeldWeek {
   proved require days.size > 0 and are_in_order(days)
+  proved require members.all_distinct(member => member.name)
+  claim is_held_or_reported(result, members, days, days[0].monday(), as_of)
   claim result.holds.size == members.size and holds_each_minute_once(result)
   claim every at, holds in result.holds {
     are_holds_for(holds, members[at], days, days[0].monday(), as_of)
@@ -171,6 +191,11 @@ pub fn hold_week(members: [Member], days: [Date], as_of: Date, shortest: Int) ->
     invariant every at, each in week.holds { are_holds_for(each, members[at], days, monday, as_of) }
     invariant week.no_room.is_empty()
       == every at, each in week.holds { held(each) == lacked_by(members[at], days, monday, as_of) }
+    invariant every each in week.no_room { each.week == monday }
+    invariant every at, each in members {
+      unheld_in(week.no_room, each.name, monday)
+        == if at < done { lacked_by(each, days, monday, as_of) - held(week.holds[at]) } else { 0 }
+    }
 
     lacked = member.minutes_to_hold(days, monday, as_of)
     holds = hold_in(days_left, member.openings(days_left, week.taken), lacked, shortest)

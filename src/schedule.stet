@@ -238,7 +238,7 @@ pub spec fn keeps_limits(make_ups: [MakeUp], district: District) -> Bool {
 }
 
 // Some service has enough unscheduled minutes for a session.
-spec fn is_behind(schedule: Schedule, shortest: Int) -> Bool {
+pub spec fn is_behind(schedule: Schedule, shortest: Int) -> Bool {
   any service: Service { (schedule.unscheduled.get(service) else 0) >= shortest }
 }
 

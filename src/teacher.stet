@@ -4,11 +4,15 @@ part lemmas/teacher
 import time { Date }
 import ./calendar { Calendar, are_in_order, days_of_week, mondays_keep_order }
 import ./district { District }
-import ./holding { HeldWeek, Member, are_holds_for, hold_week, holds_each_minute_once, lacked_by }
+import ./holding {
+  HeldWeek, Member, are_holds_for, hold_week, holds_each_minute_once, is_held_or_reported,
+  lacked_by,
+}
 import ./plans { Service }
 import ./schedule {
-  Hold, NoRoom, Schedule, are_allowed, are_in_time, avoids, held, held_in, holds_are_allowed,
-  is_before_week, keeps_limits, make_ups_end_by, was_booked,
+  Hold, NoRoom, Schedule, are_allowed, are_in_time, avoids, early_weeks_stay_shown, held, held_in,
+  holds_are_allowed, is_before_week, is_behind, keeps_limits, lists_week, make_ups_end_by, shown_in,
+  was_booked, week_is_shown,
 }
 import ./sessions { Span }
 import ./timetable { Timetable, is_all_free }
@@ -63,6 +67,43 @@ pub spec fn leaves_room_for_all(
   }
 }
 
+// Every student has just what they lack in this week either held or in `no_room`.
+spec fn shows_week(
+  schedules: [Schedule],
+  no_room: [NoRoom],
+  members: [Member],
+  calendar: Calendar,
+  monday: Date,
+  as_of: Date,
+) -> Bool {
+  opaque
+  schedules.size == members.size and every at, member in members {
+    shown_in(schedules[at].holds, no_room, member.name, monday)
+      == lacked_by(member, days_of_week(calendar, monday), monday, as_of)
+  }
+}
+
+// That's true of each week that's listed for anyone, and has a school day to come.
+pub spec fn shows_all_regular_time(
+  schedules: [Schedule],
+  no_room: [NoRoom],
+  members: [Member],
+  calendar: Calendar,
+  shortest: Int,
+  as_of: Date,
+) -> Bool {
+  opaque
+  schedules.size == members.size and every at, anyone in schedules {
+    every date: Date {
+      if date > as_of
+          and calendar.is_school_day(date)
+          and lists_week(anyone, date.monday(), shortest, members[at].due) {
+        shows_week(schedules, no_room, members, calendar, date.monday(), as_of)
+      }
+    }
+  }
+}
+
 // No student has a make-up after their date.
 pub spec fn all_are_in_time(schedules: [Schedule], members: [Member]) -> Bool {
   opaque
@@ -88,7 +129,7 @@ pub fn fit_caseload(
   district: District,
   as_of: Date,
 ) -> TeacherSchedule {
-  proved require owed.size == members.size
+  proved require owed.size == members.size and members.all_distinct(member => member.name)
   proved require every each in owed {
     every _, minutes in each { minutes >= 0 }
   }
@@ -103,6 +144,9 @@ pub fn fit_caseload(
   claim leaves_room_for_all(result.schedules, members, calendar, as_of)
   claim all_are_in_time(result.schedules, members)
   claim holds_end_in_time(result.schedules, members)
+  claim shows_all_regular_time(
+    result.schedules, result.no_room, members, calendar, district.shortest_make_up, as_of,
+  )
 
   var schedules = owed.map(each => Schedule.new(each)), no_room = List<NoRoom>()
   weeks = calendar.school_weeks()
@@ -112,11 +156,18 @@ pub fn fit_caseload(
       each.owed == owed[at] and keeps_limits(each.make_ups, district)
     }
 
+    invariant done == weeks.size or every each in no_room { each.week < weeks[done][0].monday() }
+    invariant every week in weeks[..done] {
+      (every date in week { date <= as_of })
+        or shows_week(schedules, no_room, members, calendar, week[0].monday(), as_of)
+    }
+
     if days.all(date => date <= as_of) { continue }
     if are_finished(schedules, members, days[0].monday(), district) { break }
 
     spec before = schedules
     week = fit_week(edit schedules, members, days, district, as_of)
+    proof week_is_shown_for_all(before, schedules, no_room, week, members, days, calendar, as_of)
     no_room += week.no_room
     proof week_is_allowed(before, schedules, week, members, days, calendar, as_of)
     proof week_is_in_time(before, schedules, week, members, days, as_of)
@@ -124,11 +175,26 @@ pub fn fit_caseload(
     proof week_leaves_room_for_all(before, schedules, week, members, days, calendar, as_of)
   }
 
+  prove every date: Date {
+    if calendar.is_school_day(date) {
+      any week in weeks { week.has(date) }
+    }
+  }
+
+  prove shows_all_regular_time(
+    schedules, no_room, members, calendar, district.shortest_make_up, as_of,
+  )
+
   if last_listed_week(schedules, members, district) is some(last_week) {
     spec before = schedules
+    spec earlier = no_room
     drop_all_late_holds(edit schedules, last_week)
     proof dropping_keeps_the_rules(before, schedules, members, calendar, as_of)
     no_room.retain(each => each.week <= last_week)
+    proof listed_weeks_stay_shown(
+      before, schedules, earlier, no_room, members, calendar, district.shortest_make_up, as_of,
+      last_week,
+    )
   }
 
   TeacherSchedule { schedules, no_room }
@@ -141,6 +207,14 @@ fn are_finished(
   monday: Date,
   district: District,
 ) -> Bool {
+  claim if result {
+    every at, each in schedules {
+      at >= members.size
+        or members[at].due < monday
+        or not is_behind(each, district.shortest_make_up)
+    }
+  }
+
   for at, schedule in schedules {
     if monday <= members[at].due and not schedule.is_finished(monday, district) { return false }
   }
@@ -161,12 +235,14 @@ fn fit_week(
     and are_in_order(days)
     and are_before_week(schedules, days[0].monday())
   proved require every each in schedules { keeps_limits(each.make_ups, district) }
+  proved require members.all_distinct(member => member.name)
   claim make_ups_never_clash(schedules) and schedules.size == members.size
   claim every at, each in schedules {
     each.owed == (old schedules)[at].owed and keeps_limits(each.make_ups, district)
   }
 
   claim adds_week(old schedules, schedules, result, members, days, as_of)
+  claim is_held_or_reported(result, members, days, days[0].monday(), as_of)
 
   week = hold_week(members, days, as_of, district.shortest_make_up)
   for at, holds in week.holds {
@@ -254,8 +330,22 @@ fn last_listed_week(schedules: [Schedule], members: [Member], district: District
     }
   }
 
+  claim if result is some(week) {
+    every at, each in schedules {
+      at >= members.size
+        or members[at].due.monday() <= week
+        or not is_behind(each, district.shortest_make_up)
+    }
+  }
+
   var weeks = schedules.filter_map(schedule => schedule.last_week())
   for at, schedule in schedules {
+    invariant every i, each in schedules[..at] {
+      i >= members.size
+        or weeks.has(members[i].due.monday())
+        or not is_behind(each, district.shortest_make_up)
+    }
+
     if schedule.wants_another(district.shortest_make_up) { weeks.push(members[at].due.monday()) }
   }
 
@@ -269,6 +359,7 @@ fn drop_all_late_holds(edit schedules: List<Schedule>, last_week: Date) {
 
   claim schedules.size == (old schedules).size
   claim every at, each in schedules { only_drops_holds((old schedules)[at], each, old schedules) }
+  claim every at, each in schedules { keeps_early_weeks((old schedules)[at], each, last_week) }
 
   for at in 0..schedules.size { schedules[at].drop_late_holds(last_week) }
 }

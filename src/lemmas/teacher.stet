@@ -242,3 +242,90 @@ proof fn dropping_keeps_the_rules(
     leaves_room_for_all(after, members, calendar, as_of)
   }
 }
+
+proof fn week_is_shown_for_all(
+  before: [Schedule],
+  after: [Schedule],
+  no_room: [NoRoom],
+  week: HeldWeek,
+  members: [Member],
+  days: [Date],
+  calendar: Calendar,
+  as_of: Date,
+) {
+  require days.size > 0 and days == days_of_week(calendar, days[0].monday())
+
+  spec monday = days[0].monday()
+  spec lines = no_room + week.no_room
+
+  require adds_week(before, after, week, members, days, as_of)
+  require is_held_or_reported(week, members, days, monday, as_of)
+  require every each in no_room { each.week < monday }
+
+  claim every each in lines { each.week <= monday }
+  claim shows_week(after, lines, members, calendar, monday, as_of)
+  claim every other: Date {
+    if shows_week(before, no_room, members, calendar, other, as_of) {
+      shows_week(after, lines, members, calendar, other, as_of)
+    }
+  }
+
+  prove every at, member in members {
+    shown_in(after[at].holds, lines, member.name, monday) == lacked_by(member, days, monday, as_of)
+      and every other: Date {
+        other == monday
+          or shown_in(after[at].holds, lines, member.name, other)
+            == shown_in(before[at].holds, no_room, member.name, other)
+      }
+  } by {
+    week_is_shown(before[at].holds, after[at].holds, no_room, lines, member.name, monday)
+  }
+}
+
+spec fn keeps_early_weeks(before: Schedule, after: Schedule, last_week: Date) -> Bool {
+  after.make_ups == before.make_ups
+    and after.unscheduled == before.unscheduled
+    and every week: Date {
+      week > last_week or held_in(after.holds, week) == held_in(before.holds, week)
+    }
+}
+
+// No week after `last_week` is listed, so nothing that's dropped had to be shown.
+proof fn listed_weeks_stay_shown(
+  before: [Schedule],
+  after: [Schedule],
+  no_room: [NoRoom],
+  kept: [NoRoom],
+  members: [Member],
+  calendar: Calendar,
+  shortest: Int,
+  as_of: Date,
+  last_week: Date,
+) {
+  require before.size == members.size and after.size == members.size
+  require every at, schedule in before {
+    keeps_early_weeks(schedule, after[at], last_week)
+      and (members[at].due.monday() <= last_week or not is_behind(schedule, shortest))
+      and every each in schedule.make_ups { each.date.monday() <= last_week }
+  }
+
+  require kept == no_room.filter(each => each.week <= last_week)
+  require shows_all_regular_time(before, no_room, members, calendar, shortest, as_of)
+  claim shows_all_regular_time(after, kept, members, calendar, shortest, as_of)
+
+  prove every at, member in members {
+    every week: Date {
+      week > last_week
+        or shown_in(after[at].holds, kept, member.name, week)
+          == shown_in(before[at].holds, no_room, member.name, week)
+    }
+  } by {
+    early_weeks_stay_shown(before[at].holds, after[at].holds, no_room, kept, member.name, last_week)
+  }
+
+  prove every week: Date {
+    if week <= last_week and shows_week(before, no_room, members, calendar, week, as_of) {
+      shows_week(after, kept, members, calendar, week, as_of)
+    }
+  }
+}
