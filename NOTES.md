@@ -36,7 +36,7 @@ None.
 - The amended plan replaces the whole original. In the week of the change, each covers its own days.
 - A week isn't due until its last school day. Till then, its regular sessions aren't credited.
 - Fractions of a minute go to the student: a week's requirement rounds up, and credit rounds down.
-  They aren't carried between weeks.
+  Whole logged minutes that are left over are time to spare, so those of several weeks may add up.
 
 **Crediting**
 - A week is credited from its own regular sessions, then with its excused absences, and then from

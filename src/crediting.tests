@@ -128,6 +128,15 @@ test "two weeks' half minutes don't add up to a minute" {
   expect balance(ledger, individual_reading).substituted == 44
 }
 
+test "two weeks' odd logged minutes do add up" {
+  log = [
+    session(2, 60, group_reading),
+    session(9, 45, group_reading),
+    session(16, 45, group_reading),
+  ]
+  expect balance(credited(log, 20), individual_reading).substituted == 45
+}
+
 // Phonics counts as individual reading, and a minute of that as so many of group reading.
 fn two_rates(count_as: Minutes = 2) -> District {
   District {
