@@ -1076,6 +1076,8 @@ fn expect_model_schedule(caseload: Caseload) {
   expect statement.no_room == no_room.filter(each => listed.has(week_of(each.week)))
   for at, pupil in pupils {
     schedule = statement.students[at].schedule
+    expect statement.students[at].no_room
+      == statement.no_room.filter(each => each.student == cases[at].student)
     expect schedule.make_ups == pupil.make_ups
     expect schedule.holds == pupil.holds.filter(hold => listed.has(week_of(hold.date)))
   }

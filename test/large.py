@@ -69,8 +69,12 @@ statement = run({**case, "make_ups_by": due})
 assert sum(statement["unscheduled"].values()) == owed * 10 - 52 * 10 * 60
 assert max(each["date"] for each in statement["make_ups"] + statement["holds"]) == due
 
+# With no free time, no week to come has room for its regular time.
 case["timetable"] = {}
-assert sum(run(case)["unscheduled"].values()) == owed * 10
+statement = run(case)
+assert sum(statement["unscheduled"].values()) == owed * 10
+weeks_to_come = (datetime.date.max - dates[-1]).days // 7
+assert [each["minutes"] for each in statement["no_room"]] == [10 * 150] * weeks_to_come
 
 
 # Half the students have their three individual minutes in the timetable, and half need them held.
