@@ -207,6 +207,7 @@ fn are_finished(
   monday: Date,
   district: District,
 ) -> Bool {
+  claim result or any member in members { monday <= member.due }
   claim if result {
     every at, each in schedules {
       at >= members.size

@@ -278,8 +278,6 @@ pub proof fn week_is_shown(
   }
 
   prove more_holds == holds + added and more_no_room == no_room + lines
-  prove held_in(holds, monday) == 0 and unheld_in(no_room, student, monday) == 0
-  prove held_in(added, monday) == held(added)
   prove every other: Date {
     other == monday or (held_in(added, other) == 0 and unheld_in(lines, student, other) == 0)
   }
