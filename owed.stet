@@ -370,10 +370,11 @@ pub fn recalculate_caseload(caseload: Caseload) -> CaseloadStatement fails Casel
   owed = statements.map(each => each.schedule.owed)
   together =
     fit_caseload(owed, members_of(caseload), caseload.calendar, caseload.district, caseload.as_of)
+  no_room_by_name = together.no_room.group_by(each => each.student)
   students = List.filled_by(statements.size, at => Statement {
     ..statements[at],
     schedule: together.schedules[at],
-    no_room: together.no_room.filter(each => each.student == caseload.students[at].name),
+    no_room: no_room_by_name.get(caseload.students[at].name) else [],
   })
 
   prove identical(students.map(each => each.schedule), together.schedules)
