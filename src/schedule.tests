@@ -249,26 +249,10 @@ test "time that fits in the short openings costs no make-up a minute or a day" (
   owed = Map.of_pairs([(individual_reading, rng.below(400)), (group_reading, rng.below(400))])
   idle = Plans { original: plan(2, []), amended: plan(2, []) }
   busy = Plans { ..idle, amended: plan(2, [(individual_reading, 1 + rng.below(spare))]) }
-  expect fit(
-    "Sam",
-    owed,
-    [],
-    busy,
-    term(),
-    timetable,
-    district,
-    november(6),
-    november(27),
-  ).schedule.make_ups
-    == fit(
-      "Sam",
-      owed,
-      [],
-      idle,
-      term(),
-      timetable,
-      district,
-      november(6),
-      november(27),
-    ).schedule.make_ups
+  make_ups = [idle, busy].map(plans => {
+    found = fit("Sam", owed, [], plans, term(), timetable, district, november(6), november(27))
+    found.schedule.make_ups
+  })
+
+  expect make_ups[0] == make_ups[1]
 }
