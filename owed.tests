@@ -62,12 +62,16 @@ fn is_week_in_time(case: Case, week: Int) -> Bool {
 }
 
 fn case_with(take log: List<Session>) -> Case {
-  plans = Plans { original: plan(2, []), amended: plan(2, [(individual_reading, 60)]) }
+  plans = Plans {
+    original: plan(november(2), []),
+    amended: plan(november(2), [(individual_reading, 60)]),
+  }
+
   Case { student: "Sam", as_of: november(6), plans, calendar: term(), log }
 }
 
 test "an overlap is refused whatever the two services are, and if either was excused" {
-  first = session(2, 30, individual_reading, each(Outcome.delivered, :excused))
+  first = session(november(2), 30, individual_reading, each(Outcome.delivered, :excused))
   second = Session {
     ..first,
     time: span(each("09:00-09:30", "09:10-09:20", "09:29-10:00")),
@@ -81,23 +85,26 @@ test "an overlap is refused whatever the two services are, and if either was exc
 
 test "an overlap is found with another session logged between the two" {
   between = each(
-    session(2, 30, individual_reading, hour: 13),
-    session(3, 30, individual_reading),
-    Session { ..session(2, 30, individual_reading, :missed), time: span("09:05-09:10") },
+    session(november(2), 30, individual_reading, at: "13:00"),
+    session(november(3), 30, individual_reading),
+    Session { ..session(november(2), 30, individual_reading, :missed), time: span("09:05-09:10") },
   )
-  first = session(2, 30, individual_reading)
+  first = session(november(2), 30, individual_reading)
   log = [first, between, Session { ..first, time: span("09:15-09:45") }]
   expect recalculate(case_with(log)) fails :logged_twice(_, _)
 }
 
 test "one absence can't be logged twice, or as both missed and excused" {
-  missed = session(2, 30, individual_reading, :missed)
+  missed = session(november(2), 30, individual_reading, :missed)
   again = Session { ..missed, outcome: each(Outcome.missed, :excused) }
   expect recalculate(case_with([missed, again])) fails :logged_twice(_, _)
 }
 
 test "sessions that only touch are both credited, and one on the last day isn't ahead" {
-  log = [session(6, 60, group_reading), session(6, 20, individual_reading, hour: 10)]
+  log = [
+    session(november(6), 60, group_reading),
+    session(november(6), 20, individual_reading, at: "10:00"),
+  ]
   expect recalculate(case_with(log)).balances[0].owed == 40
 }
 
@@ -135,14 +142,14 @@ test "a calendar is refused exactly when it leaves out a weekday, and for the fi
 }
 
 test "a case with another fault is refused for that, and not for its calendar" {
-  logged = session(3, 30, individual_reading)
+  logged = session(november(3), 30, individual_reading)
   case = Case { ..case_with([]), calendar: Calendar { ..term(), first_day: november(4) } }
   expect recalculate(case) fails :calendar_too_short(_)
   expect recalculate(Case { ..case, log: [logged, logged] }) fails :logged_twice(_, _)
   expect recalculate(Case { ..case, log: [logged], as_of: november(2) }) fails :logged_ahead(_)
   expect recalculate(Case {
     ..case,
-    plans: Plans { ..case.plans, amended: plan(9, []) },
+    plans: Plans { ..case.plans, amended: plan(november(9), []) },
   }) fails :not_retroactive
 }
 
@@ -668,15 +675,20 @@ fn on_tuesday(take log: List<Session>) -> Case {
 }
 
 test "a regular session that's past and wasn't given leaves its week's time held" {
-  var case =
-    on_tuesday([each(session(9, 60, group_reading), session(9, 60, individual_reading, :missed))])
+  var case = on_tuesday([
+    each(
+      session(november(9), 60, group_reading),
+      session(november(9), 60, individual_reading, :missed),
+    ),
+  ])
   case.timetable.regular_sessions = [fixtures.regular("monday", "09:00-10:00")]
   schedule = recalculate(case).schedule
   expect schedule.make_ups.is_empty() and schedule.unscheduled_of(individual_reading) == 60
 }
 
 test "no time is held for what the week in progress has already had, or been excused" {
-  case = on_tuesday([session(9, 60, individual_reading, each(Outcome.delivered, :excused))])
+  case =
+    on_tuesday([session(november(9), 60, individual_reading, each(Outcome.delivered, :excused))])
   schedule = recalculate(case).schedule
   expect schedule.holds.is_empty() and schedule.unscheduled_of(individual_reading) == 0
 }

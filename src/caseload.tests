@@ -1,10 +1,6 @@
-import ./fixtures { ana_and_ben, group_reading, individual_reading, january, span, student_with }
+import ./fixtures { ana_and_ben, group_reading, january, session, span, student_with }
 import ../owed { recalculate_caseload }
 import ./plans { Service }
-
-fn delivered(day: Int, time: Str, service: Service = individual_reading) -> Session {
-  Session { date: january(day), time: span(time), service, outcome: :delivered }
-}
 
 fn refusal(caseload: Caseload) -> CaseloadProblem? {
   _ = recalculate_caseload(caseload) catch problem { return problem }
@@ -14,8 +10,8 @@ fn refusal(caseload: Caseload) -> CaseloadProblem? {
 // Ana's session and Ben's share the minute of 09:29.
 fn overlapping() -> Caseload {
   var caseload = ana_and_ben()
-  caseload.students[0].log = [delivered(5, "09:00-09:30")]
-  caseload.students[1].log = [delivered(5, "09:29-10:00", group_reading)]
+  caseload.students[0].log = [session(january(5), 30)]
+  caseload.students[1].log = [session(january(5), 31, group_reading, at: "09:29")]
   caseload
 }
 
@@ -42,18 +38,18 @@ test "sessions may touch, or overlap if one wasn't delivered or both were to a g
 test "the earliest clash is named, in the list's order, even behind sessions that may overlap" {
   var caseload = ana_and_ben()
   caseload.students.push(student_with("Cy", 30))
-  caseload.students[0].log = [delivered(7, "09:00-09:30"), delivered(6, "10:30-10:40")]
+  caseload.students[0].log = [session(january(7), 30), session(january(6), 10, at: "10:30")]
   caseload.students[1].log = [
-    delivered(7, "09:00-09:30"),
-    delivered(6, "09:10-09:20", group_reading),
+    session(january(7), 30),
+    session(january(6), 10, group_reading, at: "09:10"),
   ]
-  caseload.students[2].log = [delivered(6, "09:00-11:00", group_reading)]
+  caseload.students[2].log = [session(january(6), 120, group_reading)]
   expect refusal(caseload) == :taught_at_once(january(6), "Ana", "Cy")
 }
 
 test "the names are checked first, then each student in turn, and then the logs together" {
   var caseload = overlapping()
-  ahead = delivered(11, "09:00-09:30")
+  ahead = session(january(11), 30)
   caseload.students[1].log.push(ahead)
   expect refusal(caseload) == :student_refused("Ben", :logged_ahead(ahead))
   caseload.students[0].log.push(ahead)

@@ -11,8 +11,8 @@ const half_rate = District { substitutions: [group_rate(2, 1)] }
 // An hour a week of group reading, which becomes an hour of individual reading on November 9.
 fn credited(log: [Session], as_of: Int, district: District = half_rate) -> Ledger {
   plans = Plans {
-    original: plan(2, [(group_reading, 60)]),
-    amended: plan(9, [(individual_reading, 60)]),
+    original: plan(november(2), [(group_reading, 60)]),
+    amended: plan(november(9), [(individual_reading, 60)]),
   }
 
   credit(plans, term(closed: [27]), log, district, november(as_of))
@@ -23,17 +23,17 @@ fn owed(ledger: Ledger) -> (Int, Int) {
 }
 
 test "group time counts in full before the amendment, and at the district's rate after it" {
-  log = [session(2, 60, group_reading), session(9, 60, group_reading)]
+  log = [session(november(2), 60, group_reading), session(november(9), 60, group_reading)]
   expect owed(credited(log, 13)) == (0, 30)
   expect owed(credited(log, 13, District {})) == (0, 60)
 }
 
 test "missed time, excused time and time that was never offered are kept apart" {
   log = [
-    session(9, 10, individual_reading),
-    session(10, 10, group_reading),
-    session(11, 30, group_reading, :excused),
-    session(12, 20, group_reading, :missed),
+    session(november(9), 10, individual_reading),
+    session(november(10), 10, group_reading),
+    session(november(11), 30, group_reading, :excused),
+    session(november(12), 20, group_reading, :missed),
   ]
   expected = Balance {
     service: individual_reading,
@@ -53,35 +53,39 @@ test "missed time, excused time and time that was never offered are kept apart" 
 }
 
 test "extra time makes up an earlier week, and never pays for a later one" {
-  expect owed(credited([session(16, 120, individual_reading)], 20)) == (60, 0)
-  expect owed(credited([session(9, 120, individual_reading)], 20)) == (60, 60)
+  expect owed(credited([session(november(16), 120, individual_reading)], 20)) == (60, 0)
+  expect owed(credited([session(november(9), 120, individual_reading)], 20)) == (60, 60)
 }
 
 test "a make-up isn't spent on an excused absence" {
   log = [
-    session(16, 60, individual_reading, :excused),
-    make_up(session(17, 60, individual_reading)),
+    session(november(16), 60, individual_reading, :excused),
+    make_up(session(november(17), 60, individual_reading)),
   ]
   expect owed(credited(log, 20)) == (60, 0)
 }
 
 test "a make-up does pay for an absence that the district says is owed" {
-  log = [session(9, 60, individual_reading, :excused), make_up(session(10, 60, individual_reading))]
+  log = [
+    session(november(9), 60, individual_reading, :excused),
+    make_up(session(november(10), 60, individual_reading)),
+  ]
   expect owed(credited(log, 13, District { excused_time_is_owed: true })) == (60, 0)
 }
 
 test "an absence cancels nothing from another week, a closed day or a make-up" {
   absence = each(
-    session(16, 60, individual_reading, :excused),
-    session(27, 60, individual_reading, :excused),
-    make_up(session(24, 60, individual_reading, :excused)),
+    session(november(16), 60, individual_reading, :excused),
+    session(november(27), 60, individual_reading, :excused),
+    make_up(session(november(24), 60, individual_reading, :excused)),
   )
-  expect owed(credited([session(17, 60, individual_reading), absence], 27)) == (60, 60 + 48)
+  expect owed(credited([session(november(17), 60, individual_reading), absence], 27))
+    == (60, 60 + 48)
 }
 
 test "in a week that isn't over, only a make-up counts toward the past" {
-  expect owed(credited([session(16, 60, individual_reading)], 17)) == (60, 60)
-  expect owed(credited([make_up(session(16, 60, individual_reading))], 17)) == (60, 0)
+  expect owed(credited([session(november(16), 60, individual_reading)], 17)) == (60, 60)
+  expect owed(credited([make_up(session(november(16), 60, individual_reading))], 17)) == (60, 0)
 }
 
 test "a session that could count toward two services goes to its own, and then to the best rate" {
@@ -90,26 +94,36 @@ test "a session that could count toward two services goes to its own, and then t
     (individual_writing, 60),
     (group_reading, 20),
   ]
-  plans = Plans { original: plan(2, []), amended: plan(2, requires) }
+  plans = Plans { original: plan(november(2), []), amended: plan(november(2), requires) }
   district = District {
     substitutions: [group_rate(3, 1), Rate { ..group_rate(2, 1), to: individual_writing }],
   }
 
-  ledger = credit(plans, term(), [session(2, 60, group_reading)], district, november(6))
+  ledger = credit(plans, term(), [session(november(2), 60, group_reading)], district, november(6))
   expect plans.services().map(service => balance(ledger, service).owed) == [60, 40, 0]
 }
 
 test "substitutions don't chain" {
-  plans = Plans { original: plan(2, []), amended: plan(2, [(individual_writing, 60)]) }
+  plans = Plans {
+    original: plan(november(2), []),
+    amended: plan(november(2), [(individual_writing, 60)]),
+  }
+
   onward = Rate { from: individual_reading, to: individual_writing, minutes: 1, count_as: 1 }
   district = District { substitutions: [group_rate(1, 1), onward] }
-  expect credit(plans, term(), [session(2, 60, group_reading)], district, november(6)).open == [60]
+  expect credit(
+    plans,
+    term(),
+    [session(november(2), 60, group_reading)],
+    district,
+    november(6),
+  ).open == [60]
 }
 
 test "equal rates go in the district's order, even if another order would leave less owed" {
-  amended = plan(2, [(individual_reading, 30), (individual_writing, 30)])
-  plans = Plans { original: plan(2, []), amended }
-  log = [session(2, 60, group_reading), session(3, 60, group_phonics)]
+  amended = plan(november(2), [(individual_reading, 30), (individual_writing, 30)])
+  plans = Plans { original: plan(november(2), []), amended }
+  log = [session(november(2), 60, group_reading), session(november(3), 60, group_phonics)]
   reading = group_rate(2, 1)
   writing = Rate { ..reading, to: individual_writing }
   for (first, second, left) in [(reading, writing, 30), (writing, reading, 0)] {
@@ -120,9 +134,9 @@ test "equal rates go in the district's order, even if another order would leave 
 
 test "two weeks' half minutes don't add up to a minute" {
   log = [
-    session(2, 60, group_reading),
-    session(9, 30, group_reading),
-    session(16, 30, group_reading),
+    session(november(2), 60, group_reading),
+    session(november(9), 30, group_reading),
+    session(november(16), 30, group_reading),
   ]
   ledger = credited(log, 20, District { substitutions: [group_rate(4, 3)] })
   expect balance(ledger, individual_reading).substituted == 44
@@ -130,9 +144,9 @@ test "two weeks' half minutes don't add up to a minute" {
 
 test "two weeks' odd logged minutes do add up" {
   log = [
-    session(2, 60, group_reading),
-    session(9, 45, group_reading),
-    session(16, 45, group_reading),
+    session(november(2), 60, group_reading),
+    session(november(9), 45, group_reading),
+    session(november(16), 45, group_reading),
   ]
   expect balance(credited(log, 20), individual_reading).substituted == 45
 }
@@ -148,12 +162,12 @@ fn two_rates(count_as: Minutes = 2) -> District {
 }
 
 fn phonics_and_absence() -> List<Session> {
-  [session(2, 60, group_phonics), session(3, 30, individual_reading, :excused)]
+  [session(november(2), 60, group_phonics), session(november(3), 30, individual_reading, :excused)]
 }
 
 // The balances of a week that requires 30 minutes of individual reading and 60 of group reading.
 fn one_week(log: [Session], district: District) -> (Balance, Balance) {
-  both = plan(2, [(individual_reading, 30), (group_reading, 60)])
+  both = plan(november(2), [(individual_reading, 30), (group_reading, 60)])
   ledger = credit(Plans { original: both, amended: both }, term(), log, district, november(6))
   (balance(ledger, individual_reading), balance(ledger, group_reading))
 }
@@ -178,7 +192,8 @@ test "an absence cancels as much as attending would have freed a substitute to g
 }
 
 test "an absence goes to its own service if no substitute has covered that" {
-  (individual, group) = one_week([session(3, 30, individual_reading, :excused)], two_rates())
+  (individual, group) =
+    one_week([session(november(3), 30, individual_reading, :excused)], two_rates())
   expect (individual.excused, group.owed) == (30, 60)
 }
 
@@ -190,16 +205,16 @@ test "an absence that's owed anyway isn't limited by what attending would have e
 
 test "a session that can't be excused doesn't let another absence cancel more" {
   other = each(
-    session(7, 30, individual_reading, :excused),
-    make_up(session(4, 30, individual_reading, :excused)),
-    session(4, 30, individual_reading, :missed),
+    session(november(7), 30, individual_reading, :excused),
+    make_up(session(november(4), 30, individual_reading, :excused)),
+    session(november(4), 30, individual_reading, :missed),
   )
   (_, group) = one_week(phonics_and_absence() + [other], two_rates())
   expect (group.excused, group.owed) == (0, 60)
 }
 
 test "what an absence doesn't cancel can be made up like any other shortfall" {
-  log = phonics_and_absence() + [make_up(session(4, 25, group_reading))]
+  log = phonics_and_absence() + [make_up(session(november(4), 25, group_reading))]
   (_, group) = one_week(log, two_rates())
   expect (group.delivered, group.excused, group.owed) == (25, 0, 35)
 }

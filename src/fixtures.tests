@@ -30,9 +30,9 @@ pub fn term(closed: [Int] = []) -> Calendar {
   }
 }
 
-pub fn plan(day: Int, requires: [(Service, Minutes)]) -> Plan {
+pub fn plan(effective: Date, requires: [(Service, Minutes)]) -> Plan {
   Plan {
-    effective: november(day),
+    effective,
     requires: requires.map(((service, minutes_per_week)) => Requirement {
       service,
       minutes_per_week,
@@ -42,20 +42,20 @@ pub fn plan(day: Int, requires: [(Service, Minutes)]) -> Plan {
 
 pub fn span(text: Str) -> Span { Span.read(text) else panic("that's a span") }
 
-// A session that begins at `hour` o'clock.
+// The minutes that begin at a time such as "09:00".
+pub fn span_from(at: Str, minutes: Int) -> Span {
+  start = span("{at}-23:59").start
+  Span { start, end: start + minutes }
+}
+
 pub fn session(
-  day: Int,
+  date: Date,
   minutes: Int,
-  service: Service,
+  service: Service = individual_reading,
   outcome: Outcome = :delivered,
-  hour: Int = 9,
+  at: Str = "09:00",
 ) -> Session {
-  Session {
-    date: november(day),
-    time: Span { start: hour * 60, end: hour * 60 + minutes },
-    service,
-    outcome,
-  }
+  Session { date, time: span_from(at, minutes), service, outcome }
 }
 
 // The rate at which group reading counts as individual reading.
@@ -75,7 +75,7 @@ pub fn regular(day: Str, time: Str, service: Service = individual_reading) -> Re
 
 // An hour a week of individual reading, in the four weeks from January 4 to 29.
 pub fn january_case(as_of: Int) -> Case {
-  hourly = Plan { ..plan(2, [(individual_reading, 60)]), effective: january(4) }
+  hourly = plan(january(4), [(individual_reading, 60)])
   Case {
     student: "Sam",
     as_of: january(as_of),
@@ -87,7 +87,7 @@ pub fn january_case(as_of: Int) -> Case {
 
 // A student with an empty log, who has required some minutes a week since January 4.
 pub fn student_with(name: Str, minutes: Minutes, service: Service = individual_reading) -> Student {
-  weekly = Plan { ..plan(2, [(service, minutes)]), effective: january(4) }
+  weekly = plan(january(4), [(service, minutes)])
   Student { name, plans: Plans { original: weekly, amended: weekly }, log: [] }
 }
 

@@ -10,7 +10,7 @@ fn two_weeks(rate: Rate, take log: List<Session>) -> Ledger {
 
 test "minutes that one need has used are gone for the next" {
   rate = group_rate(2, 1)
-  var ledger = two_weeks(rate, [session(9, 100, group_reading)])
+  var ledger = two_weeks(rate, [session(november(9), 100, group_reading)])
   ledger.count(1, :delivered, rate, [0])
   expect ledger.open == [30, 0] and ledger.unused == [40]
   ledger.count(0, :delivered, rate, [0])
@@ -19,7 +19,10 @@ test "minutes that one need has used are gone for the next" {
 
 test "sessions are pooled before rounding, and the odd minute stays unused" {
   rate = group_rate(3, 1)
-  var ledger = two_weeks(rate, [session(2, 20, group_reading), session(3, 20, group_reading)])
+  var ledger = two_weeks(rate, [
+    session(november(2), 20, group_reading),
+    session(november(3), 20, group_reading),
+  ])
   ledger.count(0, :delivered, rate, [0, 1])
   draws: List<Draw> = [Draw { session: 0, minutes: 20 }, Draw { session: 1, minutes: 19 }]
   expect ledger.entries == [Entry { need: 0, outcome: :delivered, rate, draws, minutes: 13 }]
@@ -28,14 +31,14 @@ test "sessions are pooled before rounding, and the odd minute stays unused" {
 
 test "naming a session twice doesn't count it twice" {
   rate = group_rate(2, 1)
-  var ledger = two_weeks(rate, [session(2, 20, group_reading)])
+  var ledger = two_weeks(rate, [session(november(2), 20, group_reading)])
   ledger.count(0, :delivered, rate, [0, 0])
   expect ledger.open == [20, 30]
 }
 
 test "a generous rate doesn't count more than is needed" {
   rate = group_rate(1, 4)
-  var ledger = two_weeks(rate, [session(2, 20, group_reading)])
+  var ledger = two_weeks(rate, [session(november(2), 20, group_reading)])
   ledger.count(0, :delivered, rate, [0])
   expect ledger.open == [0, 30] and ledger.unused == [12]
 }
@@ -43,9 +46,9 @@ test "a generous rate doesn't count more than is needed" {
 test "the wrong service, the wrong outcome and the wrong week count for nothing" {
   rate = group_rate(1, 1)
   var ledger = two_weeks(rate, [
-    session(9, 30, individual_writing),
-    session(10, 30, group_reading, :excused),
-    session(6, 30, group_reading),
+    session(november(9), 30, individual_writing),
+    session(november(10), 30, group_reading, :excused),
+    session(november(6), 30, group_reading),
   ])
   ledger.count(1, :delivered, rate, [0, 1, 2])
   ledger.count(0, :excused, rate, [0, 1, 2])

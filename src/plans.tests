@@ -1,7 +1,10 @@
 import ./fixtures { group_reading, individual_reading, individual_writing, november, plan, term }
 
 fn amended_on(day: Int) -> Plans {
-  Plans { original: plan(2, [(group_reading, 60)]), amended: plan(day, [(individual_reading, 90)]) }
+  Plans {
+    original: plan(november(2), [(group_reading, 60)]),
+    amended: plan(november(day), [(individual_reading, 90)]),
+  }
 }
 
 fn lines(needs: [Need]) -> List<Text> {
@@ -21,12 +24,16 @@ test "an amendment in midweek shares the week by its days" {
 
 test "a service that the amendment leaves alone has one need in that week" {
   writing = [(individual_writing, Minutes(32))]
-  plans = Plans { original: plan(2, writing), amended: plan(4, writing) }
+  plans = Plans { original: plan(november(2), writing), amended: plan(november(4), writing) }
   expect lines(plans.needs(term(), november(6))) == ["2: 32 individual writing"]
 }
 
 test "nothing is required on a closed day, or before the original plan" {
-  plans = Plans { original: plan(4, [(group_reading, 32)]), amended: plan(23, []) }
+  plans = Plans {
+    original: plan(november(4), [(group_reading, 32)]),
+    amended: plan(november(23), []),
+  }
+
   expect lines(plans.needs(term(closed: [9, 10, 11, 12, 13, 16]), november(30)))
     == ["2: 20 group reading", "16: 26 group reading"]
 }

@@ -165,14 +165,14 @@ test "each delivered minute that no entry draws on is in one line, of the right 
   expect notes_of(case) == expected
 }
 
-fn delivered(day: Int, minutes: Int, service: Service = individual_reading) -> Session {
-  Session { ..session(2, minutes, service), date: january(day) }
-}
-
 // The first week has 10 minutes to spare. The second has half an hour, and a misspelled session.
 fn second_week(as_of: Int) -> Case {
   misspelled = Service { ..individual_reading, subject: "raeding" }
-  log: List<Session> = [delivered(4, 70), delivered(12, 30), delivered(13, 20, misspelled)]
+  log: List<Session> = [
+    session(january(4), 70),
+    session(january(12), 30),
+    session(january(13), 20, misspelled),
+  ]
   Case { ..january_case(as_of), log }
 }
 
@@ -210,10 +210,10 @@ test "a substitute waits too, in the log's order, but not a make-up or a substit
   onward = Rate { from: individual_writing, to: group_reading, minutes: 1, count_as: 1 }
   case.district.substitutions = [onward, group_rate(2, 1)]
   case.log = [
-    make_up(delivered(6, 5)),
-    delivered(5, 1, group_reading),
-    delivered(4, 30),
-    Session { ..delivered(4, 20, individual_writing), time: fixtures.span("13:00-13:20") },
+    make_up(session(january(6), 5)),
+    session(january(5), 1, group_reading),
+    session(january(4), 30),
+    session(january(4), 20, individual_writing, at: "13:00"),
   ]
   expect notes_of(case) == [
     "Delivered but not credited: 5 minutes of individual reading",
@@ -254,7 +254,11 @@ test "the JSON reads back as the statement" (seed: Int) {
 
 // One week's half hour is owed, and the only free time is on the calendar's last day.
 fn last_line(free_time: Str) -> Text {
-  plans = Plans { original: plan(16, [(individual_reading, 30)]), amended: plan(23, []) }
+  plans = Plans {
+    original: plan(november(16), [(individual_reading, 30)]),
+    amended: plan(november(23), []),
+  }
+
   timetable = Timetable { free_periods: [period("2026-11-27", free_time)] }
   case = Case { student: "Sam", as_of: november(23), plans, calendar: term(), log: [], timetable }
   text(case, recalculate(case)).lines().last() else ""
@@ -272,9 +276,9 @@ test "a name can't add a line of its own to the report" {
   case = Case {
     student: forged,
     as_of: november(6),
-    plans: Plans { original: plan(2, []), amended: plan(2, [(service, 30)]) },
+    plans: Plans { original: plan(november(2), []), amended: plan(november(2), [(service, 30)]) },
     calendar: term(),
-    log: [session(2, 10, Service { ..service, setting: :individual })],
+    log: [session(november(2), 10, Service { ..service, setting: :individual })],
   }
 
   expect not text(case, recalculate(case)).lines().any(line => line.starts_with("Nothing"))

@@ -19,7 +19,11 @@ fn fitted(
   district: District = District {},
   closed: [Int] = [],
 ) -> Schedule {
-  plans = Plans { original: plan(2, []), amended: plan(2, [(individual_reading, 30)]) }
+  plans = Plans {
+    original: plan(november(2), []),
+    amended: plan(november(2), [(individual_reading, 30)]),
+  }
+
   owed = Map.of_pairs([(individual_reading, individual), (group_reading, group)])
   fit("Sam", owed, [], plans, term(closed), timetable, district, november(6), november(27)).schedule
 }
@@ -156,7 +160,7 @@ fn fitted_freely(
 ) -> Schedule {
   var owed = Map<Service, Int>()
   for service in services { owed[service] = rng.below(151) }
-  plans = Plans { original: plan(2, []), amended: plan(2, []) }
+  plans = Plans { original: plan(november(2), []), amended: plan(november(2), []) }
   calendar = Calendar { first_day: november(2), last_day: after(november(2), 365) }
   fit(
     "Sam",
@@ -247,8 +251,8 @@ test "time that fits in the short openings costs no make-up a minute or a day" (
   }
 
   owed = Map.of_pairs([(individual_reading, rng.below(400)), (group_reading, rng.below(400))])
-  idle = Plans { original: plan(2, []), amended: plan(2, []) }
-  busy = Plans { ..idle, amended: plan(2, [(individual_reading, 1 + rng.below(spare))]) }
+  idle = Plans { original: plan(november(2), []), amended: plan(november(2), []) }
+  busy = Plans { ..idle, amended: plan(november(2), [(individual_reading, 1 + rng.below(spare))]) }
   make_ups = [idle, busy].map(plans => {
     found = fit("Sam", owed, [], plans, term(), timetable, district, november(6), november(27))
     found.schedule.make_ups

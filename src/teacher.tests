@@ -1,11 +1,10 @@
 import time { Date }
 import ./caseload { Caseload, Student }
 import ./fixtures {
-  ana_and_ben, group_reading, individual_reading, january, period, regular, span, student_with,
+  ana_and_ben, group_reading, individual_reading, january, period, regular, session, student_with,
 }
 import ../owed { recalculate, recalculate_caseload }
 import ./plans { Minutes, Requirement }
-import ./sessions { Session }
 
 // Each student's held time, by its day in January. The 11th is a Monday.
 fn holds(caseload: Caseload) -> List<Text> {
@@ -85,10 +84,7 @@ test "the week in progress goes by each student's own log, and later weeks don't
   var caseload = Caseload { ..ana_and_ben(), as_of: january(11) }
   caseload.calendar.last_day = january(22)
   caseload.students = [student_with("Ana", 30), student_with("Ben", 30)]
-  time = span("13:00-13:20")
-  caseload.students[1].log = [
-    Session { date: january(11), time, service: individual_reading, outcome: :delivered },
-  ]
+  caseload.students[1].log = [session(january(11), 20, at: "13:00")]
   expect holds(caseload) == ["12 09:00-09:30, 18 09:00-09:30", "13 09:00-09:10, 19 09:00-09:30"]
 }
 
