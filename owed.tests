@@ -6,11 +6,11 @@ import ./src/cases {
   some_week, with_calendar_extended,
 }
 import ./src/fixtures {
-  ana_and_ben, caseload_of, date_of, group_reading, individual_reading, january, january_case,
-  november, period, plan, session, span, student_with, term,
+  ana_on_fridays, caseload_of, date_of, group_reading, individual_reading, january, january_case,
+  monday_to_wednesday, november, period, plan, session, span, student_with, term,
 }
 import ./src/district { Rate }
-import ./src/plans { Minutes, Service }
+import ./src/plans { Service }
 import ./src/sessions { Outcome, Span }
 import ./src/timetable { Day, Period, Weekday }
 
@@ -695,8 +695,10 @@ test "no time is held for what the week in progress has already had, or been exc
 
 // The first week's hour is owed, and no make-up may be under 40 minutes.
 fn scheduled_in(take free_periods: List<Period>) -> Schedule {
-  district = District { shortest_make_up: 40 }
-  recalculate(Case { ..january_case(8), district, timetable: Timetable { free_periods } }).schedule
+  var case = january_case(student_with("Sam", 60))
+  case.district.shortest_make_up = 40
+  case.timetable.free_periods = free_periods
+  recalculate(case).schedule
 }
 
 test "time is held in openings that are too short for a make-up, even after the last make-up" {
@@ -723,17 +725,6 @@ test "an opening of 15 minutes is held, one of 14 isn't, and the first long one 
     == ["2027-01-11 09:00-09:45", "2027-01-14 09:00-09:15"]
 }
 
-// Ana is owed a week's minutes, and has half an hour free from Monday to Wednesday, to January 29.
-fn ana_by(date: Date, minutes: Minutes = 90) -> Case {
-  time = Span { start: 8 * 60, end: 8 * 60 + minutes }
-  var case = ana_and_ben().case_of(student_with("Ana", minutes))
-  case.calendar.last_day = january(29)
-  case.timetable.regular_sessions = [
-    RegularSession { day: :weekly(:friday), time, service: individual_reading },
-  ]
-  Case { ..case, make_ups_by: date }
-}
-
 // The make-ups and the held time, by their days in January, and the unscheduled minutes.
 fn outline(case: Case) -> (Text, Text, Int) {
   schedule = recalculate(case).schedule
@@ -745,27 +736,31 @@ fn outline(case: Case) -> (Text, Text, Int) {
 }
 
 test "make-ups end with the student's date, and the rest stays unscheduled" {
-  expect outline(ana_by(january(12))) == ("11 09:00-09:30, 12 09:00-09:30", "", 30)
+  case = january_case(ana_on_fridays(make_ups_by: january(12)))
+  expect outline(case) == ("11 09:00-09:30, 12 09:00-09:30", "", 30)
 }
 
 test "with a date that's past, nothing is booked and everything is still owed" {
-  case = ana_by(date_of(each("2027-01-08", "2026-12-01", "0000-01-01")))
+  case = january_case(
+    ana_on_fridays(make_ups_by: date_of(each("2027-01-08", "2026-12-01", "0000-01-01")))
+  )
   expect outline(case) == ("", "", 90) and recalculate(case).balances[0].owed == 90
 }
 
 test "a date may be after the calendar's end" {
-  expect outline(ana_by(date_of(each("2027-06-01", "9999-12-31"))))
-    == ("11 09:00-09:30, 12 09:00-09:30, 13 09:00-09:30", "", 0)
+  case = january_case(ana_on_fridays(make_ups_by: date_of(each("2027-06-01", "9999-12-31"))))
+  expect outline(case) == ("11 09:00-09:30, 12 09:00-09:30, 13 09:00-09:30", "", 0)
 }
 
 test "no make-up is shortened for the sake of one after the date" {
-  expect outline(ana_by(january(12), 65)) == ("11 09:00-09:30, 12 09:00-09:30", "", 5)
-  expect outline(ana_by(january(13), 65))
+  case = january_case(ana_on_fridays(65, make_ups_by: january(12)))
+  expect outline(case) == ("11 09:00-09:30, 12 09:00-09:30", "", 5)
+  expect outline(Case { ..case, make_ups_by: january(13) })
     == ("11 09:00-09:30, 12 09:00-09:20, 13 09:00-09:15", "", 0)
 }
 
 test "no make-up is moved past the date" {
-  var case = ana_by(january(11), 25)
+  var case = january_case(ana_on_fridays(25, make_ups_by: january(11)))
   case.timetable.free_periods[0].time = span("09:00-09:20")
   expect outline(case) == ("11 09:00-09:20", "", 5)
   expect outline(Case { ..case, make_ups_by: january(12) }) == ("12 09:00-09:25", "", 0)
@@ -773,7 +768,7 @@ test "no make-up is moved past the date" {
 
 // She's owed 31 minutes, and a make-up takes at least 20. Each Monday to June has half an hour.
 fn ana_with_an_hour_on(day: Str) -> Case {
-  var case = Case { ..ana_by(january(29), 31), make_ups_by: none }
+  var case = january_case(ana_on_fridays(31))
   case.calendar.last_day = date_of("2027-06-11")
   case.district.shortest_make_up = 20
   case.timetable.free_periods = [period("monday", "09:00-09:30"), period(day, "13:00-14:00")]
@@ -793,43 +788,33 @@ test "a make-up is put off for 14 days to gain a minute, and no longer" {
   }
 }
 
-// She has no regular session, and her free periods run to 09:40.
-fn ana_held_by(date: Date) -> Case {
-  free_periods = ["monday", "tuesday", "wednesday"].map(day => period(day, "09:00-09:40"))
-  Case { ..ana_by(date), timetable: Timetable { free_periods } }
-}
-
 test "no time is held in the weeks after the date, though a make-up is still wanted" {
-  expect outline(ana_held_by(january(each(13, 15, 17))))
-    == ("13 09:10-09:40", "11 09:00-09:40, 12 09:00-09:40, 13 09:00-09:10", 60)
+  var case = january_case(student_with("Ana", 90, make_ups_by: january(each(13, 15, 17))))
+  case.timetable.free_periods = monday_to_wednesday("09:00-09:40")
+  expect outline(case) == ("13 09:10-09:40", "11 09:00-09:40, 12 09:00-09:40, 13 09:00-09:10", 60)
 }
 
 test "held time runs on past the date in a week that has no make-up" {
+  var case = january_case(student_with("Ana", 90, make_ups_by: january(12)))
+  case.timetable.free_periods = monday_to_wednesday("09:00-09:40")
   first = "11 09:00-09:40, 12 09:00-09:40, 13 09:00-09:10"
   second = "18 09:00-09:40, 19 09:00-09:40, 20 09:00-09:10"
-  expect outline(ana_held_by(january(12))) == ("", first, 90)
-  expect outline(ana_held_by(january(18))) == ("13 09:10-09:40", "{first}, {second}", 60)
+  expect outline(case) == ("", first, 90)
+  expect outline(Case { ..case, make_ups_by: january(18) })
+    == ("13 09:10-09:40", "{first}, {second}", 60)
 }
 
 test "a single case's held time is listed through the whole week of its date" {
-  ben = Case {
-    ..ana_by(january(8)),
-    student: "Ben",
-    timetable: Timetable { free_periods: ana_and_ben().free_periods },
-  }
-
+  ben = january_case(student_with("Ben", 90, make_ups_by: january(8)))
   expect outline(ben) == ("", "", 90)
   expect outline(Case { ..ben, make_ups_by: january(11) })
     == ("", "11 09:00-09:30, 12 09:00-09:30, 13 09:00-09:30", 90)
 }
 
 test "a week that has a make-up keeps all of its held time, even after the date" {
-  var case = ana_by(january(11), 30)
+  var case = january_case(student_with("Ana", 30, make_ups_by: january(11)))
   case.district.shortest_make_up = 30
-  case.timetable = Timetable {
-    free_periods: [period("monday", "09:00-09:40"), period("thursday", "09:00-09:20")],
-  }
-
+  case.timetable.free_periods = [period("monday", "09:00-09:40"), period("thursday", "09:00-09:20")]
   expect outline(case) == ("11 09:10-09:40", "11 09:00-09:10, 14 09:00-09:20", 0)
 }
 

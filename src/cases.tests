@@ -201,7 +201,13 @@ pub fn some_week(edit rng: random.Rng) -> Case {
 
   plan = some_plan(edit rng, january(4))
   district = District { ..some_district(edit rng), excused_time_is_owed: false }
-  Case { ..january_case(8), plans: Plans { original: plan, amended: plan }, district, log }
+  Case {
+    ..january_case(student_with("Sam", 60)),
+    plans: Plans { original: plan, amended: plan },
+    district,
+    log,
+    timetable: Timetable {},
+  }
 }
 
 // The student's sessions are in an hour of their own, so that no two logs clash.

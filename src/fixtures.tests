@@ -73,42 +73,61 @@ pub fn regular(day: Str, time: Str, service: Service = individual_reading) -> Re
   RegularSession { day: period(day, time).day, time: span(time), service }
 }
 
-// An hour a week of individual reading, in the four weeks from January 4 to 29.
-pub fn january_case(as_of: Int) -> Case {
-  hourly = plan(january(4), [(individual_reading, 60)])
-  Case {
-    student: "Sam",
-    as_of: january(as_of),
-    plans: Plans { original: hourly, amended: hourly },
-    calendar: Calendar { first_day: january(4), last_day: january(29) },
-    log: [],
-  }
-}
-
 // A student with an empty log, who has required some minutes a week since January 4.
-pub fn student_with(name: Str, minutes: Minutes, service: Service = individual_reading) -> Student {
+pub fn student_with(
+  name: Str,
+  minutes: Minutes,
+  service: Service = individual_reading,
+  make_ups_by: Date? = none,
+) -> Student {
   weekly = plan(january(4), [(service, minutes)])
-  Student { name, plans: Plans { original: weekly, amended: weekly }, log: [] }
+  Student { name, plans: Plans { original: weekly, amended: weekly }, log: [], make_ups_by }
 }
 
-// Ana is owed 90 minutes and Ben 30. One week is left, with three free half hours.
-pub fn ana_and_ben(service: Service = individual_reading) -> Caseload {
+// The student, with all of their regular time in one session each Friday.
+pub fn on_fridays(at: Str, take student: Student) -> Student {
+  Requirement { service, minutes_per_week } = student.plans.amended.requires[0]
+  friday = RegularSession { day: :weekly(:friday), time: span_from(at, minutes_per_week), service }
+  Student { ..student, regular_sessions: [friday] }
+}
+
+pub fn ana_on_fridays(
+  minutes: Minutes = 90,
+  service: Service = individual_reading,
+  make_ups_by: Date? = none,
+) -> Student {
+  on_fridays("08:00", student_with("Ana", minutes, service, make_ups_by))
+}
+
+pub fn ben_on_fridays(
+  minutes: Minutes = 30,
+  service: Service = individual_reading,
+  make_ups_by: Date? = none,
+) -> Student {
+  on_fridays("10:00", student_with("Ben", minutes, service, make_ups_by))
+}
+
+pub fn monday_to_wednesday(time: Str) -> List<Period> {
+  ["monday", "tuesday", "wednesday"].map(day => period(day, time))
+}
+
+// It's Friday, January 8, so one week is over. Each week to come has three free half hours.
+pub fn january_caseload(take students: List<Student>, last_day: Int = 29) -> Caseload {
   Caseload {
     as_of: january(8),
-    calendar: Calendar { first_day: january(4), last_day: january(15) },
+    calendar: Calendar { first_day: january(4), last_day: january(last_day) },
     district: District { shortest_make_up: 15 },
-    free_periods: ["monday", "tuesday", "wednesday"].map(day => period(day, "09:00-09:30")),
-    students: [
-      Student {
-        ..student_with("Ana", 90, service),
-        regular_sessions: [regular("friday", "08:00-09:30", service)],
-      },
-      Student {
-        ..student_with("Ben", 30, service),
-        regular_sessions: [regular("friday", "10:00-10:30", service)],
-      },
-    ],
+    free_periods: monday_to_wednesday("09:00-09:30"),
+    students,
   }
+}
+
+// The same January, for a student who has the teacher to themselves.
+pub fn january_case(student: Student) -> Case { january_caseload([student]).case_of(student) }
+
+// Ana is owed 90 minutes and Ben 30, and one week is left.
+pub fn ana_and_ben(service: Service = individual_reading) -> Caseload {
+  january_caseload([ana_on_fridays(90, service), ben_on_fridays(30, service)], last_day: 15)
 }
 
 // A case's caseload of one. Its first `own` commitments are the student's, and not the teacher's.

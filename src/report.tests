@@ -3,8 +3,9 @@ import ./calendar { Closure }
 import ./cases { some_case, some_caseload }
 import ./district { Rate }
 import ./fixtures {
-  ana_and_ben, caseload_of, group_rate, group_reading, individual_reading, individual_writing,
-  january, january_case, make_up, november, period, plan, session, student_with, term,
+  ana_and_ben, ana_on_fridays, caseload_of, group_rate, group_reading, individual_reading,
+  individual_writing, january, january_case, january_caseload, make_up, november, period, plan,
+  session, student_with, term,
 }
 import ../owed { recalculate, recalculate_caseload }
 import ./plans { Plans }
@@ -43,8 +44,7 @@ test "the heading names the first and last weeks that are due, or says that none
 }
 
 test "the heading's third line is the date that the make-ups are due by" {
-  caseload = ana_and_ben()
-  case = Case { ..caseload.case_of(caseload.students[0]), make_ups_by: january(12) }
+  case = january_case(ana_on_fridays(make_ups_by: january(12)))
   expect paragraph(text(case, recalculate(case)), 0) == [
     "Minutes owed to Ana as of 2027-01-08",
     "The amended plan took effect on 2027-01-04. It covers the weeks of 2027-01-04 to 2027-01-04.",
@@ -173,7 +173,7 @@ fn second_week(as_of: Int) -> Case {
     session(january(12), 30),
     session(january(13), 20, misspelled),
   ]
-  Case { ..january_case(as_of), log }
+  Case { ..january_case(student_with("Sam", 60)), as_of: january(as_of), log }
 }
 
 test "on a Wednesday, Tuesday's session is waiting, and a misspelled one is still pointed out" {
@@ -206,7 +206,7 @@ test "nor is anything on a Wednesday that's the week's last school day" {
 }
 
 test "a substitute waits too, in the log's order, but not a make-up or a substitute's substitute" {
-  var case = january_case(6)
+  var case = Case { ..january_case(student_with("Sam", 60)), as_of: january(6) }
   onward = Rate { from: individual_writing, to: group_reading, minutes: 1, count_as: 1 }
   case.district.substitutions = [onward, group_rate(2, 1)]
   case.log = [
@@ -329,10 +329,7 @@ test "the report and the JSON say whose time there was no room for" {
 }
 
 test "time that's held after a student's date is in their report, and in the teacher's" {
-  var caseload = ana_and_ben()
-  caseload.calendar.last_day = january(29)
-  caseload.students[1] = student_with("Ben", 90)
-  caseload.students[1].make_ups_by = january(8)
+  caseload = january_caseload([ana_on_fridays(), student_with("Ben", 90, make_ups_by: january(8))])
   report = caseload_report(caseload)
   days = [11, 12, 13, 18, 19, 20, 25, 26, 27].map(day => day_text(january(day)))
   kept = "(none: kept for regular sessions)"

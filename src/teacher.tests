@@ -1,7 +1,8 @@
 import time { Date }
 import ./caseload { Caseload, Student }
 import ./fixtures {
-  ana_and_ben, group_reading, individual_reading, january, period, regular, session, student_with,
+  ana_and_ben, ana_on_fridays, ben_on_fridays, group_reading, individual_reading, january,
+  january_caseload, period, regular, session, student_with,
 }
 import ../owed { recalculate, recalculate_caseload }
 import ./plans { Minutes, Requirement }
@@ -117,8 +118,7 @@ test "a student who would have to shorten a make-up goes after those who needn't
   days = ["monday", "tuesday", "wednesday", "thursday"]
   var caseload = ana_and_ben()
   caseload.free_periods = days.map(day => period(day, "09:00-09:30"))
-  caseload.students[1] = student_with("Ben", 35)
-  caseload.students[1].regular_sessions = [regular("friday", "10:00-10:35")]
+  caseload.students[1] = ben_on_fridays(35)
   expect make_ups(caseload) == ["11 09:00-09:30, 13 09:00-09:30, 14 09:00-09:30", "12 09:00-09:30"]
   expect unscheduled(caseload) == [0, 5]
 
@@ -206,38 +206,30 @@ test "minutes that shortening frees still count toward that day's limit, as they
   expect recalculate_caseload(caseload).students == [recalculate(caseload.case_of(ana))]
 }
 
-// Ana and Ben with these dates for their make-ups, and a calendar that runs to January 29.
-fn due_by(ana: Date?, ben: Date?, service: Service = individual_reading) -> Caseload {
-  var caseload = ana_and_ben(service)
-  caseload.calendar.last_day = january(29)
-  caseload.students[0].make_ups_by = ana
-  caseload.students[1].make_ups_by = ben
-  caseload
-}
-
 test "an early date gives no priority" {
-  caseload = due_by(none, january(11))
+  caseload = january_caseload([ana_on_fridays(), ben_on_fridays(make_ups_by: january(11))])
   expect make_ups(caseload) == ["11 09:00-09:30, 12 09:00-09:30, 13 09:00-09:30", ""]
   expect holds(caseload) == ["", ""] and unscheduled(caseload) == [0, 30]
 }
 
 test "a student takes no turn after their date" {
-  caseload = due_by(january(12), none)
+  caseload = january_caseload([ana_on_fridays(make_ups_by: january(12)), ben_on_fridays()])
   expect make_ups(caseload) == ["11 09:00-09:30", "12 09:00-09:30"]
   expect holds(caseload) == ["", ""] and unscheduled(caseload) == [60, 0]
 }
 
 test "a student joins a group on their date, and not after it" {
   (date, joined) = each((january(11), ""), (january(12), "12 09:00-09:30"))
-  var caseload = due_by(none, date, group_reading)
+  var caseload =
+    january_caseload([ana_on_fridays(90, group_reading), ben_on_fridays(30, group_reading, date)])
   caseload.students[1].commitments = [period("monday", "09:00-09:30")]
   expect make_ups(caseload) == ["11 09:00-09:30, 12 09:00-09:30, 13 09:00-09:30", joined]
   expect holds(caseload) == ["", ""]
 }
 
 test "a student who still wants a make-up has time listed through their date's week" {
-  var caseload = due_by(january(each(12, 15, 17)), none)
-  caseload.students[1].regular_sessions = []
+  ana = ana_on_fridays(make_ups_by: january(each(12, 15, 17)))
+  var caseload = january_caseload([ana, student_with("Ben", 30)])
   expect make_ups(caseload) == ["12 09:00-09:30", "13 09:00-09:30"]
   expect holds(caseload) == ["", "11 09:00-09:30"] and unscheduled(caseload) == [60, 0]
   expect recalculate_caseload(caseload).no_room.is_empty()
@@ -247,20 +239,17 @@ test "a student who still wants a make-up has time listed through their date's w
 }
 
 test "the lines about no room end with that week too, even if the date is past" {
-  var caseload = Caseload { ..due_by(january(11), january(8)), as_of: january(each(8, 12)) }
-  caseload.students[1] = Student {
-    ..caseload.students[1],
-    regular_sessions: [],
-    commitments: caseload.free_periods,
-  }
-
+  ben = student_with("Ben", 30, make_ups_by: january(8))
+  var caseload = january_caseload([ana_on_fridays(make_ups_by: january(11)), ben])
+  caseload.as_of = january(each(8, 12))
+  caseload.students[1].commitments = caseload.free_periods
   expect recalculate_caseload(caseload).no_room
     == [NoRoom { week: january(11), student: "Ben", minutes: 30 }]
 }
 
 test "after a student's date, their time is held in every week up to anyone's last make-up" {
-  var caseload = due_by(none, january(8))
-  caseload.students[1].regular_sessions = []
+  ben = student_with("Ben", 30, make_ups_by: january(8))
+  var caseload = january_caseload([ana_on_fridays(), ben])
   caseload.students[0].commitments =
     ["2027-01-19", "2027-01-20"].map(day => period(day, "09:00-09:30"))
   expect make_ups(caseload) == ["12 09:00-09:30, 13 09:00-09:30, 26 09:00-09:30", ""]
@@ -268,20 +257,17 @@ test "after a student's date, their time is held in every week up to anyone's la
 }
 
 test "nobody's make-up takes the regular time of a student whose date is past" {
-  var caseload = Caseload {
-    ..due_by(none, january(8)),
-    free_periods: [period("monday", "09:00-09:30")],
-  }
-
-  caseload.students[1].regular_sessions = []
+  ben = student_with("Ben", 30, make_ups_by: january(8))
+  var caseload = january_caseload([ana_on_fridays(), ben])
+  caseload.free_periods = [period("monday", "09:00-09:30")]
   expect make_ups(caseload) == ["", ""]
   expect holds(caseload) == ["", "11 09:00-09:30, 18 09:00-09:30, 25 09:00-09:30"]
 }
 
 test "the periods that Ben needs after his date are listed while Ana still wants a make-up" {
   (date, listed) = each<(Date?, Int)>((none, 9), (january(18), 6))
-  var caseload = due_by(date, none)
-  caseload.students[1] = Student { ..student_with("Ben", 90), make_ups_by: january(8) }
+  ben = student_with("Ben", 90, make_ups_by: january(8))
+  caseload = january_caseload([ana_on_fridays(make_ups_by: date), ben])
   periods = [11, 12, 13, 18, 19, 20, 25, 26, 27].map(day => "{day} 09:00-09:30")
   expect holds(caseload) == ["", periods[..listed].join(", ")]
   expect make_ups(caseload) == ["", ""] and recalculate_caseload(caseload).no_room.is_empty()

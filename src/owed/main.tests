@@ -2,6 +2,8 @@
 import json
 import tasks
 import server/scenarios { CommandResult, run_command }
+import ../calendar { Closure }
+import ../fixtures { ana_on_fridays, caseload_of, date_of, january, january_case, student_with }
 
 const example_bytes: [u8] = embed "../../examples/maya.json"
 const expected_report: [u8] = embed "../../examples/maya.txt"
@@ -152,24 +154,36 @@ test "a missed session may overlap what took its place" with scenarios {
   })
 }
 
-fn due_by(date: Str) -> Text {
+// The example, with a date for its make-ups.
+fn example_by(date: Str) -> Text {
   example().replace(`"as_of"`, `"make_ups_by": "` + date + `", "as_of"`)
 }
 
 test "a date for the make-ups adds a third line to the report, and nothing to the JSON"
     with scenarios {
   with_tool(() => {
-    expect run_command("", input: due_by("2027-06-01")).stdout
+    expect run_command("", input: example_by("2027-06-01")).stdout
       == expected_report.utf8_lossy()
         .replace("2027-01-04.\n", "2027-01-04.\nMake-ups are due by 2027-06-01.\n")
-    expect run_command("--json", input: due_by("2027-06-01")) == run_command("maya.json --json")
+    expect run_command("--json", input: example_by("2027-06-01")) == run_command("maya.json --json")
   })
 }
 
 test "a date for the make-ups has to be a real one" with scenarios {
   with_tool(() => {
-    ran = run_command("", input: due_by("2027-02-30"))
+    ran = run_command("", input: example_by("2027-02-30"))
     expect ran.exit_code == 1 and ran.stdout == "" and ran.stderr.starts_with("owed: make_ups_by: ")
+  })
+}
+
+test "a null for the make-ups' date is the same as none" with scenarios {
+  with_tool(() => {
+    case = example().replace(`"as_of"`, `"make_ups_by": null, "as_of"`)
+    expect run_command("", input: case) == CommandResult { stdout: expected_report.utf8_lossy() }
+
+    caseload = caseload_bytes.utf8_lossy().replace(`"Ben",`, `"Ben", "make_ups_by": null,`)
+    expect run_command("--caseload", input: caseload)
+      == CommandResult { stdout: expected_caseload.utf8_lossy() }
   })
 }
 
@@ -273,47 +287,27 @@ test "a caseload's unknown fields are refused, and it isn't taken for a case" wi
   })
 }
 
-// Ana requires some minutes a week, and has half an hour free from Monday to Wednesday. `regular`
-// and `closed` are the items of those lists, and `due` is her date, all in JSON. With --caseload,
-// she's a caseload of one.
-fn run_ana(
-  options: Str,
-  minutes: Int,
-  regular: Str = "",
-  closed: Str = "",
-  due: Str = "null",
-) -> CommandResult {
-  plan = `{"effective": "2027-01-04", "requires": [{"service": "individual reading", `
-    + `"minutes_per_week": `
-    + "{minutes}"
-    + `}]}`
-  plans = `{"original": ` + plan + `, "amended": ` + plan + `}`
-  student = `"student": "Ana", "log": [], "make_ups_by": ` + due + `, "plans": ` + plans
-  school = `"as_of": "2027-01-08", "district": {"shortest_make_up": 15}, `
-    + `"calendar": {"first_day": "2027-01-04", "last_day": "2027-01-29", "closed": [`
-    + closed
-    + `]}`
-  periods =
-    ["monday", "tuesday", "wednesday"].map(day => `{"day": "` + day + `", "time": "09:00-09:30"}`)
-  free = `"free_periods": [` + periods.join(", ") + "]"
-  sessions = `"regular_sessions": [` + regular + "]"
-  input = if options.contains("--caseload") {
-    "\{{school}, {free}, \"students\": [\{{student}, {sessions}}]}"
-  } else {
-    "\{{school}, {student}, \"timetable\": \{{free}, {sessions}}}"
-  }
-
-  run_command(options, input: input)
+// Runs the command on a case, or with --caseload on its caseload of one.
+fn run_on(case: owed.Case, options: Str = "") -> CommandResult {
+  run_command(options, input: json_of(case, options))
 }
 
-const fridays = `{"day": "friday", "time": "08:00-09:30", "service": "individual reading"}`
+fn json_of(case: owed.Case, options: Str) -> Text {
+  if options.contains("--caseload") { json.encode(caseload_of(case)) } else { json.encode(case) }
+}
+
+fn closure(first: Str, last: Str) -> Closure {
+  Closure { first: date_of(first), last: date_of(last) }
+}
 
 test "a holiday with a mistyped year is refused" with scenarios {
   with_tool(() => {
-    closed = `{"first": "2026-01-18", "last": "2027-01-18"}`
+    var case = january_case(ana_on_fridays())
+    case.calendar.closed = [closure("2027-01-18", "2027-01-18")]
     reason = "lasts more than 365 days: check its years, or list it in parts"
     for options in ["", "--caseload"] {
-      expect run_ana(options, 90, fridays, closed)
+      mistyped = json_of(case, options).replace(`"first":"2027`, `"first":"2026`)
+      expect run_command(options, input: mistyped)
         == CommandResult { exit_code: 1, stderr: "owed: calendar.closed[0]: {reason}\n" }
     }
   })
@@ -321,9 +315,10 @@ test "a holiday with a mistyped year is refused" with scenarios {
 
 test "a closure of 365 days is accepted, even beside another that it touches" with scenarios {
   with_tool(() => {
-    year = `{"first": "2026-01-19", "last": "2027-01-18"}`
-    for another in ["", `, {"first": "2026-01-18", "last": "2026-01-18"}`] {
-      document = json.parse(run_ana("--json", 90, fridays, year + another).stdout)
+    var case = january_case(ana_on_fridays())
+    for added in [closure("2026-01-19", "2027-01-18"), closure("2026-01-18", "2026-01-18")] {
+      case.calendar.closed.push(added)
+      document = json.parse(run_on(case, "--json").stdout)
       expect document.at("balances").item(0).at("owed").int() == 0
     }
   })
@@ -337,11 +332,12 @@ const kept = "09:00-09:30       30  (none: kept for regular sessions)\n"
 
 test "a single case says when its regular time won't fit" with scenarios {
   with_tool(() => {
-    printed = run_ana("", 120).stdout
+    case = january_case(student_with("Ana", 120))
+    printed = run_on(case).stdout
     lines = [11, 18, 25].map(day => no_room_on(day)).join("")
     expect printed.count(kept) == 9 and printed.contains("2027-01-27  {kept}{lines}\nService")
 
-    document = json.parse(run_ana("--json", 120).stdout)
+    document = json.parse(run_on(case, "--json").stdout)
     expect document.at("no_room").items().count() == 3
     expect json.equals(
       document.at("no_room").item(0).json(),
@@ -352,7 +348,7 @@ test "a single case says when its regular time won't fit" with scenarios {
 
 test "its lines about no room end with the week of its date" with scenarios {
   with_tool(() => {
-    printed = run_ana("", 120, due: `"2027-01-12"`).stdout
+    printed = run_on(january_case(student_with("Ana", 120, make_ups_by: january(12)))).stdout
     expect printed.count(kept) == 3
       and printed.contains("2027-01-13  {kept}{no_room_on(11)}\nService")
   })
@@ -360,18 +356,20 @@ test "its lines about no room end with the week of its date" with scenarios {
 
 test "if its regular time just fits, it has no such line, and an empty list" with scenarios {
   with_tool(() => {
-    printed = run_ana("", 90).stdout
+    case = january_case(student_with("Ana", 90))
+    printed = run_on(case).stdout
     expect printed.count(kept) == 9 and not printed.contains("no room")
-    expect json.parse(run_ana("--json", 90).stdout).at("no_room").json() == "[]"
+    expect json.parse(run_on(case, "--json").stdout).at("no_room").json() == "[]"
   })
 }
 
 test "a caseload doesn't repeat what there was no room for with each student" with scenarios {
   with_tool(() => {
+    case = january_case(student_with("Ana", 120))
     for options in ["--caseload", "--caseload --ledger"] {
-      expect run_ana(options, 120).stdout.count("no room") == 3
+      expect run_on(case, options).stdout.count("no room") == 3
     }
 
-    expect run_ana("--caseload --json", 120).stdout.count("no_room") == 1
+    expect run_on(case, "--caseload --json").stdout.count("no_room") == 1
   })
 }
