@@ -10,6 +10,7 @@ import ./src/fixtures {
   monday_to_wednesday, november, period, plan, session, span, student_with, term,
 }
 import ./src/district { Rate }
+import ./src/outlines { Outline, outline }
 import ./src/plans { Service }
 import ./src/sessions { Outcome, Span }
 import ./src/timetable { Day, Period, Weekday }
@@ -694,76 +695,62 @@ test "no time is held for what the week in progress has already had, or been exc
 }
 
 // The first week's hour is owed, and no make-up may be under 40 minutes.
-fn scheduled_in(take free_periods: List<Period>) -> Schedule {
+fn outline_with(take free_periods: List<Period>) -> Outline {
   var case = january_case(student_with("Sam", 60))
   case.district.shortest_make_up = 40
   case.timetable.free_periods = free_periods
-  recalculate(case).schedule
+  outline(case)
 }
 
 test "time is held in openings that are too short for a make-up, even after the last make-up" {
-  schedule = scheduled_in([
+  found = outline_with([
     period("monday", "09:00-10:00"),
     period("tuesday", "09:00-09:30"),
     period("thursday", "09:00-09:30"),
   ])
-  expect schedule.make_ups.map(each => "{each.date} {each.time}") == ["2027-01-11 09:00-10:00"]
-  expect schedule.holds.map(each => "{each.date} {each.time}")
-    == ["2027-01-12 09:00-09:30", "2027-01-14 09:00-09:30"]
-  expect schedule.unscheduled.values() == [0]
+  expect found == Outline { make_ups: "11 09:00-10:00", holds: "12 09:00-09:30, 14 09:00-09:30" }
 }
 
 test "an opening of 15 minutes is held, one of 14 isn't, and the first long one takes the rest" {
-  schedule = scheduled_in([
+  found = outline_with([
     period("monday", "09:00-10:00"),
     period("tuesday", "09:00-09:14"),
     period("wednesday", "09:00-10:00"),
     period("thursday", "09:00-09:15"),
   ])
-  expect schedule.make_ups.map(each => "{each.date} {each.time}") == ["2027-01-13 09:00-10:00"]
-  expect schedule.holds.map(each => "{each.date} {each.time}")
-    == ["2027-01-11 09:00-09:45", "2027-01-14 09:00-09:15"]
-}
-
-// The make-ups and the held time, by their days in January, and the unscheduled minutes.
-fn outline(case: Case) -> (Text, Text, Int) {
-  schedule = recalculate(case).schedule
-  (
-    schedule.make_ups.map(each => "{each.date.day} {each.time}").join(", "),
-    schedule.holds.map(each => "{each.date.day} {each.time}").join(", "),
-    schedule.total_unscheduled(),
-  )
+  expect found == Outline { make_ups: "13 09:00-10:00", holds: "11 09:00-09:45, 14 09:00-09:15" }
 }
 
 test "make-ups end with the student's date, and the rest stays unscheduled" {
   case = january_case(ana_on_fridays(make_ups_by: january(12)))
-  expect outline(case) == ("11 09:00-09:30, 12 09:00-09:30", "", 30)
+  expect outline(case) == Outline { make_ups: "11 09:00-09:30, 12 09:00-09:30", unscheduled: 30 }
 }
 
 test "with a date that's past, nothing is booked and everything is still owed" {
   case = january_case(
     ana_on_fridays(make_ups_by: date_of(each("2027-01-08", "2026-12-01", "0000-01-01")))
   )
-  expect outline(case) == ("", "", 90) and recalculate(case).balances[0].owed == 90
+  expect outline(case) == Outline { unscheduled: 90 } and recalculate(case).balances[0].owed == 90
 }
 
 test "a date may be after the calendar's end" {
   case = january_case(ana_on_fridays(make_ups_by: date_of(each("2027-06-01", "9999-12-31"))))
-  expect outline(case) == ("11 09:00-09:30, 12 09:00-09:30, 13 09:00-09:30", "", 0)
+  expect outline(case) == Outline { make_ups: "11 09:00-09:30, 12 09:00-09:30, 13 09:00-09:30" }
 }
 
 test "no make-up is shortened for the sake of one after the date" {
   case = january_case(ana_on_fridays(65, make_ups_by: january(12)))
-  expect outline(case) == ("11 09:00-09:30, 12 09:00-09:30", "", 5)
+  expect outline(case) == Outline { make_ups: "11 09:00-09:30, 12 09:00-09:30", unscheduled: 5 }
   expect outline(Case { ..case, make_ups_by: january(13) })
-    == ("11 09:00-09:30, 12 09:00-09:20, 13 09:00-09:15", "", 0)
+    == Outline { make_ups: "11 09:00-09:30, 12 09:00-09:20, 13 09:00-09:15" }
 }
 
 test "no make-up is moved past the date" {
   var case = january_case(ana_on_fridays(25, make_ups_by: january(11)))
   case.timetable.free_periods[0].time = span("09:00-09:20")
-  expect outline(case) == ("11 09:00-09:20", "", 5)
-  expect outline(Case { ..case, make_ups_by: january(12) }) == ("12 09:00-09:25", "", 0)
+  expect outline(case) == Outline { make_ups: "11 09:00-09:20", unscheduled: 5 }
+  expect outline(Case { ..case, make_ups_by: january(12) })
+    == Outline { make_ups: "12 09:00-09:25" }
 }
 
 // She's owed 31 minutes, and a make-up takes at least 20. Each Monday to June has half an hour.
@@ -791,7 +778,11 @@ test "a make-up is put off for 14 days to gain a minute, and no longer" {
 test "no time is held in the weeks after the date, though a make-up is still wanted" {
   var case = january_case(student_with("Ana", 90, make_ups_by: january(each(13, 15, 17))))
   case.timetable.free_periods = monday_to_wednesday("09:00-09:40")
-  expect outline(case) == ("13 09:10-09:40", "11 09:00-09:40, 12 09:00-09:40, 13 09:00-09:10", 60)
+  expect outline(case) == Outline {
+    make_ups: "13 09:10-09:40",
+    holds: "11 09:00-09:40, 12 09:00-09:40, 13 09:00-09:10",
+    unscheduled: 60,
+  }
 }
 
 test "held time runs on past the date in a week that has no make-up" {
@@ -799,23 +790,24 @@ test "held time runs on past the date in a week that has no make-up" {
   case.timetable.free_periods = monday_to_wednesday("09:00-09:40")
   first = "11 09:00-09:40, 12 09:00-09:40, 13 09:00-09:10"
   second = "18 09:00-09:40, 19 09:00-09:40, 20 09:00-09:10"
-  expect outline(case) == ("", first, 90)
+  expect outline(case) == Outline { holds: first, unscheduled: 90 }
   expect outline(Case { ..case, make_ups_by: january(18) })
-    == ("13 09:10-09:40", "{first}, {second}", 60)
+    == Outline { make_ups: "13 09:10-09:40", holds: "{first}, {second}", unscheduled: 60 }
 }
 
 test "a single case's held time is listed through the whole week of its date" {
   ben = january_case(student_with("Ben", 90, make_ups_by: january(8)))
-  expect outline(ben) == ("", "", 90)
+  expect outline(ben) == Outline { unscheduled: 90 }
   expect outline(Case { ..ben, make_ups_by: january(11) })
-    == ("", "11 09:00-09:30, 12 09:00-09:30, 13 09:00-09:30", 90)
+    == Outline { holds: "11 09:00-09:30, 12 09:00-09:30, 13 09:00-09:30", unscheduled: 90 }
 }
 
 test "a week that has a make-up keeps all of its held time, even after the date" {
   var case = january_case(student_with("Ana", 30, make_ups_by: january(11)))
   case.district.shortest_make_up = 30
   case.timetable.free_periods = [period("monday", "09:00-09:40"), period("thursday", "09:00-09:20")]
-  expect outline(case) == ("11 09:10-09:40", "11 09:00-09:10, 14 09:00-09:20", 0)
+  expect outline(case)
+    == Outline { make_ups: "11 09:10-09:40", holds: "11 09:00-09:10, 14 09:00-09:20" }
 }
 
 test "a caseload of one has the statement of its single case" (seed: Int) {

@@ -1,5 +1,6 @@
 import random
 import ./cases { after }
+import ./outlines { outline_of }
 import ./timetable { Period, Weekday }
 import ./fixtures { group_reading, individual_reading, november, period, plan, regular, term }
 
@@ -28,57 +29,53 @@ fn fitted(
   fit("Sam", owed, [], plans, term(closed), timetable, district, november(6), november(27)).schedule
 }
 
-fn Schedule.lines(self) -> List<Text> {
-  @make_ups.map(each => "{each.date.day} {each.time} {each.service.setting.name}")
-}
-
 test "make-ups go around the regular sessions, and stop when nothing is owed" {
   schedule = fitted(45, 0, mondays())
-  expect schedule.lines() == ["9 09:30-10:00 individual", "16 09:30-09:45 individual"]
+  expect outline_of(schedule).make_ups == "9 09:30-10:00, 16 09:30-09:45"
   expect schedule.unscheduled.values() == [0, 0] and schedule.holds.is_empty()
 }
 
 test "what doesn't fit before the last day stays unscheduled" {
   schedule = fitted(100, 0, mondays(), closed: [16])
-  expect schedule.lines() == ["9 09:30-10:00 individual", "23 09:30-10:00 individual"]
+  expect outline_of(schedule).make_ups == "9 09:30-10:00, 23 09:30-10:00"
   expect schedule.unscheduled.values() == [40, 0]
   expect fitted(100, 7, Timetable {}).unscheduled.values() == [100, 7]
 }
 
 test "the service with the most left goes next, and two can share an opening" {
-  expect fitted(40, 20, mondays()).lines()
-    == ["9 09:30-10:00 individual", "16 09:30-09:50 group", "16 09:50-10:00 individual"]
+  expect outline_of(fitted(40, 20, mondays())).make_ups
+    == "9 09:30-10:00 individual, 16 09:30-09:50 group, 16 09:50-10:00 individual"
 }
 
 test "free time is held for regular sessions that aren't in the timetable" {
   schedule = fitted(30, 0, Timetable { ..mondays(), regular_sessions: [] })
-  expect schedule.holds.map(hold => "{hold.date.day} {hold.time}") == ["9 09:00-09:30"]
-  expect schedule.lines() == ["9 09:30-10:00 individual"]
+  expect outline_of(schedule).holds == "9 09:00-09:30"
+  expect outline_of(schedule).make_ups == "9 09:30-10:00"
 }
 
 test "free time is held when a holiday takes the regular session" {
   timetable = Timetable { ..mondays(), free_periods: [period("tuesday", "09:00-09:30")] }
-  expect fitted(36, 0, timetable, closed: [9]).lines()
-    == ["10 09:24-09:30 individual", "17 09:00-09:30 individual"]
+  expect outline_of(fitted(36, 0, timetable, closed: [9])).make_ups
+    == "10 09:24-09:30, 17 09:00-09:30"
 }
 
 test "free time is held when a commitment displaces the regular session" {
   timetable = Timetable { ..mondays(), commitments: [period("2026-11-09", "08:00-09:30")] }
-  expect fitted(30, 0, timetable).lines() == ["16 09:30-10:00 individual"]
+  expect outline_of(fitted(30, 0, timetable)).make_ups == "16 09:30-10:00"
 }
 
 test "free time is held when another service's regular session displaces it" {
   var timetable = mondays()
   timetable.regular_sessions.push(regular("2026-11-09", "09:00-09:30", group_reading))
   schedule = fitted(30, 0, timetable)
-  expect schedule.holds.map(hold => "{hold.date.day} {hold.time}") == ["9 09:30-10:00"]
-  expect schedule.lines() == ["16 09:30-10:00 individual"]
+  expect outline_of(schedule).holds == "9 09:30-10:00"
+  expect outline_of(schedule).make_ups == "16 09:30-10:00"
 }
 
 test "an earlier session gives up minutes so that the last is long enough" {
   district = District { shortest_make_up: 15 }
-  expect fitted(65, 0, mondays(), district).lines()
-    == ["9 09:30-10:00 individual", "16 09:30-09:50 individual", "23 09:30-09:45 individual"]
+  expect outline_of(fitted(65, 0, mondays(), district)).make_ups
+    == "9 09:30-10:00, 16 09:30-09:50, 23 09:30-09:45"
 }
 
 test "minutes that can't fill the shortest session stay unscheduled" {
@@ -89,15 +86,15 @@ test "minutes that can't fill the shortest session stay unscheduled" {
 test "a remainder that's too short for a session goes with a make-up to a longer opening" {
   var timetable = mondays()
   timetable.free_periods.push(period("tuesday", "09:00-10:00"))
-  expect fitted(45, 0, timetable, District { shortest_make_up: 30 }).lines()
-    == ["10 09:00-09:45 individual"]
+  expect outline_of(fitted(45, 0, timetable, District { shortest_make_up: 30 })).make_ups
+    == "10 09:00-09:45"
 }
 
 test "of two make-ups that are as short, the later one moves" {
   var timetable = mondays()
   timetable.free_periods.push(period("2026-11-17", "09:00-10:00"))
-  expect fitted(75, 0, timetable, District { shortest_make_up: 30 }).lines()
-    == ["9 09:30-10:00 individual", "17 09:00-09:45 individual"]
+  expect outline_of(fitted(75, 0, timetable, District { shortest_make_up: 30 })).make_ups
+    == "9 09:30-10:00, 17 09:00-09:45"
 }
 
 test "if the shortest make-up is too early to move, the next shortest does" {
@@ -106,8 +103,8 @@ test "if the shortest make-up is too early to move, the next shortest does" {
     period("2026-11-16", "10:00-10:05"),
     period("2026-11-24", "09:00-10:00"),
   ]
-  expect fitted(75, 0, timetable, District { shortest_make_up: 30 }).lines()
-    == ["9 09:30-10:00 individual", "24 09:00-09:45 individual"]
+  expect outline_of(fitted(75, 0, timetable, District { shortest_make_up: 30 })).make_ups
+    == "9 09:30-10:00, 24 09:00-09:45"
 }
 
 test "a make-up that has moved has 14 days from its new date to move again" {
@@ -116,8 +113,8 @@ test "a make-up that has moved has 14 days from its new date to move again" {
     period("2026-11-13", "09:00-09:40"),
     period("2026-11-27", "09:00-10:00"),
   ]
-  expect fitted(45, 0, timetable, District { shortest_make_up: 30 }).lines()
-    == ["27 09:00-09:45 individual"]
+  expect outline_of(fitted(45, 0, timetable, District { shortest_make_up: 30 })).make_ups
+    == "27 09:00-09:45"
 }
 
 test "if no opening is longer, the make-up stays, and no later week has time held" {
@@ -127,8 +124,8 @@ test "if no opening is longer, the make-up stays, and no later week has time hel
     Timetable { ..mondays(), regular_sessions: [] },
     District { shortest_make_up: 30 },
   )
-  expect schedule.lines() == ["9 09:30-10:00 individual"]
-  expect schedule.holds.map(hold => "{hold.date.day} {hold.time}") == ["9 09:00-09:30"]
+  expect outline_of(schedule).make_ups == "9 09:30-10:00"
+  expect outline_of(schedule).holds == "9 09:00-09:30"
 }
 
 test "the daily limit covers all of a day's openings" {
@@ -137,8 +134,8 @@ test "the daily limit covers all of a day's openings" {
     free_periods: [period("monday", "09:00-10:00"), period("monday", "13:00-14:00")],
   }
 
-  expect fitted(50, 0, timetable, District { most_make_up_per_day: 40 }).lines()
-    == ["9 09:30-10:00 individual", "9 13:00-13:10 individual", "16 09:30-09:40 individual"]
+  expect outline_of(fitted(50, 0, timetable, District { most_make_up_per_day: 40 })).make_ups
+    == "9 09:30-10:00, 9 13:00-13:10, 16 09:30-09:40"
 }
 
 test "an early make-up is booked even if it shuts out a longer one" {
@@ -148,7 +145,7 @@ test "an early make-up is booked even if it shuts out a longer one" {
   }
 
   district = District { shortest_make_up: 20, most_make_up_per_day: 45 }
-  expect fitted(45, 0, timetable, district).lines() == ["27 09:00-09:30 individual"]
+  expect outline_of(fitted(45, 0, timetable, district)).make_ups == "27 09:00-09:30"
 }
 
 // Schedules up to 150 minutes of each service, with no regular sessions to work around.
