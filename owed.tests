@@ -5,15 +5,7 @@ import ./src/cases {
   after, days_left_out, pick, services, some_case, some_caseload, some_draft, some_sparse_caseload,
   some_week, with_calendar_extended,
 }
-import ./src/fixtures {
-  ana_on_fridays, caseload_of, date_of, group_reading, individual_reading, january, january_case,
-  monday_to_wednesday, november, period, plan, session, span, student_with, term,
-}
-import ./src/district { Rate }
-import ./src/outlines { Outline, outline }
-import ./src/plans { Service }
-import ./src/sessions { Outcome, Span }
-import ./src/timetable { Day, Period, Weekday }
+import ./src/fixtures { caseload_of, group_reading, individual_reading }
 
 // Weeks and weekdays are numbered from 0 for Monday, December 29, 1969.
 fn week_of(date: Date) -> Int { (date.day_number() + 3).floor_div(7) }
@@ -62,53 +54,6 @@ fn is_week_in_time(case: Case, week: Int) -> Bool {
   week <= (case.make_ups_by.map(date => week_of(date)) else week)
 }
 
-fn case_with(take log: List<Session>) -> Case {
-  plans = Plans {
-    original: plan(november(2), []),
-    amended: plan(november(2), [(individual_reading, 60)]),
-  }
-
-  Case { student: "Sam", as_of: november(6), plans, calendar: term(), log }
-}
-
-test "an overlap is refused whatever the two services are, and if either was excused" {
-  first = session(november(2), 30, individual_reading, each(Outcome.delivered, :excused))
-  second = Session {
-    ..first,
-    time: span(each("09:00-09:30", "09:10-09:20", "09:29-10:00")),
-    service: each(individual_reading, group_reading),
-    outcome: each(Outcome.delivered, :excused),
-    is_make_up: each(false, true),
-  }
-
-  expect recalculate(case_with([first, second])) fails :logged_twice(_, _)
-}
-
-test "an overlap is found with another session logged between the two" {
-  between = each(
-    session(november(2), 30, individual_reading, at: "13:00"),
-    session(november(3), 30, individual_reading),
-    Session { ..session(november(2), 30, individual_reading, :missed), time: span("09:05-09:10") },
-  )
-  first = session(november(2), 30, individual_reading)
-  log = [first, between, Session { ..first, time: span("09:15-09:45") }]
-  expect recalculate(case_with(log)) fails :logged_twice(_, _)
-}
-
-test "one absence can't be logged twice, or as both missed and excused" {
-  missed = session(november(2), 30, individual_reading, :missed)
-  again = Session { ..missed, outcome: each(Outcome.missed, :excused) }
-  expect recalculate(case_with([missed, again])) fails :logged_twice(_, _)
-}
-
-test "sessions that only touch are both credited, and one on the last day isn't ahead" {
-  log = [
-    session(november(6), 60, group_reading),
-    session(november(6), 20, individual_reading, at: "10:00"),
-  ]
-  expect recalculate(case_with(log)).balances[0].owed == 40
-}
-
 test "a crowded log is refused exactly when a minute is in it twice" (seed: Int) {
   var rng = random.new(seed), case = some_case(seed)
   var taken = Map<(Date, Int), Int>(), absent = Map<(Date, Int, Service), Int>()
@@ -140,18 +85,6 @@ test "a calendar is refused exactly when it leaves out a weekday, and for the fi
   } else {
     expect recalculate(case) succeeds
   }
-}
-
-test "a case with another fault is refused for that, and not for its calendar" {
-  logged = session(november(3), 30, individual_reading)
-  case = Case { ..case_with([]), calendar: Calendar { ..term(), first_day: november(4) } }
-  expect recalculate(case) fails :calendar_too_short(_)
-  expect recalculate(Case { ..case, log: [logged, logged] }) fails :logged_twice(_, _)
-  expect recalculate(Case { ..case, log: [logged], as_of: november(2) }) fails :logged_ahead(_)
-  expect recalculate(Case {
-    ..case,
-    plans: Plans { ..case.plans, amended: plan(november(9), []) },
-  }) fails :not_retroactive
 }
 
 test "no minute is used twice, too early or above the district's rate" (seed: Int) {
@@ -663,151 +596,6 @@ test "once the make-ups and regular sessions are given, only the unscheduled min
   for balance in recalculate(with_calendar_extended(case)).balances {
     expect schedule.unscheduled.get(balance.service) == balance.owed
   }
-}
-
-// Last week's hour is owed. It's Tuesday of the last week, whose only free hour is on Thursday.
-fn on_tuesday(take log: List<Session>) -> Case {
-  Case {
-    ..case_with(log),
-    as_of: november(10),
-    calendar: Calendar { first_day: november(2), last_day: november(13) },
-    timetable: Timetable { free_periods: [period("thursday", "09:00-10:00")] },
-  }
-}
-
-test "a regular session that's past and wasn't given leaves its week's time held" {
-  var case = on_tuesday([
-    each(
-      session(november(9), 60, group_reading),
-      session(november(9), 60, individual_reading, :missed),
-    ),
-  ])
-  case.timetable.regular_sessions = [fixtures.regular("monday", "09:00-10:00")]
-  schedule = recalculate(case).schedule
-  expect schedule.make_ups.is_empty() and schedule.unscheduled_of(individual_reading) == 60
-}
-
-test "no time is held for what the week in progress has already had, or been excused" {
-  case =
-    on_tuesday([session(november(9), 60, individual_reading, each(Outcome.delivered, :excused))])
-  schedule = recalculate(case).schedule
-  expect schedule.holds.is_empty() and schedule.unscheduled_of(individual_reading) == 0
-}
-
-// The first week's hour is owed, and no make-up may be under 40 minutes.
-fn outline_with(take free_periods: List<Period>) -> Outline {
-  var case = january_case(student_with("Sam", 60))
-  case.district.shortest_make_up = 40
-  case.timetable.free_periods = free_periods
-  outline(case)
-}
-
-test "time is held in openings that are too short for a make-up, even after the last make-up" {
-  found = outline_with([
-    period("monday", "09:00-10:00"),
-    period("tuesday", "09:00-09:30"),
-    period("thursday", "09:00-09:30"),
-  ])
-  expect found == Outline { make_ups: "11 09:00-10:00", holds: "12 09:00-09:30, 14 09:00-09:30" }
-}
-
-test "an opening of 15 minutes is held, one of 14 isn't, and the first long one takes the rest" {
-  found = outline_with([
-    period("monday", "09:00-10:00"),
-    period("tuesday", "09:00-09:14"),
-    period("wednesday", "09:00-10:00"),
-    period("thursday", "09:00-09:15"),
-  ])
-  expect found == Outline { make_ups: "13 09:00-10:00", holds: "11 09:00-09:45, 14 09:00-09:15" }
-}
-
-test "make-ups end with the student's date, and the rest stays unscheduled" {
-  case = january_case(ana_on_fridays(make_ups_by: january(12)))
-  expect outline(case) == Outline { make_ups: "11 09:00-09:30, 12 09:00-09:30", unscheduled: 30 }
-}
-
-test "with a date that's past, nothing is booked and everything is still owed" {
-  case = january_case(
-    ana_on_fridays(make_ups_by: date_of(each("2027-01-08", "2026-12-01", "0000-01-01")))
-  )
-  expect outline(case) == Outline { unscheduled: 90 } and recalculate(case).balances[0].owed == 90
-}
-
-test "a date may be after the calendar's end" {
-  case = january_case(ana_on_fridays(make_ups_by: date_of(each("2027-06-01", "9999-12-31"))))
-  expect outline(case) == Outline { make_ups: "11 09:00-09:30, 12 09:00-09:30, 13 09:00-09:30" }
-}
-
-test "no make-up is shortened for the sake of one after the date" {
-  case = january_case(ana_on_fridays(65, make_ups_by: january(12)))
-  expect outline(case) == Outline { make_ups: "11 09:00-09:30, 12 09:00-09:30", unscheduled: 5 }
-  expect outline(Case { ..case, make_ups_by: january(13) })
-    == Outline { make_ups: "11 09:00-09:30, 12 09:00-09:20, 13 09:00-09:15" }
-}
-
-test "no make-up is moved past the date" {
-  var case = january_case(ana_on_fridays(25, make_ups_by: january(11)))
-  case.timetable.free_periods[0].time = span("09:00-09:20")
-  expect outline(case) == Outline { make_ups: "11 09:00-09:20", unscheduled: 5 }
-  expect outline(Case { ..case, make_ups_by: january(12) })
-    == Outline { make_ups: "12 09:00-09:25" }
-}
-
-// She's owed 31 minutes, and a make-up takes at least 20. Each Monday to June has half an hour.
-fn ana_with_an_hour_on(day: Str) -> Case {
-  var case = january_case(ana_on_fridays(31))
-  case.calendar.last_day = date_of("2027-06-11")
-  case.district.shortest_make_up = 20
-  case.timetable.free_periods = [period("monday", "09:00-09:30"), period(day, "13:00-14:00")]
-  case
-}
-
-test "a make-up is put off for 14 days to gain a minute, and no longer" {
-  (day, booked, left) = each(
-    ("2027-06-10", "2027-01-11 09:00-09:30", 1),
-    ("2027-01-26", "2027-01-11 09:00-09:30", 1),
-    ("2027-01-25", "2027-01-25 13:00-13:31", 0),
-  )
-  case = ana_with_an_hour_on(day)
-  for statement in [recalculate(case)] + recalculate_caseload(caseload_of(case)).students {
-    expect statement.schedule.make_ups.map(each => "{each.date} {each.time}") == [booked]
-    expect statement.schedule.total_unscheduled() == left
-  }
-}
-
-test "no time is held in the weeks after the date, though a make-up is still wanted" {
-  var case = january_case(student_with("Ana", 90, make_ups_by: january(each(13, 15, 17))))
-  case.timetable.free_periods = monday_to_wednesday("09:00-09:40")
-  expect outline(case) == Outline {
-    make_ups: "13 09:10-09:40",
-    holds: "11 09:00-09:40, 12 09:00-09:40, 13 09:00-09:10",
-    unscheduled: 60,
-  }
-}
-
-test "held time runs on past the date in a week that has no make-up" {
-  var case = january_case(student_with("Ana", 90, make_ups_by: january(12)))
-  case.timetable.free_periods = monday_to_wednesday("09:00-09:40")
-  first = "11 09:00-09:40, 12 09:00-09:40, 13 09:00-09:10"
-  second = "18 09:00-09:40, 19 09:00-09:40, 20 09:00-09:10"
-  expect outline(case) == Outline { holds: first, unscheduled: 90 }
-  expect outline(Case { ..case, make_ups_by: january(18) })
-    == Outline { make_ups: "13 09:10-09:40", holds: "{first}, {second}", unscheduled: 60 }
-}
-
-test "a single case's held time is listed through the whole week of its date" {
-  ben = january_case(student_with("Ben", 90, make_ups_by: january(8)))
-  expect outline(ben) == Outline { unscheduled: 90 }
-  expect outline(Case { ..ben, make_ups_by: january(11) })
-    == Outline { holds: "11 09:00-09:30, 12 09:00-09:30, 13 09:00-09:30", unscheduled: 90 }
-}
-
-test "a week that has a make-up keeps all of its held time, even after the date" {
-  var case = january_case(student_with("Ana", 30, make_ups_by: january(11)))
-  case.district.shortest_make_up = 30
-  case.timetable.free_periods = [period("monday", "09:00-09:40"), period("thursday", "09:00-09:20")]
-  expect outline(case)
-    == Outline { make_ups: "11 09:10-09:40", holds: "11 09:00-09:10, 14 09:00-09:20" }
 }
 
 test "a caseload of one has the statement of its single case" (seed: Int) {

@@ -1,8 +1,12 @@
 import random
 import ./cases { after }
+import ./fixtures {
+  ana_on_fridays, caseload_of, date_of, group_reading, individual_reading, january_case, november,
+  period, plan, regular, term,
+}
 import ./outlines { outline_of }
+import ../owed { Case, recalculate, recalculate_caseload }
 import ./timetable { Period, Weekday }
-import ./fixtures { group_reading, individual_reading, november, period, plan, regular, term }
 
 // Monday's free hour begins with the one regular session that the plan requires.
 fn mondays() -> Timetable {
@@ -115,6 +119,28 @@ test "a make-up that has moved has 14 days from its new date to move again" {
   ]
   expect outline_of(fitted(45, 0, timetable, District { shortest_make_up: 30 })).make_ups
     == "27 09:00-09:45"
+}
+
+// She's owed 31 minutes, and a make-up takes at least 20. Each Monday to June has half an hour.
+fn ana_with_an_hour_on(day: Str) -> Case {
+  var case = january_case(ana_on_fridays(31))
+  case.calendar.last_day = date_of("2027-06-11")
+  case.district.shortest_make_up = 20
+  case.timetable.free_periods = [period("monday", "09:00-09:30"), period(day, "13:00-14:00")]
+  case
+}
+
+test "a make-up is put off for 14 days to gain a minute, and no longer" {
+  (day, booked, left) = each(
+    ("2027-06-10", "2027-01-11 09:00-09:30", 1),
+    ("2027-01-26", "2027-01-11 09:00-09:30", 1),
+    ("2027-01-25", "2027-01-25 13:00-13:31", 0),
+  )
+  case = ana_with_an_hour_on(day)
+  for statement in [recalculate(case)] + recalculate_caseload(caseload_of(case)).students {
+    expect statement.schedule.make_ups.map(each => "{each.date} {each.time}") == [booked]
+    expect statement.schedule.total_unscheduled() == left
+  }
 }
 
 test "if no opening is longer, the make-up stays, and no later week has time held" {
