@@ -1,5 +1,5 @@
 import random
-import ./cases { after, pick }
+import ./generated/cases { after, pick }
 import ./fixtures { january }
 
 // Any day of the eight years from 2027, of which two are leap years.

@@ -108,7 +108,7 @@ test "a student who still wants a make-up has time listed through their date's w
   expect outlines(caseload).holds == ["", "11 09:00-09:30, 18 09:00-09:30"]
 }
 
-test "the lines about no room end with that week too, even if the date is past" {
+test "the lines about no room end with the week of a student's date, even if it's past" {
   ben = student_with("Ben", 30, make_ups_by: january(8))
   var caseload = january_caseload([ana_on_fridays(make_ups_by: january(11)), ben])
   caseload.as_of = january(each(8, 12))

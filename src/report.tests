@@ -1,6 +1,6 @@
 // Reads each generated case's report back, and compares what it shows with the statement.
 import ./calendar { Closure }
-import ./cases { some_case, some_caseload }
+import ./generated/cases { some_case, some_caseload }
 import ./district { Rate }
 import ./fixtures {
   ana_and_ben, ana_on_fridays, caseload_of, group_rate, group_reading, individual_reading,
@@ -194,7 +194,7 @@ test "on Friday, nothing is waiting" {
   ]
 }
 
-test "nor is anything on a Wednesday that's the week's last school day" {
+test "nothing is waiting on a Wednesday that's the week's last school day" {
   var case = second_week(13)
   if each(false, true) {
     case.calendar.closed = [Closure { first: january(14), last: january(15) }]
@@ -205,7 +205,7 @@ test "nor is anything on a Wednesday that's the week's last school day" {
   expect notes_of(case) == notes_of(second_week(15))
 }
 
-test "a substitute waits too, in the log's order, but not a make-up or a substitute's substitute" {
+test "a substitute waits, in the log's order, but not a make-up or a substitute's substitute" {
   var case = Case { ..january_case(student_with("Sam", 60)), as_of: january(6) }
   onward = Rate { from: individual_writing, to: group_reading, minutes: 1, count_as: 1 }
   case.district.substitutions = [onward, group_rate(2, 1)]

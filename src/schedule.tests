@@ -1,5 +1,5 @@
 import random
-import ./cases { after }
+import ./generated/cases { after }
 import ./fixtures {
   ana_on_fridays, caseload_of, date_of, group_reading, individual_reading, january_case, november,
   period, plan, regular, term,
@@ -238,7 +238,9 @@ test "with one opening a day, a service gets all that fits, unless a move is too
   }
 }
 
-test "so does each of several, unless the longest openings are taken for 14 days" (seed: Int) {
+test "each of several services gets all that fits, unless the longest openings are taken for 14 days" (
+  seed: Int,
+) {
   var rng = random.new(seed), free = List<Period>()
   for day in Weekday.all {
     if rng.chance(0.7) {

@@ -60,7 +60,7 @@ test "delivered time that counts for nothing is pointed out" with scenarios {
   })
 }
 
-test "a file that can't be read" with scenarios {
+test "a file that can't be read is named, with exit code 2" with scenarios {
   with_tool(() => {
     expect run_command("x")
       == CommandResult { exit_code: 2, stderr: "owed: \"x\": no such file or folder\n" }
@@ -346,7 +346,7 @@ test "a single case says when its regular time won't fit" with scenarios {
   })
 }
 
-test "its lines about no room end with the week of its date" with scenarios {
+test "a single case's lines about no room end with the week of its date" with scenarios {
   with_tool(() => {
     printed = run_on(january_case(student_with("Ana", 120, make_ups_by: january(12)))).stdout
     expect printed.count(kept) == 3
@@ -354,7 +354,8 @@ test "its lines about no room end with the week of its date" with scenarios {
   })
 }
 
-test "if its regular time just fits, it has no such line, and an empty list" with scenarios {
+test "a case whose regular time just fits has no line about no room, and an empty list"
+    with scenarios {
   with_tool(() => {
     case = january_case(student_with("Ana", 90))
     printed = run_on(case).stdout

@@ -2,17 +2,17 @@
 // years, with closures that can take whole weeks.
 import random
 import time { Date }
-import ./calendar { Calendar, Closure }
-import ./caseload { Caseload, Student }
-import ./district { District, Rate }
-import ./fixtures {
+import ../calendar { Calendar, Closure }
+import ../caseload { Caseload, Student }
+import ../district { District, Rate }
+import ../fixtures {
   ana_and_ben, group_reading, individual_reading, individual_writing, january, january_case,
   regular, student_with,
 }
-import ../owed { Case }
-import ./plans { Plan, Plans, Requirement, Service }
-import ./sessions { Outcome, Session, Span }
-import ./timetable { Day, Period, RegularSession, Timetable, Weekday }
+import ../../owed { Case }
+import ../plans { Plan, Plans, Requirement }
+import ../sessions { Outcome, Session, Span }
+import ../timetable { Day, Period, RegularSession, Timetable, Weekday }
 
 pub const services = [group_reading, individual_reading, individual_writing]
 
@@ -161,6 +161,16 @@ pub fn with_calendar_extended(take case: Case) -> Case {
 
 // A case that has to be accepted.
 pub fn some_case(seed: Int) -> Case { with_calendar_extended(some_draft(seed)) }
+
+// The same, but its make-ups may have to be up to an hour long, so that many openings are too
+// short.
+pub fn some_case_with_any_limits(seed: Int) -> Case {
+  var rng = random.new(seed), case = some_case(seed)
+  shortest_make_up = 1 + rng.below(60)
+  most_make_up_per_day = shortest_make_up + rng.below(70)
+  case.district = District { ..case.district, shortest_make_up, most_make_up_per_day }
+  case
+}
 
 // A case whose calendar may be too short. The plans and the log may begin before it does, and
 // `as_of` may be after its last day.
