@@ -3,7 +3,11 @@ import json
 import tasks
 import server/scenarios { CommandResult, run_command }
 import ../calendar { Closure }
-import ../fixtures { ana_on_fridays, caseload_of, date_of, january, january_case, student_with }
+import ../fixtures {
+  ana_on_fridays, caseload_of, date_of, individual_reading, january, january_case, session,
+  student_with,
+}
+import ../plans { Service }
 
 const example_bytes: [u8] = embed "../../examples/maya.json"
 const expected_report: [u8] = embed "../../examples/maya.txt"
@@ -372,5 +376,17 @@ test "a caseload doesn't repeat what there was no room for with each student" wi
     }
 
     expect run_on(case, "--caseload --json").stdout.count("no_room") == 1
+  })
+}
+
+test "an absence from a misspelled service is in neither the report nor the ledger" with scenarios {
+  with_tool(() => {
+    case = january_case(student_with("Ana", 30))
+    misspelled = Service { ..individual_reading, subject: "Reading" }
+    logged = owed.Case { ..case, log: [session(january(5), 30, misspelled, :excused)] }
+    for options in ["", "--ledger"] { expect run_on(logged, options) == run_on(case, options) }
+
+    printed = run_on(logged, "--json")
+    expect printed.exit_code == 0 and run_on(logged, "--json --ledger") == printed
   })
 }
