@@ -5,15 +5,17 @@ pub module
 import json { Json }
 import time { Date }
 import ./src/balances { adds_up, balance, still_owed }
-import ./src/calendar { days_of_week, lacks }
-import ./src/caseload as caseloads { check_logs, check_names, logs_clash_on, statement_alone }
+import ./src/calendar { days_of_week, leaves_out }
+import ./src/caseload as caseloads {
+  check_not_taught_at_once, check_names, logs_clash_on, statement_alone,
+}
 import ./src/crediting { is_fully_credited }
 import ./src/district
 import ./src/holding { has_the_timetables, members_of }
 import ./src/ledger
 import ./src/plans { are_the_needs, is_in_a_plan }
 import ./src/schedule {
-  are_allowed, are_in_time, holds_are_allowed, keeps_limits, leaves_room, shows_regular_time,
+  are_allowed, meet_deadline, holds_are_allowed, keeps_limits, leaves_room, shows_regular_time,
   uses_all_room,
 }
 import ./src/sessions {
@@ -21,7 +23,7 @@ import ./src/sessions {
   none_overlap, sessions_at,
 }
 import ./src/teacher {
-  all_are_allowed, fit_caseload, holds_end_in_time, holds_never_clash, leaves_room_for_all,
+  all_are_allowed, fit_caseload, holds_end_with_deadlines, holds_never_clash, leaves_room_for_all,
   shows_all_regular_time,
 }
 import ./src/timetable
@@ -122,7 +124,7 @@ spec fn is_consistent(case: Case) -> Bool {
 }
 
 spec fn is_left_out(case: Case, date: Date) -> Bool {
-  is_under_a_plan(case, date) and lacks(case.calendar, date)
+  is_under_a_plan(case, date) and leaves_out(case.calendar, date)
 }
 
 internal spec fn is_acceptable(case: Case) -> Bool {
@@ -171,10 +173,10 @@ pub fn recalculate(case: Case) -> Statement fails Problem {
   }
 
   claim if succeeds {
-    floors = crediting.excused_floors(
+    if_attended = crediting.open_if_attended(
       result.ledger.needs, case.plans, case.calendar, case.log, case.district,
     )
-    is_fully_credited(result.ledger, floors, case.plans, case.calendar, case.as_of)
+    is_fully_credited(result.ledger, if_attended, case.plans, case.calendar, case.as_of)
   }
 
   // Each service of either plan has one balance, so no need is left out of them or is in two.
@@ -209,9 +211,9 @@ pub fn recalculate(case: Case) -> Statement fails Problem {
   claim if succeeds { keeps_limits(result.schedule.make_ups, case.district) }
 
   // No make-up is after the student's date, and no time is held after that date's week.
-  claim if succeeds and case.make_ups_by is some(due) {
-    are_in_time(result.schedule.make_ups, due)
-      and every hold in result.schedule.holds { hold.date.monday() <= due }
+  claim if succeeds and case.make_ups_by is some(deadline) {
+    meet_deadline(result.schedule.make_ups, deadline)
+      and every hold in result.schedule.holds { hold.date.monday() <= deadline }
   }
 
   claim if succeeds {
@@ -233,7 +235,7 @@ pub fn recalculate(case: Case) -> Statement fails Problem {
         case.plans.services(),
         case.calendar,
         case.timetable,
-        crediting.settled_this_week(case.plans, case.calendar, case.log, case.district, case.as_of),
+        crediting.had_this_week(case.plans, case.calendar, case.log, case.district, case.as_of),
         case.as_of,
       )
   }
@@ -247,7 +249,7 @@ pub fn recalculate(case: Case) -> Statement fails Problem {
       case.plans.services(),
       case.calendar,
       case.timetable,
-      crediting.settled_this_week(case.plans, case.calendar, case.log, case.district, case.as_of),
+      crediting.had_this_week(case.plans, case.calendar, case.log, case.district, case.as_of),
       case.district.shortest_make_up,
       case.as_of,
       case.make_ups_by else case.calendar.last_day,
@@ -272,12 +274,11 @@ pub fn recalculate(case: Case) -> Statement fails Problem {
   ledger = crediting.credit(case.plans, case.calendar, case.log, case.district, case.as_of)
   balances = case.plans.services().map(service => balance(ledger, service))
   owed = Map.of(balances, each => (each.service, each.owed))
-  settled =
-    crediting.settled_this_week(case.plans, case.calendar, case.log, case.district, case.as_of)
-  due = case.make_ups_by else case.calendar.last_day
+  had = crediting.had_this_week(case.plans, case.calendar, case.log, case.district, case.as_of)
+  deadline = case.make_ups_by else case.calendar.last_day
   fitted = schedule.fit(
-    case.student, owed, settled, case.plans, case.calendar, case.timetable, case.district,
-    case.as_of, due,
+    case.student, owed, had, case.plans, case.calendar, case.timetable, case.district, case.as_of,
+    deadline,
   )
   Statement { balances, schedule: fitted.schedule, ledger, no_room: fitted.no_room }
 }
@@ -348,8 +349,10 @@ pub fn recalculate_caseload(caseload: Caseload) -> CaseloadStatement fails Casel
   // No make-up is after its student's date, and no time is held after the latest date's week.
   claim if succeeds {
     schedules = result.students.map(each => each.schedule)
-    holds_end_in_time(schedules, members_of(caseload)) and every at, each in schedules {
-      if caseload.students[at].make_ups_by is some(due) { are_in_time(each.make_ups, due) }
+    holds_end_with_deadlines(schedules, members_of(caseload)) and every at, each in schedules {
+      if caseload.students[at].make_ups_by is some(deadline) {
+        meet_deadline(each.make_ups, deadline)
+      }
     }
   }
 
@@ -364,7 +367,7 @@ pub fn recalculate_caseload(caseload: Caseload) -> CaseloadStatement fails Casel
     statements.push(statement_alone(caseload, student))
   }
 
-  check_logs(caseload.students)
+  check_not_taught_at_once(caseload.students)
 
   // The schedules that the students would have alone may clash.
   owed = statements.map(each => each.schedule.owed)

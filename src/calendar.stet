@@ -26,15 +26,15 @@ pub fn Calendar.is_school_day(self, date: Date) -> Bool {
 }
 
 // It's a Monday to Friday that's outside the calendar, whatever the closures say.
-pub spec fn lacks(calendar: Calendar, date: Date) -> Bool {
+pub spec fn leaves_out(calendar: Calendar, date: Date) -> Bool {
   date.weekday() <= 5 and (date < calendar.first_day or date > calendar.last_day)
 }
 
 // The earliest weekday from `first` through `last` that the calendar doesn't cover.
 pub fn Calendar.first_uncovered(self, first: Date, last: Date) -> Date? {
-  claim if result is some(found) { first <= found <= last and lacks(self, found) }
+  claim if result is some(found) { first <= found <= last and leaves_out(self, found) }
   claim every date: Date {
-    if first <= date <= last and lacks(self, date) { result is some(found) and found <= date }
+    if first <= date <= last and leaves_out(self, date) { result is some(found) and found <= date }
   }
 
   first.through(last).first_where(date => {

@@ -259,7 +259,7 @@ spec fn is_clear(taught: [Taught], at: Int, end: Int) -> Bool {
   }
 }
 
-pub fn check_logs(students: [Student]) {
+pub fn check_not_taught_at_once(students: [Student]) {
   claim succeeds or fails :taught_at_once(_, _, _)
   claim succeeds == every date: Date { not logs_clash_on(students, date) }
   claim if fails :taught_at_once(first, _, _) {

@@ -67,16 +67,17 @@ spec fn has_all_it_can(
 }
 
 // No minute is owed while time that would settle it is left over, and none is "not offered" while
-// an absence that would explain it is. But an absence that isn't owed may stop at the need's floor.
+// an absence that would explain it is. But an absence that isn't owed may stop at `if_attended`,
+// which is what each need would have open had the student come.
 pub spec fn is_fully_credited(
   ledger: Ledger,
-  floors: [Int],
+  if_attended: List<Int>?,
   plans: Plans,
   calendar: Calendar,
   as_of: Date,
 ) -> Bool {
   opaque
-  floors.size == ledger.needs.size and every at, need in ledger.needs {
+  every at, need in ledger.needs {
     every outcome: Outcome {
       short = if leaves_owed(outcome, ledger.district) {
         ledger.open[at]
@@ -86,7 +87,7 @@ pub spec fn is_fully_credited(
 
       is_let_off = outcome == :excused and not ledger.district.excused_time_is_owed
       short == 0
-        or (is_let_off and short <= floors[at])
+        or (is_let_off and if_attended is some(open) and at < open.size and short <= open[at])
         or has_all_it_can(ledger, need, outcome, plans, calendar, as_of)
     }
   }
@@ -103,7 +104,7 @@ pub fn credit(
   claim are_the_needs(result.needs, plans, calendar, as_of)
   claim is_fully_credited(
     result,
-    excused_floors(result.needs, plans, calendar, log, district),
+    open_if_attended(result.needs, plans, calendar, log, district),
     plans,
     calendar,
     as_of,
@@ -111,14 +112,14 @@ pub fn credit(
 
   var ledger = Ledger.new(district, copy log, plans.needs(calendar, as_of))
   rates = district.rates(plans.services())
-  no_floors = List.filled(ledger.needs.size, 0)
+  keep_none_open = List.filled(ledger.needs.size, 0)
   in_order = by_time(log)
   regular = in_order.filter(at => not log[at].is_make_up)
   on_required_days = regular.filter(at => is_required_day(log[at].date, plans, calendar))
 
-  // The regular sessions of a week that isn't due yet are kept for that week.
-  not_due = week_in_progress(calendar, as_of)
-  spare = in_order.filter(at => log[at].is_make_up or log[at].date.monday() != not_due)
+  // The regular sessions of a week that isn't over are kept for that week.
+  this_week = week_in_progress(calendar, as_of)
+  spare = in_order.filter(at => log[at].is_make_up or log[at].date.monday() != this_week)
 
   prove every at in 0..log.size { in_order.has(at) }
   prove every at, session in log {
@@ -136,62 +137,71 @@ pub fn credit(
   prove has_every_rate(rates, ledger.district, ledger.needs)
   prove every at in 0..ledger.needs.size { unmet(ledger, at) == ledger.open[at] }
 
-  count_pass(edit ledger, rates, regular, :delivered, :own_week, no_floors)
+  count_pass(edit ledger, rates, regular, :delivered, :own_week, keep_none_open)
 
   // Absences that aren't owed go before spare time, so that it isn't wasted on them.
-  floors = excused_floors(ledger.needs, plans, calendar, log, district)
-  if not district.excused_time_is_owed {
-    count_pass(edit ledger, rates, on_required_days, :excused, :own_week, floors)
+  if_attended = open_if_attended(ledger.needs, plans, calendar, log, district)
+  if if_attended is some(keep_open) {
+    count_pass(edit ledger, rates, on_required_days, :excused, :own_week, keep_open)
   }
 
   spec after_excused = ledger
-  count_pass(edit ledger, rates, spare, :delivered, :earlier_weeks_too, no_floors)
+  count_pass(edit ledger, rates, spare, :delivered, :earlier_weeks_too, keep_none_open)
   spec after_spare = ledger
   prove every at in 0..ledger.needs.size { unmet(ledger, at) == ledger.open[at] }
 
   // All that's open now is owed, and the remaining passes only say why.
   if district.excused_time_is_owed {
-    count_pass(edit ledger, rates, on_required_days, :excused, :own_week, floors)
+    count_pass(edit ledger, rates, on_required_days, :excused, :own_week, keep_none_open)
   }
 
   spec before_missed = ledger
-  count_pass(edit ledger, rates, on_required_days, :missed, :own_week, no_floors)
+  count_pass(edit ledger, rates, on_required_days, :missed, :own_week, keep_none_open)
   prove every at in 0..ledger.needs.size { unmet(ledger, at) == after_spare.open[at] }
   spec excused = if district.excused_time_is_owed { before_missed } else { after_excused }
   proof nothing_is_left(
-    after_spare, ledger, :delivered, rates, spare, no_floors, plans, calendar, as_of,
+    after_spare, ledger, :delivered, rates, spare, keep_none_open, plans, calendar, as_of,
   )
   proof nothing_is_left(
-    excused, ledger, :excused, rates, on_required_days, floors, plans, calendar, as_of,
+    excused,
+    ledger,
+    :excused,
+    rates,
+    on_required_days,
+    if_attended else keep_none_open,
+    plans,
+    calendar,
+    as_of,
   )
   proof nothing_is_left(
-    ledger, ledger, :missed, rates, on_required_days, no_floors, plans, calendar, as_of,
+    ledger, ledger, :missed, rates, on_required_days, keep_none_open, plans, calendar, as_of,
   )
   ledger
 }
 
 // The minutes of each need that excused absences may not cancel. That's what it would lack had the
-// student come to them all, counting just its own week's regular sessions.
-pub fn excused_floors(
+// student come to them all, counting just its own week's regular sessions. There's no such limit
+// where absences are owed anyway, since they cancel nothing.
+pub fn open_if_attended(
   needs: [Need],
   plans: Plans,
   calendar: Calendar,
   log: [Session],
   district: District,
-) -> List<Int> {
-  claim result.size == needs.size and every floor in result { floor >= 0 }
+) -> List<Int>? {
+  claim (result is none) == district.excused_time_is_owed
+  claim if result is some(open) {
+    open.size == needs.size and every minutes in open { minutes >= 0 }
+  }
 
-  // Absences that are owed anyway cancel nothing, so they need no limit.
-  no_floors = List.filled(needs.size, 0)
-  if district.excused_time_is_owed { return no_floors }
-
+  if district.excused_time_is_owed { return none }
   attended = log
-    .filter(session => is_settled(session, plans, calendar, district))
+    .filter(session => is_had_or_let_off(session, plans, calendar, district))
     .map(session => Session { ..session, outcome: :delivered })
   in_order = by_time(attended)
   rates = district.rates(plans.services())
   var ledger = Ledger.new(district, attended, copy needs)
-  count_pass(edit ledger, rates, in_order, :delivered, :own_week, no_floors)
+  count_pass(edit ledger, rates, in_order, :delivered, :own_week, List.filled(needs.size, 0))
   ledger.open
 }
 
@@ -205,13 +215,13 @@ fn is_required_day(date: Date, plans: Plans, calendar: Calendar) -> Bool {
   calendar.is_school_day(date) and date >= plans.original.effective
 }
 
-// The Monday of the first week that isn't due.
+// The Monday of the first week that isn't over.
 pub fn week_in_progress(calendar: Calendar, as_of: Date) -> Date? {
   calendar.school_days().first_where(date => date > as_of)?.monday()
 }
 
 // The regular sessions that the week in progress has had, or that the district lets it off.
-pub fn settled_this_week(
+pub fn had_this_week(
   plans: Plans,
   calendar: Calendar,
   log: [Session],
@@ -220,12 +230,18 @@ pub fn settled_this_week(
 ) -> List<Session> {
   week = week_in_progress(calendar, as_of)
   log.filter(
-    session => session.date.monday() == week and is_settled(session, plans, calendar, district)
+    session => session.date.monday() == week
+      and is_had_or_let_off(session, plans, calendar, district)
   )
 }
 
 // It's a regular session that the student has had, or that the district lets off.
-fn is_settled(session: Session, plans: Plans, calendar: Calendar, district: District) -> Bool {
+fn is_had_or_let_off(
+  session: Session,
+  plans: Plans,
+  calendar: Calendar,
+  district: District,
+) -> Bool {
   not session.is_make_up and match session.outcome {
     :delivered => true
     :excused => not district.excused_time_is_owed and is_required_day(session.date, plans, calendar)
@@ -233,17 +249,17 @@ fn is_settled(session: Session, plans: Plans, calendar: Calendar, district: Dist
   }
 }
 
-// Counts toward each need until it's down to its floor. The latest go first, since fewer sessions
-// can count toward them.
+// Counts toward each need until only its minutes in `keep_open` are open. The latest go first,
+// since fewer sessions can count toward them.
 fn count_pass(
   edit ledger: Ledger,
   rates: [Rate],
   sessions: [Size],
   outcome: Outcome,
   reach: Reach,
-  floors: [Int],
+  keep_open: [Int],
 ) {
-  proved require floors.size == ledger.needs.size and every floor in floors { floor >= 0 }
+  proved require keep_open.size == ledger.needs.size and every minutes in keep_open { minutes >= 0 }
   proved require every rate in rates { ledger.district.allows(rate) }
   proved require are_by_date(ledger.log, sessions)
   claim ledger.log == old ledger.log and ledger.district == old ledger.district
@@ -251,12 +267,12 @@ fn count_pass(
   // The first pass leaves later weeks' sessions for the pass that spends spare time.
   spec is_thorough = outcome != :delivered or reach == :earlier_weeks_too
   claim follows(ledger, old ledger, outcome)
-  claim if is_thorough { are_exhausted(ledger, outcome, rates, sessions, floors) }
+  claim if is_thorough { are_exhausted(ledger, outcome, rates, sessions, keep_open) }
 
   for done, rate in rates {
     // Counting only uses minutes up, so a rate that has given all it can never has more to give.
     invariant if is_thorough {
-      are_exhausted(ledger, outcome, rates[..done], sessions, floors)
+      are_exhausted(ledger, outcome, rates[..done], sessions, keep_open)
     }
 
     spec start = ledger
@@ -266,11 +282,11 @@ fn count_pass(
       invariant if is_thorough {
         every at in need..ledger.needs.size {
           ledger.needs[at].service != rate.to
-            or is_exhausted(ledger, at, outcome, rate, sessions, floors[at])
+            or is_exhausted(ledger, at, outcome, rate, sessions, keep_open[at])
         }
       }
 
-      if ledger.needs[need].service != rate.to or ledger.open[need] <= floors[need] { continue }
+      if ledger.needs[need].service != rate.to or ledger.open[need] <= keep_open[need] { continue }
       week = ledger.needs[need].week
       first = pool.partition_point(at => ledger.log[at].date < week)
       end = match reach {
@@ -289,9 +305,9 @@ fn count_pass(
         pool_is_partitioned(ledger.log, pool, week)
       }
 
-      ledger.count(need, outcome, rate, pool[first..end], floors[need])
+      ledger.count(need, outcome, rate, pool[first..end], keep_open[need])
       prove if is_thorough {
-        is_exhausted(ledger, need, outcome, rate, sessions, floors[need])
+        is_exhausted(ledger, need, outcome, rate, sessions, keep_open[need])
       } by {
         stays_exhausted(
           ledger,
@@ -301,23 +317,23 @@ fn count_pass(
           rate,
           pool[first..end],
           sessions,
-          floors[need],
+          keep_open[need],
         )
       }
 
       prove every at in need + 1..ledger.needs.size {
         if is_thorough and ledger.needs[at].service == rate.to {
-          is_exhausted(ledger, at, outcome, rate, sessions, floors[at])
+          is_exhausted(ledger, at, outcome, rate, sessions, keep_open[at])
         }
       } by {
-        stays_exhausted(before, ledger, at, outcome, rate, sessions, sessions, floors[at])
+        stays_exhausted(before, ledger, at, outcome, rate, sessions, sessions, keep_open[at])
       }
     }
 
     prove if is_thorough {
-      are_exhausted(ledger, outcome, rates[..done], sessions, floors)
+      are_exhausted(ledger, outcome, rates[..done], sessions, keep_open)
     } by {
-      all_stay_exhausted(start, ledger, outcome, outcome, rates[..done], sessions, floors)
+      all_stay_exhausted(start, ledger, outcome, outcome, rates[..done], sessions, keep_open)
     }
   }
 }

@@ -2,7 +2,7 @@
 import time { Date }
 import ./calendar { are_in_order }
 import ./caseload { Caseload, is_available, is_counted_on }
-import ./crediting { settled_this_week }
+import ./crediting { had_this_week }
 import ./plans { Plans, Service }
 import ./schedule {
   Hold, NoRoom, ToHold, avoids, held, holds_are_in_order, in_week, lacking, precedes,
@@ -16,10 +16,10 @@ pub data Member {
   name: Text,
   plans: Plans,
   services: List<Service>,
-  settled: List<Session>,
+  had: List<Session>,
   timetable: Timetable,
   group_timetable: Timetable,  // This leaves out the group sessions of other students.
-  due: Date,                   // The last day that may have a make-up.
+  deadline: Date,              // The last day that may have a make-up.
 }
 
 // The member's timetables give just the free and regular minutes that the caseload leaves them.
@@ -49,9 +49,9 @@ pub fn members_of(caseload: Caseload) -> List<Member> {
     student = caseload.students[at]
     member.name == student.name
       and member.plans == student.plans
-      and member.due == (student.make_ups_by else caseload.calendar.last_day)
+      and member.deadline == (student.make_ups_by else caseload.calendar.last_day)
       and member.services == student.plans.services()
-      and member.settled == settled_this_week(
+      and member.had == had_this_week(
         student.plans, caseload.calendar, student.log, caseload.district, caseload.as_of,
       )
   }
@@ -67,18 +67,18 @@ fn Member.new(caseload: Caseload, at: Size) -> Member {
     name: student.name,
     plans: student.plans,
     services: student.plans.services(),
-    settled: settled_this_week(
+    had: had_this_week(
       student.plans, caseload.calendar, student.log, caseload.district, caseload.as_of,
     ),
     timetable: caseload.timetable_of(at, :individual),
     group_timetable: caseload.timetable_of(at, :group),
-    due: student.make_ups_by else caseload.calendar.last_day,
+    deadline: student.make_ups_by else caseload.calendar.last_day,
   }
 }
 
 pub spec fn lacked_by(member: Member, days: [Date], monday: Date, as_of: Date) -> Int {
   opaque
-  so_far = in_week(member.settled, monday)
+  so_far = in_week(member.had, monday)
   individual = member.services.filter(service => service.setting == :individual)
   group = member.services.filter(service => service.setting == :group)
   lacking(days, member.plans, individual, member.timetable, so_far, as_of)
@@ -89,7 +89,7 @@ pub spec fn lacked_by(member: Member, days: [Date], monday: Date, as_of: Date) -
 fn Member.minutes_to_hold(self, days: [Date], monday: Date, as_of: Date) -> Size {
   claim result == lacked_by(self, days, monday, as_of)
 
-  so_far = @settled.filter(each => each.date.monday() == monday)
+  so_far = @had.filter(each => each.date.monday() == monday)
   individual = @services.filter(service => service.setting == :individual)
   group = @services.filter(service => service.setting == :group)
   unbooked_regular_minutes(days, @plans, individual, @timetable, so_far, as_of)

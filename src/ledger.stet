@@ -173,7 +173,7 @@ pub fn Ledger.new(
 }
 
 // Delivered time can make up an earlier week, but an absence belongs to its own.
-fn is_in_time(session: Session, need: Need) -> Bool {
+fn is_in_reach(session: Session, need: Need) -> Bool {
   week = session.date.monday()
   if session.outcome == :delivered { week >= need.week } else { week == need.week }
 }
@@ -199,7 +199,7 @@ pub fn Ledger.count(
     session = @log[at]
     session.service == rate.from
       and session.outcome == outcome
-      and is_in_time(session, @needs[need])
+      and is_in_reach(session, @needs[need])
   })
 
   affordable = min(max(@open[need] - floor, 0), rate.worth(usable.sum(at => @unused[at])))

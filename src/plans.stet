@@ -65,8 +65,8 @@ pub spec fn minutes_for(plans: Plans, service: Service, days: [Date]) -> Int {
   (days.sum(date => minutes_in_force(plans, service, date)) + 4) / 5
 }
 
-// What's due of a service by `as_of`, for the week that begins on `monday`.
-pub spec fn minutes_due(
+// What the week that begins on `monday` needs of a service. That's nothing until the week is over.
+pub spec fn minutes_needed(
   plans: Plans,
   calendar: Calendar,
   as_of: Date,
@@ -77,17 +77,17 @@ pub spec fn minutes_due(
   if every date in days { date <= as_of } { minutes_for(plans, service, days) } else { 0 }
 }
 
-// There's one need for each week and service that has minutes due, and it asks for just those.
+// There's one need for each week and service that needs any minutes, and it asks for just those.
 pub spec fn are_the_needs(needs: [Need], plans: Plans, calendar: Calendar, as_of: Date) -> Bool {
   opaque
   (every need in needs {
     is_in_a_plan(plans, need.service)
-      and need.minutes == minutes_due(plans, calendar, as_of, need.service, need.week)
+      and need.minutes == minutes_needed(plans, calendar, as_of, need.service, need.week)
   })
     and needs.all_distinct(need => (need.week, need.service))
     and every monday: Date {
       every service: Service {
-        if minutes_due(plans, calendar, as_of, service, monday) > 0 {
+        if minutes_needed(plans, calendar, as_of, service, monday) > 0 {
           any need in needs { need.week == monday and need.service == service }
         }
       }
@@ -124,7 +124,7 @@ pub fn Plans.required(self, service: Service, days: [Date]) -> Int {
   days.sum(date => @minutes_per_week(service, date)).ceil_div(days_in_school_week)
 }
 
-// Lists the needs in order of their weeks. A week that has school days after `as_of` isn't due yet,
+// Lists the needs in order of their weeks. A week that has school days after `as_of` has none yet,
 // since its regular sessions may be still to come.
 pub fn Plans.needs(self, calendar: Calendar, as_of: Date) -> List<Need> {
   claim are_the_needs(result, self, calendar, as_of)
@@ -135,13 +135,13 @@ pub fn Plans.needs(self, calendar: Calendar, as_of: Date) -> List<Need> {
   for at, days in weeks {
     invariant every need in needs {
       is_in_a_plan(self, need.service)
-        and need.minutes == minutes_due(self, calendar, as_of, need.service, need.week)
+        and need.minutes == minutes_needed(self, calendar, as_of, need.service, need.week)
     }
 
     invariant needs.all_distinct(need => (need.week, need.service))
     invariant every done in weeks[..at] {
       every service in services {
-        if minutes_due(self, calendar, as_of, service, done[0].monday()) > 0 {
+        if minutes_needed(self, calendar, as_of, service, done[0].monday()) > 0 {
           any need in needs { need.week == done[0].monday() and need.service == service }
         }
       }
@@ -173,12 +173,12 @@ pub fn Plans.needs(self, calendar: Calendar, as_of: Date) -> List<Need> {
 
   prove every monday: Date {
     every service: Service {
-      if minutes_due(self, calendar, as_of, service, monday) > 0 {
+      if minutes_needed(self, calendar, as_of, service, monday) > 0 {
         any need in needs { need.week == monday and need.service == service }
       }
     }
   } by {
-    due_week_is_listed(self, calendar, as_of, service, monday)
+    needed_week_is_listed(self, calendar, as_of, service, monday)
   }
 
   needs

@@ -64,10 +64,10 @@ fn heading(case: Case, statement: Statement) -> Text {
     "It covers the weeks of {needs[0].week} to {needs[needs.size - 1].week}."
   }
 
-  due = case.make_ups_by.map(date => "Make-ups are due by {date}.\n") else ""
+  deadline = case.make_ups_by.map(date => "Make-ups are due by {date}.\n") else ""
   "Minutes owed to {printf.replace_control_chars(case.student)} as of {case.as_of}\n"
     + "The amended plan took effect on {case.plans.amended.effective}. {weeks}\n"
-    + due
+    + deadline
 }
 
 // A table with its headings above it, which are separated by commas in `headings`.

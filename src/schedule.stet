@@ -122,23 +122,23 @@ pub spec fn holds_are_allowed(
   }
 }
 
-pub spec fn are_in_time(make_ups: [MakeUp], due: Date) -> Bool {
-  every each in make_ups { each.date <= due }
+pub spec fn meet_deadline(make_ups: [MakeUp], deadline: Date) -> Bool {
+  every each in make_ups { each.date <= deadline }
 }
 
-// The minutes that some days require, less their `settled` sessions and the regular ones to come.
+// The minutes that some days require, less their `had` sessions and the regular ones to come.
 pub spec fn lacking(
   days: [Date],
   plans: Plans,
   services: [Service],
   timetable: Timetable,
-  settled: [Session],
+  had: [Session],
   as_of: Date,
 ) -> Int {
   opaque
   services.sum(service => {
     past =
-      settled.sum(each => if each.service == service { each.time.end - each.time.start } else { 0 })
+      had.sum(each => if each.service == service { each.time.end - each.time.start } else { 0 })
     to_come = days.filter(date => date > as_of).sum(date => regular_time(timetable, service, date))
     max(minutes_for(plans, service, days) - past - to_come, 0)
   })
@@ -159,7 +159,7 @@ pub spec fn leaves_room(
   services: [Service],
   calendar: Calendar,
   timetable: Timetable,
-  settled: [Session],
+  had: [Session],
   as_of: Date,
 ) -> Bool {
   opaque
@@ -167,13 +167,13 @@ pub spec fn leaves_room(
     week = hold.date.monday()
     days = days_of_week(calendar, week)
     held_in(schedule.holds, week)
-      <= lacking(days, plans, services, timetable, in_week(settled, week), as_of)
+      <= lacking(days, plans, services, timetable, in_week(had, week), as_of)
   })
     and every each in schedule.make_ups {
       week = each.date.monday()
       days = days_of_week(calendar, week)
       held_in(schedule.holds, week)
-        == lacking(days, plans, services, timetable, in_week(settled, week), as_of)
+        == lacking(days, plans, services, timetable, in_week(had, week), as_of)
     }
 }
 
@@ -193,9 +193,9 @@ pub spec fn shown_in(holds: [Hold], no_room: [NoRoom], student: Str, monday: Dat
 
 // The student has a make-up in this week or a later one, or else has a session's worth unscheduled
 // and a date that isn't before this week.
-pub spec fn lists_week(schedule: Schedule, monday: Date, shortest: Int, due: Date) -> Bool {
+pub spec fn lists_week(schedule: Schedule, monday: Date, shortest: Int, deadline: Date) -> Bool {
   (any each in schedule.make_ups { monday <= each.date.monday() })
-    or (monday <= due and is_behind(schedule, shortest))
+    or (monday <= deadline and is_behind(schedule, shortest))
 }
 
 // Each listed week with a school day to come has just what it lacks either held or in `no_room`.
@@ -207,18 +207,20 @@ pub spec fn shows_regular_time(
   services: [Service],
   calendar: Calendar,
   timetable: Timetable,
-  settled: [Session],
+  had: [Session],
   shortest: Int,
   as_of: Date,
-  due: Date,
+  deadline: Date,
 ) -> Bool {
   opaque
   every date: Date {
     week = date.monday()
-    if date > as_of and calendar.is_school_day(date) and lists_week(schedule, week, shortest, due) {
+    if date > as_of
+        and calendar.is_school_day(date)
+        and lists_week(schedule, week, shortest, deadline) {
       days = days_of_week(calendar, week)
       shown_in(schedule.holds, no_room, student, week)
-        == lacking(days, plans, services, timetable, in_week(settled, week), as_of)
+        == lacking(days, plans, services, timetable, in_week(had, week), as_of)
     }
   }
 }
@@ -262,18 +264,19 @@ spec fn is_full(schedule: Schedule, date: Date, timetable: Timetable, district: 
     }
 }
 
-// A session's worth of a service stays unscheduled only if each school day through `due` is full.
+// A session's worth of a service stays unscheduled only if each school day through `deadline` is
+// full.
 pub spec fn uses_all_room(
   schedule: Schedule,
   calendar: Calendar,
   timetable: Timetable,
   district: District,
   as_of: Date,
-  due: Date,
+  deadline: Date,
 ) -> Bool {
   opaque
   not is_behind(schedule, district.shortest_make_up) or every date: Date {
-    if as_of < date <= due and calendar.is_school_day(date) {
+    if as_of < date <= deadline and calendar.is_school_day(date) {
       is_full(schedule, date, timetable, district)
     }
   }
@@ -288,28 +291,28 @@ internal fn Schedule.new(owed: Map<Service, Int>) -> Schedule {
 
 pub data CaseSchedule { schedule: Schedule, no_room: List<NoRoom> }
 
-// `settled` is the sessions that already count toward the week in progress, and `due` is the last
+// `had` is the sessions that already count toward the week in progress, and `deadline` is the last
 // day that may have a make-up.
 pub fn fit(
   student: Str,
   owed: Map<Service, Int>,
-  settled: [Session],
+  had: [Session],
   plans: Plans,
   calendar: Calendar,
   timetable: Timetable,
   district: District,
   as_of: Date,
-  due: Date,
+  deadline: Date,
 ) -> CaseSchedule {
   proved require every _, minutes in owed { minutes >= 0 }
   claim result.schedule.owed == owed
   claim are_allowed(result.schedule.make_ups, calendar, timetable, as_of)
   claim holds_are_allowed(result.schedule.holds, calendar, timetable, as_of)
   claim keeps_limits(result.schedule.make_ups, district)
-  claim are_in_time(result.schedule.make_ups, due)
-  claim every hold in result.schedule.holds { hold.date.monday() <= due }
-  claim uses_all_room(result.schedule, calendar, timetable, district, as_of, due)
-  claim leaves_room(result.schedule, plans, plans.services(), calendar, timetable, settled, as_of)
+  claim meet_deadline(result.schedule.make_ups, deadline)
+  claim every hold in result.schedule.holds { hold.date.monday() <= deadline }
+  claim uses_all_room(result.schedule, calendar, timetable, district, as_of, deadline)
+  claim leaves_room(result.schedule, plans, plans.services(), calendar, timetable, had, as_of)
   claim shows_regular_time(
     result.schedule,
     result.no_room,
@@ -318,10 +321,10 @@ pub fn fit(
     plans.services(),
     calendar,
     timetable,
-    settled,
+    had,
     district.shortest_make_up,
     as_of,
-    due,
+    deadline,
   )
 
   var schedule = Schedule.new(owed), no_room = List<NoRoom>()
@@ -329,7 +332,9 @@ pub fn fit(
   services = plans.services()
   for at, days in weeks {
     invariant if is_behind(schedule, district.shortest_make_up) {
-      every week in weeks[..at] { are_full(schedule, week, timetable, district, as_of, due) }
+      every week in weeks[..at] {
+        are_full(schedule, week, timetable, district, as_of, deadline)
+      }
     }
 
     invariant at == weeks.size or is_before_week(schedule, weeks[at][0].monday())
@@ -338,28 +343,26 @@ pub fn fit(
       week = done[0].monday()
       (every date in done { date <= as_of })
         or shown_in(schedule.holds, no_room, student, week)
-          == lacking(done, plans, services, timetable, in_week(settled, week), as_of)
+          == lacking(done, plans, services, timetable, in_week(had, week), as_of)
     }
 
     if days.all(date => date <= as_of) { continue }
     monday = days[0].monday()
-    if monday > due or schedule.is_finished(monday, district) { break }
+    if monday > deadline or schedule.is_finished(monday, district) { break }
 
-    so_far = settled.filter(each => each.date.monday() == monday)
+    so_far = had.filter(each => each.date.monday() == monday)
     to_hold = unbooked_regular_minutes(days, plans, services, timetable, so_far, as_of)
     first_hold = schedule.holds.size
     spec before = schedule
     proof ends_before_week(schedule, days[0])
-    schedule.fill_week(days, to_hold, timetable, district, as_of, due)
-    proof week_leaves_room(
-      before, schedule, days, plans, services, calendar, timetable, settled, as_of,
-    )
+    schedule.fill_week(days, to_hold, timetable, district, as_of, deadline)
+    proof week_leaves_room(before, schedule, days, plans, services, calendar, timetable, had, as_of)
     prove every week in weeks[..at] {
       if is_behind(schedule, district.shortest_make_up) {
-        are_full(schedule, week, timetable, district, as_of, due)
+        are_full(schedule, week, timetable, district, as_of, deadline)
       }
     } by {
-      stay_full(before, schedule, week, timetable, district, as_of, due)
+      stay_full(before, schedule, week, timetable, district, as_of, deadline)
     }
 
     spec earlier = no_room
@@ -376,8 +379,8 @@ pub fn fit(
   }
 
   prove shows_regular_time(
-    schedule, no_room, student, plans, services, calendar, timetable, settled,
-    district.shortest_make_up, as_of, due,
+    schedule, no_room, student, plans, services, calendar, timetable, had,
+    district.shortest_make_up, as_of, deadline,
   )
 
   if not schedule.wants_another(district.shortest_make_up) and schedule.last_week() is some(week) {
@@ -438,7 +441,7 @@ pub fn ToHold.take_for(edit self, opening: Span, shortest: Int) -> Size {
 }
 
 // Holds `lacked` minutes of a week, as far as it can in openings that no make-up could use, and
-// books make-ups in the rest, through `due`.
+// books make-ups in the rest, through `deadline`.
 fn Schedule.fill_week(
   edit self,
   days: [Date],
@@ -446,18 +449,18 @@ fn Schedule.fill_week(
   timetable: Timetable,
   district: District,
   as_of: Date,
-  due: Date,
+  deadline: Date,
 ) {
   proved require days.size > 0 and are_in_order(days) and ends_by(self, days[0], 0)
   proved require keeps_limits(@make_ups, district)
   claim keeps_limits(@make_ups, district)
   claim if is_behind(self, district.shortest_make_up) {
     only_adds(old self, self, district.shortest_make_up)
-      and are_full(self, days, timetable, district, as_of, due)
+      and are_full(self, days, timetable, district, as_of, deadline)
   }
 
   claim adds_to(old self, self, days, timetable, as_of)
-  claim if are_in_time(old @make_ups, due) { are_in_time(@make_ups, due) }
+  claim if meet_deadline(old @make_ups, deadline) { meet_deadline(@make_ups, deadline) }
   claim held(@holds) - held(old @holds) <= lacked
   claim @make_ups == old @make_ups or held(@holds) - held(old @holds) == lacked
 
@@ -471,7 +474,7 @@ fn Schedule.fill_week(
   for at, date in days {
     invariant if is_behind(self, district.shortest_make_up) {
       only_adds(old self, self, district.shortest_make_up)
-        and are_full(self, days[..at], timetable, district, as_of, due)
+        and are_full(self, days[..at], timetable, district, as_of, deadline)
     }
 
     invariant at == days.size or ends_by(self, days[at], 0)
@@ -481,12 +484,12 @@ fn Schedule.fill_week(
 
     if date <= as_of { continue }
     spec before = self
-    @fill_day(date, openings[at], edit to_hold, timetable, district, due)
+    @fill_day(date, openings[at], edit to_hold, timetable, district, deadline)
     proof day_adds_to_week(old self, before, self, date, days, timetable, as_of)
     prove if is_behind(self, district.shortest_make_up) {
-      are_full(self, days[..at], timetable, district, as_of, due)
+      are_full(self, days[..at], timetable, district, as_of, deadline)
     } by {
-      stay_full(before, self, days[..at], timetable, district, as_of, due)
+      stay_full(before, self, days[..at], timetable, district, as_of, deadline)
     }
   }
 }
@@ -499,7 +502,7 @@ fn Schedule.fill_day(
   edit to_hold: ToHold,
   timetable: Timetable,
   district: District,
-  due: Date,
+  deadline: Date,
 ) {
   proved require are_the_openings(openings, timetable, date)
   proved require ends_by(self, date, 0)
@@ -507,23 +510,24 @@ fn Schedule.fill_day(
   claim keeps_limits(@make_ups, district)
   claim if is_behind(self, district.shortest_make_up) {
     only_adds(old self, self, district.shortest_make_up)
-      and (date > due or is_full(self, date, timetable, district))
+      and (date > deadline or is_full(self, date, timetable, district))
   }
 
   claim adds_on(old self, self, date, timetable) and ends_by(self, date, 24 * 60)
   claim held(@holds) - held(old @holds) == (old to_hold).total() - to_hold.total()
-  claim date <= due or @make_ups == old @make_ups
+  claim date <= deadline or @make_ups == old @make_ups
   claim to_hold.in_long <= (old to_hold).in_long
   claim @make_ups == old @make_ups or to_hold.in_long == 0
   claim to_hold.in_short == left_after(openings, (old to_hold).in_short, district.shortest_make_up)
 
   shortest = district.shortest_make_up
-  var allowance: Int = if date <= due { district.most_make_up_per_day } else { 0 }
+  var allowance: Int = if date <= deadline { district.most_make_up_per_day } else { 0 }
   for at, opening in openings {
     invariant booked_on(@make_ups, date) + allowance <= district.most_make_up_per_day
     invariant if is_behind(self, shortest) {
       only_adds(old self, self, shortest)
-        and (date > due or booked_on(@make_ups, date) + allowance == district.most_make_up_per_day)
+        and (date > deadline
+          or booked_on(@make_ups, date) + allowance == district.most_make_up_per_day)
         and (allowance < shortest or are_used_up(self, date, openings[..at], shortest))
     }
 
@@ -562,14 +566,14 @@ pub fn unbooked_regular_minutes(
   plans: Plans,
   services: [Service],
   timetable: Timetable,
-  settled: [Session],
+  had: [Session],
   as_of: Date,
 ) -> Size {
-  claim result == lacking(days, plans, services, timetable, settled, as_of)
+  claim result == lacking(days, plans, services, timetable, had, as_of)
 
   days_left = days.filter(date => date > as_of)
   services.sum(service => {
-    past = settled.sum(each => if each.service == service { each.time.minutes() } else { 0 })
+    past = had.sum(each => if each.service == service { each.time.minutes() } else { 0 })
     max(plans.required(service, days) - past - timetable.regular_minutes(service, days_left), 0)
   })
 }

@@ -10,7 +10,7 @@ import ./holding {
 }
 import ./plans { Service }
 import ./schedule {
-  Hold, NoRoom, Schedule, are_allowed, are_in_time, avoids, early_weeks_stay_shown, held, held_in,
+  Hold, NoRoom, Schedule, are_allowed, meet_deadline, avoids, early_weeks_stay_shown, held, held_in,
   holds_are_allowed, is_before_week, is_behind, keeps_limits, lists_week, make_ups_end_by, shown_in,
   was_booked, week_is_shown,
 }
@@ -97,7 +97,7 @@ pub spec fn shows_all_regular_time(
     every date: Date {
       if date > as_of
           and calendar.is_school_day(date)
-          and lists_week(anyone, date.monday(), shortest, members[at].due) {
+          and lists_week(anyone, date.monday(), shortest, members[at].deadline) {
         shows_week(schedules, no_room, members, calendar, date.monday(), as_of)
       }
     }
@@ -105,18 +105,18 @@ pub spec fn shows_all_regular_time(
 }
 
 // No student has a make-up after their date.
-pub spec fn all_are_in_time(schedules: [Schedule], members: [Member]) -> Bool {
+pub spec fn all_meet_deadlines(schedules: [Schedule], members: [Member]) -> Bool {
   opaque
   schedules.size == members.size
-    and every at, each in schedules { are_in_time(each.make_ups, members[at].due) }
+    and every at, each in schedules { meet_deadline(each.make_ups, members[at].deadline) }
 }
 
 // No time is held after the week of the latest of the students' dates.
-pub spec fn holds_end_in_time(schedules: [Schedule], members: [Member]) -> Bool {
+pub spec fn holds_end_with_deadlines(schedules: [Schedule], members: [Member]) -> Bool {
   opaque
   every each in schedules {
     every hold in each.holds {
-      any member in members { hold.date.monday() <= member.due }
+      any member in members { hold.date.monday() <= member.deadline }
     }
   }
 }
@@ -142,8 +142,8 @@ pub fn fit_caseload(
   claim all_are_allowed(result.schedules, members, calendar, as_of)
   claim make_ups_never_clash(result.schedules) and holds_never_clash(result.schedules)
   claim leaves_room_for_all(result.schedules, members, calendar, as_of)
-  claim all_are_in_time(result.schedules, members)
-  claim holds_end_in_time(result.schedules, members)
+  claim all_meet_deadlines(result.schedules, members)
+  claim holds_end_with_deadlines(result.schedules, members)
   claim shows_all_regular_time(
     result.schedules, result.no_room, members, calendar, district.shortest_make_up, as_of,
   )
@@ -170,7 +170,7 @@ pub fn fit_caseload(
     proof week_is_shown_for_all(before, schedules, no_room, week, members, days, calendar, as_of)
     no_room += week.no_room
     proof week_is_allowed(before, schedules, week, members, days, calendar, as_of)
-    proof week_is_in_time(before, schedules, week, members, days, as_of)
+    proof week_meets_deadlines(before, schedules, week, members, days, as_of)
     proof week_makes_no_clash(before, schedules, week, members, days, as_of)
     proof week_leaves_room_for_all(before, schedules, week, members, days, calendar, as_of)
   }
@@ -207,17 +207,19 @@ fn are_finished(
   monday: Date,
   district: District,
 ) -> Bool {
-  claim result or any member in members { monday <= member.due }
+  claim result or any member in members { monday <= member.deadline }
   claim if result {
     every at, each in schedules {
       at >= members.size
-        or members[at].due < monday
+        or members[at].deadline < monday
         or not is_behind(each, district.shortest_make_up)
     }
   }
 
   for at, schedule in schedules {
-    if monday <= members[at].due and not schedule.is_finished(monday, district) { return false }
+    if monday <= members[at].deadline and not schedule.is_finished(monday, district) {
+      return false
+    }
   }
 
   true
@@ -297,7 +299,7 @@ fn book_days(
     invariant day == days.size or every each in schedules { make_ups_end_by(each, days[day], 0) }
 
     // A student with no opening neither takes a turn nor joins a group.
-    today = List.filled_by(members.size, at => if date <= members[at].due {
+    today = List.filled_by(members.size, at => if date <= members[at].deadline {
       openings[at][day]
     } else {
       List<Span>()
@@ -334,7 +336,7 @@ fn last_listed_week(schedules: [Schedule], members: [Member], district: District
   claim if result is some(week) {
     every at, each in schedules {
       at >= members.size
-        or members[at].due.monday() <= week
+        or members[at].deadline.monday() <= week
         or not is_behind(each, district.shortest_make_up)
     }
   }
@@ -343,11 +345,13 @@ fn last_listed_week(schedules: [Schedule], members: [Member], district: District
   for at, schedule in schedules {
     invariant every i, each in schedules[..at] {
       i >= members.size
-        or weeks.has(members[i].due.monday())
+        or weeks.has(members[i].deadline.monday())
         or not is_behind(each, district.shortest_make_up)
     }
 
-    if schedule.wants_another(district.shortest_make_up) { weeks.push(members[at].due.monday()) }
+    if schedule.wants_another(district.shortest_make_up) {
+      weeks.push(members[at].deadline.monday())
+    }
   }
 
   weeks.max()

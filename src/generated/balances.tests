@@ -2,7 +2,7 @@
 import random
 import ./cases { services, some_case, some_week }
 import ../models/credits { credited, with_absences_as }
-import ../models/dates { is_due, required, school_days, week_of, weeks }
+import ../models/dates { is_over, required, school_days, week_of, weeks }
 import ../district { Rate }
 import ../../owed { Case, recalculate }
 
@@ -63,7 +63,7 @@ test "without substitutions, what's owed matches a week-by-week model" (seed: In
         }
       }
 
-      if is_due(case, week) {
+      if is_over(case, week) {
         short = required(case, balance.service, week) - regular
         debt += if short > 0 { max(short - excused, 0) } else { short }
       }
@@ -93,7 +93,7 @@ test "every required minute is accounted for, and no usable minute is left out" 
   statement = recalculate(case)
   for service in services {
     total =
-      weeks(case).filter(week => is_due(case, week)).sum(week => required(case, service, week))
+      weeks(case).filter(week => is_over(case, week)).sum(week => required(case, service, week))
     b = statement.balances.first_where(balance => balance.service == service) else {
       expect total == 0
       continue
@@ -114,7 +114,7 @@ test "every required minute is accounted for, and no usable minute is left out" 
       for position, session in case.log {
         is_usable = session.outcome == :delivered
           and week_of(session.date) >= week_of(need.week)
-          and (session.is_make_up or is_due(case, week_of(session.date)))
+          and (session.is_make_up or is_over(case, week_of(session.date)))
         if is_usable and session.service == rate.from { spare += ledger.unused[position] }
       }
 

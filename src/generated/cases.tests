@@ -135,7 +135,7 @@ fn some_log(edit rng: random.Rng, first: Date, as_of: Date) -> List<Session> {
 }
 
 // It may be past, on a day without school, or after the calendar's end.
-fn some_due_date(edit rng: random.Rng, as_of: Date) -> Date? {
+fn some_deadline(edit rng: random.Rng, as_of: Date) -> Date? {
   days = rng.below(pick(edit rng, [16, 36])) - 5
   if rng.chance(0.4) { after(as_of, days) } else { none }
 }
@@ -192,7 +192,7 @@ pub fn some_draft(seed: Int) -> Case {
     district: some_district(edit rng),
     log: some_log(edit rng, start, as_of),
     timetable: some_timetable(edit rng, after(as_of, -3), after(as_of, 26)),
-    make_ups_by: some_due_date(edit rng, as_of),
+    make_ups_by: some_deadline(edit rng, as_of),
   }
 }
 
@@ -269,7 +269,7 @@ pub fn some_caseload(seed: Int) -> Caseload {
   var students = List<Student>()
   for at in 0..1 + rng.below(5) { students.push(some_student(edit rng, at, case)) }
   if rng.chance(0.6) {
-    for edit student in students { student.make_ups_by = some_due_date(edit rng, case.as_of) }
+    for edit student in students { student.make_ups_by = some_deadline(edit rng, case.as_of) }
   }
 
   Caseload {

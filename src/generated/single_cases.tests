@@ -2,7 +2,7 @@
 import random
 import ../calendar { Calendar }
 import ./cases { services, some_case, some_case_with_any_limits, with_calendar_extended }
-import ../models/dates { days_left, is_due, is_in_time, required, school_days, week_of, weeks }
+import ../models/dates { days_left, is_over, meets_deadline, required, school_days, week_of, weeks }
 import ../district { District }
 import ../fixtures { caseload_of, group_reading, individual_reading }
 import ../models/held_time {
@@ -27,7 +27,7 @@ test "make-ups take only free time, and none is left idle while a session is owe
   }
 
   days = weeks(case).flat_map(week => school_days(case, week)).filter(date => date > case.as_of)
-  expect schedule.make_ups.all(each => days.has(each.date) and is_in_time(case, each.date))
+  expect schedule.make_ups.all(each => days.has(each.date) and meets_deadline(case, each.date))
   for date in days {
     var free = free_minutes(case.timetable, date), total = 0
     for hold in schedule.holds {
@@ -42,7 +42,7 @@ test "make-ups take only free time, and none is left idle while a session is owe
     }
 
     expect total <= case.district.most_make_up_per_day
-    has_room = is_in_time(case, date)
+    has_room = meets_deadline(case, date)
       and total + shortest <= case.district.most_make_up_per_day
       and free.split_where(is_free => not is_free).any(run => run.size >= shortest)
     expect not has_room or schedule.unscheduled.all((_, left) => left < shortest)
@@ -173,7 +173,7 @@ test "once the make-ups and regular sessions are given, only the unscheduled min
   }
 
   // The week in progress may have had some of its sessions, so it's left out of this test.
-  if not is_due(case, week_of(case.as_of)) { return }
+  if not is_over(case, week_of(case.as_of)) { return }
   for week in week_of(case.as_of) + 1..=week_of(case.calendar.last_day) {
     date = school_days(case, week).first() else continue
     for at, service in services {

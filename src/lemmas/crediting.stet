@@ -5,11 +5,11 @@ spec fn are_exhausted(
   outcome: Outcome,
   rates: [Rate],
   sessions: [Size],
-  floors: [Int],
+  keep_open: [Int],
 ) -> Bool {
-  floors.size == ledger.needs.size and every rate in rates {
+  keep_open.size == ledger.needs.size and every rate in rates {
     every at, need in ledger.needs {
-      need.service != rate.to or is_exhausted(ledger, at, outcome, rate, sessions, floors[at])
+      need.service != rate.to or is_exhausted(ledger, at, outcome, rate, sessions, keep_open[at])
     }
   }
 }
@@ -21,18 +21,20 @@ proof fn all_stay_exhausted(
   outcome: Outcome,
   rates: [Rate],
   sessions: [Size],
-  floors: [Int],
+  keep_open: [Int],
 ) {
-  require are_exhausted(earlier, outcome, rates, sessions, floors)
+  require are_exhausted(earlier, outcome, rates, sessions, keep_open)
     and follows(later, earlier, counted)
-  claim are_exhausted(later, outcome, rates, sessions, floors)
+  claim are_exhausted(later, outcome, rates, sessions, keep_open)
 
   prove every rate in rates {
     every at, need in later.needs {
-      if need.service == rate.to { is_exhausted(later, at, outcome, rate, sessions, floors[at]) }
+      if need.service == rate.to {
+        is_exhausted(later, at, outcome, rate, sessions, keep_open[at])
+      }
     }
   } by {
-    stays_exhausted(earlier, later, at, outcome, rate, sessions, sessions, floors[at])
+    stays_exhausted(earlier, later, at, outcome, rate, sessions, sessions, keep_open[at])
   }
 }
 
@@ -44,19 +46,19 @@ spec fn has_every_rate(rates: [Rate], district: District, needs: [Need]) -> Bool
   }
 }
 
-// A need that was still above its floor after a pass has had all that the pass's sessions can give.
+// A need that a pass left with more open than it had to has had all that its sessions can give.
 proof fn nothing_is_left(
   after_pass: Ledger,
   final: Ledger,
   outcome: Outcome,
   rates: [Rate],
   sessions: [Size],
-  floors: [Int],
+  keep_open: [Int],
   plans: Plans,
   calendar: Calendar,
   as_of: Date,
 ) {
-  require are_exhausted(after_pass, outcome, rates, sessions, floors)
+  require are_exhausted(after_pass, outcome, rates, sessions, keep_open)
     and has_every_rate(rates, final.district, final.needs)
   require final.log == after_pass.log and final.needs == after_pass.needs
   require every at in 0..final.log.size { final.unused[at] <= after_pass.unused[at] }
@@ -67,14 +69,14 @@ proof fn nothing_is_left(
   }
 
   claim every at, need in final.needs {
-    after_pass.open[at] <= floors[at]
+    after_pass.open[at] <= keep_open[at]
       or has_all_it_can(final, need, outcome, plans, calendar, as_of)
   }
 
   log = final.log
   prove every at, need in final.needs {
     every rate in rates {
-      if after_pass.open[at] > floors[at] and rate.to == need.service {
+      if after_pass.open[at] > keep_open[at] and rate.to == need.service {
         left_over(final, need, outcome, rate.from, plans, calendar, as_of) * rate.count_as
           < rate.minutes
       }

@@ -1,14 +1,14 @@
 part of plans
 
-// Minutes are only due of a service that's in a plan, and for a week that's over.
-proof fn due_week_is_listed(
+// Minutes are only needed of a service that's in a plan, and for a week that's over.
+proof fn needed_week_is_listed(
   plans: Plans,
   calendar: Calendar,
   as_of: Date,
   service: Service,
   monday: Date,
 ) {
-  require minutes_due(plans, calendar, as_of, service, monday) > 0
+  require minutes_needed(plans, calendar, as_of, service, monday) > 0
   claim is_in_a_plan(plans, service)
 
   spec days = days_of_week(calendar, monday)

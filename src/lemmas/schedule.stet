@@ -124,23 +124,23 @@ proof fn week_leaves_room(
   services: [Service],
   calendar: Calendar,
   timetable: Timetable,
-  settled: [Session],
+  had: [Session],
   as_of: Date,
 ) {
   require days.size > 0 and days == days_of_week(calendar, days[0].monday())
 
   spec monday = days[0].monday()
-  spec lacked = lacking(days, plans, services, timetable, in_week(settled, monday), as_of)
+  spec lacked = lacking(days, plans, services, timetable, in_week(had, monday), as_of)
 
   require every date in days { date.monday() == monday and calendar.is_school_day(date) }
   require is_before_week(before, monday) and adds_to(before, after, days, timetable, as_of)
-  require leaves_room(before, plans, services, calendar, timetable, settled, as_of)
+  require leaves_room(before, plans, services, calendar, timetable, had, as_of)
   require are_allowed(before.make_ups, calendar, timetable, as_of)
     and holds_are_allowed(before.holds, calendar, timetable, as_of)
   require held(after.holds) - held(before.holds) <= lacked
   require after.make_ups == before.make_ups or held(after.holds) - held(before.holds) == lacked
 
-  claim leaves_room(after, plans, services, calendar, timetable, settled, as_of)
+  claim leaves_room(after, plans, services, calendar, timetable, had, as_of)
   claim are_allowed(after.make_ups, calendar, timetable, as_of)
     and holds_are_allowed(after.holds, calendar, timetable, as_of)
   claim (every each in after.make_ups { each.date.monday() <= monday })
@@ -185,10 +185,10 @@ spec fn are_full(
   timetable: Timetable,
   district: District,
   as_of: Date,
-  due: Date,
+  deadline: Date,
 ) -> Bool {
   every date in days {
-    date <= as_of or date > due or is_full(schedule, date, timetable, district)
+    date <= as_of or date > deadline or is_full(schedule, date, timetable, district)
   }
 }
 
@@ -215,11 +215,11 @@ proof fn stay_full(
   timetable: Timetable,
   district: District,
   as_of: Date,
-  due: Date,
+  deadline: Date,
 ) {
   require only_adds(before, after, district.shortest_make_up)
-    and are_full(before, days, timetable, district, as_of, due)
-  claim are_full(after, days, timetable, district, as_of, due)
+    and are_full(before, days, timetable, district, as_of, deadline)
+  claim are_full(after, days, timetable, district, as_of, deadline)
 }
 
 // Openings don't touch, so any free stretch lies within one of them.

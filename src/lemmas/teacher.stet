@@ -28,7 +28,7 @@ spec fn books_around(
   after.owed == before.owed and after.holds == before.holds and every each in after.make_ups {
     was_booked(before.make_ups, each)
       or (days.has(each.date)
-        and each.date <= member.due
+        and each.date <= member.deadline
         and is_all_free(member.timetable, each.date, each.time)
         and avoids(taken, each.date, each.time))
   }
@@ -48,7 +48,9 @@ proof fn day_books_around(
     and books_in(before, after, date, openings)
   require days.has(date) and make_ups_end_by(before, date, 0)
   require every span in openings {
-    date <= member.due and is_all_free(member.timetable, date, span) and avoids(taken, date, span)
+    date <= member.deadline
+      and is_all_free(member.timetable, date, span)
+      and avoids(taken, date, span)
   }
 
   claim books_around(first, after, days, member, taken) and make_ups_end_by(after, date, 24 * 60)
@@ -79,7 +81,7 @@ spec fn adds_week(
           was_booked(before[at].make_ups, each)
             or (week.no_room.is_empty()
               and days.has(each.date)
-              and as_of < each.date <= members[at].due
+              and as_of < each.date <= members[at].deadline
               and is_all_free(members[at].timetable, each.date, each.time)
               and avoids(week.taken, each.date, each.time))
         }
@@ -104,7 +106,7 @@ proof fn week_is_allowed(
   }
 }
 
-proof fn week_is_in_time(
+proof fn week_meets_deadlines(
   before: [Schedule],
   after: [Schedule],
   week: HeldWeek,
@@ -112,10 +114,11 @@ proof fn week_is_in_time(
   days: [Date],
   as_of: Date,
 ) {
-  require adds_week(before, after, week, members, days, as_of) and all_are_in_time(before, members)
-  require days.size > 0 and any member in members { days[0].monday() <= member.due }
-  require holds_end_in_time(before, members)
-  claim all_are_in_time(after, members) and holds_end_in_time(after, members)
+  require adds_week(before, after, week, members, days, as_of)
+    and all_meet_deadlines(before, members)
+  require days.size > 0 and any member in members { days[0].monday() <= member.deadline }
+  require holds_end_with_deadlines(before, members)
+  claim all_meet_deadlines(after, members) and holds_end_with_deadlines(after, members)
 }
 
 proof fn week_makes_no_clash(
@@ -221,8 +224,8 @@ proof fn dropping_keeps_the_rules(
 ) {
   require before.size == after.size
     and every at, each in after { only_drops_holds(before[at], each, before) }
-  claim if all_are_in_time(before, members) { all_are_in_time(after, members) }
-  claim if holds_end_in_time(before, members) { holds_end_in_time(after, members) }
+  claim if all_meet_deadlines(before, members) { all_meet_deadlines(after, members) }
+  claim if holds_end_with_deadlines(before, members) { holds_end_with_deadlines(after, members) }
   claim if all_are_allowed(before, members, calendar, as_of) {
     all_are_allowed(after, members, calendar, as_of)
   }
@@ -305,7 +308,7 @@ proof fn listed_weeks_stay_shown(
   require before.size == members.size and after.size == members.size
   require every at, schedule in before {
     keeps_early_weeks(schedule, after[at], last_week)
-      and (members[at].due.monday() <= last_week or not is_behind(schedule, shortest))
+      and (members[at].deadline.monday() <= last_week or not is_behind(schedule, shortest))
       and every each in schedule.make_ups { each.date.monday() <= last_week }
   }
 

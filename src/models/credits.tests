@@ -1,6 +1,6 @@
 // A plain model of the crediting rules in NOTES.md, which follows them a minute at a time.
 import ../generated/cases { services }
-import ./dates { is_due, required, school_days, week_of, weeks }
+import ./dates { is_over, required, school_days, week_of, weeks }
 import ../district { Rate }
 import ../../owed { Case }
 import ../plans { Service }
@@ -17,7 +17,7 @@ fn Model.new(take case: Case) -> Model {
   var open = Map<(Service, Int), Int>()
   for service in services {
     for week in weeks(case) {
-      open[(service, week)] = if is_due(case, week) { required(case, service, week) } else { 0 }
+      open[(service, week)] = if is_over(case, week) { required(case, service, week) } else { 0 }
     }
   }
 
@@ -27,12 +27,12 @@ fn Model.new(take case: Case) -> Model {
 }
 
 // Counts the sessions that `may_count` toward a week, at each rate in turn, while more is open than
-// its floor. Every generated rate is a whole number of twelfths.
+// `keep_open` has. Every generated rate is a whole number of twelfths.
 fn Model.step(
   edit self,
   outcome: Outcome,
   may_count: fn(Session, Int) -> Bool,
-  floors: Map<(Service, Int), Int> = Map(),
+  keep_open: Map<(Service, Int), Int> = Map(),
 ) {
   own = services.map(service => Rate { from: service, to: service, minutes: 1, count_as: 1 })
   substitutes = @case.district.substitutions.sorted_by(rate => -12 * rate.count_as / rate.minutes)
@@ -49,8 +49,8 @@ fn Model.step(
 
       edit open = @open.get_or_insert((rate.to, week), 0)
       var gained = 0, taken = 0
-      floor = floors.get((rate.to, week)) else 0
-      while open - gained > floor and (gained + 1) * rate.minutes <= pool.size * rate.count_as {
+      kept = keep_open.get((rate.to, week)) else 0
+      while open - gained > kept and (gained + 1) * rate.minutes <= pool.size * rate.count_as {
         gained += 1
         while taken * rate.count_as < gained * rate.minutes { taken += 1 }
       }
@@ -83,7 +83,7 @@ pub fn with_absences_as(outcome: Outcome, take case: Case) -> Case {
 }
 
 // What each service would lack in each week, had the student come to that week's excused sessions.
-fn open_if_attended(take case: Case) -> Map<(Service, Int), Int> {
+fn open_had_they_come(take case: Case) -> Map<(Service, Int), Int> {
   log = case.log.filter(
     each => each.outcome != :excused or is_absence_from(case, each, week_of(each.date))
   )
@@ -97,11 +97,15 @@ pub fn credited(case: Case) -> Model {
   var model = Model(case)
   model.step(:delivered, (each, week) => not each.is_make_up and week_of(each.date) == week)
   if not is_owed {
-    model.step(:excused, (each, week) => is_absence_from(case, each, week), open_if_attended(case))
+    model.step(
+      :excused,
+      (each, week) => is_absence_from(case, each, week),
+      open_had_they_come(case),
+    )
   }
 
   model.step(:delivered, (each, week) => {
-    week_of(each.date) >= week and (each.is_make_up or is_due(case, week_of(each.date)))
+    week_of(each.date) >= week and (each.is_make_up or is_over(case, week_of(each.date)))
   })
 
   if is_owed {

@@ -47,13 +47,13 @@ pub fn required(case: Case, service: Service, week: Int) -> Int {
   (fifths + 4) / 5
 }
 
-pub fn is_due(case: Case, week: Int) -> Bool {
+pub fn is_over(case: Case, week: Int) -> Bool {
   school_days(case, week).all(date => date <= case.as_of)
 }
 
-pub fn is_in_time(case: Case, date: Date) -> Bool { date <= (case.make_ups_by else date) }
+pub fn meets_deadline(case: Case, date: Date) -> Bool { date <= (case.make_ups_by else date) }
 
 // A student who still wants a make-up keeps this week's held time listed.
-pub fn is_week_in_time(case: Case, week: Int) -> Bool {
+pub fn begins_by_deadline(case: Case, week: Int) -> Bool {
   week <= (case.make_ups_by.map(date => week_of(date)) else week)
 }

@@ -3,7 +3,7 @@ import time { Date }
 import ../caseload { Caseload, Student }
 import ../generated/cases { services }
 import ./credits { is_absence_from }
-import ./dates { days_left, is_week_in_time, required, week_of, weekday_of, weeks }
+import ./dates { days_left, begins_by_deadline, required, week_of, weekday_of, weeks }
 import ../../owed { Case }
 import ../plans { Service }
 import ../schedule { Hold, Schedule }
@@ -111,7 +111,7 @@ pub fn weeks_listed_for(case: Case, schedule: Schedule) -> List<Int> {
   })
 
   weeks(case).filter(week => not days_left(case, week).is_empty()).filter(week => {
-    (wants_another and is_week_in_time(case, week))
+    (wants_another and begins_by_deadline(case, week))
       or schedule.make_ups.any(each => week_of(each.date) >= week)
   })
 }

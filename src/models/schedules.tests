@@ -2,7 +2,7 @@
 import time { Date }
 import ../caseload { Caseload }
 import ../generated/cases { after }
-import ./dates { days_left, is_in_time, is_week_in_time, week_of, weeks }
+import ./dates { days_left, meets_deadline, begins_by_deadline, week_of, weeks }
 import ../district { District }
 import ./held_time { best_minutes, case_around, free_minutes, lacking_among }
 import ../../owed { Case }
@@ -115,7 +115,7 @@ pub fn model_schedule(caseload: Caseload, owed: [Map<Service, Int>]) -> ModelSch
     for date in days {
       var free = timetables.map(timetable => free_minutes(timetable, date))
       for at, case in cases {
-        if not is_in_time(case, date) { free[at] = List.filled(24 * 60, false) }
+        if not meets_deadline(case, date) { free[at] = List.filled(24 * 60, false) }
       }
 
       offer_minutes(edit pupils, date, free, caseload.district)
@@ -129,7 +129,7 @@ pub fn model_schedule(caseload: Caseload, owed: [Map<Service, Int>]) -> ModelSch
 
   make_ups = pupils.flat_map(pupil => pupil.make_ups)
   listed = weeks(cases[0]).filter(week => {
-    wanting.any(case => is_week_in_time(case, week))
+    wanting.any(case => begins_by_deadline(case, week))
       or make_ups.any(each => week_of(each.date) >= week)
   })
 
