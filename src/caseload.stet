@@ -2,9 +2,10 @@
 import json { Json }
 import time { Date }
 import ./calendar { Calendar }
+import ./case { Case, Problem, check_case, is_acceptable }
 import ./district { District }
-import ../owed { Case, Problem, Statement, is_acceptable, recalculate }
 import ./plans { Plans, Service, Setting }
+import ./report { text }
 import ./sessions { Session }
 import ./timetable { Period, RegularSession, Timetable, is_free, is_regular }
 
@@ -176,6 +177,28 @@ fn displacing(student: Student, setting: Setting) -> List<Period> {
 // One teacher can give two students' sessions at once only if both are to a group.
 fn can_overlap(a: Setting, b: Setting) -> Bool { a == :group and b == :group }
 
+pub spec fn is_acceptable_caseload(caseload: Caseload) -> Bool {
+  caseload.students.size > 0
+    and caseload.students.all_distinct(student => student.name)
+    and (every student in caseload.students { is_acceptable(caseload.case_of(student)) })
+    and every date: Date { not logs_clash_on(caseload.students, date) }
+}
+
+pub spec fn is_first_clash(students: [Student], first: Date) -> Bool {
+  logs_clash_on(students, first)
+    and every date: Date { date >= first or not logs_clash_on(students, date) }
+}
+
+pub fn check_caseload(caseload: Caseload) fails CaseloadProblem {
+  claim succeeds == is_acceptable_caseload(caseload)
+  claim if fails :taught_at_once(first, _, _) { is_first_clash(caseload.students, first) }
+
+  check_names(caseload.students.map(student => student.name))
+  for student in caseload.students { check_student(caseload, student) }
+
+  check_not_taught_at_once(caseload.students)
+}
+
 pub fn check_names(names: [Text]) {
   claim succeeds == (names.size > 0 and names.all_distinct(name => name))
   claim succeeds or fails :no_students or fails :repeated_name(_)
@@ -186,12 +209,11 @@ pub fn check_names(names: [Text]) {
   }
 }
 
-pub fn statement_alone(caseload: Caseload, student: Student) -> Statement {
+pub fn check_student(caseload: Caseload, student: Student) {
   claim succeeds == is_acceptable(caseload.case_of(student))
   claim succeeds or fails :student_refused(_, _)
-  claim if succeeds { identical(result, recalculate(caseload.case_of(student))) }
 
-  recalculate(caseload.case_of(student)) catch problem {
+  check_case(caseload.case_of(student)) catch problem {
     fail CaseloadProblem.student_refused(student.name, problem)
   }
 }
@@ -207,7 +229,7 @@ spec fn are_at_once(a: Session, b: Session, date: Date) -> Bool {
 }
 
 // Two students' logs have such sessions.
-pub spec fn logs_clash_on(students: [Student], date: Date) -> Bool {
+spec fn logs_clash_on(students: [Student], date: Date) -> Bool {
   opaque
   any i, first in students {
     any j, second in students {
@@ -259,13 +281,10 @@ spec fn is_clear(taught: [Taught], at: Int, end: Int) -> Bool {
   }
 }
 
-pub fn check_not_taught_at_once(students: [Student]) {
+fn check_not_taught_at_once(students: [Student]) {
   claim succeeds or fails :taught_at_once(_, _, _)
   claim succeeds == every date: Date { not logs_clash_on(students, date) }
-  claim if fails :taught_at_once(first, _, _) {
-    logs_clash_on(students, first)
-      and every date: Date { date >= first or not logs_clash_on(students, date) }
-  }
+  claim if fails :taught_at_once(first, _, _) { is_first_clash(students, first) }
 
   taught = taught_in_order(students)
   for at, a in taught {

@@ -1,11 +1,12 @@
 // Examples with a date for the make-ups, first of a case and then of a caseload.
 import time { Date }
+import ./case { Case }
 import ./fixtures {
   ana_on_fridays, ben_on_fridays, date_of, group_reading, january, january_case, january_caseload,
   monday_to_wednesday, period, span, student_with,
 }
 import ./outlines { Outline, outline, outlines }
-import ../owed { Case, recalculate, recalculate_caseload }
+import ../owed { recalculate, recalculate_caseload }
 import ./schedule { NoRoom }
 
 test "make-ups end with the student's date, and the rest stays unscheduled" {

@@ -1,9 +1,9 @@
 // Short ways to write the values that tests need. November 2, 2026 and January 4, 2027 are Mondays.
 import time { Date }
 import ./calendar { Calendar, Closure }
+import ./case { Case }
 import ./caseload { Caseload, Student }
 import ./district { District, Rate }
-import ../owed { Case }
 import ./plans { Minutes, Plan, Plans, Requirement, Service }
 import ./sessions { Outcome, Session, Span }
 import ./timetable { Day, Period, RegularSession, Timetable }

@@ -1,12 +1,13 @@
 // Examples of how much free time is held for regular sessions, and where.
 import ./calendar { Calendar }
+import ./case { Case }
 import ./caseload { Student }
 import ./fixtures {
   ana_and_ben, group_reading, individual_reading, january, january_case, november, period, plan,
   regular, session, student_with,
 }
 import ./outlines { Outline, outline, outlines }
-import ../owed { Case, recalculate, recalculate_caseload }
+import ../owed { recalculate, recalculate_caseload }
 import ./sessions { Outcome }
 
 // Last week's hour is owed. It's Tuesday of the last week, whose only free hour is on Thursday.

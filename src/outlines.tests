@@ -1,7 +1,8 @@
 // Writes a schedule in a short form for the examples to expect, as in "11 09:00-09:30". The number
 // is the day of the month.
+import ./case { Case }
 import ./caseload { Caseload }
-import ../owed { Case, recalculate, recalculate_caseload }
+import ../owed { recalculate, recalculate_caseload }
 import ./schedule { Schedule }
 
 pub data Outline { make_ups: Text = "", holds: Text = "", unscheduled: Int = 0 }

@@ -1,8 +1,9 @@
 // Reads JSON for the command. Unknown fields are refused, or a misspelled rule would silently take
 // its default.
 import json
-import ./caseload { Caseload, CaseloadProblem, Student, check_names, statement_alone }
-import ../owed { Case }
+import ./case { Case }
+import ./caseload { Caseload, Student, check_names, check_student }
+import ./report { text }
 
 pub data Refusal { reason: Text }
 
@@ -41,6 +42,6 @@ fn check_in_order(input: [u8]) {
       fail Refusal { reason: "{names[at]}: {explain(e)}" }
     }
 
-    _ = statement_alone(caseload, student)
+    check_student(caseload, student)
   }
 }

@@ -1,11 +1,12 @@
 import random
+import ./case { Case }
 import ./generated/cases { after }
 import ./fixtures {
   ana_on_fridays, caseload_of, date_of, group_reading, individual_reading, january_case, november,
   period, plan, regular, term,
 }
 import ./outlines { outline_of }
-import ../owed { Case, recalculate, recalculate_caseload }
+import ../owed { recalculate, recalculate_caseload }
 import ./timetable { Period, Weekday }
 
 // Monday's free hour begins with the one regular session that the plan requires.

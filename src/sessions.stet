@@ -60,14 +60,14 @@ spec fn share_a_minute(a: Session, b: Session) -> Bool {
   a.date == b.date and max(a.time.start, b.time.start) < min(a.time.end, b.time.end)
 }
 
-pub spec fn none_overlap(log: [Session]) -> Bool {
+spec fn none_overlap(log: [Session]) -> Bool {
   every j in 0..log.size {
     every i in 0..j { not share_a_minute(log[i], log[j]) }
   }
 }
 
 // The two sessions share a minute, and neither was missed or both are absences from one service.
-pub spec fn clash(a: Session, b: Session) -> Bool {
+spec fn clash(a: Session, b: Session) -> Bool {
   share_a_minute(a, b)
     and ((a.outcome != :missed and b.outcome != :missed)
       or (a.outcome != :delivered and b.outcome != :delivered and a.service == b.service))
@@ -80,15 +80,10 @@ pub spec fn has_no_clash(log: [Session]) -> Bool {
 }
 
 // How many sessions of the log could be credited, or excused, for one minute of one day.
-pub spec fn sessions_at(log: [Session], date: Date, minute: Int) -> Int {
+spec fn sessions_at(log: [Session], date: Date, minute: Int) -> Int {
   log.count(each => {
     each.outcome != :missed and each.date == date and each.time.start <= minute < each.time.end
   })
-}
-
-pub proof fn no_minute_is_shared(log: [Session], date: Date, minute: Int) {
-  require has_no_clash(log)
-  claim sessions_at(log, date, minute) <= 1
 }
 
 // How many sessions of the log say that a service wasn't given in one minute of one day.
@@ -101,11 +96,50 @@ spec fn absences_at(log: [Session], service: Service, date: Date, minute: Int) -
   })
 }
 
-pub spec fn has_each_absence_once(log: [Session]) -> Bool {
+// No minute of a day is delivered or excused twice. Nor is a minute of a service missed twice, or
+// both missed and excused.
+pub spec fn has_each_minute_once(log: [Session]) -> Bool {
   opaque
-  every service: Service {
-    every date: Date {
-      every minute in 0..24 * 60 { absences_at(log, service, date, minute) <= 1 }
+  every date: Date {
+    every minute in 0..24 * 60 {
+      sessions_at(log, date, minute) <= 1
+        and every service: Service { absences_at(log, service, date, minute) <= 1 }
     }
   }
+}
+
+// A minute that's in the log twice would be counted twice. A missed session may overlap whatever
+// took its place, since it cancels nothing, but not another absence from the same service.
+pub fn find_clash(log: [Session]) -> (Session, Session)? {
+  claim (result is none) == has_no_clash(log)
+
+  if find_overlap(log.filter(session => session.outcome != :missed)) is some(pair) { return pair }
+  for service in Set.of(log.map(session => session.service)).keys() {
+    absences = log.filter(session => session.outcome != :delivered and session.service == service)
+    if find_overlap(absences) is some(pair) { return pair }
+  }
+
+  proof clash_is_found(log)
+  none
+}
+
+fn find_overlap(log: [Session]) -> (Session, Session)? {
+  claim (result is none) == none_overlap(log)
+
+  sorted = log.sorted_by(session => (session.date, session.time.start))
+  for at in 1..sorted.size {
+    // It's enough to compare neighbors, since each session so far ends before all the later ones.
+    invariant every j in 0..min(at, sorted.size) {
+      every i in 0..j {
+        sorted[i].date < sorted[j].date
+          or (sorted[i].date == sorted[j].date and sorted[i].time.end <= sorted[j].time.start)
+      }
+    }
+
+    earlier = sorted[at - 1]
+    later = sorted[at]
+    if earlier.date == later.date and earlier.time.overlaps(later.time) { return (earlier, later) }
+  }
+
+  none
 }

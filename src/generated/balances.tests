@@ -1,10 +1,11 @@
 // Generated cases, whose balances and ledgers are checked against the rules and the models.
 import random
+import ../case { Case }
 import ./cases { services, some_case, some_week }
 import ../models/credits { credited, with_absences_as }
 import ../models/dates { is_over, required, school_days, week_of, weeks }
 import ../district { Rate }
-import ../../owed { Case, recalculate }
+import ../../owed { recalculate }
 
 test "no minute is used twice, too early or above the district's rate" (seed: Int) {
   case = some_case(seed)

@@ -3,13 +3,13 @@
 import random
 import time { Date }
 import ../calendar { Calendar, Closure }
+import ../case { Case }
 import ../caseload { Caseload, Student }
 import ../district { District, Rate }
 import ../fixtures {
   ana_and_ben, group_reading, individual_reading, individual_writing, january, january_case,
   regular, student_with,
 }
-import ../../owed { Case }
 import ../plans { Plan, Plans, Requirement }
 import ../sessions { Outcome, Session, Span }
 import ../timetable { Day, Period, RegularSession, Timetable, Weekday }

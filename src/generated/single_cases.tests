@@ -1,6 +1,7 @@
 // Generated cases, whose schedules are checked against the rules and the models.
 import random
 import ../calendar { Calendar }
+import ../case { Case }
 import ./cases { services, some_case, some_case_with_any_limits, with_calendar_extended }
 import ../models/dates { days_left, is_over, meets_deadline, required, school_days, week_of, weeks }
 import ../district { District }
@@ -8,7 +9,7 @@ import ../fixtures { caseload_of, group_reading, individual_reading }
 import ../models/held_time {
   free_minutes, holds_for, occupy, regular_minutes, required_from_now, weeks_listed_for,
 }
-import ../../owed { Case, Statement, recalculate }
+import ../../owed { Statement, recalculate }
 import ../plans { Service }
 import ../models/schedules { model_schedule }
 import ../sessions { Session, Span }

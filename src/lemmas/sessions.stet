@@ -1,12 +1,27 @@
 part of sessions
 
-pub proof fn no_absence_is_repeated(log: [Session]) {
+proof fn minute_is_not_repeated(log: [Session], date: Date, minute: Int) {
   require has_no_clash(log)
-  claim has_each_absence_once(log)
+  claim sessions_at(log, date, minute) <= 1
+  claim every service: Service { absences_at(log, service, date, minute) <= 1 }
+}
+
+pub proof fn no_minute_is_repeated(log: [Session]) {
+  require has_no_clash(log)
+  claim has_each_minute_once(log)
+
+  prove every date: Date {
+    every minute in 0..24 * 60 {
+      sessions_at(log, date, minute) <= 1
+        and every service: Service { absences_at(log, service, date, minute) <= 1 }
+    }
+  } by {
+    minute_is_not_repeated(log, date, minute)
+  }
 }
 
 // Sessions that clash are both among those that weren't missed, or among one service's absences.
-pub proof fn clash_is_found(log: [Session]) {
+proof fn clash_is_found(log: [Session]) {
   require none_overlap(log.filter(session => session.outcome != :missed))
   require every each in log {
     none_overlap(

@@ -1,8 +1,8 @@
 // A plain model of the crediting rules in NOTES.md, which follows them a minute at a time.
+import ../case { Case }
 import ../generated/cases { services }
 import ./dates { is_over, required, school_days, week_of, weeks }
 import ../district { Rate }
-import ../../owed { Case }
 import ../plans { Service }
 import ../sessions { Outcome, Session }
 

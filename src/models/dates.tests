@@ -2,7 +2,7 @@
 // folder, it works from the case itself, and calls none of the library's crediting or scheduling.
 import time { Date }
 import ../calendar { Calendar }
-import ../../owed { Case }
+import ../case { Case }
 import ../plans { Service }
 
 // Weeks and weekdays are numbered from 0 for Monday, December 29, 1969.

@@ -1,10 +1,10 @@
 // A plain model of free time, and of the time that's held for regular sessions.
 import time { Date }
+import ../case { Case }
 import ../caseload { Caseload, Student }
 import ../generated/cases { services }
 import ./credits { is_absence_from }
-import ./dates { days_left, begins_by_deadline, required, week_of, weekday_of, weeks }
-import ../../owed { Case }
+import ./dates { begins_by_deadline, days_left, required, week_of, weekday_of, weeks }
 import ../plans { Service }
 import ../schedule { Hold, Schedule }
 import ../sessions { Span }

@@ -1,11 +1,11 @@
 // A plain model of a whole schedule, which offers each minute in turn to every student.
 import time { Date }
+import ../case { Case }
 import ../caseload { Caseload }
 import ../generated/cases { after }
-import ./dates { days_left, meets_deadline, begins_by_deadline, week_of, weeks }
+import ./dates { begins_by_deadline, days_left, meets_deadline, week_of, weeks }
 import ../district { District }
 import ./held_time { best_minutes, case_around, free_minutes, lacking_among }
-import ../../owed { Case }
 import ../plans { Service }
 import ../schedule { Hold, MakeUp, NoRoom }
 import ../sessions { Span }

@@ -1,9 +1,7 @@
 // Examples of the cases that are refused, and of some that only look as if they should be.
-import ./calendar { Calendar }
 import ./fixtures { group_reading, individual_reading, november, plan, session, span, term }
-import ../owed { Case, recalculate }
-import ./plans { Plans }
-import ./sessions { Outcome, Session }
+import ../owed { recalculate }
+import ./sessions { Outcome }
 
 fn case_with(take log: List<Session>) -> Case {
   plans = Plans {
