@@ -9,17 +9,14 @@ import ./src/case as cases { check_case, is_acceptable, is_first_left_out }
 import ./src/caseload as caseloads { check_caseload, is_acceptable_caseload, is_first_clash }
 import ./src/crediting { is_fully_credited, open_if_attended }
 import ./src/district
-import ./src/holding { members_of }
+import ./src/holding { member_of, members_of }
 import ./src/ledger
 import ./src/plans
-import ./src/schedule {
-  are_allowed, meet_deadline, holds_are_allowed, keeps_limits, leaves_room, shows_regular_time,
-  uses_all_room,
-}
+import ./src/schedule { are_allowed, meet_deadline, holds_are_allowed, keeps_limits, uses_all_room }
 import ./src/sessions { has_each_minute_once }
 import ./src/teacher {
-  all_are_allowed, fit_caseload, holds_end_with_deadlines, holds_never_clash, leaves_room_for_all,
-  shows_all_regular_time,
+  TeacherSchedule, holds_no_more_than_needed, all_are_allowed, fit_caseload,
+  holds_end_with_deadlines, holds_never_clash, leaves_room_for_all, shows_all_regular_time,
 }
 import ./src/timetable
 import ./src/turns { make_ups_never_clash }
@@ -122,43 +119,21 @@ pub fn recalculate(case: Case) -> Statement fails Problem {
   }
 
   claim if succeeds {
+    (schedules, members) = ([result.schedule], [member_of(case)])
     holds_are_allowed(result.schedule.holds, case.calendar, case.timetable, case.as_of)
-      and leaves_room(
-        result.schedule,
-        case.plans,
-        case.plans.services(),
-        case.calendar,
-        case.timetable,
-        crediting.had_this_week(case.plans, case.calendar, case.log, case.district, case.as_of),
+      and leaves_room_for_all(schedules, members, case.calendar, case.as_of)
+      and holds_no_more_than_needed(schedules, members, case.calendar, case.as_of)
+      and shows_all_regular_time(
+        schedules, result.no_room, members, case.calendar, case.district.shortest_make_up,
         case.as_of,
       )
   }
 
-  claim if succeeds {
-    shows_regular_time(
-      result.schedule,
-      result.no_room,
-      case.student,
-      case.plans,
-      case.plans.services(),
-      case.calendar,
-      case.timetable,
-      crediting.had_this_week(case.plans, case.calendar, case.log, case.district, case.as_of),
-      case.district.shortest_make_up,
-      case.as_of,
-      case.make_ups_by else case.calendar.last_day,
-    )
-  }
-
   check_case(case)
   Account { balances, ledger, owed } = account_of(case)
-  had = crediting.had_this_week(case.plans, case.calendar, case.log, case.district, case.as_of)
-  deadline = case.make_ups_by else case.calendar.last_day
-  fitted = schedule.fit(
-    case.student, owed, had, case.plans, case.calendar, case.timetable, case.district, case.as_of,
-    deadline,
-  )
-  Statement { balances, schedule: fitted.schedule, ledger, no_room: fitted.no_room }
+  TeacherSchedule { schedules, no_room } =
+    fit_caseload([owed], [member_of(case)], case.calendar, case.district, case.as_of)
+  Statement { balances, schedule: schedules[0], ledger, no_room }
 }
 
 // Whatever a case's date is, it's owed what it would be with none.

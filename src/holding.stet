@@ -1,15 +1,16 @@
-// Holds a week's free time for the regular sessions that a caseload's timetable lacks.
+// Holds a week's free time for the regular sessions that the timetable doesn't have.
 import time { Date }
 import ./calendar { are_in_order }
+import ./case { Case }
 import ./caseload { Caseload, is_available, is_counted_on }
 import ./crediting { had_this_week }
-import ./plans { Plans, Service }
-import ./schedule {
-  Hold, NoRoom, ToHold, avoids, held, holds_are_in_order, in_week, lacking, precedes,
-  regular_only_minutes, unbooked_regular_minutes, unheld_in,
-}
+import ./plans { Plans, Service, minutes_for }
+import ./schedule { Hold, NoRoom, avoids, held, holds_are_in_order, precedes, unheld_in }
 import ./sessions { Session, Span }
-import ./timetable { Period, Timetable, are_apart, is_all_free, is_free, is_regular }
+import ./timetable { Period, Timetable, are_apart, is_all_free, is_free, is_regular, regular_time }
+
+// An opening that's too short for a make-up can still have a regular session, if it's this long.
+const shortest_regular_opening = 15
 
 // What decides a student's regular time in any week, given the rest of the caseload.
 pub data Member {
@@ -58,42 +59,65 @@ pub fn members_of(caseload: Caseload) -> List<Member> {
 
   claim every at, member in result { has_the_timetables(member, caseload, at) }
 
-  List.filled_by(caseload.students.size, at => Member.new(caseload, at))
-}
-
-fn Member.new(caseload: Caseload, at: Size) -> Member {
-  student = caseload.students[at]
-  Member {
-    name: student.name,
-    plans: student.plans,
-    services: student.plans.services(),
-    had: had_this_week(
-      student.plans, caseload.calendar, student.log, caseload.district, caseload.as_of,
-    ),
+  List.filled_by(caseload.students.size, at => Member {
+    ..member_of(caseload.case_of(caseload.students[at])),
     timetable: caseload.timetable_of(at, :individual),
     group_timetable: caseload.timetable_of(at, :group),
-    deadline: student.make_ups_by else caseload.calendar.last_day,
+  })
+}
+
+// A student who has the teacher to themselves.
+pub fn member_of(case: Case) -> Member {
+  claim result.name == case.student
+    and result.plans == case.plans
+    and result.deadline == (case.make_ups_by else case.calendar.last_day)
+    and result.services == case.plans.services()
+    and result.had == had_this_week(case.plans, case.calendar, case.log, case.district, case.as_of)
+  claim result.timetable == case.timetable and result.group_timetable == case.timetable
+
+  Member {
+    name: case.student,
+    plans: case.plans,
+    services: case.plans.services(),
+    had: had_this_week(case.plans, case.calendar, case.log, case.district, case.as_of),
+    timetable: case.timetable,
+    group_timetable: case.timetable,
+    deadline: case.make_ups_by else case.calendar.last_day,
   }
 }
 
-pub spec fn lacked_by(member: Member, days: [Date], monday: Date, as_of: Date) -> Int {
+// The minutes that a week's school days require, less the sessions that the student has had in it
+// and the regular ones that are to come.
+pub spec fn time_to_hold(member: Member, days: [Date], monday: Date, as_of: Date) -> Int {
   opaque
-  so_far = in_week(member.had, monday)
-  individual = member.services.filter(service => service.setting == :individual)
-  group = member.services.filter(service => service.setting == :group)
-  lacking(days, member.plans, individual, member.timetable, so_far, as_of)
-    + lacking(days, member.plans, group, member.group_timetable, so_far, as_of)
+  member.services.sum(service => {
+    timetable = if service.setting == :group { member.group_timetable } else { member.timetable }
+    past = member.had
+      .filter(each => each.date.monday() == monday)
+      .sum(each => if each.service == service { each.time.end - each.time.start } else { 0 })
+    to_come = days.filter(date => date > as_of).sum(date => regular_time(timetable, service, date))
+    max(minutes_for(member.plans, service, days) - past - to_come, 0)
+  })
 }
 
-// The minutes that a week still requires, and has no regular session to count on for.
+// The minutes that a week still requires and has no regular session left for. If make-ups took that
+// time, the student would fall behind as fast as they caught up. Only the log can say what the days
+// that are past have had.
 fn Member.minutes_to_hold(self, days: [Date], monday: Date, as_of: Date) -> Size {
-  claim result == lacked_by(self, days, monday, as_of)
+  claim result == time_to_hold(self, days, monday, as_of)
 
   so_far = @had.filter(each => each.date.monday() == monday)
-  individual = @services.filter(service => service.setting == :individual)
-  group = @services.filter(service => service.setting == :group)
-  unbooked_regular_minutes(days, @plans, individual, @timetable, so_far, as_of)
-    + unbooked_regular_minutes(days, @plans, group, @group_timetable, so_far, as_of)
+  days_left = days.filter(date => date > as_of)
+  @services.sum(service => {
+    past = so_far.sum(each => if each.service == service { each.time.minutes() } else { 0 })
+    to_come = if service.setting == :group {
+      @group_timetable.regular_minutes(service, days_left)
+    } else {
+      @timetable.regular_minutes(service, days_left)
+    }
+
+    max(@plans.required(service, days) - past - to_come, 0)
+  })
 }
 
 // The student's openings on each of some days, with held time treated as commitments.
@@ -135,7 +159,7 @@ pub spec fn are_holds_for(
   as_of: Date,
 ) -> Bool {
   holds_are_in_order(holds)
-    and held(holds) <= lacked_by(member, days, monday, as_of)
+    and held(holds) <= time_to_hold(member, days, monday, as_of)
     and every each in holds {
       days.has(each.date)
         and each.date > as_of
@@ -165,7 +189,7 @@ pub spec fn is_held_or_reported(
     and (every each in week.no_room { each.week == monday })
     and every at, member in members {
       held(week.holds[at]) + unheld_in(week.no_room, member.name, monday)
-        == lacked_by(member, days, monday, as_of)
+        == time_to_hold(member, days, monday, as_of)
     }
 }
 
@@ -180,7 +204,7 @@ pub fn hold_week(members: [Member], days: [Date], as_of: Date, shortest: Int) ->
   }
 
   claim result.no_room.is_empty() == every at, holds in result.holds {
-    held(holds) == lacked_by(members[at], days, days[0].monday(), as_of)
+    held(holds) == time_to_hold(members[at], days, days[0].monday(), as_of)
   }
 
   monday = days[0].monday()
@@ -189,17 +213,23 @@ pub fn hold_week(members: [Member], days: [Date], as_of: Date, shortest: Int) ->
   for done, member in members {
     invariant week.holds.size == done and holds_each_minute_once(week)
     invariant every at, each in week.holds { are_holds_for(each, members[at], days, monday, as_of) }
-    invariant week.no_room.is_empty()
-      == every at, each in week.holds { held(each) == lacked_by(members[at], days, monday, as_of) }
+    invariant week.no_room.is_empty() == every at, each in week.holds {
+      held(each) == time_to_hold(members[at], days, monday, as_of)
+    }
+
     invariant every each in week.no_room { each.week == monday }
     invariant every at, each in members {
       unheld_in(week.no_room, each.name, monday)
-        == if at < done { lacked_by(each, days, monday, as_of) - held(week.holds[at]) } else { 0 }
+        == if at < done {
+          time_to_hold(each, days, monday, as_of) - held(week.holds[at])
+        } else {
+          0
+        }
     }
 
-    lacked = member.minutes_to_hold(days, monday, as_of)
-    holds = hold_in(days_left, member.openings(days_left, week.taken), lacked, shortest)
-    minutes = lacked - holds.sum(hold => hold.time.minutes())
+    needed = member.minutes_to_hold(days, monday, as_of)
+    holds = hold_in(days_left, member.openings(days_left, week.taken), needed, shortest)
+    minutes = needed - holds.sum(hold => hold.time.minutes())
     if minutes > 0 {
       week.no_room.push(NoRoom { week: monday, student: member.name, minutes })
     }
@@ -211,6 +241,29 @@ pub fn hold_week(members: [Member], days: [Date], as_of: Date, shortest: Int) ->
   week
 }
 
+// What a week has yet to hold in openings that are too short for a make-up, and in the others.
+data ToHold { in_short: Size, in_long: Size }
+
+// The short openings have `regular_only` minutes, which are used first.
+fn ToHold.new(needed: Size, regular_only: Int) -> ToHold {
+  in_short = min(needed, regular_only)
+  ToHold { in_short, in_long: needed - in_short }
+}
+
+// The minutes of an opening that a regular session can use and a make-up can't.
+fn regular_only_minutes(opening: Span, shortest: Int) -> Size {
+  if shortest_regular_opening <= opening.minutes() < shortest { opening.minutes() } else { 0 }
+}
+
+// Takes off as many minutes as are to be held in this opening, and returns them.
+fn ToHold.take_for(edit self, opening: Span, shortest: Int) -> Size {
+  in_short = min(@in_short, regular_only_minutes(opening, shortest))
+  in_long = if opening.minutes() >= shortest { min(@in_long, opening.minutes()) } else { 0 }
+  @in_short -= in_short
+  @in_long -= in_long
+  in_short + in_long
+}
+
 spec fn is_in_an_opening(hold: Hold, days: [Date], openings: [List<Span>]) -> Bool {
   any at in 0..min(days.size, openings.size) {
     hold.date == days[at]
@@ -218,24 +271,24 @@ spec fn is_in_an_opening(hold: Hold, days: [Date], openings: [List<Span>]) -> Bo
   }
 }
 
-// Holds up to `lacked` minutes of each day's openings, as a single case does.
-fn hold_in(days: [Date], openings: [List<Span>], lacked: Size, shortest: Int) -> List<Hold> {
+// Holds up to `needed` minutes of each day's openings.
+fn hold_in(days: [Date], openings: [List<Span>], needed: Size, shortest: Int) -> List<Hold> {
   proved require openings.size == days.size and are_in_order(days)
   proved require every day in openings { are_apart(day) }
-  claim holds_are_in_order(result) and held(result) <= lacked
+  claim holds_are_in_order(result) and held(result) <= needed
   claim every each in result { is_in_an_opening(each, days, openings) }
 
   regular_only = openings.sum(day => day.sum(opening => regular_only_minutes(opening, shortest)))
-  var to_hold = ToHold.new(lacked, regular_only), holds = List<Hold>()
+  var to_hold = ToHold.new(needed, regular_only), holds = List<Hold>()
   for at, date in days {
     invariant holds_are_in_order(holds)
-      and held(holds) + to_hold.in_short + to_hold.in_long == lacked
+      and held(holds) + to_hold.in_short + to_hold.in_long == needed
     invariant every each in holds { is_in_an_opening(each, days, openings) }
     invariant at == days.size or every each in holds { each.date < days[at] }
 
     for position, opening in openings[at] {
       invariant holds_are_in_order(holds)
-        and held(holds) + to_hold.in_short + to_hold.in_long == lacked
+        and held(holds) + to_hold.in_short + to_hold.in_long == needed
       invariant every each in holds {
         precedes(
           each.date,

@@ -1,6 +1,5 @@
 // Examples of how much free time is held for regular sessions, and where.
 import ./calendar { Calendar }
-import ./case { Case }
 import ./caseload { Student }
 import ./fixtures {
   ana_and_ben, group_reading, individual_reading, january, january_case, november, period, plan,

@@ -3,14 +3,11 @@ part lemmas/schedule
 
 import json { Json }
 import time { Date }
-import ./calendar { Calendar, are_in_order, days_of_week }
+import ./calendar { Calendar }
 import ./district { District }
-import ./plans { Minutes, Plans, Service, minutes_for }
-import ./sessions { ClockTime, Session, Span }
-import ./timetable { Timetable, are_apart, are_the_openings, is_all_free, is_free, regular_time }
-
-// An opening that's too short for a make-up can still have a regular session, if it's this long.
-const shortest_regular_opening = 15
+import ./plans { Minutes, Service }
+import ./sessions { Span }
+import ./timetable { Timetable, are_apart, is_all_free, is_free }
 
 // One move puts a make-up off by no more than this many calendar days.
 const longest_move = 14
@@ -69,12 +66,6 @@ pub spec fn precedes(date: Date, minute: Int, later_date: Date, later_minute: In
   date < later_date or (date == later_date and minute <= later_minute)
 }
 
-// Every make-up and hold has ended by this minute of this date.
-spec fn ends_by(schedule: Schedule, date: Date, minute: Int) -> Bool {
-  (every each in schedule.make_ups { precedes(each.date, each.time.end, date, minute) })
-    and every each in schedule.holds { precedes(each.date, each.time.end, date, minute) }
-}
-
 pub spec fn make_ups_end_by(schedule: Schedule, date: Date, minute: Int) -> Bool {
   every each in schedule.make_ups { precedes(each.date, each.time.end, date, minute) }
 }
@@ -126,55 +117,8 @@ pub spec fn meet_deadline(make_ups: [MakeUp], deadline: Date) -> Bool {
   every each in make_ups { each.date <= deadline }
 }
 
-// The minutes that some days require, less their `had` sessions and the regular ones to come.
-pub spec fn lacking(
-  days: [Date],
-  plans: Plans,
-  services: [Service],
-  timetable: Timetable,
-  had: [Session],
-  as_of: Date,
-) -> Int {
-  opaque
-  services.sum(service => {
-    past =
-      had.sum(each => if each.service == service { each.time.end - each.time.start } else { 0 })
-    to_come = days.filter(date => date > as_of).sum(date => regular_time(timetable, service, date))
-    max(minutes_for(plans, service, days) - past - to_come, 0)
-  })
-}
-
-pub spec fn in_week(sessions: [Session], monday: Date) -> [Session] {
-  sessions.filter(each => each.date.monday() == monday)
-}
-
 pub spec fn held_in(holds: [Hold], monday: Date) -> Int {
   holds.sum(each => if each.date.monday() == monday { each.time.end - each.time.start } else { 0 })
-}
-
-// No week has more held than its regular sessions lack, and one that has a make-up has all of it.
-pub spec fn leaves_room(
-  schedule: Schedule,
-  plans: Plans,
-  services: [Service],
-  calendar: Calendar,
-  timetable: Timetable,
-  had: [Session],
-  as_of: Date,
-) -> Bool {
-  opaque
-  (every hold in schedule.holds {
-    week = hold.date.monday()
-    days = days_of_week(calendar, week)
-    held_in(schedule.holds, week)
-      <= lacking(days, plans, services, timetable, in_week(had, week), as_of)
-  })
-    and every each in schedule.make_ups {
-      week = each.date.monday()
-      days = days_of_week(calendar, week)
-      held_in(schedule.holds, week)
-        == lacking(days, plans, services, timetable, in_week(had, week), as_of)
-    }
 }
 
 pub spec fn unheld_in(no_room: [NoRoom], student: Str, monday: Date) -> Int {
@@ -196,33 +140,6 @@ pub spec fn shown_in(holds: [Hold], no_room: [NoRoom], student: Str, monday: Dat
 pub spec fn lists_week(schedule: Schedule, monday: Date, shortest: Int, deadline: Date) -> Bool {
   (any each in schedule.make_ups { monday <= each.date.monday() })
     or (monday <= deadline and is_behind(schedule, shortest))
-}
-
-// Each listed week with a school day to come has just what it lacks either held or in `no_room`.
-pub spec fn shows_regular_time(
-  schedule: Schedule,
-  no_room: [NoRoom],
-  student: Str,
-  plans: Plans,
-  services: [Service],
-  calendar: Calendar,
-  timetable: Timetable,
-  had: [Session],
-  shortest: Int,
-  as_of: Date,
-  deadline: Date,
-) -> Bool {
-  opaque
-  every date: Date {
-    week = date.monday()
-    if date > as_of
-        and calendar.is_school_day(date)
-        and lists_week(schedule, week, shortest, deadline) {
-      days = days_of_week(calendar, week)
-      shown_in(schedule.holds, no_room, student, week)
-        == lacking(days, plans, services, timetable, in_week(had, week), as_of)
-    }
-  }
 }
 
 pub spec fn booked_on(make_ups: [MakeUp], date: Date) -> Int {
@@ -289,111 +206,6 @@ internal fn Schedule.new(owed: Map<Service, Int>) -> Schedule {
   Schedule { owed, unscheduled: owed }
 }
 
-pub data CaseSchedule { schedule: Schedule, no_room: List<NoRoom> }
-
-// `had` is the sessions that already count toward the week in progress, and `deadline` is the last
-// day that may have a make-up.
-pub fn fit(
-  student: Str,
-  owed: Map<Service, Int>,
-  had: [Session],
-  plans: Plans,
-  calendar: Calendar,
-  timetable: Timetable,
-  district: District,
-  as_of: Date,
-  deadline: Date,
-) -> CaseSchedule {
-  proved require every _, minutes in owed { minutes >= 0 }
-  claim result.schedule.owed == owed
-  claim are_allowed(result.schedule.make_ups, calendar, timetable, as_of)
-  claim holds_are_allowed(result.schedule.holds, calendar, timetable, as_of)
-  claim keeps_limits(result.schedule.make_ups, district)
-  claim meet_deadline(result.schedule.make_ups, deadline)
-  claim every hold in result.schedule.holds { hold.date.monday() <= deadline }
-  claim uses_all_room(result.schedule, calendar, timetable, district, as_of, deadline)
-  claim leaves_room(result.schedule, plans, plans.services(), calendar, timetable, had, as_of)
-  claim shows_regular_time(
-    result.schedule,
-    result.no_room,
-    student,
-    plans,
-    plans.services(),
-    calendar,
-    timetable,
-    had,
-    district.shortest_make_up,
-    as_of,
-    deadline,
-  )
-
-  var schedule = Schedule.new(owed), no_room = List<NoRoom>()
-  weeks = calendar.school_weeks()
-  services = plans.services()
-  for at, days in weeks {
-    invariant if is_behind(schedule, district.shortest_make_up) {
-      every week in weeks[..at] {
-        are_full(schedule, week, timetable, district, as_of, deadline)
-      }
-    }
-
-    invariant at == weeks.size or is_before_week(schedule, weeks[at][0].monday())
-    invariant at == weeks.size or every each in no_room { each.week < weeks[at][0].monday() }
-    invariant every done in weeks[..at] {
-      week = done[0].monday()
-      (every date in done { date <= as_of })
-        or shown_in(schedule.holds, no_room, student, week)
-          == lacking(done, plans, services, timetable, in_week(had, week), as_of)
-    }
-
-    if days.all(date => date <= as_of) { continue }
-    monday = days[0].monday()
-    if monday > deadline or schedule.is_finished(monday, district) { break }
-
-    so_far = had.filter(each => each.date.monday() == monday)
-    to_hold = unbooked_regular_minutes(days, plans, services, timetable, so_far, as_of)
-    first_hold = schedule.holds.size
-    spec before = schedule
-    proof ends_before_week(schedule, days[0])
-    schedule.fill_week(days, to_hold, timetable, district, as_of, deadline)
-    proof week_leaves_room(before, schedule, days, plans, services, calendar, timetable, had, as_of)
-    prove every week in weeks[..at] {
-      if is_behind(schedule, district.shortest_make_up) {
-        are_full(schedule, week, timetable, district, as_of, deadline)
-      }
-    } by {
-      stay_full(before, schedule, week, timetable, district, as_of, deadline)
-    }
-
-    spec earlier = no_room
-    minutes = to_hold - schedule.holds[first_hold..].sum(hold => hold.time.minutes())
-    if minutes > 0 { no_room.push(NoRoom { week: monday, student, minutes }) }
-    proof week_is_shown(before.holds, schedule.holds, earlier, no_room, student, monday)
-    prove shown_in(schedule.holds, no_room, student, monday) == to_hold
-  }
-
-  prove every date: Date {
-    if calendar.is_school_day(date) {
-      any week in weeks { week.has(date) }
-    }
-  }
-
-  prove shows_regular_time(
-    schedule, no_room, student, plans, services, calendar, timetable, had,
-    district.shortest_make_up, as_of, deadline,
-  )
-
-  if not schedule.wants_another(district.shortest_make_up) and schedule.last_week() is some(week) {
-    spec before = schedule
-    spec earlier = no_room
-    schedule.drop_late_holds(week)
-    no_room.retain(each => each.week <= week)
-    proof early_weeks_stay_shown(before.holds, schedule.holds, earlier, no_room, student, week)
-  }
-
-  CaseSchedule { schedule, no_room }
-}
-
 // The Monday of the last make-up's week.
 internal fn Schedule.last_week(self) -> Date? {
   claim every each in @make_ups { result is some(week) and each.date.monday() <= week }
@@ -415,205 +227,6 @@ internal fn Schedule.drop_late_holds(edit self, last_week: Date) {
   }
 
   @holds.retain(hold => hold.date.monday() <= last_week)
-}
-
-// What a week has yet to hold in openings that are too short for a make-up, and in the others.
-pub data ToHold { in_short: Size, in_long: Size }
-
-// The short openings have `regular_only` minutes, which are used first.
-pub fn ToHold.new(lacked: Size, regular_only: Int) -> ToHold {
-  in_short = min(lacked, regular_only)
-  ToHold { in_short, in_long: lacked - in_short }
-}
-
-// The minutes of an opening that a regular session can use and a make-up can't.
-pub fn regular_only_minutes(opening: Span, shortest: Int) -> Size {
-  if shortest_regular_opening <= opening.minutes() < shortest { opening.minutes() } else { 0 }
-}
-
-// Takes off as many minutes as are to be held in this opening, and returns them.
-pub fn ToHold.take_for(edit self, opening: Span, shortest: Int) -> Size {
-  in_short = min(@in_short, regular_only_minutes(opening, shortest))
-  in_long = if opening.minutes() >= shortest { min(@in_long, opening.minutes()) } else { 0 }
-  @in_short -= in_short
-  @in_long -= in_long
-  in_short + in_long
-}
-
-// Holds `lacked` minutes of a week, as far as it can in openings that no make-up could use, and
-// books make-ups in the rest, through `deadline`.
-fn Schedule.fill_week(
-  edit self,
-  days: [Date],
-  lacked: Size,
-  timetable: Timetable,
-  district: District,
-  as_of: Date,
-  deadline: Date,
-) {
-  proved require days.size > 0 and are_in_order(days) and ends_by(self, days[0], 0)
-  proved require keeps_limits(@make_ups, district)
-  claim keeps_limits(@make_ups, district)
-  claim if is_behind(self, district.shortest_make_up) {
-    only_adds(old self, self, district.shortest_make_up)
-      and are_full(self, days, timetable, district, as_of, deadline)
-  }
-
-  claim adds_to(old self, self, days, timetable, as_of)
-  claim if meet_deadline(old @make_ups, deadline) { meet_deadline(@make_ups, deadline) }
-  claim held(@holds) - held(old @holds) <= lacked
-  claim @make_ups == old @make_ups or held(@holds) - held(old @holds) == lacked
-
-  openings = days.map(date => if date > as_of { timetable.openings(date) } else { List<Span>() })
-  if openings.all(day => day.is_empty()) { return }
-
-  shortest = district.shortest_make_up
-  regular_only = openings.map(day => day.sum(opening => regular_only_minutes(opening, shortest)))
-  var to_hold = ToHold.new(lacked, regular_only.sum())
-  spec in_short = to_hold.in_short
-  for at, date in days {
-    invariant if is_behind(self, district.shortest_make_up) {
-      only_adds(old self, self, district.shortest_make_up)
-        and are_full(self, days[..at], timetable, district, as_of, deadline)
-    }
-
-    invariant at == days.size or ends_by(self, days[at], 0)
-    invariant held(@holds) - held(old @holds) == lacked - to_hold.total()
-    invariant @make_ups == old @make_ups or to_hold.in_long == 0
-    invariant to_hold.in_short == max(in_short - regular_only[..at].sum(), 0)
-
-    if date <= as_of { continue }
-    spec before = self
-    @fill_day(date, openings[at], edit to_hold, timetable, district, deadline)
-    proof day_adds_to_week(old self, before, self, date, days, timetable, as_of)
-    prove if is_behind(self, district.shortest_make_up) {
-      are_full(self, days[..at], timetable, district, as_of, deadline)
-    } by {
-      stay_full(before, self, days[..at], timetable, district, as_of, deadline)
-    }
-  }
-}
-
-// Does the same for one day's openings, and takes the minutes that it holds off `to_hold`.
-fn Schedule.fill_day(
-  edit self,
-  date: Date,
-  openings: [Span],
-  edit to_hold: ToHold,
-  timetable: Timetable,
-  district: District,
-  deadline: Date,
-) {
-  proved require are_the_openings(openings, timetable, date)
-  proved require ends_by(self, date, 0)
-  proved require keeps_limits(@make_ups, district)
-  claim keeps_limits(@make_ups, district)
-  claim if is_behind(self, district.shortest_make_up) {
-    only_adds(old self, self, district.shortest_make_up)
-      and (date > deadline or is_full(self, date, timetable, district))
-  }
-
-  claim adds_on(old self, self, date, timetable) and ends_by(self, date, 24 * 60)
-  claim held(@holds) - held(old @holds) == (old to_hold).total() - to_hold.total()
-  claim date <= deadline or @make_ups == old @make_ups
-  claim to_hold.in_long <= (old to_hold).in_long
-  claim @make_ups == old @make_ups or to_hold.in_long == 0
-  claim to_hold.in_short == left_after(openings, (old to_hold).in_short, district.shortest_make_up)
-
-  shortest = district.shortest_make_up
-  var allowance: Int = if date <= deadline { district.most_make_up_per_day } else { 0 }
-  for at, opening in openings {
-    invariant booked_on(@make_ups, date) + allowance <= district.most_make_up_per_day
-    invariant if is_behind(self, shortest) {
-      only_adds(old self, self, shortest)
-        and (date > deadline
-          or booked_on(@make_ups, date) + allowance == district.most_make_up_per_day)
-        and (allowance < shortest or are_used_up(self, date, openings[..at], shortest))
-    }
-
-    invariant ends_by(self, date, if at == 0 { 0 } else { openings[at - 1].end })
-    invariant to_hold.in_short == left_after(openings[..at], (old to_hold).in_short, shortest)
-
-    spec at_start = self
-    start = opening.start + to_hold.take_for(opening, shortest)
-    if start > opening.start {
-      @holds.push(Hold { date, time: Span { ..opening, end: start } })
-    }
-
-    prove adds_on(old self, self, date, timetable) and ends_by(self, date, start)
-
-    proof stay_taken(at_start, self, date)
-    end = min(opening.end, start + allowance)
-    if end - start < shortest { continue }
-    room = Span { start, end }
-    spec before = self
-    allowance -= @fill(date, room, shortest)
-    proof room_adds_to_day(old self, before, self, date, room, timetable)
-  }
-
-  prove if is_behind(self, shortest) and allowance >= shortest {
-    is_full(self, date, timetable, district)
-  } by {
-    used_up_day_is_full(self, date, openings, timetable, district)
-  }
-}
-
-// The minutes that a week still requires and has no regular session left for. If make-ups took that
-// time, the student would fall behind as fast as they caught up. Only the log can say what the days
-// that are past have had.
-pub fn unbooked_regular_minutes(
-  days: [Date],
-  plans: Plans,
-  services: [Service],
-  timetable: Timetable,
-  had: [Session],
-  as_of: Date,
-) -> Size {
-  claim result == lacking(days, plans, services, timetable, had, as_of)
-
-  days_left = days.filter(date => date > as_of)
-  services.sum(service => {
-    past = had.sum(each => if each.service == service { each.time.minutes() } else { 0 })
-    max(plans.required(service, days) - past - timetable.regular_minutes(service, days_left), 0)
-  })
-}
-
-// Books sessions from the start of `room`, and returns how many of its minutes they take.
-fn Schedule.fill(edit self, date: Date, room: Span, shortest: Int) -> Int {
-  proved require shortest >= 1 and ends_by(self, date, room.start)
-  proved require are_long_enough(@make_ups, shortest)
-  claim @owed == old @owed and @holds == old @holds
-  claim ends_by(self, date, room.end) and are_long_enough(@make_ups, shortest)
-  claim 0 <= result <= room.end - room.start
-  claim if is_behind(self, shortest) {
-    room.end - room.start - result < shortest
-      and only_adds(old self, self, shortest)
-      and booked_on(@make_ups, date) == booked_on(old @make_ups, date) + result
-      and every minute in room.start..room.start + result { is_taken(self, date, minute) }
-  }
-
-  claim every day: Date {
-    booked_on(@make_ups, day)
-      <= booked_on(old @make_ups, day) + if day == date { result } else { 0 }
-  }
-
-  claim adds_within(old @make_ups, @make_ups, date, room)
-
-  var start = room.start
-  while room.end - start >= shortest {
-    invariant ends_by(self, date, start) and @holds == old @holds
-    invariant if is_behind(self, shortest) {
-      only_adds(old self, self, shortest)
-        and booked_on(@make_ups, date) == booked_on(old @make_ups, date) + start - room.start
-        and every minute in room.start..start { is_taken(self, date, minute) }
-    }
-
-    end = @book_next(date, Span { ..room, start }, shortest)?.time.end else break
-
-    start = end
-  }
-
-  start - room.start
 }
 
 // Books one session at the start of `room`, or else moves one there. Returns it, if there is one.

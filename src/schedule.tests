@@ -5,8 +5,11 @@ import ./fixtures {
   ana_on_fridays, caseload_of, date_of, group_reading, individual_reading, january_case, november,
   period, plan, regular, term,
 }
+import ./holding { member_of }
 import ./outlines { outline_of }
 import ../owed { recalculate, recalculate_caseload }
+import ./plans { Plans }
+import ./teacher { fit_caseload }
 import ./timetable { Period, Weekday }
 
 // Monday's free hour begins with the one regular session that the plan requires.
@@ -15,6 +18,16 @@ fn mondays() -> Timetable {
     free_periods: [period("monday", "09:00-10:00")],
     regular_sessions: [regular("monday", "09:00-09:30")],
   }
+}
+
+// It's Friday, November 6, and three weeks are left.
+fn november_case(plans: Plans) -> Case {
+  Case { student: "Sam", as_of: november(6), plans, calendar: term(), log: [] }
+}
+
+// Schedules these minutes, whatever the case's own balances are.
+fn fitted_to(owed: Map<Service, Int>, case: Case) -> Schedule {
+  fit_caseload([owed], [member_of(case)], case.calendar, case.district, case.as_of).schedules[0]
 }
 
 // Schedules what's owed of individual and group reading, from November 9 to 27.
@@ -31,7 +44,7 @@ fn fitted(
   }
 
   owed = Map.of_pairs([(individual_reading, individual), (group_reading, group)])
-  fit("Sam", owed, [], plans, term(closed), timetable, district, november(6), november(27)).schedule
+  fitted_to(owed, Case { ..november_case(plans), calendar: term(closed), timetable, district })
 }
 
 test "make-ups go around the regular sessions, and stop when nothing is owed" {
@@ -186,17 +199,14 @@ fn fitted_freely(
   for service in services { owed[service] = rng.below(151) }
   plans = Plans { original: plan(november(2), []), amended: plan(november(2), []) }
   calendar = Calendar { first_day: november(2), last_day: after(november(2), 365) }
-  fit(
-    "Sam",
-    owed,
-    [],
-    plans,
+  timetable = Timetable { free_periods }
+  fitted_to(owed, Case {
+    ..november_case(plans),
+    as_of: november(1),
     calendar,
-    Timetable { free_periods },
+    timetable,
     district,
-    november(1),
-    calendar.last_day,
-  ).schedule
+  })
 }
 
 fn some_limits(edit rng: random.Rng) -> District {
@@ -280,8 +290,7 @@ test "time that fits in the short openings costs no make-up a minute or a day" (
   idle = Plans { original: plan(november(2), []), amended: plan(november(2), []) }
   busy = Plans { ..idle, amended: plan(november(2), [(individual_reading, 1 + rng.below(spare))]) }
   make_ups = [idle, busy].map(plans => {
-    found = fit("Sam", owed, [], plans, term(), timetable, district, november(6), november(27))
-    found.schedule.make_ups
+    fitted_to(owed, Case { ..november_case(plans), timetable, district }).make_ups
   })
 
   expect make_ups[0] == make_ups[1]

@@ -1,21 +1,21 @@
-// Schedules all of a caseload's students in one teacher's time, a week at a time.
+// Schedules students in one teacher's time, a week at a time. A case is a list of one.
 part lemmas/teacher
 
 import time { Date }
-import ./calendar { Calendar, are_in_order, days_of_week, mondays_keep_order }
+import ./calendar { Calendar, are_in_order, days_of_week }
 import ./district { District }
 import ./holding {
   HeldWeek, Member, are_holds_for, hold_week, holds_each_minute_once, is_held_or_reported,
-  lacked_by,
+  time_to_hold,
 }
 import ./plans { Service }
 import ./schedule {
-  Hold, NoRoom, Schedule, are_allowed, meet_deadline, avoids, early_weeks_stay_shown, held, held_in,
-  holds_are_allowed, is_before_week, is_behind, keeps_limits, lists_week, make_ups_end_by, shown_in,
-  was_booked, week_is_shown,
+  Hold, NoRoom, Schedule, are_allowed, avoids, early_weeks_stay_shown, held, held_in,
+  holds_are_allowed, is_before_week, is_behind, keeps_limits, lists_week, make_ups_end_by,
+  meet_deadline, shown_in, uses_all_room, was_booked, week_is_shown,
 }
 import ./sessions { Span }
-import ./timetable { Timetable, is_all_free }
+import ./timetable { is_all_free }
 import ./turns { books_in, make_ups_never_clash, take_turns }
 
 pub data TeacherSchedule { schedules: List<Schedule>, no_room: List<NoRoom> }
@@ -61,8 +61,25 @@ pub spec fn leaves_room_for_all(
       week = make_up.date.monday()
       every at, each in schedules {
         held_in(each.holds, week)
-          == lacked_by(members[at], days_of_week(calendar, week), week, as_of)
+          == time_to_hold(members[at], days_of_week(calendar, week), week, as_of)
       }
+    }
+  }
+}
+
+// No student has more held in a week than their regular sessions leave them to need.
+pub spec fn holds_no_more_than_needed(
+  schedules: [Schedule],
+  members: [Member],
+  calendar: Calendar,
+  as_of: Date,
+) -> Bool {
+  opaque
+  schedules.size == members.size and every at, each in schedules {
+    every hold in each.holds {
+      week = hold.date.monday()
+      held_in(each.holds, week)
+        <= time_to_hold(members[at], days_of_week(calendar, week), week, as_of)
     }
   }
 }
@@ -79,7 +96,7 @@ spec fn shows_week(
   opaque
   schedules.size == members.size and every at, member in members {
     shown_in(schedules[at].holds, no_room, member.name, monday)
-      == lacked_by(member, days_of_week(calendar, monday), monday, as_of)
+      == time_to_hold(member, days_of_week(calendar, monday), monday, as_of)
   }
 }
 
@@ -142,6 +159,18 @@ pub fn fit_caseload(
   claim all_are_allowed(result.schedules, members, calendar, as_of)
   claim make_ups_never_clash(result.schedules) and holds_never_clash(result.schedules)
   claim leaves_room_for_all(result.schedules, members, calendar, as_of)
+  claim holds_no_more_than_needed(result.schedules, members, calendar, as_of)
+  claim if members.size == 1 {
+    uses_all_room(
+      result.schedules[0],
+      calendar,
+      members[0].timetable,
+      district,
+      as_of,
+      members[0].deadline,
+    )
+  }
+
   claim all_meet_deadlines(result.schedules, members)
   claim holds_end_with_deadlines(result.schedules, members)
   claim shows_all_regular_time(

@@ -34,134 +34,11 @@ pub spec fn gains(before: Schedule, after: Schedule, make_up: MakeUp) -> Bool {
     }
 }
 
-// Any make-up that's new in `after` is in this room.
-spec fn adds_within(before: [MakeUp], after: [MakeUp], date: Date, room: Span) -> Bool {
-  every each in after { was_booked(before, each) or is_within(each, date, room) }
-}
-
 pub spec fn held(holds: [Hold]) -> Int { holds.sum(each => each.time.end - each.time.start) }
-
-spec fn ToHold.total(self) -> Int { @in_short + @in_long }
-
-// What's left of some minutes once these openings have held all that only regular sessions can use.
-spec fn left_after(openings: [Span], minutes: Int, shortest: Minutes) -> Int {
-  max(minutes - openings.sum(opening => regular_only_minutes(opening, shortest)), 0)
-}
 
 pub spec fn is_before_week(schedule: Schedule, monday: Date) -> Bool {
   (every each in schedule.make_ups { each.date.monday() < monday })
     and every each in schedule.holds { each.date.monday() < monday }
-}
-
-// All that's new in `after` is in the free time of one date.
-spec fn adds_on(before: Schedule, after: Schedule, date: Date, timetable: Timetable) -> Bool {
-  after.owed == before.owed
-    and before.holds.is_prefix_of(after.holds)
-    and (every each in after.make_ups {
-      was_booked(before.make_ups, each)
-        or (each.date == date and is_all_free(timetable, date, each.time))
-    })
-    and every at in before.holds.size..after.holds.size {
-      after.holds[at].date == date and is_all_free(timetable, date, after.holds[at].time)
-    }
-}
-
-// The same, on any of some days that are after `as_of`.
-spec fn adds_to(
-  before: Schedule,
-  after: Schedule,
-  days: [Date],
-  timetable: Timetable,
-  as_of: Date,
-) -> Bool {
-  after.owed == before.owed
-    and before.holds.is_prefix_of(after.holds)
-    and (every each in after.make_ups {
-      was_booked(before.make_ups, each)
-        or (days.has(each.date)
-          and each.date > as_of
-          and is_all_free(timetable, each.date, each.time))
-    })
-    and every at in before.holds.size..after.holds.size {
-      each = after.holds[at]
-      days.has(each.date) and each.date > as_of and is_all_free(timetable, each.date, each.time)
-    }
-}
-
-proof fn room_adds_to_day(
-  first: Schedule,
-  before: Schedule,
-  after: Schedule,
-  date: Date,
-  room: Span,
-  timetable: Timetable,
-) {
-  require adds_on(first, before, date, timetable) and is_all_free(timetable, date, room)
-  require after.owed == before.owed and after.holds == before.holds
-  require adds_within(before.make_ups, after.make_ups, date, room)
-  claim adds_on(first, after, date, timetable)
-}
-
-proof fn day_adds_to_week(
-  first: Schedule,
-  before: Schedule,
-  after: Schedule,
-  date: Date,
-  days: [Date],
-  timetable: Timetable,
-  as_of: Date,
-) {
-  require adds_to(first, before, days, timetable, as_of) and adds_on(before, after, date, timetable)
-  require days.has(date) and date > as_of
-  claim adds_to(first, after, days, timetable, as_of)
-}
-
-proof fn week_leaves_room(
-  before: Schedule,
-  after: Schedule,
-  days: [Date],
-  plans: Plans,
-  services: [Service],
-  calendar: Calendar,
-  timetable: Timetable,
-  had: [Session],
-  as_of: Date,
-) {
-  require days.size > 0 and days == days_of_week(calendar, days[0].monday())
-
-  spec monday = days[0].monday()
-  spec lacked = lacking(days, plans, services, timetable, in_week(had, monday), as_of)
-
-  require every date in days { date.monday() == monday and calendar.is_school_day(date) }
-  require is_before_week(before, monday) and adds_to(before, after, days, timetable, as_of)
-  require leaves_room(before, plans, services, calendar, timetable, had, as_of)
-  require are_allowed(before.make_ups, calendar, timetable, as_of)
-    and holds_are_allowed(before.holds, calendar, timetable, as_of)
-  require held(after.holds) - held(before.holds) <= lacked
-  require after.make_ups == before.make_ups or held(after.holds) - held(before.holds) == lacked
-
-  claim leaves_room(after, plans, services, calendar, timetable, had, as_of)
-  claim are_allowed(after.make_ups, calendar, timetable, as_of)
-    and holds_are_allowed(after.holds, calendar, timetable, as_of)
-  claim (every each in after.make_ups { each.date.monday() <= monday })
-    and every each in after.holds { each.date.monday() <= monday }
-
-  added = after.holds[before.holds.size..]
-  prove after.holds == before.holds + added
-  prove every each in added { each.date.monday() == monday }
-  prove held_in(before.holds, monday) == 0
-  prove held_in(added, monday) == held(added)
-  prove held_in(after.holds, monday) == held(after.holds) - held(before.holds)
-  prove every other: Date {
-    if other != monday { held_in(after.holds, other) == held_in(before.holds, other) }
-  } by {
-    prove held_in(added, other) == 0
-  }
-}
-
-proof fn ends_before_week(schedule: Schedule, date: Date) {
-  require is_before_week(schedule, date.monday())
-  claim ends_by(schedule, date, 0)
 }
 
 proof fn short_sessions_add_up(make_ups: [MakeUp], service: Service, shortest: Int) {

@@ -75,7 +75,7 @@ spec fn adds_week(
     and every at, schedule in after {
       are_holds_for(week.holds[at], members[at], days, days[0].monday(), as_of)
         and (not week.no_room.is_empty()
-          or held(week.holds[at]) == lacked_by(members[at], days, days[0].monday(), as_of))
+          or held(week.holds[at]) == time_to_hold(members[at], days, days[0].monday(), as_of))
         and schedule.holds == before[at].holds + week.holds[at]
         and every each in schedule.make_ups {
           was_booked(before[at].make_ups, each)
@@ -274,7 +274,8 @@ proof fn week_is_shown_for_all(
   }
 
   prove every at, member in members {
-    shown_in(after[at].holds, lines, member.name, monday) == lacked_by(member, days, monday, as_of)
+    shown_in(after[at].holds, lines, member.name, monday)
+        == time_to_hold(member, days, monday, as_of)
       and every other: Date {
         other == monday
           or shown_in(after[at].holds, lines, member.name, other)
