@@ -217,7 +217,13 @@ fn is_required_day(date: Date, plans: Plans, calendar: Calendar) -> Bool {
 
 // The Monday of the first week that isn't over.
 pub fn week_in_progress(calendar: Calendar, as_of: Date) -> Date? {
-  calendar.school_days().first_where(date => date > as_of)?.monday()
+  first = max(as_of.day_number() + 1, calendar.first_day.day_number())
+  for number in first..calendar.last_day.day_number() + 1 {
+    date = Date.from_day_number(number)
+    if calendar.is_school_day(date) { return date.monday() }
+  }
+
+  none
 }
 
 // The regular sessions that the week in progress has had, or that the district lets it off.

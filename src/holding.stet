@@ -7,7 +7,9 @@ import ./crediting { had_this_week }
 import ./plans { Plans, Service, minutes_for }
 import ./schedule { Hold, NoRoom, avoids, held, holds_are_in_order, precedes, unheld_in }
 import ./sessions { Session, Span }
-import ./timetable { Period, Timetable, are_apart, is_all_free, is_free, is_regular, regular_time }
+import ./timetable {
+  Timetable, are_apart, is_all_free, is_free, is_regular, regular_time, uncovered,
+}
 
 // An opening that's too short for a make-up can still have a regular session, if it's this long.
 const shortest_regular_opening = 15
@@ -120,34 +122,23 @@ fn Member.minutes_to_hold(self, days: [Date], monday: Date, as_of: Date) -> Size
   })
 }
 
-// The student's openings on each of some days, with held time treated as commitments.
-pub fn Member.openings(self, days: [Date], holds: [Hold]) -> List<List<Span>> {
-  claim result.size == days.size
-  claim every at, day in result {
-    are_apart(day) and every span in day {
-      is_all_free(@timetable, days[at], span) and avoids(holds, days[at], span)
-    }
-  }
+// A student's openings on each of a week's days to come.
+pub type Openings = List<List<Span>>
 
-  periods = holds.map(hold => Period { day: :once(hold.date), time: hold.time })
-  timetable = Timetable { ..@timetable, commitments: @timetable.commitments + periods }
-  prove every date: Date {
-    every span: Span {
-      if is_all_free(timetable, date, span) {
-        is_all_free(@timetable, date, span) and avoids(holds, date, span)
-      }
-    }
-  } by {
-    prove every at, hold in holds { date != hold.date or not span.overlaps(hold.time) }
+// Takes held time out of the openings on these days.
+fn cut_out(edit openings: Openings, days: [Date], holds: [Hold]) {
+  if holds.is_empty() { return }
+  for at, date in days {
+    times = holds.filter_map(hold => if hold.date == date { hold.time } else { none })
+    if not times.is_empty() { openings[at] = uncovered(openings[at], times) }
   }
-
-  days.map(date => timetable.openings(date))
 }
 
 pub data HeldWeek {
   holds: List<List<Hold>> = [],  // Each student's, in the list's order.
   taken: List<Hold> = [],        // All of those together.
   no_room: List<NoRoom> = [],
+  openings: List<Openings> = [],  // What's left for each student's make-ups, if all was held.
 }
 
 // The holds are in the student's free time on days that are to come, and no more than they lack.
@@ -228,7 +219,9 @@ pub fn hold_week(members: [Member], days: [Date], as_of: Date, shortest: Int) ->
     }
 
     needed = member.minutes_to_hold(days, monday, as_of)
-    holds = hold_in(days_left, member.openings(days_left, week.taken), needed, shortest)
+    var openings = days_left.map(date => member.timetable.openings(date))
+    cut_out(edit openings, days_left, week.taken)
+    holds = hold_in(days_left, openings, needed, shortest)
     minutes = needed - holds.sum(hold => hold.time.minutes())
     if minutes > 0 {
       week.no_room.push(NoRoom { week: monday, student: member.name, minutes })
@@ -236,6 +229,11 @@ pub fn hold_week(members: [Member], days: [Date], as_of: Date, shortest: Int) ->
 
     week.taken += holds
     week.holds.push(holds)
+    week.openings.push(openings)
+  }
+
+  if week.no_room.is_empty() {
+    for at in 0..members.size { cut_out(edit week.openings[at], days_left, week.taken) }
   }
 
   week

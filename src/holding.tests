@@ -8,6 +8,7 @@ import ./fixtures {
 import ./outlines { Outline, outline, outlines }
 import ../owed { recalculate, recalculate_caseload }
 import ./sessions { Outcome }
+import ./timetable { Period }
 
 // Last week's hour is owed. It's Tuesday of the last week, whose only free hour is on Thursday.
 fn on_tuesday(take log: List<Session>) -> Case {

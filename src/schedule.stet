@@ -226,7 +226,9 @@ internal fn Schedule.drop_late_holds(edit self, last_week: Date) {
     week > last_week or held_in(@holds, week) == held_in(old @holds, week)
   }
 
-  @holds.retain(hold => hold.date.monday() <= last_week)
+  if @holds.last() is some(last) and last.date.monday() > last_week {
+    @holds.retain(hold => hold.date.monday() <= last_week)
+  }
 }
 
 // Books one session at the start of `room`, or else moves one there. Returns it, if there is one.

@@ -293,51 +293,56 @@ fn fit_week(
   }
 
   if week.no_room.is_empty() {
-    book_days(edit schedules, members, days.filter(date => date > as_of), week.taken, district)
+    days_left = days.filter(date => date > as_of)
+    book_days(edit schedules, members, days_left, week, district)
   }
 
   week
 }
 
-// Books make-ups on some days, around the time that's `taken` for regular sessions.
+// Books make-ups on some days, in what the week's held time leaves.
 fn book_days(
   edit schedules: List<Schedule>,
   members: [Member],
   days: [Date],
-  taken: [Hold],
+  week: HeldWeek,
   district: District,
 ) {
   proved require schedules.size == members.size and make_ups_never_clash(schedules)
   proved require are_in_order(days) and every each in schedules {
-    keeps_limits(each.make_ups, district) and has_only_holds_on(each, days, taken)
+    keeps_limits(each.make_ups, district) and has_only_holds_on(each, days, week.taken)
   }
 
   claim schedules.size == members.size and make_ups_never_clash(schedules)
   claim every at, each in schedules {
     keeps_limits(each.make_ups, district)
-      and books_around((old schedules)[at], each, days, members[at], taken)
+      and books_around((old schedules)[at], each, days, members[at], week.taken)
   }
 
-  openings = members.map(member => member.openings(days, taken))
   for day, date in days {
     invariant every at, each in schedules {
       keeps_limits(each.make_ups, district)
-        and books_around((old schedules)[at], each, days, members[at], taken)
+        and books_around((old schedules)[at], each, days, members[at], week.taken)
     }
 
     invariant day == days.size or every each in schedules { make_ups_end_by(each, days[day], 0) }
 
+    shortest = district.shortest_make_up
+    if week.openings.all(each => each[day].all(opening => opening.minutes() < shortest)) {
+      continue
+    }
+
     // A student with no opening neither takes a turn nor joins a group.
     today = List.filled_by(members.size, at => if date <= members[at].deadline {
-      openings[at][day]
+      week.openings[at][day][..]
     } else {
-      List<Span>()
+      []
     })
 
     spec before = schedules
     take_turns(edit schedules, date, today, district)
     prove every at, each in schedules {
-      books_around((old schedules)[at], each, days, members[at], taken)
+      books_around((old schedules)[at], each, days, members[at], week.taken)
         and make_ups_end_by(each, date, 24 * 60)
     } by {
       day_books_around(
@@ -348,7 +353,7 @@ fn book_days(
         today[at],
         days,
         members[at],
-        taken,
+        week.taken,
       )
     }
   }

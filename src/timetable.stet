@@ -164,8 +164,32 @@ spec fn is_uncovered(run: Span, spans: [Span], covers: [Span]) -> Bool {
   }
 }
 
+// For each minute of the day, whether it's in one of `spans` and in none of `covers`.
+fn exposed_minutes(spans: [Span], covers: [Span]) -> [Bool; 24 * 60] {
+  claim every minute in 0..24 * 60 { result[minute] == is_exposed(minute, spans, covers) }
+
+  var exposed = [false; 24 * 60]
+  for at, span in spans {
+    invariant every minute in 0..24 * 60 {
+      exposed[minute] == any each in spans[..at] { each.start <= minute < each.end }
+    }
+
+    exposed[span.start..span.end].fill(true)
+  }
+
+  for at, cover in covers {
+    invariant every minute in 0..24 * 60 {
+      exposed[minute] == is_exposed(minute, spans, covers[..at])
+    }
+
+    exposed[cover.start..cover.end].fill(false)
+  }
+
+  exposed
+}
+
 // The longest runs of minutes that are in one of `spans` and in none of `covers`.
-fn uncovered(spans: [Span], covers: [Span]) -> List<Span> {
+pub fn uncovered(spans: [Span], covers: [Span]) -> List<Span> {
   claim every run in result { is_uncovered(run, spans, covers) }
   claim every minute in 0..24 * 60 {
     if is_exposed(minute, spans, covers) {
@@ -178,8 +202,9 @@ fn uncovered(spans: [Span], covers: [Span]) -> List<Span> {
     == range_list(0, 24 * 60).count(minute => is_exposed(minute, spans, covers))
 
   var runs = List<Span>()
-  first = spans.map(span => span.start).min() else return runs
-  end = spans.map(span => span.end).max() else return runs
+  first = spans.min_by(span => span.start)?.start else return runs
+  end = spans.max_by(span => span.end)?.end else return runs
+  exposed = exposed_minutes(spans, covers)
   prove every minute in 0..24 * 60 {
     if is_exposed(minute, spans, covers) { first <= minute < end }
   }
@@ -197,7 +222,7 @@ fn uncovered(spans: [Span], covers: [Span]) -> List<Span> {
     invariant runs.sum(run => run.end - run.start)
       == range_list(0, minute).count(done => is_exposed(done, spans, covers))
 
-    if not spans.any(span => span.has(minute)) or covers.any(span => span.has(minute)) { continue }
+    if not exposed[minute] { continue }
     if runs.last() is some(run) and run.end == minute {
       runs[runs.size - 1] = Span { start: run.start, end: minute + 1 }
     } else {

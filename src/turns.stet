@@ -36,20 +36,20 @@ pub spec fn books_in(before: Schedule, after: Schedule, date: Date, openings: [S
 }
 
 // When a student is free on the day, and how many more minutes the daily limit allows them.
-data Availability { openings: List<Span>, allowance: Int }
+data Availability { openings: [Span], allowance: Int }
 
 // All the time that a make-up could take, if it began at `start`. That's at least `shortest`.
 fn Availability.room_at(self, start: ClockTime, shortest: Int) -> Span? {
-  opening = try @openings.first_where(opening => opening.has(start))
+  opening = try @openings.get(@openings.partition_point(each => each.end <= start))
   end = min(opening.end, start + @allowance)
-  if end - start < shortest { none } else { Span { start, end } }
+  if start < opening.start or end - start < shortest { none } else { Span { start, end } }
 }
 
 // `openings` has each student's, in the order of `schedules`.
 pub fn take_turns(
   edit schedules: List<Schedule>,
   date: Date,
-  openings: [List<Span>],
+  openings: [[Span]],
   district: District,
 ) {
   proved require openings.size == schedules.size and make_ups_never_clash(schedules)
@@ -91,10 +91,16 @@ pub fn take_turns(
   }
 }
 
-fn next_opening(openings: [List<Span>], after: ClockTime) -> ClockTime? {
+fn next_opening(openings: [[Span]], after: ClockTime) -> ClockTime? {
   claim if result is some(start) { start > after }
 
-  openings.filter_map(each => each.first_where(opening => opening.start > after)?.start).min()
+  var next: ClockTime? = none
+  for spans in openings {
+    opening = spans.get(spans.partition_point(each => each.start <= after)) else continue
+    next = min(opening.start, next else opening.start)
+  }
+
+  next
 }
 
 // Books a make-up for the highest-ranked student who can begin one at `start`.
@@ -122,10 +128,9 @@ fn give_turn(
     identical(schedules, old schedules) and available == old available
   }
 
-  for at in by_rank(schedules, shortest) {
+  for (at, room) in offers_by_rank(schedules, available, start, shortest) {
     invariant identical(schedules, old schedules) and available == old available
 
-    room = available[at].room_at(start, shortest) else continue
     make_up = schedules[at].book_next(date, room, shortest) else continue
     available[at].allowance -= make_up.time.minutes()
     if make_up.service.setting == :group { let_join(edit schedules, edit available, at, make_up) }
@@ -171,13 +176,26 @@ fn let_join(
   }
 }
 
-// The students' places in the list, in the order of their claims to a turn.
-fn by_rank(schedules: [Schedule], shortest: Int) -> List<Size> {
+// The students who have room for a make-up at `start`, by their places in the list and with that
+// room, in the order of their claims to a turn.
+fn offers_by_rank(
+  schedules: [Schedule],
+  available: [Availability],
+  start: ClockTime,
+  shortest: Int,
+) -> List<(Size, Span)> {
+  var offers = List<(Size, Span)>()
+  for at, each in available {
+    if each.room_at(start, shortest) is some(room) { offers.push((at, room)) }
+  }
+
+  // Ranking is most of a turn's cost, and a single case never needs it.
+  if offers.size < 2 { return offers }
   ranks = schedules.map(schedule => {
     must_shorten_or_move = schedule.unscheduled.all((_, left) => left < shortest)
     booked = schedule.total_owed() - schedule.total_unscheduled()
     (must_shorten_or_move, booked, -schedule.total_owed())
   })
 
-  List.filled_by(schedules.size, at => Size(at)).sorted_by(at => ranks[at])
+  offers.sorted_by(((at, _)) => ranks[at])
 }
