@@ -9,17 +9,18 @@ import ./src/case as cases { check_case, is_acceptable, is_first_left_out }
 import ./src/caseload as caseloads { check_caseload, is_acceptable_caseload, is_first_clash }
 import ./src/crediting { is_fully_credited, open_if_attended }
 import ./src/district
-import ./src/holding { member_of, members_of }
 import ./src/ledger
 import ./src/plans
-import ./src/schedule { are_allowed, meet_deadline, holds_are_allowed, keeps_limits, uses_all_room }
-import ./src/sessions { has_each_minute_once }
-import ./src/teacher {
-  TeacherSchedule, holds_no_more_than_needed, all_are_allowed, fit_caseload,
-  holds_end_with_deadlines, holds_never_clash, leaves_room_for_all, shows_all_regular_time,
+import ./src/roster { member_of, members_of }
+import ./src/schedule
+import ./src/schedule_rules {
+  all_are_allowed, are_allowed, holds_are_allowed, holds_end_with_deadlines, holds_never_clash,
+  holds_no_more_than_needed, keeps_limits, leaves_room_for_all, make_ups_never_clash, meet_deadline,
+  shows_all_regular_time, uses_all_room,
 }
+import ./src/scheduler { TeacherSchedule, fit_caseload }
+import ./src/sessions { has_each_minute_once }
 import ./src/timetable
-import ./src/turns { make_ups_never_clash }
 
 // A Case, its parts, and why one is refused.
 pub type Case = cases.Case

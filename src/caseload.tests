@@ -1,5 +1,6 @@
 import ./fixtures { ana_and_ben, group_reading, january, session, span, student_with }
 import ../owed { recalculate_caseload }
+import ./plans { Service }
 
 fn refusal(caseload: Caseload) -> CaseloadProblem? {
   _ = recalculate_caseload(caseload) catch problem { return problem }

@@ -1,124 +1,32 @@
 // Holds a week's free time for the regular sessions that the timetable doesn't have.
 import time { Date }
 import ./calendar { are_in_order }
-import ./case { Case }
-import ./caseload { Caseload, is_available, is_counted_on }
-import ./crediting { had_this_week }
-import ./plans { Plans, Service, minutes_for }
-import ./schedule { Hold, NoRoom, avoids, held, holds_are_in_order, precedes, unheld_in }
-import ./sessions { Session, Span }
-import ./timetable {
-  Timetable, are_apart, is_all_free, is_free, is_regular, regular_time, uncovered,
-}
+import ./roster { Member }
+import ./schedule { Hold, NoRoom, avoids, held, holds_are_in_order, precedes }
+import ./schedule_rules { time_to_hold, unheld_in }
+import ./sessions { Span }
+import ./timetable { are_apart, is_all_free, uncovered }
 
 // An opening that's too short for a make-up can still have a regular session, if it's this long.
 const shortest_regular_opening = 15
 
-// What decides a student's regular time in any week, given the rest of the caseload.
-pub data Member {
-  name: Text,
-  plans: Plans,
-  services: List<Service>,
-  had: List<Session>,
-  timetable: Timetable,
-  group_timetable: Timetable,  // This leaves out the group sessions of other students.
-  deadline: Date,              // The last day that may have a make-up.
-}
-
-// The member's timetables give just the free and regular minutes that the caseload leaves them.
-pub spec fn has_the_timetables(member: Member, caseload: Caseload, at: Int) -> Bool {
-  opaque
-  student = caseload.students.get(at) else return false
-  every date: Date {
-    every minute: Int {
-      is_free(member.timetable, date, minute) == is_available(caseload, student, date, minute)
-        and every service: Service {
-          timetable = if service.setting == :group {
-            member.group_timetable
-          } else {
-            member.timetable
-          }
-
-          is_regular(timetable, service, date, minute)
-            == is_counted_on(caseload, at, service, date, minute)
-        }
-    }
-  }
-}
-
-pub fn members_of(caseload: Caseload) -> List<Member> {
-  claim result.size == caseload.students.size
-  claim every at, member in result {
-    student = caseload.students[at]
-    member.name == student.name
-      and member.plans == student.plans
-      and member.deadline == (student.make_ups_by else caseload.calendar.last_day)
-      and member.services == student.plans.services()
-      and member.had == had_this_week(
-        student.plans, caseload.calendar, student.log, caseload.district, caseload.as_of,
-      )
-  }
-
-  claim every at, member in result { has_the_timetables(member, caseload, at) }
-
-  List.filled_by(caseload.students.size, at => Member {
-    ..member_of(caseload.case_of(caseload.students[at])),
-    timetable: caseload.timetable_of(at, :individual),
-    group_timetable: caseload.timetable_of(at, :group),
-  })
-}
-
-// A student who has the teacher to themselves.
-pub fn member_of(case: Case) -> Member {
-  claim result.name == case.student
-    and result.plans == case.plans
-    and result.deadline == (case.make_ups_by else case.calendar.last_day)
-    and result.services == case.plans.services()
-    and result.had == had_this_week(case.plans, case.calendar, case.log, case.district, case.as_of)
-  claim result.timetable == case.timetable and result.group_timetable == case.timetable
-
-  Member {
-    name: case.student,
-    plans: case.plans,
-    services: case.plans.services(),
-    had: had_this_week(case.plans, case.calendar, case.log, case.district, case.as_of),
-    timetable: case.timetable,
-    group_timetable: case.timetable,
-    deadline: case.make_ups_by else case.calendar.last_day,
-  }
-}
-
-// The minutes that a week's school days require, less the sessions that the student has had in it
-// and the regular ones that are to come.
-pub spec fn time_to_hold(member: Member, days: [Date], monday: Date, as_of: Date) -> Int {
-  opaque
-  member.services.sum(service => {
-    timetable = if service.setting == :group { member.group_timetable } else { member.timetable }
-    past = member.had
-      .filter(each => each.date.monday() == monday)
-      .sum(each => if each.service == service { each.time.end - each.time.start } else { 0 })
-    to_come = days.filter(date => date > as_of).sum(date => regular_time(timetable, service, date))
-    max(minutes_for(member.plans, service, days) - past - to_come, 0)
-  })
-}
-
 // The minutes that a week still requires and has no regular session left for. If make-ups took that
 // time, the student would fall behind as fast as they caught up. Only the log can say what the days
 // that are past have had.
-fn Member.minutes_to_hold(self, days: [Date], monday: Date, as_of: Date) -> Size {
-  claim result == time_to_hold(self, days, monday, as_of)
+fn minutes_to_hold(member: Member, days: [Date], monday: Date, as_of: Date) -> Size {
+  claim result == time_to_hold(member, days, monday, as_of)
 
-  so_far = @had.filter(each => each.date.monday() == monday)
+  so_far = member.had.filter(each => each.date.monday() == monday)
   days_left = days.filter(date => date > as_of)
-  @services.sum(service => {
+  member.services.sum(service => {
     past = so_far.sum(each => if each.service == service { each.time.minutes() } else { 0 })
     to_come = if service.setting == :group {
-      @group_timetable.regular_minutes(service, days_left)
+      member.group_timetable.regular_minutes(service, days_left)
     } else {
-      @timetable.regular_minutes(service, days_left)
+      member.timetable.regular_minutes(service, days_left)
     }
 
-    max(@plans.required(service, days) - past - to_come, 0)
+    max(member.plans.required(service, days) - past - to_come, 0)
   })
 }
 
@@ -218,7 +126,7 @@ pub fn hold_week(members: [Member], days: [Date], as_of: Date, shortest: Int) ->
         }
     }
 
-    needed = member.minutes_to_hold(days, monday, as_of)
+    needed = minutes_to_hold(member, days, monday, as_of)
     var openings = days_left.map(date => member.timetable.openings(date))
     cut_out(edit openings, days_left, week.taken)
     holds = hold_in(days_left, openings, needed, shortest)

@@ -1,14 +1,16 @@
 // Examples of how much free time is held for regular sessions, and where.
 import ./calendar { Calendar }
-import ./caseload { Student }
+import ./case { Case }
+import ./caseload { Caseload, Student }
 import ./fixtures {
   ana_and_ben, group_reading, individual_reading, january, january_case, november, period, plan,
   regular, session, student_with,
 }
 import ./outlines { Outline, outline, outlines }
 import ../owed { recalculate, recalculate_caseload }
-import ./sessions { Outcome }
-import ./timetable { Period }
+import ./plans { Plans, Service }
+import ./sessions { Outcome, Session }
+import ./timetable { Period, Timetable }
 
 // Last week's hour is owed. It's Tuesday of the last week, whose only free hour is on Thursday.
 fn on_tuesday(take log: List<Session>) -> Case {

@@ -4,29 +4,11 @@ part lemmas/turns
 import time { Date }
 import ./district { District }
 import ./schedule {
-  MakeUp, Schedule, are_long_enough, avoids, booked_on, gains, is_within, keeps_limits,
-  make_ups_end_by, was_booked,
+  MakeUp, Schedule, are_long_enough, avoids, booked_on, gains, is_within, make_ups_end_by,
+  was_booked,
 }
+import ./schedule_rules { keeps_limits, make_ups_never_clash }
 import ./sessions { ClockTime, Span }
-
-// Two students' make-ups share no minute, unless they begin together and are of one group service.
-pub spec fn can_both_be_given(a: MakeUp, b: MakeUp) -> Bool {
-  a.date != b.date
-    or a.time.end <= b.time.start
-    or b.time.end <= a.time.start
-    or (a.service == b.service and a.service.setting == :group and a.time.start == b.time.start)
-}
-
-pub spec fn make_ups_never_clash(schedules: [Schedule]) -> Bool {
-  opaque
-  every i, first in schedules {
-    every j, second in schedules {
-      i == j or every a in first.make_ups {
-        every b in second.make_ups { can_both_be_given(a, b) }
-      }
-    }
-  }
-}
 
 // All that's new in `after` is make-ups in these openings.
 pub spec fn books_in(before: Schedule, after: Schedule, date: Date, openings: [Span]) -> Bool {

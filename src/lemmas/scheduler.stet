@@ -1,4 +1,4 @@
-part of teacher
+part of scheduler
 
 spec fn is_one_week(days: [Date]) -> Bool {
   days.size > 0 and every date in days { date.monday() == days[0].monday() }
@@ -331,5 +331,58 @@ proof fn listed_weeks_stay_shown(
     if week <= last_week and shows_week(before, no_room, members, calendar, week, as_of) {
       shows_week(after, kept, members, calendar, week, as_of)
     }
+  }
+}
+
+// What's added for one later week shows in that week, and in no other.
+proof fn week_is_shown(
+  holds: [Hold],
+  more_holds: [Hold],
+  no_room: [NoRoom],
+  more_no_room: [NoRoom],
+  student: Str,
+  monday: Date,
+) {
+  require holds.is_prefix_of(more_holds) and no_room.is_prefix_of(more_no_room)
+
+  spec added = more_holds[holds.size..]
+  spec lines = more_no_room[no_room.size..]
+
+  require (every each in holds { each.date.monday() < monday })
+    and every each in added { each.date.monday() == monday }
+  require (every each in no_room { each.week < monday })
+    and every each in lines { each.week == monday }
+
+  claim shown_in(more_holds, more_no_room, student, monday)
+    == held(added) + unheld_in(lines, student, monday)
+  claim every other: Date {
+    other == monday
+      or shown_in(more_holds, more_no_room, student, other)
+        == shown_in(holds, no_room, student, other)
+  }
+
+  prove more_holds == holds + added and more_no_room == no_room + lines
+  prove every other: Date {
+    other == monday or (held_in(added, other) == 0 and unheld_in(lines, student, other) == 0)
+  }
+}
+
+proof fn early_weeks_stay_shown(
+  holds: [Hold],
+  kept_holds: [Hold],
+  no_room: [NoRoom],
+  kept_no_room: [NoRoom],
+  student: Str,
+  last_week: Date,
+) {
+  require every week: Date {
+    week > last_week or held_in(kept_holds, week) == held_in(holds, week)
+  }
+
+  require kept_no_room == no_room.filter(each => each.week <= last_week)
+  claim every week: Date {
+    week > last_week
+      or shown_in(kept_holds, kept_no_room, student, week)
+        == shown_in(holds, no_room, student, week)
   }
 }

@@ -5,12 +5,12 @@ import ./fixtures {
   ana_on_fridays, caseload_of, date_of, group_reading, individual_reading, january_case, november,
   period, plan, regular, term,
 }
-import ./holding { member_of }
 import ./outlines { outline_of }
 import ../owed { recalculate, recalculate_caseload }
 import ./plans { Plans }
-import ./teacher { fit_caseload }
-import ./timetable { Period, Weekday }
+import ./roster { member_of }
+import ./schedule { MakeUp }
+import ./timetable { Period, Timetable, Weekday }
 
 // Monday's free hour begins with the one regular session that the plan requires.
 fn mondays() -> Timetable {

@@ -1,142 +1,26 @@
 // Schedules students in one teacher's time, a week at a time. A case is a list of one.
-part lemmas/teacher
+part lemmas/scheduler
 
 import time { Date }
 import ./calendar { Calendar, are_in_order, days_of_week }
 import ./district { District }
-import ./holding {
-  HeldWeek, Member, are_holds_for, hold_week, holds_each_minute_once, is_held_or_reported,
-  time_to_hold,
-}
+import ./holding { HeldWeek, are_holds_for, hold_week, holds_each_minute_once, is_held_or_reported }
 import ./plans { Service }
+import ./roster { Member }
 import ./schedule {
-  Hold, NoRoom, Schedule, are_allowed, avoids, early_weeks_stay_shown, held, held_in,
-  holds_are_allowed, is_before_week, is_behind, keeps_limits, lists_week, make_ups_end_by,
-  meet_deadline, shown_in, uses_all_room, was_booked, week_is_shown,
+  Hold, NoRoom, Schedule, avoids, held, held_in, is_before_week, is_behind, make_ups_end_by,
+  was_booked,
+}
+import ./schedule_rules {
+  all_are_allowed, all_meet_deadlines, holds_end_with_deadlines, holds_never_clash,
+  holds_no_more_than_needed, keeps_limits, keeps_out_of, leaves_room_for_all, make_ups_never_clash,
+  shown_in, shows_all_regular_time, shows_week, time_to_hold, unheld_in, uses_all_room,
 }
 import ./sessions { Span }
 import ./timetable { is_all_free }
-import ./turns { books_in, make_ups_never_clash, take_turns }
+import ./turns { books_in, take_turns }
 
 pub data TeacherSchedule { schedules: List<Schedule>, no_room: List<NoRoom> }
-
-// None of a student's held time or make-ups is in these holds.
-spec fn keeps_out_of(schedule: Schedule, holds: [Hold]) -> Bool {
-  opaque
-  (every each in schedule.holds { avoids(holds, each.date, each.time) })
-    and every each in schedule.make_ups { avoids(holds, each.date, each.time) }
-}
-
-pub spec fn holds_never_clash(schedules: [Schedule]) -> Bool {
-  opaque
-  every i, first in schedules {
-    every j, second in schedules { i == j or keeps_out_of(first, second.holds) }
-  }
-}
-
-// Each student's make-ups and holds are in their free time, on school days after `as_of`.
-pub spec fn all_are_allowed(
-  schedules: [Schedule],
-  members: [Member],
-  calendar: Calendar,
-  as_of: Date,
-) -> Bool {
-  opaque
-  schedules.size == members.size and every at, each in schedules {
-    are_allowed(each.make_ups, calendar, members[at].timetable, as_of)
-      and holds_are_allowed(each.holds, calendar, members[at].timetable, as_of)
-  }
-}
-
-// In a week with anyone's make-up, every student has held just what their regular sessions lack.
-pub spec fn leaves_room_for_all(
-  schedules: [Schedule],
-  members: [Member],
-  calendar: Calendar,
-  as_of: Date,
-) -> Bool {
-  opaque
-  schedules.size == members.size and every anyone in schedules {
-    every make_up in anyone.make_ups {
-      week = make_up.date.monday()
-      every at, each in schedules {
-        held_in(each.holds, week)
-          == time_to_hold(members[at], days_of_week(calendar, week), week, as_of)
-      }
-    }
-  }
-}
-
-// No student has more held in a week than their regular sessions leave them to need.
-pub spec fn holds_no_more_than_needed(
-  schedules: [Schedule],
-  members: [Member],
-  calendar: Calendar,
-  as_of: Date,
-) -> Bool {
-  opaque
-  schedules.size == members.size and every at, each in schedules {
-    every hold in each.holds {
-      week = hold.date.monday()
-      held_in(each.holds, week)
-        <= time_to_hold(members[at], days_of_week(calendar, week), week, as_of)
-    }
-  }
-}
-
-// Every student has just what they lack in this week either held or in `no_room`.
-spec fn shows_week(
-  schedules: [Schedule],
-  no_room: [NoRoom],
-  members: [Member],
-  calendar: Calendar,
-  monday: Date,
-  as_of: Date,
-) -> Bool {
-  opaque
-  schedules.size == members.size and every at, member in members {
-    shown_in(schedules[at].holds, no_room, member.name, monday)
-      == time_to_hold(member, days_of_week(calendar, monday), monday, as_of)
-  }
-}
-
-// That's true of each week that's listed for anyone, and has a school day to come.
-pub spec fn shows_all_regular_time(
-  schedules: [Schedule],
-  no_room: [NoRoom],
-  members: [Member],
-  calendar: Calendar,
-  shortest: Int,
-  as_of: Date,
-) -> Bool {
-  opaque
-  schedules.size == members.size and every at, anyone in schedules {
-    every date: Date {
-      if date > as_of
-          and calendar.is_school_day(date)
-          and lists_week(anyone, date.monday(), shortest, members[at].deadline) {
-        shows_week(schedules, no_room, members, calendar, date.monday(), as_of)
-      }
-    }
-  }
-}
-
-// No student has a make-up after their date.
-pub spec fn all_meet_deadlines(schedules: [Schedule], members: [Member]) -> Bool {
-  opaque
-  schedules.size == members.size
-    and every at, each in schedules { meet_deadline(each.make_ups, members[at].deadline) }
-}
-
-// No time is held after the week of the latest of the students' dates.
-pub spec fn holds_end_with_deadlines(schedules: [Schedule], members: [Member]) -> Bool {
-  opaque
-  every each in schedules {
-    every hold in each.holds {
-      any member in members { hold.date.monday() <= member.deadline }
-    }
-  }
-}
 
 // `owed` has each student's minutes, in the order of `members`.
 pub fn fit_caseload(
