@@ -11,16 +11,106 @@ import ./src/crediting { is_fully_credited, open_if_attended }
 import ./src/district
 import ./src/ledger
 import ./src/plans
-import ./src/roster { member_of, members_of }
+import ./src/roster { case_roster, caseload_roster }
 import ./src/schedule
-import ./src/schedule_rules {
-  all_are_allowed, are_allowed, holds_are_allowed, holds_end_with_deadlines, holds_never_clash,
-  holds_no_more_than_needed, keeps_limits, leaves_room_for_all, make_ups_never_clash, meet_deadline,
-  shows_all_regular_time, uses_all_room,
-}
-import ./src/scheduler { TeacherSchedule, fit_caseload }
+import ./src/schedule_rules { keeps_the_rules, uses_all_room }
+import ./src/scheduler { Fitted, fit }
 import ./src/sessions { has_each_minute_once }
 import ./src/timetable
+
+// Works out what one student is still owed, and schedules their make-ups.
+pub fn recalculate(case: Case) -> Statement fails Problem {
+  // A case is refused for the reasons in `is_acceptable`, and for no other.
+  claim succeeds == is_acceptable(case)
+
+  // The calendar is blamed only if nothing else is wrong, and for the first date that it lacks.
+  claim if fails :calendar_too_short(first) { is_first_left_out(case, first) }
+
+  // The ledger never draws twice on a minute of a session, so with this, never on one of the day.
+  claim if succeeds { has_each_minute_once(case.log) }
+
+  // The ledger is of this log and these rules, and asks for what the plans require of each week.
+  claim if succeeds { is_ledger_of(result.ledger, case) }
+
+  // No minute is owed while time that could settle it is left over.
+  claim if succeeds {
+    ledger = result.ledger
+    if_attended = open_if_attended(ledger.needs, case.plans, case.calendar, case.log, case.district)
+    is_fully_credited(ledger, if_attended, case.plans, case.calendar, case.as_of)
+  }
+
+  // Each service has one balance that agrees with the ledger, and the schedule is of those debts.
+  claim if succeeds { are_the_balances(result.balances, result.ledger, case.plans) }
+  claim if succeeds { has_the_debts(result.schedule.owed, result.balances) }
+
+  // The balances and the ledger are the case's account, as they are in a caseload.
+  claim if succeeds { is_of_account(result, account_of(case)) }
+
+  // Make-ups are in free time, within the limits and the deadline, and never take regular time.
+  claim if succeeds {
+    keeps_the_rules([result.schedule], result.no_room, case_roster(case))
+  }
+
+  // A session's worth stays unscheduled only if no day has room for it.
+  claim if succeeds {
+    uses_all_room(result.schedule, case_roster(case).members[0], case_roster(case))
+  }
+
+  check_case(case)
+  Account { balances, ledger, owed } = account_of(case)
+  Fitted { schedules, no_room } = fit([owed], case_roster(case))
+  Statement { balances, schedule: schedules[0], ledger, no_room }
+}
+
+// Does the same for all of one teacher's students, who share the free periods.
+pub fn recalculate_caseload(caseload: Caseload) -> CaseloadStatement fails CaseloadProblem {
+  // A caseload is refused for the reasons in `is_acceptable_caseload`, and for no other.
+  claim succeeds == is_acceptable_caseload(caseload)
+
+  // If two students' logs are blamed, it's for the first date on which any clash.
+  claim if fails :taught_at_once(first, _, _) { is_first_clash(caseload.students, first) }
+
+  // Each student is credited and owed what they would be alone.
+  claim if succeeds {
+    result.students.size == caseload.students.size and every at, each in result.students {
+      alone = recalculate(caseload.case_of(caseload.students[at]))
+      each.balances == alone.balances
+        and each.ledger == alone.ledger
+        and each.schedule.owed == alone.schedule.owed
+    }
+  }
+
+  // The schedules keep a case's rules, and the teacher is never booked twice.
+  claim if succeeds {
+    schedules = result.students.map(each => each.schedule)
+    keeps_the_rules(schedules, result.no_room, caseload_roster(caseload))
+  }
+
+  check_caseload(caseload)
+  accounts = caseload.students.map(student => account_of(caseload.case_of(student)))
+  owed = accounts.map(each => each.owed)
+  together = fit(owed, caseload_roster(caseload))
+  no_room_by_name = together.no_room.group_by(each => each.student)
+  students = List.filled_by(accounts.size, at => Statement {
+    balances: accounts[at].balances,
+    ledger: accounts[at].ledger,
+    schedule: together.schedules[at],
+    no_room: no_room_by_name.get(caseload.students[at].name) else [],
+  })
+
+  prove identical(students.map(each => each.schedule), together.schedules)
+  CaseloadStatement { students, no_room: together.no_room }
+}
+
+pub data Statement {
+  balances: List<Balance>,
+  schedule: Schedule,
+  ledger: Ledger,
+  no_room: List<NoRoom> = [],  // This student's regular time that couldn't be held, by week.
+}
+
+// There's a statement for each student, in the list's order, and `no_room` has everyone's.
+pub data CaseloadStatement { students: List<Statement>, no_room: List<NoRoom> }
 
 // A Case, its parts, and why one is refused.
 pub type Case = cases.Case
@@ -62,79 +152,10 @@ pub type MakeUp = schedule.MakeUp
 pub type Schedule = schedule.Schedule
 pub type NoRoom = schedule.NoRoom
 
-pub data Statement {
-  balances: List<Balance>,
-  schedule: Schedule,
-  ledger: Ledger,
-  no_room: List<NoRoom> = [],  // This student's regular time that couldn't be held, by week.
-}
-
-// There's a statement for each student, in the list's order, and `no_room` has everyone's.
-pub data CaseloadStatement { students: List<Statement>, no_room: List<NoRoom> }
-
-pub fn recalculate(case: Case) -> Statement fails Problem {
-  // A case is refused for the reasons in `is_acceptable`, and for no other.
-  claim succeeds == is_acceptable(case)
-
-  // The calendar is blamed only if nothing else is wrong, and for the first date that it lacks.
-  claim if fails :calendar_too_short(first) { is_first_left_out(case, first) }
-
-  // The ledger never draws twice on a minute of a session, so with this, never on one of the day.
-  claim if succeeds { has_each_minute_once(case.log) }
-
-  // The ledger is of this log and these rules, and asks for what the plans require of each week.
-  claim if succeeds { is_ledger_of(result.ledger, case) }
-
-  // No minute is owed while time that could settle it is left over.
-  claim if succeeds {
-    ledger = result.ledger
-    if_attended = open_if_attended(ledger.needs, case.plans, case.calendar, case.log, case.district)
-    is_fully_credited(ledger, if_attended, case.plans, case.calendar, case.as_of)
-  }
-
-  // Each service has one balance that agrees with the ledger, and the schedule is of those debts.
-  claim if succeeds { are_the_balances(result.balances, result.ledger, case.plans) }
-  claim if succeeds { has_the_debts(result.schedule.owed, result.balances) }
-
-  claim if succeeds {
-    are_allowed(result.schedule.make_ups, case.calendar, case.timetable, case.as_of)
-  }
-
-  claim if succeeds { keeps_limits(result.schedule.make_ups, case.district) }
-
-  // No make-up is after the student's date, and no time is held after that date's week.
-  claim if succeeds and case.make_ups_by is some(deadline) {
-    meet_deadline(result.schedule.make_ups, deadline)
-      and every hold in result.schedule.holds { hold.date.monday() <= deadline }
-  }
-
-  claim if succeeds {
-    uses_all_room(
-      result.schedule,
-      case.calendar,
-      case.timetable,
-      case.district,
-      case.as_of,
-      case.make_ups_by else case.calendar.last_day,
-    )
-  }
-
-  claim if succeeds {
-    (schedules, members) = ([result.schedule], [member_of(case)])
-    holds_are_allowed(result.schedule.holds, case.calendar, case.timetable, case.as_of)
-      and leaves_room_for_all(schedules, members, case.calendar, case.as_of)
-      and holds_no_more_than_needed(schedules, members, case.calendar, case.as_of)
-      and shows_all_regular_time(
-        schedules, result.no_room, members, case.calendar, case.district.shortest_make_up,
-        case.as_of,
-      )
-  }
-
-  check_case(case)
-  Account { balances, ledger, owed } = account_of(case)
-  TeacherSchedule { schedules, no_room } =
-    fit_caseload([owed], [member_of(case)], case.calendar, case.district, case.as_of)
-  Statement { balances, schedule: schedules[0], ledger, no_room }
+spec fn is_of_account(statement: Statement, account: Account) -> Bool {
+  statement.balances == account.balances
+    and statement.ledger == account.ledger
+    and statement.schedule.owed == account.owed
 }
 
 // Whatever a case's date is, it's owed what it would be with none.
@@ -144,77 +165,4 @@ pub proof fn date_changes_no_balance(case: Case) {
   claim if recalculate(case) succeeds and recalculate(undated) succeeds {
     recalculate(case).balances == recalculate(undated).balances
   }
-}
-
-pub fn recalculate_caseload(caseload: Caseload) -> CaseloadStatement fails CaseloadProblem {
-  // A caseload is refused for the reasons in `is_acceptable_caseload`, and for no other.
-  claim succeeds == is_acceptable_caseload(caseload)
-
-  // If two students' logs are blamed, it's for the first date on which any clash.
-  claim if fails :taught_at_once(first, _, _) { is_first_clash(caseload.students, first) }
-
-  // Each student is credited and owed what they would be alone.
-  claim if succeeds {
-    result.students.size == caseload.students.size and every at, each in result.students {
-      alone = recalculate(caseload.case_of(caseload.students[at]))
-      each.balances == alone.balances
-        and each.ledger == alone.ledger
-        and each.schedule.owed == alone.schedule.owed
-    }
-  }
-
-  // The teacher is never booked twice. `members_of` claims which minutes are free for each student.
-  claim if succeeds {
-    schedules = result.students.map(each => each.schedule)
-    make_ups_never_clash(schedules)
-      and holds_never_clash(schedules)
-      and all_are_allowed(schedules, members_of(caseload), caseload.calendar, caseload.as_of)
-  }
-
-  claim if succeeds {
-    schedules = result.students.map(each => each.schedule)
-    leaves_room_for_all(schedules, members_of(caseload), caseload.calendar, caseload.as_of)
-  }
-
-  claim if succeeds {
-    schedules = result.students.map(each => each.schedule)
-    shows_all_regular_time(
-      schedules,
-      result.no_room,
-      members_of(caseload),
-      caseload.calendar,
-      caseload.district.shortest_make_up,
-      caseload.as_of,
-    )
-  }
-
-  claim if succeeds {
-    every each in result.students { keeps_limits(each.schedule.make_ups, caseload.district) }
-  }
-
-  // No make-up is after its student's date, and no time is held after the latest date's week.
-  claim if succeeds {
-    schedules = result.students.map(each => each.schedule)
-    holds_end_with_deadlines(schedules, members_of(caseload)) and every at, each in schedules {
-      if caseload.students[at].make_ups_by is some(deadline) {
-        meet_deadline(each.make_ups, deadline)
-      }
-    }
-  }
-
-  check_caseload(caseload)
-  accounts = caseload.students.map(student => account_of(caseload.case_of(student)))
-  owed = accounts.map(each => each.owed)
-  together =
-    fit_caseload(owed, members_of(caseload), caseload.calendar, caseload.district, caseload.as_of)
-  no_room_by_name = together.no_room.group_by(each => each.student)
-  students = List.filled_by(accounts.size, at => Statement {
-    balances: accounts[at].balances,
-    ledger: accounts[at].ledger,
-    schedule: together.schedules[at],
-    no_room: no_room_by_name.get(caseload.students[at].name) else [],
-  })
-
-  prove identical(students.map(each => each.schedule), together.schedules)
-  CaseloadStatement { students, no_room: together.no_room }
 }

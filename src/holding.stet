@@ -1,7 +1,7 @@
 // Holds a week's free time for the regular sessions that the timetable doesn't have.
 import time { Date }
 import ./calendar { are_in_order }
-import ./roster { Member }
+import ./roster { Member, Roster }
 import ./schedule { Hold, NoRoom, avoids, held, holds_are_in_order, precedes }
 import ./schedule_rules { time_to_hold, unheld_in }
 import ./sessions { Span }
@@ -78,58 +78,60 @@ pub spec fn holds_each_minute_once(week: HeldWeek) -> Bool {
 // Just what each student lacks is either held or in a line about no room, which goes by their name.
 pub spec fn is_held_or_reported(
   week: HeldWeek,
-  members: [Member],
+  roster: Roster,
   days: [Date],
   monday: Date,
-  as_of: Date,
 ) -> Bool {
   opaque
-  week.holds.size == members.size
+  week.holds.size == roster.members.size
     and (every each in week.no_room { each.week == monday })
-    and every at, member in members {
+    and every at, member in roster.members {
       held(week.holds[at]) + unheld_in(week.no_room, member.name, monday)
-        == time_to_hold(member, days, monday, as_of)
+        == time_to_hold(member, days, monday, roster.as_of)
     }
 }
 
 // Holds time for each student in turn, in the week that has these school days.
-pub fn hold_week(members: [Member], days: [Date], as_of: Date, shortest: Int) -> HeldWeek {
+pub fn hold_week(roster: Roster, days: [Date]) -> HeldWeek {
   proved require days.size > 0 and are_in_order(days)
-  proved require members.all_distinct(member => member.name)
-  claim is_held_or_reported(result, members, days, days[0].monday(), as_of)
-  claim result.holds.size == members.size and holds_each_minute_once(result)
+  proved require roster.members.all_distinct(member => member.name)
+  claim is_held_or_reported(result, roster, days, days[0].monday())
+  claim result.holds.size == roster.members.size and holds_each_minute_once(result)
   claim every at, holds in result.holds {
-    are_holds_for(holds, members[at], days, days[0].monday(), as_of)
+    are_holds_for(holds, roster.members[at], days, days[0].monday(), roster.as_of)
   }
 
   claim result.no_room.is_empty() == every at, holds in result.holds {
-    held(holds) == time_to_hold(members[at], days, days[0].monday(), as_of)
+    held(holds) == time_to_hold(roster.members[at], days, days[0].monday(), roster.as_of)
   }
 
   monday = days[0].monday()
-  days_left = days.filter(date => date > as_of)
+  days_left = days.filter(date => date > roster.as_of)
   var week = HeldWeek {}
-  for done, member in members {
+  for done, member in roster.members {
     invariant week.holds.size == done and holds_each_minute_once(week)
-    invariant every at, each in week.holds { are_holds_for(each, members[at], days, monday, as_of) }
+    invariant every at, each in week.holds {
+      are_holds_for(each, roster.members[at], days, monday, roster.as_of)
+    }
+
     invariant week.no_room.is_empty() == every at, each in week.holds {
-      held(each) == time_to_hold(members[at], days, monday, as_of)
+      held(each) == time_to_hold(roster.members[at], days, monday, roster.as_of)
     }
 
     invariant every each in week.no_room { each.week == monday }
-    invariant every at, each in members {
+    invariant every at, each in roster.members {
       unheld_in(week.no_room, each.name, monday)
         == if at < done {
-          time_to_hold(each, days, monday, as_of) - held(week.holds[at])
+          time_to_hold(each, days, monday, roster.as_of) - held(week.holds[at])
         } else {
           0
         }
     }
 
-    needed = minutes_to_hold(member, days, monday, as_of)
+    needed = minutes_to_hold(member, days, monday, roster.as_of)
     var openings = days_left.map(date => member.timetable.openings(date))
     cut_out(edit openings, days_left, week.taken)
-    holds = hold_in(days_left, openings, needed, shortest)
+    holds = hold_in(days_left, openings, needed, roster.district.shortest_make_up)
     minutes = needed - holds.sum(hold => hold.time.minutes())
     if minutes > 0 {
       week.no_room.push(NoRoom { week: monday, student: member.name, minutes })
@@ -141,7 +143,7 @@ pub fn hold_week(members: [Member], days: [Date], as_of: Date, shortest: Int) ->
   }
 
   if week.no_room.is_empty() {
-    for at in 0..members.size { cut_out(edit week.openings[at], days_left, week.taken) }
+    for at in 0..roster.members.size { cut_out(edit week.openings[at], days_left, week.taken) }
   }
 
   week

@@ -1,8 +1,10 @@
 // What the scheduler knows of each student, and the timetable that a caseload leaves them.
 import time { Date }
+import ./calendar { Calendar }
 import ./case { Case }
 import ./caseload { Caseload, Student, can_overlap }
 import ./crediting { had_this_week }
+import ./district { District }
 import ./plans { Plans, Service, Setting }
 import ./sessions { Session }
 import ./timetable { Period, RegularSession, Timetable, is_free, is_regular }
@@ -12,35 +14,42 @@ pub data Member {
   name: Text,
   plans: Plans,
   services: List<Service>,
-  had: List<Session>,
+  had: List<Session>,  // The regular sessions that already count toward the week in progress.
   timetable: Timetable,
   group_timetable: Timetable,  // This leaves out the group sessions of other students.
   deadline: Date,              // The last day that may have a make-up.
 }
 
-// A student who has the teacher to themselves.
-pub fn member_of(case: Case) -> Member {
-  claim result.name == case.student
-    and result.plans == case.plans
-    and result.deadline == (case.make_ups_by else case.calendar.last_day)
-    and result.services == case.plans.services()
-    and result.had == had_this_week(case.plans, case.calendar, case.log, case.district, case.as_of)
-  claim result.timetable == case.timetable and result.group_timetable == case.timetable
+// All that the scheduler goes by, but for the minutes that are owed.
+pub data Roster { members: List<Member>, calendar: Calendar, district: District, as_of: Date }
 
-  Member {
-    name: case.student,
-    plans: case.plans,
-    services: case.plans.services(),
-    had: had_this_week(case.plans, case.calendar, case.log, case.district, case.as_of),
-    timetable: case.timetable,
-    group_timetable: case.timetable,
-    deadline: case.make_ups_by else case.calendar.last_day,
+// The roster of a student who has the teacher to themselves.
+pub fn case_roster(case: Case) -> Roster {
+  claim result.calendar == case.calendar and result.district == case.district
+  claim result.as_of == case.as_of and result.members.size == 1
+  claim every member in result.members {
+    member.name == case.student
+      and member.plans == case.plans
+      and member.deadline == (case.make_ups_by else case.calendar.last_day)
+      and member.services == case.plans.services()
+      and member.had
+        == had_this_week(case.plans, case.calendar, case.log, case.district, case.as_of)
+      and member.timetable == case.timetable
+      and member.group_timetable == case.timetable
+  }
+
+  Roster {
+    members: [Member.new(case)],
+    calendar: case.calendar,
+    district: case.district,
+    as_of: case.as_of,
   }
 }
 
-pub fn members_of(caseload: Caseload) -> List<Member> {
-  claim result.size == caseload.students.size
-  claim every at, member in result {
+pub fn caseload_roster(caseload: Caseload) -> Roster {
+  claim result.calendar == caseload.calendar and result.district == caseload.district
+  claim result.as_of == caseload.as_of and result.members.size == caseload.students.size
+  claim every at, member in result.members {
     student = caseload.students[at]
     member.name == student.name
       and member.plans == student.plans
@@ -51,13 +60,32 @@ pub fn members_of(caseload: Caseload) -> List<Member> {
       )
   }
 
-  claim every at, member in result { has_the_timetables(member, caseload, at) }
+  claim every at, member in result.members { has_the_timetables(member, caseload, at) }
 
-  List.filled_by(caseload.students.size, at => Member {
-    ..member_of(caseload.case_of(caseload.students[at])),
+  members = List.filled_by(caseload.students.size, at => Member {
+    ..Member.new(caseload.case_of(caseload.students[at])),
     timetable: timetable_of(caseload, at, :individual),
     group_timetable: timetable_of(caseload, at, :group),
   })
+
+  Roster {
+    members,
+    calendar: caseload.calendar,
+    district: caseload.district,
+    as_of: caseload.as_of,
+  }
+}
+
+fn Member.new(case: Case) -> Member {
+  Member {
+    name: case.student,
+    plans: case.plans,
+    services: case.plans.services(),
+    had: had_this_week(case.plans, case.calendar, case.log, case.district, case.as_of),
+    timetable: case.timetable,
+    group_timetable: case.timetable,
+    deadline: case.make_ups_by else case.calendar.last_day,
+  }
 }
 
 // The member's timetables give just the free and regular minutes that the caseload leaves them.

@@ -3,12 +3,25 @@ import time { Date }
 import ./calendar { Calendar, days_of_week }
 import ./district { District }
 import ./plans { minutes_for }
-import ./roster { Member }
+import ./roster { Member, Roster }
 import ./schedule {
   Hold, MakeUp, NoRoom, Schedule, are_long_enough, avoids, booked_on, held_in, is_behind,
 }
 import ./sessions { Span }
 import ./timetable { Timetable, is_all_free, regular_time }
+
+// `schedules` has one for each of the roster's members, in their order.
+pub spec fn keeps_the_rules(schedules: [Schedule], no_room: [NoRoom], roster: Roster) -> Bool {
+  all_are_allowed(schedules, roster)
+    and make_ups_never_clash(schedules)
+    and holds_never_clash(schedules)
+    and (every each in schedules { keeps_limits(each.make_ups, roster.district) })
+    and all_meet_deadlines(schedules, roster)
+    and holds_end_with_deadlines(schedules, roster)
+    and leaves_room_for_all(schedules, roster)
+    and holds_no_more_than_needed(schedules, roster)
+    and shows_all_regular_time(schedules, no_room, roster)
+}
 
 // The make-ups are on school days after `as_of`, in time that's free.
 pub spec fn are_allowed(
@@ -39,16 +52,11 @@ pub spec fn holds_are_allowed(
 }
 
 // Each student's make-ups and holds are in their free time, on school days after `as_of`.
-pub spec fn all_are_allowed(
-  schedules: [Schedule],
-  members: [Member],
-  calendar: Calendar,
-  as_of: Date,
-) -> Bool {
+pub spec fn all_are_allowed(schedules: [Schedule], roster: Roster) -> Bool {
   opaque
-  schedules.size == members.size and every at, each in schedules {
-    are_allowed(each.make_ups, calendar, members[at].timetable, as_of)
-      and holds_are_allowed(each.holds, calendar, members[at].timetable, as_of)
+  schedules.size == roster.members.size and every at, each in schedules {
+    are_allowed(each.make_ups, roster.calendar, roster.members[at].timetable, roster.as_of)
+      and holds_are_allowed(each.holds, roster.calendar, roster.members[at].timetable, roster.as_of)
   }
 }
 
@@ -96,18 +104,18 @@ pub spec fn meet_deadline(make_ups: [MakeUp], deadline: Date) -> Bool {
 }
 
 // No student has a make-up after their date.
-pub spec fn all_meet_deadlines(schedules: [Schedule], members: [Member]) -> Bool {
+pub spec fn all_meet_deadlines(schedules: [Schedule], roster: Roster) -> Bool {
   opaque
-  schedules.size == members.size
-    and every at, each in schedules { meet_deadline(each.make_ups, members[at].deadline) }
+  schedules.size == roster.members.size
+    and every at, each in schedules { meet_deadline(each.make_ups, roster.members[at].deadline) }
 }
 
 // No time is held after the week of the latest of the students' dates.
-pub spec fn holds_end_with_deadlines(schedules: [Schedule], members: [Member]) -> Bool {
+pub spec fn holds_end_with_deadlines(schedules: [Schedule], roster: Roster) -> Bool {
   opaque
   every each in schedules {
     every hold in each.holds {
-      any member in members { hold.date.monday() <= member.deadline }
+      any member in roster.members { hold.date.monday() <= member.deadline }
     }
   }
 }
@@ -127,37 +135,31 @@ pub spec fn time_to_hold(member: Member, days: [Date], monday: Date, as_of: Date
 }
 
 // In a week with anyone's make-up, every student has held just what their regular sessions lack.
-pub spec fn leaves_room_for_all(
-  schedules: [Schedule],
-  members: [Member],
-  calendar: Calendar,
-  as_of: Date,
-) -> Bool {
+pub spec fn leaves_room_for_all(schedules: [Schedule], roster: Roster) -> Bool {
   opaque
-  schedules.size == members.size and every anyone in schedules {
+  schedules.size == roster.members.size and every anyone in schedules {
     every make_up in anyone.make_ups {
       week = make_up.date.monday()
       every at, each in schedules {
-        held_in(each.holds, week)
-          == time_to_hold(members[at], days_of_week(calendar, week), week, as_of)
+        held_in(each.holds, week) == time_to_hold(
+          roster.members[at],
+          days_of_week(roster.calendar, week),
+          week,
+          roster.as_of,
+        )
       }
     }
   }
 }
 
 // No student has more held in a week than their regular sessions leave them to need.
-pub spec fn holds_no_more_than_needed(
-  schedules: [Schedule],
-  members: [Member],
-  calendar: Calendar,
-  as_of: Date,
-) -> Bool {
+pub spec fn holds_no_more_than_needed(schedules: [Schedule], roster: Roster) -> Bool {
   opaque
-  schedules.size == members.size and every at, each in schedules {
+  schedules.size == roster.members.size and every at, each in schedules {
     every hold in each.holds {
       week = hold.date.monday()
       held_in(each.holds, week)
-        <= time_to_hold(members[at], days_of_week(calendar, week), week, as_of)
+        <= time_to_hold(roster.members[at], days_of_week(roster.calendar, week), week, roster.as_of)
     }
   }
 }
@@ -187,15 +189,13 @@ pub spec fn lists_week(schedule: Schedule, monday: Date, shortest: Int, deadline
 pub spec fn shows_week(
   schedules: [Schedule],
   no_room: [NoRoom],
-  members: [Member],
-  calendar: Calendar,
+  roster: Roster,
   monday: Date,
-  as_of: Date,
 ) -> Bool {
   opaque
-  schedules.size == members.size and every at, member in members {
+  schedules.size == roster.members.size and every at, member in roster.members {
     shown_in(schedules[at].holds, no_room, member.name, monday)
-      == time_to_hold(member, days_of_week(calendar, monday), monday, as_of)
+      == time_to_hold(member, days_of_week(roster.calendar, monday), monday, roster.as_of)
   }
 }
 
@@ -203,18 +203,20 @@ pub spec fn shows_week(
 pub spec fn shows_all_regular_time(
   schedules: [Schedule],
   no_room: [NoRoom],
-  members: [Member],
-  calendar: Calendar,
-  shortest: Int,
-  as_of: Date,
+  roster: Roster,
 ) -> Bool {
   opaque
-  schedules.size == members.size and every at, anyone in schedules {
+  schedules.size == roster.members.size and every at, anyone in schedules {
     every date: Date {
-      if date > as_of
-          and calendar.is_school_day(date)
-          and lists_week(anyone, date.monday(), shortest, members[at].deadline) {
-        shows_week(schedules, no_room, members, calendar, date.monday(), as_of)
+      if date > roster.as_of
+          and roster.calendar.is_school_day(date)
+          and lists_week(
+            anyone,
+            date.monday(),
+            roster.district.shortest_make_up,
+            roster.members[at].deadline,
+          ) {
+        shows_week(schedules, no_room, roster, date.monday())
       }
     }
   }
@@ -245,20 +247,14 @@ pub spec fn is_full(
     }
 }
 
-// A session's worth of a service stays unscheduled only if each school day through `deadline` is
-// full.
-pub spec fn uses_all_room(
-  schedule: Schedule,
-  calendar: Calendar,
-  timetable: Timetable,
-  district: District,
-  as_of: Date,
-  deadline: Date,
-) -> Bool {
+// A session's worth of a service stays unscheduled only if each school day through the deadline is
+// full. That's true only of a student who's alone: in a caseload, a move may leave an opening
+// empty.
+pub spec fn uses_all_room(schedule: Schedule, member: Member, roster: Roster) -> Bool {
   opaque
-  not is_behind(schedule, district.shortest_make_up) or every date: Date {
-    if as_of < date <= deadline and calendar.is_school_day(date) {
-      is_full(schedule, date, timetable, district)
+  not is_behind(schedule, roster.district.shortest_make_up) or every date: Date {
+    if roster.as_of < date <= member.deadline and roster.calendar.is_school_day(date) {
+      is_full(schedule, date, member.timetable, roster.district)
     }
   }
 }

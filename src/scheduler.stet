@@ -2,135 +2,100 @@
 part lemmas/scheduler
 
 import time { Date }
-import ./calendar { Calendar, are_in_order, days_of_week }
-import ./district { District }
+import ./calendar { are_in_order, days_of_week }
 import ./holding { HeldWeek, are_holds_for, hold_week, holds_each_minute_once, is_held_or_reported }
 import ./plans { Service }
-import ./roster { Member }
+import ./roster { Member, Roster }
 import ./schedule {
   Hold, NoRoom, Schedule, avoids, held, held_in, is_before_week, is_behind, make_ups_end_by,
   was_booked,
 }
 import ./schedule_rules {
-  all_are_allowed, all_meet_deadlines, holds_end_with_deadlines, holds_never_clash,
-  holds_no_more_than_needed, keeps_limits, keeps_out_of, leaves_room_for_all, make_ups_never_clash,
-  shown_in, shows_all_regular_time, shows_week, time_to_hold, unheld_in, uses_all_room,
+  all_are_allowed, all_meet_deadlines, holds_end_with_deadlines, holds_never_clash, keeps_limits,
+  keeps_out_of, keeps_the_rules, leaves_room_for_all, make_ups_never_clash, shown_in,
+  shows_all_regular_time, shows_week, time_to_hold, unheld_in, uses_all_room,
 }
 import ./sessions { Span }
 import ./timetable { is_all_free }
 import ./turns { books_in, take_turns }
 
-pub data TeacherSchedule { schedules: List<Schedule>, no_room: List<NoRoom> }
+pub data Fitted { schedules: List<Schedule>, no_room: List<NoRoom> }
 
-// `owed` has each student's minutes, in the order of `members`.
-pub fn fit_caseload(
-  owed: [Map<Service, Int>],
-  members: [Member],
-  calendar: Calendar,
-  district: District,
-  as_of: Date,
-) -> TeacherSchedule {
-  proved require owed.size == members.size and members.all_distinct(member => member.name)
+// `owed` has each student's minutes, in the roster's order.
+pub fn fit(owed: [Map<Service, Int>], roster: Roster) -> Fitted {
+  proved require owed.size == roster.members.size
+    and roster.members.all_distinct(member => member.name)
   proved require every each in owed {
     every _, minutes in each { minutes >= 0 }
   }
 
-  claim result.schedules.size == members.size
-  claim every at, each in result.schedules {
-    each.owed == owed[at] and keeps_limits(each.make_ups, district)
+  claim result.schedules.size == owed.size
+  claim every at, each in result.schedules { each.owed == owed[at] }
+  claim keeps_the_rules(result.schedules, result.no_room, roster)
+  claim if owed.size == 1 {
+    uses_all_room(result.schedules[0], roster.members[0], roster)
   }
-
-  claim all_are_allowed(result.schedules, members, calendar, as_of)
-  claim make_ups_never_clash(result.schedules) and holds_never_clash(result.schedules)
-  claim leaves_room_for_all(result.schedules, members, calendar, as_of)
-  claim holds_no_more_than_needed(result.schedules, members, calendar, as_of)
-  claim if members.size == 1 {
-    uses_all_room(
-      result.schedules[0],
-      calendar,
-      members[0].timetable,
-      district,
-      as_of,
-      members[0].deadline,
-    )
-  }
-
-  claim all_meet_deadlines(result.schedules, members)
-  claim holds_end_with_deadlines(result.schedules, members)
-  claim shows_all_regular_time(
-    result.schedules, result.no_room, members, calendar, district.shortest_make_up, as_of,
-  )
 
   var schedules = owed.map(each => Schedule.new(each)), no_room = List<NoRoom>()
-  weeks = calendar.school_weeks()
+  weeks = roster.calendar.school_weeks()
   for done, days in weeks {
     invariant done == weeks.size or are_before_week(schedules, weeks[done][0].monday())
-    invariant schedules.size == members.size and every at, each in schedules {
-      each.owed == owed[at] and keeps_limits(each.make_ups, district)
+    invariant schedules.size == roster.members.size and every at, each in schedules {
+      each.owed == owed[at] and keeps_limits(each.make_ups, roster.district)
     }
 
     invariant done == weeks.size or every each in no_room { each.week < weeks[done][0].monday() }
     invariant every week in weeks[..done] {
-      (every date in week { date <= as_of })
-        or shows_week(schedules, no_room, members, calendar, week[0].monday(), as_of)
+      (every date in week { date <= roster.as_of })
+        or shows_week(schedules, no_room, roster, week[0].monday())
     }
 
-    if days.all(date => date <= as_of) { continue }
-    if are_finished(schedules, members, days[0].monday(), district) { break }
+    if days.all(date => date <= roster.as_of) { continue }
+    if are_finished(schedules, roster, days[0].monday()) { break }
 
     spec before = schedules
-    week = fit_week(edit schedules, members, days, district, as_of)
-    proof week_is_shown_for_all(before, schedules, no_room, week, members, days, calendar, as_of)
+    week = fit_week(edit schedules, roster, days)
+    proof week_is_shown_for_all(before, schedules, no_room, week, roster, days)
     no_room += week.no_room
-    proof week_is_allowed(before, schedules, week, members, days, calendar, as_of)
-    proof week_meets_deadlines(before, schedules, week, members, days, as_of)
-    proof week_makes_no_clash(before, schedules, week, members, days, as_of)
-    proof week_leaves_room_for_all(before, schedules, week, members, days, calendar, as_of)
+    proof week_is_allowed(before, schedules, week, roster, days)
+    proof week_meets_deadlines(before, schedules, week, roster, days)
+    proof week_makes_no_clash(before, schedules, week, roster, days)
+    proof week_leaves_room_for_all(before, schedules, week, roster, days)
   }
 
   prove every date: Date {
-    if calendar.is_school_day(date) {
+    if roster.calendar.is_school_day(date) {
       any week in weeks { week.has(date) }
     }
   }
 
-  prove shows_all_regular_time(
-    schedules, no_room, members, calendar, district.shortest_make_up, as_of,
-  )
+  prove shows_all_regular_time(schedules, no_room, roster)
 
-  if last_listed_week(schedules, members, district) is some(last_week) {
+  if last_listed_week(schedules, roster) is some(last_week) {
     spec before = schedules
     spec earlier = no_room
     drop_all_late_holds(edit schedules, last_week)
-    proof dropping_keeps_the_rules(before, schedules, members, calendar, as_of)
+    proof dropping_keeps_the_rules(before, schedules, roster)
     no_room.retain(each => each.week <= last_week)
-    proof listed_weeks_stay_shown(
-      before, schedules, earlier, no_room, members, calendar, district.shortest_make_up, as_of,
-      last_week,
-    )
+    proof listed_weeks_stay_shown(before, schedules, earlier, no_room, roster, last_week)
   }
 
-  TeacherSchedule { schedules, no_room }
+  Fitted { schedules, no_room }
 }
 
 // Each student has nothing more to book, or else a date that's before the week of this Monday.
-fn are_finished(
-  schedules: [Schedule],
-  members: [Member],
-  monday: Date,
-  district: District,
-) -> Bool {
-  claim result or any member in members { monday <= member.deadline }
+fn are_finished(schedules: [Schedule], roster: Roster, monday: Date) -> Bool {
+  claim result or any member in roster.members { monday <= member.deadline }
   claim if result {
     every at, each in schedules {
-      at >= members.size
-        or members[at].deadline < monday
-        or not is_behind(each, district.shortest_make_up)
+      at >= roster.members.size
+        or roster.members[at].deadline < monday
+        or not is_behind(each, roster.district.shortest_make_up)
     }
   }
 
   for at, schedule in schedules {
-    if monday <= members[at].deadline and not schedule.is_finished(monday, district) {
+    if monday <= roster.members[at].deadline and not schedule.is_finished(monday, roster.district) {
       return false
     }
   }
@@ -139,30 +104,24 @@ fn are_finished(
 }
 
 // Holds everyone's regular time in a week, and books make-ups if there was room for all of it.
-fn fit_week(
-  edit schedules: List<Schedule>,
-  members: [Member],
-  days: [Date],
-  district: District,
-  as_of: Date,
-) -> HeldWeek {
-  proved require schedules.size == members.size and make_ups_never_clash(schedules)
+fn fit_week(edit schedules: List<Schedule>, roster: Roster, days: [Date]) -> HeldWeek {
+  proved require schedules.size == roster.members.size and make_ups_never_clash(schedules)
   proved require is_one_week(days)
     and are_in_order(days)
     and are_before_week(schedules, days[0].monday())
-  proved require every each in schedules { keeps_limits(each.make_ups, district) }
-  proved require members.all_distinct(member => member.name)
-  claim make_ups_never_clash(schedules) and schedules.size == members.size
+  proved require every each in schedules { keeps_limits(each.make_ups, roster.district) }
+  proved require roster.members.all_distinct(member => member.name)
+  claim make_ups_never_clash(schedules) and schedules.size == roster.members.size
   claim every at, each in schedules {
-    each.owed == (old schedules)[at].owed and keeps_limits(each.make_ups, district)
+    each.owed == (old schedules)[at].owed and keeps_limits(each.make_ups, roster.district)
   }
 
-  claim adds_week(old schedules, schedules, result, members, days, as_of)
-  claim is_held_or_reported(result, members, days, days[0].monday(), as_of)
+  claim adds_week(old schedules, schedules, result, roster, days)
+  claim is_held_or_reported(result, roster, days, days[0].monday())
 
-  week = hold_week(members, days, as_of, district.shortest_make_up)
+  week = hold_week(roster, days)
   for at, holds in week.holds {
-    invariant schedules.size == members.size and every i, each in schedules {
+    invariant schedules.size == roster.members.size and every i, each in schedules {
       each.owed == (old schedules)[i].owed
         and each.make_ups == (old schedules)[i].make_ups
         and each.holds
@@ -177,56 +136,50 @@ fn fit_week(
   }
 
   if week.no_room.is_empty() {
-    days_left = days.filter(date => date > as_of)
-    book_days(edit schedules, members, days_left, week, district)
+    days_left = days.filter(date => date > roster.as_of)
+    book_days(edit schedules, roster, days_left, week)
   }
 
   week
 }
 
 // Books make-ups on some days, in what the week's held time leaves.
-fn book_days(
-  edit schedules: List<Schedule>,
-  members: [Member],
-  days: [Date],
-  week: HeldWeek,
-  district: District,
-) {
-  proved require schedules.size == members.size and make_ups_never_clash(schedules)
+fn book_days(edit schedules: List<Schedule>, roster: Roster, days: [Date], week: HeldWeek) {
+  proved require schedules.size == roster.members.size and make_ups_never_clash(schedules)
   proved require are_in_order(days) and every each in schedules {
-    keeps_limits(each.make_ups, district) and has_only_holds_on(each, days, week.taken)
+    keeps_limits(each.make_ups, roster.district) and has_only_holds_on(each, days, week.taken)
   }
 
-  claim schedules.size == members.size and make_ups_never_clash(schedules)
+  claim schedules.size == roster.members.size and make_ups_never_clash(schedules)
   claim every at, each in schedules {
-    keeps_limits(each.make_ups, district)
-      and books_around((old schedules)[at], each, days, members[at], week.taken)
+    keeps_limits(each.make_ups, roster.district)
+      and books_around((old schedules)[at], each, days, roster.members[at], week.taken)
   }
 
   for day, date in days {
     invariant every at, each in schedules {
-      keeps_limits(each.make_ups, district)
-        and books_around((old schedules)[at], each, days, members[at], week.taken)
+      keeps_limits(each.make_ups, roster.district)
+        and books_around((old schedules)[at], each, days, roster.members[at], week.taken)
     }
 
     invariant day == days.size or every each in schedules { make_ups_end_by(each, days[day], 0) }
 
-    shortest = district.shortest_make_up
+    shortest = roster.district.shortest_make_up
     if week.openings.all(each => each[day].all(opening => opening.minutes() < shortest)) {
       continue
     }
 
     // A student with no opening neither takes a turn nor joins a group.
-    today = List.filled_by(members.size, at => if date <= members[at].deadline {
+    today = List.filled_by(roster.members.size, at => if date <= roster.members[at].deadline {
       week.openings[at][day][..]
     } else {
       []
     })
 
     spec before = schedules
-    take_turns(edit schedules, date, today, district)
+    take_turns(edit schedules, date, today, roster.district)
     prove every at, each in schedules {
-      books_around((old schedules)[at], each, days, members[at], week.taken)
+      books_around((old schedules)[at], each, days, roster.members[at], week.taken)
         and make_ups_end_by(each, date, 24 * 60)
     } by {
       day_books_around(
@@ -236,7 +189,7 @@ fn book_days(
         date,
         today[at],
         days,
-        members[at],
+        roster.members[at],
         week.taken,
       )
     }
@@ -244,7 +197,7 @@ fn book_days(
 }
 
 // The Monday of the last week in which anyone has a make-up, or still wants one and may have it.
-fn last_listed_week(schedules: [Schedule], members: [Member], district: District) -> Date? {
+fn last_listed_week(schedules: [Schedule], roster: Roster) -> Date? {
   claim if result is some(week) {
     every schedule in schedules {
       every each in schedule.make_ups { each.date.monday() <= week }
@@ -253,22 +206,22 @@ fn last_listed_week(schedules: [Schedule], members: [Member], district: District
 
   claim if result is some(week) {
     every at, each in schedules {
-      at >= members.size
-        or members[at].deadline.monday() <= week
-        or not is_behind(each, district.shortest_make_up)
+      at >= roster.members.size
+        or roster.members[at].deadline.monday() <= week
+        or not is_behind(each, roster.district.shortest_make_up)
     }
   }
 
   var weeks = schedules.filter_map(schedule => schedule.last_week())
   for at, schedule in schedules {
     invariant every i, each in schedules[..at] {
-      i >= members.size
-        or weeks.has(members[i].deadline.monday())
-        or not is_behind(each, district.shortest_make_up)
+      i >= roster.members.size
+        or weeks.has(roster.members[i].deadline.monday())
+        or not is_behind(each, roster.district.shortest_make_up)
     }
 
-    if schedule.wants_another(district.shortest_make_up) {
-      weeks.push(members[at].deadline.monday())
+    if schedule.wants_another(roster.district.shortest_make_up) {
+      weeks.push(roster.members[at].deadline.monday())
     }
   }
 

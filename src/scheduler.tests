@@ -1,6 +1,8 @@
 import random
+import ./calendar { Calendar }
 import ./case { Case }
 import ./generated/cases { after }
+import ./district { District }
 import ./fixtures {
   ana_on_fridays, caseload_of, date_of, group_reading, individual_reading, january_case, november,
   period, plan, regular, term,
@@ -8,7 +10,7 @@ import ./fixtures {
 import ./outlines { outline_of }
 import ../owed { recalculate, recalculate_caseload }
 import ./plans { Plans }
-import ./roster { member_of }
+import ./roster { case_roster }
 import ./schedule { MakeUp }
 import ./timetable { Period, Timetable, Weekday }
 
@@ -27,7 +29,7 @@ fn november_case(plans: Plans) -> Case {
 
 // Schedules these minutes, whatever the case's own balances are.
 fn fitted_to(owed: Map<Service, Int>, case: Case) -> Schedule {
-  fit_caseload([owed], [member_of(case)], case.calendar, case.district, case.as_of).schedules[0]
+  fit([owed], case_roster(case)).schedules[0]
 }
 
 // Schedules what's owed of individual and group reading, from November 9 to 27.

@@ -61,28 +61,28 @@ spec fn adds_week(
   before: [Schedule],
   after: [Schedule],
   week: HeldWeek,
-  members: [Member],
+  roster: Roster,
   days: [Date],
-  as_of: Date,
 ) -> Bool {
   opaque
-  before.size == members.size
-    and after.size == members.size
-    and week.holds.size == members.size
+  before.size == roster.members.size
+    and after.size == roster.members.size
+    and week.holds.size == roster.members.size
     and is_one_week(days)
     and are_before_week(before, days[0].monday())
     and holds_each_minute_once(week)
     and every at, schedule in after {
-      are_holds_for(week.holds[at], members[at], days, days[0].monday(), as_of)
+      are_holds_for(week.holds[at], roster.members[at], days, days[0].monday(), roster.as_of)
         and (not week.no_room.is_empty()
-          or held(week.holds[at]) == time_to_hold(members[at], days, days[0].monday(), as_of))
+          or held(week.holds[at])
+            == time_to_hold(roster.members[at], days, days[0].monday(), roster.as_of))
         and schedule.holds == before[at].holds + week.holds[at]
         and every each in schedule.make_ups {
           was_booked(before[at].make_ups, each)
             or (week.no_room.is_empty()
               and days.has(each.date)
-              and as_of < each.date <= members[at].deadline
-              and is_all_free(members[at].timetable, each.date, each.time)
+              and roster.as_of < each.date <= roster.members[at].deadline
+              and is_all_free(roster.members[at].timetable, each.date, each.time)
               and avoids(week.taken, each.date, each.time))
         }
     }
@@ -92,15 +92,13 @@ proof fn week_is_allowed(
   before: [Schedule],
   after: [Schedule],
   week: HeldWeek,
-  members: [Member],
+  roster: Roster,
   days: [Date],
-  calendar: Calendar,
-  as_of: Date,
 ) {
-  require days.size > 0 and adds_week(before, after, week, members, days, as_of)
-  require all_are_allowed(before, members, calendar, as_of)
-  require every date in days { calendar.is_school_day(date) }
-  claim all_are_allowed(after, members, calendar, as_of)
+  require days.size > 0 and adds_week(before, after, week, roster, days)
+  require all_are_allowed(before, roster)
+  require every date in days { roster.calendar.is_school_day(date) }
+  claim all_are_allowed(after, roster)
   claim every later: Date {
     if later > days[0].monday() { are_before_week(after, later) }
   }
@@ -110,26 +108,23 @@ proof fn week_meets_deadlines(
   before: [Schedule],
   after: [Schedule],
   week: HeldWeek,
-  members: [Member],
+  roster: Roster,
   days: [Date],
-  as_of: Date,
 ) {
-  require adds_week(before, after, week, members, days, as_of)
-    and all_meet_deadlines(before, members)
-  require days.size > 0 and any member in members { days[0].monday() <= member.deadline }
-  require holds_end_with_deadlines(before, members)
-  claim all_meet_deadlines(after, members) and holds_end_with_deadlines(after, members)
+  require adds_week(before, after, week, roster, days) and all_meet_deadlines(before, roster)
+  require days.size > 0 and any member in roster.members { days[0].monday() <= member.deadline }
+  require holds_end_with_deadlines(before, roster)
+  claim all_meet_deadlines(after, roster) and holds_end_with_deadlines(after, roster)
 }
 
 proof fn week_makes_no_clash(
   before: [Schedule],
   after: [Schedule],
   week: HeldWeek,
-  members: [Member],
+  roster: Roster,
   days: [Date],
-  as_of: Date,
 ) {
-  require adds_week(before, after, week, members, days, as_of) and holds_never_clash(before)
+  require adds_week(before, after, week, roster, days) and holds_never_clash(before)
   claim holds_never_clash(after)
 
   prove holds_each_minute_once(week)
@@ -183,15 +178,13 @@ proof fn week_leaves_room_for_all(
   before: [Schedule],
   after: [Schedule],
   week: HeldWeek,
-  members: [Member],
+  roster: Roster,
   days: [Date],
-  calendar: Calendar,
-  as_of: Date,
 ) {
-  require days.size > 0 and days == days_of_week(calendar, days[0].monday())
-  require adds_week(before, after, week, members, days, as_of)
-  require leaves_room_for_all(before, members, calendar, as_of)
-  claim leaves_room_for_all(after, members, calendar, as_of)
+  require days.size > 0 and days == days_of_week(roster.calendar, days[0].monday())
+  require adds_week(before, after, week, roster, days)
+  require leaves_room_for_all(before, roster)
+  claim leaves_room_for_all(after, roster)
 
   monday = days[0].monday()
   prove every at, each in after {
@@ -215,20 +208,12 @@ spec fn only_drops_holds(before: Schedule, after: Schedule, everyone: [Schedule]
     }
 }
 
-proof fn dropping_keeps_the_rules(
-  before: [Schedule],
-  after: [Schedule],
-  members: [Member],
-  calendar: Calendar,
-  as_of: Date,
-) {
+proof fn dropping_keeps_the_rules(before: [Schedule], after: [Schedule], roster: Roster) {
   require before.size == after.size
     and every at, each in after { only_drops_holds(before[at], each, before) }
-  claim if all_meet_deadlines(before, members) { all_meet_deadlines(after, members) }
-  claim if holds_end_with_deadlines(before, members) { holds_end_with_deadlines(after, members) }
-  claim if all_are_allowed(before, members, calendar, as_of) {
-    all_are_allowed(after, members, calendar, as_of)
-  }
+  claim if all_meet_deadlines(before, roster) { all_meet_deadlines(after, roster) }
+  claim if holds_end_with_deadlines(before, roster) { holds_end_with_deadlines(after, roster) }
+  claim if all_are_allowed(before, roster) { all_are_allowed(after, roster) }
 
   claim if make_ups_never_clash(before) { make_ups_never_clash(after) }
   claim if holds_never_clash(before) { holds_never_clash(after) } by {
@@ -241,9 +226,7 @@ proof fn dropping_keeps_the_rules(
     }
   }
 
-  claim if leaves_room_for_all(before, members, calendar, as_of) {
-    leaves_room_for_all(after, members, calendar, as_of)
-  }
+  claim if leaves_room_for_all(before, roster) { leaves_room_for_all(after, roster) }
 }
 
 proof fn week_is_shown_for_all(
@@ -251,31 +234,27 @@ proof fn week_is_shown_for_all(
   after: [Schedule],
   no_room: [NoRoom],
   week: HeldWeek,
-  members: [Member],
+  roster: Roster,
   days: [Date],
-  calendar: Calendar,
-  as_of: Date,
 ) {
-  require days.size > 0 and days == days_of_week(calendar, days[0].monday())
+  require days.size > 0 and days == days_of_week(roster.calendar, days[0].monday())
 
   spec monday = days[0].monday()
   spec lines = no_room + week.no_room
 
-  require adds_week(before, after, week, members, days, as_of)
-  require is_held_or_reported(week, members, days, monday, as_of)
+  require adds_week(before, after, week, roster, days)
+  require is_held_or_reported(week, roster, days, monday)
   require every each in no_room { each.week < monday }
 
   claim every each in lines { each.week <= monday }
-  claim shows_week(after, lines, members, calendar, monday, as_of)
+  claim shows_week(after, lines, roster, monday)
   claim every other: Date {
-    if shows_week(before, no_room, members, calendar, other, as_of) {
-      shows_week(after, lines, members, calendar, other, as_of)
-    }
+    if shows_week(before, no_room, roster, other) { shows_week(after, lines, roster, other) }
   }
 
-  prove every at, member in members {
+  prove every at, member in roster.members {
     shown_in(after[at].holds, lines, member.name, monday)
-        == time_to_hold(member, days, monday, as_of)
+        == time_to_hold(member, days, monday, roster.as_of)
       and every other: Date {
         other == monday
           or shown_in(after[at].holds, lines, member.name, other)
@@ -300,24 +279,22 @@ proof fn listed_weeks_stay_shown(
   after: [Schedule],
   no_room: [NoRoom],
   kept: [NoRoom],
-  members: [Member],
-  calendar: Calendar,
-  shortest: Int,
-  as_of: Date,
+  roster: Roster,
   last_week: Date,
 ) {
-  require before.size == members.size and after.size == members.size
+  require before.size == roster.members.size and after.size == roster.members.size
   require every at, schedule in before {
     keeps_early_weeks(schedule, after[at], last_week)
-      and (members[at].deadline.monday() <= last_week or not is_behind(schedule, shortest))
+      and (roster.members[at].deadline.monday() <= last_week
+        or not is_behind(schedule, roster.district.shortest_make_up))
       and every each in schedule.make_ups { each.date.monday() <= last_week }
   }
 
   require kept == no_room.filter(each => each.week <= last_week)
-  require shows_all_regular_time(before, no_room, members, calendar, shortest, as_of)
-  claim shows_all_regular_time(after, kept, members, calendar, shortest, as_of)
+  require shows_all_regular_time(before, no_room, roster)
+  claim shows_all_regular_time(after, kept, roster)
 
-  prove every at, member in members {
+  prove every at, member in roster.members {
     every week: Date {
       week > last_week
         or shown_in(after[at].holds, kept, member.name, week)
@@ -328,8 +305,8 @@ proof fn listed_weeks_stay_shown(
   }
 
   prove every week: Date {
-    if week <= last_week and shows_week(before, no_room, members, calendar, week, as_of) {
-      shows_week(after, kept, members, calendar, week, as_of)
+    if week <= last_week and shows_week(before, no_room, roster, week) {
+      shows_week(after, kept, roster, week)
     }
   }
 }
