@@ -73,10 +73,8 @@ pub fn recalculate_caseload(caseload: Caseload) -> CaseloadStatement fails Casel
   // Each student is credited and owed what they would be alone.
   claim if succeeds {
     result.students.size == caseload.students.size and every at, each in result.students {
-      alone = recalculate(caseload.case_of(caseload.students[at]))
-      each.balances == alone.balances
-        and each.ledger == alone.ledger
-        and each.schedule.owed == alone.schedule.owed
+      case = caseload.case_of(caseload.students[at])
+      if recalculate(case) returns alone { is_as_alone(each, alone) }
     }
   }
 
@@ -87,7 +85,10 @@ pub fn recalculate_caseload(caseload: Caseload) -> CaseloadStatement fails Casel
   }
 
   check_caseload(caseload)
-  accounts = caseload.students.map(student => account_of(caseload.case_of(student)))
+  accounts = List.filled_by(caseload.students.size, at => {
+    account_of(caseload.case_of(caseload.students[at]))
+  })
+
   owed = accounts.map(each => each.owed)
   together = fit(owed, caseload_roster(caseload))
   no_room_by_name = together.no_room.group_by(each => each.student)
@@ -97,6 +98,18 @@ pub fn recalculate_caseload(caseload: Caseload) -> CaseloadStatement fails Casel
     schedule: together.schedules[at],
     no_room: no_room_by_name.get(caseload.students[at].name) else [],
   })
+
+  prove every at, each in students {
+    case = caseload.case_of(caseload.students[at])
+    is_of_account(each, account_of(case)) and is_acceptable(case)
+  }
+
+  prove every at, each in students {
+    case = caseload.case_of(caseload.students[at])
+    if recalculate(case) returns alone { is_as_alone(each, alone) }
+  } by {
+    one_account_is_as_alone(each, caseload.case_of(caseload.students[at]))
+  }
 
   prove identical(students.map(each => each.schedule), together.schedules)
   CaseloadStatement { students, no_room: together.no_room }
@@ -153,9 +166,21 @@ pub type Schedule = schedule.Schedule
 pub type NoRoom = schedule.NoRoom
 
 spec fn is_of_account(statement: Statement, account: Account) -> Bool {
-  statement.balances == account.balances
-    and statement.ledger == account.ledger
-    and statement.schedule.owed == account.owed
+  identical(statement.balances, account.balances)
+    and identical(statement.ledger, account.ledger)
+    and identical(statement.schedule.owed, account.owed)
+}
+
+spec fn is_as_alone(statement: Statement, alone: Statement) -> Bool {
+  opaque
+  statement.balances == alone.balances
+    and statement.ledger == alone.ledger
+    and statement.schedule.owed == alone.schedule.owed
+}
+
+proof fn one_account_is_as_alone(statement: Statement, case: Case) {
+  require is_of_account(statement, account_of(case))
+  claim if recalculate(case) returns alone { is_as_alone(statement, alone) }
 }
 
 // Whatever a case's date is, it's owed what it would be with none.

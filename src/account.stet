@@ -1,7 +1,7 @@
 // What a student has been credited and is owed, before anything is scheduled.
 import time { Date }
 import ./balances { Balance, adds_up, balance, still_owed }
-import ./calendar { days_of_week }
+import ./calendar { days_of_week, school_days_are_in_their_weeks }
 import ./case { Case, is_acceptable, is_under_a_plan }
 import ./crediting { credit, is_fully_credited, open_if_attended }
 import ./ledger { Ledger }
@@ -57,6 +57,7 @@ pub fn account_of(case: Case) -> Account {
   claim has_the_debts(result.owed, result.balances)
   claim every _, minutes in result.owed { minutes >= 0 }
 
+  proof school_days_are_in_their_weeks(case.calendar)
   ledger = credit(case.plans, case.calendar, case.log, case.district, case.as_of)
   balances = case.plans.services().map(service => balance(ledger, service))
   owed = Map.of(balances, each => (each.service, each.owed))

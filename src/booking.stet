@@ -74,7 +74,7 @@ fn Schedule.top_up(edit self, service: Service, shortest: Int) {
   proved require shortest >= 1
     and are_long_enough(@make_ups, shortest)
     and @can_add_session(service, shortest)
-  claim @owed == old @owed and @make_ups.size == (old @make_ups).size
+  claim identical(@owed, old @owed) and @make_ups.size == (old @make_ups).size
   claim only_shortened(old @make_ups, @make_ups) and @holds == old @holds
   claim are_long_enough(@make_ups, shortest)
     and @unscheduled_of(service) == max((old self).unscheduled_of(service), shortest)

@@ -2,7 +2,7 @@
 part lemmas/crediting
 
 import time { Date }
-import ./calendar { Calendar, days_of_week, mondays_keep_order }
+import ./calendar { Calendar, days_of_week, mondays_keep_order, school_days_are_in_their_weeks }
 import ./district { District, Rate }
 import ./ledger {
   Ledger, at_hand, could_count, follows, is_exhausted, leaves_owed, stays_exhausted, unmet,
@@ -121,6 +121,7 @@ pub fn credit(
   this_week = week_in_progress(calendar, as_of)
   spare = in_order.filter(at => log[at].is_make_up or log[at].date.monday() != this_week)
 
+  proof school_days_are_in_their_weeks(calendar)
   prove every at in 0..log.size { in_order.has(at) }
   prove every at, session in log {
     if session.outcome != :delivered and may_count(session, plans, calendar, as_of) {
@@ -217,10 +218,24 @@ fn is_required_day(date: Date, plans: Plans, calendar: Calendar) -> Bool {
 
 // The Monday of the first week that isn't over.
 pub fn week_in_progress(calendar: Calendar, as_of: Date) -> Date? {
-  first = max(as_of.day_number() + 1, calendar.first_day.day_number())
-  for number in first..calendar.last_day.day_number() + 1 {
+  first_school_day_after(calendar, as_of)?.monday()
+}
+
+// A calendar may run for centuries, so this doesn't list its days.
+fn first_school_day_after(calendar: Calendar, as_of: Date) -> Date? {
+  claim if result is some(first) { first > as_of and calendar.is_school_day(first) }
+  claim every date: Date {
+    if date > as_of and calendar.is_school_day(date) { result is some(first) and first <= date }
+  }
+
+  start = max(as_of.day_number() + 1, calendar.first_day.day_number())
+  for number in start..calendar.last_day.day_number() + 1 {
+    invariant every day: Date {
+      day <= as_of or day.day_number() >= number or not calendar.is_school_day(day)
+    }
+
     date = Date.from_day_number(number)
-    if calendar.is_school_day(date) { return date.monday() }
+    if calendar.is_school_day(date) { return date }
   }
 
   none

@@ -1,11 +1,16 @@
 // Holds a week's free time for the regular sessions that the timetable doesn't have.
+part lemmas/holding
+
 import time { Date }
 import ./calendar { are_in_order }
 import ./roster { Member, Roster }
 import ./schedule { Hold, NoRoom, avoids, held, holds_are_in_order, precedes }
 import ./schedule_rules { time_to_hold, unheld_in }
 import ./sessions { Span }
-import ./timetable { are_apart, is_all_free, uncovered }
+import ./timetable { Timetable, are_apart, is_all_free, is_free, uncovered }
+import ./lemmas/using_room {
+  are_left_by, begin_openings, is_held, long_openings_are_all_room, opening_begins, take_all_room,
+}
 
 // An opening that's too short for a make-up can still have a regular session, if it's this long.
 const shortest_regular_opening = 15
@@ -35,10 +40,47 @@ pub type Openings = List<List<Span>>
 
 // Takes held time out of the openings on these days.
 fn cut_out(edit openings: Openings, days: [Date], holds: [Hold]) {
+  proved require openings.size == days.size and every day in openings { are_apart(day) }
+  claim are_cut(old openings, openings, days, holds)
+
   if holds.is_empty() { return }
   for at, date in days {
+    invariant openings.size == days.size and every day in 0..days.size {
+      if day < at {
+        is_cut((old openings)[day], openings[day], days[day], holds)
+      } else {
+        openings[day] == (old openings)[day]
+      }
+    }
+
     times = holds.filter_map(hold => if hold.date == date { hold.time } else { none })
+    prove every minute in 0..24 * 60 {
+      is_held(holds, date, minute) == any time in times { time.start <= minute < time.end }
+    }
+
     if not times.is_empty() { openings[at] = uncovered(openings[at], times) }
+    prove is_cut((old openings)[at], openings[at], date, holds)
+  }
+}
+
+fn cut_out_of_all(edit everyone: List<Openings>, days: [Date], holds: [Hold]) {
+  proved require every openings in everyone {
+    openings.size == days.size and every day in openings { are_apart(day) }
+  }
+
+  claim everyone.size == (old everyone).size
+  claim every at, openings in everyone { are_cut((old everyone)[at], openings, days, holds) }
+
+  for at in 0..everyone.size {
+    invariant everyone.size == (old everyone).size and every i, openings in everyone {
+      if i < at {
+        are_cut((old everyone)[i], openings, days, holds)
+      } else {
+        openings == (old everyone)[i]
+      }
+    }
+
+    cut_out(edit everyone[at], days, holds)
   }
 }
 
@@ -47,48 +89,6 @@ pub data HeldWeek {
   taken: List<Hold> = [],        // All of those together.
   no_room: List<NoRoom> = [],
   openings: List<Openings> = [],  // What's left for each student's make-ups, if all was held.
-}
-
-// The holds are in the student's free time on days that are to come, and no more than they lack.
-pub spec fn are_holds_for(
-  holds: [Hold],
-  member: Member,
-  days: [Date],
-  monday: Date,
-  as_of: Date,
-) -> Bool {
-  holds_are_in_order(holds)
-    and held(holds) <= time_to_hold(member, days, monday, as_of)
-    and every each in holds {
-      days.has(each.date)
-        and each.date > as_of
-        and is_all_free(member.timetable, each.date, each.time)
-    }
-}
-
-// Everyone's holds are among those that are taken, and no two students hold the same minute.
-pub spec fn holds_each_minute_once(week: HeldWeek) -> Bool {
-  every j, holds in week.holds {
-    every each in holds {
-      week.taken.has(each) and every i in 0..j { avoids(week.holds[i], each.date, each.time) }
-    }
-  }
-}
-
-// Just what each student lacks is either held or in a line about no room, which goes by their name.
-pub spec fn is_held_or_reported(
-  week: HeldWeek,
-  roster: Roster,
-  days: [Date],
-  monday: Date,
-) -> Bool {
-  opaque
-  week.holds.size == roster.members.size
-    and (every each in week.no_room { each.week == monday })
-    and every at, member in roster.members {
-      held(week.holds[at]) + unheld_in(week.no_room, member.name, monday)
-        == time_to_hold(member, days, monday, roster.as_of)
-    }
 }
 
 // Holds time for each student in turn, in the week that has these school days.
@@ -105,6 +105,25 @@ pub fn hold_week(roster: Roster, days: [Date]) -> HeldWeek {
     held(holds) == time_to_hold(roster.members[at], days, days[0].monday(), roster.as_of)
   }
 
+  spec to_come = days.filter(date => date > roster.as_of)
+  claim if result.no_room.is_empty() {
+    result.openings.size == roster.members.size and every at, member in roster.members {
+      are_around(result.openings[at], member, to_come, result.taken)
+    }
+  }
+
+  claim if roster.members.size == 1 {
+    result.taken == result.holds[0]
+      and is_held_alone(
+        result.taken,
+        result.no_room.is_empty(),
+        roster.members[0],
+        to_come,
+        roster.district.shortest_make_up,
+      )
+  }
+
+  shortest = roster.district.shortest_make_up
   monday = days[0].monday()
   days_left = days.filter(date => date > roster.as_of)
   var week = HeldWeek {}
@@ -128,11 +147,43 @@ pub fn hold_week(roster: Roster, days: [Date]) -> HeldWeek {
         }
     }
 
+    invariant week.openings.size == done and every at, each in week.openings {
+      are_openings_for(each, roster.members[at], days_left, week.taken)
+    }
+
+    invariant done != 0 or week.taken.is_empty()
+    invariant done != 1
+      or (week.taken == week.holds[0]
+        and is_held_alone(
+          week.taken,
+          week.no_room.is_empty(),
+          roster.members[0],
+          days_left,
+          shortest,
+        ))
+
     needed = minutes_to_hold(member, days, monday, roster.as_of)
     var openings = days_left.map(date => member.timetable.openings(date))
+    spec free = openings
     cut_out(edit openings, days_left, week.taken)
-    holds = hold_in(days_left, openings, needed, roster.district.shortest_make_up)
+    proof week_is_cut(free, openings, member, days_left, week.taken)
+    holds = hold_in(days_left, openings, needed, shortest)
     minutes = needed - holds.sum(hold => hold.time.minutes())
+    prove if done == 0 {
+      is_held_alone(holds, minutes == 0, member, days_left, shortest)
+    } by {
+      first_is_held_alone(holds, minutes == 0, openings, member, days_left, shortest)
+    }
+
+    prove are_holds_for(holds, member, days, monday, roster.as_of)
+    prove every each in holds { avoids(week.taken, each.date, each.time) }
+    proof more_is_taken(openings, member, days_left, week.taken, holds)
+    prove every at, each in week.openings {
+      are_openings_for(each, roster.members[at], days_left, week.taken + holds)
+    } by {
+      more_is_taken(each, roster.members[at], days_left, week.taken, holds)
+    }
+
     if minutes > 0 {
       week.no_room.push(NoRoom { week: monday, student: member.name, minutes })
     }
@@ -143,7 +194,13 @@ pub fn hold_week(roster: Roster, days: [Date]) -> HeldWeek {
   }
 
   if week.no_room.is_empty() {
-    for at in 0..roster.members.size { cut_out(edit week.openings[at], days_left, week.taken) }
+    spec uncut = week.openings
+    cut_out_of_all(edit week.openings, days_left, week.taken)
+    prove every at, member in roster.members {
+      are_around(week.openings[at], member, days_left, week.taken)
+    } by {
+      week_is_cut(uncut[at], week.openings[at], member, days_left, week.taken)
+    }
   }
 
   week
@@ -172,44 +229,72 @@ fn ToHold.take_for(edit self, opening: Span, shortest: Int) -> Size {
   in_short + in_long
 }
 
-spec fn is_in_an_opening(hold: Hold, days: [Date], openings: [List<Span>]) -> Bool {
-  any at in 0..min(days.size, openings.size) {
-    hold.date == days[at]
-      and any span in openings[at] { span.start <= hold.time.start and hold.time.end <= span.end }
-  }
-}
-
-// Holds up to `needed` minutes of each day's openings.
+// Holds up to `needed` minutes of the days' openings, each from its start.
 fn hold_in(days: [Date], openings: [List<Span>], needed: Size, shortest: Int) -> List<Hold> {
   proved require openings.size == days.size and are_in_order(days)
   proved require every day in openings { are_apart(day) }
   claim holds_are_in_order(result) and held(result) <= needed
-  claim every each in result { is_in_an_opening(each, days, openings) }
+  claim every each in result { starts_an_opening(each, days, openings) }
+  claim held(result) == needed
+    or every at, date in days { has_long_openings(result, date, openings[at], shortest) }
 
   regular_only = openings.sum(day => day.sum(opening => regular_only_minutes(opening, shortest)))
   var to_hold = ToHold.new(needed, regular_only), holds = List<Hold>()
+  spec in_short = to_hold.in_short
   for at, date in days {
-    invariant holds_are_in_order(holds)
-      and held(holds) + to_hold.in_short + to_hold.in_long == needed
-    invariant every each in holds { is_in_an_opening(each, days, openings) }
+    invariant holds_are_in_order(holds) and held(holds) + total(to_hold) == needed
+    invariant every each in holds { starts_an_opening(each, days, openings) }
     invariant at == days.size or every each in holds { each.date < days[at] }
-
-    for position, opening in openings[at] {
-      invariant holds_are_in_order(holds)
-        and held(holds) + to_hold.in_short + to_hold.in_long == needed
-      invariant every each in holds {
-        precedes(
-          each.date,
-          each.time.end,
-          date,
-          if position == 0 { 0 } else { openings[at][position - 1].end },
-        )
-      }
-
-      end = opening.start + to_hold.take_for(opening, shortest)
-      if end > opening.start { holds.push(Hold { date, time: Span { ..opening, end } }) }
+    invariant to_hold.in_short == max(
+      in_short
+        - openings[..at].sum(day => day.sum(opening => regular_only_minutes(opening, shortest))),
+      0,
+    )
+    invariant to_hold.in_long == 0 or every done in 0..at {
+      has_long_openings(holds, days[done], openings[done], shortest)
     }
+
+    hold_day(edit holds, date, openings[at], edit to_hold, shortest)
   }
 
   holds
+}
+
+// Adds one day's holds, and takes their minutes off `to_hold`.
+fn hold_day(
+  edit holds: List<Hold>,
+  date: Date,
+  openings: [Span],
+  edit to_hold: ToHold,
+  shortest: Int,
+) {
+  proved require are_apart(openings) and holds_are_in_order(holds)
+  proved require every each in holds { each.date < date }
+  claim holds_are_in_order(holds) and (old holds).is_prefix_of(holds)
+  claim every each in holds { (old holds).has(each) or starts_one_of(each, date, openings) }
+  claim held(holds) + total(to_hold) == held(old holds) + total(old to_hold)
+  claim to_hold.in_short == max(
+    (old to_hold).in_short - openings.sum(opening => regular_only_minutes(opening, shortest)),
+    0,
+  )
+  claim to_hold.in_long <= (old to_hold).in_long
+  claim to_hold.in_long == 0 or has_long_openings(holds, date, openings, shortest)
+
+  for at, opening in openings {
+    invariant holds_are_in_order(holds) and (old holds).is_prefix_of(holds)
+    invariant held(holds) + total(to_hold) == held(old holds) + total(old to_hold)
+    invariant every each in holds {
+      precedes(each.date, each.time.end, date, if at == 0 { 0 } else { openings[at - 1].end })
+    }
+
+    invariant to_hold.in_short == max(
+      (old to_hold).in_short
+        - openings[..at].sum(opening => regular_only_minutes(opening, shortest)),
+      0,
+    )
+    invariant to_hold.in_long == 0 or has_long_openings(holds, date, openings[..at], shortest)
+
+    end = opening.start + to_hold.take_for(opening, shortest)
+    if end > opening.start { holds.push(Hold { date, time: Span { ..opening, end } }) }
+  }
 }

@@ -10,7 +10,7 @@ import ./outlines { Outline, outline, outlines }
 import ../owed { recalculate, recalculate_caseload }
 import ./plans { Plans, Service }
 import ./sessions { Outcome, Session }
-import ./timetable { Period, Timetable }
+import ./timetable { Period }
 
 // Last week's hour is owed. It's Tuesday of the last week, whose only free hour is on Thursday.
 fn on_tuesday(take log: List<Session>) -> Case {

@@ -127,12 +127,15 @@ internal fn Schedule.add_holds(edit self, holds: [Hold]) {
 // Looking for a longer opening holds time in each week on the way. After the last make-up's week,
 // there's nothing to keep that time from.
 internal fn Schedule.drop_late_holds(edit self, last_week: Date) {
-  claim @owed == old @owed and @unscheduled == old @unscheduled and @make_ups == old @make_ups
+  claim identical(@owed, old @owed)
+    and @unscheduled == old @unscheduled
+    and @make_ups == old @make_ups
   claim every each in @holds {
     (old @holds).has(each)
       and held_in(@holds, each.date.monday()) == held_in(old @holds, each.date.monday())
   }
 
+  claim every each in old @holds { each.date.monday() > last_week or @holds.has(each) }
   claim every week: Date {
     week > last_week or held_in(@holds, week) == held_in(old @holds, week)
   }

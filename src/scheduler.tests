@@ -2,7 +2,6 @@ import random
 import ./calendar { Calendar }
 import ./case { Case }
 import ./generated/cases { after }
-import ./district { District }
 import ./fixtures {
   ana_on_fridays, caseload_of, date_of, group_reading, individual_reading, january_case, november,
   period, plan, regular, term,

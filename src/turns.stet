@@ -4,17 +4,22 @@ part lemmas/turns
 import time { Date }
 import ./district { District }
 import ./schedule {
-  MakeUp, Schedule, are_long_enough, avoids, booked_on, gains, is_within, make_ups_end_by,
-  was_booked,
+  MakeUp, Schedule, are_long_enough, avoids, booked_on, gains, is_behind, is_within,
+  make_ups_end_by, was_booked,
 }
-import ./schedule_rules { keeps_limits, make_ups_never_clash }
+import ./schedule_rules { is_taken, keeps_limits, make_ups_never_clash }
 import ./sessions { ClockTime, Span }
+import ./timetable { are_apart }
+import ./lemmas/using_room { are_used_until, is_used_up, only_adds, stay_taken }
 
 // All that's new in `after` is make-ups in these openings.
 pub spec fn books_in(before: Schedule, after: Schedule, date: Date, openings: [Span]) -> Bool {
-  after.owed == before.owed and after.holds == before.holds and every each in after.make_ups {
-    was_booked(before.make_ups, each) or any opening in openings { is_within(each, date, opening) }
-  }
+  identical(after.owed, before.owed)
+    and after.holds == before.holds
+    and every each in after.make_ups {
+      was_booked(before.make_ups, each)
+        or any opening in openings { is_within(each, date, opening) }
+    }
 }
 
 // When a student is free on the day, and how many more minutes the daily limit allows them.
@@ -22,6 +27,14 @@ data Availability { openings: [Span], allowance: Int }
 
 // All the time that a make-up could take, if it began at `start`. That's at least `shortest`.
 fn Availability.room_at(self, start: ClockTime, shortest: Int) -> Span? {
+  proved require are_apart(@openings) and shortest >= 1
+  claim if result is some(room) {
+    is_room(room, self, start, shortest)
+  } else {
+    has_no_room(self, start, shortest)
+  }
+
+  prove @openings.is_partitioned(each => each.end <= start)
   opening = try @openings.get(@openings.partition_point(each => each.end <= start))
   end = min(opening.end, start + @allowance)
   if start < opening.start or end - start < shortest { none } else { Span { start, end } }
@@ -45,6 +58,12 @@ pub fn take_turns(
       and books_in((old schedules)[at], each, date, openings[at])
   }
 
+  // A student who's alone and stays behind has had all that the day can give.
+  claim if schedules.size == 1 and is_behind(schedules[0], district.shortest_make_up) {
+    only_adds((old schedules)[0], schedules[0], district.shortest_make_up)
+      and is_used_up(schedules[0], date, openings[0], district)
+  }
+
   shortest = district.shortest_make_up
   allowance = district.most_make_up_per_day
   var available = openings.map(each => Availability { openings: each, allowance })
@@ -55,11 +74,39 @@ pub fn take_turns(
       is_under_way((old schedules)[at], each, available[at], date, start, district)
     }
 
+    invariant available.size == schedules.size
+      and every at, each in available { each.openings == openings[at] }
+    invariant if schedules.size == 1 and is_behind(schedules[0], shortest) {
+      has_used_the_day((old schedules)[0], schedules[0], available[0], date, start, district)
+    }
+
     spec before = schedules
     spec had = available
     make_up = give_turn(edit schedules, edit available, date, start, shortest) else {
       // Rooms only shrink as an opening passes, so nobody can begin until another one does.
-      start = next_opening(openings, start) else return
+      next = next_opening(openings, start)
+      prove if schedules.size == 1 and is_behind(schedules[0], shortest) {
+        has_used_the_day(
+          (old schedules)[0],
+          schedules[0],
+          available[0],
+          date,
+          if next is some(minute) { minute } else { 24 * 60 },
+          district,
+        )
+      } by {
+        wait_uses_the_day(
+          (old schedules)[0],
+          schedules[0],
+          available[0],
+          date,
+          start,
+          if next is some(minute) { minute } else { 24 * 60 },
+          district,
+        )
+      }
+
+      start = next else return
       continue
     }
 
@@ -69,15 +116,50 @@ pub fn take_turns(
       day_goes_on((old schedules)[at], before[at], each, had[at], available[at], make_up, district)
     }
 
+    prove if schedules.size == 1 and is_behind(schedules[0], shortest) {
+      has_used_the_day(
+        (old schedules)[0],
+        schedules[0],
+        available[0],
+        date,
+        make_up.time.end,
+        district,
+      )
+    } by {
+      turn_uses_the_day(
+        (old schedules)[0],
+        before[0],
+        schedules[0],
+        had[0],
+        available[0],
+        make_up,
+        district,
+      )
+    }
+
     start = make_up.time.end
   }
 }
 
 fn next_opening(openings: [[Span]], after: ClockTime) -> ClockTime? {
+  proved require every spans in openings { are_apart(spans) }
   claim if result is some(start) { start > after }
+  claim every spans in openings {
+    every each in spans {
+      each.start <= after or (result is some(start) and start <= each.start)
+    }
+  }
 
   var next: ClockTime? = none
-  for spans in openings {
+  for at, spans in openings {
+    invariant if next is some(start) { start > after }
+    invariant every done in openings[..at] {
+      every each in done {
+        each.start <= after or (next is some(start) and start <= each.start)
+      }
+    }
+
+    prove spans.is_partitioned(each => each.start <= after)
     opening = spans.get(spans.partition_point(each => each.start <= after)) else continue
     next = min(opening.start, next else opening.start)
   }
@@ -110,8 +192,18 @@ fn give_turn(
     identical(schedules, old schedules) and available == old available
   }
 
-  for (at, room) in offers_by_rank(schedules, available, start, shortest) {
+  claim if schedules.size == 1 and is_behind(schedules[0], shortest) {
+    is_behind((old schedules)[0], shortest)
+      and if result is some(make_up) {
+        joins((old schedules)[0], schedules[0], (old available)[0], available[0], make_up)
+      } else {
+        has_no_room(available[0], start, shortest)
+      }
+  }
+
+  for tried, (at, room) in offers_by_rank(schedules, available, start, shortest) {
     invariant identical(schedules, old schedules) and available == old available
+    invariant tried == 0 or schedules.size != 1 or not is_behind(schedules[0], shortest)
 
     make_up = schedules[at].book_next(date, room, shortest) else continue
     available[at].allowance -= make_up.time.minutes()
@@ -166,8 +258,22 @@ fn offers_by_rank(
   start: ClockTime,
   shortest: Int,
 ) -> List<(Size, Span)> {
+  proved require shortest >= 1 and every each in available { are_apart(each.openings) }
+  claim every offer in result {
+    offer.0 < available.size and is_room(offer.1, available[offer.0], start, shortest)
+  }
+
+  claim result.size > 0 or every each in available { has_no_room(each, start, shortest) }
+
   var offers = List<(Size, Span)>()
   for at, each in available {
+    invariant every offer in offers {
+      offer.0 < available.size and is_room(offer.1, available[offer.0], start, shortest)
+    }
+
+    invariant offers.size > 0
+      or every done in available[..at] { has_no_room(done, start, shortest) }
+
     if each.room_at(start, shortest) is some(room) { offers.push((at, room)) }
   }
 

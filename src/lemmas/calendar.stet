@@ -6,6 +6,19 @@ proof fn are_every_date(dates: [Date], first: Date, last: Date) {
   claim dates == every_date(first, last)
 }
 
+pub proof fn school_days_are_in_their_weeks(calendar: Calendar) {
+  claim every date: Date {
+    if calendar.is_school_day(date) { days_of_week(calendar, date.monday()).has(date) }
+  }
+
+  dates = every_date(calendar.first_day, calendar.last_day)
+  prove every date: Date {
+    if calendar.is_school_day(date) { days_that_meet(calendar).has(date) }
+  } by {
+    prove dates[date.day_number() - calendar.first_day.day_number()] == date
+  }
+}
+
 pub proof fn mondays_keep_order(a: Date, b: Date) {
   claim if a <= b { a.monday() <= b.monday() }
 }

@@ -24,7 +24,7 @@ pub spec fn was_booked(before: [MakeUp], make_up: MakeUp) -> Bool {
 
 // All that's new in `after` is this make-up.
 pub spec fn gains(before: Schedule, after: Schedule, make_up: MakeUp) -> Bool {
-  after.owed == before.owed
+  identical(after.owed, before.owed)
     and after.holds == before.holds
     and (every each in after.make_ups { was_booked(before.make_ups, each) or each == make_up })
     and every day: Date {

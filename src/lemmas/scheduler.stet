@@ -16,6 +16,26 @@ spec fn has_only_holds_on(schedule: Schedule, days: [Date], taken: [Hold]) -> Bo
   }
 }
 
+proof fn new_week_has_only_its_holds(
+  before: Schedule,
+  after: Schedule,
+  added: [Hold],
+  taken: [Hold],
+  days: [Date],
+  monday: Date,
+) {
+  require is_before_week(before, monday) and every date in days { date.monday() == monday }
+  require after.make_ups == before.make_ups and after.holds == before.holds + added
+  require every each in added { taken.has(each) }
+  claim has_only_holds_on(after, days, taken)
+
+  prove every date in days {
+    every each in before.make_ups { each.date < date }
+  } by {
+    mondays_keep_order(date, each.date)
+  }
+}
+
 // All that's new in `after` is make-ups on these days, in time, and in free time that isn't
 // `taken`.
 spec fn books_around(
@@ -25,13 +45,15 @@ spec fn books_around(
   member: Member,
   taken: [Hold],
 ) -> Bool {
-  after.owed == before.owed and after.holds == before.holds and every each in after.make_ups {
-    was_booked(before.make_ups, each)
-      or (days.has(each.date)
-        and each.date <= member.deadline
-        and is_all_free(member.timetable, each.date, each.time)
-        and avoids(taken, each.date, each.time))
-  }
+  identical(after.owed, before.owed)
+    and after.holds == before.holds
+    and every each in after.make_ups {
+      was_booked(before.make_ups, each)
+        or (days.has(each.date)
+          and each.date <= member.deadline
+          and is_all_free(member.timetable, each.date, each.time)
+          and avoids(taken, each.date, each.time))
+    }
 }
 
 proof fn day_books_around(
@@ -183,8 +205,9 @@ proof fn week_leaves_room_for_all(
 ) {
   require days.size > 0 and days == days_of_week(roster.calendar, days[0].monday())
   require adds_week(before, after, week, roster, days)
-  require leaves_room_for_all(before, roster)
+  require leaves_room_for_all(before, roster) and holds_no_more_than_needed(before, roster)
   claim leaves_room_for_all(after, roster)
+  claim holds_no_more_than_needed(after, roster)
 
   monday = days[0].monday()
   prove every at, each in after {
@@ -198,9 +221,12 @@ proof fn week_leaves_room_for_all(
 
 // All that's changed is that some holds are gone, from weeks in which nobody has a make-up.
 spec fn only_drops_holds(before: Schedule, after: Schedule, everyone: [Schedule]) -> Bool {
-  after.owed == before.owed
+  identical(after.owed, before.owed)
     and after.make_ups == before.make_ups
-    and (every each in after.holds { before.holds.has(each) })
+    and (every each in after.holds {
+      before.holds.has(each)
+        and held_in(after.holds, each.date.monday()) == held_in(before.holds, each.date.monday())
+    })
     and every anyone in everyone {
       every each in anyone.make_ups {
         held_in(after.holds, each.date.monday()) == held_in(before.holds, each.date.monday())
@@ -215,6 +241,7 @@ proof fn dropping_keeps_the_rules(before: [Schedule], after: [Schedule], roster:
   claim if holds_end_with_deadlines(before, roster) { holds_end_with_deadlines(after, roster) }
   claim if all_are_allowed(before, roster) { all_are_allowed(after, roster) }
 
+  claim if holds_no_more_than_needed(before, roster) { holds_no_more_than_needed(after, roster) }
   claim if make_ups_never_clash(before) { make_ups_never_clash(after) }
   claim if holds_never_clash(before) { holds_never_clash(after) } by {
     prove every i, first in after {
@@ -268,6 +295,7 @@ proof fn week_is_shown_for_all(
 spec fn keeps_early_weeks(before: Schedule, after: Schedule, last_week: Date) -> Bool {
   after.make_ups == before.make_ups
     and after.unscheduled == before.unscheduled
+    and (every each in before.holds { each.date.monday() > last_week or after.holds.has(each) })
     and every week: Date {
       week > last_week or held_in(after.holds, week) == held_in(before.holds, week)
     }
@@ -362,4 +390,125 @@ proof fn early_weeks_stay_shown(
       or shown_in(kept_holds, kept_no_room, student, week)
         == shown_in(holds, no_room, student, week)
   }
+}
+
+spec fn is_alone_and_behind(schedules: [Schedule], roster: Roster) -> Bool {
+  schedules.size == 1
+    and roster.members.size == 1
+    and is_behind(schedules[0], roster.district.shortest_make_up)
+}
+
+// Each of these days has given all that it can, or is after the deadline.
+spec fn are_used_up(
+  schedule: Schedule,
+  days: [Date],
+  openings: [List<Span>],
+  member: Member,
+  district: District,
+) -> Bool {
+  days.size <= openings.size and every at, date in days {
+    date > member.deadline or is_used_up(schedule, date, openings[at], district)
+  }
+}
+
+proof fn days_stay_used_up(
+  before: Schedule,
+  after: Schedule,
+  days: [Date],
+  openings: [List<Span>],
+  member: Member,
+  district: District,
+) {
+  require only_adds(before, after, district.shortest_make_up)
+    and are_used_up(before, days, openings, member, district)
+  claim are_used_up(after, days, openings, member, district)
+
+  prove every at, date in days {
+    if date <= member.deadline { is_used_up(after, date, openings[at], district) }
+  } by {
+    stays_used_up(before, after, date, openings[at], district)
+  }
+}
+
+// Either held time takes all of the week's room, or make-ups take what it leaves.
+proof fn week_is_full(
+  schedule: Schedule,
+  week: HeldWeek,
+  member: Member,
+  roster: Roster,
+  days: [Date],
+  days_left: [Date],
+) {
+  spec has_room = week.no_room.is_empty()
+
+  require days_left == days.filter(date => date > roster.as_of)
+  require every each in week.taken { schedule.holds.has(each) }
+  require is_held_alone(week.taken, has_room, member, days_left, roster.district.shortest_make_up)
+  require if has_room {
+    week.openings.size == 1
+      and are_openings_for(week.openings[0], member, days_left, week.taken)
+      and are_used_up(schedule, days_left, week.openings[0], member, roster.district)
+  }
+
+  claim are_full(schedule, days, member, roster)
+
+  prove every at, date in days_left {
+    if date <= member.deadline { is_full(schedule, date, member.timetable, roster.district) }
+  } by {
+    if has_room {
+      used_up_day_is_full(
+        schedule,
+        date,
+        week.openings[0][at],
+        week.taken,
+        member.timetable,
+        roster.district,
+      )
+    } else {
+      held_day_is_full(schedule, date, week.taken, member.timetable, roster.district)
+    }
+  }
+}
+
+// A student who's behind keeps all the time that's held through their deadline.
+proof fn dropping_keeps_days_full(
+  before: Schedule,
+  after: Schedule,
+  member: Member,
+  roster: Roster,
+  last_week: Date,
+) {
+  require uses_all_room(before, member, roster) and keeps_early_weeks(before, after, last_week)
+  require member.deadline.monday() <= last_week
+    or not is_behind(before, roster.district.shortest_make_up)
+  claim uses_all_room(after, member, roster)
+
+  if not is_behind(before, roster.district.shortest_make_up) { return }
+  prove every date: Date {
+    if date <= member.deadline and is_full(before, date, member.timetable, roster.district) {
+      is_full(after, date, member.timetable, roster.district)
+    }
+  } by {
+    mondays_keep_order(date, member.deadline)
+    prove every minute in 0..24 * 60 {
+      if is_taken(before, date, minute) { is_taken(after, date, minute) }
+    }
+  }
+}
+
+proof fn full_weeks_use_all_room(
+  schedule: Schedule,
+  weeks: [List<Date>],
+  member: Member,
+  roster: Roster,
+) {
+  require every date: Date {
+    if roster.calendar.is_school_day(date) {
+      any week in weeks { week.has(date) }
+    }
+  }
+
+  require not is_behind(schedule, roster.district.shortest_make_up)
+    or every week in weeks { are_full(schedule, week, member, roster) }
+  claim uses_all_room(schedule, member, roster)
 }

@@ -3,6 +3,7 @@ part of turns
 // A make-up could be added from this minute on, in any of the openings.
 spec fn is_ready(schedule: Schedule, date: Date, minute: Int, openings: [Span]) -> Bool {
   make_ups_end_by(schedule, date, minute)
+    and are_apart(openings)
     and every opening in openings { avoids(schedule.holds, date, opening) }
 }
 
@@ -21,7 +22,7 @@ spec fn joins(
   now: Availability,
   make_up: MakeUp,
 ) -> Bool {
-  after.owed == before.owed
+  identical(after.owed, before.owed)
     and after.holds == before.holds
     and after.make_ups == before.make_ups + [make_up]
     and spends(had, now, make_up)
@@ -81,4 +82,69 @@ proof fn turn_makes_no_clash(before: [Schedule], after: [Schedule], leader: Int,
   }
 
   claim make_ups_never_clash(after)
+}
+
+// No make-up could begin at this minute.
+spec fn has_no_room(available: Availability, start: Int, shortest: Int) -> Bool {
+  available.allowance < shortest
+    or every each in available.openings { start < each.start or each.end - start < shortest }
+}
+
+// The room begins at `start`, is within one opening and the allowance, and is long enough.
+spec fn is_room(room: Span, available: Availability, start: Int, shortest: Int) -> Bool {
+  room.start == start
+    and shortest <= room.end - room.start <= available.allowance
+    and any each in available.openings { each.start <= start and room.end <= each.end }
+}
+
+// What's true between turns of a student who's alone and still behind.
+spec fn has_used_the_day(
+  first: Schedule,
+  schedule: Schedule,
+  available: Availability,
+  date: Date,
+  minute: Int,
+  district: District,
+) -> Bool {
+  opaque
+  shortest = district.shortest_make_up
+  only_adds(first, schedule, shortest)
+    and booked_on(schedule.make_ups, date) + available.allowance == district.most_make_up_per_day
+    and (available.allowance < shortest
+      or are_used_until(schedule, date, available.openings, shortest, minute))
+}
+
+proof fn turn_uses_the_day(
+  first: Schedule,
+  before: Schedule,
+  after: Schedule,
+  had: Availability,
+  now: Availability,
+  make_up: MakeUp,
+  district: District,
+) {
+  require has_used_the_day(first, before, had, make_up.date, make_up.time.start, district)
+  require joins(before, after, had, now, make_up)
+  claim has_used_the_day(first, after, now, make_up.date, make_up.time.end, district)
+
+  stay_taken(before, after, make_up.date)
+  prove every minute in make_up.time.start..make_up.time.end {
+    is_taken(after, make_up.date, minute)
+  }
+}
+
+// Nothing fits from `start` until another opening begins at `next`.
+proof fn wait_uses_the_day(
+  first: Schedule,
+  schedule: Schedule,
+  available: Availability,
+  date: Date,
+  start: Int,
+  next: Int,
+  district: District,
+) {
+  require has_used_the_day(first, schedule, available, date, start, district)
+  require has_no_room(available, start, district.shortest_make_up)
+  require every each in available.openings { each.start <= start or next <= each.start }
+  claim has_used_the_day(first, schedule, available, date, next, district)
 }
