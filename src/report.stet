@@ -4,7 +4,7 @@ import printf
 import time { Date }
 import unicode
 import ./balances { Balance }
-import ./caseload { Caseload }
+import ./caseload { Caseload, Student }
 import ./crediting { week_in_progress }
 import ./ledger { Entry, Ledger }
 import ../owed { Case, CaseloadStatement, Statement }
@@ -35,25 +35,57 @@ spec fn still_owed_line(total: Int) -> [u8] {
     + if total == 1 { " minute.\n" } else { " minutes.\n" }
 }
 
-pub fn text(case: Case, statement: Statement) -> Text {
-  claim result.ends_with(last_line_for(statement.schedule))
+// Whether a student's report stands alone. In a caseload, everyone's "no room" lines are listed
+// together, and not with each student.
+type Placing = alone | in_caseload
 
-  student_text(case, statement, statement.no_room)
+fn own_no_room(statement: Statement, placing: Placing) -> [NoRoom]? {
+  match placing {
+    :alone => statement.no_room[..]
+    :in_caseload => none
+  }
 }
 
-fn student_text(case: Case, statement: Statement, no_room: [NoRoom]) -> Text {
-  claim result.ends_with(last_line_for(statement.schedule))
+pub fn text(case: Case, statement: Statement, has_ledger: Bool = false) -> Text {
+  claim has_ledger or result.ends_with(last_line_for(statement.schedule))
 
-  [
+  student_text(case, statement, :alone, has_ledger)
+}
+
+// Each student's report, and then the teacher's part.
+pub fn caseload_text(
+  caseload: Caseload,
+  statement: CaseloadStatement,
+  has_ledger: Bool = false,
+) -> Text {
+  claim result.ends_with(last_line_for_all(statement.students))
+
+  var parts = List<Text>(), bookings = List<Booking>()
+  for at, each in statement.students {
+    student = caseload.students[at]
+    parts.push(student_text(caseload.case_of(student), each, :in_caseload, has_ledger))
+    bookings += bookings_of(student.name, each.schedule)
+  }
+
+  schedule = schedule_table(bookings, has_names: true) + no_room_lines(statement.no_room)
+  parts.push("The teacher's schedule\n" + schedule)
+  parts.push(student_totals(caseload.students, statement.students))
+  parts.join("\n")
+}
+
+fn student_text(case: Case, statement: Statement, placing: Placing, has_ledger: Bool) -> Text {
+  claim has_ledger or result.ends_with(last_line_for(statement.schedule))
+
+  schedule = statement.schedule
+  var parts: List<Text> = [
     heading(case, statement),
     balance_table(case, statement) + uncredited_notes(case, statement.ledger),
-    schedule_table(statement.schedule) + no_room_lines(no_room),
-    remainder_table(statement.schedule),
-  ].join("\n")
-}
-
-pub fn text_with_ledger(case: Case, statement: Statement) -> Text {
-  text(case, statement) + "\n" + ledger_text(statement.ledger)
+    schedule_table(bookings_of(case.student, schedule), has_names: false)
+      + no_room_lines(own_no_room(statement, placing) else []),
+    service_totals(schedule),
+  ]
+  if has_ledger { parts.push(ledger_text(statement.ledger)) }
+  parts.join("\n")
 }
 
 fn heading(case: Case, statement: Statement) -> Text {
@@ -157,82 +189,34 @@ const weekday_names = ["Mon", "Tue", "Wed", "Thu", "Fri", "Sat", "Sun"]
 
 fn day_text(date: Date) -> Text { "{weekday_names[date.weekday() - 1]} {date}" }
 
-const empty_schedule = "No make-up sessions are scheduled.\n"
+// A row of a schedule, which is a make-up or some held time.
+data Booking { date: Date, time: Span, student: Str, what: Text }
 
-// The date, time and description of each make-up and hold.
-fn bookings_of(schedule: Schedule) -> List<(Date, Span, Text)> {
-  schedule.make_ups.map(each => (each.date, each.time, "{each.service}"))
-    + schedule.holds.map(each => (each.date, each.time, Text("(none: kept for regular sessions)")))
+fn bookings_of(student: Str, schedule: Schedule) -> List<Booking> {
+  kept = "(none: kept for regular sessions)"
+  schedule.make_ups.map(each => Booking {
+    date: each.date,
+    time: each.time,
+    student,
+    what: "{each.service}",
+  }) + schedule.holds.map(each => Booking { date: each.date, time: each.time, student, what: kept })
 }
 
-fn schedule_table(schedule: Schedule) -> Text {
-  bookings = bookings_of(schedule)
-  if bookings.is_empty() { return empty_schedule }
-
-  var rows = List<List<Text>>()
-  for (date, time, what) in bookings.sorted_by(((date, time, _)) => (date, time.start)) {
-    rows.push([day_text(date), "{time}", "{time.minutes()}", what])
-  }
-
-  table_of("Day,Time,Minutes,Make-up session", rows, [:left, :left, :right])
-}
-
-fn remainder_table(schedule: Schedule) -> Text {
-  claim result.ends_with(last_line_for(schedule))
-
-  var rows = List<List<Text>>()
-  for service, owed in schedule.owed {
-    left = schedule.unscheduled_of(service)
-    rows.push(["{service}", "{owed}", "{owed - left}", "{left}"])
-  }
-
-  table_of("Service,Owed,Scheduled,Unscheduled", rows, [:left, :right, :right, :right])
-    + verdict(schedule.total_unscheduled())
-}
-
-fn verdict(left: Int) -> Text {
-  if left == 0 { return "Nothing is left to schedule.\n" }
-  "STILL OWED, with no session scheduled: {left.with_noun("minute", "minutes")}.\n"
-}
-
-// Each student's report, and then the teacher's part, which alone has the "no room" lines.
-pub fn caseload_text(caseload: Caseload, statement: CaseloadStatement, has_ledgers: Bool) -> Text {
-  claim result.ends_with(last_line_for_all(statement.students))
-
-  var parts = List<Text>()
-  for at, each in statement.students {
-    case = caseload.case_of(caseload.students[at])
-    parts.push(student_text(case, each, no_room: []))
-    if has_ledgers { parts.push(ledger_text(each.ledger)) }
-  }
-
-  names = caseload.students.map(student => student.name)
-  parts.push(
-    "The teacher's schedule\n"
-      + teacher_table(names, statement.students)
-      + no_room_lines(statement.no_room)
-  )
-  parts.push(student_totals(names, statement.students))
-  parts.join("\n")
-}
-
-fn teacher_table(names: [Text], statements: [Statement]) -> Text {
-  var bookings = List<(Date, Span, Text, Text)>()
-  for at, each in statements {
-    bookings += bookings_of(each.schedule)
-      .map(((date, time, what)) => (date, time, names[at], what))
-  }
-
-  if bookings.is_empty() { return empty_schedule }
+fn schedule_table(take bookings: List<Booking>, has_names: Bool) -> Text {
+  if bookings.is_empty() { return "No make-up sessions are scheduled.\n" }
 
   // The sort is stable, so students who share a make-up stay in the list's order.
-  bookings.sort_by(((date, time, _, _)) => (date, time.start))
+  bookings.sort_by(each => (each.date, each.time.start))
   var rows = List<List<Text>>()
-  for (date, time, name, what) in bookings {
-    rows.push([day_text(date), "{time}", "{time.minutes()}", name, what])
+  for each in take bookings {
+    Booking { date, time, student, what } = take each
+    var row: List<Text> = [day_text(date), "{time}", "{time.minutes()}", what]
+    if has_names { row.insert(3, student) }
+    rows.push(row)
   }
 
-  table_of("Day,Time,Minutes,Student,Make-up session", rows, [:left, :left, :right])
+  name = if has_names { "Student," } else { "" }
+  table_of("Day,Time,Minutes,{name}Make-up session", rows, [:left, :left, :right])
 }
 
 fn no_room_lines(no_room: [NoRoom]) -> Text { no_room.map(each => no_room_line(each)).join("") }
@@ -243,22 +227,51 @@ fn no_room_line(no_room: NoRoom) -> Text {
   "No make-ups in the week of {no_room.week}: no room for {minutes} of regular time for {name}\n"
 }
 
-fn student_totals(names: [Text], statements: [Statement]) -> Text {
+// The minutes that a service or a student is owed, and how many of them are left unscheduled.
+data Total { name: Text, owed: Int, left: Int }
+
+fn service_totals(schedule: Schedule) -> Text {
+  claim result.ends_with(last_line_for(schedule))
+
+  totals = schedule.owed.map((service, owed) => {
+    Total { name: "{service}", owed, left: schedule.unscheduled_of(service) }
+  })
+
+  totals_table("Service", totals) + verdict(schedule.total_unscheduled())
+}
+
+fn student_totals(students: [Student], statements: [Statement]) -> Text {
   claim result.ends_with(last_line_for_all(statements))
 
-  var rows = List<List<Text>>()
-  for at, each in statements {
-    owed = each.schedule.total_owed()
-    left = each.schedule.total_unscheduled()
-    rows.push([names[at], "{owed}", "{owed - left}", "{left}"])
-  }
+  totals = List.filled_by(statements.size, at => {
+    schedule = statements[at].schedule
+    Total {
+      name: students[at].name,
+      owed: schedule.total_owed(),
+      left: schedule.total_unscheduled(),
+    }
+  })
 
-  table_of("Student,Owed,Scheduled,Unscheduled", rows, [:left, :right, :right, :right])
+  totals_table("Student", totals)
     + verdict(statements.sum(each => each.schedule.total_unscheduled()))
 }
 
+fn totals_table(label: Str, totals: [Total]) -> Text {
+  var rows = List<List<Text>>()
+  for each in totals {
+    rows.push([each.name, "{each.owed}", "{each.owed - each.left}", "{each.left}"])
+  }
+
+  table_of("{label},Owed,Scheduled,Unscheduled", rows, [:left, :right, :right, :right])
+}
+
+fn verdict(left: Int) -> Text {
+  if left == 0 { return "Nothing is left to schedule.\n" }
+  "STILL OWED, with no session scheduled: {left.with_noun("minute", "minutes")}.\n"
+}
+
 // Shows how each week's minutes were accounted for, and from which sessions.
-pub fn ledger_text(ledger: Ledger) -> Text {
+fn ledger_text(ledger: Ledger) -> Text {
   var entries = List.filled(ledger.needs.size, List<Entry>())
   for entry in ledger.entries { entries[entry.need].push(entry) }
 
@@ -292,7 +305,7 @@ data Document {
   needs: List<Need>,
   entries: List<Entry>,
   unused: List<Int>,
-  no_room: List<NoRoom>?,  // A caseload leaves this out, and lists everyone's together.
+  no_room: List<NoRoom>?,  // If it's none, the JSON leaves it out.
 }
 
 data CaseloadDocument { students: List<Document>, no_room: List<NoRoom> }
@@ -301,18 +314,18 @@ Document is Json
 CaseloadDocument is Json
 
 pub fn json_text(case: Case, statement: Statement) -> Text {
-  json.pretty(json.encode(document_of(case, statement, statement.no_room))) + "\n"
+  json.pretty(json.encode(document_of(case, statement, :alone))) + "\n"
 }
 
 pub fn caseload_json_text(caseload: Caseload, statement: CaseloadStatement) -> Text {
   students = List.filled_by(statement.students.size, at => {
-    document_of(caseload.case_of(caseload.students[at]), statement.students[at], no_room: none)
+    document_of(caseload.case_of(caseload.students[at]), statement.students[at], :in_caseload)
   })
 
   json.pretty(json.encode(CaseloadDocument { students, no_room: statement.no_room })) + "\n"
 }
 
-fn document_of(case: Case, statement: Statement, take no_room: List<NoRoom>?) -> Document {
+fn document_of(case: Case, statement: Statement, placing: Placing) -> Document {
   Statement { balances, schedule, ledger, .. } = statement
   Document {
     student: case.student,
@@ -324,6 +337,6 @@ fn document_of(case: Case, statement: Statement, take no_room: List<NoRoom>?) ->
     needs: ledger.needs,
     entries: ledger.entries,
     unused: ledger.unused,
-    no_room,
+    no_room: own_no_room(statement, placing),
   }
 }

@@ -285,7 +285,7 @@ test "a name can't add a line of its own to the report" {
 }
 
 fn caseload_report(caseload: Caseload) -> Text {
-  caseload_text(caseload, recalculate_caseload(caseload), has_ledgers: false)
+  caseload_text(caseload, recalculate_caseload(caseload))
 }
 
 test "a caseload's report ends with the teacher's part" {

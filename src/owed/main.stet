@@ -25,10 +25,8 @@ fn run_case(input: [u8], options: Options) -> Text {
   statement = owed.recalculate(case)
   if options.json {
     report.json_text(case, statement)
-  } else if options.ledger {
-    report.text_with_ledger(case, statement)
   } else {
-    report.text(case, statement)
+    report.text(case, statement, has_ledger: options.ledger)
   }
 }
 
@@ -38,7 +36,7 @@ fn run_caseload(input: [u8], options: Options) -> Text {
   if options.json {
     report.caseload_json_text(caseload, statement)
   } else {
-    report.caseload_text(caseload, statement, has_ledgers: options.ledger)
+    report.caseload_text(caseload, statement, has_ledger: options.ledger)
   }
 }
 
