@@ -23,7 +23,7 @@ pub fn recalculate(case: Case) -> Statement fails Problem {
   // A case is refused for the reasons in `is_acceptable`, and for no other.
   claim succeeds == is_acceptable(case)
 
-  // The calendar is blamed only if nothing else is wrong, and for the first date that it lacks.
+  // The calendar is blamed only if nothing else is wrong, and for the first date it leaves out.
   claim if fails :calendar_too_short(first) { is_first_left_out(case, first) }
 
   // The ledger never draws twice on a minute of a session, so with this, never on one of the day.
@@ -107,11 +107,8 @@ pub fn recalculate_caseload(caseload: Caseload) -> CaseloadStatement fails Casel
   prove every at, each in students {
     case = caseload.case_of(caseload.students[at])
     if recalculate(case) returns alone { is_as_alone(each, alone) }
-  } by {
-    one_account_is_as_alone(each, caseload.case_of(caseload.students[at]))
   }
 
-  prove identical(students.map(each => each.schedule), together.schedules)
   CaseloadStatement { students, no_room: together.no_room }
 }
 
@@ -176,11 +173,6 @@ spec fn is_as_alone(statement: Statement, alone: Statement) -> Bool {
   statement.balances == alone.balances
     and statement.ledger == alone.ledger
     and statement.schedule.owed == alone.schedule.owed
-}
-
-proof fn one_account_is_as_alone(statement: Statement, case: Case) {
-  require is_of_account(statement, account_of(case))
-  claim if recalculate(case) returns alone { is_as_alone(statement, alone) }
 }
 
 // Whatever a case's date is, it's owed what it would be with none.

@@ -59,7 +59,6 @@ fn cut_out(edit openings: Openings, days: [Date], holds: [Hold]) {
     }
 
     if not times.is_empty() { openings[at] = uncovered(openings[at], times) }
-    prove is_cut((old openings)[at], openings[at], date, holds)
   }
 }
 
@@ -71,17 +70,7 @@ fn cut_out_of_all(edit everyone: List<Openings>, days: [Date], holds: [Hold]) {
   claim everyone.size == (old everyone).size
   claim every at, openings in everyone { are_cut((old everyone)[at], openings, days, holds) }
 
-  for at in 0..everyone.size {
-    invariant everyone.size == (old everyone).size and every i, openings in everyone {
-      if i < at {
-        are_cut((old everyone)[i], openings, days, holds)
-      } else {
-        openings == (old everyone)[i]
-      }
-    }
-
-    cut_out(edit everyone[at], days, holds)
-  }
+  for at in 0..everyone.size { cut_out(edit everyone[at], days, holds) }
 }
 
 pub data HeldWeek {
@@ -281,18 +270,9 @@ fn hold_day(
   claim to_hold.in_long == 0 or has_long_openings(holds, date, openings, shortest)
 
   for at, opening in openings {
-    invariant holds_are_in_order(holds) and (old holds).is_prefix_of(holds)
-    invariant held(holds) + total(to_hold) == held(old holds) + total(old to_hold)
     invariant every each in holds {
       precedes(each.date, each.time.end, date, if at == 0 { 0 } else { openings[at - 1].end })
     }
-
-    invariant to_hold.in_short == max(
-      (old to_hold).in_short
-        - openings[..at].sum(opening => regular_only_minutes(opening, shortest)),
-      0,
-    )
-    invariant to_hold.in_long == 0 or has_long_openings(holds, date, openings[..at], shortest)
 
     end = opening.start + to_hold.take_for(opening, shortest)
     if end > opening.start { holds.push(Hold { date, time: Span { ..opening, end } }) }

@@ -24,7 +24,7 @@ pub spec fn keeps_the_rules(schedules: [Schedule], no_room: [NoRoom], roster: Ro
 }
 
 // The make-ups are on school days after `as_of`, in time that's free.
-pub spec fn are_allowed(
+spec fn are_allowed(
   make_ups: [MakeUp],
   calendar: Calendar,
   timetable: Timetable,
@@ -38,7 +38,7 @@ pub spec fn are_allowed(
 }
 
 // The same is true of the holds.
-pub spec fn holds_are_allowed(
+spec fn holds_are_allowed(
   holds: [Hold],
   calendar: Calendar,
   timetable: Timetable,
@@ -61,7 +61,7 @@ pub spec fn all_are_allowed(schedules: [Schedule], roster: Roster) -> Bool {
 }
 
 // Two students' make-ups share no minute, unless they begin together and are of one group service.
-pub spec fn can_both_be_given(a: MakeUp, b: MakeUp) -> Bool {
+spec fn can_both_be_given(a: MakeUp, b: MakeUp) -> Bool {
   a.date != b.date
     or a.time.end <= b.time.start
     or b.time.end <= a.time.start
@@ -99,7 +99,7 @@ pub spec fn keeps_limits(make_ups: [MakeUp], district: District) -> Bool {
     and every date: Date { booked_on(make_ups, date) <= district.most_make_up_per_day }
 }
 
-pub spec fn meet_deadline(make_ups: [MakeUp], deadline: Date) -> Bool {
+spec fn meet_deadline(make_ups: [MakeUp], deadline: Date) -> Bool {
   every each in make_ups { each.date <= deadline }
 }
 
@@ -134,7 +134,7 @@ pub spec fn time_to_hold(member: Member, days: [Date], monday: Date, as_of: Date
   })
 }
 
-// In a week with anyone's make-up, every student has held just what their regular sessions lack.
+// In a week with anyone's make-up, every student has held all of their `time_to_hold`.
 pub spec fn leaves_room_for_all(schedules: [Schedule], roster: Roster) -> Bool {
   opaque
   schedules.size == roster.members.size and every anyone in schedules {
@@ -180,12 +180,12 @@ pub spec fn shown_in(holds: [Hold], no_room: [NoRoom], student: Str, monday: Dat
 
 // The student has a make-up in this week or a later one, or else has a session's worth unscheduled
 // and a date that isn't before this week.
-pub spec fn lists_week(schedule: Schedule, monday: Date, shortest: Int, deadline: Date) -> Bool {
+spec fn lists_week(schedule: Schedule, monday: Date, shortest: Int, deadline: Date) -> Bool {
   (any each in schedule.make_ups { monday <= each.date.monday() })
     or (monday <= deadline and is_behind(schedule, shortest))
 }
 
-// Every student has just what they lack in this week either held or in `no_room`.
+// Every student has just their `time_to_hold` in this week, either held or in `no_room`.
 pub spec fn shows_week(
   schedules: [Schedule],
   no_room: [NoRoom],

@@ -99,9 +99,7 @@ pub fn fit(owed: [Map<Service, Int>], roster: Roster) -> Fitted {
     every week in weeks { are_full(schedules[0], week, roster.members[0], roster) }
   }
 
-  prove if owed.size == 1 { uses_all_room(schedules[0], roster.members[0], roster) } by {
-    full_weeks_use_all_room(schedules[0], weeks, roster.members[0], roster)
-  }
+  prove if owed.size == 1 { uses_all_room(schedules[0], roster.members[0], roster) }
 
   if last_listed_week(schedules, roster) is some(last_week) {
     spec before = schedules

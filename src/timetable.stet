@@ -114,13 +114,13 @@ pub spec fn are_the_openings(spans: [Span], timetable: Timetable, date: Date) ->
 pub fn Timetable.openings(self, date: Date) -> List<Span> {
   claim are_the_openings(result, self, date)
 
-  free = @free_periods.filter(each => each.day.includes(date)).map(each => each.time)
+  free = times_on(@free_periods, date)
   regular = @regular_sessions.filter(each => each.day.includes(date)).map(each => each.time)
-  uncovered(free, regular + @commitments_on(date))
+  uncovered(free, regular + times_on(@commitments, date))
 }
 
-fn Timetable.commitments_on(self, date: Date) -> List<Span> {
-  @commitments.filter(each => each.day.includes(date)).map(each => each.time)
+fn times_on(periods: [Period], date: Date) -> List<Span> {
+  periods.filter_map(each => if each.day.includes(date) { each.time } else { none })
 }
 
 // The minutes of a service's regular sessions on some days. A minute that's listed twice counts
@@ -145,7 +145,7 @@ fn Timetable.regular_minutes_on(self, service: Service, date: Date) -> Int {
   others = @regular_sessions
     .filter(each => each.service != service and each.day.includes(date))
     .map(each => each.time)
-  covers = others + @commitments_on(date)
+  covers = others + times_on(@commitments, date)
   prove every minute in 0..24 * 60 {
     is_regular(self, service, date, minute) == is_exposed(minute, own, covers)
   }
@@ -169,21 +169,9 @@ fn exposed_minutes(spans: [Span], covers: [Span]) -> [Bool; 24 * 60] {
   claim every minute in 0..24 * 60 { result[minute] == is_exposed(minute, spans, covers) }
 
   var exposed = [false; 24 * 60]
-  for at, span in spans {
-    invariant every minute in 0..24 * 60 {
-      exposed[minute] == any each in spans[..at] { each.start <= minute < each.end }
-    }
+  for span in spans { exposed[span.start..span.end].fill(true) }
 
-    exposed[span.start..span.end].fill(true)
-  }
-
-  for at, cover in covers {
-    invariant every minute in 0..24 * 60 {
-      exposed[minute] == is_exposed(minute, spans, covers[..at])
-    }
-
-    exposed[cover.start..cover.end].fill(false)
-  }
+  for cover in covers { exposed[cover.start..cover.end].fill(false) }
 
   exposed
 }
@@ -209,15 +197,9 @@ pub fn uncovered(spans: [Span], covers: [Span]) -> List<Span> {
     if is_exposed(minute, spans, covers) { first <= minute < end }
   }
 
-  prove first <= end
   for minute in first..end {
     invariant are_apart(runs)
       and every run in runs { run.end <= minute and is_uncovered(run, spans, covers) }
-    invariant every done in 0..minute {
-      if is_exposed(done, spans, covers) {
-        any run in runs { run.start <= done < run.end }
-      }
-    }
 
     invariant runs.sum(run => run.end - run.start)
       == range_list(0, minute).count(done => is_exposed(done, spans, covers))

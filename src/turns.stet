@@ -1,4 +1,4 @@
-// Shares one day's free time among the make-ups of a caseload's students.
+// Shares one day's free time among the make-ups of the roster's students.
 part lemmas/turns
 
 import time { Date }
@@ -10,7 +10,7 @@ import ./schedule {
 import ./schedule_rules { is_taken, keeps_limits, make_ups_never_clash }
 import ./sessions { ClockTime, Span }
 import ./timetable { are_apart }
-import ./lemmas/using_room { are_used_until, is_used_up, only_adds, stay_taken }
+import ./lemmas/using_room { are_used_until, is_used_up, only_adds }
 
 // All that's new in `after` is make-ups in these openings.
 pub spec fn books_in(before: Schedule, after: Schedule, date: Date, openings: [Span]) -> Bool {
@@ -34,7 +34,6 @@ fn Availability.room_at(self, start: ClockTime, shortest: Int) -> Span? {
     has_no_room(self, start, shortest)
   }
 
-  prove @openings.is_partitioned(each => each.end <= start)
   opening = try @openings.get(@openings.partition_point(each => each.end <= start))
   end = min(opening.end, start + @allowance)
   if start < opening.start or end - start < shortest { none } else { Span { start, end } }
@@ -68,6 +67,7 @@ pub fn take_turns(
   allowance = district.most_make_up_per_day
   var available = openings.map(each => Availability { openings: each, allowance })
   var start: ClockTime = 0
+  spec first = schedules
 
   loop {
     invariant every at, each in schedules {
@@ -76,36 +76,15 @@ pub fn take_turns(
 
     invariant available.size == schedules.size
       and every at, each in available { each.openings == openings[at] }
-    invariant if schedules.size == 1 and is_behind(schedules[0], shortest) {
-      has_used_the_day((old schedules)[0], schedules[0], available[0], date, start, district)
-    }
+    invariant lone_day_is_used(old schedules, schedules, available, date, start, district)
 
     spec before = schedules
     spec had = available
     make_up = give_turn(edit schedules, edit available, date, start, shortest) else {
       // Rooms only shrink as an opening passes, so nobody can begin until another one does.
       next = next_opening(openings, start)
-      prove if schedules.size == 1 and is_behind(schedules[0], shortest) {
-        has_used_the_day(
-          (old schedules)[0],
-          schedules[0],
-          available[0],
-          date,
-          if next is some(minute) { minute } else { 24 * 60 },
-          district,
-        )
-      } by {
-        wait_uses_the_day(
-          (old schedules)[0],
-          schedules[0],
-          available[0],
-          date,
-          start,
-          if next is some(minute) { minute } else { 24 * 60 },
-          district,
-        )
-      }
-
+      spec until = if next is some(minute) { minute } else { 24 * 60 }
+      prove lone_day_is_used(old schedules, schedules, available, date, until, district)
       start = next else return
       continue
     }
@@ -117,24 +96,9 @@ pub fn take_turns(
     }
 
     prove if schedules.size == 1 and is_behind(schedules[0], shortest) {
-      has_used_the_day(
-        (old schedules)[0],
-        schedules[0],
-        available[0],
-        date,
-        make_up.time.end,
-        district,
-      )
+      lone_day_is_used(old schedules, schedules, available, date, make_up.time.end, district)
     } by {
-      turn_uses_the_day(
-        (old schedules)[0],
-        before[0],
-        schedules[0],
-        had[0],
-        available[0],
-        make_up,
-        district,
-      )
+      turn_uses_the_day(first[0], before[0], schedules[0], had[0], available[0], make_up, district)
     }
 
     start = make_up.time.end
@@ -151,15 +115,7 @@ fn next_opening(openings: [[Span]], after: ClockTime) -> ClockTime? {
   }
 
   var next: ClockTime? = none
-  for at, spans in openings {
-    invariant if next is some(start) { start > after }
-    invariant every done in openings[..at] {
-      every each in done {
-        each.start <= after or (next is some(start) and start <= each.start)
-      }
-    }
-
-    prove spans.is_partitioned(each => each.start <= after)
+  for spans in openings {
     opening = spans.get(spans.partition_point(each => each.start <= after)) else continue
     next = min(opening.start, next else opening.start)
   }
@@ -236,13 +192,6 @@ fn let_join(
 
   minutes = make_up.time.minutes()
   for at in 0..schedules.size {
-    invariant every i, each in schedules {
-      (identical(each, (old schedules)[i]) and available[i] == (old available)[i])
-        or (i < at
-          and i != leader
-          and joins((old schedules)[i], each, (old available)[i], available[i], make_up))
-    }
-
     if at == leader or schedules[at].unscheduled_of(make_up.service) < minutes { continue }
     if available[at].room_at(make_up.time.start, minutes) is none { continue }
     schedules[at].book(make_up)
@@ -267,13 +216,6 @@ fn offers_by_rank(
 
   var offers = List<(Size, Span)>()
   for at, each in available {
-    invariant every offer in offers {
-      offer.0 < available.size and is_room(offer.1, available[offer.0], start, shortest)
-    }
-
-    invariant offers.size > 0
-      or every done in available[..at] { has_no_room(done, start, shortest) }
-
     if each.room_at(start, shortest) is some(room) { offers.push((at, room)) }
   }
 

@@ -1,6 +1,6 @@
 part of holding
 
-// The holds are in the student's free time on days that are to come, and no more than they lack.
+// The holds are in the student's free time on days that are to come, and no more than they need.
 pub spec fn are_holds_for(
   holds: [Hold],
   member: Member,
@@ -26,7 +26,7 @@ pub spec fn holds_each_minute_once(week: HeldWeek) -> Bool {
   }
 }
 
-// Just what each student lacks is either held or in a line about no room, which goes by their name.
+// Just what each student needs is either held or in a line about no room, which goes by their name.
 pub spec fn is_held_or_reported(
   week: HeldWeek,
   roster: Roster,
@@ -189,15 +189,16 @@ proof fn first_is_held_alone(
     or every at, date in days { has_long_openings(holds, date, openings[at], shortest) }
   claim is_held_alone(holds, has_room, member, days, shortest)
 
+  // Each hold starts an opening, and nothing is free just before one.
   prove every at, date in days {
     every each in openings[at] { not is_free(member.timetable, date, each.start - 1) }
   } by {
     opening_begins(openings[at], member.timetable, date)
   }
 
-  prove begin_openings(holds, member.timetable)
-
   if has_room { return }
+
+  // With no room, each opening that could have had a make-up is held whole.
   prove every at, date in days { take_all_room(holds, member.timetable, date, shortest) } by {
     long_openings_are_all_room(openings[at], holds, member.timetable, date, shortest)
   }

@@ -5,7 +5,7 @@ pub spec fn is_within(make_up: MakeUp, date: Date, time: Span) -> Bool {
 }
 
 // It's the same make-up, but may have lost some minutes from its end.
-pub spec fn is_cut_from(make_up: MakeUp, whole: MakeUp) -> Bool {
+spec fn is_cut_from(make_up: MakeUp, whole: MakeUp) -> Bool {
   make_up.date == whole.date
     and make_up.service == whole.service
     and make_up.time.start == whole.time.start

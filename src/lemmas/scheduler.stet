@@ -28,12 +28,6 @@ proof fn new_week_has_only_its_holds(
   require after.make_ups == before.make_ups and after.holds == before.holds + added
   require every each in added { taken.has(each) }
   claim has_only_holds_on(after, days, taken)
-
-  prove every date in days {
-    every each in before.make_ups { each.date < date }
-  } by {
-    mondays_keep_order(date, each.date)
-  }
 }
 
 // All that's new in `after` is make-ups on these days, in time, and in free time that isn't
@@ -367,9 +361,6 @@ proof fn week_is_shown(
   }
 
   prove more_holds == holds + added and more_no_room == no_room + lines
-  prove every other: Date {
-    other == monday or (held_in(added, other) == 0 and unheld_in(lines, student, other) == 0)
-  }
 }
 
 proof fn early_weeks_stay_shown(
@@ -494,21 +485,4 @@ proof fn dropping_keeps_days_full(
       if is_taken(before, date, minute) { is_taken(after, date, minute) }
     }
   }
-}
-
-proof fn full_weeks_use_all_room(
-  schedule: Schedule,
-  weeks: [List<Date>],
-  member: Member,
-  roster: Roster,
-) {
-  require every date: Date {
-    if roster.calendar.is_school_day(date) {
-      any week in weeks { week.has(date) }
-    }
-  }
-
-  require not is_behind(schedule, roster.district.shortest_make_up)
-    or every week in weeks { are_full(schedule, week, member, roster) }
-  claim uses_all_room(schedule, member, roster)
 }

@@ -1,11 +1,5 @@
 part of sessions
 
-proof fn minute_is_not_repeated(log: [Session], date: Date, minute: Int) {
-  require has_no_clash(log)
-  claim sessions_at(log, date, minute) <= 1
-  claim every service: Service { absences_at(log, service, date, minute) <= 1 }
-}
-
 pub proof fn no_minute_is_repeated(log: [Session]) {
   require has_no_clash(log)
   claim has_each_minute_once(log)
@@ -15,8 +9,6 @@ pub proof fn no_minute_is_repeated(log: [Session]) {
       sessions_at(log, date, minute) <= 1
         and every service: Service { absences_at(log, service, date, minute) <= 1 }
     }
-  } by {
-    minute_is_not_repeated(log, date, minute)
   }
 }
 

@@ -114,6 +114,23 @@ spec fn has_used_the_day(
       or are_used_until(schedule, date, available.openings, shortest, minute))
 }
 
+spec fn lone_day_is_used(
+  first: [Schedule],
+  schedules: [Schedule],
+  available: [Availability],
+  date: Date,
+  minute: Int,
+  district: District,
+) -> Bool {
+  if schedules.size == 1 and is_behind(schedules[0], district.shortest_make_up) {
+    first.size == 1
+      and available.size == 1
+      and has_used_the_day(first[0], schedules[0], available[0], date, minute, district)
+  } else {
+    true
+  }
+}
+
 proof fn turn_uses_the_day(
   first: Schedule,
   before: Schedule,
@@ -126,25 +143,4 @@ proof fn turn_uses_the_day(
   require has_used_the_day(first, before, had, make_up.date, make_up.time.start, district)
   require joins(before, after, had, now, make_up)
   claim has_used_the_day(first, after, now, make_up.date, make_up.time.end, district)
-
-  stay_taken(before, after, make_up.date)
-  prove every minute in make_up.time.start..make_up.time.end {
-    is_taken(after, make_up.date, minute)
-  }
-}
-
-// Nothing fits from `start` until another opening begins at `next`.
-proof fn wait_uses_the_day(
-  first: Schedule,
-  schedule: Schedule,
-  available: Availability,
-  date: Date,
-  start: Int,
-  next: Int,
-  district: District,
-) {
-  require has_used_the_day(first, schedule, available, date, start, district)
-  require has_no_room(available, start, district.shortest_make_up)
-  require every each in available.openings { each.start <= start or next <= each.start }
-  claim has_used_the_day(first, schedule, available, date, next, district)
 }

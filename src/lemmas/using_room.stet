@@ -83,7 +83,7 @@ pub spec fn is_used_up(
     or are_used_until(schedule, date, openings, district.shortest_make_up, 24 * 60)
 }
 
-pub proof fn stay_taken(before: Schedule, after: Schedule, date: Date) {
+proof fn stay_taken(before: Schedule, after: Schedule, date: Date) {
   require before.make_ups.is_prefix_of(after.make_ups) and before.holds.is_prefix_of(after.holds)
   claim every minute in 0..24 * 60 {
     if is_taken(before, date, minute) { is_taken(after, date, minute) }
@@ -142,17 +142,8 @@ proof fn is_held_or_left(
   require is_all_free(timetable, date, time) and not is_held(holds, date, time.start)
   claim any span in left { span.start <= time.start and time.end <= span.end }
 
-  prove is_free(timetable, date, time.start)
-  prove every each in holds {
-    each.date != date or each.time.end <= time.start or each.time.start >= time.end
-  } by {
-    prove not is_free(timetable, each.date, each.time.start - 1)
-  }
-
   if left.first_where(span => span.start <= time.start < span.end) is some(opening) {
-    prove not any span in left { span.start <= opening.end < span.end }
     prove time.end <= opening.end or is_free(timetable, date, opening.end)
-    prove time.end <= opening.end
   }
 }
 
@@ -183,10 +174,6 @@ pub proof fn used_up_day_is_full(
 pub proof fn opening_begins(openings: [Span], timetable: Timetable, date: Date) {
   require are_left_by(openings, timetable, date, [])
   claim every each in openings { not is_free(timetable, date, each.start - 1) }
-
-  prove every each in openings {
-    not any span in openings { span.start <= each.start - 1 < span.end }
-  }
 }
 
 pub proof fn long_openings_are_all_room(
