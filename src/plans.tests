@@ -38,7 +38,7 @@ test "nothing is required on a closed day, or before the original plan" {
     == ["2: 20 group reading", "16: 26 group reading"]
 }
 
-test "a week is due once its last school day has come" {
+test "a week is over once its last school day has come" {
   expect amended_on(2).needs(term(), november(5)).is_empty()
   expect lines(amended_on(2).needs(term(closed: [6]), november(5))) == ["2: 72 individual reading"]
 }

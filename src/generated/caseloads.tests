@@ -4,7 +4,7 @@ import ../caseload { Caseload, Student }
 import ./cases { after, some_case_with_any_limits, some_caseload, some_sparse_caseload }
 import ../models/dates { week_of }
 import ../fixtures { caseload_of }
-import ../models/held_time { case_around, free_minutes, lacking_among, occupy, weeks_listed_for }
+import ../models/held_time { case_around, free_minutes, to_hold_among, occupy, weeks_listed_for }
 import ../../owed { CaseloadStatement, Statement, recalculate, recalculate_caseload }
 import ../plans { Service }
 import ../schedule { Hold, MakeUp }
@@ -87,7 +87,7 @@ test "every listed week shows all the regular time that each student still needs
       unheld = no_room
         .filter(each => week_of(each.week) == week and each.student == student.name)
         .sum(each => each.minutes)
-      expect held + unheld == lacking_among(caseload, student, week)
+      expect held + unheld == to_hold_among(caseload, student, week)
     }
   }
 }

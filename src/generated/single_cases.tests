@@ -97,16 +97,16 @@ test "a week has make-ups only if its regular minutes are booked or held" (seed:
   schedule = recalculate(case).schedule
   for week in weeks(case) {
     if not schedule.make_ups.any(each => week_of(each.date) == week) { continue }
-    var lacking = 0
+    var to_hold = 0
     for service in services {
       booked = regular_minutes(case.timetable, service, days_left(case, week))
-      lacking += max(required_from_now(case, service, week) - booked, 0)
+      to_hold += max(required_from_now(case, service, week) - booked, 0)
     }
 
     expect schedule.holds
         .filter(hold => week_of(hold.date) == week)
         .sum(hold => hold.time.end - hold.time.start)
-      == lacking
+      == to_hold
   }
 }
 

@@ -70,15 +70,15 @@ pub fn required_from_now(case: Case, service: Service, week: Int) -> Int {
 
 pub fn holds_for(case: Case, week: Int) -> List<Hold> {
   days = days_left(case, week)
-  lacking = services.sum(service => {
+  to_hold = services.sum(service => {
     max(required_from_now(case, service, week) - regular_minutes(case.timetable, service, days), 0)
   })
 
-  best_minutes(case, days, lacking)
+  best_minutes(case, days, to_hold)
 }
 
 // Where a week's time is held, found by taking the best of its free minutes one at a time.
-pub fn best_minutes(case: Case, days: [Date], lacking: Int) -> List<Hold> {
+pub fn best_minutes(case: Case, days: [Date], to_hold: Int) -> List<Hold> {
   var short = List<(Date, Int)>(), long = List<(Date, Int)>()
   for date in days {
     free = free_minutes(case.timetable, date)
@@ -92,7 +92,7 @@ pub fn best_minutes(case: Case, days: [Date], lacking: Int) -> List<Hold> {
   }
 
   var holds = List<Hold>()
-  for (date, minute) in (short + long).first_items(lacking).sorted() {
+  for (date, minute) in (short + long).first_items(to_hold).sorted() {
     if holds.last() is some(last) and last.date == date and last.time.end == minute {
       holds[holds.size - 1].time = Span { start: last.time.start, end: minute + 1 }
     } else {
@@ -139,7 +139,7 @@ pub fn case_around(caseload: Caseload, student: Student, holds: [Hold]) -> Case 
 }
 
 // What a week still requires of a student, beyond the regular sessions that can be counted on.
-pub fn lacking_among(caseload: Caseload, student: Student, week: Int) -> Int {
+pub fn to_hold_among(caseload: Caseload, student: Student, week: Int) -> Int {
   case = case_around(caseload, student, [])
   services.sum(service => {
     var timetable = Timetable { ..case.timetable, regular_sessions: student.regular_sessions }

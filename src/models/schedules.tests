@@ -5,7 +5,7 @@ import ../caseload { Caseload }
 import ../generated/cases { after }
 import ./dates { begins_by_deadline, days_left, meets_deadline, week_of, weeks }
 import ../district { District }
-import ./held_time { best_minutes, case_around, free_minutes, lacking_among }
+import ./held_time { best_minutes, case_around, free_minutes, to_hold_among }
 import ../plans { Service }
 import ../schedule { Hold, MakeUp, NoRoom }
 import ../sessions { Span }
@@ -100,11 +100,11 @@ pub fn model_schedule(caseload: Caseload, owed: [Map<Service, Int>]) -> ModelSch
     monday = Date.from_day_number(week * 7 - 3)
     var held = List<Hold>()
     for at, student in caseload.students {
-      lacking = lacking_among(caseload, student, week)
-      holds = best_minutes(case_around(caseload, student, held), days, lacking)
+      to_hold = to_hold_among(caseload, student, week)
+      holds = best_minutes(case_around(caseload, student, held), days, to_hold)
       held += holds
       pupils[at].holds += holds
-      minutes = lacking - holds.sum(hold => hold.time.end - hold.time.start)
+      minutes = to_hold - holds.sum(hold => hold.time.end - hold.time.start)
       if minutes > 0 {
         no_room.push(NoRoom { week: monday, student: student.name, minutes })
       }
