@@ -1,5 +1,5 @@
 #!/bin/sh
-# Runs the built program, $PROGRAM, on the example and on input that it has to refuse.
+# Runs the built program, $PROGRAM, on the examples and on input that it has to refuse.
 set -eu
 
 examples=$(cd "$(dirname "$0")/../examples" && pwd)
@@ -18,6 +18,9 @@ expect_exit() {
     exit 1
   fi
 }
+
+expect_exit 0 "$PROGRAM" "$examples/ana.json"
+diff "$examples/ana.txt" out
 
 expect_exit 0 "$PROGRAM" "$examples/maya.json"
 diff "$examples/maya.txt" out
